@@ -1,0 +1,93 @@
+// These tests run the real main on a simulated network, disk and clock.
+import tasks
+import server/scenarios { checkpoint, power_loss, send_sigterm, set_disk_fault, start, write_bytes }
+
+with scenarios
+
+fn with_server(scenario: fn()) {
+  scenarios.run(main, settings: ["--listen", "127.0.0.1:8090"], scenario)
+}
+
+// Sends a request on the named connection, which stays open. Returns the reply without its last
+// line ending, or nothing if there was no reply.
+fn send(connection: Str, request: Str) -> Text {
+  write_bytes(connection, "{request}\n", 10s).bytes().utf8_lossy().trim_suffix("\n")
+}
+
+fn now() -> Moment { Moment.from_ms(checkpoint().at) }
+
+fn push(connection: Str, published: Moment, item: Str) -> Text {
+  send(connection, "PUSH {published} {item}")
+}
+
+test "a feed reader is told how its headline was taken" {
+  with_server(() => {
+    item = "Gulf News | Fire in Marina tower"
+    published = now() - 19m
+    expect push("feed", published, item) == "OK timely"
+    expect push("feed", published, item) == "OK duplicate"
+    expect push("feed", now() - 21m, item) == "OK late"
+    expect push("feed", now() + 4h, item) == "OK early"
+    expect push("feed", now() + 25h, item).starts_with("ERR future")
+    expect push("feed", now() - 24h * 16, item).starts_with("ERR old")
+  })
+}
+
+test "a bad headline doesn't cost a feed reader the ones behind it" {
+  with_server(() => {
+    expect push("feed", now(), "WAM | {"x".repeat(1_001)}").starts_with("ERR headline")
+    expect push("feed", now(), "WAM | {"x".repeat(9_000)}").starts_with("ERR long")
+    expect push("feed", now(), "WAM | {"x".repeat(1_000)}") == "OK timely"
+  })
+}
+
+test "a line that isn't a command closes the connection" {
+  with_server(() => {
+    reply = write_bytes("stranger", "HELLO\nPUSH {now()} WAM | Rain\n", 1s)
+    expect reply.bytes() == "ERR unknown - that isn't a command\n"
+    expect reply.is_closed()
+  })
+}
+
+test "when feed readers send the same item at once, it's taken once" {
+  with_server(() => {
+    published = now()
+    replies = simulate(only: [], () => {
+      tasks.map_index(3, i => push("feed-{i}", published, "WAM | Rain"))
+    })
+
+    expect replies.sorted() == ["OK duplicate", "OK duplicate", "OK timely"]
+  })
+}
+
+test "a headline that can't be saved isn't acknowledged" {
+  with_server(() => {
+    published = now()
+    set_disk_fault(:full)
+    expect push("first", published, "WAM | Rain").starts_with("ERR down")
+    set_disk_fault(:ok)
+    expect push("second", published, "WAM | Rain") == "OK timely"
+  })
+}
+
+test "whatever fails, an acknowledged headline is kept" {
+  with_server(() => {
+    published = now() - 1h
+    reply = simulate(() => push("before", published, "WAM | Rain"))
+    power_loss()
+    start([])
+
+    again = push("after", published, "WAM | Rain")
+    expect again == "OK duplicate" or (again == "OK late" and reply != "OK late")
+  })
+}
+
+test "a shutdown doesn't wait for an idle client" {
+  with_server(() => {
+    expect push("feed", now(), "WAM | Rain") == "OK timely"
+    since = checkpoint()
+    send_sigterm()
+    expect since.exit_codes() == [0]
+    expect checkpoint().at - since.at < 1000
+  })
+}

@@ -1,0 +1,31 @@
+// Parses a line into a request. README.md lists the commands.
+import time
+import ./headline { HeadlineText, OutletName }
+import ./rejection { Rejection }
+
+pub data Push { published: Moment, outlet: OutletName, text: HeadlineText }
+
+pub type Request = push(Push)
+
+pub fn parse(line: [u8]) -> Request {
+  (command, arguments) = line.cut(' ')
+  match command.utf8() else fail Rejection.unknown {
+    "PUSH" => :push(parse_push(required(arguments)))
+    else => fail Rejection.unknown
+  }
+}
+
+fn required(arguments: [u8]?) -> Str {
+  (arguments else fail Rejection.usage).utf8() else fail Rejection.encoding
+}
+
+// Reads "TIME OUTLET | HEADLINE".
+fn parse_push(arguments: Str) -> Push {
+  (source, text) = arguments.cut_text(" | ")
+  (published, outlet) = source.cut(' ')
+  Push {
+    text: HeadlineText.of(text else fail Rejection.usage) else fail Rejection.headline,
+    outlet: OutletName.of(outlet else fail Rejection.usage) else fail Rejection.outlet,
+    published: time.parse(published) else fail Rejection.time,
+  }
+}

@@ -1,0 +1,13 @@
+// Why a request was rejected. The client gets "ERR", the case's name and the advice.
+pub table Rejection | advice: Str {
+  unknown           | "that isn't a command"
+  usage             | "the arguments don't fit the command"
+  encoding          | "a request has to be UTF-8"
+  long              | "a request is at most 4096 bytes"
+  time              | "a time looks like 2027-03-01T13:00:00+04:00"
+  outlet            | "an outlet's name is 1 to 200 bytes, with no control characters"
+  headline          | "a headline is 1 to 1000 bytes, with no control characters"
+  old               | "that was published more than 15 days ago"
+  future            | "that is dated more than a day from now"
+  down              | "the headline may not have been saved, so send it again later"
+}

@@ -1,0 +1,53 @@
+// The stored data, and the rules that every change to it has to follow.
+import server/saved_state
+import server/store
+import ./headline { Fingerprint, Headline }
+import ./rejection { Rejection }
+
+const retention = 24h * 15
+
+// This leaves room for a feed that has the wrong time zone.
+const max_time_ahead = 24h
+
+// Headlines sort by when they appeared, and then by the order in which they arrived.
+pub type HeadlineKey = (Moment, Int)
+
+pub data HeadlineIndexes { fingerprint: store.Index<Fingerprint> }
+
+pub HeadlineIndexes is store.Indexes<HeadlineKey, Headline> {
+  fn add_keys(edit self, _key: HeadlineKey, headline: Headline) {
+    @fingerprint.add_unique(headline.fingerprint())
+  }
+}
+
+pub type State {
+  pub readonly headlines: store.Table<HeadlineKey, Headline, store.InMemory, HeadlineIndexes> =
+    store.Table(),
+  headlines_received: Int = 0,
+}
+
+pub State is store.Tables
+
+pub const database = saved_state.Database<State>.new()
+
+pub fn State.new() -> State { State {} }
+
+pub State is saved_state.Stored {
+  // This runs after every change, and nothing is saved if a rule is broken.
+  fn rules(before: State, after: State, edit tx: saved_state.Tx) {
+    headlines_are_fixed = after.headlines.all_old_rows(before.headlines, _ => false)
+    tx.guard_rule("a headline is never changed or removed", headlines_are_fixed)
+  }
+}
+
+// Returns false if the headline is here already. It then keeps the time at which it first arrived.
+pub fn State.add_headline(edit self, headline: Headline) -> Bool {
+  timing = headline.timing
+  if timing.published < timing.received - retention { fail Rejection.old }
+  if timing.published > timing.received + max_time_ahead { fail Rejection.future }
+  if @headlines.count_by(it => it.fingerprint, headline.fingerprint()) > 0 { return false }
+
+  @headlines_received += 1
+  @headlines.insert((timing.appeared(), @headlines_received), headline)
+  true
+}

@@ -1,0 +1,19 @@
+// Runs the built server, with real sockets and a real disk. It starts in an empty folder, with the
+// program's path in PROGRAM and a free port in PORT.
+import exec
+import net
+import settings
+
+fn main() {
+  program = Env.get("PROGRAM") else panic("PROGRAM isn't set")
+  port = settings.port("PORT") else panic("PORT isn't set")
+  command = exec.any_program(program, ["--listen", "127.0.0.1:{port}"])
+  :started(server) = exec.start(command, exec.Start { output: :pipe, error: :inherit })
+    else panic("the server didn't start")
+  if Exec.stream(server, :output)?.next() is none { panic("the server didn't start") }
+
+  client = net.connect("127.0.0.1", port)
+  client.add("PUSH {Clock.now()} WAM | Rain in Dubai\n".bytes)
+  if (client.next() else []) != "OK timely\n" { panic("the headline wasn't taken") }
+  if exec.stop(server, :term, 10s) is not :exited(0) { panic("the server didn't stop cleanly") }
+}

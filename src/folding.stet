@@ -1,0 +1,162 @@
+// Folds the spellings of a word, or of an outlet's name, into one form, by the operator's tables.
+// The result is only for comparing. Editors are always quoted the headline that the feed sent.
+import json { Json }
+import unicode
+
+// A prefix stays on a word that would be left with fewer letters than this.
+const min_stem_letters = 3
+
+// The tables as they're supplied. In each Map, the key is the form that its values fold into.
+pub data Tables is Json {
+  letters: Map<Text, Text> = Map(),
+  prefixes: List<Text> = [],
+  spellings: Map<Text, List<Text>> = Map(),
+  common_words: List<Text> = [],
+  outlets: Map<Text, List<Text>> = Map(),
+}
+
+pub type BadTables = has_no_letters(Text) | folds_two_ways(Text)
+
+pub BadTables is Shown {
+  fn text(self) -> LogLine {
+    match self {
+      :has_no_letters(entry) => "in the tables, {entry} has no letters or digits"
+      :folds_two_ways(entry) => "in the tables, {entry} is folded in two different ways"
+    }
+  }
+}
+
+pub type Folding {
+  letters: Map<Char, Text> = Map(),
+  prefixes: List<Text> = [],           // longest first
+  spellings: Map<Text, Text> = Map(),  // A key is one or more stems, with spaces between them.
+  max_spelling_stems: Size = 0,
+  common_words: Set<Text> = Set(),
+  outlets: Map<Text, Text> = Map(),
+}
+
+// Each table's entries are folded by the tables before it, so they can be written in any spelling.
+pub fn Folding.new(tables: Tables) -> Folding {
+  var folding = Folding {}
+  for form, variants in tables.letters { folding.add_letters(form, variants) }
+
+  for prefix in tables.prefixes { folding.prefixes.push(folding.entry_tokens(prefix).join("")) }
+
+  folding.prefixes.sort_by(prefix => -prefix.size)
+  for form, variants in tables.spellings {
+    for variant in [form] + variants { folding.add_spelling(form, variant) }
+  }
+
+  for entry in tables.common_words { folding.common_words.extend(folding.words(entry)) }
+
+  for form, variants in tables.outlets {
+    for variant in [form] + variants { folding.add_outlet(form, variant) }
+  }
+
+  folding
+}
+
+fn Folding.add_letters(edit self, form: Str, variants: Str) {
+  letter = plain_chars(form).map(char => "{char}").join("")
+  for variant in plain_chars(variants) {
+    if @letters.get_or_insert(variant, letter) != letter {
+      fail BadTables.folds_two_ways("{variant}")
+    }
+  }
+}
+
+fn Folding.add_spelling(edit self, form: Str, variant: Str) {
+  word = @entry_tokens(form).join("-")
+  stems = @entry_tokens(variant).map(token => @stem(token))
+  @max_spelling_stems = max(@max_spelling_stems, stems.size)
+  if @spellings.get_or_insert(stems.join(" "), word) != word {
+    fail BadTables.folds_two_ways(variant)
+  }
+}
+
+fn Folding.add_outlet(edit self, form: Str, variant: Str) {
+  outlet = @entry_tokens(form).join("")
+  name = @entry_tokens(variant).join("")
+  if @outlets.get_or_insert(name, outlet) != outlet { fail BadTables.folds_two_ways(variant) }
+}
+
+fn Folding.entry_tokens(self, entry: Str) -> List<Text> {
+  tokens = @tokens(entry)
+  if tokens.is_empty() { fail BadTables.has_no_letters(entry) }
+  tokens
+}
+
+// Returns the same text for every spelling of an outlet's name.
+pub fn Folding.outlet(self, name: Str) -> Text {
+  letters = @tokens(name).join("")
+  @outlets.get(letters) else letters
+}
+
+// Returns the folded words of a text in order, without the common ones. None has a space in it.
+pub fn Folding.key_words(self, text: Str) -> List<Text> {
+  @words(text).filter(word => not @common_words.has(word))
+}
+
+fn Folding.words(self, text: Str) -> List<Text> {
+  stems = @tokens(text).map(token => @stem(token))
+  var words = List<Text>(), at = 0
+  while at < stems.size {
+    (word, stem_count) = @first_word(stems[at..])
+    words.push(word)
+    at += stem_count
+  }
+
+  words
+}
+
+// Returns the word that the stems begin with, and how many it takes. The longest spelling wins.
+fn Folding.first_word(self, stems: [Text]) -> (Text, Size) {
+  for count in reverse 1..min(@max_spelling_stems, stems.size) + 1 {
+    if @spellings.get(stems[..count].join(" ")) is some(word) { return (word, count) }
+  }
+
+  (stems[0], 1)
+}
+
+fn Folding.stem(self, token: Str) -> Text {
+  for prefix in @prefixes {
+    if token.strip_prefix(prefix) is some(stem) and stem.char_count() >= min_stem_letters {
+      return stem
+    }
+  }
+
+  token
+}
+
+// Splits a text into its runs of letters and digits. "5.8" and "1,000" are each one token.
+fn Folding.tokens(self, text: Str) -> List<Text> {
+  chars = plain_chars(text)
+  var spaced = ""
+  for at, char in chars {
+    if @letters.get(char) is some(letter) {
+      spaced.add(letter)
+    } else if unicode.digit_value(char) is some(digit) {
+      spaced.add_int(digit)
+    } else if unicode.is_letter(char) {
+      spaced.push_char(char)
+    } else if char is '.' | '٫' and is_between_digits(chars, at) {
+      spaced.push('.')
+    } else if not (char is ',' | '٬' and is_between_digits(chars, at)) {
+      spaced.push(' ')
+    }
+  }
+
+  spaced.words().map(token => copy token)
+}
+
+fn is_between_digits(chars: [Char], at: Size) -> Bool {
+  0 < at < chars.size - 1 and unicode.is_digit(chars[at - 1]) and unicode.is_digit(chars[at + 1])
+}
+
+// Takes away what Unicode itself says is only presentation: case, ligatures and the shapes of
+// Arabic letters, accents, vowel marks and hamza, and invisible characters.
+fn plain_chars(text: Str) -> List<Char> {
+  unicode.fold_full(unicode.nfkd(text)).char_list().filter(char => {
+    unicode.category(char) is not :nonspacing_mark and not unicode.is_default_ignorable(char)
+  })
+}

@@ -1,0 +1,59 @@
+import ./samples { sample_folding }
+
+fn folded(text: Str) -> Text { sample_folding().key_words(text).join(" ") }
+
+test folded {
+  "BREAKING: Fire at Dubai's Marina!"       => "fire dubai marina"
+  "Café ＲＥＯＰＥＮＳ"                     => "cafe reopens"
+  "Shaikh Mohamed visits Abu-Dhabi, U.A.E." => "sheikh mohammed visits abu-dhabi uae"
+  "Quake of 5.8 moves 1,200. 3 hurt"        => "earthquake 5.8 moves 1200 3 hurt"
+  "زلزال بقوة ٥٫٨ في أبو ظبي"               => "earthquake بقوه 5.8 abu-dhabi"
+  "the of - ..."                            => ""
+}
+
+test "Arabic spelling variants fold together" {
+  for (one, other) in [
+    ("إصابة", "اصابه"),
+    ("مُسْتَشْفَى", "مستشفي"),
+    ("انفجـــار", "انفجار"),
+    ("بالمدرسة", "مدرسة"),
+    ("ﺍﻧﻔﺠﺎﺭ", "انفجار"),
+    ("انف\u{200d}جار\u{200f}", "انفجار"),
+    ("أميركا", "امريكا"),
+  ] {
+    expect folded(one) == folded(other) and folded(one) != ""
+  }
+
+  expect folded("ألم") == "الم"  // This is too short to have a prefix.
+}
+
+test "an outlet is the same however its name is written" {
+  folding = sample_folding()
+  expect folding.outlet("Gulf News") == folding.outlet(" GULF-NEWS ")
+  expect folding.outlet("Al Jazeera English") == folding.outlet("الجزيره")
+  expect folding.outlet("Gulf News") != folding.outlet("Gulf Today")
+}
+
+test "the longest spelling wins" {
+  folding =
+    Folding(Tables { spellings: Map.of_pairs([("gulf", ["bay"]), ("oman gulf", ["bay oman"])]) })
+  expect folding.key_words("bay oman bay") == ["oman-gulf", "gulf"]
+}
+
+fn folding_of(tables: Str) -> Folding { Folding(json.decode<Tables>(tables)) }
+
+test "tables that contradict themselves are refused" {
+  for tables in [
+    `{"letters": {"a": "q", "b": "Q"}}`,
+    `{"spellings": {"makkah": ["mecca"], "mecca": ["mekka"]}}`,
+    `{"outlets": {"WAM": ["Agency"], "SPA": ["agency"]}}`,
+  ] {
+    expect folding_of(tables) fails BadTables(:folds_two_ways(_))
+  }
+
+  expect folding_of(`{"prefixes": ["-"]}`) fails BadTables(:has_no_letters("-"))
+}
+
+test "no word is empty or has a space in it" (text: Text) {
+  expect sample_folding().key_words(text).all(word => not word.is_empty() and not word.has(' '))
+}

@@ -4,8 +4,14 @@ import server/scenarios { checkpoint, power_loss, send_sigterm, set_disk_fault, 
 
 with scenarios
 
+const token = "0123456789abcdef0123"
+
 fn with_server(scenario: fn()) {
-  scenarios.run(main, settings: ["--listen", "127.0.0.1:8090"], scenario)
+  scenarios.run(
+    main,
+    settings: ["FEED_TOKENS=reader:{token}", "--listen", "127.0.0.1:8090"],
+    scenario,
+  )
 }
 
 // Sends a request on the named connection, which stays open. Returns the reply without its last
@@ -16,7 +22,9 @@ fn send(connection: Str, request: Str) -> Text {
 
 fn now() -> Moment { Moment.from_ms(checkpoint().at) }
 
+// Logs in and pushes an item, and returns the reply to the push.
 fn push(connection: Str, published: Moment, item: Str) -> Text {
+  _ = send(connection, "LOGIN {token}")
   send(connection, "PUSH {published} {item}")
 }
 
@@ -38,6 +46,20 @@ test "a bad headline doesn't cost a feed reader the ones behind it" {
     expect push("feed", now(), "WAM | {"x".repeat(1_001)}").starts_with("ERR headline")
     expect push("feed", now(), "WAM | {"x".repeat(9_000)}").starts_with("ERR long")
     expect push("feed", now(), "WAM | {"x".repeat(1_000)}") == "OK timely"
+  })
+}
+
+test "only a feed reader with a token may push" {
+  with_server(() => {
+    request = "PUSH {now()} WAM | Rain"
+    expect send("stranger", request).starts_with("ERR login")
+
+    reply = write_bytes("stranger", "LOGIN guess\n{request}\n", 1s)
+    expect reply.bytes() == "ERR token - that isn't a feed reader's token\n"
+    expect reply.is_closed()
+
+    expect send("feed", "LOGIN {token}") == "OK"
+    expect send("feed", request) == "OK timely"
   })
 }
 

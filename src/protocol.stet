@@ -5,11 +5,12 @@ import ./rejection { Rejection }
 
 pub data Push { published: Moment, outlet: OutletName, text: HeadlineText }
 
-pub type Request = push(Push)
+pub type Request = login(token: Text) | push(Push)
 
 pub fn parse(line: [u8]) -> Request {
   (command, arguments) = line.cut(' ')
   match command.utf8() else fail Rejection.unknown {
+    "LOGIN" => :login(required(arguments))
     "PUSH" => :push(parse_push(required(arguments)))
     else => fail Rejection.unknown
   }

@@ -2,6 +2,9 @@
 pub table Rejection | advice: Str {
   unknown           | "that isn't a command"
   usage             | "the arguments don't fit the command"
+  token             | "that isn't a feed reader's token"
+  throttled         | "there have been too many wrong tokens, so try later"
+  login             | "a feed reader has to send LOGIN first"
   encoding          | "a request has to be UTF-8"
   long              | "a request is at most 4096 bytes"
   time              | "a time looks like 2027-03-01T13:00:00+04:00"

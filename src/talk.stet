@@ -1,6 +1,8 @@
 // Handles one connection. A headline is acknowledged only once it's safely on disk.
 import error
 import net
+import server/auth_throttle
+import server/config
 import server/listener
 import server/rules
 import ./headline { Headline, Timing }
@@ -16,7 +18,10 @@ pub const options: listener.Options = listener.Options {
   shutdown_timeout: 4s,
 }
 
-pub fn handle_connection(edit connection: listener.Connection) {
+type Session { socket: net.ConnId, is_feed_reader: Bool = false }
+
+pub fn handle_connection(edit connection: listener.Connection, tokens: config.Tokens) {
+  var session = Session { socket: connection.socket }
   loop {
     connection.mark_idle()  // A shutdown doesn't wait for a connection that is between requests.
     line = connection.read_line(max_line_size) catch :too_long {
@@ -26,31 +31,46 @@ pub fn handle_connection(edit connection: listener.Connection) {
       continue
     }
 
-    reply = respond(line) catch e {
-      match e {
-        // The client may be speaking another protocol, so its later lines mustn't run as commands.
-        Rejection(:unknown) => return connection.send(error_line(:unknown))
-        Rejection(reason) => error_line(reason)
+    reply = respond(edit session, line, tokens) catch e {
+      reason = match e {
+        Rejection(rejection) => rejection
         error.Error(failure) => {
           Log.line("can't save a headline: {failure}")
-          return connection.send(error_line(:down))
+          Rejection.down
         }
       }
+
+      if ends_connection(reason) { return connection.send(error_line(reason)) }
+      error_line(reason)
     }
 
     connection.send(reply)
   }
 }
 
+// A stranger may be speaking another protocol, so its later lines mustn't run as commands.
+fn ends_connection(reason: Rejection) -> Bool { reason is :unknown | :token | :throttled | :down }
+
 // The protocol has no message for the end of a connection.
 pub fn send_goodbye(_socket: net.Conn, _reason: listener.EndReason) {}
 
 fn error_line(reason: Rejection) -> Text { "ERR {reason.name} - {reason.advice}\n" }
 
-fn respond(line: [u8]) -> Text {
+fn respond(edit session: Session, line: [u8], tokens: config.Tokens) -> Text {
   match protocol.parse(line) {
-    :push(push) => save(push)
+    :login(token) => session.log_in(token, tokens)
+    :push(push) => if session.is_feed_reader { save(push) } else { fail Rejection.login }
   }
+}
+
+fn Session.log_in(edit self, token: Str, tokens: config.Tokens) -> Text {
+  match auth_throttle.verify_token_text(@socket, token, tokens) {
+    :valid(_) => @is_feed_reader = true
+    :invalid => fail Rejection.token
+    :try_later => fail Rejection.throttled
+  }
+
+  "OK\n"
 }
 
 fn save(push: Push) -> Text {

@@ -20,8 +20,8 @@ pub type BadTables = has_no_letters(Text) | folds_two_ways(Text)
 pub BadTables is Shown {
   fn text(self) -> LogLine {
     match self {
-      :has_no_letters(entry) => "in the tables, {entry} has no letters or digits"
-      :folds_two_ways(entry) => "in the tables, {entry} is folded in two different ways"
+      :has_no_letters(entry) => "{entry} has no letters or digits"
+      :folds_two_ways(entry) => "{entry} is folded in two different ways"
     }
   }
 }

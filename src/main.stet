@@ -1,29 +1,37 @@
-// FEED_TOKENS=NAME:TOKEN,... suddenly-news --listen HOST:PORT [--data DIR]
+// FEED_TOKENS=NAME:TOKEN,... suddenly-news --listen HOST:PORT --tables FILE [--data DIR]
 //
 // Collects headlines from feed readers, and tells editors what is suddenly news. README.md has the
 // protocol.
 import cli
 import net
+import settings
 import system
 import tasks
 import server/config
 import server/listener
 import server/saved_state
+import ./folding { Folding, Tables }
 import ./state { database }
 import ./talk
 
 data Options is cli.Cli {
   listen: net.Address,  // where feed readers and editors connect
+  tables: cli.File,     // the tables of spelling variants, such as tables.json
   data: cli.File?,      // the folder that holds the headlines and stories (data by default)
 }
 
-fn run_listener(address: net.Address, tokens: config.Tokens) {
+fn read_tables(file: Path) -> Folding {
+  tables = settings.json_file<Tables>(file)
+  Folding(tables) catch e { fail settings.invalid("--tables", "{e}") }
+}
+
+fn run_listener(address: net.Address, setup: talk.Setup) {
   has_listened = listener.serve(
     address.host,
     address.port,
     talk.options,
     port => Console.line("listening on {address.line_with_port(port)}"),
-    connection => talk.handle_connection(edit connection, tokens),
+    connection => talk.handle_connection(edit connection, setup),
     talk.send_goodbye,
   )
   if not has_listened { tasks.quit(1) }
@@ -34,9 +42,13 @@ fn run_listener(address: net.Address, tokens: config.Tokens) {
 fn main() {
   system.private_file_modes()  // so that this machine's other users can't read what it saves
   options = cli.read<Options>("suddenly-news")
-  tokens = config.tokens_from_env("FEED_TOKENS")
+  setup = talk.Setup {
+    tokens: config.tokens_from_env("FEED_TOKENS"),
+    folding: read_tables(options.tables.path()),
+  }
+
   data: Path = options.data?.path() else "data"
   with saved_state.Store = database.open_in(data, saved_state.Options {}) {
-    database.upkeep().run(() => run_listener(options.listen, tokens))
+    database.upkeep().run(() => run_listener(options.listen, setup))
   }
 }

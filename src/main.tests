@@ -1,6 +1,7 @@
 // These tests run the real main on a simulated network, disk and clock.
 import tasks
 import server/scenarios { checkpoint, power_loss, send_sigterm, set_disk_fault, start, write_bytes }
+import ./samples
 
 with scenarios
 
@@ -9,7 +10,14 @@ const token = "0123456789abcdef0123"
 fn with_server(scenario: fn()) {
   scenarios.run(
     main,
-    settings: ["FEED_TOKENS=reader:{token}", "--listen", "127.0.0.1:8090"],
+    settings: [
+      "FEED_TOKENS=reader:{token}",
+      "--listen",
+      "127.0.0.1:8090",
+      "--tables",
+      "tables.json",
+    ],
+    files: [("tables.json", samples.tables_json)],
     scenario,
   )
 }
@@ -112,4 +120,14 @@ test "a shutdown doesn't wait for an idle client" {
     expect since.exit_codes() == [0]
     expect checkpoint().at - since.at < 1000
   })
+}
+
+test "the server doesn't start with bad tables" {
+  for tables in [`{"speling": {}}`, `{"prefixes": ["-"]}`] {
+    settings = ["FEED_TOKENS=reader:{token}"]
+    scenarios.run(main, autostart: false, settings: settings, files: [("bad.json", tables)], () => {
+      server = scenarios.start_command("--listen 127.0.0.1:8090 --tables bad.json")
+      expect server.wait_for_exit(1s) == 2
+    })
+  }
 }

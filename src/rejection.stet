@@ -12,5 +12,7 @@ pub table Rejection | advice: Str {
   headline          | "a headline is 1 to 1000 bytes, with no control characters"
   old               | "that was published more than 15 days ago"
   future            | "that is dated more than a day from now"
+  quota             | "that outlet has too many headlines in that hour"
+  full              | "there are too many headlines in that hour"
   down              | "the headline may not have been saved, so send it again later"
 }

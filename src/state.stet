@@ -1,6 +1,7 @@
 // The stored data, and the rules that every change to it has to follow.
 import server/saved_state
 import server/store
+import ./folding { Folding }
 import ./headline { Fingerprint, Headline }
 import ./rejection { Rejection }
 
@@ -8,6 +9,10 @@ const retention = 24h * 15
 
 // This leaves room for a feed that has the wrong time zone.
 const max_time_ahead = 24h
+
+// These bound the server's memory and work, and stop a runaway feed from crowding out the others.
+const max_per_hour = 10_000
+const max_per_outlet_per_hour = 1_000
 
 // Headlines sort by when they appeared, and then by the order in which they arrived.
 pub type HeadlineKey = (Moment, Int)
@@ -24,6 +29,7 @@ pub type State {
   pub readonly headlines: store.Table<HeadlineKey, Headline, store.InMemory, HeadlineIndexes> =
     store.Table(),
   headlines_received: Int = 0,
+  quota_used: store.Table<(Moment, Text), Int> = store.Table(),  // by hour and folded outlet
 }
 
 pub State is store.Tables
@@ -41,13 +47,21 @@ pub State is saved_state.Stored {
 }
 
 // Returns false if the headline is here already. It then keeps the time at which it first arrived.
-pub fn State.add_headline(edit self, headline: Headline) -> Bool {
+pub fn State.add_headline(edit self, headline: Headline, folding: Folding) -> Bool {
   timing = headline.timing
   if timing.published < timing.received - retention { fail Rejection.old }
   if timing.published > timing.received + max_time_ahead { fail Rejection.future }
   if @headlines.count_by(it => it.fingerprint, headline.fingerprint()) > 0 { return false }
 
+  @use_quota(timing.appeared().round_down(1h), folding.outlet(headline.outlet))
   @headlines_received += 1
   @headlines.insert((timing.appeared(), @headlines_received), headline)
   true
+}
+
+fn State.use_quota(edit self, hour: Moment, outlet: Str) {
+  used = @quota_used.get((hour, outlet)) else 0
+  if used >= max_per_outlet_per_hour { fail Rejection.quota }
+  if @headlines.all().from(hour).before(hour + 1h).count() >= max_per_hour { fail Rejection.full }
+  @quota_used.put((hour, outlet), used + 1)
 }

@@ -5,6 +5,7 @@ import server/auth_throttle
 import server/config
 import server/listener
 import server/rules
+import ./folding { Folding }
 import ./headline { Headline, Timing }
 import ./protocol { Push }
 import ./rejection { Rejection }
@@ -18,9 +19,12 @@ pub const options: listener.Options = listener.Options {
   shutdown_timeout: 4s,
 }
 
+// What the operator supplied at startup.
+pub data Setup { tokens: config.Tokens, folding: Folding }
+
 type Session { socket: net.ConnId, is_feed_reader: Bool = false }
 
-pub fn handle_connection(edit connection: listener.Connection, tokens: config.Tokens) {
+pub fn handle_connection(edit connection: listener.Connection, setup: Setup) {
   var session = Session { socket: connection.socket }
   loop {
     connection.mark_idle()  // A shutdown doesn't wait for a connection that is between requests.
@@ -31,7 +35,7 @@ pub fn handle_connection(edit connection: listener.Connection, tokens: config.To
       continue
     }
 
-    reply = respond(edit session, line, tokens) catch e {
+    reply = respond(edit session, line, setup) catch e {
       reason = match e {
         Rejection(rejection) => rejection
         error.Error(failure) => {
@@ -56,10 +60,13 @@ pub fn send_goodbye(_socket: net.Conn, _reason: listener.EndReason) {}
 
 fn error_line(reason: Rejection) -> Text { "ERR {reason.name} - {reason.advice}\n" }
 
-fn respond(edit session: Session, line: [u8], tokens: config.Tokens) -> Text {
+fn respond(edit session: Session, line: [u8], setup: Setup) -> Text {
   match protocol.parse(line) {
-    :login(token) => session.log_in(token, tokens)
-    :push(push) => if session.is_feed_reader { save(push) } else { fail Rejection.login }
+    :login(token) => session.log_in(token, setup.tokens)
+    :push(push) => {
+      if not session.is_feed_reader { fail Rejection.login }
+      save(push, setup.folding)
+    }
   }
 }
 
@@ -73,10 +80,10 @@ fn Session.log_in(edit self, token: Str, tokens: config.Tokens) -> Text {
   "OK\n"
 }
 
-fn save(push: Push) -> Text {
+fn save(push: Push, folding: Folding) -> Text {
   database.change(rules.no_caller(), (state, tx) => {
     timing = Timing { published: push.published, received: tx.now }
-    is_new = state.add_headline(Headline { outlet: push.outlet, text: push.text, timing })
+    is_new = state.add_headline(Headline { outlet: push.outlet, text: push.text, timing }, folding)
     if is_new { "OK {timing.delivery().name}\n" } else { "OK duplicate\n" }
   })
 }

@@ -2,6 +2,8 @@
 import json
 import ./folding { Folding, Tables }
 import ./headline { Headline, Timing }
+import ./report { Report }
+import ./voices { Timeline }
 
 pub const tables_json: [u8] = embed "../tables.json"
 
@@ -15,6 +17,12 @@ pub fn sample_folding() -> Folding {
 pub const noon = Moment.from_seconds(1_803_888_000)
 
 // A headline that was published at `time`, and took `delay` to arrive.
-pub fn headline(time: Moment, outlet: Str, text: Str, delay: Duration = 0s) -> Headline {
+pub fn sent(time: Moment, outlet: Str, text: Str, delay: Duration = 0s) -> Headline {
   Headline { outlet, text, timing: Timing { published: time, received: time + delay } }
+}
+
+pub fn timeline_of(headlines: [Headline]) -> Timeline {
+  folding = sample_folding()
+  in_order = headlines.sorted_by(item => item.timing.appeared())
+  Timeline(in_order.map(item => Report(item, folding)))
 }

@@ -1,42 +1,42 @@
-import ./samples { headline, noon, sample_folding }
+import ./samples { noon, sample_folding, sent }
 
 test "an outlet that uses up its quota, under any spelling, doesn't shut out the others" {
   folding = sample_folding()
   var state = State.new()
   for i in 0..1_000 {
-    expect state.add_headline(headline(noon, "WAM", "Item {i}"), folding)
+    expect state.add_headline(sent(noon, "WAM", "Item {i}"), folding)
   }
 
-  expect state.add_headline(headline(noon + 59m, "وام", "More"), folding) fails :quota
-  expect not state.add_headline(headline(noon, "WAM", "Item 0"), folding)
-  expect state.add_headline(headline(noon + 1h, "WAM", "More"), folding)
-  expect state.add_headline(headline(noon, "Gulf News", "More"), folding)
+  expect state.add_headline(sent(noon + 59m, "وام", "More"), folding) fails :quota
+  expect not state.add_headline(sent(noon, "WAM", "Item 0"), folding)
+  expect state.add_headline(sent(noon + 1h, "WAM", "More"), folding)
+  expect state.add_headline(sent(noon, "Gulf News", "More"), folding)
 }
 
 test "an hour holds 10,000 headlines" {
   folding = sample_folding()
   var state = State.new()
   for i in 0..10_000 {
-    expect state.add_headline(headline(noon, "Outlet {i}", "Rain"), folding)
+    expect state.add_headline(sent(noon, "Outlet {i}", "Rain"), folding)
   }
 
-  expect state.add_headline(headline(noon + 59m, "WAM", "Rain"), folding) fails :full
-  expect state.add_headline(headline(noon + 1h, "WAM", "Rain"), folding)
+  expect state.add_headline(sent(noon + 59m, "WAM", "Rain"), folding) fails :full
+  expect state.add_headline(sent(noon + 1h, "WAM", "Rain"), folding)
 }
 
 test "a headline that's dated ahead doesn't become timely by being sent again when it's due" {
   folding = sample_folding()
   var state = State.new()
-  early = headline(noon + 4h, "WAM", "Rain", delay: -4h)
+  early = sent(noon + 4h, "WAM", "Rain", delay: -4h)
   expect state.add_headline(early, folding)
-  expect not state.add_headline(headline(noon + 4h, "WAM", "Rain"), folding)
+  expect not state.add_headline(sent(noon + 4h, "WAM", "Rain"), folding)
   expect state.headlines.all().to_list() == [((noon, 1), early)]
 }
 
 // Returns whether the store's rules allow this edit, to a State with one headline from noon.
 fn is_allowed(now: Moment, make_edit: fn(edit State)) -> Bool {
   var before = State.new()
-  before.headlines.insert((noon, 1), headline(noon, "WAM", "Rain"))
+  before.headlines.insert((noon, 1), sent(noon, "WAM", "Rain"))
 
   var after = copy before, tx = saved_state.fake_tx("", now)
   make_edit(edit after)
@@ -45,9 +45,6 @@ fn is_allowed(now: Moment, make_edit: fn(edit State)) -> Bool {
 }
 
 test "a saved headline can't be changed or removed" {
-  expect not is_allowed(
-    noon,
-    state => state.headlines.put((noon, 1), headline(noon, "WAM", "rain")),
-  )
+  expect not is_allowed(noon, state => state.headlines.put((noon, 1), sent(noon, "WAM", "rain")))
   expect not is_allowed(noon, state => state.headlines.remove((noon, 1)))
 }

@@ -1,0 +1,52 @@
+// A headline in its folded form, which is what gets compared and counted.
+import ./folding { Folding }
+import ./headline { Headline, Timing }
+
+// Only this many of a headline's key words make phrases, which bounds the memory that it takes.
+const max_phrase_words = 32
+
+// These set a credit or a label apart, as in "Fire in Marina tower - Gulf News".
+const separators: List<Text> = [" - ", " – ", " — "]
+
+pub data Report {
+  outlet: Text,
+  words: Text,    // its key words, with a space between each two
+  wording: Text,  // Headlines with the same wording are copies of each other.
+  timing: Timing,
+}
+
+pub fn Report.new(headline: Headline, folding: Folding) -> Report {
+  parts = parts_of(headline.text).map(part => folding.key_words(part))
+  main_part = parts.min_by(words => -words.size) else panic("a text has at least one part")
+  Report {
+    outlet: folding.outlet(headline.outlet),
+    words: parts.join([]).first_items(max_phrase_words).join(" "),
+    wording: main_part.join(" "),
+    timing: headline.timing,
+  }
+}
+
+fn parts_of(text: Str) -> List<Text> {
+  var marked = copy text
+  for separator in separators { marked = marked.replace(separator, " | ") }
+
+  marked.split_text(" | ").map(part => copy part)
+}
+
+pub fn Report.appeared(self) -> Moment { @timing.appeared() }
+
+// A phrase is one key word, or two in a row. One that's used twice is listed twice.
+pub fn Report.phrases(self) -> List<Str> {
+  var phrases = List<Str>(), start = 0, previous_start: Int? = none
+  for word in @words.words() {
+    end = start + word.size
+    phrases.push(word)
+    if previous_start is some(pair_start) { phrases.push(@words[pair_start..end]) }
+    previous_start = start
+    start = end + 1
+  }
+
+  phrases
+}
+
+pub fn is_pair(phrase: Str) -> Bool { phrase.has(' ') }

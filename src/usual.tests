@@ -1,0 +1,34 @@
+import ./samples { noon, sent, timeline_of }
+
+// A day on which each of these outlets has a headline of its own with the phrase in it.
+fn day_of(outlets: [Str], phrase: Str) -> Timeline {
+  timeline_of(outlets.map(outlet => sent(noon, outlet, "{phrase} by {outlet}x")))
+}
+
+test "a rate is the average number of voices in a day's span" {
+  usual = Usual([day_of(["b", "c", "d"], "Gold price"), day_of(["b", "c", "c"], "Gold rush")])
+  expect usual.rate("gold") == Rate { voices: 5, days: 2 }
+  expect usual.rate("gold price") == Rate { voices: 3, days: 2 }
+  expect usual.rate("silver") == Rate { voices: 0, days: 2 }
+}
+
+test "copies don't add to the rate" {
+  day = timeline_of([sent(noon, "b", "Gold price"), sent(noon, "c", "Gold price")])
+  expect Usual([day]).rate("gold") == Rate { voices: 1, days: 1 }
+}
+
+test "days that are empty, or that only one feed's backlog covers, don't lower the rate" {
+  usual = Usual([day_of(["b", "c", "d"], "Gold"), day_of(["e"], "Rain"), timeline_of([])])
+  expect usual.rate("gold") == Rate { voices: 3, days: 1 }
+  expect Usual([timeline_of([])]).days == 0
+}
+
+test "each span holds the last hour's time of day, with 20 minutes to spare" (seconds: u16) {
+  now = noon + 1s * Int(seconds)
+  expect spans(now).size == 14
+  for i, span in spans(now) {
+    same_time = now - 24h * (i + 1)
+    expect span.from <= same_time - 80m and same_time + 20m <= span.before
+    expect span.before - span.from == 2h
+  }
+}

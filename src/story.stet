@@ -1,0 +1,71 @@
+// A story: which headlines belong to it, and how it's doing.
+import ./report { Report, is_pair }
+
+// A story's pace is its number of voices in this long.
+pub const pace_span = 30m
+
+// A story is breaking for this long after it began.
+const breaking_span = 30m
+
+// How long a story can go without a rise before it's fading, and before it's over.
+const fading_after = 30m
+pub const over_after = 6h
+
+// What a phrase says about a headline that uses it.
+pub type Role =
+  | telling     // It's rare and most of the story uses it, so the headline belongs.
+  | sufficient  // It's in everyday use, but it's all that the story has to go by.
+  | supporting  // The headline belongs if it has another of the story's phrases too.
+
+pub type StoryId = Int where it >= 1
+
+pub data Story {
+  phrases: Map<Text, Role>,
+  noticed: Moment,
+  began: Moment,      // when its earliest headline appeared
+  last_rise: Moment,  // when the latest voice joined a burst of one of its phrases
+  pace: Size = 0,
+  peak_pace: Size = 0,
+}
+
+pub type Status = breaking | developing | fading | over
+
+pub fn Story.status(self, now: Moment) -> Status {
+  if now - @last_rise >= over_after {
+    :over
+  } else if now - @last_rise >= fading_after or @pace * 2 < @peak_pace {
+    :fading
+  } else if now - @began < breaking_span {
+    :breaking
+  } else {
+    :developing
+  }
+}
+
+// Weakest first. The better a headline fits, the longer it may come before the story's earliest
+// one. So a scoop is found, but this morning's routine item isn't taken for one.
+table Fit     | reach: Duration {
+  sufficient  | 10m
+  two_phrases | 30m
+  telling     | 3h
+}
+
+// Returns none if the headline doesn't belong. If it belongs to several stories, the highest wins.
+pub fn Story.score(self, report: Report) -> (Int, Int)? {
+  used = Set.of(report.phrases().filter(phrase => @phrases.has(phrase))).keys()
+  separate = used.count(phrase => not used.any(other => is_word_of(phrase, other)))
+  fit: Fit = if used.any(phrase => @phrases[phrase] is :telling) {
+    :telling
+  } else if separate >= 2 {
+    :two_phrases
+  } else if used.any(phrase => @phrases[phrase] is :sufficient) {
+    :sufficient
+  } else {
+    return none
+  }
+
+  if @began - report.appeared() > fit.reach { return none }
+  (Int(fit), used.size)
+}
+
+fn is_word_of(word: Str, phrase: Str) -> Bool { is_pair(phrase) and phrase.words().has(word) }

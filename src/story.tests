@@ -1,0 +1,40 @@
+import ./samples { noon, sample_folding, sent }
+
+fn story_with(phrases: [(Text, Role)]) -> Story {
+  Story { phrases: Map.of_pairs(copy phrases), noticed: noon, began: noon, last_rise: noon }
+}
+
+fn belongs(story: Story, time: Moment, text: Str) -> Bool {
+  story.score(Report(sent(time, "WAM", text), sample_folding())) is not none
+}
+
+test "a headline belongs if it has a telling phrase, or two separate ones" {
+  story = story_with([
+    ("marina tower", :telling),
+    ("fire", :supporting),
+    ("civil", :supporting),
+    ("defence", :supporting),
+    ("civil defence", :supporting),
+  ])
+  expect belongs(story, noon, "Smoke over Marina tower")
+  expect belongs(story, noon, "Civil Defence tackles the fire")
+  expect not belongs(story, noon, "Fire after fire in Ajman")
+  expect not belongs(story, noon, "Civil Defence holds a drill")
+}
+
+test "the better a headline fits, the earlier it may be" {
+  story = story_with([("hormuz", :telling), ("oil", :sufficient), ("ship", :supporting)])
+  for (text, reach) in [("Hormuz", 3h), ("Oil on a ship", 30m), ("Oil", 10m)] {
+    expect belongs(story, noon - reach, text) and belongs(story, noon + 9h, text)
+    expect not belongs(story, noon - reach - 1s, text)
+  }
+}
+
+test "a story breaks, develops, fades and is over" {
+  story = Story { ..story_with([]), last_rise: noon + 20m, pace: 4, peak_pace: 8 }
+  expect story.status(noon + 29m) is :breaking
+  expect story.status(noon + 30m) is :developing
+  expect Story { ..story, pace: 3 }.status(noon + 29m) is :fading
+  expect story.status(noon + 50m) is :fading
+  expect story.status(noon + 20m + 6h) is :over
+}

@@ -1,0 +1,220 @@
+// Gathers the phrases that rise together into stories, and files each headline under one of them.
+import ./bursts { Burst, burst_among, min_voices, window }
+import ./report { is_pair }
+import ./story { Role, Story, StoryId, pace_span }
+import ./usual { Usual }
+import ./voices { Timeline }
+
+const max_phrases_per_story = 40
+
+// The stories that aren't over, and the story that each of the timeline's headlines is filed under.
+// A headline stays where it was filed, even once that story is over.
+pub data Stories { open: Map<StoryId, Story>, filed: List<StoryId?>, next_id: StoryId }
+
+type Gathering {
+  timeline: read Timeline,
+  now: Moment,
+  bursts: Map<Text, Burst>,
+  stories: Stories,
+  members: Map<StoryId, List<Size>> = Map(),    // each story's headlines
+  by_phrase: Map<Text, List<StoryId>> = Map(),  // the open stories that have each phrase
+}
+
+// Brings the stories up to date with the timeline.
+pub fn gather(timeline: Timeline, usual: Usual, take stories: Stories, now: Moment) -> Stories {
+  require stories.filed.size == timeline.reports.size
+
+  // A pair of words is more specific than one, so it gets the first chance to open a story. Two
+  // fires at once are then two stories, and not one about "fire".
+  found = bursts.find(timeline, usual, now)
+    .sorted_by(burst => (not is_pair(burst.phrase), -burst.voices.size))
+
+  var gathering = Gathering(timeline, found, stories, now)
+  gathering.file(timeline.positions())
+  for id in gathering.stories.open.keys() { gathering.grow(id) }
+
+  for burst in found { gathering.try_to_open(burst) }
+
+  gathering.file(timeline.positions())
+  for id in gathering.stories.open.keys() { gathering.measure(id) }
+
+  gathering.stories
+}
+
+fn Gathering.new(
+  timeline: Timeline,
+  found: [Burst],
+  take stories: Stories,
+  now: Moment,
+) -> Gathering {
+  var members = Map<StoryId, List<Size>>(), by_phrase = Map<Text, List<StoryId>>()
+  for at, filing in stories.filed {
+    if filing is some(id) { members.get_or_insert(id, []).push(at) }
+  }
+
+  for id, story in stories.open {
+    for phrase, _ in story.phrases { by_phrase.get_or_insert(phrase, []).push(id) }
+  }
+
+  by_name = Map.of(found, burst => (burst.phrase, burst))
+  Gathering { timeline, now, bursts: by_name, stories, members, by_phrase }
+}
+
+// ## Filing headlines
+
+// Goes from the latest to the earliest, so that a story is followed back to where it began.
+fn Gathering.file(edit self, positions: [Size]) {
+  for _, at in reverse positions {
+    if @stories.filed[at] is none and @best_story(at) is some(id) { @file_under(id, at) }
+  }
+}
+
+fn Gathering.file_under(edit self, id: StoryId, at: Size) {
+  @stories.filed[at] = id
+  @members.get_or_insert(id, []).push(at)
+  edit story = @stories.open[id]
+  story.began = min(story.began, @timeline.reports[at].appeared())
+}
+
+// Of two stories that fit equally well, the newer one gets the headline.
+fn Gathering.best_story(self, at: Size) -> StoryId? {
+  report = @timeline.reports[at]
+  var candidates = Set<StoryId>()
+  for phrase in report.phrases() {
+    if @by_phrase.get(phrase) is some(ids) { candidates.extend(ids) }
+  }
+
+  scored = candidates.keys().filter_map(id => (try @stories.open[id].score(report), id))
+  (try scored.max()).1
+}
+
+// The story's headlines from the last hour, in order.
+fn Gathering.recent_members(self, id: StoryId) -> List<Size> {
+  members = @members.get(id) else return []
+  members.filter(at => @now - @timeline.reports[at].appeared() < window).sorted()
+}
+
+// ## Gathering phrases
+
+// Returns the bursting phrases that rise together with these headlines, most used first. Either at
+// least half of the phrase's voices are among them, or at least half of their voices use it.
+fn Gathering.companions(self, positions: [Size]) -> List<(Text, Role)> {
+  all_voices = @timeline.fresh_voices(positions, window, @now).size
+  var found = List<(Size, Text, Role)>()
+  for phrase, carriers in @timeline.carriers(positions) {
+    burst = @bursts.get(phrase) else continue
+    voices = @timeline.fresh_voices(carriers, window, @now).size
+    is_typical = voices * 2 >= all_voices
+    if voices >= 2 and (is_typical or voices * 2 >= burst.voices.size) {
+      role: Role = if is_typical and burst.usual.is_rare() { :telling } else { :supporting }
+      found.push((voices, phrase, role))
+    }
+  }
+
+  found.sorted_by(((voices, _, _)) => -voices).map(((_, phrase, role)) => (phrase, role))
+}
+
+// Adds the story's companions to it, and then their headlines, until there are no more.
+fn Gathering.grow(edit self, id: StoryId) {
+  loop {
+    var carriers = Set<Size>()
+    for (phrase, role) in @companions(@recent_members(id)) {
+      if @add_phrase(id, phrase, role) { carriers.extend(@bursts[phrase].carriers) }
+    }
+
+    if carriers.is_empty() { return }
+    @file(carriers.keys().sorted())
+  }
+}
+
+// Returns whether the story gained anything. A phrase's role can get stronger, but never weaker.
+fn Gathering.add_phrase(edit self, id: StoryId, phrase: Str, role: Role) -> Bool {
+  edit phrases = @stories.open[id].phrases
+  if phrases.get(phrase) is some(old_role) {
+    if Int(role) >= Int(old_role) { return false }
+  } else {
+    if phrases.size >= max_phrases_per_story { return false }
+    @by_phrase.get_or_insert(phrase, []).push(id)
+  }
+
+  phrases[phrase] = role
+  true
+}
+
+// ## Opening stories
+
+// Opens a story if the phrase is bursting even without the headlines that other stories have.
+fn Gathering.try_to_open(edit self, candidate: Burst) {
+  if @is_part_of_rising_story(candidate.phrase) { return }
+  unfiled = candidate.carriers.filter(at => @stories.filed[at] is none)
+  seed = burst_among(@timeline, unfiled, candidate.phrase, candidate.usual, @now) else return
+  @open(seed)
+}
+
+fn Gathering.is_part_of_rising_story(self, phrase: Str) -> Bool {
+  ids = @by_phrase.get(phrase) else return false
+  ids.any(id => @now - @stories.open[id].last_rise < window)
+}
+
+fn Gathering.open(edit self, seed: Burst) {
+  id = @stories.next_id
+  @stories.next_id += 1
+  times = seed.voices.map(at => @timeline.reports[at].appeared())
+  @stories.open[id] = Story {
+    phrases: Map(),
+    noticed: @now,
+    began: times[0],
+    last_rise: times[times.size - 1],
+  }
+
+  _ = @add_phrase(id, seed.phrase, :supporting)
+  for (phrase, role) in @companions(seed.voices) { _ = @add_phrase(id, phrase, role) }
+
+  // Some of a routine phrase's voices are just routine. They're left out if the rest stand out.
+  var founders =
+    seed.voices.filter(at => @stories.open[id].score(@timeline.reports[at]) is not none)
+  if founders.size < min_voices or founders.size * 2 <= seed.voices.size {
+    _ = @add_phrase(id, seed.phrase, :sufficient)
+    founders = seed.voices
+  }
+
+  @stories.open[id].began = @timeline.reports[founders[0]].appeared()
+  for at in founders { @file_under(id, at) }
+
+  var carriers = Set<Size>()
+  for phrase, _ in @stories.open[id].phrases { carriers.extend(@bursts[phrase].carriers) }
+
+  @file(carriers.keys().sorted())
+  @grow(id)
+}
+
+// ## Rising and fading
+
+fn Gathering.measure(edit self, id: StoryId) {
+  recent = @recent_members(id)
+  var story = @stories.open[id]
+  for phrase, carriers in @timeline.carriers(recent) {
+    if not story.phrases.has(phrase) { continue }
+    overall = @bursts.get(phrase) else continue
+    burst = burst_among(@timeline, carriers, phrase, overall.usual, @now) else continue
+    for at in burst.voices {
+      story.last_rise = max(story.last_rise, @timeline.reports[at].appeared())
+    }
+  }
+
+  story.pace = @timeline.fresh_voices(recent, pace_span, @now).size
+  story.peak_pace = max(story.peak_pace, @busiest_span(id))
+  @stories.open[id] = story
+}
+
+// Backlog counts toward the peak, though never toward the pace. So it can show that a story is
+// fading, but can't make it look as if it were rising.
+fn Gathering.busiest_span(self, id: StoryId) -> Size {
+  var spans = Map<Int, List<Size>>()
+  for at in @members.get(id) else return 0 {
+    age = @now - @timeline.reports[at].appeared()
+    spans.get_or_insert(age.ms() / pace_span.ms(), []).push(at)
+  }
+
+  spans.map((_, positions) => @timeline.voices(positions).size).max() else 0
+}

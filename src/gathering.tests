@@ -1,0 +1,117 @@
+import ./headline { Headline }
+import ./samples { noon, sent, timeline_of }
+
+// Reviews every five minutes with the headlines that have arrived by then, as the server would.
+// Returns each story with its headlines' outlets, in order.
+fn stories_at(end: Moment, headlines: [Headline], usual: Usual) -> List<(Story, Text)> {
+  var stories = Stories { open: Map(), filed: [], next_id: 1 }, known = List<Headline>()
+  for minutes_left in reverse 0..25 {
+    now = end - 5m * minutes_left
+    arrived = headlines
+      .filter(item => item.timing.received <= now)
+      .sorted_by(item => item.timing.appeared())
+    stories.filed = arrived.map(item => stories.filed[try known.find(item)])
+    stories = gather(timeline_of(arrived), usual, stories, now)
+    known = arrived
+  }
+
+  stories.open.map((id, story) => {
+    var outlets = List<Text>()
+    for at, item in known {
+      if stories.filed[at] == id { outlets.push(item.outlet) }
+    }
+
+    (story, outlets.join(" "))
+  })
+}
+
+fn outlets_at(end: Moment, headlines: [Headline], usual: Usual) -> List<Text> {
+  stories_at(end, headlines, usual).map(((_, outlets)) => outlets)
+}
+
+// A history in which one outlet uses these words every day.
+fn routine(text: Str) -> Usual { Usual([timeline_of([sent(noon, "z", text)])]) }
+
+// Outlets B, C and D report a fire, starting at noon.
+fn marina_fire() -> List<Headline> {
+  [
+    sent(noon, "B", "Fire breaks out in Marina tower"),
+    sent(noon + 2m, "C", "Marina tower evacuated as fire spreads"),
+    sent(noon + 4m, "D", "Crews battle Marina tower fire"),
+  ]
+}
+
+test "phrases that rise together are one story, in Arabic and English" {
+  headlines = marina_fire() + [
+    sent(noon + 6m, "E", "حريق ضخم ببرج في المارينا"),
+    sent(noon + 7m, "F", "Oil steady"),
+    sent(noon + 8m, "G", "Crews battle Marina tower fire - G"),
+  ]
+  [(story, outlets)] = stories_at(noon + 10m, headlines, Usual([])) else panic("not one story")
+  expect outlets == "B C D E G"
+  expect story.phrases.keys().sorted() == ["fire", "marina", "marina tower", "tower"]
+  expect story.began == noon and story.noticed == noon + 5m
+  expect story.pace == 4 and story.status(noon + 10m) is :breaking
+}
+
+test "two events that share a routine word are two stories" {
+  delay = each(0m, 20m)
+  headlines = marina_fire() + [
+    sent(noon + delay, "P", "Sharjah warehouse gutted by fire"),
+    sent(noon + delay, "Q", "Fire at Sharjah warehouse"),
+    sent(noon + delay, "R", "Huge Sharjah warehouse fire seen for miles"),
+  ]
+  expect outlets_at(noon + 25m, headlines, routine("fire")).sorted() == ["B C D", "P Q R"]
+}
+
+test "a scoop is found, and an earlier routine item isn't taken for one" {
+  earlier = [
+    sent(noon - 2h, "A", "Smoke seen over Marina tower"),
+    sent(noon - 150m, "X", "Fire drill at office tower"),
+  ]
+  [(story, outlets)] = stories_at(noon + 5m, earlier + marina_fire(), routine("fire, a tower"))
+    else panic("not one story")
+  expect outlets == "A B C D"
+  expect story.began == noon - 2h and story.status(noon + 5m) is :developing
+}
+
+test "a routine phrase that bursts is a story, without its routine headlines" {
+  before = sent(noon - 40m, "X", "Dubai airport opens lounge")
+  closure = List.filled_by(4, i => sent(noon, "N{i}", "Dubai airport {i} closed"))
+  expect outlets_at(noon, [before] + closure, routine("Dubai airport")) == ["N0 N1 N2 N3"]
+}
+
+test "a story fades when its voices fall away, and can rise again" {
+  again = List.filled_by(3, i => sent(noon + 90m, "N{i}", "Marina tower {i} collapses"))
+  for (minutes, expected) in [(25, story.Status.breaking), (35, :fading), (90, :developing)] {
+    now = noon + 1m * minutes
+    [(found, _)] = stories_at(now, marina_fire() + again, Usual([])) else panic("not one story")
+    expect found.status(now) == expected
+  }
+}
+
+test "one outlet can't keep a story rising" {
+  updates = List.filled_by(20, i => sent(noon + 5m * (i + 1), "B", "Marina tower latest {i}"))
+  [(story, _)] =
+    stories_at(noon + 100m, marina_fire() + updates, Usual([])) else panic("not one story")
+  expect story.last_rise < noon + 1h and story.status(noon + 100m) is :fading
+}
+
+test "the timely end of a backlog belongs to an old story, and isn't breaking" {
+  // The feeds were down for five hours, and the story broke as they failed.
+  backlog = List.filled_by(60, i => {
+    age = 5m * i
+    sent(noon - age, "N{i}", "Marina tower {i}", delay: age)
+  })
+
+  [(story, _)] = stories_at(noon, backlog, Usual([])) else panic("not one story")
+  expect story.began == noon - 295m and story.status(noon) is :developing
+}
+
+test "backlog can show who was first, but doesn't add to a story's pace" {
+  backlog = List.filled_by(9, i => sent(noon - 15m, "N{i}", "Marina tower {i}", delay: 25m))
+  [(story, outlets)] =
+    stories_at(noon + 10m, marina_fire() + backlog, Usual([])) else panic("not one story")
+  expect outlets.starts_with("N0 ") and story.began == noon - 15m
+  expect story.pace == 3 and story.last_rise == noon + 4m
+}

@@ -1,5 +1,5 @@
 import ./headline { Headline }
-import ./samples { noon, sent, timeline_of }
+import ./samples { marina_fire, noon, sent, timeline_of }
 
 // Reviews every five minutes with the headlines that have arrived by then, as the server would.
 // Returns each story with its headlines' outlets, in order.
@@ -31,15 +31,6 @@ fn outlets_at(end: Moment, headlines: [Headline], usual: Usual) -> List<Text> {
 
 // A history in which one outlet uses these words every day.
 fn routine(text: Str) -> Usual { Usual([timeline_of([sent(noon, "z", text)])]) }
-
-// Outlets B, C and D report a fire, starting at noon.
-fn marina_fire() -> List<Headline> {
-  [
-    sent(noon, "B", "Fire breaks out in Marina tower"),
-    sent(noon + 2m, "C", "Marina tower evacuated as fire spreads"),
-    sent(noon + 4m, "D", "Crews battle Marina tower fire"),
-  ]
-}
 
 test "phrases that rise together are one story, in Arabic and English" {
   headlines = marina_fire() + [

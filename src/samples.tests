@@ -3,6 +3,8 @@ import json
 import ./folding { Folding, Tables }
 import ./headline { Headline, Timing }
 import ./report { Report }
+import ./review { Cache, review }
+import ./state { State }
 import ./voices { Timeline }
 
 pub const tables_json: [u8] = embed "../tables.json"
@@ -25,4 +27,24 @@ pub fn timeline_of(headlines: [Headline]) -> Timeline {
   folding = sample_folding()
   in_order = headlines.sorted_by(item => item.timing.appeared())
   Timeline(in_order.map(item => Report(item, folding)))
+}
+
+// Outlets B, C and D report a fire, starting at noon.
+pub fn marina_fire() -> List<Headline> {
+  [
+    sent(noon, "B", "Fire breaks out in Marina tower"),
+    sent(noon + 2m, "C", "Marina tower evacuated as fire spreads"),
+    sent(noon + 4m, "D", "Crews battle Marina tower fire"),
+  ]
+}
+
+// Adds the headlines, and then reviews the State as a server that has just started would.
+pub fn add_and_review(edit state: State, headlines: [Headline], now: Moment) {
+  folding = sample_folding()
+  for item in headlines {
+    _ = state.add_headline(item, folding) catch e { panic("{e.name}") }
+  }
+
+  (update, _) = review(state, Cache(), folding, now)
+  state.apply(update)
 }

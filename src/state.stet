@@ -4,6 +4,7 @@ import server/store
 import ./folding { Folding }
 import ./headline { Fingerprint, Headline }
 import ./rejection { Rejection }
+import ./story { Story, StoryId }
 
 const retention = 24h * 15
 
@@ -25,11 +26,33 @@ pub HeadlineIndexes is store.Indexes<HeadlineKey, Headline> {
   }
 }
 
+// Says which story a headline belongs to.
+pub data Filing { story: StoryId, is_copy: Bool }
+
+pub data FilingIndexes { story: store.Index<Int> }
+
+pub FilingIndexes is store.Indexes<HeadlineKey, Filing> {
+  fn add_keys(edit self, _key: HeadlineKey, filing: Filing) { @story.add(filing.story) }
+}
+
+pub data StoryIndexes { last_rise: store.Index<Moment> }
+
+pub StoryIndexes is store.Indexes<StoryId, Story> {
+  fn add_keys(edit self, _id: StoryId, story: Story) { @last_rise.add(story.last_rise) }
+}
+
 pub type State {
   pub readonly headlines: store.Table<HeadlineKey, Headline, store.InMemory, HeadlineIndexes> =
     store.Table(),
   headlines_received: Int = 0,
   quota_used: store.Table<(Moment, Text), Int> = store.Table(),  // by hour and folded outlet
+
+  pub readonly stories: store.Table<StoryId, Story, store.InMemory, StoryIndexes> = store.Table(),
+  pub readonly filings: store.Table<HeadlineKey, Filing, store.InMemory, FilingIndexes> =
+    store.Table(),
+  pub readonly next_story_id: StoryId = 1,
+  pub readonly history_days: Size = 0,  // how many days the usual rates were last taken from
+  pub readonly revision: Int = 0,       // the number of Updates so far
 }
 
 pub State is store.Tables
@@ -45,6 +68,8 @@ pub State is saved_state.Stored {
     tx.guard_rule("a headline is never changed or removed", headlines_are_fixed)
   }
 }
+
+// ## Headlines
 
 // Returns false if the headline is here already. It then keeps the time at which it first arrived.
 pub fn State.add_headline(edit self, headline: Headline, folding: Folding) -> Bool {
@@ -64,4 +89,39 @@ fn State.use_quota(edit self, hour: Moment, outlet: Str) {
   if used >= max_per_outlet_per_hour { fail Rejection.quota }
   if @headlines.all().from(hour).before(hour + 1h).count() >= max_per_hour { fail Rejection.full }
   @quota_used.put((hour, outlet), used + 1)
+}
+
+// ## Stories
+
+pub fn State.stories_risen_after(self, time: Moment) -> List<(StoryId, Story)> {
+  @stories.all_by(it => it.last_rise).after(time).to_list()
+}
+
+// What a review found to be new or different, in the State that had this `revision`.
+pub data Update {
+  revision: Int,
+  history_days: Size,
+  stories: Map<StoryId, Story>,
+  filings: List<(HeadlineKey, Filing)>,
+}
+
+pub fn State.is_changed_by(self, update: Update) -> Bool {
+  update.history_days != @history_days
+    or not update.stories.is_empty()
+    or not update.filings.is_empty()
+}
+
+pub fn State.apply(edit self, update: Update) {
+  // An earlier Update may have been saved after its change reported a failure. This one could then
+  // give the same number to a different story, so it's left for the next review to redo.
+  if update.revision != @revision { return }
+
+  @revision += 1
+  @history_days = update.history_days
+  for id, story in update.stories {
+    @stories.put(id, story)
+    @next_story_id = max(@next_story_id, id + 1)
+  }
+
+  for (key, filing) in update.filings { @filings.put(key, filing) }
 }

@@ -1,0 +1,100 @@
+import ./folding { Tables }
+import ./headline { Headline }
+import ./samples { add_and_review, marina_fire, noon, sample_folding, sent }
+
+fn gold_prices(time: Moment) -> List<Headline> {
+  List.filled_by(4, i => sent(time, "N{i}", "Gold price {time.seconds()}{i}"))
+}
+
+test "what's routine at one hour is news at another" {
+  var state = State.new()
+  add_and_review(edit state, gold_prices(noon - 48h) + gold_prices(noon - 24h + 15m), noon - 1h)
+  add_and_review(edit state, gold_prices(noon), noon)
+  expect state.stories.size() == 0 and state.history_days == 2
+
+  add_and_review(edit state, gold_prices(noon + 9h), noon + 9h)
+  expect state.stories.size() == 1
+}
+
+test "new tables apply to the history too, so they don't make a routine phrase look new" {
+  var state = State.new()
+  add_and_review(edit state, gold_prices(noon - 24h) + gold_prices(noon), noon)
+  renamed = Folding(Tables { spellings: Map.of_pairs([("bullion", ["gold"])]) })
+  expect review(state, Cache(), renamed, noon).0.stories.is_empty()
+}
+
+test "a review that finds nothing new changes nothing" {
+  var state = State.new()
+  add_and_review(edit state, marina_fire(), noon + 5m)
+  expect state.stories.size() == 1 and state.filings.size() == 3
+  expect not state.is_changed_by(review(state, Cache(), sample_folding(), noon + 6m).0)
+}
+
+test "a story that's over stays as it was, and its phrases can open a new one" {
+  var state = State.new()
+  add_and_review(edit state, marina_fire(), noon + 5m)
+  first = state.stories.get(1)
+
+  later = List.filled_by(3, i => sent(noon + 7h, "N{i}", "Marina tower {i}"))
+  add_and_review(edit state, later, noon + 7h)
+  expect state.stories.get(1) == first
+  expect state.filings.all().values().map(filing => filing.story) == [1, 1, 1, 2, 2, 2]
+}
+
+test "a headline becomes a copy when backlog brings its original" {
+  var state = State.new()
+  add_and_review(edit state, marina_fire(), noon + 5m)
+  original = sent(noon - 1h, "wire", "Fire breaks out in Marina tower", delay: 70m)
+  add_and_review(edit state, [original], noon + 10m)
+  expect state.filings.all().values().map(filing => filing.is_copy) == [false, true, false, false]
+}
+
+test "an update from an out-of-date State is dropped" {
+  var state = State.new()
+  for item in marina_fire() { _ = state.add_headline(item, sample_folding()) }
+
+  (stale, _) = review(state, Cache(), sample_folding(), noon + 5m)
+  add_and_review(edit state, [], noon + 6m)
+  state.apply(stale)
+  expect state.stories.get(1)?.noticed == noon + 6m
+}
+
+type Few = Int where 0 <= it < 5
+
+table Delay | span: Duration {
+  prompt    | 0s
+  hours     | 2h
+  yesterday | 24h
+}
+
+type Step = push(outlet: Few, topic: Few, delay: Delay) | pause | sleep
+type Steps = List<Step> where it.size <= 40
+
+test "the cache never changes what a review finds, and a story begins with its first headline" (
+  steps: Steps,
+) {
+  folding = sample_folding()
+  var state = State.new(), cache = Cache(), now = noon + 5m
+  add_and_review(edit state, marina_fire(), now)
+  for i, step in steps {
+    match step {
+      :push(outlet, topic, delay) => {
+        text = "{["Marina tower", "Fire", "Gold"][topic % 3]} {i}"
+        _ = state.add_headline(
+          sent(now - delay.span, "N{outlet}", text, delay: delay.span),
+          folding,
+        )
+      }
+      :pause => now += 7m
+      :sleep => now += 8h
+    }
+
+    (update, next_cache) = review(state, cache, folding, now)
+    expect update == review(state, Cache(), folding, now).0
+    cache = next_cache
+    state.apply(update)
+    for (id, story) in state.stories.all().to_list() {
+      expect state.filings.all_with_key(it => it.story, id).keys()[0].0 == story.began
+    }
+  }
+}

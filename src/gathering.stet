@@ -192,19 +192,27 @@ fn Gathering.open(edit self, seed: Burst) {
 
 fn Gathering.measure(edit self, id: StoryId) {
   recent = @recent_members(id)
-  var story = @stories.open[id]
-  for phrase, carriers in @timeline.carriers(recent) {
+  last_rise = @last_rise(@stories.open[id], recent)
+  pace = @timeline.fresh_voices(recent, pace_span, @now).size
+  busiest = @busiest_span(id)
+
+  edit story = @stories.open[id]
+  story.last_rise = last_rise
+  story.pace = pace
+  story.peak_pace = max(story.peak_pace, busiest)
+}
+
+// A story is rising while one of its phrases is bursting among its own headlines.
+fn Gathering.last_rise(self, story: Story, recent_members: [Size]) -> Moment {
+  var latest = story.last_rise
+  for phrase, carriers in @timeline.carriers(recent_members) {
     if not story.phrases.has(phrase) { continue }
     overall = @bursts.get(phrase) else continue
     burst = burst_among(@timeline, carriers, phrase, overall.usual, @now) else continue
-    for at in burst.voices {
-      story.last_rise = max(story.last_rise, @timeline.reports[at].appeared())
-    }
+    for at in burst.voices { latest = max(latest, @timeline.reports[at].appeared()) }
   }
 
-  story.pace = @timeline.fresh_voices(recent, pace_span, @now).size
-  story.peak_pace = max(story.peak_pace, @busiest_span(id))
-  @stories.open[id] = story
+  latest
 }
 
 // Backlog counts toward the peak, though never toward the pace. So it can show that a story is

@@ -10,6 +10,7 @@ import tasks
 import server/config
 import server/listener
 import server/saved_state
+import ./desk
 import ./folding { Folding, Tables }
 import ./state { database }
 import ./talk
@@ -33,6 +34,7 @@ fn run_listener(address: net.Address, setup: talk.Setup) {
     port => Console.line("listening on {address.line_with_port(port)}"),
     connection => talk.handle_connection(edit connection, setup),
     talk.send_goodbye,
+    background: () => desk.run(setup.folding),
   )
   if not has_listened { tasks.quit(1) }
 }

@@ -1,6 +1,8 @@
 // These tests run the real main on a simulated network, disk and clock.
 import tasks
-import server/scenarios { checkpoint, power_loss, send_sigterm, set_disk_fault, start, write_bytes }
+import server/scenarios {
+  checkpoint, power_loss, send_sigterm, set_disk_fault, start, wait, write_bytes,
+}
 import ./samples
 
 with scenarios
@@ -130,4 +132,54 @@ test "the server doesn't start with bad tables" {
       expect server.wait_for_exit(1s) == 2
     })
   }
+}
+
+// ## Stories
+
+const fire_items: List<Text> = [
+  "صحيفة البيان |  عاجل | حَريـق في بُرج بالمارينا\u{200f} ",
+  "Gulf News | Fire breaks out in Marina tower",
+  "The National | Crews battle Marina tower fire",
+]
+
+// Waits for a review, and returns the list of stories.
+fn read_stories() -> Text {
+  wait(6s)
+  send("editor", "STORIES")
+}
+
+test "headlines from feed readers at once make one story, which quotes the first exactly" {
+  with_server(() => {
+    began = now() - 5m
+    simulate(only: [], () => {
+      _ = tasks.map_index(3, i => push("feed-{i}", began + 1m * i, fire_items[i]))
+    })
+
+    [count, _, story, _, first] = read_stories().lines() else panic("not one story")
+    expect count == "OK 4"
+    expect story.starts_with("story 1 breaking began 2027-03-01T12:55:0")
+    expect first.ends_with("+04:00 {fire_items[0]}")
+  })
+}
+
+test "a backlog makes no story" {
+  with_server(() => {
+    for item in fire_items { expect push("feed", now() - 25m, item) == "OK late" }
+
+    expect read_stories() == "OK 1\nhistory 0 days"
+  })
+}
+
+test "whatever fails during a review, the story is opened once" {
+  with_server(() => {
+    for item in fire_items { expect push("feed", now(), item) == "OK timely" }
+
+    simulate(() => wait(6s))
+    listing = read_stories()
+    expect listing.starts_with("OK 4\nhistory 0 days\nstory 1 breaking")
+
+    power_loss()
+    start([])
+    expect send("later", "STORIES") == listing
+  })
 }

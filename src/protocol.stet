@@ -5,19 +5,30 @@ import ./rejection { Rejection }
 
 pub data Push { published: Moment, outlet: OutletName, text: HeadlineText }
 
-pub type Request = login(token: Text) | push(Push)
+pub type Request = login(token: Text) | push(Push) | stories(skip: Size)
 
 pub fn parse(line: [u8]) -> Request {
   (command, arguments) = line.cut(' ')
   match command.utf8() else fail Rejection.unknown {
     "LOGIN" => :login(required(arguments))
     "PUSH" => :push(parse_push(required(arguments)))
+    "STORIES" => match numbers(arguments)[..] {
+      [] => :stories(0)
+      [skip] => :stories(skip)
+      else => fail Rejection.usage
+    }
     else => fail Rejection.unknown
   }
 }
 
 fn required(arguments: [u8]?) -> Str {
   (arguments else fail Rejection.usage).utf8() else fail Rejection.encoding
+}
+
+fn numbers(arguments: [u8]?) -> List<Size> {
+  (arguments else return []).words().map(word => {
+    Size.of(word.parse_digits(10) else fail Rejection.usage) else fail Rejection.usage
+  })
 }
 
 // Reads "TIME OUTLET | HEADLINE".

@@ -12,6 +12,9 @@ test "a malformed request is told why" {
     ("", Rejection.unknown),
     ("push 2027-03-01T09:00:00Z WAM | Rain", :unknown),
     ("PUSH", :usage),
+    ("STORIES -1", :usage),
+    ("STORIES 1 2", :usage),
+    ("STORIES 99999999999999999999", :usage),
     ("PUSH 2027-03-01T09:00:00Z WAM Rain", :usage),
     ("PUSH 2027-03-01T09:00:00Z | Rain", :usage),
     ("PUSH 2027-03-01T09:00:00 WAM | Rain", :time),

@@ -7,6 +7,7 @@ import server/listener
 import server/rules
 import ./folding { Folding }
 import ./headline { Headline, Timing }
+import ./listing
 import ./protocol { Push }
 import ./rejection { Rejection }
 import ./state { database }
@@ -17,6 +18,7 @@ pub const options: listener.Options = listener.Options {
   idle_timeout: 30m,  // A feed reader may be quiet between two polls of its feeds.
   request_read_timeout: 30s,
   shutdown_timeout: 4s,
+  memory_per_connection: 256 << 10,  // for a page of the longest headlines
 }
 
 // What the operator supplied at startup.
@@ -67,6 +69,7 @@ fn respond(edit session: Session, line: [u8], setup: Setup) -> Text {
       if not session.is_feed_reader { fail Rejection.login }
       save(push, setup.folding)
     }
+    :stories(skip) => listing.list_stories(database.state(), skip, Clock.now())
   }
 }
 

@@ -1,0 +1,65 @@
+// What editors read.
+import time
+import ./headline { Headline }
+import ./report { is_pair }
+import ./state { HeadlineKey, State }
+import ./story { Story, StoryId }
+
+const listed_for = 24h  // from a story's last rise
+const stories_per_page = 25
+const phrases_shown = 10
+
+const dubai_offset_minutes = 4 * 60  // There's no summer time.
+
+// Breaking stories come first, then developing, fading and over, each with the busiest first.
+pub fn list_stories(state: State, skip: Size, now: Moment) -> Text {
+  stories = state.stories_risen_after(now - listed_for)
+    .sorted_by(((id, story)) => { (Int(story.status(now)), -story.pace, -story.peak_pace, -id) })
+
+  var lines: List<Text> = ["history {state.history_days.with_noun("day", "days")}"]
+  rest = stories[min(skip, stories.size)..]
+  for (id, story) in rest.first_items(stories_per_page) {
+    lines.append(summary(state, id, story, now))
+  }
+
+  if rest.size > stories_per_page { lines.push("more STORIES {skip + stories_per_page}") }
+  reply(lines)
+}
+
+fn reply(lines: [Text]) -> Text { "OK {lines.size}\n{lines.join("\n")}\n" }
+
+fn summary(state: State, id: StoryId, story: Story, now: Moment) -> List<Text> {
+  first = state.filings.all_with_key(it => it.story, id).limit(1).keys().first()
+    else panic("a story has headlines")
+  counts = "headlines {state.filings.count_by(it => it.story, id)}"
+  [
+    "story {id} {story.status(now).name} began {local_time(story.began)} {pace(story, now)} {counts}",
+    "  phrases {main_phrases(story).join(", ")}",
+    "  first {quote(filed_headline(state, first))}",
+  ]
+}
+
+// A story that's over is no longer measured.
+fn pace(story: Story, now: Moment) -> Text {
+  "pace {if story.status(now) is :over { 0 } else { story.pace }} peak {story.peak_pace}"
+}
+
+// Leaves out a word if it's shown as part of a pair.
+fn main_phrases(story: Story) -> List<Text> {
+  phrases = story.phrases.keys()
+  paired = Set.of(phrases.filter(is_pair).flat_map(pair => pair.words().map(word => copy word)))
+  copy phrases.filter(phrase => not paired.has(phrase)).first_items(phrases_shown)
+}
+
+fn filed_headline(state: State, key: HeadlineKey) -> Headline {
+  state.headlines.get(key) else panic("a filed headline is kept")
+}
+
+// The headline comes last, so that whatever characters it has, it's all the rest of the line.
+fn quote(headline: Headline) -> Text {
+  "{local_time(headline.timing.appeared())} {headline.outlet} | {headline.text}"
+}
+
+fn local_time(moment: Moment) -> Text {
+  time.Timestamp.of(moment.round_down(1s)).format_with_offset(dubai_offset_minutes)
+}

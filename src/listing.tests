@@ -1,0 +1,54 @@
+import ./samples { add_and_review, marina_fire, noon, sent }
+
+// That many outlets report on a topic, each in its own words.
+fn coverage(topic: Str, outlets: Size, time: Moment) -> List<Headline> {
+  List.filled_by(outlets, i => sent(time, "N{i}", "{topic} {topic.replace(" ", "")}{i}"))
+}
+
+fn story_lines(listing: Str) -> List<Text> {
+  listing.lines().filter(line => line.starts_with("story ")).map(line => line.cut_text(" began").0)
+}
+
+test "a story says when it began, who carried it first and how it's doing" {
+  var state = State.new()
+  expect list_stories(state, 0, noon) == "OK 1\nhistory 0 days\n"
+
+  add_and_review(edit state, [sent(noon - 24h, "B", "Rain")] + marina_fire(), noon + 5m)
+  expect list_stories(state, 0, noon + 5m) == """
+    OK 4
+    history 1 day
+    story 1 breaking began 2027-03-01T12:00:00+04:00 pace 3 peak 3 headlines 3
+      phrases marina tower, fire
+      first 2027-03-01T12:00:00+04:00 B | Fire breaks out in Marina tower
+
+    """
+}
+
+test "even with no more reviews, a story fades, is over, and leaves the list" {
+  var state = State.new()
+  add_and_review(edit state, marina_fire(), noon + 5m)
+  expect story_lines(list_stories(state, 0, noon + 1h)) == ["story 1 fading"]
+  expect story_lines(list_stories(state, 0, noon + 7h)) == ["story 1 over"]
+  expect story_lines(list_stories(state, 0, noon + 25h)).is_empty()
+}
+
+test "breaking stories come first, and the busiest of those" {
+  var state = State.new()
+  add_and_review(edit state, coverage("Oil spill", 9, noon), noon)
+  add_and_review(edit state, coverage("Metro delay", 3, noon + 1h), noon + 1h)
+  add_and_review(edit state, coverage("Bank merger", 4, noon + 1h), noon + 1h)
+  expect story_lines(list_stories(state, 0, noon + 1h))
+    == ["story 3 breaking", "story 2 breaking", "story 1 fading"]
+}
+
+test "a long list of stories comes in pages" {
+  var state = State.new()
+  topics = List.filled_by(26, i => "left{i} right{i}")
+  add_and_review(edit state, topics.flat_map(topic => coverage(topic, 3, noon)), noon)
+
+  first_page = list_stories(state, 0, noon)
+  expect story_lines(first_page).size == 25 and first_page.ends_with("\nmore STORIES 25\n")
+  expect story_lines(list_stories(state, 25, noon)) == ["story 1 breaking"]
+  expect not list_stories(state, 1, noon).contains("more")
+  expect story_lines(list_stories(state, 999, noon)).is_empty()
+}

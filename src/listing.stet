@@ -1,12 +1,14 @@
 // What editors read.
 import time
 import ./headline { Headline }
+import ./rejection { Rejection }
 import ./report { is_pair }
 import ./state { HeadlineKey, State }
 import ./story { Story, StoryId }
 
 const listed_for = 24h  // from a story's last rise
 const stories_per_page = 25
+const headlines_per_page = 100
 const phrases_shown = 10
 
 const dubai_offset_minutes = 4 * 60  // There's no summer time.
@@ -23,6 +25,25 @@ pub fn list_stories(state: State, skip: Size, now: Moment) -> Text {
   }
 
   if rest.size > stories_per_page { lines.push("more STORIES {skip + stories_per_page}") }
+  reply(lines)
+}
+
+// Lists a story's headlines, earliest first.
+pub fn show_story(state: State, id: StoryId, skip: Size, now: Moment) -> Text {
+  story = state.stories.get(id) else fail Rejection.missing
+  var lines = summary(state, id, story, now)
+  lines.push("  noticed {local_time(story.noticed)}")
+
+  filings =
+    state.filings.all_with_key(it => it.story, id).limit(skip + headlines_per_page + 1).to_list()
+  rest = filings[min(skip, filings.size)..]
+  for (key, filing) in rest.first_items(headlines_per_page) {
+    headline = filed_headline(state, key)
+    kind = if filing.is_copy { "copy" } else { "original" }
+    lines.push("  {kind} {headline.timing.delivery().name} {quote(headline)}")
+  }
+
+  if rest.size > headlines_per_page { lines.push("more STORY {id} {skip + headlines_per_page}") }
   reply(lines)
 }
 

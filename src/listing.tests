@@ -52,3 +52,35 @@ test "a long list of stories comes in pages" {
   expect not list_stories(state, 1, noon).contains("more")
   expect story_lines(list_stories(state, 999, noon)).is_empty()
 }
+
+test "a story's headlines are quoted as they were sent, and marked as copies or backlog" {
+  var state = State.new()
+  others = [
+    sent(noon - 20m, "الإمارات اليوم", " دُخـان فوق MARINA Tower | صور\u{200f} ", delay: 25m),
+    sent(noon + 3m, "E", "FIRE BREAKS OUT IN MARINA TOWER"),
+  ]
+  add_and_review(edit state, marina_fire() + others, noon + 5m)
+  expect show_story(state, 1, 0, noon + 5m) == """
+    OK 9
+    story 1 breaking began 2027-03-01T11:40:00+04:00 pace 3 peak 4 headlines 5
+      phrases marina tower, fire
+      first 2027-03-01T11:40:00+04:00 الإمارات اليوم |  دُخـان فوق MARINA Tower | صور\u{200f}\u{20}
+      noticed 2027-03-01T12:05:00+04:00
+      original late 2027-03-01T11:40:00+04:00 الإمارات اليوم |  دُخـان فوق MARINA Tower | صور\u{200f}\u{20}
+      original timely 2027-03-01T12:00:00+04:00 B | Fire breaks out in Marina tower
+      original timely 2027-03-01T12:02:00+04:00 C | Marina tower evacuated as fire spreads
+      copy timely 2027-03-01T12:03:00+04:00 E | FIRE BREAKS OUT IN MARINA TOWER
+      original timely 2027-03-01T12:04:00+04:00 D | Crews battle Marina tower fire
+
+    """
+  expect show_story(state, 2, 0, noon + 5m) fails :missing
+}
+
+test "a long story comes in pages" {
+  var state = State.new()
+  add_and_review(edit state, coverage("Oil spill", 101, noon), noon)
+  expect show_story(state, 1, 0, noon).ends_with("N99 | Oil spill Oilspill99\nmore STORY 1 100\n")
+  expect show_story(state, 1, 100, noon).lines()[5..]
+    == ["  original timely 2027-03-01T12:00:00+04:00 N100 | Oil spill Oilspill100"]
+  expect show_story(state, 1, 1 << 56, noon).starts_with("OK 4\n")
+}

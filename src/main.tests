@@ -159,6 +159,12 @@ test "headlines from feed readers at once make one story, which quotes the first
     expect count == "OK 4"
     expect story.starts_with("story 1 breaking began 2027-03-01T12:55:0")
     expect first.ends_with("+04:00 {fire_items[0]}")
+
+    quotes = send("editor", "STORY 1").lines()[5..].map(line => copy line)
+    expect quotes.size == 3
+    for i, quote in quotes { expect quote.ends_with("+04:00 {fire_items[i]}") }
+
+    expect send("editor", "STORY 2").starts_with("ERR missing")
   })
 }
 

@@ -2,10 +2,15 @@
 import time
 import ./headline { HeadlineText, OutletName }
 import ./rejection { Rejection }
+import ./story { StoryId }
 
 pub data Push { published: Moment, outlet: OutletName, text: HeadlineText }
 
-pub type Request = login(token: Text) | push(Push) | stories(skip: Size)
+pub type Request =
+  | login(token: Text)
+  | push(Push)
+  | stories(skip: Size)
+  | story(id: StoryId, skip: Size)
 
 pub fn parse(line: [u8]) -> Request {
   (command, arguments) = line.cut(' ')
@@ -15,6 +20,11 @@ pub fn parse(line: [u8]) -> Request {
     "STORIES" => match numbers(arguments)[..] {
       [] => :stories(0)
       [skip] => :stories(skip)
+      else => fail Rejection.usage
+    }
+    "STORY" => match numbers(arguments)[..] {
+      [id] if id >= 1 => :story(id, 0)
+      [id, skip] if id >= 1 => :story(id, skip)
       else => fail Rejection.usage
     }
     else => fail Rejection.unknown

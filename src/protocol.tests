@@ -12,6 +12,8 @@ test "a malformed request is told why" {
     ("", Rejection.unknown),
     ("push 2027-03-01T09:00:00Z WAM | Rain", :unknown),
     ("PUSH", :usage),
+    ("STORY", :usage),
+    ("STORY 0", :usage),
     ("STORIES -1", :usage),
     ("STORIES 1 2", :usage),
     ("STORIES 99999999999999999999", :usage),

@@ -14,5 +14,6 @@ pub table Rejection | advice: Str {
   future            | "that is dated more than a day from now"
   quota             | "that outlet has too many headlines in that hour"
   full              | "there are too many headlines in that hour"
+  missing           | "there's no such story"
   down              | "the headline may not have been saved, so send it again later"
 }

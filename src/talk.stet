@@ -70,6 +70,7 @@ fn respond(edit session: Session, line: [u8], setup: Setup) -> Text {
       save(push, setup.folding)
     }
     :stories(skip) => listing.list_stories(database.state(), skip, Clock.now())
+    :story(id, skip) => listing.show_story(database.state(), id, skip, Clock.now())
   }
 }
 

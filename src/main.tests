@@ -1,7 +1,8 @@
 // These tests run the real main on a simulated network, disk and clock.
 import tasks
 import server/scenarios {
-  checkpoint, power_loss, send_sigterm, set_disk_fault, start, wait, write_bytes,
+  checkpoint, move_clock, stored_rows, power_loss, send_sigterm, set_disk_fault, start, wait,
+  write_bytes,
 }
 import ./samples
 
@@ -187,5 +188,21 @@ test "whatever fails during a review, the story is opened once" {
     power_loss()
     start([])
     expect send("later", "STORIES") == listing
+  })
+}
+
+test "headlines and their stories are removed after 15 days" {
+  with_server(() => {
+    for item in fire_items { expect push("feed", now(), item) == "OK timely" }
+
+    wait(6s)
+    move_clock(24h * 14)
+    wait(6s)
+    expect send("editor", "STORY 1").contains("story 1 over")
+
+    move_clock(24h)
+    wait(6s)
+    expect send("editor", "STORY 1").starts_with("ERR missing")
+    expect stored_rows("headlines").is_empty()
   })
 }

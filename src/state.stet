@@ -6,7 +6,11 @@ import ./headline { Fingerprint, Headline }
 import ./rejection { Rejection }
 import ./story { Story, StoryId }
 
+// This covers the days that the usual rates are taken from.
 const retention = 24h * 15
+
+// Other writers wait for a change, so it removes no more than this many headlines.
+const expiry_batch = 2_000
 
 // This leaves room for a feed that has the wrong time zone.
 const max_time_ahead = 24h
@@ -52,7 +56,7 @@ pub type State {
     store.Table(),
   pub readonly next_story_id: StoryId = 1,
   pub readonly history_days: Size = 0,  // how many days the usual rates were last taken from
-  pub readonly revision: Int = 0,       // the number of Updates so far
+  pub readonly revision: Int = 0,       // goes up whenever the stories change
 }
 
 pub State is store.Tables
@@ -64,8 +68,12 @@ pub fn State.new() -> State { State {} }
 pub State is saved_state.Stored {
   // This runs after every change, and nothing is saved if a rule is broken.
   fn rules(before: State, after: State, edit tx: saved_state.Tx) {
-    headlines_are_fixed = after.headlines.all_old_rows(before.headlines, _ => false)
-    tx.guard_rule("a headline is never changed or removed", headlines_are_fixed)
+    headlines_are_fixed = after.headlines.all_changes(before.headlines, (_, old_row, new_row) => {
+      was = old_row else return true
+      new_row is none and was.timing.appeared() < tx.now - retention
+    })
+
+    tx.guard_rule("a headline is never changed, or removed before its time", headlines_are_fixed)
   }
 }
 
@@ -124,4 +132,28 @@ pub fn State.apply(edit self, update: Update) {
   }
 
   for (key, filing) in update.filings { @filings.put(key, filing) }
+}
+
+// ## Expiry
+
+pub fn State.has_expired_rows(self, now: Moment) -> Bool {
+  @headlines.all().before(now - retention).count() > 0
+}
+
+// Removes a batch of the oldest headlines. A story goes when its first headline does, so it never
+// names the wrong outlet as the first.
+pub fn State.remove_expired(edit self, now: Moment) {
+  for key in @headlines.all().before(now - retention).limit(expiry_batch).keys() {
+    if @filings.get(key) is some(filing) { @remove_story(filing.story) }
+    @headlines.remove(key)
+  }
+
+  _ = @quota_used.remove_range(:before((now - retention).round_down(1h)))
+}
+
+fn State.remove_story(edit self, id: StoryId) {
+  for key in @filings.all_with_key(it => it.story, id).keys() { @filings.remove(key) }
+
+  @stories.remove(id)
+  @revision += 1
 }

@@ -1,4 +1,4 @@
-import ./samples { noon, sample_folding, sent }
+import ./samples { add_and_review, marina_fire, noon, sample_folding, sent }
 
 test "an outlet that uses up its quota, under any spelling, doesn't shut out the others" {
   folding = sample_folding()
@@ -44,7 +44,21 @@ fn is_allowed(now: Moment, make_edit: fn(edit State)) -> Bool {
   tx.broken_rule is none
 }
 
-test "a saved headline can't be changed or removed" {
+test "a saved headline can't be changed, or removed within 15 days" {
   expect not is_allowed(noon, state => state.headlines.put((noon, 1), sent(noon, "WAM", "rain")))
-  expect not is_allowed(noon, state => state.headlines.remove((noon, 1)))
+  expect not is_allowed(noon + 24h * 15, state => state.headlines.remove((noon, 1)))
+  expect is_allowed(noon + 24h * 15 + 1s, state => state.headlines.remove((noon, 1)))
+}
+
+test "a story expires with its first headline, and its number isn't used again" {
+  var state = State.new()
+  add_and_review(edit state, marina_fire(), noon + 5m)
+  expect not state.has_expired_rows(noon + 24h * 15)
+
+  state.remove_expired(noon + 24h * 15 + 1m)
+  expect state.headlines.size() == 2 and state.stories.size() == 0 and state.filings.size() == 0
+  expect state.next_story_id == 2
+
+  state.remove_expired(noon + 24h * 15 + 1h)
+  expect state.headlines.size() == 0 and state.quota_used.size() == 0
 }

@@ -148,7 +148,10 @@ fn Gathering.try_to_open(edit self, candidate: Burst) {
   if @is_part_of_rising_story(candidate.phrase) { return }
   unfiled = candidate.carriers.filter(at => @stories.filed[at] is none)
   seed = burst_among(@timeline, unfiled, candidate.phrase, candidate.usual, @now) else return
-  @open(seed)
+
+  // Among thousands of words, some always burst by chance, but hardly ever two together.
+  companions = @companions(seed.voices)
+  if companions.size >= 2 or seed.is_strong() { @open(seed, companions) }
 }
 
 fn Gathering.is_part_of_rising_story(self, phrase: Str) -> Bool {
@@ -156,7 +159,8 @@ fn Gathering.is_part_of_rising_story(self, phrase: Str) -> Bool {
   ids.any(id => @now - @stories.open[id].last_rise < window)
 }
 
-fn Gathering.open(edit self, seed: Burst) {
+// The seed's own phrase is one of the companions.
+fn Gathering.open(edit self, seed: Burst, companions: [(Text, Role)]) {
   id = @stories.next_id
   @stories.next_id += 1
   times = seed.voices.map(at => @timeline.reports[at].appeared())
@@ -168,7 +172,7 @@ fn Gathering.open(edit self, seed: Burst) {
   }
 
   _ = @add_phrase(id, seed.phrase, :supporting)
-  for (phrase, role) in @companions(seed.voices) { _ = @add_phrase(id, phrase, role) }
+  for (phrase, role) in companions { _ = @add_phrase(id, phrase, role) }
 
   // Some of a routine phrase's voices are just routine. They're left out if the rest stand out.
   var founders =

@@ -72,6 +72,12 @@ test "a routine phrase that bursts is a story, without its routine headlines" {
   expect outlets_at(noon, [before] + closure, routine("Dubai airport")) == ["N0 N1 N2 N3"]
 }
 
+test "a phrase that rises alone needs two more voices to make a story" {
+  headlines = List.filled_by(5, i => sent(noon, "N{i}", "Earthquake {i}"))
+  expect outlets_at(noon, headlines[..4], Usual([])).is_empty()
+  expect outlets_at(noon, headlines, Usual([])) == ["N0 N1 N2 N3 N4"]
+}
+
 test "a story fades when its voices fall away, and can rise again" {
   again = List.filled_by(3, i => sent(noon + 90m, "N{i}", "Marina tower {i} collapses"))
   for (minutes, expected) in [(25, story.Status.breaking), (35, :fading), (90, :developing)] {

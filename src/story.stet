@@ -44,18 +44,22 @@ pub fn Story.status(self, now: Moment) -> Status {
 
 // Weakest first. The better a headline fits, the longer it may come before the story's earliest
 // one. So a scoop is found, but this morning's routine item isn't taken for one.
-table Fit     | reach: Duration {
-  sufficient  | 10m
-  two_phrases | 30m
-  telling     | 3h
+table Fit      | reach: Duration {
+  sufficient   | 10m
+  two_phrases  | 30m
+  rare_word    | 30m
+  unmistakable | 3h
 }
 
 // Returns none if the headline doesn't belong. If it belongs to several stories, the highest wins.
 pub fn Story.score(self, report: Report) -> (Int, Int)? {
   used = Set.of(report.phrases().filter(phrase => @phrases.has(phrase))).keys()
   separate = used.count(phrase => not used.any(other => is_word_of(phrase, other)))
-  fit: Fit = if used.any(phrase => @phrases[phrase] is :telling) {
-    :telling
+  telling = used.filter(phrase => @phrases[phrase] is :telling)
+  fit: Fit = if telling.any(phrase => is_pair(phrase) or separate >= 2) {
+    :unmistakable
+  } else if not telling.is_empty() {
+    :rare_word
   } else if separate >= 2 {
     :two_phrases
   } else if used.any(phrase => @phrases[phrase] is :sufficient) {

@@ -23,8 +23,19 @@ test "a headline belongs if it has a telling phrase, or two separate ones" {
 }
 
 test "the better a headline fits, the earlier it may be" {
-  story = story_with([("hormuz", :telling), ("oil", :sufficient), ("ship", :supporting)])
-  for (text, reach) in [("Hormuz", 3h), ("Oil on a ship", 30m), ("Oil", 10m)] {
+  story = story_with([
+    ("hormuz", :telling),
+    ("tanker seized", :telling),
+    ("oil", :sufficient),
+    ("ship", :supporting),
+  ])
+  for (text, reach) in [
+    ("Tanker seized", 3h),
+    ("Ship in Hormuz", 3h),
+    ("Hormuz", 30m),
+    ("Oil on a ship", 30m),
+    ("Oil", 10m),
+  ] {
     expect belongs(story, noon - reach, text) and belongs(story, noon + 9h, text)
     expect not belongs(story, noon - reach - 1s, text)
   }

@@ -8,7 +8,7 @@ import ./voices { Timeline }
 const max_phrases_per_story = 40
 
 // The stories that aren't over, and the story that each of the timeline's headlines is filed under.
-// A headline stays where it was filed, even once that story is over.
+// A headline stays with its story, even once that story is over.
 pub data Stories { open: Map<StoryId, Story>, filed: List<StoryId?>, next_id: StoryId }
 
 type Gathering {
@@ -34,6 +34,8 @@ pub fn gather(timeline: Timeline, usual: Usual, take stories: Stories, now: Mome
   for id in gathering.stories.open.keys() { gathering.grow(id) }
 
   for burst in found { gathering.try_to_open(burst) }
+
+  for id in gathering.stories.open.keys() { gathering.try_to_merge(id) }
 
   gathering.file(timeline.positions())
   for id in gathering.stories.open.keys() { gathering.measure(id) }
@@ -79,13 +81,18 @@ fn Gathering.file_under(edit self, id: StoryId, at: Size) {
 // Of two stories that fit equally well, the newer one gets the headline.
 fn Gathering.best_story(self, at: Size) -> StoryId? {
   report = @timeline.reports[at]
-  var candidates = Set<StoryId>()
-  for phrase in report.phrases() {
-    if @by_phrase.get(phrase) is some(ids) { candidates.extend(ids) }
+  scored = @stories_near(at).filter_map(id => (try @stories.open[id].score(report), id))
+  (try scored.max()).1
+}
+
+// The open stories that have any of the headline's phrases.
+fn Gathering.stories_near(self, at: Size) -> List<StoryId> {
+  var near = Set<StoryId>()
+  for phrase in @timeline.reports[at].phrases() {
+    if @by_phrase.get(phrase) is some(ids) { near.extend(ids) }
   }
 
-  scored = candidates.keys().filter_map(id => (try @stories.open[id].score(report), id))
-  (try scored.max()).1
+  near.keys()
 }
 
 // The story's headlines from the last hour, in order.
@@ -190,6 +197,41 @@ fn Gathering.open(edit self, seed: Burst, companions: [(Text, Role)]) {
 
   @file(carriers.keys().sorted())
   @grow(id)
+}
+
+// ## Merging stories
+
+// The first headlines about an event may have so little in common that they open two stories. Those
+// become one when at least half of the voices in one are clearly about the other too.
+fn Gathering.try_to_merge(edit self, id: StoryId) {
+  voices = @timeline.fresh_voices(@recent_members(id), window, @now)
+  var votes = Map<StoryId, Int>()
+  for at in voices {
+    for other in @stories_near(at) {
+      if other != id and @stories.open[other].is_clearly_about(@timeline.reports[at]) {
+        votes.increment(other)
+      }
+    }
+  }
+
+  (count, other) = votes.map((story, votes_for) => (votes_for, story)).max() else return
+  if count >= min_voices and count * 2 >= voices.size { @merge(min(id, other), max(id, other)) }
+}
+
+fn Gathering.merge(edit self, into: StoryId, from: StoryId) {
+  absorbed = @stories.open.swap_remove(from) else panic("only open stories are merged")
+  for phrase, role in absorbed.phrases {
+    @by_phrase[phrase].retain(id => id != from)
+    _ = @add_phrase(into, phrase, role)
+  }
+
+  for at in @members.swap_remove(from) else [] { @file_under(into, at) }
+
+  edit story = @stories.open[into]
+  story.began = min(story.began, absorbed.began)
+  story.last_rise = max(story.last_rise, absorbed.last_rise)
+  story.peak_pace = max(story.peak_pace, absorbed.peak_pace)
+  story.absorbed += [from] + absorbed.absorbed
 }
 
 // ## Rising and fading

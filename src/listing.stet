@@ -29,8 +29,8 @@ pub fn list_stories(state: State, skip: Size, now: Moment) -> Text {
 }
 
 // Lists a story's headlines, earliest first.
-pub fn show_story(state: State, id: StoryId, skip: Size, now: Moment) -> Text {
-  story = state.stories.get(id) else fail Rejection.missing
+pub fn show_story(state: State, number: StoryId, skip: Size, now: Moment) -> Text {
+  (id, story) = state.find_story(number) else fail Rejection.missing
   var lines = summary(state, id, story, now)
   lines.push("  noticed {local_time(story.noticed)}")
 

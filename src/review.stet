@@ -39,6 +39,7 @@ pub fn review(state: State, cache: Cache, folding: Folding, now: Moment) -> (Upd
   after = gather(recent.timeline, history.usual, before, now)
   update = Update {
     revision: state.revision,
+    next_story_id: after.next_id,
     history_days: history.usual.days,
     stories: after.open.filter((id, story) => before.open.get(id) != story),
     filings: changed_filings(recent, filings, after.filed),

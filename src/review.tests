@@ -98,3 +98,20 @@ test "the cache never changes what a review finds, and a story begins with its f
     }
   }
 }
+
+test "two stories that turn out to be one are merged, and either number finds it" {
+  var state = State.new()
+  road = List.filled_by(3, i => sent(noon - 5m, "N{i}", "Beach road {i} sealed"))
+  add_and_review(edit state, marina_fire() + road, noon + 5m)
+  expect state.stories.size() == 2
+
+  both = List.filled_by(3, i => sent(noon + 6m, "M{i}", "Marina tower {i} shuts beach road"))
+  add_and_review(edit state, both[..2], noon + 6m)
+  expect state.stories.size() == 2
+
+  add_and_review(edit state, both[2..], noon + 7m)
+  [(1, story)] = state.stories.all().to_list() else panic("they weren't merged")
+  expect story.began == noon - 5m and story.pace == 9
+  expect state.filings.count_by(it => it.story, 1) == 9
+  expect state.find_story(2) == (1, story) and state.next_story_id == 3
+}

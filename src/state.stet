@@ -39,10 +39,14 @@ pub FilingIndexes is store.Indexes<HeadlineKey, Filing> {
   fn add_keys(edit self, _key: HeadlineKey, filing: Filing) { @story.add(filing.story) }
 }
 
-pub data StoryIndexes { last_rise: store.Index<Moment> }
+pub data StoryIndexes { last_rise: store.Index<Moment>, number: store.Index<Int> }
 
 pub StoryIndexes is store.Indexes<StoryId, Story> {
-  fn add_keys(edit self, _id: StoryId, story: Story) { @last_rise.add(story.last_rise) }
+  fn add_keys(edit self, id: StoryId, story: Story) {
+    @last_rise.add(story.last_rise)
+    @number.add_unique(id)
+    for absorbed in story.absorbed { @number.add_unique(absorbed) }
+  }
 }
 
 pub type State {
@@ -101,6 +105,11 @@ fn State.use_quota(edit self, hour: Moment, outlet: Str) {
 
 // ## Stories
 
+// The number of a story that was merged into another leads to that one.
+pub fn State.find_story(self, number: StoryId) -> (StoryId, Story)? {
+  @stories.find(it => it.number, number)
+}
+
 pub fn State.stories_risen_after(self, time: Moment) -> List<(StoryId, Story)> {
   @stories.all_by(it => it.last_rise).after(time).to_list()
 }
@@ -108,6 +117,7 @@ pub fn State.stories_risen_after(self, time: Moment) -> List<(StoryId, Story)> {
 // What a review found to be new or different, in the State that had this `revision`.
 pub data Update {
   revision: Int,
+  next_story_id: StoryId,
   history_days: Size,
   stories: Map<StoryId, Story>,
   filings: List<(HeadlineKey, Filing)>,
@@ -126,12 +136,21 @@ pub fn State.apply(edit self, update: Update) {
 
   @revision += 1
   @history_days = update.history_days
+  @next_story_id = update.next_story_id
   for id, story in update.stories {
     @stories.put(id, story)
-    @next_story_id = max(@next_story_id, id + 1)
+    for absorbed in story.absorbed { @absorb(id, absorbed) }
   }
 
   for (key, filing) in update.filings { @filings.put(key, filing) }
+}
+
+// This also moves the headlines that are too old for a review to see.
+fn State.absorb(edit self, into: StoryId, from: StoryId) {
+  @stories.remove(from)
+  for (key, filing) in @filings.all_with_key(it => it.story, from).to_list() {
+    @filings.put(key, Filing { ..filing, story: into })
+  }
 }
 
 // ## Expiry

@@ -26,6 +26,7 @@ pub data Story {
   last_rise: Moment,  // when the latest voice joined a burst of one of its phrases
   pace: Size = 0,
   peak_pace: Size = 0,
+  absorbed: List<StoryId> = [],  // the stories that turned out to be this one
 }
 
 pub type Status = breaking | developing | fading | over
@@ -70,6 +71,10 @@ pub fn Story.score(self, report: Report) -> (Int, Int)? {
 
   if @began - report.appeared() > fit.reach { return none }
   (Int(fit), used.size)
+}
+
+pub fn Story.is_clearly_about(self, report: Report) -> Bool {
+  @score(report) is some((fit, _)) and fit == Int(Fit.unmistakable)
 }
 
 fn is_word_of(word: Str, phrase: Str) -> Bool { is_pair(phrase) and phrase.words().has(word) }

@@ -18,8 +18,8 @@ fn is_unusual(voices: Size, usual: Rate) -> Bool {
   (voices - (min_voices - 1)) * usual.days > 2 * usual.voices
 }
 
-// Whether it would still be a burst with two voices fewer.
-pub fn Burst.is_strong(self) -> Bool { is_unusual(@voices.size - 2, @usual) }
+// Whether half of its voices would still make a burst.
+pub fn Burst.is_strong(self) -> Bool { is_unusual(@voices.size.ceil_div(2), @usual) }
 
 // `carriers` are headlines that use the phrase.
 pub fn burst_among(

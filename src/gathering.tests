@@ -72,7 +72,7 @@ test "a routine phrase that bursts is a story, without its routine headlines" {
   expect outlets_at(noon, [before] + closure, routine("Dubai airport")) == ["N0 N1 N2 N3"]
 }
 
-test "a phrase that rises alone needs two more voices to make a story" {
+test "a phrase that rises alone makes a story only if half of its voices would burst" {
   headlines = List.filled_by(5, i => sent(noon, "N{i}", "Earthquake {i}"))
   expect outlets_at(noon, headlines[..4], Usual([])).is_empty()
   expect outlets_at(noon, headlines, Usual([])) == ["N0 N1 N2 N3 N4"]

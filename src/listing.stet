@@ -1,4 +1,4 @@
-// What editors read.
+// The lines that editors read.
 import time
 import ./headline { Headline }
 import ./rejection { Rejection }
@@ -14,7 +14,7 @@ const phrases_shown = 10
 const dubai_offset_minutes = 4 * 60  // There's no summer time.
 
 // Breaking stories come first, then developing, fading and over, each with the busiest first.
-pub fn list_stories(state: State, skip: Size, now: Moment) -> Text {
+pub fn list_stories(state: State, skip: Size, now: Moment) -> List<Text> {
   stories = state.stories_risen_after(now - listed_for)
     .sorted_by(((id, story)) => { (Int(story.status(now)), -story.pace, -story.peak_pace, -id) })
 
@@ -25,11 +25,11 @@ pub fn list_stories(state: State, skip: Size, now: Moment) -> Text {
   }
 
   if rest.size > stories_per_page { lines.push("more STORIES {skip + stories_per_page}") }
-  reply(lines)
+  lines
 }
 
 // Lists a story's headlines, earliest first.
-pub fn show_story(state: State, number: StoryId, skip: Size, now: Moment) -> Text {
+pub fn show_story(state: State, number: StoryId, skip: Size, now: Moment) -> List<Text> {
   (id, story) = state.find_story(number) else fail Rejection.missing
   var lines = summary(state, id, story, now)
   lines.push("  noticed {local_time(story.noticed)}")
@@ -44,10 +44,8 @@ pub fn show_story(state: State, number: StoryId, skip: Size, now: Moment) -> Tex
   }
 
   if rest.size > headlines_per_page { lines.push("more STORY {id} {skip + headlines_per_page}") }
-  reply(lines)
+  lines
 }
-
-fn reply(lines: [Text]) -> Text { "OK {lines.size}\n{lines.join("\n")}\n" }
 
 fn summary(state: State, id: StoryId, story: Story, now: Moment) -> List<Text> {
   first = state.filings.all_with_key(it => it.story, id).limit(1).keys().first()

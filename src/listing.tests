@@ -5,22 +5,20 @@ fn coverage(topic: Str, outlets: Size, time: Moment) -> List<Headline> {
   List.filled_by(outlets, i => sent(time, "N{i}", "{topic} {topic.replace(" ", "")}{i}"))
 }
 
-fn story_lines(listing: Str) -> List<Text> {
-  listing.lines().filter(line => line.starts_with("story ")).map(line => line.cut_text(" began").0)
+fn story_lines(listing: [Text]) -> List<Text> {
+  listing.filter(line => line.starts_with("story ")).map(line => line.cut_text(" began").0)
 }
 
 test "a story says when it began, who carried it first and how it's doing" {
   var state = State.new()
-  expect list_stories(state, 0, noon) == "OK 1\nhistory 0 days\n"
+  expect list_stories(state, 0, noon) == ["history 0 days"]
 
   add_and_review(edit state, [sent(noon - 24h, "B", "Rain")] + marina_fire(), noon + 5m)
-  expect list_stories(state, 0, noon + 5m) == """
-    OK 4
+  expect list_stories(state, 0, noon + 5m).join("\n") == """
     history 1 day
     story 1 breaking began 2027-03-01T12:00:00+04:00 pace 3 peak 3 headlines 3
       phrases marina tower, fire
       first 2027-03-01T12:00:00+04:00 B | Fire breaks out in Marina tower
-
     """
 }
 
@@ -47,9 +45,9 @@ test "a long list of stories comes in pages" {
   add_and_review(edit state, topics.flat_map(topic => coverage(topic, 3, noon)), noon)
 
   first_page = list_stories(state, 0, noon)
-  expect story_lines(first_page).size == 25 and first_page.ends_with("\nmore STORIES 25\n")
+  expect story_lines(first_page).size == 25 and first_page.last() == "more STORIES 25"
   expect story_lines(list_stories(state, 25, noon)) == ["story 1 breaking"]
-  expect not list_stories(state, 1, noon).contains("more")
+  expect not list_stories(state, 1, noon).any(line => line.starts_with("more"))
   expect story_lines(list_stories(state, 999, noon)).is_empty()
 }
 
@@ -60,8 +58,7 @@ test "a story's headlines are quoted as they were sent, and marked as copies or 
     sent(noon + 3m, "E", "FIRE BREAKS OUT IN MARINA TOWER"),
   ]
   add_and_review(edit state, marina_fire() + others, noon + 5m)
-  expect show_story(state, 1, 0, noon + 5m) == """
-    OK 9
+  expect show_story(state, 1, 0, noon + 5m).join("\n") == """
     story 1 breaking began 2027-03-01T11:40:00+04:00 pace 3 peak 4 headlines 5
       phrases marina tower, fire
       first 2027-03-01T11:40:00+04:00 الإمارات اليوم |  دُخـان فوق MARINA Tower | صور\u{200f}\u{20}
@@ -71,7 +68,6 @@ test "a story's headlines are quoted as they were sent, and marked as copies or 
       original timely 2027-03-01T12:02:00+04:00 C | Marina tower evacuated as fire spreads
       copy timely 2027-03-01T12:03:00+04:00 E | FIRE BREAKS OUT IN MARINA TOWER
       original timely 2027-03-01T12:04:00+04:00 D | Crews battle Marina tower fire
-
     """
   expect show_story(state, 2, 0, noon + 5m) fails :missing
 }
@@ -79,8 +75,10 @@ test "a story's headlines are quoted as they were sent, and marked as copies or 
 test "a long story comes in pages" {
   var state = State.new()
   add_and_review(edit state, coverage("Oil spill", 101, noon), noon)
-  expect show_story(state, 1, 0, noon).ends_with("N99 | Oil spill Oilspill99\nmore STORY 1 100\n")
-  expect show_story(state, 1, 100, noon).lines()[5..]
+  expect show_story(state, 1, 0, noon)
+    .join("\n")
+    .ends_with("N99 | Oil spill Oilspill99\nmore STORY 1 100")
+  expect show_story(state, 1, 100, noon)[4..]
     == ["  original timely 2027-03-01T12:00:00+04:00 N100 | Oil spill Oilspill100"]
-  expect show_story(state, 1, 1 << 56, noon).starts_with("OK 4\n")
+  expect show_story(state, 1, 1 << 56, noon).size == 4
 }

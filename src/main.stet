@@ -50,7 +50,8 @@ fn main() {
   }
 
   data: Path = options.data?.path() else "data"
-  with saved_state.Store = database.open_in(data, saved_state.Options {}) {
+  with saved_state.Store = database.open_in(data, saved_state.Options {}),
+      desk.Reviews = desk.ReviewLog {} {
     database.upkeep().run(() => run_listener(options.listen, setup))
   }
 }

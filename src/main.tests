@@ -191,6 +191,20 @@ test "whatever fails during a review, the story is opened once" {
   })
 }
 
+test "editors are warned while the stories can't be saved" {
+  with_server(() => {
+    for item in fire_items { expect push("feed", now(), item) == "OK timely" }
+
+    set_disk_fault(:full)
+    wait(1m)
+    expect read_stories()
+      == "OK 2\nstale - the latest headlines haven't been reviewed\nhistory 0 days"
+
+    set_disk_fault(:ok)
+    expect read_stories().starts_with("OK 4\nhistory 0 days\nstory 1 breaking")
+  })
+}
+
 test "headlines and their stories are removed after 15 days" {
   with_server(() => {
     for item in fire_items { expect push("feed", now(), item) == "OK timely" }

@@ -5,6 +5,7 @@ import server/auth_throttle
 import server/config
 import server/listener
 import server/rules
+import ./desk
 import ./folding { Folding }
 import ./headline { Headline, Timing }
 import ./listing
@@ -69,9 +70,17 @@ fn respond(edit session: Session, line: [u8], setup: Setup) -> Text {
       if not session.is_feed_reader { fail Rejection.login }
       save(push, setup.folding)
     }
-    :stories(skip) => listing.list_stories(database.state(), skip, Clock.now())
-    :story(id, skip) => listing.show_story(database.state(), id, skip, Clock.now())
+    :stories(skip) => page(listing.list_stories(database.state(), skip, Clock.now()))
+    :story(id, skip) => page(listing.show_story(database.state(), id, skip, Clock.now()))
   }
+}
+
+fn page(take lines: List<Text>) -> Text {
+  if desk.are_stories_stale() {
+    lines.insert(0, "stale - the latest headlines haven't been reviewed")
+  }
+
+  "OK {lines.size}\n{lines.join("\n")}\n"
 }
 
 fn Session.log_in(edit self, token: Str, tokens: config.Tokens) -> Text {

@@ -21,6 +21,16 @@ fn is_unusual(voices: Size, usual: Rate) -> Bool {
 // Whether half of its voices would still make a burst.
 pub fn Burst.is_strong(self) -> Bool { is_unusual(@voices.size.ceil_div(2), @usual) }
 
+// The headline is the first with its wording, is from the last hour, and arrived on time.
+spec fn counts(timeline: Timeline, at: Int, now: Moment) -> Bool {
+  report = timeline.reports.get(at) else return false
+  published = report.timing.published
+  received = report.timing.received
+  (every earlier in 0..at { timeline.reports[earlier].wording != report.wording })
+    and -2m <= received - published <= 20m
+    and 0s <= now - min(published, received) < 1h
+}
+
 // `carriers` are headlines that use the phrase.
 pub fn burst_among(
   timeline: Timeline,
@@ -29,6 +39,31 @@ pub fn burst_among(
   usual: Rate,
   now: Moment,
 ) -> Burst? {
+  require every at in carriers { at < timeline.reports.size }
+
+  spec reports = timeline.reports
+
+  // A burst has at least three voices, each from a different outlet and with a different wording.
+  claim if result is some(burst) {
+    burst.voices.size >= 3
+      and burst.voices.all_distinct(at => reports[at].outlet)
+      and burst.voices.all_distinct(at => reports[at].wording)
+  }
+
+  // Its voices are the carriers that count, and no outlet that has one of those is left out.
+  claim if result is some(burst) {
+    (every at in burst.voices { carriers.has(at) and counts(timeline, at, now) })
+      and every at in carriers {
+        not counts(timeline, at, now)
+          or any voice in burst.voices { reports[voice].outlet == reports[at].outlet }
+      }
+  }
+
+  // It's well over the usual rate.
+  claim if result is some(burst) {
+    burst.voices.size * usual.days > 2 * usual.voices + 2 * usual.days
+  }
+
   voices = timeline.fresh_voices(carriers, window, now)
   if not is_unusual(voices.size, usual) { return none }
   Burst { phrase, usual, carriers, voices }
@@ -39,4 +74,79 @@ pub fn find(timeline: Timeline, usual: Usual, now: Moment) -> List<Burst> {
   timeline.carriers(in_window).filter_map((phrase, carriers) => {
     burst_among(timeline, carriers, phrase, usual.rate(phrase), now)
   })
+}
+
+// ## The harm that must never happen
+
+pub proof fn one_outlet_makes_no_burst(
+  timeline: Timeline,
+  carriers: [Size],
+  phrase: Str,
+  usual: Rate,
+  now: Moment,
+  outlet: Text,
+) {
+  require every at in carriers { at < timeline.reports.size }
+
+  // Everything that isn't this outlet's own is a copy.
+  require every at in carriers {
+    timeline.reports[at].outlet == outlet or any earlier in 0..at {
+      timeline.reports[earlier].wording == timeline.reports[at].wording
+    }
+  }
+
+  claim burst_among(timeline, carriers, phrase, usual, now) is none
+}
+
+pub proof fn one_headline_makes_no_burst(
+  timeline: Timeline,
+  carriers: [Size],
+  phrase: Str,
+  usual: Rate,
+  now: Moment,
+  wording: Text,
+) {
+  require every at in carriers {
+    at < timeline.reports.size and timeline.reports[at].wording == wording
+  }
+
+  claim burst_among(timeline, carriers, phrase, usual, now) is none
+}
+
+pub proof fn backlog_makes_no_burst(
+  timeline: Timeline,
+  carriers: [Size],
+  phrase: Str,
+  usual: Rate,
+  now: Moment,
+) {
+  require every at in carriers {
+    at < timeline.reports.size
+      and timeline.reports[at].timing.received - timeline.reports[at].timing.published > 20m
+  }
+
+  claim burst_among(timeline, carriers, phrase, usual, now) is none
+}
+
+// `witnesses` are carriers that count, from different outlets.
+pub proof fn no_burst_is_missed(
+  timeline: Timeline,
+  carriers: [Size],
+  phrase: Str,
+  usual: Rate,
+  now: Moment,
+  witnesses: [Size],
+) {
+  require every at in carriers { at < timeline.reports.size }
+  require every at in witnesses { carriers.has(at) and counts(timeline, at, now) }
+  require witnesses.all_distinct(at => timeline.reports[at].outlet)
+  require witnesses.size * usual.days > 2 * usual.voices + 2 * usual.days
+
+  claim burst_among(timeline, carriers, phrase, usual, now) is not none
+
+  voices = timeline.fresh_voices(carriers, window, now)
+  outlets = voices.map(at => timeline.reports[at].outlet)
+  prove every at in witnesses { outlets.has(timeline.reports[at].outlet) }
+  pigeonhole(witnesses, at => timeline.reports[at].outlet, outlets)
+  prove witnesses.size * usual.days <= voices.size * usual.days
 }

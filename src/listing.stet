@@ -76,6 +76,8 @@ fn filed_headline(state: State, key: HeadlineKey) -> Headline {
 
 // The headline comes last, so that whatever characters it has, it's all the rest of the line.
 fn quote(headline: Headline) -> Text {
+  claim result.ends_with(" {headline.outlet} | {headline.text}")
+
   "{local_time(headline.timing.appeared())} {headline.outlet} | {headline.text}"
 }
 

@@ -43,6 +43,11 @@ fn numbers(arguments: [u8]?) -> List<Size> {
 
 // Reads "TIME OUTLET | HEADLINE".
 fn parse_push(arguments: Str) -> Push {
+  // The outlet and the headline are the rest of the line, with nothing added, dropped or changed.
+  claim if succeeds {
+    arguments == arguments.cut(' ').0 + " " + result.outlet + " | " + result.text
+  }
+
   (source, text) = arguments.cut_text(" | ")
   (published, outlet) = source.cut(' ')
   Push {

@@ -32,6 +32,9 @@ pub data Story {
 pub type Status = breaking | developing | fading | over
 
 pub fn Story.status(self, now: Moment) -> Status {
+  // A story that began half an hour ago or more is never shown as breaking.
+  claim if now - @began >= 30m { result is not :breaking }
+
   if now - @last_rise >= over_after {
     :over
   } else if now - @last_rise >= fading_after or @pace * 2 < @peak_pace {

@@ -6,18 +6,52 @@ import ./report { Report }
 
 // Reports in the order in which they appeared. Other modules refer to them by position.
 pub type Timeline { pub readonly reports: List<Report> = [], pub readonly is_copy: List<Bool> = [] }
+  // A headline is a copy exactly when an earlier one has its wording.
+  claim @is_copy.size == @reports.size
+  claim every i in 0..@reports.size {
+    @is_copy[i] == any j in 0..i { @reports[j].wording == @reports[i].wording }
+  }
 
 pub fn Timeline.new(take reports: List<Report>) -> Timeline {
+  claim result.reports == old reports
+
   var seen = Set<Text>(), is_copy = List<Bool>()
-  for report in reports { is_copy.push(not seen.add(report.wording)) }
+  for at, report in reports {
+    invariant is_copy.size == at
+    invariant every j in 0..at { seen.has(reports[j].wording) }
+    invariant every wording in seen {
+      any j in 0..at { reports[j].wording == wording }
+    }
+
+    invariant every i in 0..at {
+      is_copy[i] == any j in 0..i { reports[j].wording == reports[i].wording }
+    }
+
+    is_copy.push(not seen.add(report.wording))
+  }
 
   Timeline { reports, is_copy }
 }
 
 // Returns one of the positions for each outlet that has an original headline among them.
 pub fn Timeline.voices(self, positions: [Size]) -> List<Size> {
+  claim every at in result {
+    positions.has(at) and at < @reports.size and not @is_copy[at]
+  }
+
+  claim result.all_distinct(at => @reports[at].outlet)
+  claim every at in positions {
+    @is_copy[at] or any voice in result { @reports[voice].outlet == @reports[at].outlet }
+  }
+
   var voices = List<Size>(), heard = Set<Text>()
-  for at in positions {
+  for done, at in positions {
+    invariant every outlet in heard {
+      any voice in voices { @reports[voice].outlet == outlet }
+    }
+
+    invariant every seen in positions[..done] { @is_copy[seen] or heard.has(@reports[seen].outlet) }
+
     if not @is_copy[at] and heard.add(@reports[at].outlet) { voices.push(at) }
   }
 

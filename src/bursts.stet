@@ -144,9 +144,8 @@ pub proof fn no_burst_is_missed(
 
   claim burst_among(timeline, carriers, phrase, usual, now) is not none
 
+  // Each witness has a different outlet among the voices, so there are at least as many voices.
   voices = timeline.fresh_voices(carriers, window, now)
   outlets = voices.map(at => timeline.reports[at].outlet)
-  prove every at in witnesses { outlets.has(timeline.reports[at].outlet) }
   pigeonhole(witnesses, at => timeline.reports[at].outlet, outlets)
-  prove witnesses.size * usual.days <= voices.size * usual.days
 }

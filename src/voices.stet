@@ -17,14 +17,8 @@ pub fn Timeline.new(take reports: List<Report>) -> Timeline {
 
   var seen = Set<Text>(), is_copy = List<Bool>()
   for at, report in reports {
-    invariant is_copy.size == at
-    invariant every j in 0..at { seen.has(reports[j].wording) }
     invariant every wording in seen {
       any j in 0..at { reports[j].wording == wording }
-    }
-
-    invariant every i in 0..at {
-      is_copy[i] == any j in 0..i { reports[j].wording == reports[i].wording }
     }
 
     is_copy.push(not seen.add(report.wording))

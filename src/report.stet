@@ -26,6 +26,13 @@ pub fn Report.new(headline: Headline, folding: Folding) -> Report {
   }
 }
 
+// Identical headlines have the same wording, whoever carries them and whenever.
+pub proof fn wording_depends_only_on_text(one: Headline, other: Headline, folding: Folding) {
+  require one.text == other.text
+
+  claim Report(one, folding).wording == Report(other, folding).wording
+}
+
 fn parts_of(text: Str) -> List<Text> {
   var marked = copy text
   for separator in separators { marked = marked.replace(separator, " | ") }

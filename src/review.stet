@@ -1,7 +1,7 @@
 // A review reads the saved headlines, and works out what has changed in the stories.
 //
-// Nothing that's counted is saved. So a restart with new tables compares like with like, and the
-// order in which headlines arrived makes no difference to a phrase's usual rate.
+// A phrase's counts are never saved. So a restart with new tables compares like with like, and
+// backlog adds to the usual rate of the hour in which it was published.
 import ./folding { Folding }
 import ./gathering { Stories, gather }
 import ./report { Report }

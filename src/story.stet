@@ -11,7 +11,7 @@ const breaking_span = 30m
 const fading_after = 30m
 pub const over_after = 6h
 
-// What a phrase says about a headline that uses it.
+// What a phrase says about a headline that uses it, strongest first.
 pub type Role =
   | telling     // It's rare and most of the story uses it, so the headline belongs.
   | sufficient  // It's in everyday use, but it's all that the story has to go by.
@@ -55,7 +55,8 @@ table Fit      | reach: Duration {
   unmistakable | 3h
 }
 
-// Returns none if the headline doesn't belong. If it belongs to several stories, the highest wins.
+// Returns the rank of the headline's Fit and how many of the story's phrases it uses, or none if it
+// doesn't belong. If it belongs to several stories, the highest score wins.
 pub fn Story.score(self, report: Report) -> (Int, Int)? {
   used = Set.of(report.phrases().filter(phrase => @phrases.has(phrase))).keys()
   separate = used.count(phrase => not used.any(other => is_word_of(phrase, other)))

@@ -6,6 +6,9 @@
   Pushing an archive first avoids a noisy first day.
 - **What if a feed reader stamps an old headline with the present time?** The server trusts the
   times that it's given. Such a headline is only discounted if its wording was seen in the last day.
+- **Should a wire's different headlines count as one voice when its own feed isn't collected?** Each
+  wording is credited to whoever carried it first. So three papers that are each first with a
+  different headline from one wire are three voices.
 - **Who may connect?** The spec doesn't say. A feed reader needs a token, since it could otherwise
   pose as several outlets. Anyone who can reach the port may read the stories.
 
@@ -16,3 +19,25 @@
 4. A quoted headline has exactly the characters that its feed sent.
 5. What outlets usually say at this hour isn't news, and what several suddenly say is.
 6. A headline that was acknowledged is never lost, and sending it again doesn't count it twice.
+
+## Other rules
+- A headline is at most 1,000 bytes and an outlet's name at most 200. One with a control character
+  other than a tab is refused and not cleaned, since it couldn't be quoted both exactly and safely.
+- An hour of publication holds 10,000 headlines, of which one outlet may have 1,000.
+- A headline that's over 15 days old, or dated more than a day ahead, is refused.
+- A headline that's dated ahead is shown and ordered by when it arrived.
+- A duplicate has the same time, outlet and text. It keeps the time at which it first arrived.
+- Of two headlines with the same time, the one that arrived first is the earlier.
+- Only a headline's first 32 key words make phrases. A story has at most 40, and shows ten.
+- Phrases are shown in their folded form. Only headlines and outlets' names are quoted.
+- A past day is left out of the usual rates if, at that time of day, it had fewer than half as many
+  outlets as the fullest one.
+- A headline belongs to one story at most. It joins if it has a rare phrase that's typical of the
+  story, or two separate phrases of the story's, or the story's everyday phrase if that's all it has.
+- A headline can move a story's beginning back by up to three hours at a time if it clearly fits, and
+  by 10 to 30 minutes if it fits less well.
+- Two open stories are merged when at least three voices of one, and at least half of them, clearly
+  fit the other. The older keeps its number, and the other number leads to it.
+- A story that's over stays over, and a new burst of its phrases opens another.
+- Headlines are removed after 15 days, and a story goes with its first headline.
+- A page has 25 stories or 100 headlines. A connection is closed after 30 idle minutes.

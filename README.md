@@ -1,3 +1,97 @@
 # What Is Suddenly News
 
-A TCP server that collects headlines from feed readers. SPEC.md says what it's for.
+A TCP server for a news desk. Feed readers push Arabic and English headlines to it. It finds the phrases that independent outlets are suddenly using more than they usually do at that hour, and gathers those into stories. Editors read when each story began, who carried it first and whether it's fading.
+
+## Running it
+
+    stet build
+    FEED_TOKENS=demo:0123456789abcdef0123 tmp/main --listen 127.0.0.1:7000 --tables tables.json
+
+FEED_TOKENS lists the feed readers as `name:token`, with commas between them. Give each a random token. Data is kept in `data/`, or in the folder that `--data` names. There's no TLS, so keep the port on a private network.
+
+Then, in another bash:
+
+```bash
+exec 3<>/dev/tcp/127.0.0.1/7000
+ago() { date -Iseconds -d "$1 minutes ago"; }
+cat >&3 <<END
+LOGIN 0123456789abcdef0123
+PUSH $(ago 9) البيان | عاجل: حريق في برج بالمارينا
+PUSH $(ago 6) Gulf News | Fire breaks out in Marina tower
+PUSH $(ago 5) Daily Copy | Fire breaks out in Marina tower - Gulf News
+PUSH $(ago 2) The National | Crews battle Marina tower fire
+END
+sleep 6; echo "STORY 1" >&3; timeout 1 cat <&3
+```
+
+After an `OK` for each line, that prints the following, with the times of your own run:
+
+    OK 8
+    story 1 breaking began 2027-01-09T13:01:00+04:00 pace 3 peak 3 headlines 4
+      phrases fire, tower, marina
+      first 2027-01-09T13:01:00+04:00 البيان | عاجل: حريق في برج بالمارينا
+      noticed 2027-01-09T13:10:04+04:00
+      original timely 2027-01-09T13:01:00+04:00 البيان | عاجل: حريق في برج بالمارينا
+      original timely 2027-01-09T13:04:00+04:00 Gulf News | Fire breaks out in Marina tower
+      copy timely 2027-01-09T13:05:00+04:00 Daily Copy | Fire breaks out in Marina tower - Gulf News
+      original timely 2027-01-09T13:08:00+04:00 The National | Crews battle Marina tower fire
+
+**For real use, first push a few days of old headlines.** With no history, every phrase is unusual, and most stories are noise.
+
+## The protocol
+A request is one line of UTF-8, and requests may be sent without waiting for replies.
+
+| Request | Reply |
+|-|-|
+| `LOGIN token` | `OK`. Only PUSH needs it |
+| `PUSH time outlet \| headline` | `OK timely`, `OK late`, `OK early` or `OK duplicate`, once it's on disk. The time is RFC 3339, with its zone. The headline is everything after the first ` \| ` |
+| `STORIES [skip]` | `OK n` and n lines: the days of history in use, and three lines for each story that rose in the last day, breaking ones first |
+| `STORY number [skip]` | `OK n` and n lines: that story and its headlines, earliest first |
+
+A page that has more ends with `more` and the request for the next. One that begins with `stale` is over a minute behind the headlines, as when the disk is full. Times are Dubai's.
+
+A refusal is `ERR word - advice` (src/rejection.stet lists them). The connection is closed after `unknown`, `token`, `throttled` and `down`. After `down` or no reply, send the same PUSH again, which is always safe.
+
+## How it decides
+The stories are reviewed every five seconds.
+- **Phrases** are single words and pairs of words, after folding, without the common words.
+- **Copies.** A headline is a copy if an earlier one in the last day has the same folded words, apart from a credit such as ` - Gulf News`.
+- **Voices.** A phrase has a voice for each outlet that used it in a headline that isn't a copy.
+- **Backlog.** A headline is `late` if it arrives over 20 minutes after its time, and `early` if it's dated over 2 minutes ahead. Neither counts toward a burst. Both count toward the usual rate, and can show who was first.
+- **Bursts.** A phrase's usual rate is its average voices in the two hours around this time of day, over the last 14 days. It bursts when its voices in the last hour are more than twice that, plus two.
+- **Stories.** Phrases that burst in the same headlines open a story. One that bursts alone needs about twice as many voices.
+- **Status.** `pace` is a story's timely voices in the last half hour, and `peak` is its best half hour. It's `breaking` for half an hour from its first headline, and then `developing`. It's `fading` when its pace is under half its peak or it hasn't risen for half an hour, and `over` after six hours without a rise.
+
+## The tables
+tables.json is a small sample, to be replaced by the desk's own. Every part is optional. Case, accents, Arabic vowel marks, hamza on a letter and the forms of digits are folded with no table.
+
+| Part | Holds |
+|-|-|
+| `letters` | Each letter, with the letters that fold into it. `""` takes those to drop |
+| `prefixes` | What to take off the start of a word, such as `ال`, if three letters remain |
+| `spellings` | Each word or name, with its variants. A translation here lets Arabic and English headlines join one story |
+| `common_words` | Words to ignore, including labels such as "breaking" |
+| `outlets` | Each outlet, with its other names and any sister outlets, which then share one voice |
+
+New tables take effect at a restart, and apply to the history too.
+
+## What's proved
+These are about the one function that decides whether a phrase's headlines make a burst. It's given each headline's folded outlet and wording.
+- A burst has at least three voices, each from a different outlet and with a different wording. So one outlet can't make one, even with others copying it, and nor can one syndicated headline.
+- Each voice is the first of the given headlines with its wording, is from the last hour and arrived within 20 minutes. So backlog can't make a burst.
+- The headlines make a burst exactly when their voices are more than twice the given usual rate, plus two.
+
+And elsewhere:
+- Headlines with identical text get the same wording.
+- A story whose recorded beginning is half an hour old is never called breaking.
+- Splitting a PUSH's arguments doesn't change the outlet or the headline, and a quote ends with both, unchanged. Passing them from the socket to the store and back is only tested.
+
+That a stored headline is never edited, or removed within 15 days, is checked at every save.
+
+The rest is only tested: folding, finding the headlines that use a phrase, the usual rates, gathering and merging stories, when one began and who was first, fading, logins, quotas, and that an acknowledged headline survives a crash. The tests include a plain model of bursts and a simulated morning with hidden events. The thresholds have been tried only on made-up headlines.
+
+## Size
+With 14 days at 2,000 ordinary headlines an hour, it used 350 MB at most and restarted in 2 seconds. With 950,000 of the longest headlines it used 3 GB. If memory runs short, pushes are refused and pages are marked `stale`.
+
+## The code
+talk, protocol and listing handle a connection, and state holds what's saved. desk runs each review, which goes from folding and report, through voices, usual and bursts, to gathering and story.

@@ -35,7 +35,13 @@
     "Al Jazeera": ["Al Jazeera English", "الجزيرة"],
     "Al Arabiya": ["Al Arabiya English", "العربية"],
     "Al Bayan": ["البيان"],
+    "Asharq Al Awsat English": [],
+    "Associated Press": [],
     "Emarat Al Youm": ["الإمارات اليوم"],
+    "Gulf News": [],
+    "Khaleej Times": [],
+    "Middle East Eye": [],
+    "South China Morning Post": [],
     "WAM": ["Emirates News Agency", "وام", "وكالة أنباء الإمارات"]
   }
 }

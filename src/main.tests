@@ -220,3 +220,133 @@ test "headlines and their stories are removed after 15 days" {
     expect stored_rows("headlines").is_empty()
   })
 }
+
+// ## Credits
+
+const no_stories = "OK 1\nhistory 0 days"
+
+const quake_reports: List<Text> = [
+  "B | Fujairah quake shakes homes",
+  "C | Residents flee as quake hits Fujairah",
+]
+
+// Pushes the items a minute apart.
+fn push_from(first: Moment, items: [Text]) {
+  for i, item in items { expect push("feed", first + 1m * i, item) == "OK timely" }
+}
+
+// Expects one story, which is breaking and has these counts. Returns the lines below its heading,
+// without their times.
+fn only_story(counts: Str) -> List<Text> {
+  [_, _, heading, _, _] = read_stories().lines() else panic("not one story")
+  expect heading.starts_with("story 1 breaking ") and heading.ends_with(" {counts}")
+  send("editor", "STORY 1").lines()[2..].map(line => {
+    line.words().filter(word => not word.ends_with("+04:00")).join(" ")
+  })
+}
+
+test "one headline with long credits is one voice, and its copies are quoted with them" {
+  with_server(() => {
+    syndicated: List<Text> = [
+      "WAM | Earthquake hits Fujairah",
+      "South China Morning Post | Earthquake hits Fujairah - South China Morning Post",
+      "Middle East Eye | Middle East Eye | Earthquake hits Fujairah",
+    ]
+    push_from(now() - 9m, syndicated)
+    expect read_stories() == no_stories
+
+    push_from(now() - 6m, quake_reports)
+    expect only_story("pace 3 peak 3 headlines 5")[1..] == [
+      "first {syndicated[0]}",
+      "noticed",
+      "original timely {syndicated[0]}",
+      "copy timely {syndicated[1]}",
+      "copy timely {syndicated[2]}",
+      "original timely {quake_reports[0]}",
+      "original timely {quake_reports[1]}",
+    ]
+  })
+}
+
+test "a credit before a colon or in brackets makes no new voice" {
+  with_server(() => {
+    push_from(now() - 9m, [
+      "WAM | Oil tanker seized near Strait of Hormuz",
+      "Khaleej Times | Khaleej Times: Oil tanker seized near Strait of Hormuz",
+      "Gulf News | Oil tanker seized near Strait of Hormuz (Gulf News)",
+    ])
+    expect read_stories() == no_stories
+  })
+}
+
+test "an Arabic credit makes no new voice, even without its hamza" {
+  with_server(() => {
+    push_from(now() - 9m, [
+      "وام | زلزال يضرب الفجيرة",
+      "الإمارات اليوم | الامارات اليوم: زلزال يضرب الفجيرة",
+      "البيان | زلزال يضرب الفجيرة (البيان)",
+    ])
+    expect read_stories() == no_stories
+  })
+}
+
+test "two headlines with the same long credit aren't copies" {
+  with_server(() => {
+    outlet = "Asharq Al Awsat English"
+    expect push("feed", now() - 10h, "{outlet} | Gold climbs - {outlet}") == "OK late"
+
+    scoop = "{outlet} | Quake hits Fujairah - {outlet}"
+    push_from(now() - 9m, [scoop] + quake_reports)
+    expect only_story("pace 3 peak 3 headlines 3")[1..] == [
+      "first {scoop}",
+      "noticed",
+      "original timely {scoop}",
+      "original timely {quake_reports[0]}",
+      "original timely {quake_reports[1]}",
+    ]
+  })
+}
+
+test "a credit that unrelated headlines share is no story" {
+  with_server(() => {
+    push_from(now() - 9m, [
+      "A | Gold prices climb again - Associated Press",
+      "B | School term dates announced - Associated Press",
+      "C | Tennis star wins final - Associated Press",
+    ])
+    expect read_stories() == no_stories
+  })
+}
+
+test "a headline that's nothing but credits is accepted, and makes no story" {
+  with_server(() => {
+    push_from(now() - 9m, [
+      "A | Gulf News",
+      "B | Khaleej Times: Gulf News",
+      "C | Gulf News (Middle East Eye)",
+    ])
+    expect read_stories() == no_stories
+  })
+}
+
+test "an outlet's name inside a sentence can be the news" {
+  with_server(() => {
+    push_from(now() - 9m, [
+      "A | Police raid Al Jazeera",
+      "B | Al Jazeera taken off air",
+      "C | Staff held at Al Jazeera",
+    ])
+    expect only_story("pace 3 peak 3 headlines 3")[0] == "phrases al jazeera"
+  })
+}
+
+test "a short credit or label that isn't listed leaves a copy a copy" {
+  with_server(() => {
+    push_from(now() - 9m, [
+      "WAM | Fire breaks out in Marina tower",
+      "A | Fire breaks out in Marina tower - Daily Copy",
+      "B | Fire breaks out in Marina tower — latest",
+    ])
+    expect read_stories() == no_stories
+  })
+}

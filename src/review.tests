@@ -23,6 +23,14 @@ test "new tables apply to the history too, so they don't make a routine phrase l
   expect review(state, Cache(), renamed, noon).0.stories.is_empty()
 }
 
+test "a credit in the saved history doesn't make an outlet's name routine" {
+  var state = State.new()
+  credited = List.filled_by(4, i => sent(noon - 24h, "N{i}", "Old item {i} - Al Jazeera"))
+  raid = List.filled_by(3, i => sent(noon, "N{i}", "Al Jazeera {i}"))
+  add_and_review(edit state, credited + raid, noon)
+  expect state.stories.size() == 1 and state.history_days == 1
+}
+
 test "a review that finds nothing new changes nothing" {
   var state = State.new()
   add_and_review(edit state, marina_fire(), noon + 5m)

@@ -1,6 +1,9 @@
 # Notes
 
 ## Open questions
+- **Which is the credit when a listed name and the label after it spell a longer listed name?**
+  "Al Jazeera - English: Exams cancelled" could be a credit added to "Exams cancelled", or to
+  "English: Exams cancelled", and rule 7 can only hold for one of them. The longer name is taken.
 - **What should editors see before there is any history?** With nothing to compare with, every
   phrase is unusual. The server reports stories anyway, and says how many days of history it had.
   Pushing an archive first avoids a noisy first day.
@@ -14,11 +17,13 @@
 
 ## Rules that must always hold
 1. One outlet never creates a burst by itself, however much it publishes.
-2. Identical syndicated headlines count as one voice, however many outlets carry them.
+2. Headlines with identical text are one voice, whoever carries them.
 3. A feed's delayed backlog never looks like breaking news.
-4. A quoted headline has exactly the characters that its feed sent.
+4. A quoted headline has exactly the characters that its feed sent, with its credits.
 5. What outlets usually say at this hour isn't news, and what several suddenly say is.
 6. A headline that was acknowledged is never lost, and sending it again doesn't count it twice.
+7. Adding a credit to a headline never makes a new voice or a new phrase, and never makes two
+   different headlines copies of each other.
 
 ## Other rules
 - A headline is at most 1,000 bytes and an outlet's name at most 200. One with a control character
@@ -28,7 +33,12 @@
 - A headline that's dated ahead is shown and ordered by when it arrived.
 - A duplicate has the same time, outlet and text. It keeps the time at which it first arrived.
 - Of two headlines with the same time, the one that arrived first is the earlier.
-- Only a headline's first 32 key words make phrases. A story has at most 40, and shows ten.
+- A credit is folded as an outlet's name is: by case, accents, `letters`, spaces and punctuation, but
+  not by `prefixes` or `spellings`. So "البيان:" is a credit, and "بيان:" (a statement) isn't.
+- Other credits don't stop a name from standing by itself, or from being at the very start. So
+  "WAM | Gulf News: Fire" has two credits, and "Latest | Gulf News: Fire" has none.
+- Only a headline's first 32 key words make phrases, not counting its credits. A story has at most
+  40 phrases, and shows ten.
 - Phrases are shown in their folded form. Only headlines and outlets' names are quoted.
 - A past day is left out of the usual rates if, at that time of day, it had fewer than half as many
   outlets as the fullest one.

@@ -54,13 +54,27 @@ A refusal is `ERR word - advice` (src/rejection.stet lists them). The connection
 
 ## How it decides
 The stories are reviewed every five seconds.
+- **Credits** are set aside first (see below).
 - **Phrases** are single words and pairs of words, after folding, without the common words.
-- **Copies.** A headline is a copy if an earlier one in the last day has the same folded words, apart from a credit such as ` - Gulf News`.
+- **Copies.** A headline is a copy if an earlier one in the last day has the same folded words. Of a headline with several parts, only the one with the most key words is compared, so a short label such as ` — latest` makes no difference.
 - **Voices.** A phrase has a voice for each outlet that used it in a headline that isn't a copy.
 - **Backlog.** A headline is `late` if it arrives over 20 minutes after its time, and `early` if it's dated over 2 minutes ahead. Neither counts toward a burst. Both count toward the usual rate, and can show who was first.
 - **Bursts.** A phrase's usual rate is its average voices in the two hours around this time of day, over the last 14 days. It bursts when its voices in the last hour are more than twice that, plus two.
 - **Stories.** Phrases that burst in the same headlines open a story. One that bursts alone needs about twice as many voices.
 - **Status.** `pace` is a story's timely voices in the last half hour, and `peak` is its best half hour. It's `breaking` for half an hour from its first headline, and then `developing`. It's `fading` when its pace is under half its peak or it hasn't risen for half an hour, and `over` after six hours without a rise.
+
+## Credits
+A credit is any name in the tables' `outlets`, in any spelling that folds to it, that stands by itself in one of these places:
+- as a whole part of the headline, where parts are set apart by ` - `, ` – `, ` — ` or ` | `, as in `Fire in tower - Gulf News`
+- at the very start, before a colon, as in `Gulf News: Fire in tower`
+- in round brackets, as in `Fire in tower (Gulf News)`.
+
+It makes no difference which outlet pushed the headline, how long the credit is, or how many there are. A credit has no say in whether a headline is a copy, and makes no phrase in bursts, usual rates or stories. A headline that's nothing but credits is accepted, and has no phrases. Quotes keep their credits. An outlet's name inside a sentence, as in `Police raid Al Jazeera`, is ordinary words.
+
+**List all of the desk's outlets in the tables,** with every name that feeds give them. A credit or label that isn't listed is ordinary words, so:
+- If it's a part with more key words than the news, or as many and comes first, it's compared in place of the news. A copy can then count as a new voice, and make a false story. And different headlines that share it count as copies, so a real story can be missed.
+- Before a colon or in brackets, it makes a copy a new voice, however short it is, unless it's all common words.
+- It makes phrases, so it can become a story when several outlets suddenly carry it.
 
 ## The tables
 tables.json is a small sample, to be replaced by the desk's own. Every part is optional. Case, accents, Arabic vowel marks, hamza on a letter and the forms of digits are folded with no table.
@@ -71,7 +85,7 @@ tables.json is a small sample, to be replaced by the desk's own. Every part is o
 | `prefixes` | What to take off the start of a word, such as `ال`, if three letters remain |
 | `spellings` | Each word or name, with its variants. A translation here lets Arabic and English headlines join one story |
 | `common_words` | Words to ignore, including labels such as "breaking" |
-| `outlets` | Each outlet, with its other names and any sister outlets, which then share one voice |
+| `outlets` | Each outlet, with its other names and any sister outlets, which then share one voice. Only these names can be credits |
 
 New tables take effect at a restart, and apply to the history too.
 
@@ -88,10 +102,10 @@ And elsewhere:
 
 That a stored headline is never edited, or removed within 15 days, is checked at every save.
 
-The rest is only tested: folding, finding the headlines that use a phrase, the usual rates, gathering and merging stories, when one began and who was first, fading, logins, quotas, and that an acknowledged headline survives a crash. The tests include a plain model of bursts and a simulated morning with hidden events. The thresholds have been tried only on made-up headlines.
+The rest is only tested: folding, setting credits aside, finding the headlines that use a phrase, the usual rates, gathering and merging stories, when one began and who was first, fading, logins, quotas, and that an acknowledged headline survives a crash. The tests include a plain model of bursts and a simulated morning with hidden events. The thresholds have been tried only on made-up headlines.
 
 ## Size
 With 14 days at 2,000 ordinary headlines an hour, it used 350 MB at most and restarted in 2 seconds. With 950,000 of the longest headlines it used 3 GB. If memory runs short, pushes are refused and pages are marked `stale`.
 
 ## The code
-talk, protocol and listing handle a connection, and state holds what's saved. desk runs each review, which goes from folding and report, through voices, usual and bursts, to gathering and story.
+talk, protocol and listing handle a connection, and state holds what's saved. desk runs each review, which goes from folding, credits and report, through voices, usual and bursts, to gathering and story.

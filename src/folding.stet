@@ -32,7 +32,8 @@ pub type Folding {
   spellings: Map<Text, Text> = Map(),  // A key is one or more stems, with spaces between them.
   max_spelling_stems: Size = 0,
   common_words: Set<Text> = Set(),
-  outlets: Map<Text, Text> = Map(),
+  outlets: Map<Text, Text> = Map(),  // A key is a name's tokens, with nothing between them.
+  outlet_beginnings: Set<Text> = Set(),
 }
 
 // Each table's entries are folded by the tables before it, so they can be written in any spelling.
@@ -47,7 +48,9 @@ pub fn Folding.new(tables: Tables) -> Folding {
     for variant in [form] + variants { folding.add_spelling(form, variant) }
   }
 
-  for entry in tables.common_words { folding.common_words.extend(folding.words(entry)) }
+  for entry in tables.common_words {
+    folding.common_words.extend(folding.words(folding.tokens(entry)))
+  }
 
   for form, variants in tables.outlets {
     for variant in [form] + variants { folding.add_outlet(form, variant) }
@@ -78,6 +81,12 @@ fn Folding.add_outlet(edit self, form: Str, variant: Str) {
   outlet = @entry_tokens(form).join("")
   name = @entry_tokens(variant).join("")
   if @outlets.get_or_insert(name, outlet) != outlet { fail BadTables.folds_two_ways(variant) }
+
+  var beginning = ""
+  for char in name.chars {
+    beginning.push_char(char)
+    @outlet_beginnings.add(beginning)
+  }
 }
 
 fn Folding.entry_tokens(self, entry: Str) -> List<Text> {
@@ -92,13 +101,20 @@ pub fn Folding.outlet(self, name: Str) -> Text {
   @outlets.get(letters) else letters
 }
 
+// These two take tokens that have been joined, with nothing between them.
+pub fn Folding.is_outlet_name(self, letters: Str) -> Bool { @outlets.has(letters) }
+
+pub fn Folding.begins_outlet_name(self, letters: Str) -> Bool { @outlet_beginnings.has(letters) }
+
 // Returns the folded words of a text in order, without the common ones. None has a space in it.
-pub fn Folding.key_words(self, text: Str) -> List<Text> {
-  @words(text).filter(word => not @common_words.has(word))
+pub fn Folding.key_words(self, text: Str) -> List<Text> { @key_words_among(@tokens(text)) }
+
+pub fn Folding.key_words_among(self, tokens: [Text]) -> List<Text> {
+  @words(tokens).filter(word => not @common_words.has(word))
 }
 
-fn Folding.words(self, text: Str) -> List<Text> {
-  stems = @tokens(text).map(token => @stem(token))
+fn Folding.words(self, tokens: [Text]) -> List<Text> {
+  stems = tokens.map(token => @stem(token))
   var words = List<Text>(), at = 0
   while at < stems.size {
     (word, stem_count) = @first_word(stems[at..])
@@ -129,7 +145,7 @@ fn Folding.stem(self, token: Str) -> Text {
 }
 
 // Splits a text into its runs of letters and digits. "5.8" and "1,000" are each one token.
-fn Folding.tokens(self, text: Str) -> List<Text> {
+pub fn Folding.tokens(self, text: Str) -> List<Text> {
   chars = plain_chars(text)
   var spaced = ""
   for at, char in chars {

@@ -1,12 +1,10 @@
 // A headline in its folded form, which is what gets compared and counted.
+import ./credits { parts_without_credits }
 import ./folding { Folding }
 import ./headline { Headline, Timing }
 
 // Only this many of a headline's key words make phrases, which bounds the memory that it takes.
 const max_phrase_words = 32
-
-// These set a credit or a label apart, as in "Fire in Marina tower - Gulf News".
-const separators: List<Text> = [" - ", " – ", " — "]
 
 pub data Report {
   outlet: Text,
@@ -16,7 +14,9 @@ pub data Report {
 }
 
 pub fn Report.new(headline: Headline, folding: Folding) -> Report {
-  parts = parts_of(headline.text).map(part => folding.key_words(part))
+  parts = parts_without_credits(headline.text, folding).map(part => folding.key_words_among(part))
+
+  // The shorter parts are taken for labels, or for the names of outlets that aren't listed.
   main_part = parts.min_by(words => -words.size) else panic("a text has at least one part")
   Report {
     outlet: folding.outlet(headline.outlet),
@@ -31,13 +31,6 @@ pub proof fn wording_depends_only_on_text(one: Headline, other: Headline, foldin
   require one.text == other.text
 
   claim Report(one, folding).wording == Report(other, folding).wording
-}
-
-fn parts_of(text: Str) -> List<Text> {
-  var marked = copy text
-  for separator in separators { marked = marked.replace(separator, " | ") }
-
-  marked.split_text(" | ").map(part => copy part)
 }
 
 pub fn Report.appeared(self) -> Moment { @timing.appeared() }

@@ -123,3 +123,77 @@ test "two stories that turn out to be one are merged, and either number finds it
   expect state.filings.count_by(it => it.story, 1) == 9
   expect state.find_story(2) == (1, story) and state.next_story_id == 3
 }
+
+// ## A restart with more outlets listed
+
+// Reviews the headlines under tables that list no outlets, so that their credits pass for news.
+fn saved_with_no_outlets_listed(headlines: [Headline], now: Moment) -> State {
+  folding = Folding(Tables {}) catch e { panic("{e}") }
+  var state = State.new()
+  for item in headlines {
+    _ = state.add_headline(item, folding) catch e { panic("{e.name}") }
+  }
+
+  state.apply(review(state, Cache(), folding, now).0)
+  state
+}
+
+fn copy_marks(state: State) -> List<Bool> {
+  state.filings.all().values().map(filing => filing.is_copy)
+}
+
+test "a saved story that was only a credit is removed" {
+  unrelated = List.filled_by(3, i => sent(noon, "N{i}", "a{i} b{i} c{i} - Associated Press"))
+  var state = saved_with_no_outlets_listed(unrelated, noon)
+  expect state.stories.size() == 1
+
+  add_and_review(edit state, [], noon + each(1m, 23h))
+  expect state.stories.size() == 0 and state.filings.size() == 0
+  expect state.headlines.size() == 3 and state.next_story_id == 2
+}
+
+test "a saved story loses the phrases of its credits, and keeps the rest" {
+  credited = List.filled_by(3, i => sent(noon, "N{i}", "{i} Marina tower - Gulf News"))
+  var state = saved_with_no_outlets_listed(credited, noon)
+  expect state.stories.get(1)?.phrases.has("tower gulf") == true
+
+  add_and_review(edit state, [], noon + 1m)
+  expect state.stories.get(1)?.phrases.keys().sorted() == ["marina", "marina tower", "tower"]
+  expect state.filings.size() == 3
+}
+
+test "a saved headline that was a copy only by its credit becomes an original" {
+  credit = "Asharq Al Awsat English"
+  headlines = [
+    sent(noon - 10h, "A", "Gold climbs - {credit}"),
+    sent(noon - 1m, "A", "Marina tower ablaze - {credit}"),
+  ]
+  var state = saved_with_no_outlets_listed(headlines + marina_fire(), noon + 5m)
+  expect copy_marks(state) == [true, false, false, false]
+
+  add_and_review(edit state, [], noon + each(6m, 20h))
+  expect copy_marks(state) == [false, false, false, false]
+}
+
+test "a restart keeps the copy marks and phrases that come from headlines over the horizon" {
+  var state = State.new()
+  raid = List.filled_by(3, i => sent(noon, "N{i}", "Al Jazeera {i} police raid"))
+  add_and_review(edit state, raid, noon)
+
+  later = List.filled_by(3, i => sent(noon + 2h, "N{i}", "Police raid {i} - Al Jazeera"))
+  add_and_review(edit state, later + [sent(noon + 2h, "E", raid[0].text)], noon + 2h)
+  phrases = state.stories.get(1)?.phrases else panic("there's no story")
+  expect phrases.has("al jazeera")
+
+  add_and_review(edit state, [], noon + 25h)
+  expect state.stories.get(1)?.phrases == phrases
+  expect copy_marks(state) == [false, false, false, false, false, false, true]
+}
+
+test "new spellings don't remove a saved story" {
+  var state = State.new()
+  add_and_review(edit state, List.filled_by(5, i => sent(noon, "N{i}", "Gold {i}")), noon)
+  renamed = Folding(Tables { spellings: Map.of_pairs([("bullion", ["gold"])]) })
+  state.apply(review(state, Cache(), renamed, noon + 2h).0)
+  expect state.stories.get(1)?.phrases.keys() == ["gold"]
+}

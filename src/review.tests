@@ -197,3 +197,45 @@ test "new spellings don't remove a saved story" {
   state.apply(review(state, Cache(), renamed, noon + 2h).0)
   expect state.stories.get(1)?.phrases.keys() == ["gold"]
 }
+
+table Topic | text: Str {
+  tower     | "Marina tower ablaze"
+  crews     | "Crews reach Marina tower"
+  smoke     | "Marina tower smoke"
+  gold      | "Gold climbs"
+  tennis    | "Tennis star wins final"
+}
+
+table Credit | before: Str          | after: Str {
+  absent     | ""                   | ""
+  long_first | "Middle East Eye | " | ""
+  long_last  | ""                   | " - South China Morning Post"
+  colon      | "Khaleej Times: "    | ""
+  brackets   | ""                   | " (Gulf News)"
+}
+
+type Items = List<(Topic, Credit)> where it.size <= 20
+
+test "after a restart, the saved phrases and copy marks come from the news alone" (drawn: Items) {
+  // Generated lists are mostly short, so this starts with enough to make a story.
+  start: List<(Topic, Credit)> = [(:tower, :brackets), (:crews, :brackets), (:smoke, :brackets)]
+  items = start + drawn
+  var headlines = List<Headline>()
+  for i, (topic, credit) in items {
+    headlines.push(sent(noon + 1s * i, "N{i}", "{credit.before}{topic.text}{credit.after}"))
+  }
+
+  var state = saved_with_no_outlets_listed(headlines, noon + 1m)
+  add_and_review(edit state, [], noon + each(2m, 7h))
+
+  news = Topic.all.map(topic => topic.text.lower_ascii()).join("\n")
+  for story in state.stories.all().values() {
+    expect not story.phrases.is_empty() and story.phrases.all((phrase, _) => news.contains(phrase))
+  }
+
+  expect state.filings.size() >= 3
+  for ((_, number), filing) in state.filings.all().to_list() {
+    at = number - 1
+    expect filing.is_copy == items[..at].any(((topic, _)) => topic == items[at].0)
+  }
+}

@@ -49,5 +49,8 @@
 - Two open stories are merged when at least three voices of one, and at least half of them, clearly
   fit the other. The older keeps its number, and the other number leads to it.
 - A story that's over stays over, and a new burst of its phrases opens another.
+- A restart's corrections leave a story its number, its peak and its headlines, even if those turn
+  out to be copies of one another or to have joined by a credit. Stories that last rose over a day
+  before keep their phrases, and headlines over a day old keep their marks.
 - Headlines are removed after 15 days, and a story goes with its first headline.
 - A page has 25 stories or 100 headlines. A connection is closed after 30 idle minutes.

@@ -87,7 +87,7 @@ tables.json is a small sample, to be replaced by the desk's own. Every part is o
 | `common_words` | Words to ignore, including labels such as "breaking" |
 | `outlets` | Each outlet, with its other names and any sister outlets, which then share one voice. Only these names can be credits |
 
-New tables take effect at a restart, and apply to the history too.
+New tables take effect at a restart, and apply to the history too. The first review also corrects the last day's stories: it drops the phrases that came only from credits, removes a story that has none left, and takes the `copy` mark off a headline that no longer has an original.
 
 ## What's proved
 These are about the one function that decides whether a phrase's headlines make a burst. It's given each headline's folded outlet and wording.
@@ -102,7 +102,7 @@ And elsewhere:
 
 That a stored headline is never edited, or removed within 15 days, is checked at every save.
 
-The rest is only tested: folding, setting credits aside, finding the headlines that use a phrase, the usual rates, gathering and merging stories, when one began and who was first, fading, logins, quotas, and that an acknowledged headline survives a crash. The tests include a plain model of bursts and a simulated morning with hidden events. The thresholds have been tried only on made-up headlines.
+The rest is only tested: folding, setting credits aside, correcting saved stories, finding the headlines that use a phrase, the usual rates, gathering and merging stories, when one began and who was first, fading, logins, quotas, and that an acknowledged headline survives a crash. The tests include a plain model of bursts and a simulated morning with hidden events. The thresholds have been tried only on made-up headlines.
 
 ## Size
 With 14 days at 2,000 ordinary headlines an hour, it used 350 MB at most and restarted in 2 seconds. With 950,000 of the longest headlines it used 3 GB. If memory runs short, pushes are refused and pages are marked `stale`.

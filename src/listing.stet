@@ -3,7 +3,7 @@ import time
 import ./headline { Headline }
 import ./rejection { Rejection }
 import ./report { is_pair }
-import ./state { HeadlineKey, State }
+import ./state { State }
 import ./story { Story, StoryId }
 
 const listed_for = 24h  // from a story's last rise
@@ -38,7 +38,7 @@ pub fn show_story(state: State, number: StoryId, skip: Size, now: Moment) -> Lis
     state.filings.all_with_key(it => it.story, id).limit(skip + headlines_per_page + 1).to_list()
   rest = filings[min(skip, filings.size)..]
   for (key, filing) in rest.first_items(headlines_per_page) {
-    headline = filed_headline(state, key)
+    headline = state.filed_headline(key)
     kind = if filing.is_copy { "copy" } else { "original" }
     lines.push("  {kind} {headline.timing.delivery().name} {quote(headline)}")
   }
@@ -54,7 +54,7 @@ fn summary(state: State, id: StoryId, story: Story, now: Moment) -> List<Text> {
   [
     "story {id} {story.status(now).name} began {local_time(story.began)} {pace(story, now)} {counts}",
     "  phrases {main_phrases(story).join(", ")}",
-    "  first {quote(filed_headline(state, first))}",
+    "  first {quote(state.filed_headline(first))}",
   ]
 }
 
@@ -68,10 +68,6 @@ fn main_phrases(story: Story) -> List<Text> {
   phrases = story.phrases.keys()
   paired = Set.of(phrases.filter(is_pair).flat_map(pair => pair.words().map(word => copy word)))
   copy phrases.filter(phrase => not paired.has(phrase)).first_items(phrases_shown)
-}
-
-fn filed_headline(state: State, key: HeadlineKey) -> Headline {
-  state.headlines.get(key) else panic("a filed headline is kept")
 }
 
 // The headline comes last, so that whatever characters it has, it's all the rest of the line.

@@ -5,8 +5,8 @@
 import ./folding { Folding }
 import ./gathering { Stories, gather }
 import ./report { Report }
-import ./state { Filing, HeadlineKey, State, Update }
-import ./story { StoryId, over_after }
+import ./state { Corrections, Filing, HeadlineKey, State, Update }
+import ./story { Story, StoryId, over_after }
 import ./usual { Span, Usual }
 import ./voices { Timeline }
 
@@ -25,9 +25,21 @@ pub fn Cache.new() -> Cache {
   Cache { recent: Frozen.of(Recent {}), history: Frozen.of(History {}) }
 }
 
-pub fn review(state: State, cache: Cache, folding: Folding, now: Moment) -> (Update, Cache) {
-  recent = read_recent(state, cache.recent, folding, now)
-  history = read_history(state, cache.history, folding, now)
+pub fn review(saved: State, cache: Cache, folding: Folding, now: Moment) -> (Update, Cache) {
+  recent = read_recent(saved, cache.recent, folding, now)
+  history = read_history(saved, cache.history, folding, now)
+
+  // The tables only change at a restart, which empties the cache.
+  corrections = if cache.recent.keys.is_empty() {
+    find_corrections(saved, recent, folding, now)
+  } else {
+    Corrections {}
+  }
+
+  var state = copy saved
+
+  // allow(lost-edit): The Update makes the same corrections to the saved State.
+  state.correct(corrections)
 
   filings = recent.keys.map(key => state.filings.get(key))
   before = Stories {
@@ -38,7 +50,8 @@ pub fn review(state: State, cache: Cache, folding: Folding, now: Moment) -> (Upd
 
   after = gather(recent.timeline, history.usual, before, now)
   update = Update {
-    revision: state.revision,
+    revision: saved.revision,
+    corrections,
     next_story_id: after.next_id,
     history_days: history.usual.days,
     stories: after.open.filter((id, story) => before.open.get(id) != story),
@@ -98,4 +111,50 @@ fn read_history(
   })
 
   Frozen.of(History { counts, usual: Usual(days) })
+}
+
+// ## Correcting what was saved under other tables
+
+fn find_corrections(state: State, recent: Recent, folding: Folding, now: Moment) -> Corrections {
+  Corrections {
+    credit_phrases: state.stories_risen_after(now - horizon).flat_map(((id, story)) => {
+      credit_phrases(state, id, story, folding).map(phrase => (id, phrase))
+    }),
+    false_copies: false_copies(state, recent, folding, now),
+  }
+}
+
+// Returns the story's phrases that its headlines have only when their credits are counted.
+fn credit_phrases(state: State, id: StoryId, story: Story, folding: Folding) -> List<Text> {
+  var unused = story.phrases.keys(), with_credits = Set<Text>()
+  for row in state.filings.all_with_key(it => it.story, id) {
+    if unused.is_empty() { break }
+    headline = state.filed_headline(row.key())
+    report = Report(headline, folding)
+    used = report.phrases()
+    unused.retain(phrase => not used.has(phrase))
+
+    all_words = " {folding.key_words(headline.text).join(" ")} "
+    with_credits.extend(unused.filter(phrase => all_words.contains(" {phrase} ")))
+  }
+
+  unused.filter(phrase => with_credits.has(phrase))
+}
+
+// Returns the recent headlines that are filed as copies, but have no original even in the day
+// beyond the horizon.
+fn false_copies(state: State, recent: Recent, folding: Folding, now: Moment) -> List<HeadlineKey> {
+  var by_wording = Map<Text, HeadlineKey>()
+  for at, key in recent.keys {
+    if not recent.timeline.is_copy[at] and state.filings.get(key)?.is_copy == true {
+      by_wording[recent.timeline.reports[at].wording] = key
+    }
+  }
+
+  for row in state.headlines.all().from(now - horizon * 2).before(now - horizon).reversed() {
+    if by_wording.is_empty() { break }
+    by_wording.swap_remove(Report(row.value(), folding).wording)
+  }
+
+  by_wording.values()
 }

@@ -114,9 +114,29 @@ pub fn State.stories_risen_after(self, time: Moment) -> List<(StoryId, Story)> {
   @stories.all_by(it => it.last_rise).after(time).to_list()
 }
 
+pub fn State.filed_headline(self, key: HeadlineKey) -> Headline {
+  @headlines.get(key) else panic("a filed headline is kept")
+}
+
+// What was saved before a credit was known to be one.
+pub data Corrections {
+  credit_phrases: List<(StoryId, Text)> = [],
+  false_copies: List<HeadlineKey> = [],
+}
+
+pub fn State.correct(edit self, corrections: Corrections) {
+  for key in corrections.false_copies { _ = @filings.update(key, filing => filing.is_copy = false) }
+
+  for (id, credit) in corrections.credit_phrases {
+    _ = @stories.update(id, story => story.phrases.retain((phrase, _) => phrase != credit))
+    if @stories.get(id)?.phrases.is_empty() == true { @remove_story(id) }
+  }
+}
+
 // What a review found to be new or different, in the State that had this `revision`.
 pub data Update {
   revision: Int,
+  corrections: Corrections,  // These are made first.
   next_story_id: StoryId,
   history_days: Size,
   stories: Map<StoryId, Story>,
@@ -125,6 +145,7 @@ pub data Update {
 
 pub fn State.is_changed_by(self, update: Update) -> Bool {
   update.history_days != @history_days
+    or update.corrections != Corrections {}
     or not update.stories.is_empty()
     or not update.filings.is_empty()
 }
@@ -134,6 +155,7 @@ pub fn State.apply(edit self, update: Update) {
   // give the same number to a different story, so it's left for the next review to redo.
   if update.revision != @revision { return }
 
+  @correct(update.corrections)
   @revision += 1
   @history_days = update.history_days
   @next_story_id = update.next_story_id

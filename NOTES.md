@@ -4,16 +4,6 @@
 - **Which is the credit when a listed name and the label after it spell a longer listed name?**
   "Al Jazeera - English: Exams cancelled" could be a credit added to "Exams cancelled", or to
   "English: Exams cancelled", and rule 7 can only hold for one of them. The longer name is taken.
-- **What should editors see before there is any history?** With nothing to compare with, every
-  phrase is unusual. The server reports stories anyway, and says how many days of history it had.
-  Pushing an archive first avoids a noisy first day.
-- **What if a feed reader stamps an old headline with the present time?** The server trusts the
-  times that it's given. Such a headline is only discounted if its wording was seen in the last day.
-- **Should a wire's different headlines count as one voice when its own feed isn't collected?** Each
-  wording is credited to whoever carried it first. So three papers that are each first with a
-  different headline from one wire are three voices.
-- **Who may connect?** The spec doesn't say. A feed reader needs a token, since it could otherwise
-  pose as several outlets. Anyone who can reach the port may read the stories.
 
 ## Rules that must always hold
 1. One outlet never creates a burst by itself, however much it publishes.
@@ -26,6 +16,12 @@
    different headlines copies of each other.
 
 ## Other rules
+- Stories are reported even with no history, when every phrase is unusual.
+- Feeds' times are trusted. An old headline that's stamped with the present time is only discounted
+  if its wording was seen in the last day.
+- A wording belongs to whoever carried it first. So if a wire's own feed isn't collected, three
+  papers that are each first with a different headline of the wire's are three voices.
+- Reading needs no token. Pushing needs one, since a stranger could otherwise pose as several outlets.
 - A headline is at most 1,000 bytes and an outlet's name at most 200. One with a control character
   other than a tab is refused and not cleaned, since it couldn't be quoted both exactly and safely.
 - An hour of publication holds 10,000 headlines, of which one outlet may have 1,000.

@@ -61,10 +61,11 @@ fn push_all(port: net.Port, pushes: [Text], expected: Str) {
   })
 }
 
-// An outlet's name of 200 bytes, and a headline of 1,000.
+// An outlet's name of 200 bytes, and a headline of 1,000 with a credit in each of its places.
 fn longest_item(i: Int) -> Text {
   outlet = "صحيفة {i} "
-  headline = "حَريـق في برج Marina {List.filled_by(90, word => "{i}x{word}").join(" ")} "
+  words = List.filled_by(90, word => "{i}x{word}").join(" ")
+  headline = "البيان: حَريـق في برج (Gulf News) Marina {words} - South China Morning Post "
   "{outlet}{"n".repeat(200 - outlet.size)} | {headline}{"!".repeat(1_000 - headline.size)}"
 }
 

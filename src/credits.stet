@@ -14,6 +14,7 @@ type Item = token(Text) | credit(letters: Text) | separator
 
 // What has been read of a headline, and where among the items each unclosed bracket began.
 type Reader { folding: read Folding, items: List<Item> = [], brackets: List<Size> = [] }
+  claim every start in @brackets { start <= @items.size }
 
 // Returns the tokens of each of the headline's parts, without the credits. Some may be empty.
 pub fn parts_without_credits(text: Str, folding: Folding) -> List<List<Text>> {
@@ -53,6 +54,8 @@ fn Reader.read_part(edit self, part: Str) {
 
 // If the items from `start` on spell an outlet's name, replaces them with one credit.
 fn Reader.mark_credit(edit self, start: Size) {
+  require start <= @items.size
+
   name = name_spelled_by(@items[start..], @folding) else return
   @items.truncate(start)
   for edit bracket in @brackets { bracket = min(bracket, start) }

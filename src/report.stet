@@ -14,7 +14,7 @@ pub data Report {
 }
 
 pub fn Report.new(headline: Headline, folding: Folding) -> Report {
-  parts = parts_without_credits(headline.text, folding).map(part => folding.key_words_among(part))
+  parts = news_words(headline.text, folding)
 
   // The shorter parts are taken for labels, or for the names of outlets that aren't listed.
   main_part = parts.min_by(words => -words.size) else panic("a text has at least one part")
@@ -24,6 +24,11 @@ pub fn Report.new(headline: Headline, folding: Folding) -> Report {
     wording: main_part.join(" "),
     timing: headline.timing,
   }
+}
+
+// Returns all the key words of each of a headline's parts, without its credits.
+pub fn news_words(text: Str, folding: Folding) -> List<List<Text>> {
+  parts_without_credits(text, folding).map(part => folding.key_words_among(part))
 }
 
 // Identical headlines have the same wording, whoever carries them and whenever.

@@ -4,7 +4,7 @@
 // backlog adds to the usual rate of the hour in which it was published.
 import ./folding { Folding }
 import ./gathering { Stories, gather }
-import ./report { Report }
+import ./report { Report, news_words }
 import ./state { Corrections, Filing, HeadlineKey, State, Update }
 import ./story { Story, StoryId, over_after }
 import ./usual { Span, Usual }
@@ -129,17 +129,26 @@ fn credit_phrases(state: State, id: StoryId, story: Story, folding: Folding) -> 
   var unused = story.phrases.keys(), with_credits = Set<Text>()
   for row in state.filings.all_with_key(it => it.story, id) {
     if unused.is_empty() { break }
-    headline = state.filed_headline(row.key())
-    report = Report(headline, folding)
-    used = report.phrases()
-    unused.retain(phrase => not used.has(phrase))
+    text = state.filed_headline(row.key()).text
+    news = news_line(text, folding)
+    unused.retain(phrase => not has_phrase(news, phrase))
 
-    all_words = " {folding.key_words(headline.text).join(" ")} "
-    with_credits.extend(unused.filter(phrase => all_words.contains(" {phrase} ")))
+    whole = whole_line(text, folding)
+    with_credits.extend(unused.filter(phrase => has_phrase(whole, phrase)))
   }
 
   unused.filter(phrase => with_credits.has(phrase))
 }
+
+// A headline's key words without its credits, and with them. Unlike a Report's, neither is cut
+// short, or a phrase that comes late in a long headline would pass for a credit.
+fn news_line(text: Str, folding: Folding) -> Text { line_of(news_words(text, folding).join([])) }
+
+fn whole_line(text: Str, folding: Folding) -> Text { line_of(folding.key_words(text)) }
+
+fn line_of(words: [Text]) -> Text { " {words.join(" ")} " }
+
+fn has_phrase(line: Str, phrase: Str) -> Bool { line.contains(" {phrase} ") }
 
 // Returns the recent headlines that are filed as copies, but have no original even in the day
 // beyond the horizon.

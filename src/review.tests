@@ -198,6 +198,17 @@ test "new spellings don't remove a saved story" {
   expect state.stories.get(1)?.phrases.keys() == ["gold"]
 }
 
+test "a saved story isn't removed when new tables move its phrases past the 32nd key word" {
+  var state = State.new()
+  long = List.filled_by(3, i => sent(noon, "N{i}", "{"the ".repeat(32)}Oil spill {i}"))
+  add_and_review(edit state, long, noon)
+  story = state.stories.get(1) else panic("there's no story")
+
+  no_common_words = Folding(Tables {})
+  state.apply(review(state, Cache(), no_common_words, noon + 2h).0)
+  expect state.stories.get(1)?.phrases == story.phrases
+}
+
 table Topic | text: Str {
   tower     | "Marina tower ablaze"
   crews     | "Crews reach Marina tower"

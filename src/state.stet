@@ -72,12 +72,22 @@ pub fn State.new() -> State { State {} }
 pub State is saved_state.Stored {
   // This runs after every change, and nothing is saved if a rule is broken.
   fn rules(before: State, after: State, edit tx: saved_state.Tx) {
-    headlines_are_fixed = after.headlines.all_changes(before.headlines, (_, old_row, new_row) => {
-      was = old_row else return true
-      new_row is none and was.timing.appeared() < tx.now - retention
+    headlines_are_fixed = after.headlines.all_changes(before.headlines, (key, old_row, new_row) => {
+      old_row is none or (new_row is none and key.0 < tx.now - retention)
     })
 
-    tx.guard_rule("a headline is never changed, or removed before its time", headlines_are_fixed)
+    kept_headlines_fixed =
+      tx.keeps_rule("a headline is never changed, or removed before its time", headlines_are_fixed)
+    proved require kept_headlines_fixed
+
+    headlines_are_in_order = after.headlines.all_changes(before.headlines, (key, _, new_row) => {
+      headline = new_row else return true
+      key.0 == min(headline.timing.published, headline.timing.received)
+    })
+
+    kept_headlines_in_order =
+      tx.keeps_rule("a headline is kept under the time that it appeared", headlines_are_in_order)
+    proved require kept_headlines_in_order
   }
 }
 
@@ -184,7 +194,13 @@ pub fn State.has_expired_rows(self, now: Moment) -> Bool {
 // Removes a batch of the oldest headlines. A story goes when its first headline does, so it never
 // names the wrong outlet as the first.
 pub fn State.remove_expired(edit self, now: Moment) {
-  for key in @headlines.all().before(now - retention).limit(expiry_batch).keys() {
+  expired = @headlines.all().before(now - retention).limit(expiry_batch).keys()
+  for key in expired {
+    invariant every other: HeadlineKey {
+      @headlines.row(other) == (old @headlines).row(other)
+        or (@headlines.row(other) is none and other.0 < now - retention)
+    }
+
     if @filings.get(key) is some(filing) { @remove_story(filing.story) }
     @headlines.remove(key)
   }

@@ -50,6 +50,12 @@ test "a saved headline can't be changed, or removed within 15 days" {
   expect is_allowed(noon + 24h * 15 + 1s, state => state.headlines.remove((noon, 1)))
 }
 
+test "a headline can only be saved under the time that it appeared" {
+  early = sent(noon + 4h, "WAM", "Sun", delay: -4h)
+  expect is_allowed(noon, state => state.headlines.put((noon, 2), early))
+  expect not is_allowed(noon, state => state.headlines.put((noon + 4h, 2), early))
+}
+
 test "a story expires with its first headline, and its number isn't used again" {
   var state = State.new()
   add_and_review(edit state, marina_fire(), noon + 5m)

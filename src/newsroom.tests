@@ -2,7 +2,7 @@
 import random
 import ./folding { Folding, Tables }
 import ./review { Cache, review }
-import ./samples { noon, sent }
+import ./samples { noon, save, sent }
 import ./state { State }
 
 const outlets = 60
@@ -55,7 +55,7 @@ test "each event becomes one story and then fades, and routine headlines make no
       if days_ago == 0 and minute % 5 == 0 {
         (update, next_cache) = review(state, cache, folding, now)
         cache = next_cache
-        state.apply(update)
+        save(edit state, update, now)
       }
     }
   }

@@ -1,6 +1,6 @@
 import ./folding { Tables }
 import ./headline { Headline }
-import ./samples { add_and_review, marina_fire, noon, sample_folding, sent }
+import ./samples { add_and_review, marina_fire, noon, sample_folding, save, sent }
 
 fn gold_prices(time: Moment) -> List<Headline> {
   List.filled_by(4, i => sent(time, "N{i}", "Gold price {time.seconds()}{i}"))
@@ -100,7 +100,7 @@ test "the cache never changes what a review finds, and a story begins with its f
     (update, next_cache) = review(state, cache, folding, now)
     expect update == review(state, Cache(), folding, now).0
     cache = next_cache
-    state.apply(update)
+    save(edit state, update, now)
     for (id, story) in state.stories.all().to_list() {
       expect state.filings.all_with_key(it => it.story, id).keys()[0].0 == story.began
     }
@@ -134,7 +134,7 @@ fn saved_with_no_outlets_listed(headlines: [Headline], now: Moment) -> State {
     _ = state.add_headline(item, folding) catch e { panic("{e.name}") }
   }
 
-  state.apply(review(state, Cache(), folding, now).0)
+  save(edit state, review(state, Cache(), folding, now).0, now)
   state
 }
 
@@ -194,7 +194,7 @@ test "new spellings don't remove a saved story" {
   var state = State.new()
   add_and_review(edit state, List.filled_by(5, i => sent(noon, "N{i}", "Gold {i}")), noon)
   renamed = Folding(Tables { spellings: Map.of_pairs([("bullion", ["gold"])]) })
-  state.apply(review(state, Cache(), renamed, noon + 2h).0)
+  save(edit state, review(state, Cache(), renamed, noon + 2h).0, noon + 2h)
   expect state.stories.get(1)?.phrases.keys() == ["gold"]
 }
 
@@ -205,7 +205,7 @@ test "a saved story isn't removed when new tables move its phrases past the 32nd
   story = state.stories.get(1) else panic("there's no story")
 
   no_common_words = Folding(Tables {})
-  state.apply(review(state, Cache(), no_common_words, noon + 2h).0)
+  save(edit state, review(state, Cache(), no_common_words, noon + 2h).0, noon + 2h)
   expect state.stories.get(1)?.phrases == story.phrases
 }
 

@@ -1,10 +1,11 @@
 // Sample data for the other tests.
 import json
+import server/saved_state
 import ./folding { Folding, Tables }
 import ./headline { Headline, Timing }
 import ./report { Report }
 import ./review { Cache, review }
-import ./state { State }
+import ./state { State, Update }
 import ./voices { Timeline }
 
 pub const tables_json: [u8] = embed "../tables.json"
@@ -45,6 +46,19 @@ pub fn add_and_review(edit state: State, headlines: [Headline], now: Moment) {
     _ = state.add_headline(item, folding) catch e { panic("{e.name}") }
   }
 
-  (update, _) = review(state, Cache(), folding, now)
+  save(edit state, review(state, Cache(), folding, now).0, now)
+}
+
+// Applies a review's Update, which has to pass the checks that the store makes.
+pub fn save(edit state: State, update: Update, now: Moment) {
+  before = copy state
   state.apply(update)
+  if broken_rule(before, state, now) is some(rule) { panic("the store refused it: {rule}") }
+}
+
+// `after` has to be an edited copy of `before`.
+pub fn broken_rule(before: State, after: State, now: Moment) -> Text? {
+  var tx = saved_state.fake_tx("", now)
+  saved_state.run_rules(before, after, edit tx)
+  tx.broken_rule.map(rule => "{rule.reason}")
 }

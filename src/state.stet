@@ -4,6 +4,7 @@ import server/store
 import ./folding { Folding }
 import ./headline { Fingerprint, Headline }
 import ./rejection { Rejection }
+import ./story_rules { rises_have_voices, stories_begin_rightly, stories_keep_headlines }
 import ./story { Story, StoryId }
 
 // This covers the days that the usual rates are taken from.
@@ -88,6 +89,10 @@ pub State is saved_state.Stored {
     kept_headlines_in_order =
       tx.keeps_rule("a headline is kept under the time that it appeared", headlines_are_in_order)
     proved require kept_headlines_in_order
+
+    tx.guard_rule("a story keeps its headlines", stories_keep_headlines(before, after))
+    tx.guard_rule("a story begins with its first headline", stories_begin_rightly(before, after))
+    tx.guard_rule("a story opens or rises only with three voices", rises_have_voices(before, after))
   }
 }
 

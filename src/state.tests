@@ -1,4 +1,4 @@
-import ./samples { add_and_review, marina_fire, noon, sample_folding, sent }
+import ./samples { add_and_review, broken_rule, marina_fire, noon, sample_folding, sent }
 
 test "an outlet that uses up its quota, under any spelling, doesn't shut out the others" {
   folding = sample_folding()
@@ -38,10 +38,9 @@ fn is_allowed(now: Moment, make_edit: fn(edit State)) -> Bool {
   var before = State.new()
   before.headlines.insert((noon, 1), sent(noon, "WAM", "Rain"))
 
-  var after = copy before, tx = saved_state.fake_tx("", now)
+  var after = copy before
   make_edit(edit after)
-  saved_state.run_rules(before, after, edit tx)
-  tx.broken_rule is none
+  broken_rule(before, after, now) is none
 }
 
 test "a saved headline can't be changed, or removed within 15 days" {
@@ -67,4 +66,23 @@ test "a story expires with its first headline, and its number isn't used again" 
 
   state.remove_expired(noon + 24h * 15 + 1h)
   expect state.headlines.size() == 0 and state.quota_used.size() == 0
+}
+
+test "a story can't lose a headline, or be removed without its filings" {
+  var before = State.new()
+  add_and_review(edit before, marina_fire(), noon + 5m)
+  later = noon + 24h * 16
+
+  var after = copy before
+  match each(0..3) {
+    0 => after.filings.remove((noon + 2m, 2))
+    1 => after.headlines.remove((noon + 2m, 2))
+    else => after.stories.remove(1)
+  }
+
+  expect broken_rule(before, after, later) == "a story keeps its headlines"
+
+  var expired = copy before
+  expired.remove_expired(later)
+  expect broken_rule(before, expired, later) is none
 }

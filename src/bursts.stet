@@ -59,6 +59,16 @@ pub fn burst_among(
       }
   }
 
+  // No headline with a voice's wording was out before it.
+  claim if result is some(burst) {
+    every at in burst.voices {
+      every other in reports {
+        other.wording != reports[at].wording
+          or min(other.timing.published, other.timing.received) >= reports[at].appeared()
+      }
+    }
+  }
+
   // It's well over the usual rate.
   claim if result is some(burst) {
     burst.voices.size * usual.days > 2 * usual.voices + 2 * usual.days

@@ -4,8 +4,12 @@
 // headlines and twenty papers print them all, that's still one voice.
 import ./report { Report }
 
-// Reports in the order in which they appeared. Other modules refer to them by position.
+// Other modules refer to its reports by position.
 pub type Timeline { pub readonly reports: List<Report> = [], pub readonly is_copy: List<Bool> = [] }
+  // The reports are in the order in which they appeared.
+  claim every j in 0..@reports.size {
+    every i in 0..j { @reports[i].appeared() <= @reports[j].appeared() }
+  }
   // A headline is a copy exactly when an earlier one has its wording.
   claim @is_copy.size == @reports.size
   claim every i in 0..@reports.size {
@@ -13,6 +17,8 @@ pub type Timeline { pub readonly reports: List<Report> = [], pub readonly is_cop
   }
 
 pub fn Timeline.new(take reports: List<Report>) -> Timeline {
+  require every at in 1..reports.size { reports[at - 1].appeared() <= reports[at].appeared() }
+
   claim result.reports == old reports
 
   var seen = Set<Text>(), is_copy = List<Bool>()

@@ -69,6 +69,10 @@ pub fn burst_among(
     }
   }
 
+  claim if result is some(burst) {
+    burst.phrase == phrase and burst.usual == usual and burst.carriers == carriers
+  }
+
   // It's well over the usual rate.
   claim if result is some(burst) {
     burst.voices.size * usual.days > 2 * usual.voices + 2 * usual.days
@@ -79,9 +83,59 @@ pub fn burst_among(
   Burst { phrase, usual, carriers, voices }
 }
 
+// At least three headlines that count and use the phrase, from different outlets, and well over the
+// phrase's usual rate.
+pub spec fn make_a_burst(
+  voices: [Size],
+  phrase: Str,
+  timeline: Timeline,
+  usual: Usual,
+  now: Moment,
+) -> Bool {
+  rate = usual.rate(phrase)
+  voices.size >= 3
+    and (every at in voices { counts(timeline, at, now) and timeline.carries(at, phrase) })
+    and voices.all_distinct(at => timeline.reports[at].outlet)
+    and voices.size * rate.days > 2 * rate.voices + 2 * rate.days
+}
+
 pub fn find(timeline: Timeline, usual: Usual, now: Moment) -> List<Burst> {
+  claim every burst in result {
+    make_a_burst(burst.voices, burst.phrase, timeline, usual, now)
+  }
+
+  claim every burst in result {
+    burst.usual == usual.rate(burst.phrase)
+      and every at in burst.carriers { timeline.carries(at, burst.phrase) }
+  }
+
+  // What several outlets suddenly say is always found.
+  claim every phrase: Text {
+    every voices: List<Size> {
+      if make_a_burst(voices, phrase, timeline, usual, now) {
+        result.any(burst => burst.phrase == phrase)
+      }
+    }
+  }
+
   in_window = timeline.positions().filter(at => now - timeline.reports[at].appeared() < window)
-  timeline.carriers(in_window).filter_map((phrase, carriers) => {
+  by_phrase = timeline.carriers(in_window)
+  prove every phrase: Text {
+    every voices: List<Size> {
+      if make_a_burst(voices, phrase, timeline, usual, now) {
+        by_phrase.get(phrase) is some(carriers)
+          and if burst_among(timeline, carriers, phrase, usual.rate(phrase), now) returns burst {
+            burst is not none
+          }
+      }
+    }
+  } by {
+    prove every at in voices { timeline.positions()[at] == at and in_window.has(at) }
+    prove by_phrase.has(phrase) by { prove timeline.carries(voices[0], phrase) }
+    no_burst_is_missed(timeline, by_phrase[phrase], phrase, usual.rate(phrase), now, voices)
+  }
+
+  by_phrase.filter_map((phrase, carriers) => {
     burst_among(timeline, carriers, phrase, usual.rate(phrase), now)
   })
 }

@@ -23,6 +23,7 @@ pub data Rate { voices: Size, days: Int } where 1 <= days <= days_compared
 pub fn Rate.is_rare(self) -> Bool { @voices * 7 <= @days }
 
 pub type Usual { pub readonly days: Size = 0, voices: Map<Text, Size> = Map() }
+  claim @days <= days_compared
 
 // Takes the headlines of each span.
 pub fn Usual.new(history: [Timeline]) -> Usual {
@@ -42,6 +43,8 @@ pub fn Usual.new(history: [Timeline]) -> Usual {
 }
 
 fn Usual.add_day(edit self, day: Timeline) {
+  require @days < days_compared
+
   @days += 1
   for phrase, carriers in day.carriers(day.positions()) {
     @voices.get_or_insert(phrase, 0) += day.voices(carriers).size

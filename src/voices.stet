@@ -67,11 +67,50 @@ fn is_fresh(report: Report, span: Duration, now: Moment) -> Bool {
   report.timing.delivery() is :timely and 0s <= now - report.appeared() < span
 }
 
+pub spec fn Timeline.carries(self, at: Int, phrase: Str) -> Bool {
+  @reports.get(at) is some(report) and report.has_phrase(phrase)
+}
+
 // Returns each phrase that these reports use, with the positions of the ones that use it.
 pub fn Timeline.carriers(self, positions: [Size]) -> Map<Text, List<Size>> {
+  claim every phrase, found in result {
+    every at in found { positions.has(at) and @carries(at, phrase) }
+  }
+
+  claim every at in positions {
+    every phrase: Text {
+      if @carries(at, phrase) { result.get(phrase) is some(found) and found.has(at) }
+    }
+  }
+
   var carriers = Map<Text, List<Size>>()
-  for at in positions {
-    for phrase in @reports[at].phrases() {
+  for done, at in positions {
+    invariant every phrase, found in carriers {
+      every seen in found { positions.has(seen) and @carries(seen, phrase) }
+    }
+
+    invariant every seen in positions[..done] {
+      every phrase: Text {
+        if @carries(seen, phrase) { carriers.get(phrase) is some(found) and found.has(seen) }
+      }
+    }
+
+    phrases = @reports[at].phrases()
+    for phrases_done, phrase in phrases {
+      invariant every other, found in carriers {
+        every seen in found { positions.has(seen) and @carries(seen, other) }
+      }
+
+      invariant every seen in positions[..done] {
+        every other: Text {
+          if @carries(seen, other) { carriers.get(other) is some(found) and found.has(seen) }
+        }
+      }
+
+      invariant every other in phrases[..phrases_done] {
+        carriers.get(other) is some(found) and found.has(at)
+      }
+
       edit found = carriers.get_or_insert(phrase, [])
       if found.last() != at { found.push(at) }
     }

@@ -1,6 +1,13 @@
 # Notes
 
 ## Open questions
+- **Should one unusually full day put the other days out of the usual rates?** A day is left out if
+  it had fewer than half as many outlets as the fullest, and backlog counts toward both. So after a
+  big night of news, or an archive that covers just one day, the rates at that hour can come from
+  that day alone, for up to two weeks. A routine phrase that it lacks then opens a story, against
+  rule 5. The story's voices are timely, but one late headline can be what tips the days. Comparing
+  with a typical day would avoid that, but would let in the days that only one feed covers whenever
+  those are the majority. The fullest day is still used.
 - **Which is the credit when a listed name and the label after it spell a longer listed name?**
   "Al Jazeera - English: Exams cancelled" could be a credit added to "Exams cancelled", or to
   "English: Exams cancelled", and rule 7 can only hold for one of them. The longer name is taken.

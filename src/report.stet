@@ -54,11 +54,8 @@ pub fn Report.phrases(self) -> List<Str> {
   phrases
 }
 
-// For claims, which can't otherwise suppose that `phrases` returns.
-pub fn Report.known_phrases(self) -> List<Str>? { @phrases() }
-
 pub spec fn Report.has_phrase(self, phrase: Str) -> Bool {
-  @known_phrases() is some(phrases) and phrases.has(phrase)
+  @phrases() returns _ and @phrases().has(phrase)
 }
 
 pub fn is_pair(phrase: Str) -> Bool { phrase.has(' ') }

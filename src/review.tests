@@ -31,6 +31,31 @@ test "a credit in the saved history doesn't make an outlet's name routine" {
   expect state.stories.size() == 1 and state.history_days == 1
 }
 
+// Backlog from that many outlets for noon on an earlier day, which has nothing about gold.
+fn backlog_for(days_ago: Int, outlets: Size) -> List<Headline> {
+  age = 24h * days_ago
+  List.filled_by(outlets, i => sent(noon - age, "M{i}", "Item {days_ago}x{i}", delay: age))
+}
+
+// The days of history and the stories, when four outlets give the gold price as they did yesterday.
+fn routine_day_with(backlog: [Headline]) -> (Size, Size) {
+  var state = State.new()
+  add_and_review(edit state, gold_prices(noon - 24h) + gold_prices(noon) + backlog, noon)
+  (state.history_days, state.stories.size())
+}
+
+test "one feed's backlog for two empty weeks doesn't make a routine phrase news" {
+  two_weeks = List.filled_by(13, i => backlog_for(i + 2, 1)).join([])
+  expect routine_day_with(two_weeks) == (1, 0)
+}
+
+// The last case is an open question in NOTES.md.
+test "backlog from several outlets can change which days are compared" {
+  expect routine_day_with(backlog_for(2, 2)) == (2, 0)
+  expect routine_day_with(backlog_for(2, 8)) == (2, 0)
+  expect routine_day_with(backlog_for(2, 9)) == (1, 1)
+}
+
 test "a review that finds nothing new changes nothing" {
   var state = State.new()
   add_and_review(edit state, marina_fire(), noon + 5m)

@@ -1,4 +1,6 @@
 // How many voices usually use each phrase at this time of day.
+part proofs/usual
+
 import ./voices { Timeline }
 
 pub const days_compared = 14
@@ -11,6 +13,18 @@ pub data Span { from: Moment, before: Moment }
 // The same time of day as the last hour, on each earlier day. A span is two hours long, so that a
 // daily item isn't news just because it's a little early or late today.
 pub fn spans(now: Moment) -> List<Span> {
+  claim result.size == 14
+
+  // Subtracting from a Moment stops at the earliest one, which is long before 1970.
+  claim if now >= Moment.epoch() {
+    every i, span in result {
+      same_time = now - 24h * (i + 1)
+      span.before - span.from == 2h
+        and span.from <= same_time - 80m
+        and same_time + 20m <= span.before
+    }
+  }
+
   List.filled_by(days_compared, i => {
     same_time = now.round_down(step) - 24h * (i + 1)
     Span { from: same_time - 80m, before: same_time + 40m }
@@ -29,10 +43,25 @@ pub type Usual { pub readonly days: Size = 0, voices: Map<Text, Size> = Map() }
 pub fn Usual.new(history: [Timeline]) -> Usual {
   require history.size <= days_compared
 
-  outlet_counts = history.map(day => Set.of(day.reports.map(report => report.outlet)).size)
+  // A rate is the average of the phrase's voices over the days that are compared.
+  claim result.days == history.count(day => is_compared(day, history))
+  claim every phrase: Text {
+    result.total(phrase) == history.sum(day => voices_counted(day, history, phrase))
+  }
+
+  outlet_counts = history.map(count_outlets)
   most_outlets = outlet_counts.max() else 0
+  prove every i in 0..history.size { outlet_counts[i] == outlet_count(history[i]) }
   var usual = Usual {}
   for i, day in history {
+    invariant usual.days == history[..i].count(seen => is_compared(seen, history))
+    invariant every phrase: Text {
+      usual.total(phrase) == history[..i].sum(seen => voices_counted(seen, history, phrase))
+    }
+
+    prove is_compared(day, history)
+      == not (day.reports.is_empty() or outlet_counts[i] * 2 < most_outlets)
+
     // A day when most feeds were down, or that only one feed's backlog covers, would pass for a
     // quiet one. It would pull the averages down until routine phrases looked like news.
     if day.reports.is_empty() or outlet_counts[i] * 2 < most_outlets { continue }
@@ -42,16 +71,146 @@ pub fn Usual.new(history: [Timeline]) -> Usual {
   usual
 }
 
+fn count_outlets(day: Timeline) -> Size {
+  claim result == outlet_count(day)
+
+  var outlets = Set<Text>()
+  for at, report in day.reports {
+    invariant every outlet: Text {
+      outlets.has(outlet) == any earlier in 0..at { day.reports[earlier].outlet == outlet }
+    }
+
+    invariant outlets.size == range_list(0, at).count(seen => is_outlets_first(day, seen))
+
+    outlets.add(report.outlet)
+  }
+
+  outlets.size
+}
+
 fn Usual.add_day(edit self, day: Timeline) {
   require @days < days_compared
 
+  claim @days == old @days + 1
+  claim every phrase: Text {
+    @total(phrase) == (old self).total(phrase) + first_uses(day, phrase).size
+  }
+
   @days += 1
-  for phrase, carriers in day.carriers(day.positions()) {
-    @voices.get_or_insert(phrase, 0) += day.voices(carriers).size
+  by_phrase = day.carriers(day.positions())
+  prove every phrase: Text {
+    every at in 0..day.reports.size {
+      day.carries(at, phrase) == (by_phrase.get(phrase) is some(carriers) and carriers.has(at))
+    }
+  }
+
+  prove every phrase: Text { by_phrase.has(phrase) or first_uses(day, phrase).size == 0 }
+  for phrase, carriers in by_phrase {
+    invariant @days == old @days + 1
+    invariant every other: Text {
+      @total(other)
+        == (old self).total(other) + if _rest.has(other) { 0 } else { first_uses(day, other).size }
+    }
+
+    voices = day.voices(carriers)
+    proof one_voice_for_each_first_use(day, phrase, voices)
+    @voices.get_or_insert(phrase, 0) += voices.size
   }
 }
 
 // With no history, no phrase has ever been used.
 pub fn Usual.rate(self, phrase: Str) -> Rate {
+  claim result.voices == @total(phrase) and result.days == max(@days, 1)
+
   Rate { voices: @voices.get(phrase) else 0, days: max(@days, 1) }
+}
+
+// ## What the claims mean
+
+spec fn is_outlets_first(day: Timeline, at: Int) -> Bool {
+  0 <= at < day.reports.size
+    and every earlier in 0..at { day.reports[earlier].outlet != day.reports[at].outlet }
+}
+
+// The outlets that had any headline in a day's span.
+spec fn outlet_count(day: Timeline) -> Int {
+  range_list(0, day.reports.size).count(at => is_outlets_first(day, at))
+}
+
+// A day is compared if it has headlines, and no day has more than twice its outlets.
+spec fn is_compared(day: Timeline, history: [Timeline]) -> Bool {
+  day.reports.size > 0 and every other in history { outlet_count(other) <= 2 * outlet_count(day) }
+}
+
+spec fn is_original_use(day: Timeline, at: Int, phrase: Str) -> Bool {
+  day.carries(at, phrase) and day.is_copy.get(at) == false
+}
+
+spec fn is_first_use(day: Timeline, at: Int, phrase: Str) -> Bool {
+  is_original_use(day, at, phrase) and every earlier in 0..at {
+    not is_original_use(day, earlier, phrase)
+      or day.reports.get(earlier)?.outlet != day.reports.get(at)?.outlet
+  }
+}
+
+// Each outlet's first headline that uses the phrase and isn't a copy.
+spec fn first_uses(day: Timeline, phrase: Str) -> [Int] {
+  range_list(0, day.reports.size).filter(at => is_first_use(day, at, phrase))
+}
+
+spec fn voices_counted(day: Timeline, history: [Timeline], phrase: Str) -> Int {
+  if is_compared(day, history) { first_uses(day, phrase).size } else { 0 }
+}
+
+spec fn Usual.total(self, phrase: Str) -> Int { @voices.get(phrase) else 0 }
+
+// ## The harm that must never happen
+
+// A feed's backlog for days when the others were down changes no usual rate, however much of it
+// there is. That takes one day with three outlets to compare those days with.
+pub proof fn one_feeds_days_change_no_rate(before: [Timeline], after: [Timeline], phrase: Text) {
+  require before.size == after.size and before.size <= days_compared
+  require any day in before { outlet_count(day) >= 3 }
+  require every i in 0..before.size {
+    identical(before[i], after[i]) or (has_one_feed(before[i]) and has_one_feed(after[i]))
+  }
+
+  claim if Usual(before) returns was {
+    if Usual(after) returns usual { usual.rate(phrase) == was.rate(phrase) }
+  }
+
+  prove every day in before {
+    if has_one_feed(day) { outlet_count(day) <= 1 }
+  } by {
+    one_feed_is_one_outlet(day)
+  }
+
+  prove every day in after {
+    if has_one_feed(day) { outlet_count(day) <= 1 }
+  } by {
+    one_feed_is_one_outlet(day)
+  }
+
+  prove any day in after { outlet_count(day) >= 3 }
+  prove every i in 0..before.size {
+    is_compared(before[i], before) == is_compared(after[i], after)
+  }
+
+  prove every i in 0..before.size {
+    voices_counted(before[i], before, phrase) == voices_counted(after[i], after, phrase)
+  }
+
+  prove every n in 0..=before.size {
+    before[..n].count(day => is_compared(day, before))
+      == after[..n].count(day => is_compared(day, after))
+  }
+
+  prove every n in 0..=before.size {
+    before[..n].sum(day => voices_counted(day, before, phrase))
+      == after[..n].sum(day => voices_counted(day, after, phrase))
+  }
+}
+
+spec fn has_one_feed(day: Timeline) -> Bool {
+  every report in day.reports { report.outlet == day.reports[0].outlet }
 }

@@ -1,5 +1,7 @@
 // Gathers the phrases that rise together into stories, and files each headline under one of them.
-import ./bursts { Burst, burst_among, min_voices, window }
+part proofs/gathering
+
+import ./bursts { Burst, burst_among, make_a_burst, min_voices, window }
 import ./report { is_pair }
 import ./story { Role, Story, StoryId, pace_span }
 import ./usual { Usual }
@@ -18,39 +20,92 @@ type Gathering {
   stories: Stories,
   members: Map<StoryId, List<Size>> = Map(),    // each story's headlines
   by_phrase: Map<Text, List<StoryId>> = Map(),  // the open stories that have each phrase
+  usual: ProofOnly<Usual>,
+  start: ProofOnly<Stories>,
 }
 
 // Brings the stories up to date with the timeline.
 pub fn gather(timeline: Timeline, usual: Usual, take stories: Stories, now: Moment) -> Stories {
   require stories.filed.size == timeline.reports.size
+  require stories.has_next_id_free()
+
+  // A story's last rise is one that it had already, or else it comes from a burst. So does a new
+  // story's, unless an older one was merged into it.
+  claim every id, story in result.open {
+    had_rise(id, story, old stories)
+      or result.rose_with_burst(id, story.last_rise, timeline, usual, now)
+  }
+
+  claim result.filed.size == timeline.reports.size
 
   // A pair of words is more specific than one, so it gets the first chance to open a story. Two
   // fires at once are then two stories, and not one about "fire".
   found = bursts.find(timeline, usual, now)
     .sorted_by(burst => (not is_pair(burst.phrase), -burst.voices.size))
 
-  var gathering = Gathering(timeline, found, stories, now)
+  var gathering = Gathering(timeline, proof_only(usual), found, stories, now)
+  spec first = gathering
   gathering.file(timeline.positions())
-  for id in gathering.stories.open.keys() { gathering.grow(id) }
+  for id in gathering.stories.open.keys() {
+    invariant gathering.is_sound() and gathering.has_inputs_of(first)
 
-  for burst in found { gathering.try_to_open(burst) }
+    gathering.grow(id)
+  }
 
-  for id in gathering.stories.open.keys() { gathering.try_to_merge(id) }
+  for burst in found {
+    invariant gathering.is_sound() and gathering.has_inputs_of(first)
+
+    gathering.try_to_open(burst)
+  }
+
+  for id in gathering.stories.open.keys() {
+    invariant gathering.is_sound() and gathering.has_inputs_of(first)
+
+    gathering.try_to_merge(id)
+  }
 
   gathering.file(timeline.positions())
-  for id in gathering.stories.open.keys() { gathering.measure(id) }
+  for id in gathering.stories.open.keys() {
+    invariant gathering.is_sound() and gathering.has_inputs_of(first)
+
+    gathering.measure(id)
+  }
 
   gathering.stories
 }
 
+// No story has the number that the next one will get, or a later one.
+fn Stories.has_next_id_free(self) -> Bool {
+  claim result == @are_below_next_id()
+
+  @open.all((id, _) => id < @next_id) and @filed.all(filing => (filing else 0) < @next_id)
+}
+
 fn Gathering.new(
   timeline: Timeline,
+  usual: ProofOnly<Usual>,
   found: [Burst],
   take stories: Stories,
   now: Moment,
 ) -> Gathering {
+  proved require stories.filed.size == timeline.reports.size and stories.are_below_next_id()
+  proved require every burst in found { burst.usual == usual.rate(burst.phrase) }
+
+  claim result.is_sound()
+  claim identical(result.timeline, timeline)
+    and identical(result.usual, usual)
+    and result.now == now
+    and identical(result.start, old stories)
+
   var members = Map<StoryId, List<Size>>(), by_phrase = Map<Text, List<StoryId>>()
   for at, filing in stories.filed {
+    invariant lists_only_filed(members, stories.filed)
+    invariant every seen in 0..at {
+      if stories.filed[seen] is some(id) {
+        members.get(id) is some(positions) and positions.has(seen)
+      }
+    }
+
     if filing is some(id) { members.get_or_insert(id, []).push(at) }
   }
 
@@ -59,14 +114,29 @@ fn Gathering.new(
   }
 
   by_name = Map.of(found, burst => (burst.phrase, burst))
-  Gathering { timeline, now, bursts: by_name, stories, members, by_phrase }
+  spec start = stories
+  Gathering {
+    timeline,
+    now,
+    bursts: by_name,
+    stories,
+    members,
+    by_phrase,
+    usual,
+    start: proof_only(start),
+  }
 }
 
 // ## Filing headlines
 
 // Goes from the latest to the earliest, so that a story is followed back to where it began.
 fn Gathering.file(edit self, positions: [Size]) {
+  proved require @is_sound()
+  claim @is_sound() and @has_inputs_of(old self)
+
   for _, at in reverse positions {
+    invariant @is_sound() and @has_inputs_of(old self)
+
     if @stories.filed[at] is none and @best_story(at) is some(id) { @file_under(id, at) }
   }
 }
@@ -123,9 +193,16 @@ fn Gathering.companions(self, positions: [Size]) -> List<(Text, Role)> {
 
 // Adds the story's companions to it, and then their headlines, until there are no more.
 fn Gathering.grow(edit self, id: StoryId) {
+  proved require @is_sound()
+  claim @is_sound() and @has_inputs_of(old self)
+
   loop {
+    invariant @is_sound() and @has_inputs_of(old self)
+
     var carriers = Set<Size>()
     for (phrase, role) in @companions(@recent_members(id)) {
+      invariant @is_sound() and @has_inputs_of(old self)
+
       if @add_phrase(id, phrase, role) { carriers.extend(@bursts[phrase].carriers) }
     }
 
@@ -136,6 +213,9 @@ fn Gathering.grow(edit self, id: StoryId) {
 
 // Returns whether the story gained anything. A phrase's role can get stronger, but never weaker.
 fn Gathering.add_phrase(edit self, id: StoryId, phrase: Str, role: Role) -> Bool {
+  claim @differs_only_in_phrases(old self)
+  claim if (old self).is_sound() { @is_sound() }
+
   edit phrases = @stories.open[id].phrases
   if phrases.get(phrase) is some(old_role) {
     if Int(role) >= Int(old_role) { return false }
@@ -152,6 +232,11 @@ fn Gathering.add_phrase(edit self, id: StoryId, phrase: Str, role: Role) -> Bool
 
 // Opens a story if the phrase is bursting even without the headlines that other stories have.
 fn Gathering.try_to_open(edit self, candidate: Burst) {
+  proved require candidate.usual == @usual.rate(candidate.phrase)
+  proved require every at in candidate.carriers { @timeline.carries(at, candidate.phrase) }
+  proved require @is_sound()
+  claim @is_sound() and @has_inputs_of(old self)
+
   if @is_part_of_rising_story(candidate.phrase) { return }
   unfiled = candidate.carriers.filter(at => @stories.filed[at] is none)
   seed = burst_among(@timeline, unfiled, candidate.phrase, candidate.usual, @now) else return
@@ -168,6 +253,11 @@ fn Gathering.is_part_of_rising_story(self, phrase: Str) -> Bool {
 
 // The seed's own phrase is one of the companions.
 fn Gathering.open(edit self, seed: Burst, companions: [(Text, Role)]) {
+  proved require make_a_burst(seed.voices, seed.phrase, @timeline, @usual, @now)
+  proved require every at in seed.voices { @stories.filed.get(at) is some(none) }
+  proved require @is_sound()
+  claim @is_sound() and @has_inputs_of(old self)
+
   id = @stories.next_id
   @stories.next_id += 1
   times = seed.voices.map(at => @timeline.reports[at].appeared())
@@ -178,8 +268,13 @@ fn Gathering.open(edit self, seed: Burst, companions: [(Text, Role)]) {
     last_rise: times[times.size - 1],
   }
 
+  spec opened = self
   _ = @add_phrase(id, seed.phrase, :supporting)
-  for (phrase, role) in companions { _ = @add_phrase(id, phrase, role) }
+  for (phrase, role) in companions {
+    invariant @differs_only_in_phrases(opened)
+
+    _ = @add_phrase(id, phrase, role)
+  }
 
   // Some of a routine phrase's voices are just routine. They're left out if the rest stand out.
   var founders =
@@ -190,7 +285,15 @@ fn Gathering.open(edit self, seed: Burst, companions: [(Text, Role)]) {
   }
 
   @stories.open[id].began = @timeline.reports[founders[0]].appeared()
-  for at in founders { @file_under(id, at) }
+  spec unfiled = self
+  prove every at in founders { seed.voices.has(at) }
+  for done, at in founders {
+    invariant @has_filed_under(id, founders[..done], unfiled)
+
+    @file_under(id, at)
+  }
+
+  proof opening_is_sound(old self, unfiled, self, seed, founders)
 
   var carriers = Set<Size>()
   for phrase, _ in @stories.open[id].phrases { carriers.extend(@bursts[phrase].carriers) }
@@ -204,10 +307,17 @@ fn Gathering.open(edit self, seed: Burst, companions: [(Text, Role)]) {
 // The first headlines about an event may have so little in common that they open two stories. Those
 // become one when at least half of the voices in one are clearly about the other too.
 fn Gathering.try_to_merge(edit self, id: StoryId) {
+  proved require @is_sound()
+  claim @is_sound() and @has_inputs_of(old self)
+
   voices = @timeline.fresh_voices(@recent_members(id), window, @now)
   var votes = Map<StoryId, Int>()
   for at in voices {
+    invariant not votes.has(id)
+
     for other in @stories_near(at) {
+      invariant not votes.has(id)
+
       if other != id and @stories.open[other].is_clearly_about(@timeline.reports[at]) {
         votes.increment(other)
       }
@@ -219,13 +329,26 @@ fn Gathering.try_to_merge(edit self, id: StoryId) {
 }
 
 fn Gathering.merge(edit self, into: StoryId, from: StoryId) {
+  proved require into != from
+  proved require @is_sound()
+  claim @is_sound() and @has_inputs_of(old self)
+
   absorbed = @stories.open.swap_remove(from) else panic("only open stories are merged")
+  spec removed = self
   for phrase, role in absorbed.phrases {
+    invariant @differs_only_in_phrases(removed)
+
     @by_phrase[phrase].retain(id => id != from)
     _ = @add_phrase(into, phrase, role)
   }
 
-  for at in @members.swap_remove(from) else [] { @file_under(into, at) }
+  moved = @members.swap_remove(from) else []
+  spec emptied = self
+  for done, at in moved {
+    invariant @has_filed_under(into, moved[..done], emptied)
+
+    @file_under(into, at)
+  }
 
   edit story = @stories.open[into]
   story.began = min(story.began, absorbed.began)
@@ -237,8 +360,11 @@ fn Gathering.merge(edit self, into: StoryId, from: StoryId) {
 // ## Rising and fading
 
 fn Gathering.measure(edit self, id: StoryId) {
+  proved require @is_sound()
+  claim @is_sound() and @has_inputs_of(old self)
+
   recent = @recent_members(id)
-  last_rise = @last_rise(@stories.open[id], recent)
+  last_rise = @last_rise(id, recent)
   pace = @timeline.fresh_voices(recent, pace_span, @now).size
   busiest = @busiest_span(id)
 
@@ -249,13 +375,36 @@ fn Gathering.measure(edit self, id: StoryId) {
 }
 
 // A story is rising while one of its phrases is bursting among its own headlines.
-fn Gathering.last_rise(self, story: Story, recent_members: [Size]) -> Moment {
+fn Gathering.last_rise(self, id: StoryId, recent_members: [Size]) -> Moment {
+  proved require @knows_usual_rates()
+  proved require every at in recent_members { @stories.filed.get(at) == some(some(id)) }
+  claim result == @stories.open[id].last_rise
+    or @stories.rose_with_burst(id, result, @timeline, @usual, @now)
+
+  story = @stories.open[id]
   var latest = story.last_rise
   for phrase, carriers in @timeline.carriers(recent_members) {
+    invariant latest == story.last_rise
+      or @stories.rose_with_burst(id, latest, @timeline, @usual, @now)
+
     if not story.phrases.has(phrase) { continue }
     overall = @bursts.get(phrase) else continue
     burst = burst_among(@timeline, carriers, phrase, overall.usual, @now) else continue
-    for at in burst.voices { latest = max(latest, @timeline.reports[at].appeared()) }
+    prove make_a_burst(burst.voices, burst.phrase, @timeline, @usual, @now)
+    for at in burst.voices {
+      invariant latest == story.last_rise
+        or @stories.rose_with_burst(id, latest, @timeline, @usual, @now)
+
+      prove @stories.shows_rise(
+        id,
+        @timeline.reports[at].appeared(),
+        burst,
+        @timeline,
+        @usual,
+        @now,
+      )
+      latest = max(latest, @timeline.reports[at].appeared())
+    }
   }
 
   latest
@@ -271,4 +420,43 @@ fn Gathering.busiest_span(self, id: StoryId) -> Size {
   }
 
   spans.map((_, positions) => @timeline.voices(positions).size).max() else 0
+}
+
+// ## What the claims mean
+
+// `story` is the one that had the number `earlier`, or that one has been merged into it.
+pub spec fn continues(id: StoryId, story: Story, earlier: StoryId) -> Bool {
+  id == earlier or story.absorbed.has(earlier)
+}
+
+pub spec fn had_rise(id: StoryId, story: Story, before: Stories) -> Bool {
+  any earlier, was in before.open {
+    continues(id, story, earlier) and was.last_rise == story.last_rise
+  }
+}
+
+pub spec fn Stories.rose_with_burst(
+  self,
+  id: StoryId,
+  time: Moment,
+  timeline: Timeline,
+  usual: Usual,
+  now: Moment,
+) -> Bool {
+  any burst: Burst { @shows_rise(id, time, burst, timeline, usual, now) }
+}
+
+// The burst is a real one, it shares a voice with the story, and one of its voices came at `time`.
+pub spec fn Stories.shows_rise(
+  self,
+  id: StoryId,
+  time: Moment,
+  burst: Burst,
+  timeline: Timeline,
+  usual: Usual,
+  now: Moment,
+) -> Bool {
+  make_a_burst(burst.voices, burst.phrase, timeline, usual, now)
+    and (any at in burst.voices { @filed.get(at) == some(some(id)) })
+    and any at in burst.voices { timeline.reports[at].appeared() == time }
 }

@@ -36,7 +36,17 @@ pub fn gather(timeline: Timeline, usual: Usual, take stories: Stories, now: Mome
       or result.rose_with_burst(id, story.last_rise, timeline, usual, now)
   }
 
+  // A story's beginning is one that it had already, or else the time of one of its headlines. No
+  // headline that joins it is earlier than that.
+  claim every id, story in result.open {
+    had_beginning(id, story, old stories) or result.has_headline_at(id, story.began, timeline)
+  }
+
   claim result.filed.size == timeline.reports.size
+  claim result.begin_before_new_headlines(old stories, timeline)
+
+  // No story is lost, and none has its beginning moved later, even by a merge.
+  claim result.continue_all_of(old stories)
 
   // A pair of words is more specific than one, so it gets the first chance to open a story. Two
   // fires at once are then two stories, and not one about "fire".
@@ -350,11 +360,29 @@ fn Gathering.merge(edit self, into: StoryId, from: StoryId) {
     @file_under(into, at)
   }
 
+  spec refiled = self
   edit story = @stories.open[into]
   story.began = min(story.began, absorbed.began)
   story.last_rise = max(story.last_rise, absorbed.last_rise)
   story.peak_pace = max(story.peak_pace, absorbed.peak_pace)
   story.absorbed += [from] + absorbed.absorbed
+
+  prove every at, filing in @stories.filed {
+    filing == if (old @stories).filed[at] == from { some(into) } else { (old @stories).filed[at] }
+  }
+
+  prove lists_only_filed(@members, @stories.filed)
+  prove lists_all_filed(@members, @stories.filed)
+  prove every id: StoryId {
+    id == into
+      or id == from
+      or (@rise_of(id) == (old self).rise_of(id)
+        and @beginning_of(id) == (old self).beginning_of(id))
+  }
+
+  prove @stories.open[into].began <= (old @stories).open[into].began
+  prove refiled.rise_of(into) == (old self).rise_of(into)
+  proof merging_is_sound(old self, self, into, from)
 }
 
 // ## Rising and fading
@@ -459,4 +487,28 @@ pub spec fn Stories.shows_rise(
   make_a_burst(burst.voices, burst.phrase, timeline, usual, now)
     and (any at in burst.voices { @filed.get(at) == some(some(id)) })
     and any at in burst.voices { timeline.reports[at].appeared() == time }
+}
+
+pub spec fn had_beginning(id: StoryId, story: Story, before: Stories) -> Bool {
+  any earlier, was in before.open { continues(id, story, earlier) and was.began == story.began }
+}
+
+pub spec fn Stories.has_headline_at(self, id: StoryId, time: Moment, timeline: Timeline) -> Bool {
+  any at, report in timeline.reports {
+    @filed.get(at) == some(some(id)) and report.appeared() == time
+  }
+}
+
+pub spec fn Stories.begin_before_new_headlines(self, before: Stories, timeline: Timeline) -> Bool {
+  every at, report in timeline.reports {
+    if @filed.get(at) is some(some(id)) and before.filed.get(at) != some(some(id)) {
+      @open.get(id) is some(story) and story.began <= report.appeared()
+    }
+  }
+}
+
+pub spec fn Stories.continue_all_of(self, before: Stories) -> Bool {
+  every earlier, was in before.open {
+    any id, story in @open { continues(id, story, earlier) and story.began <= was.began }
+  }
 }

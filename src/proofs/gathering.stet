@@ -8,6 +8,9 @@ spec fn Gathering.is_sound(self) -> Bool {
     and lists_only_filed(@members, @stories.filed)
     and lists_all_filed(@members, @stories.filed)
     and @has_cause_of_rises()
+    and @has_cause_of_beginnings()
+    and @stories.begin_before_new_headlines(@start, @timeline)
+    and @stories.continue_all_of(@start)
 }
 
 spec fn Stories.are_below_next_id(self) -> Bool {
@@ -37,6 +40,14 @@ spec fn Gathering.has_cause_of_rises(self) -> Bool {
   }
 }
 
+spec fn Gathering.has_cause_of_beginnings(self) -> Bool {
+  every id, story in @stories.open {
+    had_beginning(id, story, @start) or @stories.has_headline_at(id, story.began, @timeline)
+  }
+}
+
+spec fn Gathering.beginning_of(self, id: StoryId) -> Moment? { @stories.open.get(id)?.began }
+
 spec fn Gathering.has_inputs_of(self, earlier: Gathering) -> Bool {
   identical(@timeline, earlier.timeline)
     and identical(@usual, earlier.usual)
@@ -59,6 +70,7 @@ spec fn Gathering.differs_only_in_phrases(self, earlier: Gathering) -> Bool {
   @has_rises_of(earlier)
     and identical(@stories.filed, earlier.stories.filed)
     and identical(@members, earlier.members)
+    and every id: StoryId { @beginning_of(id) == earlier.beginning_of(id) }
 }
 
 // Since `earlier`, just these headlines have been filed under the story.
@@ -77,6 +89,26 @@ spec fn Gathering.has_filed_under(
       other == id or @members.get(other) == earlier.members.get(other)
     })
     and (@members.get(id) else []) == (earlier.members.get(id) else []) + positions
+    and (every other: StoryId {
+      other == id or @beginning_of(other) == earlier.beginning_of(other)
+    })
+    and @begins_at_earliest(id, positions, earlier)
+}
+
+// The story begins where it did, or at the earliest of these headlines if that's sooner.
+spec fn Gathering.begins_at_earliest(
+  self,
+  id: StoryId,
+  positions: [Size],
+  earlier: Gathering,
+) -> Bool {
+  began = @beginning_of(id) else return positions.is_empty()
+  was = earlier.beginning_of(id) else return false
+  began <= was
+    and (every at in positions {
+      @timeline.reports.get(at) is some(report) and began <= report.appeared()
+    })
+    and (began == was or any at in positions { @timeline.reports[at].appeared() == began })
 }
 
 // A rise still has its burst after more headlines are filed.
@@ -120,6 +152,11 @@ proof fn opening_is_sound(
 
   require unfiled.stories.open.get(id) is some(story)
     and story.last_rise == before.timeline.reports[seed.voices[seed.voices.size - 1]].appeared()
+  require every other: StoryId {
+    other == id or unfiled.beginning_of(other) == before.beginning_of(other)
+  }
+
+  require unfiled.beginning_of(id) == before.timeline.reports[founders[0]].appeared()
   require after.has_filed_under(id, founders, unfiled)
 
   claim after.is_sound()
@@ -142,4 +179,123 @@ proof fn opening_is_sound(
   prove lists_all_filed(after.members, after.stories.filed)
   rises_keep_their_causes(before, after)
   prove after.has_cause_of_rises()
+  prove every other, _ in after.stories.open {
+    other == id or before.beginning_of(other) == after.beginning_of(other)
+  }
+
+  prove every other, _ in before.stories.open {
+    before.beginning_of(other) == after.beginning_of(other)
+      and before.rise_of(other) == after.rise_of(other)
+  }
+
+  prove after.stories.has_headline_at(id, after.stories.open[id].began, after.timeline)
+  prove every other, story in before.stories.open {
+    if before.stories.has_headline_at(other, story.began, before.timeline) {
+      after.stories.has_headline_at(other, story.began, after.timeline)
+    }
+  }
+
+  prove every other, story in after.stories.open {
+    other == id
+      or (before.stories.open.get(other) is some(was)
+        and was.began == story.began
+        and was.absorbed == story.absorbed)
+  }
+
+  prove after.has_cause_of_beginnings()
+  prove after.stories.begin_before_new_headlines(after.start, after.timeline)
+  prove after.stories.continue_all_of(after.start)
+}
+
+proof fn merging_is_sound(before: Gathering, after: Gathering, into: StoryId, from: StoryId) {
+  require before.is_sound() and into != from and after.has_inputs_of(before)
+  require before.stories.open.has(into) and before.stories.open.has(from)
+  require after.stories.open.has(into) and not after.stories.open.has(from)
+  require after.stories.next_id == before.stories.next_id
+    and after.stories.filed.size == before.stories.filed.size
+  require every at, filing in after.stories.filed {
+    filing == if before.stories.filed[at] == from { some(into) } else { before.stories.filed[at] }
+  }
+
+  require lists_only_filed(after.members, after.stories.filed)
+    and lists_all_filed(after.members, after.stories.filed)
+  require every id: StoryId {
+    id == into
+      or id == from
+      or (after.rise_of(id) == before.rise_of(id)
+        and after.beginning_of(id) == before.beginning_of(id))
+  }
+
+  kept = before.stories.open[into]
+  absorbed = before.stories.open[from]
+  merged = after.stories.open[into]
+
+  require merged.absorbed == kept.absorbed + [from] + absorbed.absorbed
+  require merged.last_rise == max(kept.last_rise, absorbed.last_rise)
+  require merged.began <= min(kept.began, absorbed.began)
+  require merged.began == kept.began
+    or merged.began == absorbed.began
+    or after.stories.has_headline_at(into, merged.began, after.timeline)
+  require every at, report in before.timeline.reports {
+    if before.stories.filed[at] == from { merged.began <= report.appeared() }
+  }
+
+  claim after.is_sound()
+
+  prove every id, story in after.stories.open {
+    id == into
+      or (before.stories.open.get(id) is some(was)
+        and was.began == story.began
+        and was.last_rise == story.last_rise
+        and was.absorbed == story.absorbed)
+  } by {
+    prove id == into
+      or (after.rise_of(id) == before.rise_of(id)
+        and after.beginning_of(id) == before.beginning_of(id))
+  }
+
+  prove every id, was in before.stories.open {
+    id == into
+      or id == from
+      or (after.stories.open.get(id) is some(story)
+        and was.began == story.began
+        and was.absorbed == story.absorbed)
+  } by {
+    prove id == into
+      or id == from
+      or (after.rise_of(id) == before.rise_of(id)
+        and after.beginning_of(id) == before.beginning_of(id))
+  }
+
+  prove every earlier: StoryId {
+    if continues(into, kept, earlier) or continues(from, absorbed, earlier) {
+      continues(into, merged, earlier)
+    }
+  }
+
+  prove every id, story in before.stories.open {
+    if before.stories.has_headline_at(id, story.began, before.timeline) {
+      after.stories.has_headline_at(if id == from { into } else { id }, story.began, after.timeline)
+    }
+  }
+
+  prove every id, story in before.stories.open {
+    if before.stories.rose_with_burst(
+      id, story.last_rise, before.timeline, before.usual, before.now,
+    ) {
+      after.stories.rose_with_burst(
+        if id == from { into } else { id },
+        story.last_rise,
+        after.timeline,
+        after.usual,
+        after.now,
+      )
+    }
+  }
+
+  prove after.stories.are_below_next_id()
+  prove after.has_cause_of_rises()
+  prove after.has_cause_of_beginnings()
+  prove after.stories.begin_before_new_headlines(after.start, after.timeline)
+  prove after.stories.continue_all_of(after.start)
 }

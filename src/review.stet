@@ -26,6 +26,10 @@ pub fn Cache.new() -> Cache {
 }
 
 pub fn review(saved: State, cache: Cache, folding: Folding, now: Moment) -> (Update, Cache) {
+  claim every (id, phrase) in result.0.corrections.credit_phrases {
+    is_only_a_credit(phrase, id, saved, folding)
+  }
+
   recent = read_recent(saved, cache.recent, folding, now)
   history = read_history(saved, cache.history, folding, now)
 
@@ -116,6 +120,8 @@ fn read_history(
 // ## Correcting what was saved under other tables
 
 fn find_corrections(state: State, recent: Recent, folding: Folding, now: Moment) -> Corrections {
+  claim every (id, phrase) in result.credit_phrases { is_only_a_credit(phrase, id, state, folding) }
+
   Corrections {
     credit_phrases: state.stories_risen_after(now - horizon).flat_map(((id, story)) => {
       credit_phrases(state, id, story, folding).map(phrase => (id, phrase))
@@ -126,10 +132,22 @@ fn find_corrections(state: State, recent: Recent, folding: Folding, now: Moment)
 
 // Returns the story's phrases that its headlines have only when their credits are counted.
 fn credit_phrases(state: State, id: StoryId, story: Story, folding: Folding) -> List<Text> {
+  claim every phrase in result { is_only_a_credit(phrase, id, state, folding) }
+
   var unused = story.phrases.keys(), with_credits = Set<Text>()
-  for row in state.filings.all_with_key(it => it.story, id) {
+  keys = state.filings.all_with_key(it => it.story, id).keys()
+  prove every key: HeadlineKey { keys.has(key) == (state.filings.row(key)?.story == id) }
+  for done, key in keys {
+    invariant every phrase in unused {
+      every seen in keys[..done] { lacks_in_news(phrase, seen, state, folding) }
+    }
+
+    invariant every phrase in with_credits {
+      any seen in keys { has_with_credits(phrase, seen, state, folding) }
+    }
+
     if unused.is_empty() { break }
-    text = state.filed_headline(row.key()).text
+    text = state.filed_headline(key).text
     news = news_line(text, folding)
     unused.retain(phrase => not has_phrase(news, phrase))
 
@@ -138,6 +156,26 @@ fn credit_phrases(state: State, id: StoryId, story: Story, folding: Folding) -> 
   }
 
   unused.filter(phrase => with_credits.has(phrase))
+}
+
+// None of the story's headlines has the phrase outside its credits, and one has it with them.
+spec fn is_only_a_credit(phrase: Str, id: StoryId, state: State, folding: Folding) -> Bool {
+  (every key: HeadlineKey {
+    state.filings.row(key)?.story != id or lacks_in_news(phrase, key, state, folding)
+  })
+    and any key: HeadlineKey {
+      state.filings.row(key)?.story == id and has_with_credits(phrase, key, state, folding)
+    }
+}
+
+spec fn lacks_in_news(phrase: Str, key: HeadlineKey, state: State, folding: Folding) -> Bool {
+  text = state.headlines.row(key)?.text else return false
+  news_line(text, folding) returns _ and not news_line(text, folding).contains(" {phrase} ")
+}
+
+spec fn has_with_credits(phrase: Str, key: HeadlineKey, state: State, folding: Folding) -> Bool {
+  text = state.headlines.row(key)?.text else return false
+  whole_line(text, folding) returns _ and whole_line(text, folding).contains(" {phrase} ")
 }
 
 // A headline's key words without its credits, and with them. Unlike a Report's, neither is cut

@@ -140,11 +140,44 @@ pub data Corrections {
 }
 
 pub fn State.correct(edit self, corrections: Corrections) {
+  claim @keeps_news_of(old self, corrections)
+  claim @has_only_stories_of(old self)
+
   for key in corrections.false_copies { _ = @filings.update(key, filing => filing.is_copy = false) }
 
   for (id, credit) in corrections.credit_phrases {
+    invariant @keeps_news_of(old self, corrections)
+    invariant @has_only_stories_of(old self)
+
     _ = @stories.update(id, story => story.phrases.retain((phrase, _) => phrase != credit))
     if @stories.get(id)?.phrases.is_empty() == true { @remove_story(id) }
+  }
+}
+
+// Each story is still here with each phrase that isn't listed as a credit.
+spec fn State.keeps_news_of(self, before: State, corrections: Corrections) -> Bool {
+  every id: StoryId {
+    every phrase: Text {
+      if before.has_news(id, phrase, corrections) {
+        @stories.row(id) is some(story) and story.phrases.has(phrase)
+      }
+    }
+  }
+}
+
+spec fn State.has_news(self, id: StoryId, phrase: Text, corrections: Corrections) -> Bool {
+  @stories.row(id) is some(story)
+    and story.phrases.has(phrase)
+    and not corrections.credit_phrases.has((id, phrase))
+}
+
+// Each story was here before, and only its phrases may have changed.
+pub spec fn State.has_only_stories_of(self, before: State) -> Bool {
+  every id: StoryId {
+    if @stories.row(id) is some(story) {
+      before.stories.row(id) is some(was)
+        and identical(story, Story { ..was, phrases: story.phrases })
+    }
   }
 }
 
@@ -158,6 +191,10 @@ pub data Update {
   filings: List<(HeadlineKey, Filing)>,
 }
 
+spec fn Update.merges(self, id: StoryId) -> Bool {
+  any _, story in @stories { story.absorbed.has(id) }
+}
+
 pub fn State.is_changed_by(self, update: Update) -> Bool {
   update.history_days != @history_days
     or update.corrections != Corrections {}
@@ -166,6 +203,15 @@ pub fn State.is_changed_by(self, update: Update) -> Bool {
 }
 
 pub fn State.apply(edit self, update: Update) {
+  // A story that has a phrase which isn't a credit is only removed by being merged into another.
+  claim every id: StoryId {
+    every phrase: Text {
+      if (old self).has_news(id, phrase, update.corrections) {
+        @stories.row(id) is not none or update.merges(id)
+      }
+    }
+  }
+
   // An earlier Update may have been saved after its change reported a failure. This one could then
   // give the same number to a different story, so it's left for the next review to redo.
   if update.revision != @revision { return }
@@ -174,9 +220,20 @@ pub fn State.apply(edit self, update: Update) {
   @revision += 1
   @history_days = update.history_days
   @next_story_id = update.next_story_id
+  spec corrected = @stories
   for id, story in update.stories {
+    invariant every other: StoryId {
+      corrected.row(other) is none or @stories.row(other) is not none or update.merges(other)
+    }
+
     @stories.put(id, story)
-    for absorbed in story.absorbed { @absorb(id, absorbed) }
+    for absorbed in story.absorbed {
+      invariant every other: StoryId {
+        corrected.row(other) is none or @stories.row(other) is not none or update.merges(other)
+      }
+
+      @absorb(id, absorbed)
+    }
   }
 
   for (key, filing) in update.filings { @filings.put(key, filing) }

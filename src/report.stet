@@ -26,6 +26,10 @@ pub fn Report.new(headline: Headline, folding: Folding) -> Report {
   }
 }
 
+pub spec fn Report.is_of(self, headline: Headline, folding: Folding) -> Bool {
+  Report(headline, folding) returns _ and self == Report(headline, folding)
+}
+
 // Returns all the key words of each of a headline's parts, without its credits.
 pub fn news_words(text: Str, folding: Folding) -> List<List<Text>> {
   parts_without_credits(text, folding).map(part => folding.key_words_among(part))

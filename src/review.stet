@@ -2,9 +2,13 @@
 //
 // A phrase's counts are never saved. So a restart with new tables compares like with like, and
 // backlog adds to the usual rate of the hour in which it was published.
+part proofs/review
+
+import ./bursts { Burst, make_a_burst }
 import ./folding { Folding }
-import ./gathering { Stories, gather }
-import ./report { Report, news_words }
+import ./gathering { Stories, continues, gather }
+import ./headline { Headline }
+import ./report { Report, news_words, wording_depends_only_on_text }
 import ./state { Corrections, Filing, HeadlineKey, State, Update }
 import ./story { Story, StoryId, over_after }
 import ./usual { Span, Usual }
@@ -26,6 +30,17 @@ pub fn Cache.new() -> Cache {
 }
 
 pub fn review(saved: State, cache: Cache, folding: Folding, now: Moment) -> (Update, Cache) {
+  // It looks at the last day's saved headlines, and passes them on in the cache.
+  claim if cache.recent.agrees_with(saved, folding) {
+    result.1.recent.is_last_day_of(saved, folding, now)
+  }
+
+  // It opens a story, or gives one a new rise, only for a burst among those.
+  claim every id, story in result.0.stories {
+    had_saved_rise(id, story, saved) or result.1.has_burst_at(story.last_rise, now)
+  }
+
+  // It corrects only credits.
   claim every (id, phrase) in result.0.corrections.credit_phrases {
     is_only_a_credit(phrase, id, saved, folding)
   }
@@ -62,7 +77,13 @@ pub fn review(saved: State, cache: Cache, folding: Folding, now: Moment) -> (Upd
     filings: changed_filings(recent, filings, after.filed),
   }
 
-  (update, Cache { recent: Frozen.of(recent), history })
+  next_cache = Cache { recent: Frozen.of(recent), history }
+  prove every id, story in before.open { saved.stories.row(id)?.last_rise == story.last_rise }
+  prove every id, story in after.open {
+    had_saved_rise(id, story, saved) or next_cache.has_burst_at(story.last_rise, now)
+  }
+
+  (update, next_cache)
 }
 
 fn changed_filings(
@@ -83,8 +104,26 @@ fn changed_filings(
 }
 
 fn read_recent(state: State, cached: Recent, folding: Folding, now: Moment) -> Recent {
+  claim if cached.agrees_with(state, folding) { result.is_last_day_of(state, folding, now) }
+
   var keys = List<HeadlineKey>(), reports = List<Report>(), cached_at = 0
   for row in state.headlines.all().from(now - horizon) {
+    invariant keys.size == reports.size
+    invariant every key in keys { state.headlines.row(key) is not none }
+    invariant if cached.agrees_with(state, folding) {
+      are_reports_of(keys, reports, state, folding)
+    }
+
+    invariant every key: HeadlineKey {
+      if _rest.rows_left().get(key) is some(headline) { state.headlines.row(key) == headline }
+    }
+
+    invariant every key: HeadlineKey {
+      if state.headlines.row(key) is not none and key.0 >= now - horizon {
+        keys.has(key) or _rest.rows_left().has(key)
+      }
+    }
+
     key = row.key()
     while cached_at < cached.keys.size and cached.keys[cached_at] < key { cached_at += 1 }
 
@@ -204,4 +243,98 @@ fn false_copies(state: State, recent: Recent, folding: Folding, now: Moment) -> 
   }
 
   by_wording.values()
+}
+
+// ## What the claims mean
+
+spec fn are_reports_of(
+  keys: [HeadlineKey],
+  reports: [Report],
+  saved: State,
+  folding: Folding,
+) -> Bool {
+  keys.size == reports.size and every at, key in keys {
+    if saved.headlines.row(key) is some(headline) { reports[at].is_of(headline, folding) }
+  }
+}
+
+// This is true of a new Cache, and stays true of the one that a review returns, since headlines are
+// never edited.
+spec fn Recent.agrees_with(self, saved: State, folding: Folding) -> Bool {
+  are_reports_of(@keys, @timeline.reports, saved, folding)
+}
+
+spec fn Recent.is_last_day_of(self, saved: State, folding: Folding, now: Moment) -> Bool {
+  @agrees_with(saved, folding)
+    and (every key in @keys { saved.headlines.row(key) is not none })
+    and every key: HeadlineKey {
+      if saved.headlines.row(key) is not none and key.0 >= now - 24h { @keys.has(key) }
+    }
+}
+
+spec fn had_saved_rise(id: StoryId, story: Story, saved: State) -> Bool {
+  any earlier: StoryId {
+    continues(id, story, earlier) and saved.stories.row(earlier)?.last_rise == story.last_rise
+  }
+}
+
+spec fn Cache.has_burst_at(self, time: Moment, now: Moment) -> Bool {
+  any burst: Burst {
+    make_a_burst(burst.voices, burst.phrase, @recent.timeline, @history.usual, now)
+      and any at in burst.voices { @recent.timeline.reports[at].appeared() == time }
+  }
+}
+
+// ## The harm that must never happen
+
+// One outlet, one syndicated text or a backlog never opens a story or makes one rise. That holds
+// whatever the usual rates are, and so whichever days they came from.
+pub proof fn a_rise_takes_three_voices(saved: State, cache: Cache, folding: Folding, now: Moment) {
+  require cache.recent.agrees_with(saved, folding)
+
+  claim if review(saved, cache, folding, now) returns reviewed {
+    every id, story in reviewed.0.stories {
+      had_saved_rise(id, story, saved) or has_three_voices(saved, folding, now)
+    }
+  }
+
+  prove if review(saved, cache, folding, now) returns reviewed {
+    every burst: Burst {
+      if make_a_burst(
+        burst.voices, burst.phrase, reviewed.1.recent.timeline, reviewed.1.history.usual, now,
+      ) {
+        has_three_voices(saved, folding, now)
+      }
+    }
+  } by {
+    every_burst_has_three_voices(review(saved, cache, folding, now).1, saved, folding, now)
+  }
+}
+
+spec fn has_three_voices(saved: State, folding: Folding, now: Moment) -> Bool {
+  any keys: [HeadlineKey; 3] {
+    are_two_voices(keys[0], keys[1], saved, folding, now)
+      and are_two_voices(keys[0], keys[2], saved, folding, now)
+      and are_two_voices(keys[1], keys[2], saved, folding, now)
+  }
+}
+
+spec fn are_two_voices(
+  one_key: HeadlineKey,
+  other_key: HeadlineKey,
+  saved: State,
+  folding: Folding,
+  now: Moment,
+) -> Bool {
+  one = saved.headlines.row(one_key) else return false
+  other = saved.headlines.row(other_key) else return false
+  is_fresh(one, now)
+    and is_fresh(other, now)
+    and folding.outlet(one.outlet) != folding.outlet(other.outlet)
+    and one.text != other.text
+}
+
+spec fn is_fresh(headline: Headline, now: Moment) -> Bool {
+  timing = headline.timing
+  timing.received - timing.published <= 20m and now - timing.published < 1h
 }

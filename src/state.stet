@@ -126,6 +126,8 @@ pub fn State.find_story(self, number: StoryId) -> (StoryId, Story)? {
 }
 
 pub fn State.stories_risen_after(self, time: Moment) -> List<(StoryId, Story)> {
+  claim every (id, story) in result { @stories.row(id) is some(row) and identical(row, story) }
+
   @stories.all_by(it => it.last_rise).after(time).to_list()
 }
 

@@ -3,7 +3,7 @@ import time
 import ./headline { Headline }
 import ./rejection { Rejection }
 import ./report { is_pair }
-import ./state { State }
+import ./state { HeadlineKey, State }
 import ./story { Story, StoryId }
 
 const listed_for = 24h  // from a story's last rise
@@ -15,12 +15,16 @@ const dubai_offset_minutes = 4 * 60  // There's no summer time.
 
 // Breaking stories come first, then developing, fading and over, each with the busiest first.
 pub fn list_stories(state: State, skip: Size, now: Moment) -> List<Text> {
+  claim every line in result { quotes_exactly(line, state) }
+
   stories = state.stories_risen_after(now - listed_for)
     .sorted_by(((id, story)) => { (Int(story.status(now)), -story.pace, -story.peak_pace, -id) })
 
   var lines: List<Text> = ["history {state.history_days.with_noun("day", "days")}"]
   rest = stories[min(skip, stories.size)..]
   for (id, story) in rest.first_items(stories_per_page) {
+    invariant every line in lines { quotes_exactly(line, state) }
+
     lines.append(summary(state, id, story, now))
   }
 
@@ -30,6 +34,10 @@ pub fn list_stories(state: State, skip: Size, now: Moment) -> List<Text> {
 
 // Lists a story's headlines, earliest first.
 pub fn show_story(state: State, number: StoryId, skip: Size, now: Moment) -> List<Text> {
+  claim if succeeds {
+    every line in result { quotes_exactly(line, state) }
+  }
+
   (id, story) = state.find_story(number) else fail Rejection.missing
   var lines = summary(state, id, story, now)
   lines.push("  noticed {local_time(story.noticed)}")
@@ -38,6 +46,8 @@ pub fn show_story(state: State, number: StoryId, skip: Size, now: Moment) -> Lis
     state.filings.all_with_key(it => it.story, id).limit(skip + headlines_per_page + 1).to_list()
   rest = filings[min(skip, filings.size)..]
   for (key, filing) in rest.first_items(headlines_per_page) {
+    invariant every line in lines { quotes_exactly(line, state) }
+
     headline = state.filed_headline(key)
     kind = if filing.is_copy { "copy" } else { "original" }
     lines.push("  {kind} {headline.timing.delivery().name} {quote(headline)}")
@@ -48,6 +58,8 @@ pub fn show_story(state: State, number: StoryId, skip: Size, now: Moment) -> Lis
 }
 
 fn summary(state: State, id: StoryId, story: Story, now: Moment) -> List<Text> {
+  claim every line in result { quotes_exactly(line, state) }
+
   first = state.filings.all_with_key(it => it.story, id).limit(1).keys().first()
     else panic("a story has headlines")
   counts = "headlines {state.filings.count_by(it => it.story, id)}"
@@ -68,6 +80,19 @@ fn main_phrases(story: Story) -> List<Text> {
   phrases = story.phrases.keys()
   paired = Set.of(phrases.filter(is_pair).flat_map(pair => pair.words().map(word => copy word)))
   copy phrases.filter(phrase => not paired.has(phrase)).first_items(phrases_shown)
+}
+
+// A line is one of the kinds that quote nothing, or else it ends with a saved headline, exactly.
+spec fn quotes_exactly(line: Str, state: State) -> Bool {
+  line.starts_with("history ")
+    or line.starts_with("story ")
+    or line.starts_with("  phrases ")
+    or line.starts_with("  noticed ")
+    or line.starts_with("more ")
+    or any key: HeadlineKey {
+      state.headlines.row(key) is some(headline)
+        and line.ends_with(" {headline.outlet} | {headline.text}")
+    }
 }
 
 // The headline comes last, so that whatever characters it has, it's all the rest of the line.

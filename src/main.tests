@@ -4,6 +4,7 @@ import server/scenarios {
   checkpoint, move_clock, stored_rows, power_loss, send_sigterm, set_disk_fault, start, wait,
   write_bytes,
 }
+import ./headline { HeadlineText }
 import ./samples
 
 with scenarios
@@ -167,6 +168,43 @@ test "headlines from feed readers at once make one story, which quotes the first
 
     expect send("editor", "STORY 2").starts_with("ERR missing")
   })
+}
+
+// Pushes the first headline of a story, and reads it back after a power cut.
+fn expect_exact_quote(item: Str) {
+  with_server(() => {
+    expect push("feed", now() - 9m, item) == "OK timely"
+    push_from(now() - 8m, fire_items)
+    wait(6s)
+    power_loss()
+    start([])
+    wait(6s)
+
+    for (request, line_number) in [("STORIES", 4), ("STORY 1", 3), ("STORY 1", 5)] {
+      reply = write_bytes("reader", "{request}\n", 10s).bytes()
+      expect reply.split('\n').get(line_number)?.cut_bytes("+04:00 ").1 == item.bytes
+    }
+  })
+}
+
+type Piece = HeadlineText where it.size <= 40
+
+test "any headline is quoted byte for byte, after a restart too" (
+  outlet: Piece,
+  start: Piece,
+  end: Piece,
+) {
+  expect_exact_quote("{outlet.replace("|", "/")} | {start} Marina tower fire {end}")
+}
+
+test "a quote keeps the characters that folding or normalizing would change" {
+  odd = each(
+    "e\u{301} \u{e9} \u{212b} ﬁ Ｍ İß",
+    "ﻻ ﺍﻧﻔﺠﺎﺭ انفجـــار مُّ ٥٫٨",
+    "\u{feff}\u{202e}\u{200d}\u{ad}\u{fffd}\u{10ffff} 👩\u{200d}🚒",
+    " \t\u{a0}\\n \"&amp;\" %20 - (WAM) \t ",
+  )
+  expect_exact_quote("{odd} | {odd} Marina tower fire | {odd}")
 }
 
 test "a backlog makes no story" {

@@ -13,6 +13,10 @@ pub type Request =
   | story(id: StoryId, skip: Size)
 
 pub fn parse(line: [u8]) -> Request {
+  claim if succeeds {
+    if result is :push(push) { is_push_of(line, push.outlet, push.text) }
+  }
+
   (command, arguments) = line.cut(' ')
   match command.utf8() else fail Rejection.unknown {
     "LOGIN" => :login(required(arguments))
@@ -29,6 +33,12 @@ pub fn parse(line: [u8]) -> Request {
     }
     else => fail Rejection.unknown
   }
+}
+
+// After the command and the time, the line has just this outlet and this headline.
+pub spec fn is_push_of(line: [u8], outlet: Str, text: Str) -> Bool {
+  arguments = line.strip_prefix("PUSH ") else return false
+  arguments == arguments.cut(' ').0 + " " + outlet + " | " + text
 }
 
 fn required(arguments: [u8]?) -> Str {

@@ -100,6 +100,11 @@ pub State is saved_state.Stored {
 
 // Returns false if the headline is here already. It then keeps the time at which it first arrived.
 pub fn State.add_headline(edit self, headline: Headline, folding: Folding) -> Bool {
+  // A new headline is saved just as it's given.
+  claim if succeeds and result {
+    @headlines.row((headline.timing.appeared(), @headlines_received)) == headline
+  }
+
   timing = headline.timing
   if timing.published < timing.received - retention { fail Rejection.old }
   if timing.published > timing.received + max_time_ahead { fail Rejection.future }

@@ -5,15 +5,17 @@ import server/auth_throttle
 import server/config
 import server/listener
 import server/rules
+import server/saved_state
 import ./desk
 import ./folding { Folding }
 import ./headline { Headline, Timing }
 import ./listing
-import ./protocol { Push }
+import ./protocol { Push, is_push_of }
 import ./rejection { Rejection }
-import ./state { database }
+import ./state { State, database }
 
 const max_line_size = 4_096
+const stale_warning = "stale - the latest headlines haven't been reviewed"
 
 pub const options: listener.Options = listener.Options {
   idle_timeout: 30m,  // A feed reader may be quiet between two polls of its feeds.
@@ -28,6 +30,15 @@ pub data Setup { tokens: config.Tokens, folding: Folding }
 type Session { socket: net.ConnId, is_feed_reader: Bool = false }
 
 pub fn handle_connection(edit connection: listener.Connection, setup: Setup) {
+  // It answers the line that it last read, and sends that answer unchanged, or else a refusal.
+  claim before respond(_, line, _) {
+    last listener.Connection.read_line(_, _) returned sent and sent == line
+  }
+
+  claim before listener.Connection.send(_, bytes) {
+    bytes.starts_with("ERR ") or (last respond returned reply and bytes == reply.bytes)
+  }
+
   var session = Session { socket: connection.socket }
   loop {
     connection.mark_idle()  // A shutdown doesn't wait for a connection that is between requests.
@@ -64,6 +75,15 @@ pub fn send_goodbye(_socket: net.Conn, _reason: listener.EndReason) {}
 fn error_line(reason: Rejection) -> Text { "ERR {reason.name} - {reason.advice}\n" }
 
 fn respond(edit session: Session, line: [u8], setup: Setup) -> Text {
+  claim before State.add_headline(_, headline, _) {
+    is_push_of(line, headline.outlet, headline.text)
+  }
+
+  claim if succeeds {
+    (every listing.list_stories(_, _, _) returned lines { is_page_of(result, lines) })
+      and every listing.show_story(_, _, _, _) returned lines { is_page_of(result, lines) }
+  }
+
   match protocol.parse(line) {
     :login(token) => session.log_in(token, setup.tokens)
     :push(push) => {
@@ -76,11 +96,15 @@ fn respond(edit session: Session, line: [u8], setup: Setup) -> Text {
 }
 
 fn page(take lines: List<Text>) -> Text {
-  if desk.are_stories_stale() {
-    lines.insert(0, "stale - the latest headlines haven't been reviewed")
-  }
+  claim is_page_of(result, old lines)
+
+  if desk.are_stories_stale() { lines.insert(0, stale_warning) }
 
   "OK {lines.size}\n{lines.join("\n")}\n"
+}
+
+spec fn is_page_of(reply: Str, lines: [Text]) -> Bool {
+  lines.is_empty() or reply.ends_with("\n" + lines.join("\n") + "\n")
 }
 
 fn Session.log_in(edit self, token: Str, tokens: config.Tokens) -> Text {
@@ -94,6 +118,13 @@ fn Session.log_in(edit self, token: Str, tokens: config.Tokens) -> Text {
 }
 
 fn save(push: Push, folding: Folding) -> Text {
+  // A headline is only acknowledged once the store has reported its change as saved.
+  claim if succeeds {
+    any saved_state.Database<State>.change<Text>(_, _, _) returned reply { reply == result }
+  }
+
+  claim if succeeds { State.add_headline returned _ }
+
   database.change(rules.no_caller(), (state, tx) => {
     timing = Timing { published: push.published, received: tx.now }
     is_new = state.add_headline(Headline { outlet: push.outlet, text: push.text, timing }, folding)

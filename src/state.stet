@@ -90,6 +90,16 @@ pub State is saved_state.Stored {
       tx.keeps_rule("a headline is kept under the time that it appeared", headlines_are_in_order)
     proved require kept_headlines_in_order
 
+    // Otherwise backlog could pass for timely.
+    arrivals_are_true = after.headlines.all_changes(before.headlines, (_, _, new_row) => {
+      headline = new_row else return true
+      headline.timing.received == tx.now
+    })
+
+    kept_arrivals_true =
+      tx.keeps_rule("a headline records when it really arrived", arrivals_are_true)
+    proved require kept_arrivals_true
+
     tx.guard_rule("a story keeps its headlines", stories_keep_headlines(before, after))
     tx.guard_rule("a story begins with its first headline", stories_begin_rightly(before, after))
     tx.guard_rule("a story opens or rises only with three voices", rises_have_voices(before, after))

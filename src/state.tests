@@ -55,6 +55,17 @@ test "a headline can only be saved under the time that it appeared" {
   expect not is_allowed(noon, state => state.headlines.put((noon + 4h, 2), early))
 }
 
+test "backlog can't be saved as if it had arrived on time" {
+  expect is_allowed(
+    noon + 1h,
+    state => state.headlines.put((noon, 2), sent(noon, "WAM", "Sun", delay: 1h)),
+  )
+  expect not is_allowed(
+    noon + 1h,
+    state => state.headlines.put((noon, 2), sent(noon, "WAM", "Sun")),
+  )
+}
+
 test "a story expires with its first headline, and its number isn't used again" {
   var state = State.new()
   add_and_review(edit state, marina_fire(), noon + 5m)

@@ -11,6 +11,9 @@
 - **Which is the credit when a listed name and the label after it spell a longer listed name?**
   "Al Jazeera - English: Exams cancelled" could be a credit added to "Exams cancelled", or to
   "English: Exams cancelled", and rule 7 can only hold for one of them. The longer name is taken.
+  The same goes for "Al Jazeera: English - Exams cancelled". But with another credit in between, as
+  in "Al Jazeera - (WAM) English: Exams cancelled", the shorter name is taken, so that one is a new
+  voice. None of this arises unless one listed name contains another.
 
 ## Rules that must always hold
 1. One outlet never creates a burst by itself, however much it publishes.

@@ -1,3 +1,5 @@
+import ./folding { Tables }
+import ./headline { HeadlineText }
 import ./samples { noon, sample_folding, sent }
 
 fn report_of(text: Str) -> Report { Report(sent(noon, "WAM", text), sample_folding()) }
@@ -106,4 +108,80 @@ test "a headline's words and wording are those of its parts, whatever credits ar
   report = report_of("{credited_headline(parts, credits)} !")  // A headline is never blank.
   expect report.wording == wording
   expect report.words == words.first_items(32).join(" ")
+}
+
+// ## Credits added to any text
+
+// No name here contains another. Rule 7 can't always hold for those, as the last test shows.
+fn unambiguous_folding() -> Folding {
+  outlets = Map.of(Name.all, name => (copy name.written, List<Text>()))
+  Folding(Tables { common_words: ["wam the"], prefixes: ["ال"], outlets }) catch e { panic("{e}") }
+}
+
+// Every way to add this credit to the text.
+fn with_credit(text: Str, name: Str) -> List<Text> {
+  var ways: List<Text> = ["{name}: {text}", "{name}:{text}", "({name}){text}", "{text}({name})"]
+  separators = Separator.all.map(separator => " {separator.written} ")
+  for separator in separators {
+    ways.append(["{name}{separator}{text}", "{text}{separator}{name}"])
+  }
+
+  for at, byte in text.bytes {
+    if byte != ' ' { continue }
+    ways.push("{text[..at]} ({name}){text[at..]}")
+    if separators.any(separator => text[at..].starts_with(separator)) {
+      for separator in separators { ways.push("{text[..at]}{separator}{name}{text[at..]}") }
+    }
+  }
+
+  ways
+}
+
+fn expect_credit_is_ignored(text: Str, name: Str, folding: Folding) {
+  if HeadlineText.of(text) is none { return }
+  plain = Report(sent(noon, "A", text), folding)
+  for credited in with_credit(text, name) {
+    expect (credited, Report(sent(noon, "A", credited), folding)) == (credited, plain)
+  }
+}
+
+// What the reading of credits pays attention to.
+const fragments: List<Text> = ["Fire ", "Gulf", " News", "WAM", ":", "(", ")", " - ", "-", " |"]
+
+type Scrap = HeadlineText where it.size <= 20
+type Piece = scrap(Scrap) | fragment(u8) | name(Name) | separator(Separator)
+type Pieces = List<Piece> where it.size <= 12
+
+test "a credit changes nothing in any text, wherever it's added" (pieces: Pieces, name: Name) {
+  var text = ""
+  for piece in pieces {
+    match piece {
+      :scrap(scrap) => text.add(scrap)
+      :fragment(choice) => text.add(fragments[Int(choice) % fragments.size])
+      :name(other) => text.add(other.written)
+      :separator(separator) => text.add(" {separator.written} ")
+    }
+  }
+
+  expect_credit_is_ignored(text, name.written, unambiguous_folding())
+}
+
+test "a credit changes nothing in any text of up to four fragments" {
+  folding = sample_folding()
+  var texts: List<Text> = [""]
+  for _ in 0..4 {
+    texts = texts.flat_map(text => fragments.map(fragment => text + fragment))
+    for text in texts { expect_credit_is_ignored(text, "Gulf News", folding) }
+  }
+}
+
+// This is an open question in NOTES.md.
+test "a credit takes the word beside it, if together they spell a longer listed name" {
+  expect report_of("English: Exams cancelled").wording == "english exams cancelled"
+  expect report_of("Al Jazeera - English: Exams cancelled").wording == "exams cancelled"
+  expect report_of("Al Jazeera - (WAM) English: Exams cancelled").wording
+    == "english exams cancelled"
+
+  expect report_of("English - Exams cancelled").words == "english exams cancelled"
+  expect report_of("Al Jazeera: English - Exams cancelled").words == "exams cancelled"
 }

@@ -29,6 +29,8 @@
 - Stories are reported even with no history, when every phrase is unusual.
 - Feeds' times are trusted. An old headline that's stamped with the present time is only discounted
   if its wording was seen in the last day.
+- That day is counted back from each review. So a reprint that comes over 23 hours after its original
+  is a copy at first, and a voice once the original is a day old.
 - A wording belongs to whoever carried it first. So if a wire's own feed isn't collected, three
   papers that are each first with a different headline of the wire's are three voices.
 - Reading needs no token. Pushing needs one, since a stranger could otherwise pose as several outlets.

@@ -78,6 +78,21 @@ test "a phrase that rises alone makes a story only if half of its voices would b
   expect outlets_at(noon, headlines, Usual([])) == ["N0 N1 N2 N3 N4"]
 }
 
+test "an everyday phrase that bursts alone is a story, and later headlines join by it" {
+  rush = List.filled_by(9, i => sent(noon, "N{i}", "Gold {i}"))
+  expect outlets_at(noon, rush[..8], routine("gold")).is_empty()
+
+  others = [sent(noon - 11m, "X", "Gold steady", delay: 16m), sent(noon + 5m, "Y", "Gold soars")]
+  expect outlets_at(noon + 5m, rush + others, routine("gold")) == ["N0 N1 N2 N3 N4 N5 N6 N7 N8 Y"]
+}
+
+test "a story has at most 40 phrases" {
+  shared = List.filled_by(30, i => "w{i}").join(" ")
+  headlines = List.filled_by(3, i => sent(noon, "N{i}", "{shared} {i}"))
+  [(story, _)] = stories_at(noon, headlines, Usual([])) else panic("not one story")
+  expect story.phrases.size == 40
+}
+
 test "a story fades when its voices fall away, and can rise again" {
   again = List.filled_by(3, i => sent(noon + 90m, "N{i}", "Marina tower {i} collapses"))
   for (minutes, expected) in [(25, story.Status.breaking), (35, :fading), (90, :developing)] {

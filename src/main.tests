@@ -229,6 +229,25 @@ test "whatever fails during a review, the story is opened once" {
   })
 }
 
+test "a merge is saved, and after a power cut either number finds the story" {
+  with_server(() => {
+    push_from(now() - 9m, fire_items + List.filled_by(3, i => "N{i} | Beach road {i} sealed"))
+    expect read_stories().starts_with("OK 7\n")
+
+    push_from(now() - 3m, List.filled_by(3, i => "M{i} | Marina tower {i} shuts beach road"))
+    simulate(() => wait(6s))
+    wait(6s)
+    power_loss()
+    start([])
+    wait(6s)
+
+    page = send("later", "STORY 2")
+    expect page == send("later", "STORY 1") and page.lines()[1].ends_with(" headlines 9")
+    expect send("later", "STORY 2 8").lines()[5..] == page.lines()[13..]
+    expect send("later", "STORIES 1") == no_stories
+  })
+}
+
 test "editors are warned while the stories can't be saved" {
   with_server(() => {
     for item in fire_items { expect push("feed", now(), item) == "OK timely" }
@@ -386,5 +405,23 @@ test "a short credit or label that isn't listed leaves a copy a copy" {
       "B | Fire breaks out in Marina tower — latest",
     ])
     expect read_stories() == no_stories
+  })
+}
+
+test "a restart that lists a credit removes its story, and keeps the story about real news" {
+  with_server(() => {
+    push_from(now() - 9m, List.filled_by(3, i => "N{i} | a{i} b{i} c{i} - Daily Copy"))
+    push_from(now() - 6m, fire_items)
+    expect read_stories().starts_with("OK 7\n")
+    fire = send("editor", "STORY 2")
+    expect fire.contains("phrases fire, tower, marina")
+
+    send_sigterm()
+    tables = samples.tables_json.replace(`"Gulf News": []`, `"Gulf News": [], "Daily Copy": []`)
+    scenarios.write_file("tables.json", tables)
+    start([])
+    wait(6s)
+    expect send("later", "STORY 1").starts_with("ERR missing")
+    expect send("later", "STORY 2") == fire
   })
 }

@@ -82,6 +82,17 @@ test "a headline becomes a copy when backlog brings its original" {
   expect state.filings.all().values().map(filing => filing.is_copy) == [false, true, false, false]
 }
 
+test "copies become voices once their originals are a day old" {
+  var state = State.new()
+  wire = List.filled_by(5, i => sent(noon - 24h + 10m, "wire", "Marina tower {i}"))
+  reprints = List.filled_by(5, i => sent(noon, "N{i}", "Marina tower {i}"))
+  add_and_review(edit state, wire + reprints, noon + 10m)
+  expect state.stories.size() == 0
+
+  add_and_review(edit state, [], noon + 11m)
+  expect state.stories.size() == 1
+}
+
 test "an update from an out-of-date State is dropped" {
   var state = State.new()
   for item in marina_fire() { _ = state.add_headline(item, sample_folding()) }

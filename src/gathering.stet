@@ -21,13 +21,15 @@ type Gathering {
   members: Map<StoryId, List<Size>> = Map(),    // each story's headlines
   by_phrase: Map<Text, List<StoryId>> = Map(),  // the open stories that have each phrase
   usual: ProofOnly<Usual>,
-  start: ProofOnly<Stories>,
+  start: ProofOnly<Stories>,  // as they were given to `gather`
 }
 
 // Brings the stories up to date with the timeline.
 pub fn gather(timeline: Timeline, usual: Usual, take stories: Stories, now: Moment) -> Stories {
   require stories.filed.size == timeline.reports.size
   require stories.has_next_id_free()
+
+  claim result.filed.size == timeline.reports.size
 
   // A story's last rise is one that it had already, or else it comes from a burst. So does a new
   // story's, unless an older one was merged into it.
@@ -42,7 +44,6 @@ pub fn gather(timeline: Timeline, usual: Usual, take stories: Stories, now: Mome
     had_beginning(id, story, old stories) or result.has_headline_at(id, story.began, timeline)
   }
 
-  claim result.filed.size == timeline.reports.size
   claim result.begin_before_new_headlines(old stories, timeline)
 
   // No story is lost, and none has its beginning moved later, even by a merge.
@@ -54,32 +55,15 @@ pub fn gather(timeline: Timeline, usual: Usual, take stories: Stories, now: Mome
     .sorted_by(burst => (not is_pair(burst.phrase), -burst.voices.size))
 
   var gathering = Gathering(timeline, proof_only(usual), found, stories, now)
-  spec first = gathering
   gathering.file(timeline.positions())
-  for id in gathering.stories.open.keys() {
-    invariant gathering.is_sound() and gathering.has_inputs_of(first)
+  for id in gathering.stories.open.keys() { gathering.grow(id) }
 
-    gathering.grow(id)
-  }
+  for burst in found { gathering.try_to_open(burst) }
 
-  for burst in found {
-    invariant gathering.is_sound() and gathering.has_inputs_of(first)
-
-    gathering.try_to_open(burst)
-  }
-
-  for id in gathering.stories.open.keys() {
-    invariant gathering.is_sound() and gathering.has_inputs_of(first)
-
-    gathering.try_to_merge(id)
-  }
+  for id in gathering.stories.open.keys() { gathering.try_to_merge(id) }
 
   gathering.file(timeline.positions())
-  for id in gathering.stories.open.keys() {
-    invariant gathering.is_sound() and gathering.has_inputs_of(first)
-
-    gathering.measure(id)
-  }
+  for id in gathering.stories.open.keys() { gathering.measure(id) }
 
   gathering.stories
 }
@@ -109,7 +93,6 @@ fn Gathering.new(
 
   var members = Map<StoryId, List<Size>>(), by_phrase = Map<Text, List<StoryId>>()
   for at, filing in stories.filed {
-    invariant lists_only_filed(members, stories.filed)
     invariant every seen in 0..at {
       if stories.filed[seen] is some(id) {
         members.get(id) is some(positions) and positions.has(seen)
@@ -207,12 +190,8 @@ fn Gathering.grow(edit self, id: StoryId) {
   claim @is_sound() and @has_inputs_of(old self)
 
   loop {
-    invariant @is_sound() and @has_inputs_of(old self)
-
     var carriers = Set<Size>()
     for (phrase, role) in @companions(@recent_members(id)) {
-      invariant @is_sound() and @has_inputs_of(old self)
-
       if @add_phrase(id, phrase, role) { carriers.extend(@bursts[phrase].carriers) }
     }
 
@@ -326,8 +305,6 @@ fn Gathering.try_to_merge(edit self, id: StoryId) {
     invariant not votes.has(id)
 
     for other in @stories_near(at) {
-      invariant not votes.has(id)
-
       if other != id and @stories.open[other].is_clearly_about(@timeline.reports[at]) {
         votes.increment(other)
       }
@@ -418,19 +395,10 @@ fn Gathering.last_rise(self, id: StoryId, recent_members: [Size]) -> Moment {
     if not story.phrases.has(phrase) { continue }
     overall = @bursts.get(phrase) else continue
     burst = burst_among(@timeline, carriers, phrase, overall.usual, @now) else continue
-    prove make_a_burst(burst.voices, burst.phrase, @timeline, @usual, @now)
     for at in burst.voices {
       invariant latest == story.last_rise
         or @stories.rose_with_burst(id, latest, @timeline, @usual, @now)
 
-      prove @stories.shows_rise(
-        id,
-        @timeline.reports[at].appeared(),
-        burst,
-        @timeline,
-        @usual,
-        @now,
-      )
       latest = max(latest, @timeline.reports[at].appeared())
     }
   }

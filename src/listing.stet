@@ -23,8 +23,6 @@ pub fn list_stories(state: State, skip: Size, now: Moment) -> List<Text> {
   var lines: List<Text> = ["history {state.history_days.with_noun("day", "days")}"]
   rest = stories[min(skip, stories.size)..]
   for (id, story) in rest.first_items(stories_per_page) {
-    invariant every line in lines { quotes_exactly(line, state) }
-
     lines.append(summary(state, id, story, now))
   }
 

@@ -8,7 +8,7 @@ import ./bursts { Burst, make_a_burst }
 import ./folding { Folding }
 import ./gathering { Stories, continues, gather }
 import ./headline { Headline }
-import ./report { Report, news_words, wording_depends_only_on_text }
+import ./report { Report, news_words }
 import ./state { Corrections, Filing, HeadlineKey, State, Update }
 import ./story { Story, StoryId, over_after }
 import ./usual { Span, Usual }
@@ -112,10 +112,6 @@ fn read_recent(state: State, cached: Recent, folding: Folding, now: Moment) -> R
     invariant every key in keys { state.headlines.row(key) is not none }
     invariant if cached.agrees_with(state, folding) {
       are_reports_of(keys, reports, state, folding)
-    }
-
-    invariant every key: HeadlineKey {
-      if _rest.rows_left().get(key) is some(headline) { state.headlines.row(key) == headline }
     }
 
     invariant every key: HeadlineKey {

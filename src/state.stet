@@ -163,9 +163,6 @@ pub fn State.correct(edit self, corrections: Corrections) {
   for key in corrections.false_copies { _ = @filings.update(key, filing => filing.is_copy = false) }
 
   for (id, credit) in corrections.credit_phrases {
-    invariant @keeps_news_of(old self, corrections)
-    invariant @has_only_stories_of(old self)
-
     _ = @stories.update(id, story => story.phrases.retain((phrase, _) => phrase != credit))
     if @stories.get(id)?.phrases.is_empty() == true { @remove_story(id) }
   }
@@ -239,10 +236,6 @@ pub fn State.apply(edit self, update: Update) {
   @next_story_id = update.next_story_id
   spec corrected = @stories
   for id, story in update.stories {
-    invariant every other: StoryId {
-      corrected.row(other) is none or @stories.row(other) is not none or update.merges(other)
-    }
-
     @stories.put(id, story)
     for absorbed in story.absorbed {
       invariant every other: StoryId {

@@ -51,10 +51,8 @@ pub fn Usual.new(history: [Timeline]) -> Usual {
 
   outlet_counts = history.map(count_outlets)
   most_outlets = outlet_counts.max() else 0
-  prove every i in 0..history.size { outlet_counts[i] == outlet_count(history[i]) }
   var usual = Usual {}
   for i, day in history {
-    invariant usual.days == history[..i].count(seen => is_compared(seen, history))
     invariant every phrase: Text {
       usual.total(phrase) == history[..i].sum(seen => voices_counted(seen, history, phrase))
     }
@@ -79,8 +77,6 @@ fn count_outlets(day: Timeline) -> Size {
     invariant every outlet: Text {
       outlets.has(outlet) == any earlier in 0..at { day.reports[earlier].outlet == outlet }
     }
-
-    invariant outlets.size == range_list(0, at).count(seen => is_outlets_first(day, seen))
 
     outlets.add(report.outlet)
   }
@@ -185,24 +181,12 @@ pub proof fn one_feeds_days_change_no_rate(before: [Timeline], after: [Timeline]
     one_feed_is_one_outlet(day)
   }
 
-  prove every day in after {
-    if has_one_feed(day) { outlet_count(day) <= 1 }
-  } by {
-    one_feed_is_one_outlet(day)
-  }
-
-  prove any day in after { outlet_count(day) >= 3 }
   prove every i in 0..before.size {
     is_compared(before[i], before) == is_compared(after[i], after)
   }
 
   prove every i in 0..before.size {
     voices_counted(before[i], before, phrase) == voices_counted(after[i], after, phrase)
-  }
-
-  prove every n in 0..=before.size {
-    before[..n].count(day => is_compared(day, before))
-      == after[..n].count(day => is_compared(day, after))
   }
 
   prove every n in 0..=before.size {

@@ -60,5 +60,7 @@
 - A restart's corrections leave a story its number, its peak and its headlines, even if those turn
   out to be copies of one another or to have joined by a credit. Stories that last rose over a day
   before keep their phrases, and headlines over a day old keep their marks.
+- A correction keeps a phrase that any of the story's headlines has outside its credits, even past
+  the 32nd key word.
 - Headlines are removed after 15 days, and a story goes with its first headline.
 - A page has 25 stories or 100 headlines. A connection is closed after 30 idle minutes.

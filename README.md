@@ -90,22 +90,43 @@ tables.json is a small sample, to be replaced by the desk's own. Every part is o
 New tables take effect at a restart, and apply to the history too. The first review also corrects the last day's stories: it drops the phrases that came only from credits, removes a story that has none left, and takes the `copy` mark off a headline that no longer has an original.
 
 ## What's proved
-These are about the one function that decides whether a phrase's headlines make a burst. It's given each headline's folded outlet and wording.
-- A burst has at least three voices, each from a different outlet and with a different wording. So one outlet can't make one, even with others copying it, and nor can one syndicated headline.
-- Each voice is the first of the given headlines with its wording, is from the last hour and arrived within 20 minutes. So backlog can't make a burst.
-- The headlines make a burst exactly when their voices are more than twice the given usual rate, plus two.
+The proofs cover calls that return, and take the store's word for its tables and files. They compare outlets, wordings and phrases as they've been folded. Of folding, all that's proved is that identical text gets the same wording.
 
-And elsewhere:
-- Headlines with identical text get the same wording.
-- A story whose recorded beginning is half an hour old is never called breaking.
-- Splitting a PUSH's arguments doesn't change the outlet or the headline, and a quote ends with both, unchanged. Passing them from the socket to the store and back is only tested.
+**Stories.**
+- A review opens a story, or gives one a new rise, only for a burst among the last day's saved headlines. That takes three timely headlines from the last hour, with different outlets and different texts. So one outlet, one syndicated headline or a backlog can't do it, whatever the usual rates are. This supposes that the folded headlines which a review keeps from the one before are still right. A review is proved to leave them so. That they stay so until the next is only tested.
+- When stories are gathered and merged, none is lost and no beginning moves later. A new beginning is the time of one of the story's headlines, and no headline that joins is earlier.
+- A story whose beginning is half an hour old is never called breaking.
 
-That a stored headline is never edited, or removed within 15 days, is checked at every save.
+**Bursts.**
+- A phrase bursts exactly when its voices are more than twice its usual rate, plus two. None is missed. That a burst then becomes a story is only tested.
+- Each voice uses the phrase, is from a different outlet, is from the last hour and arrived within 20 minutes. No headline in the last day had its wording before it, so one outlet can't make a burst even with others copying it.
+- Given each past day's headlines, a usual rate is the phrase's average voices over just the days that have headlines and at least half of the fullest day's outlets. Fetching those headlines, and keeping the rates between reviews, are only tested.
+- One feed's backlog, for days that no other covers, changes no usual rate, as long as some day has three outlets. Other backlog can change which days count, and so lower a rate (see NOTES.md).
 
-The rest is only tested: folding, setting credits aside, correcting saved stories, finding the headlines that use a phrase, the usual rates, gathering and merging stories, when one began and who was first, fading, logins, quotas, and that an acknowledged headline survives a crash. The tests include a plain model of bursts and a simulated morning with hidden events. The thresholds have been tried only on made-up headlines.
+**Headlines and quotes.**
+- What's saved of a PUSH has the outlet and the headline of the line that was read, byte for byte, and the time at which it really arrived. It's acknowledged only once the store reports its change as saved.
+- No change edits a saved headline, or removes it within 15 days.
+- Each quote on a page ends with a saved headline's outlet and text, and the page is sent unchanged. That it's the right headline for its place is only tested.
+
+**A restart's corrections** drop a phrase only if, under the new tables, none of the story's headlines has it outside its credits, and one has it with them. They never remove a story that has any other phrase. Which words are credits is only tested.
+
+## What's checked as it runs
+A change that breaks one of these isn't saved, and the log names the rule. If that change is a review's, pages are soon marked `stale`.
+- A story's beginning is exactly the time of its first headline.
+- A story that opens or rises has timely headlines of its own, with three outlets' names and three texts, in the hour up to that rise.
+- A headline leaves a story only when that story is merged or removed.
+
+Each review also checks that its headlines are in order of appearance, and that the next story's number is free. The proofs rely on both.
+
+## What's only tested
+- That adding a credit changes nothing. It's tried on arbitrary text, on every short mix of names and punctuation, and on drawn days, as far as the saved stories. NOTES.md has the one known exception.
+- Folding and making phrases, which headlines join which story, when stories merge, who was first, `copy` marks, pace and fading.
+- Logins, quotas and duplicates, and that an acknowledged headline survives a crash and is quoted exactly after it.
+
+The tests include a plain model of bursts and a simulated morning with hidden events. The thresholds have been tried only on made-up headlines. Nothing tests the `throttled` refusal, which doesn't apply to local or private addresses.
 
 ## Size
 With 14 days at 2,000 ordinary headlines an hour, it used 350 MB at most and restarted in 2 seconds. With 950,000 of the longest headlines it used 3 GB. If memory runs short, pushes are refused and pages are marked `stale`.
 
 ## The code
-talk, protocol and listing handle a connection, and state holds what's saved. desk runs each review, which goes from folding, credits and report, through voices, usual and bursts, to gathering and story.
+talk, protocol and listing handle a connection, and state holds what's saved, which story_rules checks. desk runs each review, which goes from folding, credits and report, through voices, usual and bursts, to gathering and story. The longer proofs are in src/proofs.

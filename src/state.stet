@@ -74,7 +74,7 @@ pub State is saved_state.Stored {
   // This runs after every change, and nothing is saved if a rule is broken.
   fn rules(before: State, after: State, edit tx: saved_state.Tx) {
     headlines_are_fixed = after.headlines.all_changes(before.headlines, (key, old_row, new_row) => {
-      old_row is none or (new_row is none and key.0 < tx.now - retention)
+      old_row is none or (new_row is none and key.0 < tx.now - 24h * 15)
     })
 
     kept_headlines_fixed =

@@ -278,6 +278,72 @@ test "headlines and their stories are removed after 15 days" {
   })
 }
 
+// ## Which days count toward the usual rates
+
+// That many outlets, from the start of one list, each say the phrase and a word of their own. Day 1
+// is yesterday, and day 0 is today.
+fn say(day: Int, outlets: Size, phrase: Str) {
+  published = now() - 24h * day - 5m
+  for number in 1..=outlets {
+    item = "O{number} | {phrase} {phrase[..1]}{day}x{number}"
+    expect push("feed", published, item) == if day == 0 { "OK timely" } else { "OK late" }
+  }
+}
+
+test "one or two big nights don't make a routine item a story" {
+  (big_days, outlets): (List<Int>, Size) = each(([3], 13), ([3, 5], 30))
+  with_server(() => {
+    for day in 1..=7 {
+      if big_days.has(day) { say(day, outlets, "Election") } else { say(day, 6, "Gold prices") }
+    }
+
+    say(0, 6, "Gold prices")
+    expect read_stories() == "OK 1\nhistory 7 days"
+  })
+}
+
+test "a big night doesn't hide a new story in the same words" {
+  with_server(() => {
+    for day in 1..=14 { say(day, 6, "Gold prices") }
+
+    say(3, 30, "Missile strike")
+    say(0, 14, "Missile strike")
+    [_, history, heading, phrases, _] = read_stories().lines() else panic("not one story")
+    expect history == "history 14 days" and phrases == "  phrases missile strike"
+    expect heading.starts_with("story 1 breaking ") and heading.contains(" pace 14 ")
+  })
+}
+
+test "days that few feeds cover don't count beside three full days, however many they are" {
+  with_server(() => {
+    for day in 1..=3 { say(day, 12, "Gold prices") }
+    for day in 4..=14 { say(day, 4, "Election") }
+
+    say(0, 12, "Gold prices")
+    expect read_stories() == "OK 1\nhistory 3 days"
+  })
+}
+
+test "days that one feed covers don't count beside one full day" {
+  with_server(() => {
+    say(1, 6, "Gold prices")
+    for day in 2..=14 { say(day, 1, "Election") }
+
+    say(0, 6, "Gold prices")
+    expect read_stories() == "OK 1\nhistory 1 day"
+  })
+}
+
+test "a day counts if it has at least half the yardstick's outlets" {
+  (outlets_by_day, counted): (List<Size>, Int) =
+    each(([40, 20, 12, 6, 5], 4), ([20, 4, 2, 1], 3), ([2, 1], 2))
+  with_server(() => {
+    for i, outlets in outlets_by_day { say(i + 1, outlets, "Gold prices") }
+
+    expect read_stories() == "OK 1\nhistory {counted} days"
+  })
+}
+
 // ## Credits
 
 const no_stories = "OK 1\nhistory 0 days"

@@ -56,6 +56,43 @@ test "backlog from several outlets can change which days are compared" {
   expect routine_day_with(backlog_for(2, 9)) == (1, 1)
 }
 
+// That many outlets say the phrase at noon on that day, each with a word of its own.
+fn said(days_ago: Int, outlets: Size, phrase: Str) -> List<Headline> {
+  age = 24h * days_ago
+  List.filled_by(outlets, i => sent(noon - age, "N{i}", "{phrase} {days_ago}x{i}", delay: age))
+}
+
+type OrdinaryDays = Int where 3 <= it <= 12
+type OrdinaryOutlets = Int where 3 <= it <= 15
+data BigNight { place: u8, extra_outlets: u8 }
+
+test "after one or two big nights, what's routine is still no story, and what's new still is one" (
+  ordinary_days: OrdinaryDays,
+  outlets: OrdinaryOutlets,
+  first: BigNight,
+  second: BigNight?,
+) {
+  var days = List.filled(ordinary_days, (Size(outlets), "Gold prices")), strike_voices = 0
+  for drawn in [some(first), second] {
+    night = drawn else continue
+    voices = outlets + 1 + Int(night.extra_outlets)
+    days.insert(Int(night.place) % (days.size + 1), (voices, "Missile strike"))
+    strike_voices += voices
+  }
+
+  var history = List<Headline>()
+  for i, (voices, phrase) in days { history.append(said(i + 1, voices, phrase)) }
+
+  var state = State.new()
+  add_and_review(edit state, history + said(0, outlets, "Gold prices"), noon)
+  expect state.history_days == days.size and state.stories.size() == 0
+
+  // These are the fewest voices that are more than twice the average over all the days, plus two.
+  add_and_review(edit state, said(0, 2 * strike_voices / days.size + 3, "Missile strike"), noon)
+  [story] = state.stories.all().values() else panic("not one story")
+  expect story.phrases.has("missile strike") and not story.phrases.has("gold prices")
+}
+
 test "a review that finds nothing new changes nothing" {
   var state = State.new()
   add_and_review(edit state, marina_fire(), noon + 5m)

@@ -162,6 +162,22 @@ spec fn Usual.total(self, phrase: Str) -> Int { @voices.get(phrase) else 0 }
 
 // ## The harm that must never happen
 
+// Once three days are covered, one or two fuller days, however full, put no ordinary day out of the
+// usual rates. `full` is the outlets on the fullest of the rest, and an ordinary day has at least half
+// of that. Each adds a day to every rate, and all of its voices.
+pub proof fn big_nights_put_no_ordinary_day_out(history: [Timeline], full: Size, phrase: Text) {
+  require history.size <= days_compared
+  require history.count(day => outlet_count(day) >= 3) >= 3
+  require history.count(day => outlet_count(day) > full) <= 2
+
+  claim if Usual(history) returns usual {
+    usual.days >= history.count(day => 2 * outlet_count(day) >= full)
+      and usual.total(phrase) >= history.sum(day => {
+        if 2 * outlet_count(day) >= full { first_uses(day, phrase).size } else { 0 }
+      })
+  }
+}
+
 // A feed's backlog for days when the others were down changes no usual rate, however much of it
 // there is. That takes one day with three outlets to compare those days with.
 pub proof fn one_feeds_days_change_no_rate(before: [Timeline], after: [Timeline], phrase: Text) {

@@ -1,13 +1,11 @@
 # Notes
 
 ## Open questions
-- **Should one unusually full day put the other days out of the usual rates?** A day is left out if
-  it had fewer than half as many outlets as the fullest, and backlog counts toward both. So after a
-  big night of news, or an archive that covers just one day, the rates at that hour can come from
-  that day alone, for up to two weeks. A routine phrase that it lacks then opens a story, against
-  rule 5. The story's voices are timely, but one late headline can be what tips the days. Comparing
-  with a typical day would avoid that, but would let in the days that only one feed covers whenever
-  those are the majority. The fullest day is still used.
+- **Is a day fully covered at an hour when only one or two outlets ever publish?** It's taken not to
+  be, since the yardstick ignores such days. So at that hour one night with five outlets puts the
+  ordinary days out, for up to two weeks, and rule 8 doesn't apply. Two outlets' routine items still
+  can't be a story, but they can once a third joins in, and news in the big night's words can be
+  missed. Counts alone can't tell such an hour from days when feeds were missing.
 - **Which is the credit when a listed name and the label after it spell a longer listed name?**
   "Al Jazeera - English: Exams cancelled" could be a credit added to "Exams cancelled", or to
   "English: Exams cancelled", and rule 7 can only hold for one of them. The longer name is taken.
@@ -20,10 +18,17 @@
 2. Headlines with identical text are one voice, whoever carries them.
 3. A feed's delayed backlog never looks like breaking news.
 4. A quoted headline has exactly the characters that its feed sent, with its credits.
-5. What outlets usually say at this hour isn't news, and what several suddenly say is.
+5. What outlets usually say at this hour isn't news, and what several suddenly say is. The owner
+   accepts two limits. Three or more big nights can put the ordinary days out of the usual rates. And
+   until three days are fully covered, days that only a few feeds cover can count, and lower the
+   rates. So a new desk should push three days from every feed.
 6. A headline that was acknowledged is never lost, and sending it again doesn't count it twice.
 7. Adding a credit to a headline never makes a new voice or a new phrase, and never makes two
    different headlines copies of each other.
+8. Once three days are fully covered, one or two fuller days, however full, never put an ordinary day
+   out of the usual rates.
+9. One feed's backlog, for days that no other covers, changes no usual rate, as long as some day has
+   three outlets.
 
 ## Other rules
 - Stories are reported even with no history, when every phrase is unusual.
@@ -48,8 +53,8 @@
 - Only a headline's first 32 key words make phrases, not counting its credits. A story has at most
   40 phrases, and shows ten.
 - Phrases are shown in their folded form. Only headlines and outlets' names are quoted.
-- A past day is left out of the usual rates if, at that time of day, it had fewer than half as many
-  outlets as the fullest one.
+- A past day's outlets include those that only carried copies, and those whose headlines came late.
+  In rule 9, one feed means one outlet.
 - A headline belongs to one story at most. It joins if it has a rare phrase that's typical of the
   story, or two separate phrases of the story's, or the story's everyday phrase if that's all it has.
 - A headline can move a story's beginning back by up to three hours at a time if it clearly fits, and

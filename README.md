@@ -36,7 +36,7 @@ After an `OK` for each line, that prints the following, with the times of your o
       copy timely 2027-01-09T13:05:00+04:00 Daily Copy | Fire breaks out in Marina tower - Gulf News
       original timely 2027-01-09T13:08:00+04:00 The National | Crews battle Marina tower fire
 
-**For real use, first push a few days of old headlines.** With no history, every phrase is unusual, and most stories are noise.
+**For real use, first push three days of old headlines from every feed.** With no history, every phrase is unusual, and most stories are noise. With less than three full days, the usual rates can be too low (see below).
 
 ## The protocol
 A request is one line of UTF-8, and requests may be sent without waiting for replies.
@@ -59,9 +59,21 @@ The stories are reviewed every five seconds.
 - **Copies.** A headline is a copy if an earlier one in the last day has the same folded words. Of a headline with several parts, only the one with the most key words is compared, so a short label such as ` — latest` makes no difference.
 - **Voices.** A phrase has a voice for each outlet that used it in a headline that isn't a copy.
 - **Backlog.** A headline is `late` if it arrives over 20 minutes after its time, and `early` if it's dated over 2 minutes ahead. Neither counts toward a burst. Both count toward the usual rate, and can show who was first.
-- **Bursts.** A phrase's usual rate is its average voices in the two hours around this time of day, over the last 14 days. It bursts when its voices in the last hour are more than twice that, plus two.
+- **Bursts.** A phrase's usual rate is its average voices in the two hours around this time of day, over those of the last 14 days that count (see below). It bursts when its voices in the last hour are more than twice that, plus two.
 - **Stories.** Phrases that burst in the same headlines open a story. One that bursts alone needs about twice as many voices.
 - **Status.** `pace` is a story's timely voices in the last half hour, and `peak` is its best half hour. It's `breaking` for half an hour from its first headline, and then `developing`. It's `fading` when its pace is under half its peak or it hasn't risen for half an hour, and `over` after six hours without a rise.
+
+## Which days count
+A day when feeds were missing would pass for a quiet one, so each past day's outlets are counted, in the two hours around this time of day.
+- Take the days that have three or more outlets. The **yardstick** is the number of outlets on the third fullest of them. Days that tie each take a place. If there are only one or two such days, it's the smallest number among them.
+- A day counts toward the usual rates, and toward `history`, if it has at least half the yardstick's outlets. A big night counts like any other.
+- If no day has three outlets, every day with headlines counts.
+
+Outlet counts can't always tell a big night from days when feeds were missing, so this has two limits:
+- Three or more big nights can still put the ordinary ones out.
+- Until three days are fully covered, days that only a few feeds cover can count, and lower the rates.
+
+A day with only one or two outlets is never taken as fully covered. So at an hour that's always that quiet, one big night can put the ordinary ones out (see NOTES.md).
 
 ## Credits
 A credit is any name in the tables' `outlets`, in any spelling that folds to it, that stands by itself in one of these places:
@@ -100,8 +112,9 @@ The proofs cover calls that return, and take the store's word for its tables and
 **Bursts.**
 - A phrase bursts exactly when its voices are more than twice its usual rate, plus two. None is missed. That a burst then becomes a story is only tested.
 - Each voice uses the phrase, is from a different outlet, is from the last hour and arrived within 20 minutes. No headline in the last day had its wording before it, so one outlet can't make a burst even with others copying it.
-- Given each past day's headlines, a usual rate is the phrase's average voices over just the days that have headlines and at least half of the fullest day's outlets. Fetching those headlines, and keeping the rates between reviews, are only tested.
-- One feed's backlog, for days that no other covers, changes no usual rate, as long as some day has three outlets. Other backlog can change which days count, and so lower a rate (see NOTES.md).
+- Given each past day's headlines, a usual rate is the phrase's average voices over just the days that count, by the rule above. Fetching those headlines, and keeping the rates between reviews, are only tested.
+- Once three days have three or more outlets, one or two fuller days, however full, put no ordinary day out of the usual rates. An ordinary day is one with at least half the outlets of the fullest of the rest.
+- One outlet's backlog, for days that no other covers, changes no usual rate, as long as some day has three outlets. Other backlog can change which days count, and so lower a rate.
 
 **Headlines and quotes.**
 - What's saved of a PUSH has the outlet and the headline of the line that was read, byte for byte, and the time at which it really arrived. It's acknowledged only once the store reports its change as saved.

@@ -49,11 +49,10 @@ test "one feed's backlog for two empty weeks doesn't make a routine phrase news"
   expect routine_day_with(two_weeks) == (1, 0)
 }
 
-// The last case is an open question in NOTES.md.
-test "backlog from several outlets can change which days are compared" {
+test "backlog from several outlets adds its day, and doesn't put the ordinary one out" {
   expect routine_day_with(backlog_for(2, 2)) == (2, 0)
   expect routine_day_with(backlog_for(2, 8)) == (2, 0)
-  expect routine_day_with(backlog_for(2, 9)) == (1, 1)
+  expect routine_day_with(backlog_for(2, 9)) == (2, 0)
 }
 
 // That many outlets say the phrase at noon on that day, each with a word of its own.

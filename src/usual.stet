@@ -5,6 +5,12 @@ import ./voices { Timeline }
 
 pub const days_compared = 14
 
+// A day with fewer outlets than this has no say in how full a day should be.
+const min_yardstick = 3
+
+// The yardstick is the third fullest day, so that one or two nights of big news can't set it.
+const yardstick_place = 3
+
 // The spans move on in steps of this length, so that they needn't be counted again at each review.
 const step = 10m
 
@@ -50,7 +56,14 @@ pub fn Usual.new(history: [Timeline]) -> Usual {
   }
 
   outlet_counts = history.map(count_outlets)
-  most_outlets = outlet_counts.max() else 0
+  yardstick = find_yardstick(outlet_counts)
+  prove outlet_counts == outlets_by_day(history)
+  prove every outlets: Int {
+    is_yardstick(outlets, outlets_by_day(history)) == (yardstick > 0 and outlets == yardstick)
+  } by {
+    one_yardstick_at_most(outlets_by_day(history), outlets, yardstick)
+  }
+
   var usual = Usual {}
   for i, day in history {
     invariant every phrase: Text {
@@ -58,15 +71,41 @@ pub fn Usual.new(history: [Timeline]) -> Usual {
     }
 
     prove is_compared(day, history)
-      == not (day.reports.is_empty() or outlet_counts[i] * 2 < most_outlets)
+      == not (day.reports.is_empty() or outlet_counts[i] * 2 < yardstick)
 
     // A day when most feeds were down, or that only one feed's backlog covers, would pass for a
     // quiet one. It would pull the averages down until routine phrases looked like news.
-    if day.reports.is_empty() or outlet_counts[i] * 2 < most_outlets { continue }
+    if day.reports.is_empty() or outlet_counts[i] * 2 < yardstick { continue }
     usual.add_day(day)
   }
 
   usual
+}
+
+// Returns the outlets that each day is measured against, or 0 if no day has enough to measure by.
+fn find_yardstick(outlet_counts: [Size]) -> Size {
+  claim if result == 0 {
+    every outlets in outlet_counts { outlets < 3 }
+  } else {
+    is_yardstick(result, outlet_counts)
+  }
+
+  ascending = outlet_counts.filter(outlets => outlets >= min_yardstick).sorted()
+  prove every least: Int {
+    if least >= 3 {
+      days_with_at_least(least, ascending) == days_with_at_least(least, outlet_counts)
+    }
+  } by {
+    filter_keeps_fuller_days(outlet_counts, least)
+  }
+
+  prove days_with_at_least(3, ascending) == ascending.size
+  spec at = max(ascending.size - 3, 0)
+  prove if ascending.size > 0 { is_yardstick(ascending[at], outlet_counts) } by {
+    place_in_order(ascending, at)
+  }
+
+  ascending.last_items(yardstick_place).first() else 0
 }
 
 fn count_outlets(day: Timeline) -> Size {
@@ -133,9 +172,26 @@ spec fn outlet_count(day: Timeline) -> Int {
   range_list(0, day.reports.size).count(at => is_outlets_first(day, at))
 }
 
-// A day is compared if it has headlines, and no day has more than twice its outlets.
+spec fn outlets_by_day(history: [Timeline]) -> [Int] { history.map(day => outlet_count(day)) }
+
+spec fn days_with_at_least(least: Int, outlet_counts: [Int]) -> Int {
+  outlet_counts.count(outlets => outlets >= least)
+}
+
+// Of the days with three or more outlets, the third fullest has this many, or the least full if
+// there are only one or two. Days that tie each take a place.
+spec fn is_yardstick(outlets: Int, outlet_counts: [Int]) -> Bool {
+  place = min(days_with_at_least(3, outlet_counts), 3)
+  outlets >= 3
+    and days_with_at_least(outlets + 1, outlet_counts) < place
+    and place <= days_with_at_least(outlets, outlet_counts)
+}
+
+// A day is compared if it has headlines, and at least half the outlets of the yardstick, if any.
 spec fn is_compared(day: Timeline, history: [Timeline]) -> Bool {
-  day.reports.size > 0 and every other in history { outlet_count(other) <= 2 * outlet_count(day) }
+  day.reports.size > 0 and every outlets: Int {
+    if is_yardstick(outlets, outlets_by_day(history)) { outlets <= 2 * outlet_count(day) }
+  }
 }
 
 spec fn is_original_use(day: Timeline, at: Int, phrase: Str) -> Bool {
@@ -163,8 +219,8 @@ spec fn Usual.total(self, phrase: Str) -> Int { @voices.get(phrase) else 0 }
 // ## The harm that must never happen
 
 // Once three days are covered, one or two fuller days, however full, put no ordinary day out of the
-// usual rates. `full` is the outlets on the fullest of the rest, and an ordinary day has at least half
-// of that. Each adds a day to every rate, and all of its voices.
+// usual rates. `full` is the outlets on the fullest of the rest, and an ordinary day has at least
+// half of that. Each adds a day to every rate, and all of its voices.
 pub proof fn big_nights_put_no_ordinary_day_out(history: [Timeline], full: Size, phrase: Text) {
   require history.size <= days_compared
   require history.count(day => outlet_count(day) >= 3) >= 3
@@ -175,6 +231,34 @@ pub proof fn big_nights_put_no_ordinary_day_out(history: [Timeline], full: Size,
       and usual.total(phrase) >= history.sum(day => {
         if 2 * outlet_count(day) >= full { first_uses(day, phrase).size } else { 0 }
       })
+  }
+
+  counts = outlets_by_day(history)
+  prove days_with_at_least(3, counts) >= 3 and days_with_at_least(full + 1, counts) <= 2 by {
+    counted_by_day(history, 3)
+    counted_by_day(history, full + 1)
+  }
+
+  prove full >= 3 by { fewer_days_have_more(counts, full + 1, 3) }
+  prove every outlets: Int {
+    if is_yardstick(outlets, counts) { outlets <= full }
+  } by {
+    fewer_days_have_more(counts, full + 1, outlets)
+  }
+
+  prove every day in history {
+    if 2 * outlet_count(day) >= full { is_compared(day, history) }
+  }
+
+  prove every n in 0..=history.size {
+    history[..n].count(day => is_compared(day, history))
+      >= history[..n].count(day => 2 * outlet_count(day) >= full)
+  }
+
+  prove every n in 0..=history.size {
+    history[..n].sum(day => voices_counted(day, history, phrase)) >= history[..n].sum(day => {
+      if 2 * outlet_count(day) >= full { first_uses(day, phrase).size } else { 0 }
+    })
   }
 }
 
@@ -195,6 +279,22 @@ pub proof fn one_feeds_days_change_no_rate(before: [Timeline], after: [Timeline]
     if has_one_feed(day) { outlet_count(day) <= 1 }
   } by {
     one_feed_is_one_outlet(day)
+  }
+
+  prove every day in after {
+    if has_one_feed(day) { outlet_count(day) <= 1 }
+  } by {
+    one_feed_is_one_outlet(day)
+  }
+
+  prove every outlets: Int {
+    is_yardstick(outlets, outlets_by_day(before)) == is_yardstick(outlets, outlets_by_day(after))
+  } by {
+    thin_days_move_no_yardstick(outlets_by_day(before), outlets_by_day(after), outlets)
+  }
+
+  prove any outlets: Int { is_yardstick(outlets, outlets_by_day(before)) } by {
+    has_yardstick(outlets_by_day(before), 3)
   }
 
   prove every i in 0..before.size {

@@ -48,3 +48,81 @@ proof fn one_feed_is_one_outlet(day: Timeline) {
     range_list(0, n).count(at => is_outlets_first(day, at)) == min(n, 1)
   }
 }
+
+// ## The yardstick
+
+proof fn fewer_days_have_more(counts: [Int], low: Int, high: Int) {
+  claim if low <= high {
+    days_with_at_least(high, counts) <= days_with_at_least(low, counts)
+  }
+
+  if counts.size > 0 { fewer_days_have_more(counts[..counts.size - 1], low, high) }
+}
+
+proof fn filter_keeps_fuller_days(counts: [Int], least: Int) {
+  require least >= 3
+
+  claim days_with_at_least(least, counts.filter(outlets => outlets >= 3))
+    == days_with_at_least(least, counts)
+
+  if counts.size > 0 { filter_keeps_fuller_days(counts[..counts.size - 1], least) }
+}
+
+proof fn place_in_order(ascending: [Int], at: Int) {
+  require 0 <= at < ascending.size
+  require every j in 0..ascending.size {
+    every i in 0..j { ascending[i] <= ascending[j] }
+  }
+
+  claim days_with_at_least(ascending[at] + 1, ascending) < ascending.size - at
+  claim days_with_at_least(ascending[at], ascending) >= ascending.size - at
+
+  prove every n in 0..=ascending.size {
+    days_with_at_least(ascending[at] + 1, ascending[..n]) <= max(n - at - 1, 0)
+  }
+
+  prove every n in 0..=ascending.size {
+    days_with_at_least(ascending[at], ascending[..n]) >= n - at
+  }
+}
+
+proof fn one_yardstick_at_most(counts: [Int], one: Int, other: Int) {
+  claim if is_yardstick(one, counts) and is_yardstick(other, counts) { one == other }
+
+  fewer_days_have_more(counts, one + 1, other)
+  fewer_days_have_more(counts, other + 1, one)
+}
+
+proof fn has_yardstick(counts: [Int], least: Int) {
+  require least >= 3
+  require 0 < min(days_with_at_least(3, counts), 3) <= days_with_at_least(least, counts)
+  decreases (counts.max() else 0) - least
+
+  claim any outlets: Int { is_yardstick(outlets, counts) }
+
+  if not is_yardstick(least, counts) { has_yardstick(counts, least + 1) }
+}
+
+proof fn thin_days_move_no_yardstick(before: [Int], after: [Int], outlets: Int) {
+  require before.size == after.size
+  require every i in 0..before.size { before[i] == after[i] or (before[i] < 3 and after[i] < 3) }
+
+  claim is_yardstick(outlets, before) == is_yardstick(outlets, after)
+
+  prove every least: Int {
+    if least >= 3 {
+      days_with_at_least(least, before) == days_with_at_least(least, after)
+    }
+  } by {
+    prove every n in 0..=before.size {
+      days_with_at_least(least, before[..n]) == days_with_at_least(least, after[..n])
+    }
+  }
+}
+
+proof fn counted_by_day(history: [Timeline], least: Int) {
+  claim days_with_at_least(least, outlets_by_day(history))
+    == history.count(day => outlet_count(day) >= least)
+
+  if history.size > 0 { counted_by_day(history[..history.size - 1], least) }
+}

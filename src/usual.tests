@@ -23,6 +23,36 @@ test "days that are empty, or that only one feed's backlog covers, don't lower t
   expect Usual([timeline_of([])]).days == 0
 }
 
+// Takes each day's number of outlets, and returns those of the days that count.
+fn days_counted(outlet_counts: [Size]) -> List<Size> {
+  usual = Usual(outlet_counts.map(count => {
+    timeline_of(List.filled_by(count, i => sent(noon, "N{i}", "Size{count} {i}")))
+  }))
+
+  counted = outlet_counts.filter(count => usual.rate("size{count}").voices > 0)
+  expect usual.days == counted.size
+  counted
+}
+
+test days_counted {
+  // The yardstick is the third fullest day, in any order, and days that tie each take a place.
+  [6, 40, 5, 12, 20]    => [6, 40, 12, 20]
+  [13, 6, 13, 7, 13]    => [13, 13, 7, 13]
+  [30, 30, 6, 3, 2]     => [30, 30, 6, 3]
+
+  // It ignores days with under three outlets.
+  [30, 5, 2, 2, 2]      => [30, 5]
+  [1, 2, 3, 0]          => [2, 3]
+  [1, 2, 0]             => [1, 2]
+
+  // These are the two limits that the owner accepts.
+  [6, 6, 6, 13, 13, 13] => [13, 13, 13]
+  [30, 30, 3, 3]        => [30, 30, 3, 3]
+
+  // This is the open question in NOTES.md.
+  [2, 2, 2, 5]          => [5]
+}
+
 test "each span holds the last hour's time of day, with 20 minutes to spare" (seconds: u16) {
   now = noon + 1s * Int(seconds)
   expect spans(now).size == 14

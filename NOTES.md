@@ -6,12 +6,6 @@
   ordinary days out, for up to two weeks, and rule 8 doesn't apply. Two outlets' routine items still
   can't be a story, but they can once a third joins in, and news in the big night's words can be
   missed. Counts alone can't tell such an hour from days when feeds were missing.
-- **Which is the credit when a listed name and the label after it spell a longer listed name?**
-  "Al Jazeera - English: Exams cancelled" could be a credit added to "Exams cancelled", or to
-  "English: Exams cancelled", and rule 7 can only hold for one of them. The longer name is taken.
-  The same goes for "Al Jazeera: English - Exams cancelled". But with another credit in between, as
-  in "Al Jazeera - (WAM) English: Exams cancelled", the shorter name is taken, so that one is a new
-  voice. None of this arises unless one listed name contains another.
 
 ## Rules that must always hold
 1. One outlet never creates a burst by itself, however much it publishes.
@@ -24,7 +18,11 @@
    rates. So a new desk should push three days from every feed.
 6. A headline that was acknowledged is never lost, and sending it again doesn't count it twice.
 7. Adding a credit to a headline never makes a new voice or a new phrase, and never makes two
-   different headlines copies of each other.
+   different headlines copies of each other. Its one limit is where one listed name contains another,
+   and the credit and the words beside it spell the longer name. That name is then the credit, so
+   "Al Jazeera - English: Exams cancelled" and "Al Jazeera: English - Exams cancelled" are copies of
+   "Exams cancelled". With another credit in between, as in "Al Jazeera - (WAM) English: Exams
+   cancelled", the shorter name is the credit, so that one is a new voice.
 8. Once three days are fully covered, one or two fuller days, however full, never put an ordinary day
    out of the usual rates.
 9. One feed's backlog, for days that no other covers, changes no usual rate, as long as some day has

@@ -83,6 +83,8 @@ A credit is any name in the tables' `outlets`, in any spelling that folds to it,
 
 It makes no difference which outlet pushed the headline, how long the credit is, or how many there are. A credit has no say in whether a headline is a copy, and makes no phrase in bursts, usual rates or stories. A headline that's nothing but credits is accepted, and has no phrases. Quotes keep their credits. An outlet's name inside a sentence, as in `Police raid Al Jazeera`, is ordinary words.
 
+That has one limit, where one listed name contains another. If a credit and the words beside it spell the longer name, that name is the credit. So `Al Jazeera - English: Exams cancelled` is a copy of `Exams cancelled`, and not of `English: Exams cancelled`. With another credit in between, as in `Al Jazeera - (WAM) English: Exams cancelled`, the shorter name is the credit.
+
 **List all of the desk's outlets in the tables,** with every name that feeds give them. A credit or label that isn't listed is ordinary words, so:
 - If it's a part with more key words than the news, or as many and comes first, it's compared in place of the news. A copy can then count as a new voice, and make a false story. And different headlines that share it count as copies, so a real story can be missed.
 - Before a colon or in brackets, it makes a copy a new voice, however short it is, unless it's all common words.
@@ -132,7 +134,7 @@ A change that breaks one of these isn't saved, and the log names the rule. If th
 Each review also checks that its headlines are in order of appearance, and that the next story's number is free. The proofs rely on both.
 
 ## What's only tested
-- That adding a credit changes nothing. It's tried on arbitrary text, on every short mix of names and punctuation, and on drawn days, as far as the saved stories. NOTES.md has the one known exception.
+- That adding a credit changes nothing. It's tried on arbitrary text, on every short mix of names and punctuation, and on drawn days, as far as the saved stories. Its one limit is under Credits, above.
 - Folding and making phrases, which headlines join which story, when stories merge, who was first, `copy` marks, pace and fading.
 - Logins, quotas and duplicates, and that an acknowledged headline survives a crash and is quoted exactly after it.
 

@@ -430,6 +430,21 @@ test "two headlines with the same long credit aren't copies" {
   })
 }
 
+test "where one listed name contains another, the longer is the credit" {
+  with_server(() => {
+    push_from(now() - 9m, [
+      "WAM | Exams cancelled",
+      "B | Al Jazeera - English: Exams cancelled",
+      "C | Schools say exams cancelled",
+    ])
+    expect read_stories() == no_stories
+
+    push_from(now() - 6m, ["D | Parents told exams cancelled"])
+    expect only_story("pace 3 peak 3 headlines 4")
+      .has("copy timely B | Al Jazeera - English: Exams cancelled")
+  })
+}
+
 test "a credit that unrelated headlines share is no story" {
   with_server(() => {
     push_from(now() - 9m, [

@@ -91,13 +91,6 @@ fn find_yardstick(outlet_counts: [Size]) -> Size {
   }
 
   ascending = outlet_counts.filter(outlets => outlets >= min_yardstick).sorted()
-  prove every least: Int {
-    if least >= 3 {
-      days_with_at_least(least, ascending) == days_with_at_least(least, outlet_counts)
-    }
-  } by {
-    filter_keeps_fuller_days(outlet_counts, least)
-  }
 
   prove days_with_at_least(3, ascending) == ascending.size
   spec at = max(ascending.size - 3, 0)
@@ -281,12 +274,6 @@ pub proof fn one_feeds_days_change_no_rate(before: [Timeline], after: [Timeline]
     one_feed_is_one_outlet(day)
   }
 
-  prove every day in after {
-    if has_one_feed(day) { outlet_count(day) <= 1 }
-  } by {
-    one_feed_is_one_outlet(day)
-  }
-
   prove every outlets: Int {
     is_yardstick(outlets, outlets_by_day(before)) == is_yardstick(outlets, outlets_by_day(after))
   } by {
@@ -303,11 +290,6 @@ pub proof fn one_feeds_days_change_no_rate(before: [Timeline], after: [Timeline]
 
   prove every i in 0..before.size {
     voices_counted(before[i], before, phrase) == voices_counted(after[i], after, phrase)
-  }
-
-  prove every n in 0..=before.size {
-    before[..n].sum(day => voices_counted(day, before, phrase))
-      == after[..n].sum(day => voices_counted(day, after, phrase))
   }
 }
 

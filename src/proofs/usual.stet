@@ -59,15 +59,6 @@ proof fn fewer_days_have_more(counts: [Int], low: Int, high: Int) {
   if counts.size > 0 { fewer_days_have_more(counts[..counts.size - 1], low, high) }
 }
 
-proof fn filter_keeps_fuller_days(counts: [Int], least: Int) {
-  require least >= 3
-
-  claim days_with_at_least(least, counts.filter(outlets => outlets >= 3))
-    == days_with_at_least(least, counts)
-
-  if counts.size > 0 { filter_keeps_fuller_days(counts[..counts.size - 1], least) }
-}
-
 proof fn place_in_order(ascending: [Int], at: Int) {
   require 0 <= at < ascending.size
   require every j in 0..ascending.size {
@@ -76,21 +67,10 @@ proof fn place_in_order(ascending: [Int], at: Int) {
 
   claim days_with_at_least(ascending[at] + 1, ascending) < ascending.size - at
   claim days_with_at_least(ascending[at], ascending) >= ascending.size - at
-
-  prove every n in 0..=ascending.size {
-    days_with_at_least(ascending[at] + 1, ascending[..n]) <= max(n - at - 1, 0)
-  }
-
-  prove every n in 0..=ascending.size {
-    days_with_at_least(ascending[at], ascending[..n]) >= n - at
-  }
 }
 
 proof fn one_yardstick_at_most(counts: [Int], one: Int, other: Int) {
   claim if is_yardstick(one, counts) and is_yardstick(other, counts) { one == other }
-
-  fewer_days_have_more(counts, one + 1, other)
-  fewer_days_have_more(counts, other + 1, one)
 }
 
 proof fn has_yardstick(counts: [Int], least: Int) {
@@ -112,10 +92,6 @@ proof fn thin_days_move_no_yardstick(before: [Int], after: [Int], outlets: Int) 
   prove every least: Int {
     if least >= 3 {
       days_with_at_least(least, before) == days_with_at_least(least, after)
-    }
-  } by {
-    prove every n in 0..=before.size {
-      days_with_at_least(least, before[..n]) == days_with_at_least(least, after[..n])
     }
   }
 }

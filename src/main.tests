@@ -61,6 +61,16 @@ test "a bad headline doesn't cost a feed reader the ones behind it" {
   })
 }
 
+test "a feed reader may send a whole batch before it reads any reply" {
+  with_server(() => {
+    // These have long replies, so it takes few of them to fill the connection.
+    too_old = "PUSH {now() - 24h * 16} WAM | {"Rain ".repeat(20)}\n".repeat(6_000)
+    batch = "LOGIN {token}\n{too_old}PUSH {now()} WAM | Rain\n"
+    replies = write_bytes("feed", batch, 2m).bytes().utf8_lossy()
+    expect replies.count("ERR old") == 6_000 and replies.ends_with("\nOK timely\n")
+  })
+}
+
 test "only a feed reader with a token may push" {
   with_server(() => {
     request = "PUSH {now()} WAM | Rain"

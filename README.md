@@ -39,7 +39,7 @@ After an `OK` for each line, that prints the following, with the times of your o
 **For real use, first push three days of old headlines from every feed.** With no history, every phrase is unusual, and most stories are noise. With less than three full days, the usual rates can be too low (see below).
 
 ## The protocol
-A request is one line of UTF-8, and requests may be sent without waiting for replies.
+A request is one line of UTF-8, and requests may be sent without waiting for replies. A feed reader may send up to 128 MB before it reads any, if that takes under a minute. For more, read the replies while sending.
 
 | Request | Reply |
 |-|-|

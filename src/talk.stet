@@ -15,6 +15,11 @@ import ./rejection { Rejection }
 import ./state { State, database }
 
 const max_line_size = 4_096
+
+// How much a feed reader may send before it reads its replies. Three days of ordinary headlines
+// fit, even if every hour is full.
+const max_batch_size = 128 << 20
+
 const stale_warning = "stale - the latest headlines haven't been reviewed"
 
 pub const options: listener.Options = listener.Options {
@@ -45,7 +50,7 @@ pub fn handle_connection(edit connection: listener.Connection, setup: Setup) {
     line = connection.read_line(max_line_size) catch :too_long {
       // One runaway item in a feed mustn't cost the reader the items behind it.
       connection.skip_line()
-      connection.send(error_line(:long))
+      session.send(edit connection, error_line(:long))
       continue
     }
 
@@ -58,12 +63,17 @@ pub fn handle_connection(edit connection: listener.Connection, setup: Setup) {
         }
       }
 
-      if ends_connection(reason) { return connection.send(error_line(reason)) }
+      if ends_connection(reason) { return session.send(edit connection, error_line(reason)) }
       error_line(reason)
     }
 
-    connection.send(reply)
+    session.send(edit connection, reply)
   }
+}
+
+// A client that's still sending may not be reading yet, and each side would wait for the other.
+fn Session.send(self, edit connection: listener.Connection, reply: Str) {
+  connection.send_while_reading(reply, if @is_feed_reader { max_batch_size } else { max_line_size })
 }
 
 // A stranger may be speaking another protocol, so its later lines mustn't run as commands.

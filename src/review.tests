@@ -118,7 +118,7 @@ test "a headline becomes a copy when backlog brings its original" {
   expect state.filings.all().values().map(filing => filing.is_copy) == [false, true, false, false]
 }
 
-test "copies become voices once their originals are a day old" {
+test "one outlet's copies make no story, even once their originals are a day old" {
   var state = State.new()
   wire = List.filled_by(5, i => sent(noon - 24h + 10m, "wire", "Marina tower {i}"))
   reprints = List.filled_by(5, i => sent(noon, "N{i}", "Marina tower {i}"))
@@ -126,7 +126,18 @@ test "copies become voices once their originals are a day old" {
   expect state.stories.size() == 0
 
   add_and_review(edit state, [], noon + 11m)
-  expect state.stories.size() == 1
+  expect state.stories.size() == 0
+}
+
+test "copies don't raise a story's peak once their originals are a day old" {
+  var state = State.new()
+  wire = List.filled_by(8, i => sent(noon - 20h, "wire", "Marina tower {i}"))
+  reprints = List.filled_by(8, i => sent(noon, "N{i}", "Marina tower {i}"))
+  add_and_review(edit state, wire + reprints + marina_fire(), noon + 5m)
+  expect state.stories.get(1)?.peak_pace == 3
+
+  add_and_review(edit state, [], noon + 4h + 5m)
+  expect state.stories.get(1)?.peak_pace == 3
 }
 
 test "an update from an out-of-date State is dropped" {

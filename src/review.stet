@@ -283,8 +283,8 @@ spec fn Cache.has_burst_at(self, time: Moment, now: Moment) -> Bool {
 
 // ## The harm that must never happen
 
-// One outlet, one syndicated text or a backlog never opens a story or makes one rise. That holds
-// whatever the usual rates are, and so whichever days they came from.
+// One outlet, even with others reprinting it, one syndicated text or a backlog never opens a story
+// or makes one rise. That holds whatever the usual rates are, and so whichever days they came from.
 pub proof fn a_rise_takes_three_voices(saved: State, cache: Cache, folding: Folding, now: Moment) {
   require cache.recent.agrees_with(saved, folding)
 
@@ -326,6 +326,8 @@ spec fn are_two_voices(
   other = saved.headlines.row(other_key) else return false
   is_fresh(one, now)
     and is_fresh(other, now)
+    and not is_reprint(one, saved)
+    and not is_reprint(other, saved)
     and folding.outlet(one.outlet) != folding.outlet(other.outlet)
     and one.text != other.text
 }
@@ -333,4 +335,15 @@ spec fn are_two_voices(
 spec fn is_fresh(headline: Headline, now: Moment) -> Bool {
   timing = headline.timing
   timing.received - timing.published <= 20m and now - timing.published < 1h
+}
+
+// Its text was out in the day before it. The store keeps a headline under the time that it
+// appeared.
+spec fn is_reprint(headline: Headline, saved: State) -> Bool {
+  any key: HeadlineKey {
+    saved.headlines.row(key) is some(earlier)
+      and earlier.text == headline.text
+      and key.0 == min(earlier.timing.published, earlier.timing.received)
+      and 0s < min(headline.timing.published, headline.timing.received) - key.0 <= 24h
+  }
 }

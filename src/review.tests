@@ -140,6 +140,27 @@ test "copies don't raise a story's peak once their originals are a day old" {
   expect state.stories.get(1)?.peak_pace == 3
 }
 
+type HoursBefore = Int where 1 <= it <= 26
+type WireAges = List<HoursBefore> where it.size <= 12
+
+test "a reprint is a voice just if its original is over a day before it, at every review" (
+  ages: WireAges,
+) {
+  var headlines = List.filled_by(5, i => sent(noon, "M{i}", "Marina tower own{i}"))
+  for i, hours in ages {
+    headlines.push(sent(noon - 1h * hours, "wire", "Marina tower {i}"))
+    headlines.push(sent(noon, "N{i}", "Marina tower {i}"))
+  }
+
+  var state = State.new()
+  for since_noon in [1m, 2h, 5h, 23h] {
+    add_and_review(edit state, headlines, noon + since_noon)
+    marks = state.filings.all().from(noon).values().map(filing => filing.is_copy)
+    expect marks == List.filled(5, false) + ages.map(hours => hours <= 24)
+    expect state.stories.get(1)?.peak_pace == 5 + ages.count(hours => hours > 24)
+  }
+}
+
 test "an update from an out-of-date State is dropped" {
   var state = State.new()
   for item in marina_fire() { _ = state.add_headline(item, sample_folding()) }

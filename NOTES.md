@@ -31,9 +31,7 @@
 ## Other rules
 - Stories are reported even with no history, when every phrase is unusual.
 - Feeds' times are trusted. An old headline that's stamped with the present time is only discounted
-  if its wording was seen in the last day.
-- That day is counted back from each review. So a reprint that comes over 23 hours after its original
-  is a copy at first, and a voice once the original is a day old.
+  if its wording was seen in the day before it.
 - A wording belongs to whoever carried it first. So if a wire's own feed isn't collected, three
   papers that are each first with a different headline of the wire's are three voices.
 - Reading needs no token. Pushing needs one, since a stranger could otherwise pose as several outlets.
@@ -56,7 +54,7 @@
 - A headline belongs to one story at most. It joins if it has a rare phrase that's typical of the
   story, or two separate phrases of the story's, or the story's everyday phrase if that's all it has.
 - A headline can move a story's beginning back by up to three hours at a time if it clearly fits, and
-  by 10 to 30 minutes if it fits less well.
+  by 10 to 30 minutes if it fits less well. One that's over a day old joins no story.
 - Two open stories are merged when at least three voices of one, and at least half of them, clearly
   fit the other. The older keeps its number, and the other number leads to it.
 - A story that's over stays over, and a new burst of its phrases opens another.

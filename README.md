@@ -56,7 +56,7 @@ A refusal is `ERR word - advice` (src/rejection.stet lists them). The connection
 The stories are reviewed every five seconds.
 - **Credits** are set aside first (see below).
 - **Phrases** are single words and pairs of words, after folding, without the common words.
-- **Copies.** A headline is a copy if an earlier one in the last day has the same folded words. Of a headline with several parts, only the one with the most key words is compared, so a short label such as ` — latest` makes no difference.
+- **Copies.** A headline is a copy if an earlier one, from the 24 hours before it, has the same folded words. Of a headline with several parts, only the one with the most key words is compared, so a short label such as ` — latest` makes no difference.
 - **Voices.** A phrase has a voice for each outlet that used it in a headline that isn't a copy.
 - **Backlog.** A headline is `late` if it arrives over 20 minutes after its time, and `early` if it's dated over 2 minutes ahead. Neither counts toward a burst. Both count toward the usual rate, and can show who was first.
 - **Bursts.** A phrase's usual rate is its average voices in the two hours around this time of day, over those of the last 14 days that count (see below). It bursts when its voices in the last hour are more than twice that, plus two.
@@ -107,13 +107,13 @@ New tables take effect at a restart, and apply to the history too. The first rev
 The proofs cover calls that return, and take the store's word for its tables and files. They compare outlets, wordings and phrases as they've been folded. Of folding, all that's proved is that identical text gets the same wording.
 
 **Stories.**
-- A review opens a story, or gives one a new rise, only for a burst among the last day's saved headlines. That takes three timely headlines from the last hour, with different outlets and different texts. So one outlet, one syndicated headline or a backlog can't do it, whatever the usual rates are. This supposes that the folded headlines which a review keeps from the one before are still right. A review is proved to leave them so. That they stay so until the next is only tested.
+- A review opens a story, or gives one a new rise, only for a burst among the saved headlines. That takes three timely headlines from the last hour, with different outlets and different texts, and none of those texts was out in the day before. So one outlet and its reprints, one syndicated headline or a backlog can't do it, whatever the usual rates are. This supposes that the folded headlines which a review keeps from the one before are still right. A review is proved to leave them so. That they stay so until the next is only tested.
 - When stories are gathered and merged, none is lost and no beginning moves later. A new beginning is the time of one of the story's headlines, and no headline that joins is earlier.
 - A story whose beginning is half an hour old is never called breaking.
 
 **Bursts.**
 - A phrase bursts exactly when its voices are more than twice its usual rate, plus two. None is missed. That a burst then becomes a story is only tested.
-- Each voice uses the phrase, is from a different outlet, is from the last hour and arrived within 20 minutes. No headline in the last day had its wording before it, so one outlet can't make a burst even with others copying it.
+- Each voice uses the phrase, is from a different outlet, is from the last hour and arrived within 20 minutes. No headline in the day before it had its wording, so one outlet can't make a burst even with others copying it.
 - Given each past day's headlines, a usual rate is the phrase's average voices over just the days that count, by the rule above. Fetching those headlines, and keeping the rates between reviews, are only tested.
 - Once three days have three or more outlets, one or two fuller days, however full, put no ordinary day out of the usual rates. An ordinary day is one with at least half the outlets of the fullest of the rest.
 - One outlet's backlog, for days that no other covers, changes no usual rate, as long as some day has three outlets. Other backlog can change which days count, and so lower a rate.
@@ -141,7 +141,7 @@ Each review also checks that its headlines are in order of appearance, and that 
 The tests include a plain model of bursts and a simulated morning with hidden events. The thresholds have been tried only on made-up headlines. Nothing tests the `throttled` refusal, which doesn't apply to local or private addresses.
 
 ## Size
-With 14 days at 2,000 ordinary headlines an hour, it used 350 MB at most and restarted in 2 seconds. With 950,000 of the longest headlines it used 3 GB. When all 14 days were full at this time of day, with the longest headlines and no word repeated, it used 3.7 GB and took half a minute to restart. If memory runs short, pushes are refused and pages are marked `stale`.
+With 14 days at 2,000 ordinary headlines an hour, it used 350 MB at most and restarted in 3 seconds. With 950,000 of the longest headlines, from the last four days, it used 4.1 GB and restarted in 25 seconds. When all 14 days were full at this time of day, with the longest headlines and no word repeated, it used 3.7 GB and took half a minute to restart. If memory runs short, pushes are refused and pages are marked `stale`.
 
 ## The code
 talk, protocol and listing handle a connection, and state holds what's saved, which story_rules checks. desk runs each review, which goes from folding, credits and report, through voices, usual and bursts, to gathering and story. The longer proofs are in src/proofs.

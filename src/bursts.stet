@@ -1,6 +1,6 @@
 // Decides which phrases are bursting.
 import ./usual { Rate, Usual }
-import ./voices { Timeline }
+import ./voices { Timeline, repeats }
 
 pub const window = 1h
 pub const min_voices = 3
@@ -21,12 +21,12 @@ fn is_unusual(voices: Size, usual: Rate) -> Bool {
 // Whether half of its voices would still make a burst.
 pub fn Burst.is_strong(self) -> Bool { is_unusual(@voices.size.ceil_div(2), @usual) }
 
-// The headline is the first with its wording, is from the last hour, and arrived on time.
+// The headline is the first in a day with its wording, is from the last hour, and arrived on time.
 spec fn counts(timeline: Timeline, at: Int, now: Moment) -> Bool {
   report = timeline.reports.get(at) else return false
   published = report.timing.published
   received = report.timing.received
-  (every earlier in 0..at { timeline.reports[earlier].wording != report.wording })
+  (every earlier in 0..at { not repeats(report, timeline.reports[earlier]) })
     and -2m <= received - published <= 20m
     and 0s <= now - min(published, received) < 1h
 }
@@ -59,12 +59,14 @@ pub fn burst_among(
       }
   }
 
-  // No headline with a voice's wording was out before it.
+  // No headline with a voice's wording was out in the day before it.
   claim if result is some(burst) {
     every at in burst.voices {
       every other in reports {
         other.wording != reports[at].wording
-          or min(other.timing.published, other.timing.received) >= reports[at].appeared()
+          or not (0s
+            < reports[at].appeared() - min(other.timing.published, other.timing.received)
+            <= 24h)
       }
     }
   }
@@ -154,9 +156,8 @@ pub proof fn one_outlet_makes_no_burst(
 
   // Everything that isn't this outlet's own is a copy.
   require every at in carriers {
-    timeline.reports[at].outlet == outlet or any earlier in 0..at {
-      timeline.reports[earlier].wording == timeline.reports[at].wording
-    }
+    timeline.reports[at].outlet == outlet
+      or any earlier in 0..at { repeats(timeline.reports[at], timeline.reports[earlier]) }
   }
 
   claim burst_among(timeline, carriers, phrase, usual, now) is none

@@ -9,6 +9,9 @@ import ./voices { Timeline }
 
 const max_phrases_per_story = 40
 
+// Older headlines are neither filed nor measured, since the timeline may not have their originals.
+pub const horizon = 24h
+
 // The stories that aren't over, and the story that each of the timeline's headlines is filed under.
 // A headline stays with its story, even once that story is over.
 pub data Stories { open: Map<StoryId, Story>, filed: List<StoryId?>, next_id: StoryId }
@@ -55,14 +58,15 @@ pub fn gather(timeline: Timeline, usual: Usual, take stories: Stories, now: Mome
     .sorted_by(burst => (not is_pair(burst.phrase), -burst.voices.size))
 
   var gathering = Gathering(timeline, proof_only(usual), found, stories, now)
-  gathering.file(timeline.positions())
+  last_day = timeline.positions().filter(at => now - timeline.reports[at].appeared() <= horizon)
+  gathering.file(last_day)
   for id in gathering.stories.open.keys() { gathering.grow(id) }
 
   for burst in found { gathering.try_to_open(burst) }
 
   for id in gathering.stories.open.keys() { gathering.try_to_merge(id) }
 
-  gathering.file(timeline.positions())
+  gathering.file(last_day)
   for id in gathering.stories.open.keys() { gathering.measure(id) }
 
   gathering.stories
@@ -412,7 +416,7 @@ fn Gathering.busiest_span(self, id: StoryId) -> Size {
   var spans = Map<Int, List<Size>>()
   for at in @members.get(id) else return 0 {
     age = @now - @timeline.reports[at].appeared()
-    spans.get_or_insert(age.ms() / pace_span.ms(), []).push(at)
+    if age <= horizon { spans.get_or_insert(age.ms() / pace_span.ms(), []).push(at) }
   }
 
   spans.map((_, positions) => @timeline.voices(positions).size).max() else 0

@@ -6,17 +6,15 @@ part proofs/review
 
 import ./bursts { Burst, make_a_burst }
 import ./folding { Folding }
-import ./gathering { Stories, continues, gather }
+import ./gathering { Stories, continues, gather, horizon }
 import ./headline { Headline }
 import ./report { Report, news_words }
 import ./state { Corrections, Filing, HeadlineKey, State, Update }
 import ./story { Story, StoryId, over_after }
 import ./usual { Span, Usual }
-import ./voices { Timeline }
+import ./voices { Timeline, copy_span }
 
-// How far back a review looks, for the original of a copy or the start of a story.
-const horizon = 24h
-
+// The headlines since the horizon, and those that they could be copies of.
 data Recent { keys: List<HeadlineKey> = [], timeline: Timeline = Timeline([]) }
 
 // Headlines are never edited, so the usual rates hold until a span moves or its count changes.
@@ -30,9 +28,9 @@ pub fn Cache.new() -> Cache {
 }
 
 pub fn review(saved: State, cache: Cache, folding: Folding, now: Moment) -> (Update, Cache) {
-  // It looks at the last day's saved headlines, and passes them on in the cache.
+  // It looks at the last two days' saved headlines, and passes them on in the cache.
   claim if cache.recent.agrees_with(saved, folding) {
-    result.1.recent.is_last_day_of(saved, folding, now)
+    result.1.recent.is_last_two_days_of(saved, folding, now)
   }
 
   // It opens a story, or gives one a new rise, only for a burst among those.
@@ -50,7 +48,7 @@ pub fn review(saved: State, cache: Cache, folding: Folding, now: Moment) -> (Upd
 
   // The tables only change at a restart, which empties the cache.
   corrections = if cache.recent.keys.is_empty() {
-    find_corrections(saved, recent, folding, now)
+    find_corrections(saved, folding, now)
   } else {
     Corrections {}
   }
@@ -74,7 +72,7 @@ pub fn review(saved: State, cache: Cache, folding: Folding, now: Moment) -> (Upd
     next_story_id: after.next_id,
     history_days: history.usual.days,
     stories: after.open.filter((id, story) => before.open.get(id) != story),
-    filings: changed_filings(recent, filings, after.filed),
+    filings: changed_filings(recent, filings, after.filed, now),
   }
 
   next_cache = Cache { recent: Frozen.of(recent), history }
@@ -90,13 +88,13 @@ fn changed_filings(
   recent: Recent,
   saved: [Filing?],
   filed: [StoryId?],
+  now: Moment,
 ) -> List<(HeadlineKey, Filing)> {
   var changed = List<(HeadlineKey, Filing)>()
   for at, key in recent.keys {
+    if key.0 < now - horizon { continue }
     story = filed[at] else continue
-
-    // A copy stays a copy once its original is over the horizon.
-    filing = Filing { story, is_copy: recent.timeline.is_copy[at] or saved[at]?.is_copy == true }
+    filing = Filing { story, is_copy: recent.timeline.is_copy[at] }
     if saved[at] != filing { changed.push((key, filing)) }
   }
 
@@ -104,10 +102,11 @@ fn changed_filings(
 }
 
 fn read_recent(state: State, cached: Recent, folding: Folding, now: Moment) -> Recent {
-  claim if cached.agrees_with(state, folding) { result.is_last_day_of(state, folding, now) }
+  claim if cached.agrees_with(state, folding) { result.is_last_two_days_of(state, folding, now) }
 
+  since = now - (horizon + copy_span)
   var keys = List<HeadlineKey>(), reports = List<Report>(), cached_at = 0
-  for row in state.headlines.all().from(now - horizon) {
+  for row in state.headlines.all().from(since) {
     invariant keys.size == reports.size
     invariant every key in keys { state.headlines.row(key) is not none }
     invariant if cached.agrees_with(state, folding) {
@@ -115,7 +114,7 @@ fn read_recent(state: State, cached: Recent, folding: Folding, now: Moment) -> R
     }
 
     invariant every key: HeadlineKey {
-      if state.headlines.row(key) is not none and key.0 >= now - horizon {
+      if state.headlines.row(key) is not none and key.0 >= since {
         keys.has(key) or _rest.rows_left().has(key)
       }
     }
@@ -154,14 +153,13 @@ fn read_history(
 
 // ## Correcting what was saved under other tables
 
-fn find_corrections(state: State, recent: Recent, folding: Folding, now: Moment) -> Corrections {
+fn find_corrections(state: State, folding: Folding, now: Moment) -> Corrections {
   claim every (id, phrase) in result.credit_phrases { is_only_a_credit(phrase, id, state, folding) }
 
   Corrections {
     credit_phrases: state.stories_risen_after(now - horizon).flat_map(((id, story)) => {
       credit_phrases(state, id, story, folding).map(phrase => (id, phrase))
     }),
-    false_copies: false_copies(state, recent, folding, now),
   }
 }
 
@@ -223,24 +221,6 @@ fn line_of(words: [Text]) -> Text { " {words.join(" ")} " }
 
 fn has_phrase(line: Str, phrase: Str) -> Bool { line.contains(" {phrase} ") }
 
-// Returns the recent headlines that are filed as copies, but have no original even in the day
-// beyond the horizon.
-fn false_copies(state: State, recent: Recent, folding: Folding, now: Moment) -> List<HeadlineKey> {
-  var by_wording = Map<Text, HeadlineKey>()
-  for at, key in recent.keys {
-    if not recent.timeline.is_copy[at] and state.filings.get(key)?.is_copy == true {
-      by_wording[recent.timeline.reports[at].wording] = key
-    }
-  }
-
-  for row in state.headlines.all().from(now - horizon * 2).before(now - horizon).reversed() {
-    if by_wording.is_empty() { break }
-    by_wording.swap_remove(Report(row.value(), folding).wording)
-  }
-
-  by_wording.values()
-}
-
 // ## What the claims mean
 
 spec fn are_reports_of(
@@ -260,11 +240,11 @@ spec fn Recent.agrees_with(self, saved: State, folding: Folding) -> Bool {
   are_reports_of(@keys, @timeline.reports, saved, folding)
 }
 
-spec fn Recent.is_last_day_of(self, saved: State, folding: Folding, now: Moment) -> Bool {
+spec fn Recent.is_last_two_days_of(self, saved: State, folding: Folding, now: Moment) -> Bool {
   @agrees_with(saved, folding)
     and (every key in @keys { saved.headlines.row(key) is not none })
     and every key: HeadlineKey {
-      if saved.headlines.row(key) is not none and key.0 >= now - 24h { @keys.has(key) }
+      if saved.headlines.row(key) is not none and key.0 >= now - 48h { @keys.has(key) }
     }
 }
 

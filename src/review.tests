@@ -161,6 +161,16 @@ test "a reprint is a voice just if its original is over a day before it, at ever
   }
 }
 
+test "a story is followed back for a day at most" {
+  var state = State.new()
+
+  // None of these is at this time yesterday, so the phrase stays rare.
+  earlier = List.filled_by(12, i => sent(noon - 170m * (i + 1), "A", "Marina tower {i}"))
+  latest = List.filled_by(5, i => sent(noon, "N{i}", "Marina tower own{i}"))
+  add_and_review(edit state, earlier + latest, noon)
+  expect state.stories.get(1)?.began == noon - 22h - 40m
+}
+
 test "an update from an out-of-date State is dropped" {
   var state = State.new()
   for item in marina_fire() { _ = state.add_headline(item, sample_folding()) }

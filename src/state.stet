@@ -151,16 +151,11 @@ pub fn State.filed_headline(self, key: HeadlineKey) -> Headline {
 }
 
 // What was saved before a credit was known to be one.
-pub data Corrections {
-  credit_phrases: List<(StoryId, Text)> = [],
-  false_copies: List<HeadlineKey> = [],
-}
+pub data Corrections { credit_phrases: List<(StoryId, Text)> = [] }
 
 pub fn State.correct(edit self, corrections: Corrections) {
   claim @keeps_news_of(old self, corrections)
   claim @has_only_stories_of(old self)
-
-  for key in corrections.false_copies { _ = @filings.update(key, filing => filing.is_copy = false) }
 
   for (id, credit) in corrections.credit_phrases {
     _ = @stories.update(id, story => story.phrases.retain((phrase, _) => phrase != credit))

@@ -4,30 +4,46 @@
 // headlines and twenty papers print them all, that's still one voice.
 import ./report { Report }
 
+// A headline is only a copy of one that appeared at most this long before it.
+pub const copy_span = 24h
+
 // Other modules refer to its reports by position.
 pub type Timeline { pub readonly reports: List<Report> = [], pub readonly is_copy: List<Bool> = [] }
   // The reports are in the order in which they appeared.
   claim every j in 0..@reports.size {
     every i in 0..j { @reports[i].appeared() <= @reports[j].appeared() }
   }
-  // A headline is a copy exactly when an earlier one has its wording.
+  // A headline is a copy exactly when an earlier one, from the day before it, has its wording.
   claim @is_copy.size == @reports.size
   claim every i in 0..@reports.size {
-    @is_copy[i] == any j in 0..i { @reports[j].wording == @reports[i].wording }
+    @is_copy[i] == any j in 0..i { repeats(@reports[i], @reports[j]) }
   }
+
+pub spec fn repeats(report: Report, earlier: Report) -> Bool {
+  report.wording == earlier.wording and report.appeared() - earlier.appeared() <= 24h
+}
 
 pub fn Timeline.new(take reports: List<Report>) -> Timeline {
   require every at in 1..reports.size { reports[at - 1].appeared() <= reports[at].appeared() }
 
   claim result.reports == old reports
 
-  var seen = Set<Text>(), is_copy = List<Bool>()
+  var last_seen = Map<Str, Moment>(), is_copy = List<Bool>()
   for at, report in reports {
-    invariant every wording in seen {
-      any j in 0..at { reports[j].wording == wording }
+    invariant every wording, time in last_seen {
+      any j in 0..at {
+        reports[j].wording == wording and reports[j].appeared() == time
+      }
     }
 
-    is_copy.push(not seen.add(report.wording))
+    invariant every j in 0..at {
+      last_seen.get(reports[j].wording) is some(time) and reports[j].appeared() <= time
+    }
+
+    is_copy.push(
+      last_seen.get(report.wording) is some(time) and report.appeared() - time <= copy_span
+    )
+    last_seen[report.wording] = report.appeared()
   }
 
   Timeline { reports, is_copy }

@@ -2,7 +2,7 @@
 part of review
 
 proof fn every_burst_has_three_voices(cache: Cache, saved: State, folding: Folding, now: Moment) {
-  require cache.recent.is_last_day_of(saved, folding, now)
+  require cache.recent.is_last_two_days_of(saved, folding, now)
 
   claim every burst: Burst {
     if make_a_burst(burst.voices, burst.phrase, cache.recent.timeline, cache.history.usual, now) {

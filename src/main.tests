@@ -225,6 +225,18 @@ test "a backlog makes no story" {
   })
 }
 
+test "a new story isn't fading because some of its feeds are slow, or have the wrong time zone" {
+  (offset, reply): (Duration, Text) = each((4h, "OK early"), (-21m, "OK late"))
+  with_server(() => {
+    push_from(now() - 3m, fire_items)
+    for i in 0..4 {
+      expect push("feed", now() + offset, "N{i} | Marina tower fire {i}") == reply
+    }
+
+    _ = only_story("pace 3 peak 3 headlines 7")
+  })
+}
+
 test "whatever fails during a review, the story is opened once" {
   with_server(() => {
     for item in fire_items { expect push("feed", now(), item) == "OK timely" }

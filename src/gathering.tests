@@ -127,3 +127,47 @@ test "backlog can show who was first, but doesn't add to a story's pace" {
   expect outlets.starts_with("N0 ") and story.began == noon - 15m
   expect story.pace == 3 and story.last_rise == noon + 4m
 }
+
+// ## Fading
+
+type Minute = Int where 0 <= it < 30
+type Arrival = on_time | slow | misdated
+
+// More headlines about the fire, each from its own outlet, that many minutes after it began.
+fn follow_ups(drawn: [(Minute, Arrival)]) -> List<Headline> {
+  List.filled_by(drawn.size, i => {
+    (minutes, arrival) = drawn[i]
+    (ahead, delay) = match arrival {
+      :on_time => (0s, 0s)
+      :slow => (0s, 21m)
+      :misdated => (4h, -4h)
+    }
+
+    sent(noon + 1m * minutes + ahead, "N{i}", "Marina tower {i}", delay: delay)
+  })
+}
+
+type FollowUps = List<(Minute, Arrival)> where it.size <= 20
+
+test "a story whose headlines are all from the last half hour is breaking" (drawn: FollowUps) {
+  now = noon + 29m
+  [(story, _)] =
+    stories_at(now, marina_fire() + follow_ups(drawn), Usual([])) else panic("not one story")
+  expect story.status(now) is :breaking and story.peak_pace == story.pace
+}
+
+test "headlines that are dated ahead change no story's pace or peak" (drawn: FollowUps) {
+  now = noon + each(20m, 45m, 90m)
+  all = follow_ups(drawn)
+  rest = all.filter(item => item.timing.delivery() is not :early)
+  [(story, _)] = stories_at(now, marina_fire() + all, Usual([])) else panic("not one story")
+  [(without, _)] = stories_at(now, marina_fire() + rest, Usual([])) else panic("not one story")
+  expect story == without
+}
+
+test "backlog from over half an hour ago can show that a story is fading" {
+  backlog = List.filled_by(9, i => sent(noon - 40m, "N{i}", "Marina tower {i}", delay: 45m))
+  [(story, _)] =
+    stories_at(noon + 5m, marina_fire() + backlog, Usual([])) else panic("not one story")
+  expect story.peak_pace == 9 and story.status(noon + 5m) is :fading
+}

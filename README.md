@@ -61,7 +61,7 @@ The stories are reviewed every five seconds.
 - **Backlog.** A headline is `late` if it arrives over 20 minutes after its time, and `early` if it's dated over 2 minutes ahead. Neither counts toward a burst. Both count toward the usual rate, and can show who was first.
 - **Bursts.** A phrase's usual rate is its average voices in the two hours around this time of day, over those of the last 14 days that count (see below). It bursts when its voices in the last hour are more than twice that, plus two.
 - **Stories.** Phrases that burst in the same headlines open a story. One that bursts alone needs about twice as many voices.
-- **Status.** `pace` is a story's timely voices in the last half hour, and `peak` is its best half hour. It's `breaking` for half an hour from its first headline, and then `developing`. It's `fading` when its pace is under half its peak or it hasn't risen for half an hour, and `over` after six hours without a rise.
+- **Status.** `pace` is a story's timely voices in the last half hour, and `peak` is its best half hour. A `late` headline counts toward the peak once it's half an hour old, and an `early` one never does. It's `breaking` for half an hour from its first headline, and then `developing`. It's `fading` when its pace is under half its peak or it hasn't risen for half an hour, and `over` after six hours without a rise.
 
 ## Which days count
 A day when feeds were missing would pass for a quiet one, so each past day's outlets are counted, in the two hours around this time of day.

@@ -2,6 +2,7 @@
 part proofs/gathering
 
 import ./bursts { Burst, burst_among, make_a_burst, min_voices, window }
+import ./headline { Delivery }
 import ./report { is_pair }
 import ./story { Role, Story, StoryId, pace_span }
 import ./usual { Usual }
@@ -410,16 +411,28 @@ fn Gathering.last_rise(self, id: StoryId, recent_members: [Size]) -> Moment {
   latest
 }
 
-// Backlog counts toward the peak, though never toward the pace. So it can show that a story is
-// fading, but can't make it look as if it were rising.
 fn Gathering.busiest_span(self, id: StoryId) -> Size {
   var spans = Map<Int, List<Size>>()
   for at in @members.get(id) else return 0 {
-    age = @now - @timeline.reports[at].appeared()
-    if age <= horizon { spans.get_or_insert(age.ms() / pace_span.ms(), []).push(at) }
+    report = @timeline.reports[at]
+    age = @now - report.appeared()
+    if age <= horizon and counts_toward_peak(report.timing.delivery(), age) {
+      spans.get_or_insert(age.ms() / pace_span.ms(), []).push(at)
+    }
   }
 
   spans.map((_, positions) => @timeline.voices(positions).size).max() else 0
+}
+
+// Backlog never counts toward the pace, but it can show that an earlier half hour was busier. It
+// mustn't add to the present one, which would then seem to have faded from itself. And nothing says
+// which half hour a headline that's dated ahead is from.
+fn counts_toward_peak(delivery: Delivery, age: Duration) -> Bool {
+  match delivery {
+    :timely => true
+    :late => age >= pace_span
+    :early => false
+  }
 }
 
 // ## What the claims mean

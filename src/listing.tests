@@ -59,7 +59,7 @@ test "a story's headlines are quoted as they were sent, and marked as copies or 
   ]
   add_and_review(edit state, marina_fire() + others, noon + 5m)
   expect show_story(state, 1, 0, noon + 5m).join("\n") == """
-    story 1 breaking began 2027-03-01T11:40:00+04:00 pace 3 peak 4 headlines 5
+    story 1 breaking began 2027-03-01T11:40:00+04:00 pace 3 peak 3 headlines 5
       phrases marina tower, fire
       first 2027-03-01T11:40:00+04:00 الإمارات اليوم |  دُخـان فوق MARINA Tower | صور\u{200f}\u{20}
       noticed 2027-03-01T12:05:00+04:00

@@ -54,6 +54,22 @@ test "tables that contradict themselves are refused" {
   expect folding_of(`{"prefixes": ["-"]}`) fails BadTables(:has_no_letters("-"))
 }
 
+test "letters that can't be folded as they're listed are refused" {
+  letters = each(
+    `"ا": "أ إ آ"`,        // The spaces would become letters.
+    `"": "ـ´"`,            // Unicode takes this accent for a space with a mark.
+    `"ء": "ؤئ"`,           // Every waw and ya would become a hamza.
+    `"ي": "ى", "ى": "ی"`,  // The last would stop at the second.
+  )
+  expect folding_of(`{"letters": {` + letters + `}}`) fails BadTables(_)
+}
+
+test "listing what's folded with no table changes nothing" {
+  letters = each(`"لا": "ﻻ"`, `"'": "’"`, `"ss": "ß"`, `"ا": "أإآ"`, `"": "\u064e\u0651"`)
+  text = "Dubai’s Straße إخلاء المدرسة"
+  expect folding_of(`{"letters": {` + letters + `}}`).tokens(text) == folding_of("\{}").tokens(text)
+}
+
 test "no word is empty or has a space in it" (text: Text) {
   expect sample_folding().key_words(text).all(word => not word.is_empty() and not word.has(' '))
 }

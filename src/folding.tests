@@ -70,6 +70,39 @@ test "listing what's folded with no table changes nothing" {
   expect folding_of(`{"letters": {` + letters + `}}`).tokens(text) == folding_of("\{}").tokens(text)
 }
 
+// No two of these are the same when they're folded with no table, except the punctuation.
+const plain: List<Text> = ["ا", "ل", "و", "ي", "ى", "ء", "a", "s", "5", " ", "'", "’"]
+
+// Unicode folds each of these into one or more of those.
+const composed: List<Text> = ["أ", "ؤ", "ئ", "ﻻ", "ä", "ß", "٥", "´"]
+
+type Variants = List<u8> where it.size <= 3
+type Entries = List<(u8?, Variants)> where it.size <= 3
+
+test "any table of letters is refused, or else folds what it lists and nothing else" (
+  entries: Entries,
+) {
+  all = plain + composed
+  letters = Map.of(entries, ((form, variants)) => {
+    (
+      form.map(choice => all[Int(choice) % all.size]) else "",
+      variants.map(choice => all[Int(choice) % all.size]).join(""),
+    )
+  })
+
+  folding = Folding(Tables { letters }) catch _ { return }
+  for form, variants in letters {
+    for variant in variants.chars {
+      expect folding.tokens("x{variant}x") == folding.tokens("x{form}x")
+    }
+  }
+
+  for letter in plain {
+    if letters.any((_, variants) => variants.contains(letter)) { continue }
+    expect folding.tokens("x{letter}x") == Folding(Tables {}).tokens("x{letter}x")
+  }
+}
+
 test "no word is empty or has a space in it" (text: Text) {
   expect sample_folding().key_words(text).all(word => not word.is_empty() and not word.has(' '))
 }

@@ -95,11 +95,13 @@ tables.json is a small sample, to be replaced by the desk's own. Every part is o
 
 | Part | Holds |
 |-|-|
-| `letters` | Each letter, with the letters that fold into it. `""` takes those to drop |
+| `letters` | Each letter, with the letters that fold into it. `""` takes those to drop. Put nothing between them |
 | `prefixes` | What to take off the start of a word, such as `ال`, if three letters remain |
 | `spellings` | Each word or name, with its variants. A translation here lets Arabic and English headlines join one story |
 | `common_words` | Words to ignore, including labels such as "breaking" |
 | `outlets` | Each outlet, with its other names and any sister outlets, which then share one voice. Only these names can be credits |
+
+The server doesn't start if the tables contradict themselves, or list a letter that can't be folded by itself, such as `ؤ` into `ء`, which would take every `و` with it.
 
 New tables take effect at a restart, and apply to the history too. The first review also corrects the last day's stories: it drops the phrases that came only from credits, removes a story that has none left, and takes the `copy` mark off a headline that no longer has an original.
 

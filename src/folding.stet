@@ -15,13 +15,17 @@ pub data Tables is Json {
   outlets: Map<Text, List<Text>> = Map(),
 }
 
-pub type BadTables = has_no_letters(Text) | folds_two_ways(Text)
+pub type BadTables =
+  | has_no_letters(Text)
+  | folds_two_ways(Text)
+  | cannot_fold(letter: Text, form: Text)
 
 pub BadTables is Shown {
   fn text(self) -> LogLine {
     match self {
       :has_no_letters(entry) => "{entry} has no letters or digits"
       :folds_two_ways(entry) => "{entry} is folded in two different ways"
+      :cannot_fold(letter, form) => "{letter} can't be folded into {form} without changing others"
     }
   }
 }
@@ -40,6 +44,12 @@ pub type Folding {
 pub fn Folding.new(tables: Tables) -> Folding {
   var folding = Folding {}
   for form, variants in tables.letters { folding.add_letters(form, variants) }
+
+  for form, variants in tables.letters {
+    for variant in listed_letters(variants) {
+      if not folding.folds_alike(variant, form) { fail BadTables.cannot_fold(variant, form) }
+    }
+  }
 
   for prefix in tables.prefixes { folding.prefixes.push(folding.entry_tokens(prefix).join("")) }
 
@@ -61,11 +71,29 @@ pub fn Folding.new(tables: Tables) -> Folding {
 
 fn Folding.add_letters(edit self, form: Str, variants: Str) {
   letter = plain_chars(form).map(char => "{char}").join("")
-  for variant in plain_chars(variants) {
-    if @letters.get_or_insert(variant, letter) != letter {
-      fail BadTables.folds_two_ways("{variant}")
+  for variant in listed_letters(variants) {
+    if Folding {}.folds_alike(variant, form) { continue }
+
+    // A ligature or a letter with a mark would take its plain letters with it, so it only folds if
+    // those are listed too.
+    [char] = decomposed(variant).char_list() else continue
+    if not char.is_space() and @letters.get_or_insert(char, letter) != letter {
+      fail BadTables.folds_two_ways(variant)
     }
   }
+}
+
+// Marks and invisible characters are always dropped, so it makes no difference if they're listed.
+fn listed_letters(variants: Str) -> List<Text> {
+  unicode.nfc(variants)
+    .char_list()
+    .map(char => "{char}")
+    .filter(it => not plain_chars(it).is_empty())
+}
+
+// Whether the two are the same in the middle of a word.
+fn Folding.folds_alike(self, one: Str, other: Str) -> Bool {
+  @tokens("a{one}a") == @tokens("a{other}a")
 }
 
 fn Folding.add_spelling(edit self, form: Str, variant: Str) {
@@ -172,7 +200,9 @@ fn is_between_digits(chars: [Char], at: Size) -> Bool {
 // Takes away what Unicode itself says is only presentation: case, ligatures and the shapes of
 // Arabic letters, accents, vowel marks and hamza, and invisible characters.
 fn plain_chars(text: Str) -> List<Char> {
-  unicode.fold_full(unicode.nfkd(text)).char_list().filter(char => {
+  decomposed(text).char_list().filter(char => {
     unicode.category(char) is not :nonspacing_mark and not unicode.is_default_ignorable(char)
   })
 }
+
+fn decomposed(text: Str) -> Text { unicode.fold_full(unicode.nfkd(text)) }

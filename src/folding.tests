@@ -70,6 +70,11 @@ test "listing what's folded with no table changes nothing" {
   expect folding_of(`{"letters": {` + letters + `}}`).tokens(text) == folding_of("\{}").tokens(text)
 }
 
+test "a letter with a mark can be listed along with its plain letter" {
+  folding = folding_of(`{"letters": {"ه": "ۀە", "": "'’"}}`)
+  expect folding.tokens("خانۀ Sana’a Sana'a") == ["خانه", "sanaa", "sanaa"]
+}
+
 // No two of these are the same when they're folded with no table, except the punctuation.
 const plain: List<Text> = ["ا", "ل", "و", "ي", "ى", "ء", "a", "s", "5", " ", "'", "’"]
 

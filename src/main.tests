@@ -435,6 +435,17 @@ test "an Arabic credit makes no new voice, even without its hamza" {
   })
 }
 
+test "a credit makes no new voice when its dash has a direction mark or a no-break space" {
+  with_server(() => {
+    push_from(now() - 9m, [
+      "وام | زلزال يضرب الفجيرة",
+      "البيان | زلزال يضرب الفجيرة \u{200f}- البيان",
+      "الجزيرة | زلزال يضرب الفجيرة\u{a0}- الجزيرة",
+    ])
+    expect read_stories() == no_stories
+  })
+}
+
 test "two headlines with the same long credit aren't copies" {
   with_server(() => {
     outlet = "Asharq Al Awsat English"

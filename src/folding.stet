@@ -47,7 +47,9 @@ pub fn Folding.new(tables: Tables) -> Folding {
 
   for form, variants in tables.letters {
     for variant in listed_letters(variants) {
-      if not folding.folds_alike(variant, form) { fail BadTables.cannot_fold(variant, form) }
+      if folding.fold_chars(variant) != folding.fold_chars(form) {
+        fail BadTables.cannot_fold(variant, form)
+      }
     }
   }
 
@@ -72,7 +74,7 @@ pub fn Folding.new(tables: Tables) -> Folding {
 fn Folding.add_letters(edit self, form: Str, variants: Str) {
   letter = plain_chars(form).map(char => "{char}").join("")
   for variant in listed_letters(variants) {
-    if Folding {}.folds_alike(variant, form) { continue }
+    if Folding {}.fold_chars(variant) == Folding {}.fold_chars(form) { continue }
 
     // A ligature or a letter with a mark would take its plain letters with it, so it only folds if
     // those are listed too.
@@ -89,11 +91,6 @@ fn listed_letters(variants: Str) -> List<Text> {
     .char_list()
     .map(char => "{char}")
     .filter(it => not plain_chars(it).is_empty())
-}
-
-// Whether the two are the same in the middle of a word.
-fn Folding.folds_alike(self, one: Str, other: Str) -> Bool {
-  @tokens("a{one}a") == @tokens("a{other}a")
 }
 
 fn Folding.add_spelling(edit self, form: Str, variant: Str) {
@@ -174,6 +171,11 @@ fn Folding.stem(self, token: Str) -> Text {
 
 // Splits a text into its runs of letters and digits. "5.8" and "1,000" are each one token.
 pub fn Folding.tokens(self, text: Str) -> List<Text> {
+  @fold_chars(text).words().map(token => copy token)
+}
+
+// Folds the letters and digits, and puts a space for anything else.
+fn Folding.fold_chars(self, text: Str) -> Text {
   chars = plain_chars(text)
   var spaced = ""
   for at, char in chars {
@@ -190,7 +192,7 @@ pub fn Folding.tokens(self, text: Str) -> List<Text> {
     }
   }
 
-  spaced.words().map(token => copy token)
+  spaced
 }
 
 fn is_between_digits(chars: [Char], at: Size) -> Bool {

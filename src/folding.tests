@@ -57,6 +57,7 @@ test "tables that contradict themselves are refused" {
 test "letters that can't be folded as they're listed are refused" {
   letters = each(
     `"ا": "أ إ آ"`,        // The spaces would become letters.
+    `"": "a "`,            // This would drop them.
     `"": "ـ´"`,            // Unicode takes this accent for a space with a mark.
     `"ء": "ؤئ"`,           // Every waw and ya would become a hamza.
     `"ي": "ى", "ى": "ی"`,  // The last would stop at the second.

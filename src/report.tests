@@ -1,3 +1,5 @@
+import random
+import unicode
 import ./folding { Tables }
 import ./headline { HeadlineText }
 import ./samples { noon, sample_folding, sent }
@@ -184,4 +186,25 @@ test "a credit takes the word beside it, if together they spell a longer listed 
 
   expect report_of("English - Exams cancelled").words == "english exams cancelled"
   expect report_of("Al Jazeera: English - Exams cancelled").words == "exams cancelled"
+}
+
+// ## Characters that an editor can't see
+
+const spaces: List<Text> = [" ", "\t", "\u{a0}", "\u{2009}", "\u{202f}"]
+const invisibles: List<Text> = ["", "\u{200e}", "\u{200f}", "\u{61c}", "\u{202b}", "\u{2069}"]
+
+test "invisible characters and the kind of space change nothing in a report" (
+  parts: Parts,
+  credits: Credits,
+  seed: u64,
+) {
+  text = "{credited_headline(parts, credits)} - Gulf News"
+  var rng = random.new(seed), disguised = ""
+  for char in text.chars {
+    disguised.add(if char == ' ' { spaces[rng.below(spaces.size)] } else { "{char}" })
+    if not unicode.is_letter(char) { disguised.add(invisibles[rng.below(invisibles.size)]) }
+  }
+
+  if HeadlineText.of(disguised) is none { return }
+  expect report_of(disguised) == report_of(text)
 }

@@ -44,6 +44,8 @@
 - Of two headlines with the same time, the one that arrived first is the earlier.
 - A credit is folded as an outlet's name is: by case, accents, `letters`, spaces and punctuation, but
   not by `prefixes` or `spellings`. So "البيان:" is a credit, and "بيان:" (a statement) isn't.
+- Any kind of space will do around the dash or bar between parts, and invisible characters there,
+  such as a right-to-left mark, are ignored.
 - Other credits don't stop a name from standing by itself, or from being at the very start. So
   "WAM | Gulf News: Fire" has two credits, and "Latest | Gulf News: Fire" has none.
 - Only a headline's first 32 key words make phrases, not counting its credits. A story has at most

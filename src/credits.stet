@@ -3,6 +3,7 @@
 //
 // Each credit is found as its place ends, and those found so far don't get in the way of the next.
 // So "WAM: Gulf News: Fire" and "Fire - Gulf News (WAM)" each have two.
+import unicode
 import ./folding { Folding }
 
 // These set the parts of a headline apart, as " | " does.
@@ -26,8 +27,16 @@ pub fn parts_without_credits(text: Str, folding: Folding) -> List<List<Text>> {
   })
 }
 
+// A separator is found as an editor sees it, whatever kind its spaces are, and past any marks that
+// set the direction of the text.
 fn parts_of(text: Str) -> List<Text> {
-  var marked = copy text
+  var marked = ""
+  for char in text.chars {
+    if not unicode.is_default_ignorable(char) {
+      marked.push_char(if char.is_space() { ' ' } else { char })
+    }
+  }
+
   for separator in separators { marked = marked.replace(separator, " | ") }
 
   marked.split_text(" | ").map(part => copy part)

@@ -109,9 +109,9 @@ New tables take effect at a restart, and apply to the history too. The first rev
 The proofs cover calls that return, and take the store's word for its tables and files. They compare outlets, wordings and phrases as they've been folded. Of folding, all that's proved is that identical text gets the same wording.
 
 **Stories.**
-- A review opens a story, or gives one a new rise, only for a burst among the saved headlines. That takes three timely headlines from the last hour, with different outlets and different texts, and none of those texts was out in the day before. So one outlet and its reprints, one syndicated headline or a backlog can't do it, whatever the usual rates are. This supposes that the folded headlines which a review keeps from the one before are still right. A review is proved to leave them so. That they stay so until the next is only tested.
+- A review opens a story, or gives one a new rise, only for a burst among the saved headlines. That takes three timely headlines from the last hour, with different outlets and different texts, and none of those texts was out in the day before. So one outlet and its reprints, one syndicated headline or a backlog can't do it, whatever the usual rates are. This supposes that the folded headlines which a review keeps from the one before are still right. A review is proved to leave them so. That they stay so until the next is only tested. That the three headlines are the story's own is checked as it runs (see below).
 - When stories are gathered and merged, none is lost and no beginning moves later. A new beginning is the time of one of the story's headlines, and no headline that joins is earlier.
-- A story whose beginning is half an hour old is never called breaking.
+- A story whose beginning is half an hour old never has the status `breaking`. Putting that status on a page is only tested.
 
 **Bursts.**
 - A phrase bursts exactly when its voices are more than twice its usual rate, plus two. None is missed. That a burst then becomes a story is only tested.

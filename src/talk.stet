@@ -89,6 +89,11 @@ fn respond(edit session: Session, line: [u8], setup: Setup) -> Text {
     is_push_of(line, headline.outlet, headline.text)
   }
 
+  // A PUSH gets no answer but the one from saving it, or else a refusal.
+  claim if succeeds and line.starts_with("PUSH ") {
+    any save(_, _) returned reply { reply == result }
+  }
+
   claim if succeeds {
     (every listing.list_stories(_, _, _) returned lines { is_page_of(result, lines) })
       and every listing.show_story(_, _, _, _) returned lines { is_page_of(result, lines) }

@@ -1,6 +1,25 @@
 # Notes
 
 ## Open questions
+Each has a test of what happens today.
+- **Should a rare word alone join a headline to a story?** It does, until the story is over. So five
+  hours after "Earthquake hits Japan", six outlets' "Fujairah earthquake" joins that story. It's never
+  `breaking`, and it shows Japan's beginning and first outlet. Asking for a second phrase would keep
+  them apart, but would split off follow-ups that share just one word.
+- **Should the usual rates discount copies of headlines from earlier that day?** A past day's copies
+  are found only within its two hours. So five papers' reprints of a wire's morning items are five
+  voices, and can raise a rate enough to hide a story. Looking back a whole day would mean folding all
+  15 days at each restart. It would also take out items whose text is the same every day, which could
+  then be news after a weekend.
+- **Should backlog count toward a story's peak?** It does once it's half an hour old, so after an
+  outage it can show that a story is fading. But where most of a story's outlets always come over 20
+  minutes late, steady coverage is called `fading` too. Counting only timely voices would end both.
+- **Who was first, when a story's earliest headline is a copy?** If the original is too early to join,
+  as at four hours before, `first` names the outlet that reprinted it. Bringing in the original would
+  name the right outlet, but a routine item could then move a beginning back by up to a day.
+- **Are headlines copies if they have the same words, but are split into parts differently?** Only the
+  longest part is compared, so "Dubai: Tower fire" and "Dubai - Tower fire" are two voices, and three
+  such versions make a story. Comparing the whole text as well would make them one.
 - **Is a day fully covered at an hour when only one or two outlets ever publish?** It's taken not to
   be, since the yardstick ignores such days. So at that hour one night with five outlets puts the
   ordinary days out, for up to two weeks, and rule 8 doesn't apply. Two outlets' routine items still

@@ -53,13 +53,13 @@ A page that has more ends with `more` and the request for the next. One that beg
 A refusal is `ERR word - advice` (src/rejection.stet lists them). The connection is closed after `unknown`, `token`, `throttled` and `down`. After `down` or no reply, send the same PUSH again, which is always safe.
 
 ## How it decides
-The stories are reviewed every five seconds.
+The stories are reviewed every five seconds. NOTES.md begins with the cases where these rules may not be what an editor expects.
 - **Credits** are set aside first (see below).
 - **Phrases** are single words and pairs of words, after folding, without the common words.
 - **Copies.** A headline is a copy if an earlier one, from the 24 hours before it, has the same folded words. Of a headline with several parts, only the one with the most key words is compared, so a short label such as ` — latest` makes no difference.
 - **Voices.** A phrase has a voice for each outlet that used it in a headline that isn't a copy.
 - **Backlog.** A headline is `late` if it arrives over 20 minutes after its time, and `early` if it's dated over 2 minutes ahead. Neither counts toward a burst. Both count toward the usual rate, and can show who was first.
-- **Bursts.** A phrase's usual rate is its average voices in the two hours around this time of day, over those of the last 14 days that count (see below). It bursts when its voices in the last hour are more than twice that, plus two.
+- **Bursts.** A phrase's usual rate is its average voices in the two hours around this time of day, over those of the last 14 days that count (see below). A past day's copies are found only within those two hours. It bursts when its voices in the last hour are more than twice that, plus two.
 - **Stories.** Phrases that burst in the same headlines open a story. One that bursts alone needs about twice as many voices.
 - **Status.** `pace` is a story's timely voices in the last half hour, and `peak` is its best half hour. A `late` headline counts toward the peak once it's half an hour old, and an `early` one never does. It's `breaking` for half an hour from its first headline, and then `developing`. It's `fading` when its pace is under half its peak or it hasn't risen for half an hour, and `over` after six hours without a rise.
 
@@ -116,7 +116,7 @@ The proofs cover calls that return, and take the store's word for its tables and
 **Bursts.**
 - A phrase bursts exactly when its voices are more than twice its usual rate, plus two. None is missed. That a burst then becomes a story is only tested.
 - Each voice uses the phrase, is from a different outlet, is from the last hour and arrived within 20 minutes. No headline in the day before it had its wording, so one outlet can't make a burst even with others copying it.
-- Given each past day's headlines, a usual rate is the phrase's average voices over just the days that count, by the rule above. Fetching those headlines, and keeping the rates between reviews, are only tested.
+- Given each past day's two hours of headlines, a usual rate is the phrase's average voices over just the days that count, by the rule above. Fetching those headlines, and keeping the rates between reviews, are only tested.
 - Once three days have three or more outlets, one or two fuller days, however full, put no ordinary day out of the usual rates. An ordinary day is one with at least half the outlets of the fullest of the rest.
 - One outlet's backlog, for days that no other covers, changes no usual rate, as long as some day has three outlets. Other backlog can change which days count, and so lower a rate.
 

@@ -364,3 +364,57 @@ test "after a restart, the saved phrases and copy marks come from the news alone
     expect filing.is_copy == items[..at].any(((topic, _)) => topic == items[at].0)
   }
 }
+
+// ## What happens today in the cases that NOTES.md asks about
+
+test "a rare word that two events share makes them one story" {
+  var state = State.new()
+  japan = List.filled_by(3, i => sent(noon, "N{i}", "Earthquake hits Japan {i}"))
+  add_and_review(edit state, japan, noon)
+
+  fujairah = List.filled_by(6, i => sent(noon + 5h, "M{i}", "Fujairah earthquake {i}"))
+  add_and_review(edit state, fujairah, noon + 5h)
+  [story] = state.stories.all().values() else panic("not one story")
+  expect story.began == noon and story.status(noon + 5h) is :developing
+}
+
+test "a past day's copies are voices if their originals came before its two hours" {
+  (wire_lead, stories): (Duration, Size) = each((1h, 1), (3h, 0))
+  wire = List.filled_by(5, i => sent(noon - 24h - wire_lead, "wire", "Missile strike {i}"))
+  reprints = List.filled_by(5, i => sent(noon - 24h, "N{i}", "Missile strike {i}"))
+  var state = State.new()
+  add_and_review(edit state, wire + reprints + said(0, 10, "Missile strike"), noon)
+  expect state.stories.size() == stories
+}
+
+test "steady coverage is fading if most of it comes from slow feeds" {
+  var state = State.new()
+  for round in 0..3 {
+    now = noon + 30m * round
+    timely = List.filled_by(3, i => sent(now, "N{i}", "Marina tower {round}x{i}"))
+    slow = List.filled_by(4, i => sent(now - 30m, "M{i}", "Marina tower {round}y{i}", delay: 30m))
+    add_and_review(edit state, timely + slow, now)
+  }
+
+  story = state.stories.get(1) else panic("there's no story")
+  expect story.pace == 3 and story.peak_pace == 7 and story.status(noon + 1h) is :fading
+}
+
+test "a copy is a story's first headline if its original is out of reach" {
+  var state = State.new()
+  smoke = "Smoke over Marina tower"
+  earlier = [sent(noon - 4h, "wire", smoke), sent(noon - 5m, "A", smoke)]
+  add_and_review(edit state, earlier + marina_fire(), noon + 5m)
+  expect copy_marks(state) == [true, false, false, false]
+}
+
+test "one text is three voices if it's split into parts in three ways" {
+  var state = State.new()
+  texts = [
+    "Dubai: Tower fire, two hurt",
+    "Dubai - Tower fire, two hurt",
+    "Dubai: Tower fire - two hurt",
+  ]
+  add_and_review(edit state, List.filled_by(3, i => sent(noon, "N{i}", texts[i])), noon)
+  expect state.stories.size() == 1
+}

@@ -143,7 +143,7 @@ Each review also checks that its headlines are in order of appearance, and that 
 The tests include a plain model of bursts and a simulated morning with hidden events. The thresholds have been tried only on made-up headlines. Nothing tests the `throttled` refusal, which doesn't apply to local or private addresses.
 
 ## Size
-With 14 days at 2,000 ordinary headlines an hour, it used 350 MB at most and restarted in 3 seconds. With 950,000 of the longest headlines, from the last four days, it used 4.1 GB and restarted in 25 seconds. When all 14 days were full at this time of day, with the longest headlines and no word repeated, it used 3.7 GB and took half a minute to restart. If memory runs short, pushes are refused and pages are marked `stale`.
+With 14 days at 2,000 ordinary headlines an hour, it used 350 MB at most and restarted in 3 seconds. With 950,000 of the longest headlines, from the last four days, it used 4.1 GB and restarted in 25 seconds. When all 14 days were full at this time of day, with the longest headlines and no word repeated, it used 3.7 GB and took half a minute to restart. A feed reader's batch takes up to three times its size while it waits. Reviews slow down when hundreds of stories share a word: one took 6 seconds with 500 such stories, and 40,000 other headlines that had it. If memory runs short, pushes are refused and pages are marked `stale`.
 
 ## The code
 talk, protocol and listing handle a connection, and state holds what's saved, which story_rules checks. desk runs each review, which goes from folding, credits and report, through voices, usual and bursts, to gathering and story. The longer proofs are in src/proofs.

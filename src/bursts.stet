@@ -63,10 +63,8 @@ pub fn burst_among(
   claim if result is some(burst) {
     every at in burst.voices {
       every other in reports {
-        other.wording != reports[at].wording
-          or not (0s
-            < reports[at].appeared() - min(other.timing.published, other.timing.received)
-            <= 24h)
+        lead = reports[at].appeared() - min(other.timing.published, other.timing.received)
+        other.wording != reports[at].wording or lead <= 0s or lead > 24h
       }
     }
   }

@@ -138,3 +138,44 @@ test "the drawn days have stories that merge, and stories that begin with backlo
 
   expect merges > 0 and late_beginnings > 0
 }
+
+// ## Days with long lulls
+
+const lulls: List<Duration> = [5s, 10m, 30m, 1h, 2h - 1s, 2h, 3h]
+
+// A round's headlines share one or two words. Yesterday's make "gold" an everyday word.
+fn day_with_lulls(seed: u64) -> List<Round> {
+  var rng = random.new(seed), now = noon
+  var words: List<Text> = ["earthquake", "japan", "toll", "gold"]
+  history = List.filled_by(24, i => sent(noon - 24h + 1h * i, "Y", "gold y{i}"))
+  var rounds: List<Round> = [Round { now, headlines: history, is_restart: false }]
+  for number in 0..10 {
+    now += lulls[rng.below(lulls.size)]
+    rng.shuffle(edit words)
+    topic = words[..1 + rng.below(2)].join(" ")
+    headlines = List.filled_by([1, 2, 4, 10][rng.below(4)], i => {
+      delay = delays[rng.below(delays.size - 2)]
+      sent(now - delay, "N{i}", "{topic} {number}x{i}", delay: delay)
+    })
+
+    rounds.push(Round { now, headlines, is_restart: rng.below(6) == 0 })
+  }
+
+  rounds
+}
+
+test "a headline from two hours or more after a story's last rise shares two words with it" (
+  seed: u64,
+) {
+  var desk = Desk {}
+  for round in day_with_lulls(seed) {
+    desk.play(round)
+    for (key, filing) in desk.state.filings.all().to_list() {
+      story = desk.state.stories.get(filing.story) else panic("there's no story")
+      headline = desk.state.filed_headline(key)
+      story_words = story.phrases.keys().join(" ")
+      shared = headline.text.words().filter(word => story_words.words().has(word))
+      expect headline.timing.appeared() - story.last_rise < 2h or shared.size >= 2
+    }
+  }
+}

@@ -58,6 +58,18 @@ table Fit      | reach: Duration {
 // Returns the rank of the headline's Fit and how many of the story's phrases it uses, or none if it
 // doesn't belong. If it belongs to several stories, the highest score wins.
 pub fn Story.score(self, report: Report) -> (Int, Int)? {
+  // Once a story hasn't risen for two hours, one shared word never puts a headline into it.
+  claim if result is not none and report.appeared() - @last_rise >= 2h {
+    @shares_two_words_with(report)
+  }
+
+  // Until then, one phrase is enough, unless it's only a supporting one.
+  claim if @began <= report.appeared() and report.appeared() - @last_rise < 2h {
+    every phrase, role in @phrases {
+      if role is not :supporting and report.has_phrase(phrase) { result is not none }
+    }
+  }
+
   used = Set.of(report.phrases().filter(phrase => @phrases.has(phrase))).keys()
   separate = used.count(phrase => not used.any(other => is_word_of(phrase, other)))
   telling = used.filter(phrase => @phrases[phrase] is :telling)
@@ -82,3 +94,12 @@ pub fn Story.is_clearly_about(self, report: Report) -> Bool {
 }
 
 fn is_word_of(word: Str, phrase: Str) -> Bool { is_pair(phrase) and phrase.words().has(word) }
+
+// The headline has one of the story's pairs of words, or two of its phrases.
+spec fn Story.shares_two_words_with(self, report: Report) -> Bool {
+  any phrase, _ in @phrases {
+    report.has_phrase(phrase)
+      and (phrase.has(' ')
+        or any other, _ in @phrases { other != phrase and report.has_phrase(other) })
+  }
+}

@@ -2,10 +2,6 @@
 
 ## Open questions
 Each has a test of what happens today.
-- **Should a rare word alone join a headline to a story?** It does, until the story is over. So five
-  hours after "Earthquake hits Japan", six outlets' "Fujairah earthquake" joins that story. It's never
-  `breaking`, and it shows Japan's beginning and first outlet. Asking for a second phrase would keep
-  them apart, but would split off follow-ups that share just one word.
 - **Should the usual rates discount copies of headlines from earlier that day?** A past day's copies
   are found only within its two hours. So five papers' reprints of a wire's morning items are five
   voices, and can raise a rate enough to hide a story. Looking back a whole day would mean folding all
@@ -46,6 +42,8 @@ Each has a test of what happens today.
    out of the usual rates.
 9. One feed's backlog, for days that no other covers, changes no usual rate, as long as some day has
    three outlets.
+10. One shared word never puts a headline into a story that hadn't risen for two hours when the
+    headline appeared, unless that story rises again.
 
 ## Other rules
 - Stories are reported even with no history, when every phrase is unusual.
@@ -74,6 +72,9 @@ Each has a test of what happens today.
   In rule 9, one feed means one outlet.
 - A headline belongs to one story at most. It joins if it has a rare phrase that's typical of the
   story, or two separate phrases of the story's, or the story's everyday phrase if that's all it has.
+  Rule 10 limits that. A name in `spellings`, such as "Abu Dhabi", is one word there.
+- When a quiet story rises again, it also takes the one-word headlines that it had left out, unless
+  another story has them by then.
 - A headline can move a story's beginning back by up to three hours at a time if it clearly fits, and
   by 10 to 30 minutes if it fits less well. One that's over a day old joins no story.
 - Two open stories are merged when at least three voices of one, and at least half of them, clearly

@@ -63,6 +63,8 @@ pub fn gather(timeline: Timeline, usual: Usual, take stories: Stories, now: Mome
   gathering.file(last_day)
   for id in gathering.stories.open.keys() { gathering.grow(id) }
 
+  for id in gathering.stories.open.keys() { gathering.try_to_wake(id) }
+
   for burst in found { gathering.try_to_open(burst) }
 
   for id in gathering.stories.open.keys() { gathering.try_to_merge(id) }
@@ -205,6 +207,20 @@ fn Gathering.grow(edit self, id: StoryId) {
   }
 }
 
+// Files the headlines that use the story's bursting phrases, and grows it from those.
+fn Gathering.follow(edit self, id: StoryId) {
+  proved require @is_sound()
+  claim @is_sound() and @has_inputs_of(old self)
+
+  var carriers = Set<Size>()
+  for phrase, _ in @stories.open[id].phrases {
+    if @bursts.get(phrase) is some(burst) { carriers.extend(burst.carriers) }
+  }
+
+  @file(carriers.keys().sorted())
+  @grow(id)
+}
+
 // Returns whether the story gained anything. A phrase's role can get stronger, but never weaker.
 fn Gathering.add_phrase(edit self, id: StoryId, phrase: Str, role: Role) -> Bool {
   claim @differs_only_in_phrases(old self)
@@ -288,12 +304,7 @@ fn Gathering.open(edit self, seed: Burst, companions: [(Text, Role)]) {
   }
 
   proof opening_is_sound(old self, unfiled, self, seed, founders)
-
-  var carriers = Set<Size>()
-  for phrase, _ in @stories.open[id].phrases { carriers.extend(@bursts[phrase].carriers) }
-
-  @file(carriers.keys().sorted())
-  @grow(id)
+  @follow(id)
 }
 
 // ## Merging stories
@@ -368,6 +379,19 @@ fn Gathering.merge(edit self, into: StoryId, from: StoryId) {
 }
 
 // ## Rising and fading
+
+// A quiet story that rises again takes its one-word follow-ups before they can open another.
+fn Gathering.try_to_wake(edit self, id: StoryId) {
+  proved require @is_sound()
+  claim @is_sound() and @has_inputs_of(old self)
+
+  if not @stories.open[id].is_quiet_at(@now) { return }
+  last_rise = @last_rise(id, @recent_members(id))
+  if last_rise == @stories.open[id].last_rise { return }
+
+  @stories.open[id].last_rise = last_rise
+  @follow(id)
+}
 
 fn Gathering.measure(edit self, id: StoryId) {
   proved require @is_sound()

@@ -367,17 +367,6 @@ test "after a restart, the saved phrases and copy marks come from the news alone
 
 // ## What happens today in the cases that NOTES.md asks about
 
-test "a rare word that two events share makes them one story" {
-  var state = State.new()
-  japan = List.filled_by(3, i => sent(noon, "N{i}", "Earthquake hits Japan {i}"))
-  add_and_review(edit state, japan, noon)
-
-  fujairah = List.filled_by(6, i => sent(noon + 5h, "M{i}", "Fujairah earthquake {i}"))
-  add_and_review(edit state, fujairah, noon + 5h)
-  [story] = state.stories.all().values() else panic("not one story")
-  expect story.began == noon and story.status(noon + 5h) is :developing
-}
-
 test "a past day's copies are voices if their originals came before its two hours" {
   (wire_lead, stories): (Duration, Size) = each((1h, 1), (3h, 0))
   wire = List.filled_by(5, i => sent(noon - 24h - wire_lead, "wire", "Missile strike {i}"))

@@ -11,6 +11,10 @@ const breaking_span = 30m
 const fading_after = 30m
 pub const over_after = 6h
 
+// A story is quiet from this long after its last rise. One shared word is then more likely to be
+// another event than a follow-up.
+const quiet_after = 2h
+
 // What a phrase says about a headline that uses it, strongest first.
 pub type Role =
   | telling     // It's rare and most of the story uses it, so the headline belongs.
@@ -46,6 +50,8 @@ pub fn Story.status(self, now: Moment) -> Status {
   }
 }
 
+pub fn Story.is_quiet_at(self, time: Moment) -> Bool { time - @last_rise >= quiet_after }
+
 // Weakest first. The better a headline fits, the longer it may come before the story's earliest
 // one. So a scoop is found, but this morning's routine item isn't taken for one.
 table Fit      | reach: Duration {
@@ -71,6 +77,8 @@ pub fn Story.score(self, report: Report) -> (Int, Int)? {
   }
 
   used = Set.of(report.phrases().filter(phrase => @phrases.has(phrase))).keys()
+  if used is [only] and not is_pair(only) and @is_quiet_at(report.appeared()) { return none }
+
   separate = used.count(phrase => not used.any(other => is_word_of(phrase, other)))
   telling = used.filter(phrase => @phrases[phrase] is :telling)
   fit: Fit = if telling.any(phrase => is_pair(phrase) or separate >= 2) {

@@ -36,8 +36,26 @@ test "the better a headline fits, the earlier it may be" {
     ("Oil on a ship", 30m),
     ("Oil", 10m),
   ] {
-    expect belongs(story, noon - reach, text) and belongs(story, noon + 9h, text)
+    expect belongs(story, noon - reach, text) and belongs(story, noon + 2h - 1s, text)
     expect not belongs(story, noon - reach - 1s, text)
+  }
+}
+
+test "a quiet story takes a pair or two words, but not one word, however often it's said" {
+  story = story_with([
+    ("hormuz", :telling),
+    ("abu-dhabi", :telling),
+    ("tanker seized", :telling),
+    ("oil", :sufficient),
+    ("ship", :supporting),
+  ])
+  time = noon + each(2h, 9h)
+  for text in ["Tanker seized", "Ship in Hormuz", "Oil on a ship"] {
+    expect belongs(story, time, text)
+  }
+
+  for text in ["Hormuz", "Oil", "Hormuz, Hormuz", "Abu Dhabi"] {
+    expect not belongs(story, time, text)
   }
 }
 

@@ -107,3 +107,34 @@ test "a story that rises again takes the one-word headlines from before, with an
   expect desk_at(at(18), japan_quake() + left_out + rise + later).outlets(1)
     == "A B C L1 N1 N2 N3 M1 M2 M3 M4 M5 P1"
 }
+
+// ## Steady coverage
+
+test "a story that the same outlets keep updating isn't fading until they stop" {
+  updates = List.filled_by(19, i => say(noon + 10m * i, 10, "Zenbank")).join([])
+  (time, heading): (Moment, Text) = each(
+    (at(12, 20), "breaking began 12:00 pace 10 peak 10 headlines 30"),
+    (at(12, 30), "developing began 12:00 pace 10 peak 10 headlines 40"),
+    (at(15), "developing began 12:00 pace 10 peak 10 headlines 190"),
+    (at(15, 30), "fading began 12:00 pace 0 peak 10 headlines 190"),
+  )
+  expect desk_at(time, updates).headings() == ["story 1 {heading}"]
+}
+
+test "steady coverage isn't fading when most of its feeds are always late" {
+  headlines = [noon, at(12, 30), at(13)].flat_map(time => {
+    say(time, 3, "Marina tower") + say(time - 30m, 4, "Marina tower", "M", delay: 30m)
+  })
+
+  expect desk_at(at(13), headlines).headings()
+    == ["story 1 developing began 11:30 pace 3 peak 3 headlines 21"]
+}
+
+test "a busier half hour makes a story fading only if its headlines were timely" {
+  (delay, heading): (Duration, Text) = each(
+    (0s, "fading began 12:00 pace 3 peak 8 headlines 11"),
+    (40m, "developing began 12:00 pace 3 peak 3 headlines 11"),
+  )
+  headlines = say(noon, 8, "Marina tower", delay: delay) + say(at(12, 40), 3, "Marina tower", "M")
+  expect desk_at(at(12, 40), headlines).headings() == ["story 1 {heading}"]
+}

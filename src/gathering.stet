@@ -397,6 +397,10 @@ fn Gathering.measure(edit self, id: StoryId) {
   proved require @is_sound()
   claim @is_sound() and @has_inputs_of(old self)
 
+  // A peak is only raised to a number of timely voices that the story has.
+  claim @stories.open[id].peak_pace == (old @stories).open[id].peak_pace
+    or @stories.has_timely_voices(id, @stories.open[id].peak_pace, @timeline)
+
   recent = @recent_members(id)
   last_rise = @last_rise(id, recent)
   pace = @timeline.fresh_voices(recent, pace_span, @now).size
@@ -496,6 +500,22 @@ pub spec fn Stories.shows_rise(
   make_a_burst(burst.voices, burst.phrase, timeline, usual, now)
     and (any at in burst.voices { @filed.get(at) == some(some(id)) })
     and any at in burst.voices { timeline.reports[at].appeared() == time }
+}
+
+// That many of the story's headlines arrived on time, aren't copies and are from different outlets.
+spec fn Stories.has_timely_voices(self, id: StoryId, count: Int, timeline: Timeline) -> Bool {
+  any voices: List<Size> {
+    voices.size == count and @are_timely_voices(id, voices, timeline)
+  }
+}
+
+spec fn Stories.are_timely_voices(self, id: StoryId, voices: [Size], timeline: Timeline) -> Bool {
+  (every at in voices {
+    @filed.get(at) == some(some(id))
+      and timeline.reports.get(at) is some(report)
+      and -2m <= report.timing.received - report.timing.published <= 20m
+      and not timeline.is_copy[at]
+  }) and voices.all_distinct(at => timeline.reports[at].outlet)
 }
 
 pub spec fn had_beginning(id: StoryId, story: Story, before: Stories) -> Bool {

@@ -156,13 +156,35 @@ test "a story whose headlines are all from the last half hour is breaking" (draw
   expect story.status(now) is :breaking and story.peak_pace == story.pace
 }
 
-test "headlines that are dated ahead change no story's pace or peak" (drawn: FollowUps) {
+test "late and early headlines change no story's pace or peak, however old they get" (
+  drawn: FollowUps,
+) {
   now = noon + each(20m, 45m, 90m)
   all = follow_ups(drawn)
-  rest = all.filter(item => item.timing.delivery() is not :early)
+  timely = all.filter(item => item.timing.delivery() is :timely)
   [(story, _)] = stories_at(now, marina_fire() + all, Usual([])) else panic("not one story")
-  [(without, _)] = stories_at(now, marina_fire() + rest, Usual([])) else panic("not one story")
+  [(without, _)] = stories_at(now, marina_fire() + timely, Usual([])) else panic("not one story")
   expect story == without
+}
+
+type Regulars = Int where 3 <= it <= 8
+type Interval = Int where 5 <= it <= 30
+
+test "a story isn't fading while the same three or more outlets update it every half hour" (
+  outlets: Regulars,
+  minutes: Interval,
+  elapsed: u8,
+) {
+  updates = List.filled_by(120 / minutes + 1, round => {
+    List.filled_by(
+      outlets,
+      i => sent(noon + 1m * minutes * round, "N{i}", "Marina tower {round}x{i}"),
+    )
+  })
+
+  now = noon + 1m * (Int(elapsed) % 120)
+  [(story, _)] = stories_at(now, updates.join([]), Usual([])) else panic("not one story")
+  expect story.pace == outlets and story.status(now) is :breaking | :developing
 }
 
 test "backlog from over half an hour ago can show that a story is fading" {

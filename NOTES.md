@@ -7,9 +7,6 @@ Each has a test of what happens today.
   voices, and can raise a rate enough to hide a story. Looking back a whole day would mean folding all
   15 days at each restart. It would also take out items whose text is the same every day, which could
   then be news after a weekend.
-- **Should backlog count toward a story's peak?** It does once it's half an hour old, so after an
-  outage it can show that a story is fading. But where most of a story's outlets always come over 20
-  minutes late, steady coverage is called `fading` too. Counting only timely voices would end both.
 - **Who was first, when a story's earliest headline is a copy?** If the original is too early to join,
   as at four hours before, `first` names the outlet that reprinted it. Bringing in the original would
   name the right outlet, but a routine item could then move a beginning back by up to a day.
@@ -44,6 +41,8 @@ Each has a test of what happens today.
    three outlets.
 10. One shared word never puts a headline into a story that hadn't risen for two hours when the
     headline appeared, unless that story rises again.
+11. Only timely voices raise a story's peak, and it's never `fading` while its pace is at least three
+    and at least half that peak.
 
 ## Other rules
 - Stories are reported even with no history, when every phrase is unusual.
@@ -79,6 +78,9 @@ Each has a test of what happens today.
   by 10 to 30 minutes if it fits less well. One that's over a day old joins no story.
 - Two open stories are merged when at least three voices of one, and at least half of them, clearly
   fit the other. The older keeps its number, and the other number leads to it.
+- A saved peak is never lowered, even if backlog raised it under an earlier version.
+- While reviews are stopped, a `developing` story with no headline in the last half hour is shown as
+  `fading`, with pace 0.
 - A story that's over stays over, and a new burst of its phrases opens another.
 - A restart's corrections leave a story its number, its peak and its headlines, even if those turn
   out to be copies of one another or to have joined by a credit. Stories that last rose over a day

@@ -58,11 +58,11 @@ The stories are reviewed every five seconds. NOTES.md begins with the cases wher
 - **Phrases** are single words and pairs of words, after folding, without the common words.
 - **Copies.** A headline is a copy if an earlier one, from the 24 hours before it, has the same folded words. Of a headline with several parts, only the one with the most key words is compared, so a short label such as ` — latest` makes no difference.
 - **Voices.** A phrase has a voice for each outlet that used it in a headline that isn't a copy.
-- **Backlog.** A headline is `late` if it arrives over 20 minutes after its time, and `early` if it's dated over 2 minutes ahead. Neither counts toward a burst. Both count toward the usual rate, and can show who was first.
+- **Backlog.** A headline is `late` if it arrives over 20 minutes after its time, and `early` if it's dated over 2 minutes ahead. Neither counts toward a burst, a pace or a peak, so backlog can't show that a story is fading. Both count toward the usual rate, and can show who was first.
 - **Bursts.** A phrase's usual rate is its average voices in the two hours around this time of day, over those of the last 14 days that count (see below). A past day's copies are found only within those two hours. It bursts when its voices in the last hour are more than twice that, plus two.
 - **Stories.** Phrases that burst in the same headlines open a story. One that bursts alone needs about twice as many voices. A story rises whenever one of its phrases bursts among its own headlines, and the rise is dated by the latest outlet to join in during that hour.
 - **Quiet stories.** A headline whose only match with a story's phrases is one word, rare or everyday, doesn't join it if it appeared two hours or more after the story's latest rise. It's free to join or open another. Words can't always tell a follow-up from a new event, so this has two limits. Within those two hours, or with more words in common, two events can still be one story. And a quiet story's one-word follow-ups are left out, or may open a story of their own.
-- **Status.** `pace` is a story's timely voices in the last half hour, and `peak` is its best half hour. A `late` headline counts toward the peak once it's half an hour old, and an `early` one never does. It's `breaking` for half an hour from its first headline, and then `developing`. It's `fading` when its pace is under half its peak or it hasn't risen for half an hour, and `over` after six hours without a rise.
+- **Status.** `pace` is a story's timely voices in the last half hour, and `peak` is its most timely voices in a half hour. It's `breaking` for half an hour from its first headline, and then `developing`. It's `fading` when its pace is under half its peak, or when it hasn't risen for half an hour and its pace is under three. It's `over` after six hours without a rise, whatever its pace.
 
 ## Which days count
 A day when feeds were missing would pass for a quiet one, so each past day's outlets are counted, in the two hours around this time of day.
@@ -113,7 +113,8 @@ The proofs cover calls that return, and take the store's word for its tables and
 - A review opens a story, or gives one a new rise, only for a burst among the saved headlines. That takes three timely headlines from the last hour, with different outlets and different texts, and none of those texts was out in the day before. So one outlet and its reprints, one syndicated headline or a backlog can't do it, whatever the usual rates are. This supposes that the folded headlines which a review keeps from the one before are still right. A review is proved to leave them so. That they stay so until the next is only tested. That the three headlines are the story's own is checked as it runs (see below).
 - When stories are gathered and merged, none is lost and no beginning moves later. A new beginning is the time of one of the story's headlines, and no headline that joins is earlier.
 - The test of whether a headline fits a story never passes it on one shared word, if it appeared two hours or more after the story's last rise. That a review files headlines only by that test, or as a new story's founders, or by a merge, is only tested.
-- A story whose beginning is half an hour old never has the status `breaking`. Putting that status on a page is only tested.
+- A story whose beginning is half an hour old never has the status `breaking`. Given its pace and peak, it's `fading` exactly by the rule above, so never while its pace is at least three and at least half its peak. Counting the pace, and putting a status on a page, are only tested.
+- Measuring a story raises its peak only to a number of its own timely voices. That they're from one half hour, and that nothing else but a merge changes a peak, are only tested.
 
 **Bursts.**
 - A phrase bursts exactly when its voices are more than twice its usual rate, plus two. None is missed. That a burst then becomes a story is only tested.
@@ -139,7 +140,7 @@ Each review also checks that its headlines are in order of appearance, and that 
 
 ## What's only tested
 - That adding a credit changes nothing. It's tried on arbitrary text, on every short mix of names and punctuation, and on drawn days, as far as the saved stories. Its one limit is under Credits, above.
-- Folding and making phrases, which headlines join which story, when stories merge, who was first, `copy` marks, pace and fading.
+- Folding and making phrases, which headlines join which story, when stories merge, who was first, `copy` marks and pace.
 - Logins, quotas and duplicates, and that an acknowledged headline survives a crash and is quoted exactly after it.
 
 The tests include a plain model of bursts and a simulated morning with hidden events. The thresholds have been tried only on made-up headlines. Nothing tests the `throttled` refusal, which doesn't apply to local or private addresses.

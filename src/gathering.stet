@@ -2,7 +2,6 @@
 part proofs/gathering
 
 import ./bursts { Burst, burst_among, make_a_burst, min_voices, window }
-import ./headline { Delivery }
 import ./report { is_pair }
 import ./story { Role, Story, StoryId, pace_span }
 import ./usual { Usual }
@@ -439,28 +438,34 @@ fn Gathering.last_rise(self, id: StoryId, recent_members: [Size]) -> Moment {
   latest
 }
 
+// Only timely voices count, as in the pace, or a story with slow feeds could never match its peak.
 fn Gathering.busiest_span(self, id: StoryId) -> Size {
+  proved require lists_only_filed(@members, @stories.filed)
+  claim result == 0 or @stories.has_timely_voices(id, result, @timeline)
+
   var spans = Map<Int, List<Size>>()
   for at in @members.get(id) else return 0 {
+    invariant every _, positions in spans {
+      every seen in positions { @stories.has_timely_headline(id, seen, @timeline) }
+    }
+
     report = @timeline.reports[at]
     age = @now - report.appeared()
-    if age <= horizon and counts_toward_peak(report.timing.delivery(), age) {
+    if age <= horizon and report.timing.delivery() is :timely {
       spans.get_or_insert(age.ms() / pace_span.ms(), []).push(at)
     }
   }
 
-  spans.map((_, positions) => @timeline.voices(positions).size).max() else 0
-}
+  var busiest: Size = 0
+  for _, positions in spans {
+    invariant busiest == 0 or @stories.has_timely_voices(id, busiest, @timeline)
 
-// Backlog never counts toward the pace, but it can show that an earlier half hour was busier. It
-// mustn't add to the present one, which would then seem to have faded from itself. And nothing says
-// which half hour a headline that's dated ahead is from.
-fn counts_toward_peak(delivery: Delivery, age: Duration) -> Bool {
-  match delivery {
-    :timely => true
-    :late => age >= pace_span
-    :early => false
+    voices = @timeline.voices(positions)
+    prove @stories.are_timely_voices(id, voices, @timeline)
+    busiest = max(busiest, voices.size)
   }
+
+  busiest
 }
 
 // ## What the claims mean
@@ -511,11 +516,14 @@ spec fn Stories.has_timely_voices(self, id: StoryId, count: Int, timeline: Timel
 
 spec fn Stories.are_timely_voices(self, id: StoryId, voices: [Size], timeline: Timeline) -> Bool {
   (every at in voices {
-    @filed.get(at) == some(some(id))
-      and timeline.reports.get(at) is some(report)
-      and -2m <= report.timing.received - report.timing.published <= 20m
-      and not timeline.is_copy[at]
+    @has_timely_headline(id, at, timeline) and not timeline.is_copy[at]
   }) and voices.all_distinct(at => timeline.reports[at].outlet)
+}
+
+spec fn Stories.has_timely_headline(self, id: StoryId, at: Int, timeline: Timeline) -> Bool {
+  @filed.get(at) == some(some(id))
+    and timeline.reports.get(at) is some(report)
+    and -2m <= report.timing.received - report.timing.published <= 20m
 }
 
 pub spec fn had_beginning(id: StoryId, story: Story, before: Stories) -> Bool {

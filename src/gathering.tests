@@ -187,9 +187,10 @@ test "a story isn't fading while the same three or more outlets update it every 
   expect story.pace == outlets and story.status(now) is :breaking | :developing
 }
 
-test "backlog from over half an hour ago can show that a story is fading" {
+test "backlog from over half an hour ago moves a story's beginning, but not its peak" {
   backlog = List.filled_by(9, i => sent(noon - 40m, "N{i}", "Marina tower {i}", delay: 45m))
   [(story, _)] =
     stories_at(noon + 5m, marina_fire() + backlog, Usual([])) else panic("not one story")
-  expect story.peak_pace == 9 and story.status(noon + 5m) is :fading
+  expect story.began == noon - 40m and story.peak_pace == 3
+  expect story.status(noon + 5m) is :developing
 }

@@ -4,7 +4,7 @@ import ./headline { Headline }
 import ./rejection { Rejection }
 import ./report { is_pair }
 import ./state { HeadlineKey, State }
-import ./story { Story, StoryId }
+import ./story { Story, StoryId, pace_span }
 
 const listed_for = 24h  // from a story's last rise
 const stories_per_page = 25
@@ -18,6 +18,7 @@ pub fn list_stories(state: State, skip: Size, now: Moment) -> List<Text> {
   claim every line in result { quotes_exactly(line, state) }
 
   stories = state.stories_risen_after(now - listed_for)
+    .map(((id, saved)) => (id, as_of(state, id, saved, now)))
     .sorted_by(((id, story)) => { (Int(story.status(now)), -story.pace, -story.peak_pace, -id) })
 
   var lines: List<Text> = ["history {state.history_days.with_noun("day", "days")}"]
@@ -36,7 +37,8 @@ pub fn show_story(state: State, number: StoryId, skip: Size, now: Moment) -> Lis
     every line in result { quotes_exactly(line, state) }
   }
 
-  (id, story) = state.find_story(number) else fail Rejection.missing
+  (id, saved) = state.find_story(number) else fail Rejection.missing
+  story = as_of(state, id, saved, now)
   var lines = summary(state, id, story, now)
   lines.push("  noticed {local_time(story.noticed)}")
 
@@ -53,6 +55,14 @@ pub fn show_story(state: State, number: StoryId, skip: Size, now: Moment) -> Lis
 
   if rest.size > headlines_per_page { lines.push("more STORY {id} {skip + headlines_per_page}") }
   lines
+}
+
+// If the reviews stop, a story's saved pace mustn't keep it developing once it has no new
+// headlines.
+fn as_of(state: State, id: StoryId, take story: Story, now: Moment) -> Story {
+  if story.status(now) is not :developing { return story }
+  recent = state.filings.all_with_key(it => it.story, id).after(now - pace_span).limit(1).keys()
+  if recent.is_empty() { Story { ..story, pace: 0 } } else { story }
 }
 
 fn summary(state: State, id: StoryId, story: Story, now: Moment) -> List<Text> {

@@ -25,7 +25,10 @@ test "a story says when it began, who carried it first and how it's doing" {
 test "even with no more reviews, a story fades, is over, and leaves the list" {
   var state = State.new()
   add_and_review(edit state, marina_fire(), noon + 5m)
+  expect story_lines(list_stories(state, 0, noon + 33m)) == ["story 1 developing"]
   expect story_lines(list_stories(state, 0, noon + 1h)) == ["story 1 fading"]
+  expect show_story(state, 1, 0, noon + 34m)[0]
+    == "story 1 fading began 2027-03-01T12:00:00+04:00 pace 0 peak 3 headlines 3"
   expect story_lines(list_stories(state, 0, noon + 7h)) == ["story 1 over"]
   expect story_lines(list_stories(state, 0, noon + 25h)).is_empty()
 }

@@ -376,19 +376,6 @@ test "a past day's copies are voices if their originals came before its two hour
   expect state.stories.size() == stories
 }
 
-test "steady coverage is fading if most of it comes from slow feeds" {
-  var state = State.new()
-  for round in 0..3 {
-    now = noon + 30m * round
-    timely = List.filled_by(3, i => sent(now, "N{i}", "Marina tower {round}x{i}"))
-    slow = List.filled_by(4, i => sent(now - 30m, "M{i}", "Marina tower {round}y{i}", delay: 30m))
-    add_and_review(edit state, timely + slow, now)
-  }
-
-  story = state.stories.get(1) else panic("there's no story")
-  expect story.pace == 3 and story.peak_pace == 7 and story.status(noon + 1h) is :fading
-}
-
 test "a copy is a story's first headline if its original is out of reach" {
   var state = State.new()
   smoke = "Smoke over Marina tower"

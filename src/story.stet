@@ -7,8 +7,11 @@ pub const pace_span = 30m
 // A story is breaking for this long after it began.
 const breaking_span = 30m
 
-// How long a story can go without a rise before it's fading, and before it's over.
+// A story that goes this long without a rise is fading, unless it keeps up a steady pace.
 const fading_after = 30m
+const steady_pace = 3
+
+// A story that goes this long without a rise is over, whatever its pace.
 pub const over_after = 6h
 
 // A story is quiet from this long after its last rise. One shared word is then more likely to be
@@ -43,12 +46,13 @@ pub fn Story.status(self, now: Moment) -> Status {
   claim if @pace >= 3 and @pace * 2 >= @peak_pace { result is not :fading }
 
   // Until it's over, it's fading just when it has lost half its pace, or is thin and not rising.
-  claim (result is :fading) == (now - @last_rise < 6h
-    and (@pace * 2 < @peak_pace or (now - @last_rise >= 30m and @pace < 3)))
+  claim (result is :fading)
+    == (now - @last_rise < 6h
+      and (@pace * 2 < @peak_pace or (now - @last_rise >= 30m and @pace < 3)))
 
   if now - @last_rise >= over_after {
     :over
-  } else if now - @last_rise >= fading_after or @pace * 2 < @peak_pace {
+  } else if @pace * 2 < @peak_pace or (now - @last_rise >= fading_after and @pace < steady_pace) {
     :fading
   } else if now - @began < breaking_span {
     :breaking

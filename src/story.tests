@@ -64,6 +64,10 @@ test "a story breaks, develops, fades and is over" {
   expect story.status(noon + 29m) is :breaking
   expect story.status(noon + 30m) is :developing
   expect Story { ..story, pace: 3 }.status(noon + 29m) is :fading
-  expect story.status(noon + 50m) is :fading
+  expect story.status(noon + 50m) is :developing
+
+  thin = Story { ..story, pace: 2, peak_pace: 4 }
+  expect thin.status(noon + 49m) is :developing and thin.status(noon + 50m) is :fading
+  expect Story { ..thin, pace: 3 }.status(noon + 6h) is :developing
   expect story.status(noon + 20m + 6h) is :over
 }

@@ -138,3 +138,45 @@ test "a busier half hour makes a story fading only if its headlines were timely"
   headlines = say(noon, 8, "Marina tower", delay: delay) + say(at(12, 40), 3, "Marina tower", "M")
   expect desk_at(at(12, 40), headlines).headings() == ["story 1 {heading}"]
 }
+
+// ## Who was first
+
+// Expects both pages to quote this as story 1's first headline.
+fn Desk.expect_first(self, quote: Str) {
+  expect @stories()[3] == "  first {quote}" and @story(1)[2] == "  first {quote}"
+}
+
+fn reprinted_smoke(reprints: Size) -> List<Headline> {
+  smoke = "Smoke over Marina tower"
+  copies = List.filled_by(reprints, i => sent(at(11, 48), "Daily Copy{"!".repeat(i)}", smoke))
+  copies + [
+    sent(at(8), "WAM", smoke),
+    sent(at(11, 51), "B", "Fire breaks out in Marina tower"),
+    sent(at(11, 54), "C", "Marina tower evacuated as fire spreads"),
+    sent(at(11, 57), "D", "Crews battle Marina tower fire"),
+  ]
+}
+
+test "a reprinter isn't named as first, though the story begins with its headline" {
+  desk = desk_at(at(11, 57), reprinted_smoke(1))
+  desk.expect_first("11:51 B | Fire breaks out in Marina tower")
+  expect desk.headings() == ["story 1 breaking began 11:48 pace 3 peak 3 headlines 4"]
+  expect desk.story(1)[4] == "  copy timely 11:48 Daily Copy | Smoke over Marina tower"
+}
+
+test "the first original is found behind more than a page of copies" {
+  desk_at(at(11, 57), reprinted_smoke(120))
+    .expect_first("11:51 B | Fire breaks out in Marina tower")
+}
+
+test "if all of a story's headlines are copies, the earliest is named as first" {
+  tanker: List<Headline> = [
+    sent(at(11, 51), "A", "Tanker seized near Hormuz"),
+    sent(at(11, 52), "B", "Iran holds tanker near Hormuz"),
+    sent(at(11, 53), "C", "Crew safe on tanker near Hormuz"),
+  ]
+  backlog = tanker.map(item => sent(at(7), "WAM", item.text, delay: 5h))
+  desk = desk_at(noon, tanker + backlog)
+  desk.expect_first("11:51 A | Tanker seized near Hormuz")
+  expect desk.outlets(1) == "A B C" and desk.story(1)[4..].all(it => it.starts_with("  copy "))
+}

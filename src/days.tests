@@ -80,21 +80,20 @@ test "credits change no story, no filing and no copy mark, all day" (seed: u64) 
   }
 }
 
-test "no story is lost, or breaking when its first headline is half an hour old" (seed: u64) {
+test "no story is lost, names a reprinter first, or is breaking once it's half an hour old" (seed: u64) {
   var desk = Desk {}
   for round in drawn_day(seed) {
     desk.play(round)
     for number in 1..desk.state.next_story_id {
       page = show_story(desk.state, number, 0, round.now)
       [_, id, status, _, began, ..] = page[0].words().list() else panic("there's no heading")
-      first = desk.state.filings.all()
-          .to_list()
-          .first_where(((_, filing)) => filing.story == id.to_int())?.0
-        else panic("it has no headlines")
-      headline = desk.state.filed_headline(first)
-
-      expect page[2] == "  first {began} {headline.outlet} | {headline.text}"
+      filings = desk.state.filings.all().to_list().filter(((_, it)) => it.story == id.to_int())
+      headline = desk.state.filed_headline(filings[0].0)
+      expect page[4].ends_with(" {began} {headline.outlet} | {headline.text}")
       expect status != "breaking" or round.now - headline.timing.published < 30m
+
+      first = page[4 + (filings.find_where(((_, it)) => not it.is_copy) else 0)]
+      expect page[2] == "  first {first.words().list()[2..].join(" ")}"
     }
   }
 }

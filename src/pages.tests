@@ -180,3 +180,33 @@ test "if all of a story's headlines are copies, the earliest is named as first" 
   desk.expect_first("11:51 A | Tanker seized near Hormuz")
   expect desk.outlets(1) == "A B C" and desk.story(1)[4..].all(it => it.starts_with("  copy "))
 }
+
+// The original of a reprint is too early to join. It arrives in time, or else once the story is
+// open.
+type Origin = own | reprint | reprint_found_later
+type Origins = List<Origin> where it.size <= 12
+
+test "the first is the earliest headline that isn't a copy, whichever are copies" (
+  earlier: Origins,
+  are_founders_copies: [Bool; 3],
+) {
+  founders = are_founders_copies.map(is_copy => {
+    if is_copy { Origin.reprint_found_later } else { Origin.own }
+  })
+
+  origins = earlier + founders
+  var headlines = List<Headline>()
+  for i, origin in origins {
+    text = "Marina tower {i}"
+    headlines.push(sent(at(11, i), "N{i}", text))
+    if origin is :reprint { headlines.push(sent(at(7), "WAM", text)) }
+    if origin is :reprint_found_later { headlines.push(sent(at(7), "WAM", text, delay: 5h)) }
+  }
+
+  first = origins.find(:own) else 0
+  desk = desk_at(noon, headlines)
+  desk.expect_first("11:{first.zero_pad(2)} N{first} | Marina tower {first}")
+  expect desk.story(1)[0].contains(" began 11:00 ")
+  expect desk.story(1)[4..].map(it => it.starts_with("  original "))
+    == origins.map(it => it is :own)
+}

@@ -7,9 +7,6 @@ Each has a test of what happens today.
   voices, and can raise a rate enough to hide a story. Looking back a whole day would mean folding all
   15 days at each restart. It would also take out items whose text is the same every day, which could
   then be news after a weekend.
-- **Who was first, when a story's earliest headline is a copy?** If the original is too early to join,
-  as at four hours before, `first` names the outlet that reprinted it. Bringing in the original would
-  name the right outlet, but a routine item could then move a beginning back by up to a day.
 - **Are headlines copies if they have the same words, but are split into parts differently?** Only the
   longest part is compared, so "Dubai: Tower fire" and "Dubai - Tower fire" are two voices, and three
   such versions make a story. Comparing the whole text as well would make them one.
@@ -87,5 +84,5 @@ Each has a test of what happens today.
   before keep their phrases, and headlines over a day old keep their marks.
 - A correction keeps a phrase that any of the story's headlines has outside its credits, even past
   the 32nd key word.
-- Headlines are removed after 15 days, and a story goes with its first headline.
+- Headlines are removed after 15 days, and a story goes with its earliest headline.
 - A page has 25 stories or 100 headlines. A connection is closed after 30 idle minutes.

@@ -62,7 +62,8 @@ The stories are reviewed every five seconds. NOTES.md begins with the cases wher
 - **Bursts.** A phrase's usual rate is its average voices in the two hours around this time of day, over those of the last 14 days that count (see below). A past day's copies are found only within those two hours. It bursts when its voices in the last hour are more than twice that, plus two.
 - **Stories.** Phrases that burst in the same headlines open a story. One that bursts alone needs about twice as many voices. A story rises whenever one of its phrases bursts among its own headlines, and the rise is dated by the latest outlet to join in during that hour.
 - **Quiet stories.** A headline whose only match with a story's phrases is one word, rare or everyday, doesn't join it if it appeared two hours or more after the story's latest rise. It's free to join or open another. Words can't always tell a follow-up from a new event, so this has two limits. Within those two hours, or with more words in common, two events can still be one story. And a quiet story's one-word follow-ups are left out, or may open a story of their own.
-- **Status.** `pace` is a story's timely voices in the last half hour, and `peak` is its most timely voices in a half hour. It's `breaking` for half an hour from its first headline, and then `developing`. It's `fading` when its pace is under half its peak, or when it hasn't risen for half an hour and its pace is under three. It's `over` after six hours without a rise, whatever its pace.
+- **First.** `first` quotes the story's earliest headline that isn't marked `copy`, or its earliest if they all are. `began` is the time of its earliest, copy or not.
+- **Status.** `pace` is a story's timely voices in the last half hour, and `peak` is its most timely voices in a half hour. It's `breaking` for half an hour from when it began, and then `developing`. It's `fading` when its pace is under half its peak, or when it hasn't risen for half an hour and its pace is under three. It's `over` after six hours without a rise, whatever its pace.
 
 ## Which days count
 A day when feeds were missing would pass for a quiet one, so each past day's outlets are counted, in the two hours around this time of day.
@@ -132,7 +133,7 @@ The proofs cover calls that return, and take the store's word for its tables and
 
 ## What's checked as it runs
 A change that breaks one of these isn't saved, and the log names the rule. If that change is a review's, pages are soon marked `stale`.
-- A story's beginning is exactly the time of its first headline.
+- A story's beginning is exactly the time of its earliest headline.
 - A story that opens or rises has timely headlines of its own, with three outlets' names and three texts, in the hour up to that rise.
 - A headline leaves a story only when that story is merged or removed.
 

@@ -80,7 +80,9 @@ test "credits change no story, no filing and no copy mark, all day" (seed: u64) 
   }
 }
 
-test "no story is lost, names a reprinter first, or is breaking once it's half an hour old" (seed: u64) {
+test "no story is lost, names a reprinter first, or is breaking once it's half an hour old" (
+  seed: u64,
+) {
   var desk = Desk {}
   for round in drawn_day(seed) {
     desk.play(round)

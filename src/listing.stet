@@ -68,14 +68,23 @@ fn as_of(state: State, id: StoryId, take story: Story, now: Moment) -> Story {
 fn summary(state: State, id: StoryId, story: Story, now: Moment) -> List<Text> {
   claim every line in result { quotes_exactly(line, state) }
 
-  first = state.filings.all_with_key(it => it.story, id).limit(1).keys().first()
-    else panic("a story has headlines")
+  first = first_to_carry(state, id)
   counts = "headlines {state.filings.count_by(it => it.story, id)}"
   [
     "story {id} {story.status(now).name} began {local_time(story.began)} {pace(story, now)} {counts}",
     "  phrases {main_phrases(story).join(", ")}",
     "  first {quote(state.filed_headline(first))}",
   ]
+}
+
+// Returns the story's earliest headline that isn't a copy, or its earliest if they all are.
+fn first_to_carry(state: State, id: StoryId) -> HeadlineKey {
+  for row in state.filings.all_with_key(it => it.story, id) {
+    if not row.value().is_copy { return row.key() }
+  }
+
+  state.filings.all_with_key(it => it.story, id).limit(1).keys().first()
+    else panic("a story has headlines")
 }
 
 // A story that's over is no longer measured.

@@ -118,6 +118,14 @@ test "a headline becomes a copy when backlog brings its original" {
   expect state.filings.all().values().map(filing => filing.is_copy) == [false, true, false, false]
 }
 
+test "a copy is a story's earliest headline if its original is out of reach" {
+  var state = State.new()
+  smoke = "Smoke over Marina tower"
+  earlier = [sent(noon - 4h, "wire", smoke), sent(noon - 5m, "A", smoke)]
+  add_and_review(edit state, earlier + marina_fire(), noon + 5m)
+  expect copy_marks(state) == [true, false, false, false]
+}
+
 test "one outlet's copies make no story, even once their originals are a day old" {
   var state = State.new()
   wire = List.filled_by(5, i => sent(noon - 24h + 10m, "wire", "Marina tower {i}"))
@@ -374,14 +382,6 @@ test "a past day's copies are voices if their originals came before its two hour
   var state = State.new()
   add_and_review(edit state, wire + reprints + said(0, 10, "Missile strike"), noon)
   expect state.stories.size() == stories
-}
-
-test "a copy is a story's first headline if its original is out of reach" {
-  var state = State.new()
-  smoke = "Smoke over Marina tower"
-  earlier = [sent(noon - 4h, "wire", smoke), sent(noon - 5m, "A", smoke)]
-  add_and_review(edit state, earlier + marina_fire(), noon + 5m)
-  expect copy_marks(state) == [true, false, false, false]
 }
 
 test "one text is three voices if it's split into parts in three ways" {

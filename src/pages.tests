@@ -210,3 +210,28 @@ test "the first is the earliest headline that isn't a copy, whichever are copies
   expect desk.story(1)[4..].map(it => it.starts_with("  original "))
     == origins.map(it => it is :own)
 }
+
+// ## One headline, split in several ways
+
+test "one headline that's punctuated in three ways is one voice" {
+  headlines = [
+    sent(noon, "A", "Dubai: Tower fire, two hurt"),
+    sent(at(12, 1), "B", "Dubai - Tower fire, two hurt"),
+    sent(at(12, 2), "C", "Dubai: Tower fire - two hurt (Gulf News)"),
+    sent(at(12, 3), "D", "Crews battle tower fire"),
+    sent(at(12, 4), "E", "Tower fire spreads"),
+  ]
+  expect desk_at(at(12, 2), headlines).headings().is_empty()
+
+  desk = desk_at(at(12, 4), headlines)
+  expect desk.headings() == ["story 1 breaking began 12:00 pace 3 peak 3 headlines 5"]
+  expect desk.story(1)[4..].map(line => line.cut_text(" timely").0.trim())
+    == ["original", "copy", "copy", "original", "original"]
+}
+
+test "headlines that differ only in their 40th word aren't copies" {
+  words = List.filled_by(39, i => "w{i + 1}").join(" ")
+  desk = desk_at(noon, say(noon, 3, words))
+  expect desk.headings() == ["story 1 breaking began 12:00 pace 3 peak 3 headlines 3"]
+  expect desk.story(1)[4..].all(line => line.starts_with("  original "))
+}

@@ -17,6 +17,11 @@ test "copies don't add to the rate" {
   expect Usual([day]).rate("gold") == Rate { voices: 1, days: 1 }
 }
 
+test "nor do copies that are split into parts differently" {
+  day = timeline_of([sent(noon, "b", "Dubai: Gold price"), sent(noon, "c", "Dubai - Gold price")])
+  expect Usual([day]).rate("gold") == Rate { voices: 1, days: 1 }
+}
+
 test "days that are empty, or that only one feed's backlog covers, don't lower the rate" {
   usual = Usual([day_of(["b", "c", "d"], "Gold"), day_of(["e"], "Rain"), timeline_of([])])
   expect usual.rate("gold") == Rate { voices: 3, days: 1 }

@@ -35,6 +35,18 @@ pub fn news_words(text: Str, folding: Folding) -> List<List<Text>> {
   parts_without_credits(text, folding).map(part => folding.key_words_among(part))
 }
 
+// Returns all the key words that the parts would have as one. Joining each part's own wouldn't do,
+// since a separator can fall inside a name that the tables spell as one word.
+fn unsplit_words(parts: [List<Text>], folding: Folding) -> Text {
+  folding.key_words_among(parts.join([])).join(" ")
+}
+
+// They have the same key words in the same order, credits aside, however they're split into parts.
+pub spec fn have_same_key_words(one: Str, other: Str, folding: Folding) -> Bool {
+  unsplit_words(parts_without_credits(one, folding), folding)
+    == unsplit_words(parts_without_credits(other, folding), folding)
+}
+
 // Identical headlines have the same wording, whoever carries them and whenever.
 pub proof fn wording_depends_only_on_text(one: Headline, other: Headline, folding: Folding) {
   require one.text == other.text

@@ -8,7 +8,7 @@ import ./bursts { Burst, make_a_burst }
 import ./folding { Folding }
 import ./gathering { Stories, continues, gather, horizon }
 import ./headline { Headline }
-import ./report { Report, news_words }
+import ./report { Report, have_same_key_words, news_words }
 import ./state { Corrections, Filing, HeadlineKey, State, Update }
 import ./story { Story, StoryId, over_after }
 import ./usual { Span, Usual }
@@ -263,8 +263,8 @@ spec fn Cache.has_burst_at(self, time: Moment, now: Moment) -> Bool {
 
 // ## The harm that must never happen
 
-// One outlet, even with others reprinting it, one syndicated text or a backlog never opens a story
-// or makes one rise. That holds whatever the usual rates are, and so whichever days they came from.
+// One outlet, even with others reprinting it, one syndicated text, however it's split into parts, or
+// a backlog never opens a story or makes one rise. That holds whatever the usual rates are, and so whichever days they came from.
 pub proof fn a_rise_takes_three_voices(saved: State, cache: Cache, folding: Folding, now: Moment) {
   require cache.recent.agrees_with(saved, folding)
 
@@ -310,6 +310,7 @@ spec fn are_two_voices(
     and not is_reprint(other, saved)
     and folding.outlet(one.outlet) != folding.outlet(other.outlet)
     and one.text != other.text
+    and not have_same_key_words(one.text, other.text, folding)
 }
 
 spec fn is_fresh(headline: Headline, now: Moment) -> Bool {

@@ -7,9 +7,6 @@ Each has a test of what happens today.
   voices, and can raise a rate enough to hide a story. Looking back a whole day would mean folding all
   15 days at each restart. It would also take out items whose text is the same every day, which could
   then be news after a weekend.
-- **Are headlines copies if they have the same words, but are split into parts differently?** Only the
-  longest part is compared, so "Dubai: Tower fire" and "Dubai - Tower fire" are two voices, and three
-  such versions make a story. Comparing the whole text as well would make them one.
 - **Is a day fully covered at an hour when only one or two outlets ever publish?** It's taken not to
   be, since the yardstick ignores such days. So at that hour one night with five outlets puts the
   ordinary days out, for up to two weeks, and rule 8 doesn't apply. Two outlets' routine items still
@@ -40,6 +37,8 @@ Each has a test of what happens today.
     headline appeared, unless that story rises again.
 11. Only timely voices raise a story's peak, and it's never `fading` while its pace is at least three
     and at least half that peak.
+12. Headlines with the same key words in the same order, credits aside, are one voice, however they're
+    split into parts.
 
 ## Other rules
 - Stories are reported even with no history, when every phrase is unusual.
@@ -61,6 +60,8 @@ Each has a test of what happens today.
   such as a right-to-left mark, are ignored.
 - Other credits don't stop a name from standing by itself, or from being at the very start. So
   "WAM | Gulf News: Fire" has two credits, and "Latest | Gulf News: Fire" has none.
+- In rule 12, a headline's key words are all those that it would have as one part. So "Abu - Dhabi
+  fire" is a copy of "Abu Dhabi fire".
 - Only a headline's first 32 key words make phrases, not counting its credits. A story has at most
   40 phrases, and shows ten.
 - Phrases are shown in their folded form. Only headlines and outlets' names are quoted.

@@ -1,20 +1,33 @@
 // A headline in its folded form, which is what gets compared and counted.
+import sha256
 import ./credits { parts_without_credits }
 import ./folding { Folding }
-import ./headline { Headline, Timing }
+import ./headline { Fingerprint, Headline, Timing }
 
 // Only this many of a headline's key words make phrases, which bounds the memory that it takes.
 const max_phrase_words = 32
 
+// Headlines with the same `wording`, or the same `whole`, are copies of each other.
 pub data Report {
   outlet: Text,
-  words: Text,    // its key words, with a space between each two
-  wording: Text,  // Headlines with the same wording are copies of each other.
+  words: Text,         // its key words, with a space between each two
+  wording: Text,       // those of its main part
+  whole: Fingerprint,  // of them all, which is smaller to keep than another text
   timing: Timing,
 }
 
 pub fn Report.new(headline: Headline, folding: Folding) -> Report {
-  parts = news_words(headline.text, folding)
+  tokens = parts_without_credits(headline.text, folding)
+  all_words = unsplit_words(tokens, folding)
+  whole = sha256.sha256(all_words.join(" "))
+
+  // Most headlines have just one part, which needn't be folded again.
+  is_split = tokens.count(part => not part.is_empty()) > 1
+  parts: List<List<Text>> = if is_split {
+    tokens.map(part => folding.key_words_among(part))
+  } else {
+    [all_words]
+  }
 
   // The shorter parts are taken for labels, or for the names of outlets that aren't listed.
   main_part = parts.min_by(words => -words.size) else panic("a text has at least one part")
@@ -22,6 +35,7 @@ pub fn Report.new(headline: Headline, folding: Folding) -> Report {
     outlet: folding.outlet(headline.outlet),
     words: parts.join([]).first_items(max_phrase_words).join(" "),
     wording: main_part.join(" "),
+    whole,
     timing: headline.timing,
   }
 }
@@ -37,8 +51,8 @@ pub fn news_words(text: Str, folding: Folding) -> List<List<Text>> {
 
 // Returns all the key words that the parts would have as one. Joining each part's own wouldn't do,
 // since a separator can fall inside a name that the tables spell as one word.
-fn unsplit_words(parts: [List<Text>], folding: Folding) -> Text {
-  folding.key_words_among(parts.join([])).join(" ")
+fn unsplit_words(parts: [List<Text>], folding: Folding) -> List<Text> {
+  folding.key_words_among(parts.join([]))
 }
 
 // They have the same key words in the same order, credits aside, however they're split into parts.

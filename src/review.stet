@@ -263,8 +263,9 @@ spec fn Cache.has_burst_at(self, time: Moment, now: Moment) -> Bool {
 
 // ## The harm that must never happen
 
-// One outlet, even with others reprinting it, one syndicated text, however it's split into parts, or
-// a backlog never opens a story or makes one rise. That holds whatever the usual rates are, and so whichever days they came from.
+// One outlet, even with others reprinting it, one syndicated text, however it's split into parts,
+// or a backlog never opens a story or makes one rise. That holds whatever the usual rates are, and
+// so whichever days they came from.
 pub proof fn a_rise_takes_three_voices(saved: State, cache: Cache, folding: Folding, now: Moment) {
   require cache.recent.agrees_with(saved, folding)
 

@@ -383,14 +383,3 @@ test "a past day's copies are voices if their originals came before its two hour
   add_and_review(edit state, wire + reprints + said(0, 10, "Missile strike"), noon)
   expect state.stories.size() == stories
 }
-
-test "one text is three voices if it's split into parts in three ways" {
-  var state = State.new()
-  texts = [
-    "Dubai: Tower fire, two hurt",
-    "Dubai - Tower fire, two hurt",
-    "Dubai: Tower fire - two hurt",
-  ]
-  add_and_review(edit state, List.filled_by(3, i => sent(noon, "N{i}", texts[i])), noon)
-  expect state.stories.size() == 1
-}

@@ -2,6 +2,7 @@
 //
 // A wording belongs to the outlet that carried it first. So when a wire service sends out five
 // headlines and twenty papers print them all, that's still one voice.
+import ./headline { Fingerprint }
 import ./report { Report }
 
 // A headline is only a copy of one that appeared at most this long before it.
@@ -13,14 +14,16 @@ pub type Timeline { pub readonly reports: List<Report> = [], pub readonly is_cop
   claim every j in 0..@reports.size {
     every i in 0..j { @reports[i].appeared() <= @reports[j].appeared() }
   }
-  // A headline is a copy exactly when an earlier one, from the day before it, has its wording.
+  // A headline is a copy exactly when an earlier one, from the day before it, has the key words of
+  // its main part, or those of the whole.
   claim @is_copy.size == @reports.size
   claim every i in 0..@reports.size {
     @is_copy[i] == any j in 0..i { repeats(@reports[i], @reports[j]) }
   }
 
 pub spec fn repeats(report: Report, earlier: Report) -> Bool {
-  report.wording == earlier.wording and report.appeared() - earlier.appeared() <= 24h
+  (report.wording == earlier.wording or report.whole == earlier.whole)
+    and report.appeared() - earlier.appeared() <= 24h
 }
 
 pub fn Timeline.new(take reports: List<Report>) -> Timeline {
@@ -28,22 +31,34 @@ pub fn Timeline.new(take reports: List<Report>) -> Timeline {
 
   claim result.reports == old reports
 
-  var last_seen = Map<Str, Moment>(), is_copy = List<Bool>()
+  var wordings = Map<Str, Moment>(), wholes = Map<Fingerprint, Moment>()  // when each was last seen
+  var is_copy = List<Bool>()
   for at, report in reports {
-    invariant every wording, time in last_seen {
+    invariant every wording, time in wordings {
       any j in 0..at {
         reports[j].wording == wording and reports[j].appeared() == time
       }
     }
 
     invariant every j in 0..at {
-      last_seen.get(reports[j].wording) is some(time) and reports[j].appeared() <= time
+      wordings.get(reports[j].wording) is some(time) and reports[j].appeared() <= time
     }
 
+    invariant every whole, time in wholes {
+      any j in 0..at { reports[j].whole == whole and reports[j].appeared() == time }
+    }
+
+    invariant every j in 0..at {
+      wholes.get(reports[j].whole) is some(time) and reports[j].appeared() <= time
+    }
+
+    appeared = report.appeared()
     is_copy.push(
-      last_seen.get(report.wording) is some(time) and report.appeared() - time <= copy_span
+      (wordings.get(report.wording) is some(time) and appeared - time <= copy_span)
+        or (wholes.get(report.whole) is some(time) and appeared - time <= copy_span)
     )
-    last_seen[report.wording] = report.appeared()
+    wordings[report.wording] = appeared
+    wholes[report.whole] = appeared
   }
 
   Timeline { reports, is_copy }

@@ -1,17 +1,7 @@
 # Notes
 
 ## Open questions
-Each has a test of what happens today.
-- **Should the usual rates discount copies of headlines from earlier that day?** A past day's copies
-  are found only within its two hours. So five papers' reprints of a wire's morning items are five
-  voices, and can raise a rate enough to hide a story. Looking back a whole day would mean folding all
-  15 days at each restart. It would also take out items whose text is the same every day, which could
-  then be news after a weekend.
-- **Is a day fully covered at an hour when only one or two outlets ever publish?** It's taken not to
-  be, since the yardstick ignores such days. So at that hour one night with five outlets puts the
-  ordinary days out, for up to two weeks, and rule 8 doesn't apply. Two outlets' routine items still
-  can't be a story, but they can once a third joins in, and news in the big night's words can be
-  missed. Counts alone can't tell such an hour from days when feeds were missing.
+None.
 
 ## Rules that must always hold
 1. One outlet never creates a burst by itself, however much it publishes.
@@ -40,6 +30,15 @@ Each has a test of what happens today.
 12. Headlines with the same key words in the same order, credits aside, are one voice, however they're
     split into parts.
 
+The owner accepts these limits too:
+- A past day's copies are found only within its two hours. So reprints of items from earlier that day
+  are voices in the usual rates, and can raise a rate enough to hide a story.
+- A day with only one or two outlets isn't fully covered, even at an hour that's always that quiet.
+  So rule 8 doesn't apply at that hour, and one big night can put the ordinary days out.
+- In rule 9, one feed means one outlet. A feed reader that carries several can add a day.
+- A restart's corrections keep a story that turns out to be one voice.
+- The `throttled` refusal may stay untested, so long as README.md says so.
+
 ## Other rules
 - Stories are reported even with no history, when every phrase is unusual.
 - Feeds' times are trusted. An old headline that's stamped with the present time is only discounted
@@ -66,7 +65,6 @@ Each has a test of what happens today.
   40 phrases, and shows ten.
 - Phrases are shown in their folded form. Only headlines and outlets' names are quoted.
 - A past day's outlets include those that only carried copies, and those whose headlines came late.
-  In rule 9, one feed means one outlet.
 - A headline belongs to one story at most. It joins if it has a rare phrase that's typical of the
   story, or two separate phrases of the story's, or the story's everyday phrase if that's all it has.
   Rule 10 limits that. A name in `spellings`, such as "Abu Dhabi", is one word there.
@@ -81,8 +79,8 @@ Each has a test of what happens today.
   `fading`, with pace 0.
 - A story that's over stays over, and a new burst of its phrases opens another.
 - A restart's corrections leave a story its number, its peak and its headlines, even if those turn
-  out to be copies of one another or to have joined by a credit. Stories that last rose over a day
-  before keep their phrases, and headlines over a day old keep their marks.
+  out to have joined by a credit. Stories that last rose over a day before keep their phrases, and
+  headlines over a day old keep their marks.
 - A correction keeps a phrase that any of the story's headlines has outside its credits, even past
   the 32nd key word.
 - Headlines are removed after 15 days, and a story goes with its earliest headline.

@@ -53,14 +53,14 @@ A page that has more ends with `more` and the request for the next. One that beg
 A refusal is `ERR word - advice` (src/rejection.stet lists them). The connection is closed after `unknown`, `token`, `throttled` and `down`. After `down` or no reply, send the same PUSH again, which is always safe.
 
 ## How it decides
-The stories are reviewed every five seconds. NOTES.md begins with the cases where these rules may not be what an editor expects.
+The stories are reviewed every five seconds. NOTES.md has the rules that must always hold, and their accepted limits.
 - **Credits** are set aside first (see below).
 - **Phrases** are single words and pairs of words, after folding, without the common words.
 - **Copies.** A headline is a copy if an earlier one, from the 24 hours before it, has all the same key words in the same order, however either is split into parts. It's also a copy if their main parts have, which are those with the most key words. So a short label such as ` — latest` makes no difference.
 - **Voices.** A phrase has a voice for each outlet that used it in a headline that isn't a copy.
 - **Backlog.** A headline is `late` if it arrives over 20 minutes after its time, and `early` if it's dated over 2 minutes ahead. Neither counts toward a burst, a pace or a peak, so backlog can't show that a story is fading. Both count toward the usual rate, and can show who was first.
 - **Bursts.** A phrase's usual rate is its average voices in the two hours around this time of day, over those of the last 14 days that count (see below). A past day's copies are found only within those two hours. It bursts when its voices in the last hour are more than twice that, plus two.
-- **Stories.** Phrases that burst in the same headlines open a story. One that bursts alone needs about twice as many voices. A story rises whenever one of its phrases bursts among its own headlines, and the rise is dated by the latest outlet to join in during that hour.
+- **Stories.** Phrases that burst in the same headlines open a story. One that bursts alone needs about twice as many voices. A story rises whenever one of its phrases bursts among its own headlines, and the rise has the time of that burst's latest voice.
 - **Quiet stories.** A headline whose only match with a story's phrases is one word, rare or everyday, doesn't join it if it appeared two hours or more after the story's latest rise. It's free to join or open another. Words can't always tell a follow-up from a new event, so this has two limits. Within those two hours, or with more words in common, two events can still be one story. And a quiet story's one-word follow-ups are left out, or may open a story of their own.
 - **First.** `first` quotes the story's earliest headline that isn't marked `copy`, or its earliest if they all are. `began` is the time of its earliest, copy or not.
 - **Status.** `pace` is a story's timely voices in the last half hour, and `peak` is its most timely voices in a half hour. It's `breaking` for half an hour from when it began, and then `developing`. It's `fading` when its pace is under half its peak, or when it hasn't risen for half an hour and its pace is under three. It's `over` after six hours without a rise, whatever its pace.
@@ -105,10 +105,10 @@ tables.json is a small sample, to be replaced by the desk's own. Every part is o
 
 The server doesn't start if the tables contradict themselves, or list a letter that can't be folded by itself, such as `ؤ` into `ء`, which would take every `و` with it.
 
-New tables take effect at a restart, and apply to the history too. The first review also corrects the last day's stories: it drops the phrases that came only from credits, removes a story that has none left, and takes the `copy` mark off a headline that no longer has an original.
+New tables take effect at a restart, and apply to the history too. The first review also corrects the last day's stories: it drops the phrases that came only from credits, removes a story that has none left, and takes the `copy` mark off a headline that no longer has an original. It keeps a story that turns out to be one voice.
 
 ## What's proved
-The proofs cover calls that return, and take the store's word for its tables and files. They compare outlets, wordings and phrases as they've been folded. Of folding, all that's proved is that identical text gets the same wording.
+The proofs cover calls that return, and take the store's word for its tables and files. They compare outlets, wordings and phrases as they've been folded. Of folding, all that's proved is that identical text gets the same wording, and that a rise's voices differ in their key words.
 
 **Stories.**
 - A review opens a story, or gives one a new rise, only for a burst among the saved headlines. That takes three timely headlines from the last hour, with different outlets and different key words, however they're split into parts, and none of those texts was out in the day before. So one outlet and its reprints, one syndicated headline or a backlog can't do it, whatever the usual rates are. This supposes that the folded headlines which a review keeps from the one before are still right. A review is proved to leave them so. That they stay so until the next is only tested. That the three headlines are the story's own is checked as it runs (see below).

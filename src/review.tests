@@ -373,7 +373,7 @@ test "after a restart, the saved phrases and copy marks come from the news alone
   }
 }
 
-// ## What happens today in the cases that NOTES.md asks about
+// ## Limits that the owner accepts
 
 test "a past day's copies are voices if their originals came before its two hours" {
   (wire_lead, stories): (Duration, Size) = each((1h, 1), (3h, 0))
@@ -382,4 +382,12 @@ test "a past day's copies are voices if their originals came before its two hour
   var state = State.new()
   add_and_review(edit state, wire + reprints + said(0, 10, "Missile strike"), noon)
   expect state.stories.size() == stories
+}
+
+test "a restart keeps a story that turns out to be one voice" {
+  credits = ["Gulf News", "Khaleej Times", "Middle East Eye"]
+  syndicated = List.filled_by(3, i => sent(noon, "N{i}", "{credits[i]}: Marina tower ablaze"))
+  var state = saved_with_no_outlets_listed(syndicated, noon)
+  add_and_review(edit state, [], noon + 1m)
+  expect state.stories.size() == 1 and copy_marks(state) == [false, true, true]
 }

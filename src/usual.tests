@@ -50,11 +50,11 @@ test days_counted {
   [1, 2, 3, 0]          => [2, 3]
   [1, 2, 0]             => [1, 2]
 
-  // These are the two limits that the owner accepts.
+  // These are limits that the owner accepts.
   [6, 6, 6, 13, 13, 13] => [13, 13, 13]
   [30, 30, 3, 3]        => [30, 30, 3, 3]
 
-  // This is the open question in NOTES.md.
+  // So is this, at an hour that only ever has one or two outlets.
   [2, 2, 2, 5]          => [5]
 }
 

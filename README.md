@@ -56,7 +56,7 @@ A refusal is `ERR word - advice` (src/rejection.stet lists them). The connection
 The stories are reviewed every five seconds. NOTES.md has the rules that must always hold, and their accepted limits.
 - **Credits** are set aside first (see below).
 - **Phrases** are single words and pairs of words, after folding, without the common words.
-- **Copies.** A headline is a copy if an earlier one, from the 24 hours before it, has all the same key words in the same order, however either is split into parts. It's also a copy if their main parts have, which are those with the most key words. So a short label such as ` — latest` makes no difference.
+- **Copies.** A headline is a copy if an earlier one, from the 24 hours before it, has all the same key words in the same order, however either is split into parts. It's also a copy if just their main parts match. A headline's main part is the one with the most key words, so a short label such as ` — latest` makes no difference.
 - **Voices.** A phrase has a voice for each outlet that used it in a headline that isn't a copy.
 - **Backlog.** A headline is `late` if it arrives over 20 minutes after its time, and `early` if it's dated over 2 minutes ahead. Neither counts toward a burst, a pace or a peak, so backlog can't show that a story is fading. Both count toward the usual rate, and can show who was first.
 - **Bursts.** A phrase's usual rate is its average voices in the two hours around this time of day, over those of the last 14 days that count (see below). A past day's copies are found only within those two hours. It bursts when its voices in the last hour are more than twice that, plus two.
@@ -108,7 +108,7 @@ The server doesn't start if the tables contradict themselves, or list a letter t
 New tables take effect at a restart, and apply to the history too. The first review also corrects the last day's stories: it drops the phrases that came only from credits, removes a story that has none left, and takes the `copy` mark off a headline that no longer has an original. It keeps a story that turns out to be one voice.
 
 ## What's proved
-The proofs cover calls that return, and take the store's word for its tables and files. They compare outlets, wordings and phrases as they've been folded. Of folding, all that's proved is that identical text gets the same wording, and that a rise's voices differ in their key words.
+The proofs cover calls that return, and take the store's word for its tables and files. They compare outlets, wordings and phrases as they've been folded. Of folding, all that's proved is that identical text gets the same wording.
 
 **Stories.**
 - A review opens a story, or gives one a new rise, only for a burst among the saved headlines. That takes three timely headlines from the last hour, with different outlets and different key words, however they're split into parts, and none of those texts was out in the day before. So one outlet and its reprints, one syndicated headline or a backlog can't do it, whatever the usual rates are. This supposes that the folded headlines which a review keeps from the one before are still right. A review is proved to leave them so. That they stay so until the next is only tested. That the three headlines are the story's own is checked as it runs (see below).
@@ -119,7 +119,7 @@ The proofs cover calls that return, and take the store's word for its tables and
 
 **Bursts.**
 - A phrase bursts exactly when its voices are more than twice its usual rate, plus two. None is missed. That a burst then becomes a story is only tested.
-- Each voice uses the phrase, is from a different outlet, is from the last hour and arrived within 20 minutes. No headline in the day before it had its key words, or those of its main part, so one outlet can't make a burst even with others copying it.
+- Each voice uses the phrase, is from a different outlet, is from the last hour and arrived within 20 minutes. No headline in the day before it had the same key words, or the same main part, so one outlet can't make a burst even with others copying it.
 - Given each past day's two hours of headlines, a usual rate is the phrase's average voices over just the days that count, by the rule above. Fetching those headlines, and keeping the rates between reviews, are only tested.
 - Once three days have three or more outlets, one or two fuller days, however full, put no ordinary day out of the usual rates. An ordinary day is one with at least half the outlets of the fullest of the rest.
 - One outlet's backlog, for days that no other covers, changes no usual rate, as long as some day has three outlets. Other backlog can change which days count, and so lower a rate.

@@ -79,11 +79,8 @@ fn summary(state: State, id: StoryId, story: Story, now: Moment) -> List<Text> {
 
 // Returns the story's earliest headline that isn't a copy, or its earliest if they all are.
 fn first_to_carry(state: State, id: StoryId) -> HeadlineKey {
-  for row in state.filings.all_with_key(it => it.story, id) {
-    if not row.value().is_copy { return row.key() }
-  }
-
-  state.filings.all_with_key(it => it.story, id).limit(1).keys().first()
+  state.filings.all_with_key(it => it.original_in, id).limit(1).keys().first()
+    else state.filings.all_with_key(it => it.story, id).limit(1).keys().first()
     else panic("a story has headlines")
 }
 

@@ -34,10 +34,13 @@ pub HeadlineIndexes is store.Indexes<HeadlineKey, Headline> {
 // Says which story a headline belongs to.
 pub data Filing { story: StoryId, is_copy: Bool }
 
-pub data FilingIndexes { story: store.Index<Int> }
+pub data FilingIndexes { story: store.Index<Int>, original_in: store.Index<Int> }
 
 pub FilingIndexes is store.Indexes<HeadlineKey, Filing> {
-  fn add_keys(edit self, _key: HeadlineKey, filing: Filing) { @story.add(filing.story) }
+  fn add_keys(edit self, _key: HeadlineKey, filing: Filing) {
+    @story.add(filing.story)
+    if not filing.is_copy { @original_in.add(filing.story) }
+  }
 }
 
 pub data StoryIndexes { last_rise: store.Index<Moment>, number: store.Index<Int> }

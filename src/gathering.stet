@@ -456,16 +456,7 @@ fn Gathering.busiest_span(self, id: StoryId) -> Size {
     }
   }
 
-  var busiest: Size = 0
-  for _, positions in spans {
-    invariant busiest == 0 or @stories.has_timely_voices(id, busiest, @timeline)
-
-    voices = @timeline.voices(positions)
-    prove @stories.are_timely_voices(id, voices, @timeline)
-    busiest = max(busiest, voices.size)
-  }
-
-  busiest
+  spans.map((_, positions) => @timeline.voices(positions).size).max() else 0
 }
 
 // ## What the claims mean

@@ -1,7 +1,10 @@
 # Notes
 
 ## Open questions
-None.
+- Does rule 10 bind editors? It's taken to be about reviews. So a SPLIT's new story gets every
+  headline that has the phrase, even one from two hours or more after that story's latest rise.
+- Should a headline "have" a phrase that comes after its 32nd key word? It doesn't now, since only the
+  first 32 make phrases. So a SPLIT leaves such a headline, and a bar doesn't stop it.
 
 ## Rules that must always hold
 1. One outlet never creates a burst by itself, however much it publishes.
@@ -29,6 +32,12 @@ None.
     and at least half that peak.
 12. Headlines with the same key words in the same order, credits aside, are one voice, however they're
     split into parts.
+13. Only an editor can make an edit, and no review or crash loses one that was acknowledged.
+14. No headline enters a story while one of its phrases is barred from that story, even by a merge.
+    A bar outlasts merges, and only a JOIN that brings in such a headline lifts it.
+15. No edit makes a story of one outlet, one syndicated headline or backlog alone.
+16. Only a SPLIT takes a headline from a story that remains, moves a beginning later or lowers a
+    peak. No edit changes a headline, its marks or the usual rates.
 
 The owner accepts these limits too:
 - A past day's copies are found only within its two hours. So reprints of items from earlier that day
@@ -46,6 +55,7 @@ The owner accepts these limits too:
 - A wording belongs to whoever carried it first. So if a wire's own feed isn't collected, three
   papers that are each first with a different headline of the wire's are three voices.
 - Reading needs no token. Pushing needs one, since a stranger could otherwise pose as several outlets.
+- A connection's latest LOGIN says whether it's a feed reader's or an editor's.
 - A headline is at most 1,000 bytes and an outlet's name at most 200. One with a control character
   other than a tab is refused and not cleaned, since it couldn't be quoted both exactly and safely.
 - An hour of publication holds 10,000 headlines, of which one outlet may have 1,000.
@@ -61,8 +71,9 @@ The owner accepts these limits too:
   "WAM | Gulf News: Fire" has two credits, and "Latest | Gulf News: Fire" has none.
 - In rule 12, a headline's key words are all those that it would have as one part. So "Abu - Dhabi
   fire" is a copy of "Abu Dhabi fire".
-- Only a headline's first 32 key words make phrases, not counting its credits. A story has at most
-  40 phrases, and shows ten.
+- Only a headline's first 32 key words make phrases, not counting its credits. A story shows ten
+  phrases, and gathers at most 40. Only an edit takes it past that, or a merge that absorbs a joined
+  story, whose phrases are all kept.
 - Phrases are shown in their folded form. Only headlines and outlets' names are quoted.
 - A past day's outlets include those that only carried copies, and those whose headlines came late.
 - A headline belongs to one story at most. It joins if it has a rare phrase that's typical of the
@@ -73,8 +84,17 @@ The owner accepts these limits too:
 - A headline can move a story's beginning back by up to three hours at a time if it clearly fits, and
   by 10 to 30 minutes if it fits less well. One that's over a day old joins no story.
 - Two open stories are merged when at least three voices of one, and at least half of them, clearly
-  fit the other. The older keeps its number, and the other number leads to it.
-- A saved peak is never lowered, even if backlog raised it under an earlier version.
+  fit the other, unless a bar forbids it. The older keeps its number, and the other number leads to
+  it. It shows the later of their edits.
+- Only a SPLIT lowers a saved peak, even if backlog raised it under an earlier version.
+- An edit waits for a review, so it takes in every headline and edit that was acknowledged before it.
+- If a JOIN names an unknown story and one that's over, the refusal is `missing`.
+- A dismissed story still shows `dismissed` once it's over.
+- Three voices are within one hour if the first and last are less than an hour apart. Either story of
+  a SPLIT is over at once if its own latest rise was six hours ago.
+- A SPLIT's new story has none of the old one's bars or merged numbers. The split phrase comes first
+  among its phrases, and draws headlines in by itself only if it's rare, or is all that the story has.
+- A bar is kept as the editor typed it, so new tables fold it afresh.
 - While reviews are stopped, a `developing` story with no headline in the last half hour is shown as
   `fading`, with pace 0.
 - A story that's over stays over, and a new burst of its phrases opens another.

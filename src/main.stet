@@ -1,4 +1,5 @@
-// FEED_TOKENS=NAME:TOKEN,... suddenly-news --listen HOST:PORT --tables FILE [--data DIR]
+// FEED_TOKENS=NAME:TOKEN,... [EDITOR_TOKENS=NAME:TOKEN,...]
+//   suddenly-news --listen HOST:PORT --tables FILE [--data DIR]
 //
 // Collects headlines from feed readers, and tells editors what is suddenly news. README.md has the
 // protocol.
@@ -7,11 +8,11 @@ import net
 import settings
 import system
 import tasks
-import server/config
 import server/listener
 import server/saved_state
 import ./desk
 import ./folding { Folding, Tables }
+import ./login { Logins }
 import ./state { database }
 import ./talk
 
@@ -44,10 +45,7 @@ fn run_listener(address: net.Address, setup: talk.Setup) {
 fn main() {
   system.private_file_modes()  // so that this machine's other users can't read what it saves
   options = cli.read<Options>("suddenly-news")
-  setup = talk.Setup {
-    tokens: config.tokens_from_env("FEED_TOKENS"),
-    folding: read_tables(options.tables.path()),
-  }
+  setup = talk.Setup { logins: Logins.from_env(), folding: read_tables(options.tables.path()) }
 
   data: Path = options.data?.path() else "data"
   with saved_state.Store = database.open_in(data, saved_state.Options {}),

@@ -10,12 +10,14 @@ import ./samples
 with scenarios
 
 const token = "0123456789abcdef0123"
+const editor_token = "fedcba9876543210fedc"
 
 fn with_server(scenario: fn()) {
   scenarios.run(
     main,
     settings: [
       "FEED_TOKENS=reader:{token}",
+      "EDITOR_TOKENS=desk:{editor_token}",
       "--listen",
       "127.0.0.1:8090",
       "--tables",
@@ -82,6 +84,38 @@ test "only a feed reader with a token may push" {
 
     expect send("feed", "LOGIN {token}") == "OK"
     expect send("feed", request) == "OK timely"
+  })
+}
+
+test "an editor can log in but can't push, and a connection's latest login is the one that counts" {
+  with_server(() => {
+    request = "PUSH {now()} WAM | Rain"
+    expect push("both", now(), "WAM | Sun") == "OK timely"
+    expect send("both", "LOGIN {editor_token}") == "OK"
+    expect send("both", request).starts_with("ERR login")
+    expect send("both", "LOGIN {token}") == "OK"
+    expect send("both", request) == "OK timely"
+  })
+}
+
+test "with no EDITOR_TOKENS, the server serves feed readers and has no editors" {
+  settings = ["FEED_TOKENS=reader:{token}", "--listen", "127.0.0.1:8090", "--tables", "tables.json"]
+  scenarios.run(main, settings: settings, files: [("tables.json", samples.tables_json)], () => {
+    expect push("feed", now(), "WAM | Rain") == "OK timely"
+    expect send("editor", "LOGIN {editor_token}").starts_with("ERR token")
+  })
+}
+
+test "the server doesn't start if a token is in both lists, and says why without showing it" {
+  settings = ["FEED_TOKENS=reader:{token}", "EDITOR_TOKENS=desk:{editor_token},night:{token}"]
+  files = [("tables.json", samples.tables_json)]
+  scenarios.run(main, autostart: false, settings: settings, files: files, () => {
+    since = checkpoint()
+    server = scenarios.start_command("--listen 127.0.0.1:8090 --tables tables.json")
+    expect server.wait_for_exit(1s) == 2
+
+    log = since.log_lines().join("\n")
+    expect log.contains("FEED_TOKENS too") and not log.contains(token)
   })
 }
 

@@ -1,8 +1,6 @@
 // Handles one connection. A headline is acknowledged only once it's safely on disk.
 import error
 import net
-import server/auth_throttle
-import server/config
 import server/listener
 import server/rules
 import server/saved_state
@@ -10,6 +8,7 @@ import ./desk
 import ./folding { Folding }
 import ./headline { Headline, Timing }
 import ./listing
+import ./login { Caller, Logins }
 import ./protocol { Push, is_push_of }
 import ./rejection { Rejection }
 import ./state { State, database }
@@ -30,9 +29,9 @@ pub const options: listener.Options = listener.Options {
 }
 
 // What the operator supplied at startup.
-pub data Setup { tokens: config.Tokens, folding: Folding }
+pub data Setup { logins: Logins, folding: Folding }
 
-type Session { socket: net.ConnId, is_feed_reader: Bool = false }
+type Session { socket: net.ConnId, caller: Caller = :stranger }
 
 pub fn handle_connection(edit connection: listener.Connection, setup: Setup) {
   // It answers the line that it last read, and sends that answer unchanged, or else a refusal.
@@ -73,7 +72,8 @@ pub fn handle_connection(edit connection: listener.Connection, setup: Setup) {
 
 // A client that's still sending may not be reading yet, and each side would wait for the other.
 fn Session.send(self, edit connection: listener.Connection, reply: Str) {
-  connection.send_while_reading(reply, if @is_feed_reader { max_batch_size } else { max_line_size })
+  max_unread = if @caller is :feed_reader { max_batch_size } else { max_line_size }
+  connection.send_while_reading(reply, max_unread)
 }
 
 // A stranger may be speaking another protocol, so its later lines mustn't run as commands.
@@ -100,9 +100,12 @@ fn respond(edit session: Session, line: [u8], setup: Setup) -> Text {
   }
 
   match protocol.parse(line) {
-    :login(token) => session.log_in(token, setup.tokens)
+    :login(token) => {
+      session.caller = setup.logins.check(session.socket, token)
+      "OK\n"
+    }
     :push(push) => {
-      if not session.is_feed_reader { fail Rejection.login }
+      if session.caller is not :feed_reader { fail Rejection.login }
       save(push, setup.folding)
     }
     :stories(skip) => page(listing.list_stories(database.state(), skip, Clock.now()))
@@ -120,16 +123,6 @@ fn page(take lines: List<Text>) -> Text {
 
 spec fn is_page_of(reply: Str, lines: [Text]) -> Bool {
   lines.is_empty() or reply.ends_with("\n" + lines.join("\n") + "\n")
-}
-
-fn Session.log_in(edit self, token: Str, tokens: config.Tokens) -> Text {
-  match auth_throttle.verify_token_text(@socket, token, tokens) {
-    :valid(_) => @is_feed_reader = true
-    :invalid => fail Rejection.token
-    :try_later => fail Rejection.throttled
-  }
-
-  "OK\n"
 }
 
 fn save(push: Push, folding: Folding) -> Text {

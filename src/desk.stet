@@ -1,8 +1,14 @@
-// The background task that keeps the stories up to date, and removes what has expired.
+// The background task that keeps the stories up to date, makes editors' edits, and removes what has
+// expired. It does one at a time, so a review and an edit never work from the same stories.
 import cores
+import error
 import tasks
+import server/mailbox
 import server/rules
+import ./edits { Edit, Outcome }
 import ./folding { Folding }
+import ./login { Editor }
+import ./rejection { Rejection }
 import ./review { Cache, review }
 import ./state { database }
 
@@ -26,15 +32,22 @@ pub fn are_stories_stale() -> Bool {
 
 // Runs until the server shuts down. Whatever a round fails to do, the next one finds to do again.
 pub fn run(folding: Folding) {
-  var cache = Cache()
+  var cache = Cache(), waiting: (mailbox.Ticket, Order)? = none
   loop {
     remove_expired() catch e { Log.line("can't remove old headlines: {e}") }
-    cache = tasks.isolated(() => review_and_save(cache, folding)) catch e {
+    reviewed: Cache? = tasks.isolated(() => review_and_save(cache, folding)) catch e {
       Log.line("can't bring the stories up to date: {e}")
-      Cache()
+      none
     }
 
-    if tasks.sleep(pause_between_reviews) is not :woke { return }
+    // An edit comes straight after a review, so that it goes by the latest copies and peaks.
+    if waiting is some((ticket, order)) {
+      Edits.reply(ticket, if reviewed is none { :refused(:edit_down) } else { answer(order) })
+    }
+
+    cache = reviewed else Cache()
+    waiting = tasks.limit_waits(pause_between_reviews, () => mailbox.receive(Edits))
+    if tasks.is_canceled() { return }
   }
 }
 
@@ -60,4 +73,47 @@ fn remove_expired() {
       state.remove_expired(tx.now)
     })
   }
+}
+
+// ## Edits
+
+pub data Order { editor: Editor, request: Edit }
+pub type Answer = made(Outcome) | refused(Rejection)
+
+pub shared port Edits = mailbox.Mailbox<Order, Answer>
+
+// Returns once the edit is on disk.
+pub fn submit(editor: Editor, request: Edit) -> Outcome {
+  match mailbox.call(Edits, Order { editor, request }) catch _ { fail Rejection.edit_down } {
+    :made(outcome) => outcome
+    :refused(reason) => fail reason
+  }
+}
+
+fn answer(order: Order) -> Answer {
+  Answer.made(tasks.isolated(() => edit_and_save(order))) catch e {
+    match e {
+      Rejection(reason) => return :refused(reason)
+      error.Error(failure) => Log.line("can't save an edit: {failure}")
+      tasks.StopReport(report) => Log.line("can't make an edit: {report}")
+    }
+
+    :refused(:edit_down)
+  }
+}
+
+fn edit_and_save(order: Order) -> Outcome {
+  state = database.state()
+  now = Clock.now()
+  (update, outcome) = cores.compute(() => edits.plan(state, order.request, order.editor.name, now))
+    else fail Rejection.edit_down
+
+  // An earlier change may have been saved after it reported a failure. So even an edit that changes
+  // nothing has to check that it saw the latest stories.
+  database.change(rules.no_caller(), (latest, _) => {
+    if latest.revision != update.revision { fail Rejection.edit_down }
+    if latest.is_changed_by(update) { latest.apply(update) }
+  })
+
+  outcome
 }

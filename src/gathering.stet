@@ -353,11 +353,7 @@ fn Gathering.merge(edit self, into: StoryId, from: StoryId) {
   }
 
   spec refiled = self
-  edit story = @stories.open[into]
-  story.began = min(story.began, absorbed.began)
-  story.last_rise = max(story.last_rise, absorbed.last_rise)
-  story.peak_pace = max(story.peak_pace, absorbed.peak_pace)
-  story.absorbed += [from] + absorbed.absorbed
+  @stories.open[into].absorb(from, absorbed)
 
   prove every at, filing in @stories.filed {
     filing == if (old @stories).filed[at] == from { some(into) } else { (old @stories).filed[at] }
@@ -409,6 +405,9 @@ fn Gathering.measure(edit self, id: StoryId) {
   story.last_rise = last_rise
   story.pace = pace
   story.peak_pace = max(story.peak_pace, busiest)
+  if story.peak_when_dismissed is some(peak) and pace >= 2 * peak {
+    story.peak_when_dismissed = none
+  }
 }
 
 // A story is rising while one of its phrases is bursting among its own headlines.

@@ -14,12 +14,15 @@ const phrases_shown = 10
 const dubai_offset_minutes = 4 * 60  // There's no summer time.
 
 // Breaking stories come first, then developing, fading and over, each with the busiest first.
+// Dismissed ones follow, in the same order.
 pub fn list_stories(state: State, skip: Size, now: Moment) -> List<Text> {
   claim every line in result { quotes_exactly(line, state) }
 
   stories = state.stories_risen_after(now - listed_for)
     .map(((id, saved)) => (id, as_of(state, id, saved, now)))
-    .sorted_by(((id, story)) => { (Int(story.status(now)), -story.pace, -story.peak_pace, -id) })
+    .sorted_by(((id, story)) => {
+      (story.is_dismissed(), Int(story.status(now)), -story.pace, -story.peak_pace, -id)
+    })
 
   var lines: List<Text> = ["history {state.history_days.with_noun("day", "days")}"]
   rest = stories[min(skip, stories.size)..]
@@ -41,6 +44,9 @@ pub fn show_story(state: State, number: StoryId, skip: Size, now: Moment) -> Lis
   story = as_of(state, id, saved, now)
   var lines = summary(state, id, story, now)
   lines.push("  noticed {local_time(story.noticed)}")
+  if story.edited is some(edited) {
+    lines.push("  edited {local_time(edited.time)} {edited.editor} {edited.kind.command}")
+  }
 
   filings =
     state.filings.all_with_key(it => it.story, id).limit(skip + headlines_per_page + 1).to_list()
@@ -69,9 +75,10 @@ fn summary(state: State, id: StoryId, story: Story, now: Moment) -> List<Text> {
   claim every line in result { quotes_exactly(line, state) }
 
   first = first_to_carry(state, id)
+  status = if story.is_dismissed() { "dismissed" } else { story.status(now).name }
   counts = "headlines {state.filings.count_by(it => it.story, id)}"
   [
-    "story {id} {story.status(now).name} began {local_time(story.began)} {pace(story, now)} {counts}",
+    "story {id} {status} began {local_time(story.began)} {pace(story, now)} {counts}",
     "  phrases {main_phrases(story).join(", ")}",
     "  first {quote(state.filed_headline(first))}",
   ]
@@ -102,6 +109,7 @@ spec fn quotes_exactly(line: Str, state: State) -> Bool {
     or line.starts_with("story ")
     or line.starts_with("  phrases ")
     or line.starts_with("  noticed ")
+    or line.starts_with("  edited ")
     or line.starts_with("more ")
     or any key: HeadlineKey {
       state.headlines.row(key) is some(headline)

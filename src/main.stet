@@ -9,6 +9,7 @@ import settings
 import system
 import tasks
 import server/listener
+import server/mailbox
 import server/saved_state
 import ./desk
 import ./folding { Folding, Tables }
@@ -49,7 +50,8 @@ fn main() {
 
   data: Path = options.data?.path() else "data"
   with saved_state.Store = database.open_in(data, saved_state.Options {}),
-      desk.Reviews = desk.ReviewLog {} {
+      desk.Reviews = desk.ReviewLog {},
+      desk.Edits = mailbox.new() {
     database.upkeep().run(() => run_listener(options.listen, setup))
   }
 }

@@ -9,10 +9,10 @@ import ./samples
 
 with scenarios
 
-const token = "0123456789abcdef0123"
-const editor_token = "fedcba9876543210fedc"
+pub const token = "0123456789abcdef0123"
+pub const editor_token = "fedcba9876543210fedc"
 
-fn with_server(scenario: fn()) {
+pub fn with_server(scenario: fn()) {
   scenarios.run(
     main,
     settings: [
@@ -30,14 +30,14 @@ fn with_server(scenario: fn()) {
 
 // Sends a request on the named connection, which stays open. Returns the reply without its last
 // line ending, or nothing if there was no reply.
-fn send(connection: Str, request: Str) -> Text {
+pub fn send(connection: Str, request: Str) -> Text {
   write_bytes(connection, "{request}\n", 10s).bytes().utf8_lossy().trim_suffix("\n")
 }
 
-fn now() -> Moment { Moment.from_ms(checkpoint().at) }
+pub fn now() -> Moment { Moment.from_ms(checkpoint().at) }
 
 // Logs in and pushes an item, and returns the reply to the push.
-fn push(connection: Str, published: Moment, item: Str) -> Text {
+pub fn push(connection: Str, published: Moment, item: Str) -> Text {
   _ = send(connection, "LOGIN {token}")
   send(connection, "PUSH {published} {item}")
 }

@@ -1,5 +1,6 @@
 // Parses a line into a request. README.md lists the commands.
 import time
+import ./edits { Edit }
 import ./headline { HeadlineText, OutletName }
 import ./rejection { Rejection }
 import ./story { StoryId }
@@ -11,6 +12,7 @@ pub type Request =
   | push(Push)
   | stories(skip: Size)
   | story(id: StoryId, skip: Size)
+  | editing(Edit)
 
 pub fn parse(line: [u8]) -> Request {
   claim if succeeds {
@@ -31,6 +33,8 @@ pub fn parse(line: [u8]) -> Request {
       [id, skip] if id >= 1 => :story(id, skip)
       else => fail Rejection.usage
     }
+    "DISMISS" => :editing(:dismiss(story_number(arguments)))
+    "RESTORE" => :editing(:restore(story_number(arguments)))
     else => fail Rejection.unknown
   }
 }
@@ -49,6 +53,11 @@ fn numbers(arguments: [u8]?) -> List<Size> {
   (arguments else return []).words().map(word => {
     Size.of(word.parse_digits(10) else fail Rejection.usage) else fail Rejection.usage
   })
+}
+
+fn story_number(arguments: [u8]?) -> StoryId {
+  [number] = numbers(arguments) else fail Rejection.usage
+  StoryId.of(number) else fail Rejection.usage
 }
 
 // Reads "TIME OUTLET | HEADLINE".

@@ -14,6 +14,10 @@ test "a malformed request is told why" {
     ("PUSH", :usage),
     ("STORY", :usage),
     ("STORY 0", :usage),
+    ("DISMISS", :usage),
+    ("DISMISS 0", :usage),
+    ("RESTORE 1 2", :usage),
+    ("RESTORE one", :usage),
     ("STORIES -1", :usage),
     ("STORIES 1 2", :usage),
     ("STORIES 99999999999999999999", :usage),

@@ -26,6 +26,13 @@ pub type Role =
 
 pub type StoryId = Int where it >= 1
 
+pub table EditKind | command: Str {
+  dismiss          | "DISMISS"
+  restore          | "RESTORE"
+}
+
+pub data Edited { time: Moment, editor: Text, kind: EditKind }
+
 pub data Story {
   phrases: Map<Text, Role>,
   noticed: Moment,
@@ -33,7 +40,23 @@ pub data Story {
   last_rise: Moment,  // when the latest voice joined a burst of one of its phrases
   pace: Size = 0,
   peak_pace: Size = 0,
-  absorbed: List<StoryId> = [],  // the stories that turned out to be this one
+  absorbed: List<StoryId> = [],       // the stories that turned out to be this one
+  edited: Edited? = none,             // the latest edit that made or changed it
+  peak_when_dismissed: Size? = none,  // This is none unless it's dismissed now.
+}
+
+pub fn Story.is_dismissed(self) -> Bool { @peak_when_dismissed is not none }
+
+// Takes on all but the phrases of a story that turned out to be this one.
+pub fn Story.absorb(edit self, id: StoryId, other: Story) {
+  @began = min(@began, other.began)
+  @last_rise = max(@last_rise, other.last_rise)
+  @peak_pace = max(@peak_pace, other.peak_pace)
+  @absorbed += [id] + other.absorbed
+  @peak_when_dismissed = none
+  if other.edited is some(theirs) and theirs.time >= (@edited?.time else theirs.time) {
+    @edited = theirs
+  }
 }
 
 pub type Status = breaking | developing | fading | over

@@ -5,10 +5,11 @@ import server/listener
 import server/rules
 import server/saved_state
 import ./desk
+import ./edits { Edit }
 import ./folding { Folding }
 import ./headline { Headline, Timing }
 import ./listing
-import ./login { Caller, Logins }
+import ./login { Caller, Editor, Logins }
 import ./protocol { Push, is_push_of }
 import ./rejection { Rejection }
 import ./state { State, database }
@@ -77,12 +78,14 @@ fn Session.send(self, edit connection: listener.Connection, reply: Str) {
 }
 
 // A stranger may be speaking another protocol, so its later lines mustn't run as commands.
-fn ends_connection(reason: Rejection) -> Bool { reason is :unknown | :token | :throttled | :down }
+fn ends_connection(reason: Rejection) -> Bool {
+  reason is :unknown | :token | :throttled | :down | :edit_down
+}
 
 // The protocol has no message for the end of a connection.
 pub fn send_goodbye(_socket: net.Conn, _reason: listener.EndReason) {}
 
-fn error_line(reason: Rejection) -> Text { "ERR {reason.name} - {reason.advice}\n" }
+fn error_line(reason: Rejection) -> Text { "ERR {reason.word()} - {reason.advice}\n" }
 
 fn respond(edit session: Session, line: [u8], setup: Setup) -> Text {
   claim before State.add_headline(_, headline, _) {
@@ -110,6 +113,10 @@ fn respond(edit session: Session, line: [u8], setup: Setup) -> Text {
     }
     :stories(skip) => page(listing.list_stories(database.state(), skip, Clock.now()))
     :story(id, skip) => page(listing.show_story(database.state(), id, skip, Clock.now()))
+    :editing(request) => {
+      :editor(editor) = session.caller else fail Rejection.not_editor
+      make_edit(editor, request)
+    }
   }
 }
 
@@ -123,6 +130,12 @@ fn page(take lines: List<Text>) -> Text {
 
 spec fn is_page_of(reply: Str, lines: [Text]) -> Bool {
   lines.is_empty() or reply.ends_with("\n" + lines.join("\n") + "\n")
+}
+
+fn make_edit(editor: Editor, request: Edit) -> Text {
+  match desk.submit(editor, request) {
+    :story(id) => "OK story {id}\n"
+  }
 }
 
 fn save(push: Push, folding: Folding) -> Text {

@@ -71,15 +71,15 @@ test "an edit needs an editor's login, and a refusal leaves the connection open"
     at(12)
     arrive(japan_three)
     page = send("reader", "STORY 1")
-    for request in ["DISMISS 1", "RESTORE 1"] {
+    for request in ["DISMISS 1", "RESTORE 1", "JOIN 1 1"] {
       expect send("stranger", request) == "ERR login - an editor has to send LOGIN first"
       expect send("feed", request).starts_with("ERR login")
     }
 
     expect send("editor", "LOGIN {editor_token}") == "OK"
     expect send("editor", "PUSH {now()} WAM | Rain").starts_with("ERR login")
-    expect send("editor", "DISMISS 9").starts_with("ERR missing")
-    expect send("editor", "DISMISS").starts_with("ERR usage")
+    expect send("editor", "JOIN 1 9").starts_with("ERR missing")
+    expect send("editor", "JOIN 1").starts_with("ERR usage")
 
     // A new connection wouldn't be logged in.
     expect send("editor", "RESTORE 1") == "OK story 1"
@@ -87,6 +87,85 @@ test "an edit needs an editor's login, and a refusal leaves the connection open"
 
     expect send("editor", "LOGIN {token}") == "OK"
     expect send("editor", "DISMISS 1").starts_with("ERR login")
+  })
+}
+
+// ## Joining
+
+test "one event in two languages is joined into one story, with one first" {
+  with_server(() => {
+    for (minute, dated, item) in [
+      (1, 1, "Gulf News | Tanker seized off Oman"),
+      (2, 2, "The National | Navy shadows tanker off Oman"),
+      (3, 3, "Al Jazeera English | Crew safe on tanker off Oman"),
+      (4, 0, "البيان | احتجاز ناقلة نفط قبالة عمان"),
+      (5, 5, "الجزيرة | البحرية تراقب ناقلة نفط قبالة عمان"),
+      (6, 6, "الاتحاد | طاقم ناقلة نفط بخير قبالة عمان"),
+    ] {
+      at(12, minute)
+      arrive([item], clock(12, dated))
+    }
+
+    expect headings().size == 2
+
+    at(12, 7)
+    expect edit_and_wait("JOIN 2 1") == "OK story 1"
+    expect headings() == ["story 1 breaking began 12:00 pace 5 peak 5 headlines 6"]
+    expect line_of(1, "first") == "12:00 البيان | احتجاز ناقلة نفط قبالة عمان"
+    expect read("STORY 2") == read("STORY 1") and line_of(2, "edited") == "12:07 desk JOIN"
+
+    at(12, 8)
+    arrive(["D | Owner appeals for tanker", "E | مالك ناقلة نفط يناشد"])
+    expect headings() == ["story 1 breaking began 12:00 pace 7 peak 7 headlines 8"]
+    expect edit_and_wait("JOIN 1 2") == "OK story 1"
+    expect line_of(1, "edited") == "12:07 desk JOIN"
+  })
+}
+
+// These make 59 phrases.
+fn thirty_words() -> Text { List.filled_by(30, i => "w{i + 1}").join(" ") }
+
+test "a joined story keeps the phrases of both, even beyond 40" {
+  with_server(() => {
+    at(12)
+    arrive(said(3, thirty_words()))
+    at(12, 1)
+    arrive(said(3, "Marina tower", "M"))
+    at(12, 2)
+    expect edit_and_wait("JOIN 1 2") == "OK story 1"
+
+    at(12, 3)
+    arrive(["D | Marina tower reopens"])
+    expect headings() == ["story 1 breaking began 12:00 pace 7 peak 7 headlines 7"]
+  })
+}
+
+test "a joined story keeps its phrases when it's merged into one that's full" {
+  with_server(() => {
+    at(12)
+    arrive(said(3, thirty_words()))
+    arrive(said(3, "Marina tower", "M") + said(3, "Beach road", "P"))
+    expect ask("JOIN 2 3") == "OK story 2"
+
+    arrive(said(3, "{thirty_words()} Marina tower", "Q"))
+    arrive(["D | Beach road reopens"])
+    expect headings() == ["story 1 breaking began 12:00 pace 13 peak 13 headlines 13"]
+  })
+}
+
+test "a join brings a dismissed story back, and one that's dismissed at once stays so" {
+  dismissed = each(1, 2)
+  with_server(() => {
+    at(12)
+    arrive(japan_three + said(3, "Lottery winner"))
+    expect ask("DISMISS {dismissed}") == "OK story {dismissed}"
+    expect ask("JOIN 1 2") == "OK story 1"
+    expect line_of(1, "story")?.starts_with("1 breaking ") == true
+
+    // Its pace is now twice the peak of either half.
+    expect edit_and_wait("DISMISS 2") == "OK story 1"
+    expect edit_and_wait("JOIN 1 2") == "OK story 1"
+    expect headings() == ["story 1 dismissed began 12:00 pace 6 peak 6 headlines 6"]
   })
 }
 
@@ -156,10 +235,11 @@ test "a story that's over can't be edited, and still shows that it was dismissed
     expect ask("DISMISS 2") == "OK story 2"
 
     at(18)
-    for request in ["DISMISS 1", "RESTORE 1", "DISMISS 2", "RESTORE 2"] {
+    for request in ["DISMISS 1", "RESTORE 1", "DISMISS 2", "RESTORE 2", "JOIN 1 2", "JOIN 2 2"] {
       expect ask(request) == "ERR over"
     }
 
+    expect ask("JOIN 1 9") == "ERR missing" and ask("DISMISS 9") == "ERR missing"
     expect headings() == [
       "story 1 over began 12:00 pace 0 peak 3 headlines 3",
       "story 2 dismissed began 12:00 pace 0 peak 3 headlines 3",

@@ -3,7 +3,7 @@ import ./rejection { Rejection }
 import ./state { Corrections, State, Update }
 import ./story { Edited, Story, StoryId }
 
-pub type Edit = dismiss(StoryId) | restore(StoryId)
+pub type Edit = join(StoryId, StoryId) | dismiss(StoryId) | restore(StoryId)
 
 // What the editor is told.
 pub type Outcome = story(StoryId)
@@ -11,6 +11,7 @@ pub type Outcome = story(StoryId)
 // `editor` is the name that pages show.
 pub fn plan(state: State, request: Edit, editor: Str, now: Moment) -> (Update, Outcome) {
   match request {
+    :join(one, other) => join(state, one, other, Edited { time: now, editor, kind: :join })
     :dismiss(number) => dismiss(state, number, Edited { time: now, editor, kind: :dismiss })
     :restore(number) => restore(state, number, Edited { time: now, editor, kind: :restore })
   }
@@ -31,6 +32,22 @@ fn update_of(state: State, stories: List<(StoryId, Story)>) -> Update {
     stories: Map.of_pairs(stories),
     filings: [],
   }
+}
+
+// ## Joining
+
+// The next review measures the joined story, as it does a merged one.
+fn join(state: State, one: StoryId, other: StoryId, edited: Edited) -> (Update, Outcome) {
+  ids = [one, other].map(number => state.find_story(number)?.0 else fail Rejection.missing)
+  (into, kept) = open_story(state, min(ids[0], ids[1]), edited.time)
+  (from, absorbed) = open_story(state, max(ids[0], ids[1]), edited.time)
+  if into == from { return (update_of(state, []), :story(into)) }
+
+  var joined = kept
+  joined.absorb(from, absorbed)
+  for phrase, role in absorbed.phrases { joined.keep_phrase(phrase, role) }
+
+  (update_of(state, [(into, Story { ..joined, is_joined: true, edited })]), :story(into))
 }
 
 // ## Dismissing and restoring

@@ -221,7 +221,13 @@ fn Gathering.follow(edit self, id: StoryId) {
 }
 
 // Returns whether the story gained anything. A phrase's role can get stronger, but never weaker.
-fn Gathering.add_phrase(edit self, id: StoryId, phrase: Str, role: Role) -> Bool {
+fn Gathering.add_phrase(
+  edit self,
+  id: StoryId,
+  phrase: Str,
+  role: Role,
+  is_limited: Bool = true,
+) -> Bool {
   claim @differs_only_in_phrases(old self)
   claim if (old self).is_sound() { @is_sound() }
 
@@ -229,7 +235,7 @@ fn Gathering.add_phrase(edit self, id: StoryId, phrase: Str, role: Role) -> Bool
   if phrases.get(phrase) is some(old_role) {
     if Int(role) >= Int(old_role) { return false }
   } else {
-    if phrases.size >= max_phrases_per_story { return false }
+    if is_limited and phrases.size >= max_phrases_per_story { return false }
     @by_phrase.get_or_insert(phrase, []).push(id)
   }
 
@@ -341,7 +347,9 @@ fn Gathering.merge(edit self, into: StoryId, from: StoryId) {
     invariant @differs_only_in_phrases(removed)
 
     @by_phrase[phrase].retain(id => id != from)
-    _ = @add_phrase(into, phrase, role)
+
+    // Otherwise a merge could undo a JOIN, by dropping all the phrases of one of its halves.
+    _ = @add_phrase(into, phrase, role, is_limited: not absorbed.is_joined)
   }
 
   moved = @members.swap_remove(from) else []

@@ -33,6 +33,10 @@ pub fn parse(line: [u8]) -> Request {
       [id, skip] if id >= 1 => :story(id, skip)
       else => fail Rejection.usage
     }
+    "JOIN" => match numbers(arguments)[..] {
+      [one, other] if one >= 1 and other >= 1 => :editing(:join(one, other))
+      else => fail Rejection.usage
+    }
     "DISMISS" => :editing(:dismiss(story_number(arguments)))
     "RESTORE" => :editing(:restore(story_number(arguments)))
     else => fail Rejection.unknown

@@ -14,6 +14,9 @@ test "a malformed request is told why" {
     ("PUSH", :usage),
     ("STORY", :usage),
     ("STORY 0", :usage),
+    ("JOIN 1", :usage),
+    ("JOIN 1 0", :usage),
+    ("JOIN 1 2 3", :usage),
     ("DISMISS", :usage),
     ("DISMISS 0", :usage),
     ("RESTORE 1 2", :usage),

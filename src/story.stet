@@ -27,6 +27,7 @@ pub type Role =
 pub type StoryId = Int where it >= 1
 
 pub table EditKind | command: Str {
+  join             | "JOIN"
   dismiss          | "DISMISS"
   restore          | "RESTORE"
 }
@@ -43,9 +44,16 @@ pub data Story {
   absorbed: List<StoryId> = [],       // the stories that turned out to be this one
   edited: Edited? = none,             // the latest edit that made or changed it
   peak_when_dismissed: Size? = none,  // This is none unless it's dismissed now.
+  is_joined: Bool = false,            // whether an editor joined any of the stories that make it up
 }
 
 pub fn Story.is_dismissed(self) -> Bool { @peak_when_dismissed is not none }
+
+// A phrase's role can get stronger, but never weaker.
+pub fn Story.keep_phrase(edit self, phrase: Str, role: Role) {
+  edit kept = @phrases.get_or_insert(phrase, role)
+  if Int(role) < Int(kept) { kept = role }
+}
 
 // Takes on all but the phrases of a story that turned out to be this one.
 pub fn Story.absorb(edit self, id: StoryId, other: Story) {
@@ -54,6 +62,7 @@ pub fn Story.absorb(edit self, id: StoryId, other: Story) {
   @peak_pace = max(@peak_pace, other.peak_pace)
   @absorbed += [id] + other.absorbed
   @peak_when_dismissed = none
+  @is_joined = @is_joined or other.is_joined
   if other.edited is some(theirs) and theirs.time >= (@edited?.time else theirs.time) {
     @edited = theirs
   }

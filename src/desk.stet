@@ -42,7 +42,10 @@ pub fn run(folding: Folding) {
 
     // An edit comes straight after a review, so that it goes by the latest copies and peaks.
     if waiting is some((ticket, order)) {
-      Edits.reply(ticket, if reviewed is none { :refused(:edit_down) } else { answer(order) })
+      Edits.reply(
+        ticket,
+        if reviewed is none { :refused(:edit_down) } else { answer(order, folding) },
+      )
     }
 
     cache = reviewed else Cache()
@@ -90,8 +93,8 @@ pub fn submit(editor: Editor, request: Edit) -> Outcome {
   }
 }
 
-fn answer(order: Order) -> Answer {
-  Answer.made(tasks.isolated(() => edit_and_save(order))) catch e {
+fn answer(order: Order, folding: Folding) -> Answer {
+  Answer.made(tasks.isolated(() => edit_and_save(order, folding))) catch e {
     match e {
       Rejection(reason) => return :refused(reason)
       error.Error(failure) => Log.line("can't save an edit: {failure}")
@@ -102,11 +105,12 @@ fn answer(order: Order) -> Answer {
   }
 }
 
-fn edit_and_save(order: Order) -> Outcome {
+fn edit_and_save(order: Order, folding: Folding) -> Outcome {
   state = database.state()
   now = Clock.now()
-  (update, outcome) = cores.compute(() => edits.plan(state, order.request, order.editor.name, now))
-    else fail Rejection.edit_down
+  (update, outcome) = cores.compute(
+    () => edits.plan(state, order.request, order.editor.name, folding, now)
+  ) else fail Rejection.edit_down
 
   // An earlier change may have been saved after it reported a failure. So even an edit that changes
   // nothing has to check that it saw the latest stories.

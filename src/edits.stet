@@ -1,5 +1,8 @@
 // Works out what an editor's edit changes. As with a review, that's an Update to the saved State.
+import ./bar { Bar }
+import ./folding { Folding }
 import ./rejection { Rejection }
+import ./report { Report }
 import ./state { Corrections, State, Update }
 import ./story { Edited, Story, StoryId }
 
@@ -9,9 +12,15 @@ pub type Edit = join(StoryId, StoryId) | dismiss(StoryId) | restore(StoryId)
 pub type Outcome = story(StoryId)
 
 // `editor` is the name that pages show.
-pub fn plan(state: State, request: Edit, editor: Str, now: Moment) -> (Update, Outcome) {
+pub fn plan(
+  state: State,
+  request: Edit,
+  editor: Str,
+  folding: Folding,
+  now: Moment,
+) -> (Update, Outcome) {
   match request {
-    :join(one, other) => join(state, one, other, Edited { time: now, editor, kind: :join })
+    :join(one, other) => join(state, one, other, folding, Edited { time: now, editor, kind: :join })
     :dismiss(number) => dismiss(state, number, Edited { time: now, editor, kind: :dismiss })
     :restore(number) => restore(state, number, Edited { time: now, editor, kind: :restore })
   }
@@ -37,7 +46,13 @@ fn update_of(state: State, stories: List<(StoryId, Story)>) -> Update {
 // ## Joining
 
 // The next review measures the joined story, as it does a merged one.
-fn join(state: State, one: StoryId, other: StoryId, edited: Edited) -> (Update, Outcome) {
+fn join(
+  state: State,
+  one: StoryId,
+  other: StoryId,
+  folding: Folding,
+  edited: Edited,
+) -> (Update, Outcome) {
   ids = [one, other].map(number => state.find_story(number)?.0 else fail Rejection.missing)
   (into, kept) = open_story(state, min(ids[0], ids[1]), edited.time)
   (from, absorbed) = open_story(state, max(ids[0], ids[1]), edited.time)
@@ -47,7 +62,23 @@ fn join(state: State, one: StoryId, other: StoryId, edited: Edited) -> (Update, 
   joined.absorb(from, absorbed)
   for phrase, role in absorbed.phrases { joined.keep_phrase(phrase, role) }
 
-  (update_of(state, [(into, Story { ..joined, is_joined: true, edited })]), :story(into))
+  joined.bars = bars_left(state, kept, from, folding) + bars_left(state, absorbed, into, folding)
+  joined.is_joined = true
+  joined.edited = edited
+  (update_of(state, [(into, joined)]), :story(into))
+}
+
+// Returns the story's bars, without those whose phrases the other story's headlines bring in.
+fn bars_left(state: State, story: Story, other: StoryId, folding: Folding) -> List<Bar> {
+  var bars = story.with_bars_folded(folding).bars
+  for key in state.filings.all_with_key(it => it.story, other).keys() {
+    if bars.is_empty() { break }
+    report = Report(state.filed_headline(key), folding)
+    phrases = report.phrases()
+    bars.retain(bar => not phrases.has(bar.phrase))
+  }
+
+  bars
 }
 
 // ## Dismissing and restoring

@@ -1,6 +1,7 @@
 // Gathers the phrases that rise together into stories, and files each headline under one of them.
 part proofs/gathering
 
+import ./bar { Bar, is_barred }
 import ./bursts { Burst, burst_among, make_a_burst, min_voices, window }
 import ./report { is_pair }
 import ./story { Role, Story, StoryId, pace_span }
@@ -27,8 +28,15 @@ type Gathering {
   start: ProofOnly<Stories>,  // as they were given to `gather`
 }
 
-// Brings the stories up to date with the timeline.
-pub fn gather(timeline: Timeline, usual: Usual, take stories: Stories, now: Moment) -> Stories {
+// Brings the stories up to date with the timeline. `has_older_barred` says whether a story has a
+// headline from before the timeline with any of those phrases.
+pub fn gather(
+  timeline: Timeline,
+  usual: Usual,
+  take stories: Stories,
+  now: Moment,
+  has_older_barred: fn(StoryId, [Bar]) -> Bool,
+) -> Stories {
   require stories.filed.size == timeline.reports.size
   require stories.has_next_id_free()
 
@@ -66,7 +74,7 @@ pub fn gather(timeline: Timeline, usual: Usual, take stories: Stories, now: Mome
 
   for burst in found { gathering.try_to_open(burst) }
 
-  for id in gathering.stories.open.keys() { gathering.try_to_merge(id) }
+  for id in gathering.stories.open.keys() { gathering.try_to_merge(id, has_older_barred) }
 
   gathering.file(last_day)
   for id in gathering.stories.open.keys() { gathering.measure(id) }
@@ -316,7 +324,7 @@ fn Gathering.open(edit self, seed: Burst, companions: [(Text, Role)]) {
 
 // The first headlines about an event may have so little in common that they open two stories. Those
 // become one when at least half of the voices in one are clearly about the other too.
-fn Gathering.try_to_merge(edit self, id: StoryId) {
+fn Gathering.try_to_merge(edit self, id: StoryId, has_older_barred: fn(StoryId, [Bar]) -> Bool) {
   proved require @is_sound()
   claim @is_sound() and @has_inputs_of(old self)
 
@@ -332,8 +340,31 @@ fn Gathering.try_to_merge(edit self, id: StoryId) {
     }
   }
 
-  (count, other) = votes.map((story, votes_for) => (votes_for, story)).max() else return
-  if count >= min_voices and count * 2 >= voices.size { @merge(min(id, other), max(id, other)) }
+  matches = votes.filter((other, count) => {
+    count >= min_voices
+      and count * 2 >= voices.size
+      and not @is_barred_from(id, other, has_older_barred)
+      and not @is_barred_from(other, id, has_older_barred)
+  })
+
+  (_, other) = matches.map((story, count) => (count, story)).max() else return
+  @merge(min(id, other), max(id, other))
+}
+
+// Whether any of the story's headlines has a phrase that's barred from the other story.
+fn Gathering.is_barred_from(
+  self,
+  id: StoryId,
+  other: StoryId,
+  has_older_barred: fn(StoryId, [Bar]) -> Bool,
+) -> Bool {
+  bars = @stories.open[other].bars
+  if bars.is_empty() { return false }
+
+  // A story that has just been absorbed is still saved under its own number.
+  (@members.get(id) else []).any(at => is_barred(@timeline.reports[at], bars))
+    or has_older_barred(id, bars)
+    or @stories.open[id].absorbed.any(earlier => has_older_barred(earlier, bars))
 }
 
 fn Gathering.merge(edit self, into: StoryId, from: StoryId) {

@@ -11,7 +11,7 @@ fn stories_at(end: Moment, headlines: [Headline], usual: Usual) -> List<(Story, 
       .filter(item => item.timing.received <= now)
       .sorted_by(item => item.timing.appeared())
     stories.filed = arrived.map(item => stories.filed[try known.find(item)])
-    stories = gather(timeline_of(arrived), usual, stories, now)
+    stories = gather(timeline_of(arrived), usual, stories, now, (_, _) => false)
     known = arrived
   }
 

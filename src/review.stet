@@ -4,6 +4,7 @@
 // backlog adds to the usual rate of the hour in which it was published.
 part proofs/review
 
+import ./bar { Bar, is_barred }
 import ./bursts { Burst, make_a_burst }
 import ./folding { Folding }
 import ./gathering { Stories, continues, gather, horizon }
@@ -15,6 +16,8 @@ import ./usual { Span, Usual }
 import ./voices { Timeline, copy_span }
 
 // The headlines since the horizon, and those that they could be copies of.
+const recent_span = horizon + copy_span
+
 data Recent { keys: List<HeadlineKey> = [], timeline: Timeline = Timeline([]) }
 
 // Headlines are never edited, so the usual rates hold until a span moves or its count changes.
@@ -60,12 +63,18 @@ pub fn review(saved: State, cache: Cache, folding: Folding, now: Moment) -> (Upd
 
   filings = recent.keys.map(key => state.filings.get(key))
   before = Stories {
-    open: Map.of_pairs(state.stories_risen_after(now - over_after)),
+    open: Map.of(
+      state.stories_risen_after(now - over_after),
+      ((id, story)) => (id, story.with_bars_folded(folding)),
+    ),
     filed: filings.map(filing => filing?.story),
     next_id: state.next_story_id,
   }
 
-  after = gather(recent.timeline, history.usual, before, now)
+  after = gather(recent.timeline, history.usual, before, now, (id, bars) => {
+    has_older_barred(state, id, bars, folding, now)
+  })
+
   update = Update {
     revision: saved.revision,
     corrections,
@@ -82,6 +91,12 @@ pub fn review(saved: State, cache: Cache, folding: Folding, now: Moment) -> (Upd
   }
 
   (update, next_cache)
+}
+
+// A story that has run for days has headlines that aren't Recent, and a merge would move those too.
+fn has_older_barred(state: State, id: StoryId, bars: [Bar], folding: Folding, now: Moment) -> Bool {
+  keys = state.filings.all_with_key(it => it.story, id).before(now - recent_span).keys()
+  keys.any(key => is_barred(Report(state.filed_headline(key), folding), bars))
 }
 
 fn changed_filings(
@@ -104,7 +119,7 @@ fn changed_filings(
 fn read_recent(state: State, cached: Recent, folding: Folding, now: Moment) -> Recent {
   claim if cached.agrees_with(state, folding) { result.is_last_two_days_of(state, folding, now) }
 
-  since = now - (horizon + copy_span)
+  since = now - recent_span
   var keys = List<HeadlineKey>(), reports = List<Report>(), cached_at = 0
   for row in state.headlines.all().from(since) {
     invariant keys.size == reports.size

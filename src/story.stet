@@ -1,4 +1,6 @@
 // A story: which headlines belong to it, and how it's doing.
+import ./bar { Bar, is_barred }
+import ./folding { Folding }
 import ./report { Report, is_pair }
 
 // A story's pace is its number of voices in this long.
@@ -45,6 +47,11 @@ pub data Story {
   edited: Edited? = none,             // the latest edit that made or changed it
   peak_when_dismissed: Size? = none,  // This is none unless it's dismissed now.
   is_joined: Bool = false,            // whether an editor joined any of the stories that make it up
+  bars: List<Bar> = [],
+}
+
+pub fn Story.with_bars_folded(take self, folding: Folding) -> Story {
+  Story { ..self, bars: @bars.map(bar => Bar(bar.typed, folding)) }
 }
 
 pub fn Story.is_dismissed(self) -> Bool { @peak_when_dismissed is not none }
@@ -63,6 +70,7 @@ pub fn Story.absorb(edit self, id: StoryId, other: Story) {
   @absorbed += [id] + other.absorbed
   @peak_when_dismissed = none
   @is_joined = @is_joined or other.is_joined
+  @bars += other.bars
   if other.edited is some(theirs) and theirs.time >= (@edited?.time else theirs.time) {
     @edited = theirs
   }
@@ -112,12 +120,19 @@ pub fn Story.score(self, report: Report) -> (Int, Int)? {
     @shares_two_words_with(report)
   }
 
-  // Until then, one phrase is enough, unless it's only a supporting one.
-  claim if @began <= report.appeared() and report.appeared() - @last_rise < 2h {
+  // A barred phrase keeps a headline out, however well it fits.
+  claim if result is not none { not is_barred(report, @bars) }
+
+  // Otherwise one phrase is enough within those two hours, unless it's only a supporting one.
+  claim if @began <= report.appeared()
+      and report.appeared() - @last_rise < 2h
+      and not is_barred(report, @bars) {
     every phrase, role in @phrases {
       if role is not :supporting and report.has_phrase(phrase) { result is not none }
     }
   }
+
+  if is_barred(report, @bars) { return none }
 
   used = Set.of(report.phrases().filter(phrase => @phrases.has(phrase))).keys()
   if used is [only] and not is_pair(only) and @is_quiet_at(report.appeared()) { return none }

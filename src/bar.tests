@@ -5,6 +5,7 @@ import ./review { Cache, review }
 import ./samples { add_and_review, marina_fire, noon, sample_folding, save, sent }
 import ./state { Corrections, State, Update }
 import ./story { Story }
+import ./usual { Usual }
 
 fn add_bar(edit state: State, id: Int, typed: Str) {
   story = state.stories.get(id) else panic("there's no story")
@@ -121,6 +122,10 @@ test "a join lifts just the bars whose headlines it brings in" {
     add_bar(edit state, id, typed)
   }
 
-  save(edit state, edits.plan(state, :join(1, 2), "desk", sample_folding(), noon).0, noon)
+  save(
+    edit state,
+    edits.plan(state, :join(1, 2), "desk", sample_folding(), Usual([]), noon).0,
+    noon,
+  )
   expect state.stories.get(1)?.bars.map(bar => bar.phrase) == ["flats", "villas"]
 }

@@ -11,6 +11,7 @@ import ./login { Editor }
 import ./rejection { Rejection }
 import ./review { Cache, review }
 import ./state { database }
+import ./usual { Usual }
 
 const pause_between_reviews = 5s
 const stale_after = 1m
@@ -42,10 +43,8 @@ pub fn run(folding: Folding) {
 
     // An edit comes straight after a review, so that it goes by the latest copies and peaks.
     if waiting is some((ticket, order)) {
-      Edits.reply(
-        ticket,
-        if reviewed is none { :refused(:edit_down) } else { answer(order, folding) },
-      )
+      reply = reviewed.map(fresh => answer(order, folding, fresh.usual()))
+      Edits.reply(ticket, reply else :refused(:edit_down))
     }
 
     cache = reviewed else Cache()
@@ -93,8 +92,8 @@ pub fn submit(editor: Editor, request: Edit) -> Outcome {
   }
 }
 
-fn answer(order: Order, folding: Folding) -> Answer {
-  Answer.made(tasks.isolated(() => edit_and_save(order, folding))) catch e {
+fn answer(order: Order, folding: Folding, usual: Usual) -> Answer {
+  Answer.made(tasks.isolated(() => edit_and_save(order, folding, usual))) catch e {
     match e {
       Rejection(reason) => return :refused(reason)
       error.Error(failure) => Log.line("can't save an edit: {failure}")
@@ -105,11 +104,11 @@ fn answer(order: Order, folding: Folding) -> Answer {
   }
 }
 
-fn edit_and_save(order: Order, folding: Folding) -> Outcome {
+fn edit_and_save(order: Order, folding: Folding, usual: Usual) -> Outcome {
   state = database.state()
   now = Clock.now()
   (update, outcome) = cores.compute(
-    () => edits.plan(state, order.request, order.editor.name, folding, now)
+    () => edits.plan(state, order.request, order.editor.name, folding, usual, now)
   ) else fail Rejection.edit_down
 
   // An earlier change may have been saved after it reported a failure. So even an edit that changes

@@ -56,6 +56,13 @@ fn line_of(number: Int, word: Str) -> Text? {
   read("STORY {number}").filter_map(line => copy try line.strip_prefix("{word} ")).first()
 }
 
+// The outlet of each of the story's headlines, in order.
+fn outlets(number: Int) -> Text {
+  quotes = read("STORY {number}")
+    .filter(line => line.starts_with("original ") or line.starts_with("copy "))
+  quotes.map(line => copy line.words().list()[3]).join(" ")
+}
+
 fn restart() {
   power_loss()
   for connection in ["feed", "editor", "reader"] { close(connection) }
@@ -71,7 +78,7 @@ test "an edit needs an editor's login, and a refusal leaves the connection open"
     at(12)
     arrive(japan_three)
     page = send("reader", "STORY 1")
-    for request in ["DISMISS 1", "RESTORE 1", "JOIN 1 1"] {
+    for request in ["DISMISS 1", "RESTORE 1", "JOIN 1 1", "SPLIT 1 hits"] {
       expect send("stranger", request) == "ERR login - an editor has to send LOGIN first"
       expect send("feed", request).starts_with("ERR login")
     }
@@ -169,6 +176,125 @@ test "a join brings a dismissed story back, and one that's dismissed at once sta
   })
 }
 
+// ## Splitting
+
+test "two earthquakes are split, and each then gathers its own headlines" {
+  with_server(() => {
+    at(12)
+    arrive(japan_three)
+    at(13, 30)
+    arrive(said(6, "Fujairah earthquake"))
+    expect headings() == ["story 1 developing began 12:00 pace 6 peak 6 headlines 9"]
+
+    at(13, 31)
+    expect edit_and_wait("SPLIT 1 FUJAIRAH") == "OK story 2"
+    expect headings() == [
+      "story 2 breaking began 13:30 pace 6 peak 6 headlines 6",
+      "story 1 fading began 12:00 pace 0 peak 3 headlines 3",
+    ]
+    expect read("STORY 1")[3..5] == ["noticed 12:00", "edited 13:31 desk SPLIT"]
+    expect read("STORY 2")[3..5] == ["noticed 13:31", "edited 13:31 desk SPLIT"]
+    expect line_of(1, "phrases") == "earthquake, japan"
+    expect line_of(2, "phrases") == "fujairah earthquake"
+
+    at(13, 35)
+    arrive([
+      "D | Fujairah residents flee homes",
+      "F | Japan earthquake team flies to Fujairah",
+      "E | Japan earthquake toll rises",
+    ])
+    expect outlets(1) == "A B C E" and outlets(2) == "N1 N2 N3 N4 N5 N6 D F"
+
+    at(18)
+    expect edit_and_wait("JOIN 1 2") == "ERR over"
+    expect headings().map(line => copy line.cut_text(" began").0)
+      == ["story 2 fading", "story 1 over"]
+  })
+}
+
+test "a split survives a crash, and only a join undoes it" {
+  with_server(() => {
+    at(12)
+    arrive(said(3, "Marina tower fire"))
+    at(12, 5)
+    arrive(said(3, "Sharjah tower fire", "M"))
+    expect headings().size == 1 and outlets(1) == "N1 N2 N3 M1 M2 M3"
+
+    at(12, 6)
+    expect ask("SPLIT 1 الشارقة") == "OK story 2"
+    restart()
+    wait(30s)
+    expect outlets(1) == "N1 N2 N3" and outlets(2) == "M1 M2 M3"
+
+    at(12, 8)
+    arrive(["D | Marina tower fire crews sent to Sharjah", "E | Marina tower fire is out"])
+    expect outlets(1) == "N1 N2 N3 E" and outlets(2) == "M1 M2 M3 D"
+
+    at(12, 9)
+    expect edit_and_wait("JOIN 1 2") == "OK story 1"
+    at(12, 10)
+    arrive(["F | Sharjah tower fire is out"])
+    expect headings() == ["story 1 breaking began 12:00 pace 9 peak 9 headlines 9"]
+  })
+}
+
+test "a stray first headline is removed, and a split that's refused changes nothing" {
+  with_server(() => {
+    for (minute, item) in [
+      (-15, "A | Marina tower flats for sale"),
+      (0, "B | Fire breaks out in Marina tower"),
+      (2, "C | Marina tower evacuated as fire spreads"),
+      (4, "D | Crews battle Marina tower fire - Gulf News"),
+    ] {
+      at(12, minute)
+      arrive([item])
+    }
+
+    expect headings() == ["story 1 breaking began 11:45 pace 4 peak 4 headlines 4"]
+    expect line_of(1, "first") == "11:45 A | Marina tower flats for sale"
+
+    at(12, 5)
+    expect edit_and_wait("SPLIT 1 flats") == "OK removed 1"
+    expect headings() == ["story 1 breaking began 12:00 pace 3 peak 3 headlines 3"]
+    expect line_of(1, "first") == "12:00 B | Fire breaks out in Marina tower"
+
+    page = read("STORY 1")
+    at(12, 6)
+    for (phrase, word) in [
+      ("flats", "nothing"),
+      ("Gulf News", "nothing"),
+      ("evacuated", "thin"),
+      ("marina tower", "thin"),
+      ("the", "usage"),
+      ("marina tower fire", "usage"),
+    ] {
+      expect edit_and_wait("SPLIT 1 {phrase}") == "ERR {word}"
+      expect read("STORY 1") == page
+    }
+  })
+}
+
+test "a split makes no story of backlog, one outlet or one syndicated headline" {
+  with_server(() => {
+    at(12)
+    arrive(japan_three)
+    at(12, 5)
+    arrive(said(3, "Fujairah earthquake"), clock(11, 40))
+    at(12, 6)
+    arrive(["felt", "cuts power", "shuts port"].map(end => "D | Chile earthquake {end}")[..])
+    at(12, 7)
+    arrive(["E", "F", "G"].map(outlet => "{outlet} | Peru earthquake felt")[..])
+    expect headings() == ["story 1 breaking began 11:40 pace 5 peak 5 headlines 12"]
+
+    at(12, 8)
+    for place in ["Fujairah", "Chile", "Peru"] {
+      expect edit_and_wait("SPLIT 1 {place}") == "OK removed 3"
+    }
+
+    expect headings() == ["story 1 breaking began 12:00 pace 3 peak 3 headlines 3"]
+  })
+}
+
 // ## Dismissing and restoring
 
 test "a dismissed story is listed last and gathers its noise, until that doubles or it's restored" {
@@ -235,7 +361,9 @@ test "a story that's over can't be edited, and still shows that it was dismissed
     expect ask("DISMISS 2") == "OK story 2"
 
     at(18)
-    for request in ["DISMISS 1", "RESTORE 1", "DISMISS 2", "RESTORE 2", "JOIN 1 2", "JOIN 2 2"] {
+    for request in [
+      "DISMISS 1", "RESTORE 1", "DISMISS 2", "RESTORE 2", "JOIN 1 2", "JOIN 2 2", "SPLIT 2 winner",
+    ] {
       expect ask(request) == "ERR over"
     }
 

@@ -3,13 +3,19 @@ import ./bar { Bar }
 import ./folding { Folding }
 import ./rejection { Rejection }
 import ./report { Report }
-import ./state { Corrections, State, Update }
-import ./story { Edited, Story, StoryId }
+import ./standing { Voice }
+import ./state { Corrections, Filing, HeadlineKey, State, Update }
+import ./story { Edited, Role, Story, StoryId, is_word_of }
+import ./usual { Usual }
 
-pub type Edit = join(StoryId, StoryId) | dismiss(StoryId) | restore(StoryId)
+pub type Edit =
+  | join(StoryId, StoryId)
+  | split(StoryId, typed: Text)
+  | dismiss(StoryId)
+  | restore(StoryId)
 
 // What the editor is told.
-pub type Outcome = story(StoryId)
+pub type Outcome = story(StoryId) | removed(Size)
 
 // `editor` is the name that pages show.
 pub fn plan(
@@ -17,10 +23,13 @@ pub fn plan(
   request: Edit,
   editor: Str,
   folding: Folding,
+  usual: Usual,
   now: Moment,
 ) -> (Update, Outcome) {
   match request {
     :join(one, other) => join(state, one, other, folding, Edited { time: now, editor, kind: :join })
+    :split(number, typed) =>
+      split(state, number, typed, folding, usual, Edited { time: now, editor, kind: :split })
     :dismiss(number) => dismiss(state, number, Edited { time: now, editor, kind: :dismiss })
     :restore(number) => restore(state, number, Edited { time: now, editor, kind: :restore })
   }
@@ -79,6 +88,100 @@ fn bars_left(state: State, story: Story, other: StoryId, folding: Folding) -> Li
   }
 
   bars
+}
+
+// ## Splitting
+
+fn split(
+  state: State,
+  number: StoryId,
+  typed: Str,
+  folding: Folding,
+  usual: Usual,
+  edited: Edited,
+) -> (Update, Outcome) {
+  bar = Bar(typed, folding)
+  if bar.phrase.words().count() is not 1 | 2 { fail Rejection.usage }
+
+  (id, story) = open_story(state, number, edited.time)
+  (taken, rest) = divide(state, id, story, bar.phrase, folding)
+  if taken.filings.is_empty() { fail Rejection.nothing }
+
+  var remaining = rest.standing_alone(story, edited) else fail Rejection.thin
+  remaining.bars.push(bar)
+  var update = update_of(state, [(id, remaining)])
+
+  fresh = Story { ..story, noticed: edited.time, absorbed: [], bars: [] }
+  var made = taken.standing_alone(fresh, edited) else {
+    update.unfiled = taken.filings.map(((key, _)) => key)
+    return (update, :removed(taken.filings.size))
+  }
+
+  lead_with(edit made, bar.phrase, usual)
+  made_id = state.next_story_id
+  update.next_story_id += 1
+  update.stories[made_id] = made
+  update.filings = taken.filings.map(((key, filing)) => (key, Filing { ..filing, story: made_id }))
+  (update, :story(made_id))
+}
+
+// Some of a story's headlines, earliest first, and those of its phrases that they have.
+type Side {
+  filings: List<(HeadlineKey, Filing)> = [],
+  voices: List<Voice> = [],
+  phrases: Set<Text> = Set(),
+}
+
+// Returns the story's headlines that have the phrase, and the rest.
+fn divide(state: State, id: StoryId, story: Story, phrase: Str, folding: Folding) -> (Side, Side) {
+  var taken = Side {}, rest = Side {}
+  for (key, filing) in state.filings.all_with_key(it => it.story, id).to_list() {
+    report = Report(state.filed_headline(key), folding)
+    phrases = report.phrases()
+    edit side = if phrases.has(phrase) { taken } else { rest }
+    side.filings.push((key, filing))
+    for used in phrases {
+      if story.phrases.has(used) { side.phrases.add(used) }
+    }
+
+    if not filing.is_copy and report.timing.delivery() is :timely {
+      side.voices.push(Voice { time: report.appeared(), outlet: report.outlet })
+    }
+  }
+
+  (taken, rest)
+}
+
+// Returns the story as it is with just these headlines, or none if they can't stand alone.
+fn Side.standing_alone(self, story: Story, edited: Edited) -> Story? {
+  last_rise = try standing.latest_rise(@voices)
+  ((began, _), _) = @filings[0]
+  Story {
+    ..story,
+    phrases: story.phrases.filter((phrase, _) => @phrases.has(phrase)),
+    began,
+    last_rise,
+    pace: standing.pace(@voices, edited.time),
+    peak_pace: standing.peak(@voices),
+    peak_when_dismissed: none,
+    edited,
+  }
+}
+
+// Gives a new story the split phrase, first, so that pages show it. All its headlines have it, but
+// an everyday word such as "Dubai" mustn't draw in the whole day's news.
+fn lead_with(edit story: Story, phrase: Str, usual: Usual) {
+  role: Role = if usual.rate(phrase).is_rare() {
+    :telling
+  } else if story.phrases.all((other, _) => other == phrase or is_word_of(other, phrase)) {
+    :sufficient
+  } else {
+    :supporting
+  }
+
+  inherited = replace(edit story.phrases, Map())
+  story.keep_phrase(phrase, role)
+  for other, its_role in inherited { story.keep_phrase(other, its_role) }
 }
 
 // ## Dismissing and restoring

@@ -37,6 +37,10 @@ pub fn parse(line: [u8]) -> Request {
       [one, other] if one >= 1 and other >= 1 => :editing(:join(one, other))
       else => fail Rejection.usage
     }
+    "SPLIT" => {
+      (number, phrase) = required(arguments).trim().cut(' ')
+      :editing(:split(story_number(number.bytes), phrase else fail Rejection.usage))
+    }
     "DISMISS" => :editing(:dismiss(story_number(arguments)))
     "RESTORE" => :editing(:restore(story_number(arguments)))
     else => fail Rejection.unknown

@@ -17,6 +17,10 @@ test "a malformed request is told why" {
     ("JOIN 1", :usage),
     ("JOIN 1 0", :usage),
     ("JOIN 1 2 3", :usage),
+    ("SPLIT", :usage),
+    ("SPLIT 1", :usage),
+    ("SPLIT 0 fire", :usage),
+    ("SPLIT tower fire", :usage),
     ("DISMISS", :usage),
     ("DISMISS 0", :usage),
     ("RESTORE 1 2", :usage),

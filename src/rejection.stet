@@ -17,6 +17,8 @@ pub table Rejection | advice: Str {
   full              | "there are too many headlines in that hour"
   missing           | "there's no such story"
   over              | "that story is over"
+  nothing           | "none of the story's headlines has that phrase"
+  thin              | "the rest of the story wouldn't have three timely voices within an hour"
   edit_down         | "the edit may not have been saved, so send it again later"
   down              | "the headline may not have been saved, so send it again later"
 }

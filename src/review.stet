@@ -30,6 +30,8 @@ pub fn Cache.new() -> Cache {
   Cache { recent: Frozen.of(Recent {}), history: Frozen.of(History {}) }
 }
 
+pub fn Cache.usual(self) -> read Usual { @history.usual }
+
 pub fn review(saved: State, cache: Cache, folding: Folding, now: Moment) -> (Update, Cache) {
   // It looks at the last two days' saved headlines, and passes them on in the cache.
   claim if cache.recent.agrees_with(saved, folding) {

@@ -4,7 +4,9 @@ import server/store
 import ./folding { Folding }
 import ./headline { Fingerprint, Headline }
 import ./rejection { Rejection }
-import ./story_rules { rises_have_voices, stories_begin_rightly, stories_keep_headlines }
+import ./story_rules {
+  peaks_are_kept, rises_have_voices, stories_begin_rightly, stories_keep_headlines,
+}
 import ./story { Story, StoryId }
 
 // This covers the days that the usual rates are taken from.
@@ -106,6 +108,7 @@ pub State is saved_state.Stored {
     tx.guard_rule("a story keeps its headlines", stories_keep_headlines(before, after))
     tx.guard_rule("a story begins with its first headline", stories_begin_rightly(before, after))
     tx.guard_rule("a story opens or rises only with three voices", rises_have_voices(before, after))
+    tx.guard_rule("only a split lowers a peak", peaks_are_kept(before, after))
   }
 }
 
@@ -193,7 +196,7 @@ pub spec fn State.has_only_stories_of(self, before: State) -> Bool {
   }
 }
 
-// What a review found to be new or different, in the State that had this `revision`.
+// What a review or an edit found to be new or different, in the State that had this `revision`.
 pub data Update {
   revision: Int,
   corrections: Corrections,  // These are made first.
@@ -201,6 +204,7 @@ pub data Update {
   history_days: Size,
   stories: Map<StoryId, Story>,
   filings: List<(HeadlineKey, Filing)>,
+  unfiled: List<HeadlineKey> = [],  // what a split leaves in no story
 }
 
 spec fn Update.merges(self, id: StoryId) -> Bool {
@@ -212,6 +216,7 @@ pub fn State.is_changed_by(self, update: Update) -> Bool {
     or update.corrections != Corrections {}
     or not update.stories.is_empty()
     or not update.filings.is_empty()
+    or not update.unfiled.is_empty()
 }
 
 pub fn State.apply(edit self, update: Update) {
@@ -245,6 +250,7 @@ pub fn State.apply(edit self, update: Update) {
   }
 
   for (key, filing) in update.filings { @filings.put(key, filing) }
+  for key in update.unfiled { @filings.remove(key) }
 }
 
 // This also moves the headlines that are too old for a review to see.

@@ -30,6 +30,7 @@ pub type StoryId = Int where it >= 1
 
 pub table EditKind | command: Str {
   join             | "JOIN"
+  split            | "SPLIT"
   dismiss          | "DISMISS"
   restore          | "RESTORE"
 }
@@ -46,7 +47,7 @@ pub data Story {
   absorbed: List<StoryId> = [],       // the stories that turned out to be this one
   edited: Edited? = none,             // the latest edit that made or changed it
   peak_when_dismissed: Size? = none,  // This is none unless it's dismissed now.
-  is_joined: Bool = false,            // whether an editor joined any of the stories that make it up
+  is_joined: Bool = false,            // whether its phrases have been through a JOIN
   bars: List<Bar> = [],
 }
 
@@ -159,7 +160,7 @@ pub fn Story.is_clearly_about(self, report: Report) -> Bool {
   @score(report) is some((fit, _)) and fit == Int(Fit.unmistakable)
 }
 
-fn is_word_of(word: Str, phrase: Str) -> Bool { is_pair(phrase) and phrase.words().has(word) }
+pub fn is_word_of(word: Str, phrase: Str) -> Bool { is_pair(phrase) and phrase.words().has(word) }
 
 // The headline has one of the story's pairs of words, or two of its phrases.
 spec fn Story.shares_two_words_with(self, report: Report) -> Bool {

@@ -3,11 +3,22 @@
 import ./state { State }
 import ./story { StoryId }
 
-// A headline leaves a story only when the story is merged or removed, and then they all do.
+// Nothing else gives a story a bar, but for absorbing one that has it.
+fn is_split(before: State, after: State, id: StoryId) -> Bool {
+  was = before.stories.read(id, story => (story.bars.size, story.absorbed.size)) else return false
+  after.stories.read(id, story => {
+    story.edited?.kind == :split and (story.bars.size - 1, story.absorbed.size) == was
+  }) == true
+}
+
+// Unless it's split, a headline leaves a story only when the story is merged or removed, and then
+// they all do.
 pub fn stories_keep_headlines(before: State, after: State) -> Bool {
   none_strays = after.filings.all_changes(before.filings, (_, old_row, new_row) => {
     was = old_row else return true
-    was.story == new_row?.story or not after.stories.has(was.story)
+    was.story == new_row?.story
+      or not after.stories.has(was.story)
+      or is_split(before, after, was.story)
   })
 
   none_is_left_behind = after.stories.all_changes(before.stories, (id, _, story) => {
@@ -42,7 +53,16 @@ pub fn stories_begin_rightly(before: State, after: State) -> Bool {
 pub fn rises_have_voices(before: State, after: State) -> Bool {
   after.stories.all_changes(before.stories, (id, old_row, new_row) => {
     story = new_row else return true
-    story.last_rise == old_row?.last_rise or has_three_voices(after, id, story.last_rise)
+    (story.last_rise == old_row?.last_rise and not is_split(before, after, id))
+      or has_three_voices(after, id, story.last_rise)
+  })
+}
+
+pub fn peaks_are_kept(before: State, after: State) -> Bool {
+  after.stories.all_changes(before.stories, (id, old_row, _) => {
+    was = old_row else return true
+    (_, story) = after.find_story(id) else return true
+    story.peak_pace >= was.peak_pace or is_split(before, after, id)
   })
 }
 

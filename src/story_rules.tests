@@ -1,10 +1,17 @@
+import ./bar { Bar }
 import ./headline { Headline }
 import ./samples { add_and_review, broken_rule, marina_fire, noon, sample_folding, sent }
 import ./state { Corrections, Filing, HeadlineKey, Update }
-import ./story { Story }
+import ./story { Edited, Story }
 
 fn story_from(began: Moment, last_rise: Moment) -> Story {
-  Story { phrases: Map.of_pairs([("fire", :telling)]), noticed: last_rise, began, last_rise }
+  Story {
+    phrases: Map.of_pairs([("fire", :telling)]),
+    noticed: last_rise,
+    began,
+    last_rise,
+    peak_pace: 3,
+  }
 }
 
 // Returns the rule that's broken by saving these rows, as a review that had a bug might.
@@ -93,4 +100,37 @@ test "a story's headlines go to another only by a merge, and have to exist" {
   expect rule_broken_by(state, [(2, Story { ..other, absorbed: [1] })], []) is none
   expect rule_broken_by(state, [(2, other)], [(first_of_fire, 2)]) == "a story keeps its headlines"
   expect rule_broken_by(state, [], [((noon + 1m, 99), 1)]) == "a story keeps its headlines"
+}
+
+// Returns the rule that's broken by giving story 1 this row, and taking out its latest headlines.
+fn rule_broken_by_taking(count: Size, change: fn(Story) -> Story) -> Text? {
+  var before = State.new()
+  add_and_review(edit before, marina_fire() + [sent(noon + 4m, "E", "Marina tower")], noon + 5m)
+
+  var after = copy before
+  after.apply(Update {
+    revision: before.revision,
+    corrections: Corrections {},
+    next_story_id: 2,
+    history_days: 0,
+    stories: Map.of_pairs([(1, change(before.stories.get(1) else panic("there's no story")))]),
+    filings: [],
+    unfiled: before.filings.all().reversed().limit(count).keys(),
+  })
+
+  broken_rule(before, after, noon + 5m)
+}
+
+fn as_split(story: Story) -> Story {
+  edited = Edited { time: noon + 5m, editor: "desk", kind: :split }
+  Story { ..story, peak_pace: 3, edited, bars: [Bar { typed: "x", phrase: "x" }] }
+}
+
+test "only a split takes a headline or lowers a peak, and it has to leave three voices" {
+  expect rule_broken_by_taking(1, as_split) is none
+  expect rule_broken_by_taking(2, as_split) == "a story opens or rises only with three voices"
+  expect rule_broken_by_taking(1, story => Story { ..as_split(story), bars: [] })
+    == "a story keeps its headlines"
+  expect rule_broken_by_taking(0, story => Story { ..as_split(story), edited: none })
+    == "only a split lowers a peak"
 }

@@ -135,6 +135,7 @@ spec fn is_page_of(reply: Str, lines: [Text]) -> Bool {
 fn make_edit(editor: Editor, request: Edit) -> Text {
   match desk.submit(editor, request) {
     :story(id) => "OK story {id}\n"
+    :removed(count) => "OK removed {count}\n"
   }
 }
 

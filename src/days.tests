@@ -1,12 +1,15 @@
 // Drawn days at a busy desk. There are so few words and outlets that stories keep opening, sharing
 // headlines and merging, amid copies, backlog and restarts.
 import random
+import ./edits { Edit, Outcome }
 import ./folding { Folding }
 import ./headline { Headline }
 import ./listing { show_story }
+import ./rejection { Rejection }
 import ./review { Cache, review }
 import ./samples { noon, sample_folding, save, sent }
-import ./state { State }
+import ./state { HeadlineKey, State }
+import ./story { StoryId }
 
 const topics: List<Text> = ["marina tower", "beach road", "oil spill", "gulf", "إخلاء المدرسة"]
 const delays: List<Duration> = [0s, 0s, 0s, 0s, 0s, 0s, 15m, 20m, 21m, 2h, -2m, -3m, 24h, 48h]
@@ -179,4 +182,164 @@ test "a headline from two hours or more after a story's last rise shares two wor
       expect headline.timing.appeared() - story.last_rise < 2h or shared.size >= 2
     }
   }
+}
+
+// ## Days with editors
+
+const split_phrases: List<Text> = [
+  "marina", "beach road", "spill", "gulf", "إخلاء", "7", "tower beach",
+]
+
+// Most are about the latest stories, since the others are likely to be over.
+fn drawn_edit(edit rng: random.Rng, state: State) -> Edit {
+  [one, other] = List.filled_by(2, _ => max(state.next_story_id - 1 - rng.below(4), 1))
+    else panic("there are two")
+  match rng.below(8) {
+    0 | 1 => :join(one, other)
+    2 | 3 => :dismiss(one)
+    4 => :restore(one)
+    else => :split(one, split_phrases[rng.below(split_phrases.size)])
+  }
+}
+
+// What editors have been promised, worked out from their replies alone.
+type Promises {
+  bars: List<(StoryId, Text)> = [],
+  joins: List<(StoryId, StoryId)> = [],
+  dismissed: Map<StoryId, (Size, Size)> = Map(),  // with its peak and its merges at that time
+}
+
+fn leads_to(state: State, number: StoryId) -> StoryId {
+  state.find_story(number)?.0 else panic("a story was lost")
+}
+
+fn keys_of(state: State, number: StoryId) -> List<HeadlineKey> {
+  state.filings.all_with_key(it => it.story, leads_to(state, number)).keys()
+}
+
+// The drawn headlines need no folding.
+fn keys_with(state: State, number: StoryId, phrase: Str) -> List<HeadlineKey> {
+  keys_of(state, number).filter(key => " {state.filed_headline(key).text} ".contains(" {phrase} "))
+}
+
+fn can_stand_alone(state: State, keys: [HeadlineKey]) -> Bool {
+  voices = keys
+    .filter(key => state.filings.get(key)?.is_copy == false)
+    .map(key => state.filed_headline(key))
+    .filter(item => -2m <= item.timing.received - item.timing.published <= 20m)
+  voices.any(last => {
+    hour = voices.filter(item => 0s <= last.timing.appeared() - item.timing.appeared() < 1h)
+    Set.of(hour.map(item => item.outlet.bytes[item.outlet.size - 1])).size >= 3
+  })
+}
+
+fn expect_right_split(
+  before: State,
+  after: State,
+  number: StoryId,
+  phrase: Str,
+  reply: Outcome?,
+  refusal: Rejection?,
+) {
+  taken = keys_with(before, number, phrase)
+  rest = keys_of(before, number).filter(key => not taken.has(key))
+  if taken.is_empty() {
+    expect refusal == :nothing
+  } else if not can_stand_alone(before, rest) {
+    expect refusal == :thin
+  } else if can_stand_alone(before, taken) {
+    expect reply == :story(before.next_story_id)
+    expect keys_of(after, number) == rest and keys_of(after, before.next_story_id) == taken
+  } else {
+    expect reply == :removed(taken.size)
+    expect keys_of(after, number) == rest and taken.all(key => not after.filings.has(key))
+  }
+}
+
+fn Promises.record(edit self, request: Edit, before: State, after: State) {
+  match request {
+    :join(one, other) => {
+      @joins.push((one, other))
+      @bars.retain(((number, phrase)) => keys_with(after, number, phrase).is_empty())
+    }
+    :split(number, phrase) => {
+      @bars.push((number, phrase))
+      _ = @dismissed.swap_remove(leads_to(before, number))
+    }
+    :dismiss(number) => {
+      (id, story) = before.find_story(number) else panic("there's no story")
+      _ = @dismissed.get_or_insert(id, (story.peak_pace, story.absorbed.size))
+    }
+    :restore(number) => _ = @dismissed.swap_remove(leads_to(before, number))
+  }
+}
+
+fn Promises.expect_kept(edit self, state: State) {
+  @dismissed.retain((id, (peak, merges)) => {
+    state.stories.get(id) is some(story) and story.absorbed.size == merges and story.pace < 2 * peak
+  })
+
+  for (id, story) in state.stories.all().to_list() {
+    expect story.is_dismissed() == @dismissed.has(id)
+    expect story.bars.size == @bars.count(((number, _)) => leads_to(state, number) == id)
+  }
+
+  for (number, phrase) in @bars { expect keys_with(state, number, phrase).is_empty() }
+
+  for (one, other) in @joins { expect leads_to(state, one) == leads_to(state, other) }
+}
+
+// Returns how often each kind of reply was given.
+fn play_with_editors(seed: u64) -> Map<Text, Int> {
+  var desk = Desk {}
+  var promises = Promises {}
+  var rng = random.new(seed +% 1)
+  var replies = Map<Text, Int>()
+  for round in drawn_day(seed) {
+    desk.play(round)
+    promises.expect_kept(desk.state)
+    for _ in 0..rng.below(4) {
+      request = drawn_edit(edit rng, desk.state)
+      before = copy desk.state
+      var refusal: Rejection? = none
+      planned = some(
+        edits.plan(before, request, "desk", desk.folding, desk.cache.usual(), round.now)
+      ) catch e {
+        refusal = e
+        none
+      }
+
+      if planned is some((update, _)) {
+        save(edit desk.state, update, round.now)
+        promises.record(request, before, desk.state)
+      }
+
+      if request is :split(number, phrase) and refusal is not some(:missing | :over) {
+        expect_right_split(before, desk.state, number, phrase, planned?.1, refusal)
+        replies.increment(
+          refusal?.name else if planned?.1 is some(:story(_)) { "story" } else { "removed" }
+        )
+      }
+
+      for (key, filing) in desk.state.filings.all().to_list() {
+        expect before.filings.get(key)?.is_copy == filing.is_copy
+      }
+
+      promises.expect_kept(desk.state)
+      desk.play(Round { now: round.now, headlines: [], is_restart: false })
+      promises.expect_kept(desk.state)
+    }
+  }
+
+  replies
+}
+
+test "a split takes just the right headlines, and no review undoes an edit, all day" (seed: u64) {
+  set_time_limit(120s)
+  _ = play_with_editors(seed)
+}
+
+test "the drawn splits get every kind of reply" {
+  kinds = List.filled_by(10, seed => play_with_editors(u64(seed)).keys()).join([])
+  expect Set.of(kinds).keys().sorted() == ["nothing", "removed", "story", "thin"]
 }

@@ -1,4 +1,5 @@
 // Editors at the real server, which has the sample tables and no history.
+import tasks
 import server/scenarios { close, move_clock, power_loss, set_disk_fault, start, wait }
 import ./main { editor_token, now, push, send, token, with_server }
 import ./samples { noon }
@@ -386,5 +387,56 @@ test "an edit that can't be saved isn't acknowledged" {
     set_disk_fault(:ok)
     expect line_of(1, "edited") is none
     expect ask("DISMISS 1", "again") == "OK story 1"
+  })
+}
+
+test "whatever fails, an acknowledged edit is kept, and sending it again makes it once" {
+  with_server(() => {
+    at(12)
+    arrive(japan_three)
+    arrive(said(3, "Fujairah earthquake"))
+    reply = simulate(() => ask("SPLIT 1 Fujairah", "before"))
+    power_loss()
+    start([])
+
+    again = ask("SPLIT 1 Fujairah")
+    expect again == "ERR nothing" or (again == "OK story 2" and reply != "OK story 2")
+    expect headings().size == 2 and outlets(1) == "A B C" and outlets(2) == "N1 N2 N3"
+  })
+}
+
+test "when editors and feed readers act at once, each edit is made once and none is lost" {
+  with_server(() => {
+    at(12)
+    arrive(japan_three)
+    arrive(said(3, "Lottery winner", "L") + said(3, "Marina tower", "M"))
+    arrive(said(3, "Fujairah earthquake"))
+
+    requests: List<Text> = ["SPLIT 1 Fujairah", "SPLIT 1 Fujairah", "JOIN 2 3"]
+    (replies, _) = simulate(
+      only: [],
+      () => tasks.all(
+        () => tasks.map_index(3, i => ask(requests[i], "editor-{i}")),
+        () => push("feed", clock(12, 0), "D | Japan earthquake felt in Fujairah"),
+      ),
+    )
+
+    wait(6s)
+    expect replies[..2].sorted() == ["ERR nothing", "OK story 4"]
+    expect outlets(1) == "A B C" and outlets(4) == "N1 N2 N3 D"
+    expect outlets(3) == "L1 L2 L3 M1 M2 M3"
+  })
+}
+
+test "a stream of edits doesn't keep new stories from opening" {
+  with_server(() => {
+    at(12)
+    arrive(japan_three)
+    for item in said(3, "Lottery winner") {
+      expect push("feed", now(), item) == "OK timely"
+      expect ask("DISMISS 1") == "OK story 1" and ask("RESTORE 1") == "OK story 1"
+    }
+
+    expect headings().size == 2
   })
 }

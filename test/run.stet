@@ -1,6 +1,7 @@
 // Runs the built server at its limits, with real sockets and a real disk: two weeks of history, and
-// then a full hour of the longest headlines, all about one event. It starts in an empty folder,
-// with the program's path in PROGRAM and a free port in PORT.
+// then a full hour of the longest headlines, all about one event, which an editor then splits
+// and joins. It starts in an empty folder, with the program's path in PROGRAM and a free port in
+// PORT.
 import exec
 import io
 import net
@@ -10,6 +11,7 @@ import tasks
 
 const tables: [u8] = embed "../tables.json"
 const token = "0123456789abcdef0123"
+const editor_token = "fedcba9876543210fedc"
 
 const feed_readers = 100
 const history_per_day = 2_000
@@ -42,7 +44,10 @@ fn Client.read_page(edit self, request: Str) -> List<Text> {
 fn start_server(port: net.Port) -> exec.Child {
   program = Env.get("PROGRAM") else panic("PROGRAM isn't set")
   command = exec.any_program(program, ["--listen", "127.0.0.1:{port}", "--tables", "tables.json"])
-  env: List<exec.Variable> = [exec.Variable { name: "FEED_TOKENS", value: "reader:{token}" }]
+  env: List<exec.Variable> = [
+    exec.Variable { name: "FEED_TOKENS", value: "reader:{token}" },
+    exec.Variable { name: "EDITOR_TOKENS", value: "desk:{editor_token}" },
+  ]
   :started(server) = exec.start(command, exec.Start { output: :pipe, error: :inherit, env })
     else panic("the server didn't start")
   if Exec.stream(server, :output)?.next() is none { panic("the server didn't start") }
@@ -65,7 +70,8 @@ fn push_all(port: net.Port, pushes: [Text], expected: Str) {
 fn longest_item(i: Int) -> Text {
   outlet = "صحيفة {i} "
   words = List.filled_by(90, word => "{i}x{word}").join(" ")
-  headline = "البيان: حَريـق في برج (Gulf News) Marina {words} - South China Morning Post "
+  headline =
+    "البيان: حَريـق في برج (Gulf News) Marina half{i % 2} {words} - South China Morning Post "
   "{outlet}{"n".repeat(200 - outlet.size)} | {headline}{"!".repeat(1_000 - headline.size)}"
 }
 
@@ -97,6 +103,25 @@ fn read_quotes(edit editor: Client, number: Str) -> List<Text> {
   }
 }
 
+fn Client.expect_reply(edit self, request: Str, expected: Str) {
+  reply = @ask(request)
+  if reply != expected { panic("{request}: expected {expected}, but got {reply}") }
+}
+
+// Splits the story in half, and joins it again.
+fn edit_story(edit editor: Client, number: Str) {
+  editor.expect_reply("LOGIN {editor_token}", "OK")
+  other = editor.ask("SPLIT {number} half1").strip_prefix("OK story ")?.to_int()
+    else panic("the story wasn't split")
+  editor.expect_reply("DISMISS {other}", "OK story {other}")
+  for half in [number, "{other}"] {
+    if read_quotes(edit editor, half).size != max_per_hour / 2 { panic("the halves differ") }
+  }
+
+  editor.expect_reply("RESTORE {other}", "OK story {other}")
+  editor.expect_reply("JOIN {other} {number}", "OK story {number}")
+}
+
 fn main() {
   port = settings.port("PORT") else panic("PORT isn't set")
   io.save("tables.json", tables)
@@ -117,6 +142,7 @@ fn main() {
   second_run = start_server(port)
   var editor = Client(port)
   number = wait_for_story(edit editor)
+  edit_story(edit editor, number)
   if read_quotes(edit editor, number).sorted() != items.sorted() { panic("the quotes differ") }
 
   if exec.stop(second_run, :term, 10s) is not :exited(0) { panic("the server didn't stop cleanly") }

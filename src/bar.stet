@@ -10,9 +10,13 @@ pub fn Bar.new(typed: Str, folding: Folding) -> Bar {
 }
 
 pub fn is_barred(report: Report, bars: [Bar]) -> Bool {
-  claim result == any bar in bars { report.has_phrase(bar.phrase) }
+  claim result == not is_clear_of(report, bars)
 
   if bars.is_empty() { return false }
   phrases = report.phrases()
   bars.any(bar => phrases.has(bar.phrase))
+}
+
+pub spec fn is_clear_of(report: Report, bars: [Bar]) -> Bool {
+  every bar in bars { not report.has_phrase(bar.phrase) }
 }

@@ -5,6 +5,7 @@ import error
 import tasks
 import server/mailbox
 import server/rules
+import server/saved_state
 import ./edits { Edit, Outcome }
 import ./folding { Folding }
 import ./login { Editor }
@@ -105,6 +106,9 @@ fn answer(order: Order, folding: Folding, usual: Usual) -> Answer {
 }
 
 fn edit_and_save(order: Order, folding: Folding, usual: Usual) -> Outcome {
+  // An edit is only acknowledged once the store has reported its change as saved.
+  claim if succeeds { saved_state.Database.change returned _ }
+
   state = database.state()
   now = Clock.now()
   (update, outcome) = cores.compute(

@@ -1,7 +1,7 @@
 // Gathers the phrases that rise together into stories, and files each headline under one of them.
 part proofs/gathering
 
-import ./bar { Bar, is_barred }
+import ./bar { Bar, is_barred, is_clear_of }
 import ./bursts { Burst, burst_among, make_a_burst, min_voices, window }
 import ./report { is_pair }
 import ./story { Role, Story, StoryId, pace_span }
@@ -57,8 +57,11 @@ pub fn gather(
 
   claim result.begin_before_new_headlines(old stories, timeline)
 
-  // No story is lost, and none has its beginning moved later, even by a merge.
+  // No story is lost, and none has its beginning moved later or loses a bar, even by a merge.
   claim result.continue_all_of(old stories)
+
+  // No headline comes under a bar on one of its phrases, whether it joins a story or is merged.
+  claim result.admit_nothing_barred(old stories, timeline)
 
   // A pair of words is more specific than one, so it gets the first chance to open a story. Two
   // fires at once are then two stories, and not one about "fire".
@@ -157,6 +160,10 @@ fn Gathering.file_under(edit self, id: StoryId, at: Size) {
 
 // Of two stories that fit equally well, the newer one gets the headline.
 fn Gathering.best_story(self, at: Size) -> StoryId? {
+  claim if result is some(id) {
+    @stories.open.get(id) is some(story) and is_clear_of(@timeline.reports[at], story.bars)
+  }
+
   report = @timeline.reports[at]
   scored = @stories_near(at).filter_map(id => (try @stories.open[id].score(report), id))
   (try scored.max()).1
@@ -340,15 +347,12 @@ fn Gathering.try_to_merge(edit self, id: StoryId, has_older_barred: fn(StoryId, 
     }
   }
 
-  matches = votes.filter((other, count) => {
-    count >= min_voices
-      and count * 2 >= voices.size
-      and not @is_barred_from(id, other, has_older_barred)
-      and not @is_barred_from(other, id, has_older_barred)
-  })
-
-  (_, other) = matches.map((story, count) => (count, story)).max() else return
-  @merge(min(id, other), max(id, other))
+  for _, (count, other) in reverse votes.map((story, votes_for) => (votes_for, story)).sorted() {
+    if count < min_voices or count * 2 < voices.size { return }
+    if @is_barred_from(id, other, has_older_barred) { continue }
+    if @is_barred_from(other, id, has_older_barred) { continue }
+    return @merge(min(id, other), max(id, other))
+  }
 }
 
 // Whether any of the story's headlines has a phrase that's barred from the other story.
@@ -358,6 +362,9 @@ fn Gathering.is_barred_from(
   other: StoryId,
   has_older_barred: fn(StoryId, [Bar]) -> Bool,
 ) -> Bool {
+  proved require lists_all_filed(@members, @stories.filed)
+  claim result or @is_clear_for(id, other)
+
   bars = @stories.open[other].bars
   if bars.is_empty() { return false }
 
@@ -369,6 +376,7 @@ fn Gathering.is_barred_from(
 
 fn Gathering.merge(edit self, into: StoryId, from: StoryId) {
   proved require into != from
+  proved require @is_clear_for(into, from) and @is_clear_for(from, into)
   proved require @is_sound()
   claim @is_sound() and @has_inputs_of(old self)
 
@@ -434,6 +442,11 @@ fn Gathering.measure(edit self, id: StoryId) {
   // A peak is only raised to a number of timely voices that the story has.
   claim @stories.open[id].peak_pace == (old @stories).open[id].peak_pace
     or @stories.has_timely_voices(id, @stories.open[id].peak_pace, @timeline)
+
+  // A dismissed story comes back just when its pace is twice the peak that it had then.
+  claim if (old @stories).open[id].peak_when_dismissed is some(peak) {
+    @stories.open[id].is_dismissed() == (@stories.open[id].pace < 2 * peak)
+  }
 
   recent = @recent_members(id)
   last_rise = @last_rise(id, recent)
@@ -575,6 +588,25 @@ pub spec fn Stories.begin_before_new_headlines(self, before: Stories, timeline: 
 
 pub spec fn Stories.continue_all_of(self, before: Stories) -> Bool {
   every earlier, was in before.open {
-    any id, story in @open { continues(id, story, earlier) and story.began <= was.began }
+    any id, story in @open {
+      continues(id, story, earlier) and story.began <= was.began and has_bars_of(story, was)
+    }
   }
+}
+
+pub spec fn has_bars_of(story: Story, was: Story) -> Bool {
+  every bar in was.bars { story.bars.has(bar) }
+}
+
+// A headline can be under such a bar from the start, since new tables may give it the phrase.
+pub spec fn Stories.admit_nothing_barred(self, before: Stories, timeline: Timeline) -> Bool {
+  every at, report in timeline.reports {
+    every bar: Bar {
+      if @is_under(at, bar) and report.has_phrase(bar.phrase) { before.is_under(at, bar) }
+    }
+  }
+}
+
+pub spec fn Stories.is_under(self, at: Int, bar: Bar) -> Bool {
+  @filed.get(at) is some(some(id)) and @open.get(id) is some(story) and story.bars.has(bar)
 }

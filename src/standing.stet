@@ -9,16 +9,49 @@ pub data Voice { time: Moment, outlet: Text }
 // Returns the latest time at which three outlets had been heard within an hour, or none if these
 // headlines can't stand alone.
 pub fn latest_rise(voices: [Voice]) -> Moment? {
+  require every at in 1..voices.size { voices[at - 1].time <= voices[at].time }
+
+  claim if result is some(time) { has_three_outlets(voices, time) }
+
   var rise: Moment? = none
   var latest = List<Voice>()  // of the last three outlets to be heard
-  for voice in voices {
+  for done, voice in voices {
+    invariant if rise is some(time) { has_three_outlets(voices, time) }
+    invariant every seen in latest { voices[..done].has(seen) }
+    invariant every j in 0..latest.size {
+      every i in 0..j {
+        latest[i].outlet != latest[j].outlet and latest[i].time <= latest[j].time
+      }
+    }
+
     latest.retain(earlier => earlier.outlet != voice.outlet)
     latest.push(voice)
     if latest.size > min_voices { _ = latest.remove(0) }
-    if latest.size == min_voices and voice.time - latest[0].time < window { rise = voice.time }
+    if latest.size == min_voices and voice.time - latest[0].time < window {
+      prove voices.has(latest[0]) and voices.has(latest[1]) and latest[2] == voice
+      prove are_three_outlets(latest[0], latest[1], voice)
+      rise = voice.time
+    }
   }
 
   rise
+}
+
+// Three different outlets are heard in the hour up to `time`.
+pub spec fn has_three_outlets(voices: [Voice], time: Moment) -> Bool {
+  any a in voices {
+    any b in voices {
+      any c in voices { are_three_outlets(a, b, c) and c.time == time }
+    }
+  }
+}
+
+spec fn are_three_outlets(a: Voice, b: Voice, c: Voice) -> Bool {
+  a.outlet != b.outlet
+    and a.outlet != c.outlet
+    and b.outlet != c.outlet
+    and a.time <= b.time <= c.time
+    and c.time - a.time < 1h
 }
 
 pub fn pace(voices: [Voice], now: Moment) -> Size {

@@ -1,5 +1,5 @@
 // A story: which headlines belong to it, and how it's doing.
-import ./bar { Bar, is_barred }
+import ./bar { Bar, is_barred, is_clear_of }
 import ./folding { Folding }
 import ./report { Report, is_pair }
 
@@ -122,24 +122,30 @@ pub fn Story.score(self, report: Report) -> (Int, Int)? {
   }
 
   // A barred phrase keeps a headline out, however well it fits.
-  claim if result is not none { not is_barred(report, @bars) }
+  claim if result is not none { is_clear_of(report, @bars) }
 
   // Otherwise one phrase is enough within those two hours, unless it's only a supporting one.
   claim if @began <= report.appeared()
       and report.appeared() - @last_rise < 2h
-      and not is_barred(report, @bars) {
+      and is_clear_of(report, @bars) {
     every phrase, role in @phrases {
       if role is not :supporting and report.has_phrase(phrase) { result is not none }
     }
   }
 
-  if is_barred(report, @bars) { return none }
-
   used = Set.of(report.phrases().filter(phrase => @phrases.has(phrase))).keys()
+  prove every phrase, _ in @phrases {
+    if report.has_phrase(phrase) { used.has(phrase) }
+  }
+
   if used is [only] and not is_pair(only) and @is_quiet_at(report.appeared()) { return none }
 
   separate = used.count(phrase => not used.any(other => is_word_of(phrase, other)))
   telling = used.filter(phrase => @phrases[phrase] is :telling)
+  prove every phrase, role in @phrases {
+    if role is :telling and used.has(phrase) { telling.has(phrase) }
+  }
+
   fit: Fit = if telling.any(phrase => is_pair(phrase) or separate >= 2) {
     :unmistakable
   } else if not telling.is_empty() {
@@ -152,7 +158,7 @@ pub fn Story.score(self, report: Report) -> (Int, Int)? {
     return none
   }
 
-  if @began - report.appeared() > fit.reach { return none }
+  if @began - report.appeared() > fit.reach or is_barred(report, @bars) { return none }
   (Int(fit), used.size)
 }
 

@@ -11,6 +11,16 @@ spec fn Gathering.is_sound(self) -> Bool {
     and @has_cause_of_beginnings()
     and @stories.begin_before_new_headlines(@start, @timeline)
     and @stories.continue_all_of(@start)
+    and @stories.admit_nothing_barred(@start, @timeline)
+}
+
+// None of the story's headlines on the timeline has a phrase that's barred from the other story.
+spec fn Gathering.is_clear_for(self, id: StoryId, other: StoryId) -> Bool {
+  every at, report in @timeline.reports {
+    if @stories.filed.get(at) == some(some(id)) and @stories.open.get(other) is some(story) {
+      is_clear_of(report, story.bars)
+    }
+  }
 }
 
 spec fn Stories.are_below_next_id(self) -> Bool {
@@ -56,8 +66,8 @@ spec fn Gathering.has_inputs_of(self, earlier: Gathering) -> Bool {
     and @now == earlier.now
 }
 
-spec fn Gathering.rise_of(self, id: StoryId) -> (Moment, List<StoryId>)? {
-  @stories.open.get(id).map(story => (story.last_rise, story.absorbed))
+spec fn Gathering.rise_of(self, id: StoryId) -> (Moment, List<StoryId>, List<Bar>)? {
+  @stories.open.get(id).map(story => (story.last_rise, story.absorbed, story.bars))
 }
 
 spec fn Gathering.has_rises_of(self, earlier: Gathering) -> Bool {
@@ -151,6 +161,7 @@ proof fn opening_is_sound(
   }
 
   require unfiled.stories.open.get(id) is some(story)
+    and story.bars.is_empty()
     and story.last_rise == before.timeline.reports[seed.voices[seed.voices.size - 1]].appeared()
   require every other: StoryId {
     other == id or unfiled.beginning_of(other) == before.beginning_of(other)
@@ -199,9 +210,11 @@ proof fn opening_is_sound(
     other == id
       or (before.stories.open.get(other) is some(was)
         and was.began == story.began
-        and was.absorbed == story.absorbed)
+        and was.absorbed == story.absorbed
+        and was.bars == story.bars)
   }
 
+  prove after.stories.admit_nothing_barred(after.start, after.timeline)
   prove after.has_cause_of_beginnings()
   prove after.stories.begin_before_new_headlines(after.start, after.timeline)
   prove after.stories.continue_all_of(after.start)
@@ -231,6 +244,8 @@ proof fn merging_is_sound(before: Gathering, after: Gathering, into: StoryId, fr
   merged = after.stories.open[into]
 
   require merged.absorbed == kept.absorbed + [from] + absorbed.absorbed
+  require merged.bars == kept.bars + absorbed.bars
+  require before.is_clear_for(into, from) and before.is_clear_for(from, into)
   require merged.last_rise == max(kept.last_rise, absorbed.last_rise)
   require merged.began <= min(kept.began, absorbed.began)
   require merged.began == kept.began
@@ -247,7 +262,8 @@ proof fn merging_is_sound(before: Gathering, after: Gathering, into: StoryId, fr
       or (before.stories.open.get(id) is some(was)
         and was.began == story.began
         and was.last_rise == story.last_rise
-        and was.absorbed == story.absorbed)
+        and was.absorbed == story.absorbed
+        and was.bars == story.bars)
   } by {
     prove id == into
       or (after.rise_of(id) == before.rise_of(id)
@@ -259,7 +275,8 @@ proof fn merging_is_sound(before: Gathering, after: Gathering, into: StoryId, fr
       or id == from
       or (after.stories.open.get(id) is some(story)
         and was.began == story.began
-        and was.absorbed == story.absorbed)
+        and was.absorbed == story.absorbed
+        and was.bars == story.bars)
   } by {
     prove id == into
       or id == from
@@ -293,6 +310,8 @@ proof fn merging_is_sound(before: Gathering, after: Gathering, into: StoryId, fr
     }
   }
 
+  prove has_bars_of(merged, kept) and has_bars_of(merged, absorbed)
+  prove after.stories.admit_nothing_barred(after.start, after.timeline)
   prove after.stories.are_below_next_id()
   prove after.has_cause_of_rises()
   prove after.has_cause_of_beginnings()

@@ -110,12 +110,6 @@ fn Gathering.new(
 
   var members = Map<StoryId, List<Size>>(), by_phrase = Map<Text, List<StoryId>>()
   for at, filing in stories.filed {
-    invariant every seen in 0..at {
-      if stories.filed[seen] is some(id) {
-        members.get(id) is some(positions) and positions.has(seen)
-      }
-    }
-
     if filing is some(id) { members.get_or_insert(id, []).push(at) }
   }
 

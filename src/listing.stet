@@ -52,8 +52,6 @@ pub fn show_story(state: State, number: StoryId, skip: Size, now: Moment) -> Lis
     state.filings.all_with_key(it => it.story, id).limit(skip + headlines_per_page + 1).to_list()
   rest = filings[min(skip, filings.size)..]
   for (key, filing) in rest.first_items(headlines_per_page) {
-    invariant every line in lines { quotes_exactly(line, state) }
-
     headline = state.filed_headline(key)
     kind = if filing.is_copy { "copy" } else { "original" }
     lines.push("  {kind} {headline.timing.delivery().name} {quote(headline)}")

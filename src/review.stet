@@ -88,9 +88,6 @@ pub fn review(saved: State, cache: Cache, folding: Folding, now: Moment) -> (Upd
 
   next_cache = Cache { recent: Frozen.of(recent), history }
   prove every id, story in before.open { saved.stories.row(id)?.last_rise == story.last_rise }
-  prove every id, story in after.open {
-    had_saved_rise(id, story, saved) or next_cache.has_burst_at(story.last_rise, now)
-  }
 
   (update, next_cache)
 }

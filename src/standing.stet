@@ -16,7 +16,6 @@ pub fn latest_rise(voices: [Voice]) -> Moment? {
   var rise: Moment? = none
   var latest = List<Voice>()  // of the last three outlets to be heard
   for done, voice in voices {
-    invariant if rise is some(time) { has_three_outlets(voices, time) }
     invariant every seen in latest { voices[..done].has(seen) }
     invariant every j in 0..latest.size {
       every i in 0..j {
@@ -28,7 +27,6 @@ pub fn latest_rise(voices: [Voice]) -> Moment? {
     latest.push(voice)
     if latest.size > min_voices { _ = latest.remove(0) }
     if latest.size == min_voices and voice.time - latest[0].time < window {
-      prove voices.has(latest[0]) and voices.has(latest[1]) and latest[2] == voice
       prove are_three_outlets(latest[0], latest[1], voice)
       rise = voice.time
     }

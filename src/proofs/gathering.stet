@@ -214,8 +214,8 @@ proof fn opening_is_sound(
         and was.bars == story.bars)
   }
 
-  prove after.stories.admit_nothing_barred(after.start, after.timeline)
   prove after.has_cause_of_beginnings()
+  prove after.stories.admit_nothing_barred(after.start, after.timeline)
   prove after.stories.begin_before_new_headlines(after.start, after.timeline)
   prove after.stories.continue_all_of(after.start)
 }

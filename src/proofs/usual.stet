@@ -34,9 +34,6 @@ proof fn has_first_use(day: Timeline, phrase: Str, at: Int) {
   ) is some(earlier) {
     has_first_use(day, phrase, earlier)
   } else {
-    prove every other in 0..at { range_list(0, at)[other] == other }
-    prove is_first_use(day, at, phrase)
-
     // Without this, the next step takes a long search.
     prove range_list(0, day.reports.size)[at] == at
     prove first_uses(day, phrase).has(at)

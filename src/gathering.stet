@@ -314,6 +314,8 @@ fn Gathering.open(edit self, seed: Burst, companions: [(Text, Role)]) {
   for done, at in founders {
     invariant @has_filed_under(id, founders[..done], unfiled)
 
+    // Without this, the invariant takes a long search.
+    prove founders[..done + 1] == founders[..done] + [at]
     @file_under(id, at)
   }
 
@@ -343,29 +345,27 @@ fn Gathering.try_to_merge(edit self, id: StoryId, has_older_barred: fn(StoryId, 
 
   for _, (count, other) in reverse votes.map((story, votes_for) => (votes_for, story)).sorted() {
     if count < min_voices or count * 2 < voices.size { return }
-    if @is_barred_from(id, other, has_older_barred) { continue }
-    if @is_barred_from(other, id, has_older_barred) { continue }
-    return @merge(min(id, other), max(id, other))
+    if @is_barred_from(id, other) or @is_barred_from(other, id) { continue }
+
+    // This comes last, since it has to fold the headlines again.
+    is_older_barred = [(id, other), (other, id)].any(((from, into)) => {
+      // A story that has just been absorbed is still saved under its own number.
+      numbers = @stories.open[from].absorbed + [from]
+      bars = @stories.open[into].bars
+      not bars.is_empty() and numbers.any(number => has_older_barred(number, bars))
+    })
+
+    if not is_older_barred { return @merge(min(id, other), max(id, other)) }
   }
 }
 
-// Whether any of the story's headlines has a phrase that's barred from the other story.
-fn Gathering.is_barred_from(
-  self,
-  id: StoryId,
-  other: StoryId,
-  has_older_barred: fn(StoryId, [Bar]) -> Bool,
-) -> Bool {
+// Whether any of the story's headlines on the timeline has a phrase that's barred from the other.
+fn Gathering.is_barred_from(self, id: StoryId, other: StoryId) -> Bool {
   proved require lists_all_filed(@members, @stories.filed)
   claim result or @is_clear_for(id, other)
 
-  bars = @stories.open[other].bars
-  if bars.is_empty() { return false }
-
-  // A story that has just been absorbed is still saved under its own number.
-  (@members.get(id) else []).any(at => is_barred(@timeline.reports[at], bars))
-    or has_older_barred(id, bars)
-    or @stories.open[id].absorbed.any(earlier => has_older_barred(earlier, bars))
+  members = @members.get(id) else return false
+  members.any(at => is_barred(@timeline.reports[at], @stories.open[other].bars))
 }
 
 fn Gathering.merge(edit self, into: StoryId, from: StoryId) {

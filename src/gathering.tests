@@ -194,3 +194,26 @@ test "backlog from over half an hour ago moves a story's beginning, but not its 
   expect story.began == noon - 40m and story.peak_pace == 3
   expect story.status(noon + 5m) is :developing
 }
+
+// ## Bars
+
+fn reports_on(topics: [Text], outlets: Size) -> List<Headline> {
+  topics.flat_map(topic => {
+    List.filled_by(outlets, i => sent(noon, "{topic} {i}", "{topic} {topic.replace(" ", "")}{i}"))
+  })
+}
+
+test "a merge heeds the older headlines of a story that was absorbed in the same review" {
+  (has_barred, left): (Int, List<StoryId>) = each((3, [1, 2]), (9, [1]))
+  var headlines = reports_on(["Marina tower", "Beach road", "Oil spill"], 3)
+  var stories = Stories { open: Map(), filed: List.filled(9, none), next_id: 1 }
+  stories = gather(timeline_of(headlines), Usual([]), stories, noon, (_, _) => false)
+  expect stories.open[2].phrases.has("beach road") and stories.open[3].phrases.has("oil spill")
+
+  // Story 1 fits both the others, and absorbs the newer one first.
+  stories.open[2].bars.push(Bar { typed: "smoke", phrase: "smoke" })
+  headlines.append(reports_on(["Marina tower in beach road", "Oil spill by Marina tower"], 4))
+  stories.filed.grow_by(8, none)
+  stories = gather(timeline_of(headlines), Usual([]), stories, noon, (id, _) => id == has_barred)
+  expect stories.open.keys().sorted() == left
+}

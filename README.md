@@ -1,13 +1,13 @@
 # What Is Suddenly News
 
-A TCP server for a news desk. Feed readers push Arabic and English headlines to it. It finds the phrases that independent outlets are suddenly using more than they usually do at that hour, and gathers those into stories. Editors read when each story began, who carried it first and whether it's fading.
+A TCP server for a news desk. Feed readers push Arabic and English headlines to it. It finds the phrases that independent outlets are suddenly using more than they usually do at that hour, and gathers those into stories. Editors read when each story began, who carried it first and whether it's fading. They can also join, split and dismiss stories.
 
 ## Running it
 
     stet build
     FEED_TOKENS=demo:0123456789abcdef0123 tmp/main --listen 127.0.0.1:7000 --tables tables.json
 
-FEED_TOKENS lists the feed readers as `name:token`, with commas between them. Give each a random token. Data is kept in `data/`, or in the folder that `--data` names. There's no TLS, so keep the port on a private network.
+FEED_TOKENS lists the feed readers as `name:token`, with commas between them. The optional EDITOR_TOKENS lists the editors in the same way. Give each a random token. The server doesn't start if one is in both lists. Data is kept in `data/`, or in the folder that `--data` names. There's no TLS, so keep the port on a private network.
 
 Then, in another bash:
 
@@ -43,14 +43,26 @@ A request is one line of UTF-8, and requests may be sent without waiting for rep
 
 | Request | Reply |
 |-|-|
-| `LOGIN token` | `OK`. Only PUSH needs it |
+| `LOGIN token` | `OK`. PUSH needs a feed reader's, and the four edits an editor's. Reading needs none |
 | `PUSH time outlet \| headline` | `OK timely`, `OK late`, `OK early` or `OK duplicate`, once it's on disk. The time is RFC 3339, with its zone. The headline is everything after the first ` \| ` |
-| `STORIES [skip]` | `OK n` and n lines: the days of history in use, and three lines for each story that rose in the last day, breaking ones first |
+| `STORIES [skip]` | `OK n` and n lines: the days of history in use, and three lines for each story that rose in the last day, breaking ones first and dismissed ones last |
 | `STORY number [skip]` | `OK n` and n lines: that story and its headlines, earliest first |
+| `JOIN number number` | `OK story` and the lower number, which now has both stories |
+| `SPLIT number phrase` | `OK story` and the new story's number, or `OK removed` and a count |
+| `DISMISS number`, `RESTORE number` | `OK story` and its number |
 
 A page that has more ends with `more` and the request for the next. One that begins with `stale` is over a minute behind the headlines, as when the disk is full. Times are Dubai's.
 
-A refusal is `ERR word - advice` (src/rejection.stet lists them). The connection is closed after `unknown`, `token`, `throttled` and `down`. After `down` or no reply, send the same PUSH again, which is always safe.
+A refusal is `ERR word - advice` (src/rejection.stet lists them). The connection is closed after `unknown`, `token`, `throttled` and `down`. After `down` or no reply, send the same PUSH again, which is always safe. An edit can be sent again too, and a SPLIT that was already made then gets `nothing`.
+
+## Edits
+An edit is made straight after a review, and the reply comes once it's on disk. Pages are right by the next review. `STORY` then has a line such as `edited 2027-01-09T13:12:00+04:00 desk JOIN` after `noticed`, with the latest edit's time, editor and command. A merged story's number leads to the story that has it now. An unknown number is refused with `missing`, and a story that's over with `over`. An edit that has nothing to do succeeds, and changes nothing.
+- **JOIN** makes two stories one, as a merge does, and keeps all the phrases of both.
+- **SPLIT** takes out every headline that has the phrase, credits aside. The phrase has to fold to one or two key words. It's refused with `nothing` if no headline has it, and with `thin` if the rest couldn't stand alone, which takes three timely voices within an hour. Those taken out become a new story if they can stand alone, and are otherwise free to join or open another. Each story keeps the old phrases that its headlines have, and is measured afresh from those headlines.
+- **Bars.** A split phrase is barred from the old story. No headline that has it gets in, even by a merge, until a JOIN brings one in.
+- **DISMISS** shows `dismissed` in place of a story's status. It still gathers headlines. It comes back on **RESTORE**, when it's merged, joined or split, or once its pace is twice the peak that it had when it was dismissed.
+
+Stories that were saved before there were edits can be edited. But a build from before then refuses the data once this one has saved a story.
 
 ## How it decides
 The stories are reviewed every five seconds. NOTES.md has the rules that must always hold, and their accepted limits.
@@ -60,7 +72,7 @@ The stories are reviewed every five seconds. NOTES.md has the rules that must al
 - **Voices.** A phrase has a voice for each outlet that used it in a headline that isn't a copy.
 - **Backlog.** A headline is `late` if it arrives over 20 minutes after its time, and `early` if it's dated over 2 minutes ahead. Neither counts toward a burst, a pace or a peak, so backlog can't show that a story is fading. Both count toward the usual rate, and can show who was first.
 - **Bursts.** A phrase's usual rate is its average voices in the two hours around this time of day, over those of the last 14 days that count (see below). A past day's copies are found only within those two hours. It bursts when its voices in the last hour are more than twice that, plus two.
-- **Stories.** Phrases that burst in the same headlines open a story. One that bursts alone needs about twice as many voices. A story rises whenever one of its phrases bursts among its own headlines, and the rise has the time of that burst's latest voice.
+- **Stories.** Phrases that burst in the same headlines open a story. One that bursts alone needs about twice as many voices. A story rises whenever one of its phrases bursts among its own headlines, and the rise has the time of that burst's latest voice. After a SPLIT, it last rose with the latest of any three timely voices within an hour.
 - **Quiet stories.** A headline whose only match with a story's phrases is one word, rare or everyday, doesn't join it if it appeared two hours or more after the story's latest rise. It's free to join or open another. Words can't always tell a follow-up from a new event, so this has two limits. Within those two hours, or with more words in common, two events can still be one story. And a quiet story's one-word follow-ups are left out, or may open a story of their own.
 - **First.** `first` quotes the story's earliest headline that isn't marked `copy`, or its earliest if they all are. `began` is the time of its earliest, copy or not.
 - **Status.** `pace` is a story's timely voices in the last half hour, and `peak` is its most timely voices in a half hour. It's `breaking` for half an hour from when it began, and then `developing`. It's `fading` when its pace is under half its peak, or when it hasn't risen for half an hour and its pace is under three. It's `over` after six hours without a rise, whatever its pace.
@@ -115,7 +127,14 @@ The proofs cover calls that return, and take the store's word for its tables and
 - When stories are gathered and merged, none is lost and no beginning moves later. A new beginning is the time of one of the story's headlines, and no headline that joins is earlier.
 - The test of whether a headline fits a story never passes it on one shared word, if it appeared two hours or more after the story's last rise. That a review files headlines only by that test, or as a new story's founders, or by a merge, is only tested.
 - A story whose beginning is half an hour old never has the status `breaking`. Given its pace and peak, it's `fading` exactly by the rule above, so never while its pace is at least three and at least half its peak. Counting the pace, and putting a status on a page, are only tested.
-- Measuring a story raises its peak only to a number of its own timely voices. That they're from one half hour, and that nothing else but a merge changes a peak, are only tested.
+- Measuring a story raises its peak only to a number of its own timely voices. That they're from one half hour, and that nothing else but a merge or an edit changes a peak, are only tested.
+
+**Edits.**
+- When stories are gathered and merged, none loses a bar, and no headline from the last two days comes under a bar on one of its phrases. That a merge heeds older headlines too, that bars are folded afresh, and which bars a JOIN lifts, are only tested.
+- Measuring a dismissed story brings it back exactly when its pace is at least twice the peak that was recorded. That nothing else but an edit or a merge does is only tested.
+- A rise that's found for a side of a split has three different outlets in the hour up to it. That only timely originals are counted, and that it's the latest such rise, are only tested.
+- The function that makes an edit returns only once the store reports its change as saved. That the reply waits for it is only tested.
+- Submitting an edit takes an `Editor`, which the compiler lets only src/login.stet make. That it makes one only for an editor's token is tested.
 
 **Bursts.**
 - A phrase bursts exactly when its voices are more than twice its usual rate, plus two. None is missed. That a burst then becomes a story is only tested.
@@ -134,8 +153,9 @@ The proofs cover calls that return, and take the store's word for its tables and
 ## What's checked as it runs
 A change that breaks one of these isn't saved, and the log names the rule. If that change is a review's, pages are soon marked `stale`.
 - A story's beginning is exactly the time of its earliest headline.
-- A story that opens or rises has timely headlines of its own, with three outlets' names and three texts, in the hour up to that rise.
-- A headline leaves a story only when that story is merged or removed.
+- A story that opens, rises or is split has timely headlines of its own, with three outlets' names and three texts, in the hour up to that rise.
+- A headline leaves a story only when that story is split, merged or removed.
+- Only a split lowers a peak.
 
 Each review also checks that its headlines are in order of appearance, and that the next story's number is free. The proofs rely on both.
 
@@ -143,11 +163,14 @@ Each review also checks that its headlines are in order of appearance, and that 
 - That adding a credit changes nothing. It's tried on arbitrary text, on every short mix of names and punctuation, and on drawn days, as far as the saved stories. Its one limit is under Credits, above.
 - Folding and making phrases, which headlines join which story, when stories merge, who was first, `copy` marks and pace.
 - Logins, quotas and duplicates, and that an acknowledged headline survives a crash and is quoted exactly after it.
+- Which headlines a split takes, what an edit's stories then show, and that an acknowledged edit survives reviews and crashes. Drawn days with drawn edits are checked against a plain model.
 
 The tests include a plain model of bursts and a simulated morning with hidden events. The thresholds have been tried only on made-up headlines. Nothing tests the `throttled` refusal, which doesn't apply to local or private addresses.
 
 ## Size
-With 14 days at 2,000 ordinary headlines an hour, it used 350 MB at most and restarted in 3 seconds. With 950,000 of the longest headlines, from the last four days, it used 4.1 GB and restarted in 25 seconds. When all 14 days were full at this time of day, with the longest headlines and no word repeated, it used 3.7 GB and took half a minute to restart. A feed reader's batch takes up to three times its size while it waits. Reviews slow down when hundreds of stories share a word: one took 6 seconds with 500 such stories, and 40,000 other headlines that had it. If memory runs short, pushes are refused and pages are marked `stale`.
+With 14 days at 2,000 ordinary headlines an hour, it used 350 MB at most and restarted in 3 seconds. With 950,000 of the longest headlines, from the last four days, it used 4.1 GB and restarted in 25 seconds. When all 14 days were full at this time of day, with the longest headlines and no word repeated, it used 3.7 GB and took half a minute to restart. A feed reader's batch takes up to three times its size while it waits. Reviews slow down when hundreds of stories share a word: one took 6 seconds with 500 such stories, and 40,000 other headlines that had it. If memory runs short, pushes and edits are refused and pages are marked `stale`.
+
+In a story of 200,000 of the longest headlines, a SPLIT took 7 seconds, a JOIN 4 and a DISMISS half a second. Reviews wait meanwhile, and pushes waited under a second. An edit is one change to the store, whose limit of 64 MiB comes to roughly 750,000 headlines moved.
 
 ## The code
-talk, protocol and listing handle a connection, and state holds what's saved, which story_rules checks. desk runs each review, which goes from folding, credits and report, through voices, usual and bursts, to gathering and story. The longer proofs are in src/proofs.
+talk, login, protocol and listing handle a connection, and state holds what's saved, which story_rules checks. desk runs each review, which goes from folding, credits and report, through voices, usual and bursts, to gathering and story. It also makes each edit, which edits works out with bar and standing. The longer proofs are in src/proofs.

@@ -88,10 +88,12 @@ The owner accepts these limits too:
   it. It shows the later of their edits.
 - Only a SPLIT lowers a saved peak, even if backlog raised it under an earlier version.
 - An edit waits for a review, so it takes in every headline and edit that was acknowledged before it.
+  While reviews fail, edits are refused with `down`.
 - If a JOIN names an unknown story and one that's over, the refusal is `missing`.
 - A dismissed story still shows `dismissed` once it's over.
 - Three voices are within one hour if the first and last are less than an hour apart. Either story of
   a SPLIT is over at once if its own latest rise was six hours ago.
+- A SPLIT counts voices by the saved `copy` marks, which new tables correct only for the last day.
 - A SPLIT's new story has none of the old one's bars or merged numbers. The split phrase comes first
   among its phrases, and draws headlines in by itself only if it's rare, or is all that the story has.
 - A bar is kept as the editor typed it, so new tables fold it afresh.

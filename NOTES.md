@@ -1,10 +1,9 @@
 # Notes
 
 ## Open questions
-- Does rule 10 bind editors? It's taken to be about reviews. So a SPLIT's new story gets every
-  headline that has the phrase, even one from two hours or more after that story's latest rise.
-- Should a headline "have" a phrase that comes after its 32nd key word? It doesn't now, since only the
-  first 32 make phrases. So a SPLIT leaves such a headline, and a bar doesn't stop it.
+- Should an outlet's escaped names share its quota? They don't, since `PUSH` has to give the replies
+  that it gave before escapes were read. So "Gulf News" and "Gulf&nbsp;News" are one voice, but each
+  may push 1,000 headlines for an hour.
 
 ## Rules that must always hold
 1. One outlet never creates a burst by itself, however much it publishes.
@@ -26,8 +25,8 @@
    out of the usual rates.
 9. One feed's backlog, for days that no other covers, changes no usual rate, as long as some day has
    three outlets.
-10. One shared word never puts a headline into a story that hadn't risen for two hours when the
-    headline appeared, unless that story rises again.
+10. In a review, one shared word never puts a headline into a story that hadn't risen for two hours
+    when the headline appeared, unless that story rises again. This doesn't bind a SPLIT.
 11. Only timely voices raise a story's peak, and it's never `fading` while its pace is at least three
     and at least half that peak.
 12. Headlines with the same key words in the same order, credits aside, are one voice, however they're
@@ -38,6 +37,8 @@
 15. No edit makes a story of one outlet, one syndicated headline or backlog alone.
 16. Only a SPLIT takes a headline from a story that remains, moves a beginning later or lowers a
     peak. No edit changes a headline, its marks or the usual rates.
+17. Writing a character of a headline or an outlet's name as an HTML escape never makes a new voice
+    or a new phrase.
 
 The owner accepts these limits too:
 - A past day's copies are found only within its two hours. So reprints of items from earlier that day
@@ -58,6 +59,7 @@ The owner accepts these limits too:
 - A connection's latest LOGIN says whether it's a feed reader's or an editor's.
 - A headline is at most 1,000 bytes and an outlet's name at most 200. One with a control character
   other than a tab is refused and not cleaned, since it couldn't be quoted both exactly and safely.
+- Those limits, and the test for a duplicate, go by the bytes that were sent, with escapes unread.
 - An hour of publication holds 10,000 headlines, of which one outlet may have 1,000.
 - A headline that's over 15 days old, or dated more than a day ahead, is refused.
 - A headline that's dated ahead is shown and ordered by when it arrived.
@@ -65,6 +67,10 @@ The owner accepts these limits too:
 - Of two headlines with the same time, the one that arrived first is the earlier.
 - A credit is folded as an outlet's name is: by case, accents, `letters`, spaces and punctuation, but
   not by `prefixes` or `spellings`. So "البيان:" is a credit, and "بيان:" (a statement) isn't.
+- An escape's number may have any number of leading zeros. The numbers 128 to 159 are control
+  characters, so `&#150;` is a space, and not the dash that a browser shows.
+- Escapes are read before any folding. So `&AMP;`, or one with an invisible character in it, is
+  ordinary text.
 - Any kind of space will do around the dash or bar between parts, and invisible characters there,
   such as a right-to-left mark, are ignored.
 - Other credits don't stop a name from standing by itself, or from being at the very start. So

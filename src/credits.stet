@@ -4,6 +4,7 @@
 // Each credit is found as its place ends, and those found so far don't get in the way of the next.
 // So "WAM: Gulf News: Fire" and "Fire - Gulf News (WAM)" each have two.
 import unicode
+import ./escapes { unescape }
 import ./folding { Folding }
 
 // These set the parts of a headline apart, as " | " does.
@@ -27,11 +28,11 @@ pub fn parts_without_credits(text: Str, folding: Folding) -> List<List<Text>> {
   })
 }
 
-// A separator is found as an editor sees it, whatever kind its spaces are, and past any marks that
-// set the direction of the text.
+// A separator is found as an editor sees it, whatever kind its spaces are, past any marks that
+// set the direction of the text, and even if it's escaped.
 fn parts_of(text: Str) -> List<Text> {
   var marked = ""
-  for char in text.chars {
+  for char in unescape(text).chars {
     if not unicode.is_default_ignorable(char) {
       marked.push_char(if char.is_space() { ' ' } else { char })
     }

@@ -25,6 +25,12 @@ test remains {
   "Fire ((Gulf News (AFP)))"                => "fire"
   "(AFP) BBC | Gulf News : Fire"            => "fire"
 
+  // An escape counts as its character.
+  "Fire&nbsp;&mdash;&rlm; Gulf&#32;News"    => "fire"
+  "BBC &#124; Fire &#45; three hurt"        => "fire | three hurt"
+  "BBC&#58; Fire &#40;AFP&amp;#x29;"        => "fire"
+  "Fire &am\u{200b}p; smoke"                => "fire amp smoke"
+
   // A name is found whole, whatever marks it has.
   "Fire - Agence France-Presse (AFP)"       => "fire"
   "Fire - Agence France-Presse (AFP) (BBC)" => "fire"

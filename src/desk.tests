@@ -440,3 +440,81 @@ test "a stream of edits doesn't keep new stories from opening" {
     expect headings().size == 2
   })
 }
+
+// ## HTML escapes
+
+// Pushes the headlines from outlets A, B, C and so on, with a review after each.
+fn arrive_in_turn(texts: [Text]) {
+  for i, text in texts {
+    expect push("feed", clock(12, 0), "{"ABCDEF"[i..i + 1]} | {text}") == "OK timely"
+    wait(6s)
+  }
+}
+
+test "one headline is one voice, however it's escaped" {
+  texts: List<Text> = each(
+    [
+      "Dubai&#39;s airport closed by fog",
+      "Dubai’s airport closed by fog",
+      "Dubai&apos;s airport closed by fog",
+    ],
+    [
+      "Earthquake hits Fujairah",
+      "Earthquake hits Fujairah &#8211; Gulf News",
+      "Earthquake hits Fujairah&nbsp;&mdash;&nbsp;Khaleej Times",
+    ],
+    [
+      "Marina tower fire spreads",
+      "Marina tower fire &#x73;pread&#X73;",
+      "&amp;quot;Marina tower fire spreads&amp;amp;quot;",
+      "Marina tower fire&#10;spreads",
+    ],
+  )
+  with_server(() => {
+    at(12)
+    arrive_in_turn(texts)
+    expect read("STORIES") == ["history 0 days"]
+  })
+}
+
+test "an escape that unrelated headlines share is no story" {
+  with_server(() => {
+    at(12)
+    arrive_in_turn([
+      "Oil &amp; gas shares climb",
+      "Marks &amp; Spencer opens store",
+      "Food &amp; drink fair begins",
+      "Health &amp; safety rules change",
+      "Arts &amp; crafts market returns",
+      "Rock &amp; roll star dies",
+    ])
+    expect read("STORIES") == ["history 0 days"]
+  })
+}
+
+test "what only looks like an escape is ordinary words" {
+  with_server(() => {
+    at(12)
+    arrive_in_turn([
+      "Marina tower fire",
+      "Marina tower fire &bogus;",
+      "Marina tower fire &#39",
+      "Marina tower fire &#1114112;",
+    ])
+    expect headings() == ["story 1 breaking began 12:00 pace 4 peak 4 headlines 4"]
+    expect read("STORY 1").count(line => line.starts_with("original ")) == 4
+  })
+}
+
+test "escaped headlines count toward the usual rates of their real words" {
+  with_server(() => {
+    at(12)
+    for day in 1..=3 {
+      arrive(said(3, "Caf&#233; cr&#232;me prices", "D{day}N"), clock(12, 0) - 24h * day)
+    }
+
+    for item in said(3, "Café crème prices") { arrive([item], clock(12, 0)) }
+
+    expect read("STORIES") == ["history 3 days"]
+  })
+}

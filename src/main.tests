@@ -247,6 +247,7 @@ test "a quote keeps the characters that folding or normalizing would change" {
     "ﻻ ﺍﻧﻔﺠﺎﺭ انفجـــار مُّ ٥٫٨",
     "\u{feff}\u{202e}\u{200d}\u{ad}\u{fffd}\u{10ffff} 👩\u{200d}🚒",
     " \t\u{a0}\\n \"&amp;\" %20 - (WAM) \t ",
+    "&#10;&#x1b;&amp;#39;&nbsp;&#124;&#32;",
   )
   expect_exact_quote("{odd} | {odd} Marina tower fire | {odd}")
 }

@@ -7,7 +7,7 @@ import ./headline { Headline }
 import ./listing { show_story }
 import ./rejection { Rejection }
 import ./review { Cache, review }
-import ./samples { noon, sample_folding, save, sent }
+import ./samples { escaped, noon, sample_folding, save, sent }
 import ./state { HeadlineKey, State }
 import ./story { StoryId }
 
@@ -80,6 +80,21 @@ test "credits change no story, no filing and no copy mark, all day" (seed: u64) 
     credited.play(Round { ..round, headlines })
     expect credited.state.stories.all().to_list() == plain.state.stories.all().to_list()
     expect credited.state.filings.all().to_list() == plain.state.filings.all().to_list()
+  }
+}
+
+test "escapes change no story, no filing and no copy mark, all day" (seed: u64) {
+  var plain = Desk {}, disguised = Desk {}, rng = random.new(seed)
+  for round in drawn_day(seed) {
+    headlines = round.headlines.map(item => {
+      text = escaped("{item.text} – Gulf News", 4, edit rng)
+      Headline { ..item, outlet: escaped(item.outlet, 2, edit rng), text }
+    })
+
+    plain.play(round)
+    disguised.play(Round { ..round, headlines })
+    expect disguised.state.stories.all().to_list() == plain.state.stories.all().to_list()
+    expect disguised.state.filings.all().to_list() == plain.state.filings.all().to_list()
   }
 }
 

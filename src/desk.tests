@@ -477,6 +477,16 @@ test "one headline is one voice, however it's escaped" {
   })
 }
 
+test "one outlet is one voice, however its name is escaped" {
+  with_server(() => {
+    at(12)
+    arrive(["Gulf News | Marina tower fire spreads"])
+    arrive(["Gulf&nbsp;News | Crews battle Marina tower fire"])
+    arrive(["Gulf&#32;News | Marina tower fire is out"])
+    expect read("STORIES") == ["history 0 days"]
+  })
+}
+
 test "an escape that unrelated headlines share is no story" {
   with_server(() => {
     at(12)

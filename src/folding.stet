@@ -2,6 +2,7 @@
 // The result is only for comparing. Editors are always quoted the headline that the feed sent.
 import json { Json }
 import unicode
+import ./escapes { unescape }
 
 // A prefix stays on a word that would be left with fewer letters than this.
 const min_stem_letters = 3
@@ -121,7 +122,10 @@ fn Folding.entry_tokens(self, entry: Str) -> List<Text> {
 }
 
 // Returns the same text for every spelling of an outlet's name.
-pub fn Folding.outlet(self, name: Str) -> Text {
+pub fn Folding.outlet(self, name: Str) -> Text { @outlet_as_sent(unescape(name)) }
+
+// The same, but it takes an escape for ordinary text.
+pub fn Folding.outlet_as_sent(self, name: Str) -> Text {
   letters = @tokens(name).join("")
   @outlets.get(letters) else letters
 }

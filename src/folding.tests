@@ -31,6 +31,7 @@ test "an outlet is the same however its name is written" {
   folding = sample_folding()
   expect folding.outlet("Gulf News") == folding.outlet(" GULF-NEWS ")
   expect folding.outlet("Al Jazeera English") == folding.outlet("الجزيره")
+  expect folding.outlet("Al&nbsp;Jazeera") == folding.outlet("&#x627;&amp;#1604;جزيرة")
   expect folding.outlet("Gulf News") != folding.outlet("Gulf Today")
 }
 

@@ -63,6 +63,20 @@ test "a bad headline doesn't cost a feed reader the ones behind it" {
   })
 }
 
+test "a push is answered by the bytes that were sent, whatever its escapes stand for" {
+  with_server(() => {
+    published = now()
+    for item in ["A&B | Oil & gas", "A&B | Oil &amp; gas", "A&amp;B | Oil & gas", "&#32; | &#0;"] {
+      expect push("feed", published, item) == "OK timely"
+      expect push("feed", published, item) == "OK duplicate"
+    }
+
+    expect push("feed", published, "WAM | {"&amp;".repeat(201)}").starts_with("ERR headline")
+    expect push("feed", published, "{"&amp;".repeat(41)} | Rain").starts_with("ERR outlet")
+    expect push("feed", published, "WAM &#124; Rain").starts_with("ERR usage")
+  })
+}
+
 test "a feed reader may send a whole batch before it reads any reply" {
   with_server(() => {
     // These have long replies, so it takes few of them to fill the connection.

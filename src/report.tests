@@ -1,8 +1,8 @@
 import random
 import unicode
 import ./folding { Tables }
-import ./headline { HeadlineText }
-import ./samples { noon, sample_folding, sent }
+import ./headline { HeadlineText, OutletName }
+import ./samples { escaped, noon, sample_folding, sent }
 
 fn report_of(text: Str) -> Report { Report(sent(noon, "WAM", text), sample_folding()) }
 
@@ -154,7 +154,7 @@ type Scrap = HeadlineText where it.size <= 20
 type Piece = scrap(Scrap) | fragment(u8) | name(Name) | separator(Separator)
 type Pieces = List<Piece> where it.size <= 12
 
-test "a credit changes nothing in any text, wherever it's added" (pieces: Pieces, name: Name) {
+fn text_of(pieces: Pieces) -> Text {
   var text = ""
   for piece in pieces {
     match piece {
@@ -165,7 +165,11 @@ test "a credit changes nothing in any text, wherever it's added" (pieces: Pieces
     }
   }
 
-  expect_credit_is_ignored(text, name.written, unambiguous_folding())
+  text
+}
+
+test "a credit changes nothing in any text, wherever it's added" (pieces: Pieces, name: Name) {
+  expect_credit_is_ignored(text_of(pieces), name.written, unambiguous_folding())
 }
 
 test "a credit changes nothing in any text of up to four fragments" {
@@ -207,4 +211,21 @@ test "invisible characters and the kind of space change nothing in a report" (
 
   if HeadlineText.of(disguised) is none { return }
   expect report_of(disguised) == report_of(text)
+}
+
+// ## HTML escapes
+
+test "writing characters as escapes, again and again, changes nothing in a report" (
+  name: Name,
+  pieces: Pieces,
+  seed: u64,
+) {
+  folding = sample_folding()
+  var rng = random.new(seed), outlet = copy name.written, text = "R&D\t&bogus; {text_of(pieces)}"
+  plain = Report(sent(noon, outlet, text), folding)
+  for _ in 0..4 {
+    outlet = OutletName.of(escaped(outlet, 6, edit rng)) else outlet
+    text = HeadlineText.of(escaped(text, 6, edit rng)) else text
+    expect Report(sent(noon, outlet, text), folding) == plain
+  }
 }

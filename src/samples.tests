@@ -1,5 +1,6 @@
 // Sample data for the other tests.
 import json
+import random
 import server/saved_state
 import ./folding { Folding, Tables }
 import ./headline { Headline, Timing }
@@ -22,6 +23,18 @@ pub const noon = Moment.from_seconds(1_803_888_000)
 // A headline that was published at `time`, and took `delay` to arrive.
 pub fn sent(time: Moment, outlet: Str, text: Str, delay: Duration = 0s) -> Headline {
   Headline { outlet, text, timing: Timing { published: time, received: time + delay } }
+}
+
+// Writes about one character in `odds` as an escape, in decimal or hexadecimal.
+pub fn escaped(text: Str, odds: Size, edit rng: random.Rng) -> Text {
+  var written = ""
+  for char in text.chars {
+    code = Int(char)
+    ways: List<Text> = ["&#{code};", "&#x{code.hex(1)};", "&#X{code.hex(4).upper_ascii()};"]
+    written.add(if rng.below(odds) == 0 { ways[rng.below(ways.size)] } else { "{char}" })
+  }
+
+  written
 }
 
 pub fn timeline_of(headlines: [Headline]) -> Timeline {

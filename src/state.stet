@@ -126,7 +126,8 @@ pub fn State.add_headline(edit self, headline: Headline, folding: Folding) -> Bo
   if timing.published > timing.received + max_time_ahead { fail Rejection.future }
   if @headlines.count_by(it => it.fingerprint, headline.fingerprint()) > 0 { return false }
 
-  @use_quota(timing.appeared().round_down(1h), folding.outlet(headline.outlet))
+  // Reading escapes has no say in how a PUSH is answered.
+  @use_quota(timing.appeared().round_down(1h), folding.outlet_as_sent(headline.outlet))
   @headlines_received += 1
   @headlines.insert((timing.appeared(), @headlines_received), headline)
   true

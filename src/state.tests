@@ -13,6 +13,17 @@ test "an outlet that uses up its quota, under any spelling, doesn't shut out the
   expect state.add_headline(sent(noon, "Gulf News", "More"), folding)
 }
 
+test "an outlet's quota goes by its name as it was sent, with any escapes unread" {
+  folding = sample_folding()
+  var state = State.new()
+  for i in 0..1_000 {
+    expect state.add_headline(sent(noon, "Gulf&nbsp;News", "Item {i}"), folding)
+  }
+
+  expect state.add_headline(sent(noon, "GULF&nbsp;NEWS", "More"), folding) fails :quota
+  expect state.add_headline(sent(noon, "Gulf News", "More"), folding)
+}
+
 test "an hour holds 10,000 headlines" {
   folding = sample_folding()
   var state = State.new()

@@ -109,6 +109,8 @@ The owner accepts these limits too:
 - A restart's corrections leave a story its number, its peak and its headlines, even if those turn
   out to have joined by a credit. Stories that last rose over a day before keep their phrases, and
   headlines over a day old keep their marks.
+- A story that was saved before escapes were read keeps a phrase that came from one, such as "amp",
+  since corrections drop only credits. New escapes don't match that phrase.
 - A correction keeps a phrase that any of the story's headlines has outside its credits, even past
   the 32nd key word.
 - Headlines are removed after 15 days, and a story goes with its earliest headline.

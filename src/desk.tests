@@ -528,3 +528,25 @@ test "escaped headlines count toward the usual rates of their real words" {
     expect read("STORIES") == ["history 3 days"]
   })
 }
+
+test "a split's phrase may be escaped, and its bar holds however a headline is" {
+  with_server(() => {
+    at(12)
+    for item in japan_three { arrive([item]) }
+
+    at(12, 1)
+    for item in said(3, "Fujairah earthquake") { arrive([item]) }
+
+    expect headings() == ["story 1 breaking began 12:00 pace 6 peak 6 headlines 6"]
+    expect ask("SPLIT 1 &amp;") == "ERR usage"
+    expect edit_and_wait("SPLIT 1 &quot;Fujairah&quot;") == "OK story 2"
+    expect headings() == [
+      "story 2 breaking began 12:01 pace 3 peak 3 headlines 3",
+      "story 1 breaking began 12:00 pace 3 peak 3 headlines 3",
+    ]
+
+    restart()
+    arrive(["D | Japan earthquake team flies to Fuj&#97;irah"])
+    expect outlets(1) == "A B C" and outlets(2) == "N1 N2 N3 D"
+  })
+}

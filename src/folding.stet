@@ -136,7 +136,9 @@ pub fn Folding.is_outlet_name(self, letters: Str) -> Bool { @outlets.has(letters
 pub fn Folding.begins_outlet_name(self, letters: Str) -> Bool { @outlet_beginnings.has(letters) }
 
 // Returns the folded words of a text in order, without the common ones. None has a space in it.
-pub fn Folding.key_words(self, text: Str) -> List<Text> { @key_words_among(@tokens(text)) }
+pub fn Folding.key_words(self, text: Str) -> List<Text> {
+  @key_words_among(@tokens(unescape(text)))
+}
 
 pub fn Folding.key_words_among(self, tokens: [Text]) -> List<Text> {
   @words(tokens).filter(word => not @common_words.has(word))

@@ -8,6 +8,7 @@ test folded {
   "Shaikh Mohamed visits Abu-Dhabi, U.A.E." => "sheikh mohammed visits abu-dhabi uae"
   "Quake of 5.8 moves 1,200. 3 hurt"        => "earthquake 5.8 moves 1200 3 hurt"
   "زلزال بقوة ٥٫٨ في أبو ظبي"               => "earthquake بقوه 5.8 abu-dhabi"
+  "Caf&#233; in Abu&nbsp;Dhabi"             => "cafe abu-dhabi"
   "the of - ..."                            => ""
 }
 

@@ -373,6 +373,50 @@ test "after a restart, the saved phrases and copy marks come from the news alone
   }
 }
 
+// ## A restart with stories from before escapes were read
+
+// With a comma for its semicolon, an escape folds to the words that it used to.
+fn saved_with_escapes_unread(texts: [Text]) -> State {
+  folding = Folding(Tables {}) catch e { panic("{e}") }
+  var state = State.new(), as_read = State.new()
+  for i, text in texts {
+    _ = state.add_headline(sent(noon, "N{i}", text), folding) catch e { panic("{e.name}") }
+    _ = as_read.add_headline(sent(noon, "N{i}", text.replace(";", ",")), folding) catch e {
+      panic("{e.name}")
+    }
+  }
+
+  save(edit state, review(as_read, Cache(), folding, noon).0, noon)
+  state
+}
+
+test "saved headlines that differ only by their escapes become copies" {
+  texts = ["&#39;", "’", "&apos;"].map(mark => "Dubai{mark}s airport closed by fog")
+  var state = saved_with_escapes_unread(texts[..])
+  expect copy_marks(state) == [false, false, false]
+
+  add_and_review(edit state, [], noon + 1m)
+  expect copy_marks(state) == [false, true, true] and state.stories.get(1)?.pace == 1
+}
+
+test "a saved story isn't taken for a credit's because its phrases came from escapes" {
+  var state = saved_with_escapes_unread(List.filled_by(3, i => "{i} Caf&#233;"))
+  add_and_review(edit state, [sent(noon + 1m, "E", "Café shut")], noon + 1m)
+  expect state.stories.get(1)?.phrases.keys().sorted() == ["233", "caf", "caf 233", "cafe"]
+  expect state.filings.count_by(it => it.story, 1) == 4
+}
+
+test "a saved story loses the phrases of a credit that an escaped dash sets apart" {
+  var state =
+    saved_with_escapes_unread(List.filled_by(3, i => "Marina tower {i} &ndash; Gulf News"))
+  expect state.stories.get(1)?.phrases.has("gulf news") == true
+
+  add_and_review(edit state, [], noon + 1m)
+  phrases = state.stories.get(1)?.phrases else panic("there's no story")
+  expect phrases.has("marina tower")
+    and not ["gulf", "news", "gulf news"].any(it => phrases.has(it))
+}
+
 // ## Limits that the owner accepts
 
 test "a past day's copies are voices if their originals came before its two hours" {

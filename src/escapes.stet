@@ -25,12 +25,20 @@ table Name | char: Char {
 // Replaces each escape with its character, until none is left. One pass does that, however many
 // times the text was escaped, since a replacement can be part of a later escape.
 pub fn unescape(text: Str) -> Text {
+  claim has_no_escape(result)
+  claim if has_no_escape(text) { result == text }
+
   if not text.has('&') { return text }
 
   var plain = ""
   for char in text.chars {
+    invariant has_no_escape(plain)
+    invariant if has_no_escape(text) { plain.bytes + _rest.bytes == text.bytes }
+
     var next = char
     while next == ';' {
+      invariant has_no_escape(plain)
+
       (start, meant) = open_escape(plain) else break
       plain.truncate(start)
       next = meant
@@ -52,9 +60,21 @@ fn open_escape(text: Str) -> (Size, Char)? {
 
 // Takes what's between an escape's ampersand and its semicolon.
 fn meaning(body: Str) -> Char? {
+  claim if result is not none {
+    every byte in body.bytes { byte is not '&' | ';' }
+  }
+
   number = body.strip_prefix("#") else return Name.from_name(body)?.char
   hex = number.strip_prefix("x") else number.strip_prefix("X")
   code = try if hex is some(digits) { digits.parse_digits(16) } else { number.parse_digits(10) }
   char = try Char.of(try u32.of(code))
   if unicode.category(char) is :control { ' ' } else { char }
+}
+
+spec fn has_no_escape(text: Str) -> Bool {
+  every end in 0..text.size {
+    every start in 0..end {
+      if text[start] == '&' and text[end] == ';' { meaning(text[start + 1..end]) is none }
+    }
+  }
 }

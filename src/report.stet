@@ -1,6 +1,7 @@
 // A headline in its folded form, which is what gets compared and counted.
 import sha256
 import ./credits { parts_without_credits }
+import ./escapes { unescape }
 import ./folding { Folding }
 import ./headline { Fingerprint, Headline, Timing }
 
@@ -66,6 +67,15 @@ pub proof fn wording_depends_only_on_text(one: Headline, other: Headline, foldin
   require one.text == other.text
 
   claim Report(one, folding).wording == Report(other, folding).wording
+}
+
+// Once a headline's escapes are read, nothing depends on how it was written.
+pub proof fn escapes_leave_no_trace(one: Headline, other: Headline, folding: Folding) {
+  require unescape(one.text) == unescape(other.text)
+  require unescape(one.outlet) == unescape(other.outlet)
+  require one.timing == other.timing
+
+  claim Report(one, folding) == Report(other, folding)
 }
 
 pub fn Report.appeared(self) -> Moment { @timing.appeared() }

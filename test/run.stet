@@ -66,12 +66,15 @@ fn push_all(port: net.Port, pushes: [Text], expected: Str) {
   })
 }
 
-// An outlet's name of 200 bytes, and a headline of 1,000 with a credit in each of its places.
+// An outlet's name of 200 bytes, and a headline of 1,000 with a credit in each of its places. In
+// every third, one letter is escaped as many times as will fit.
 fn longest_item(i: Int) -> Text {
   outlet = "صحيفة {i} "
   words = List.filled_by(90, word => "{i}x{word}").join(" ")
-  headline =
-    "البيان: حَريـق في برج (Gulf News) Marina half{i % 2} {words} - South China Morning Post "
+  start = "البيان: حَريـق في برج (Gulf News) Marina h"
+  end = "lf{i % 2} {words} - South China Morning Post "
+  depth = (1_000 - start.size - end.size - "&#97;".size) / "amp;".size
+  headline = if i % 3 == 0 { "{start}&{"amp;".repeat(depth)}#97;{end}" } else { "{start}a{end}" }
   "{outlet}{"n".repeat(200 - outlet.size)} | {headline}{"!".repeat(1_000 - headline.size)}"
 }
 

@@ -58,7 +58,7 @@ A refusal is `ERR word - advice` (src/rejection.stet lists them). The connection
 ## Edits
 An edit is made straight after a review, and the reply comes once it's on disk. Pages are right by the next review. `STORY` then has a line such as `edited 2027-01-09T13:12:00+04:00 desk JOIN` after `noticed`, with the latest edit's time, editor and command. A merged story's number leads to the story that has it now. An unknown number is refused with `missing`, and a story that's over with `over`. An edit that has nothing to do succeeds, and changes nothing.
 - **JOIN** makes two stories one, as a merge does, and keeps all the phrases of both.
-- **SPLIT** takes out every headline that has the phrase, credits aside. The phrase has to fold to one or two key words. It's refused with `nothing` if no headline has it, and with `thin` if the rest couldn't stand alone, which takes three timely voices within an hour. Those taken out become a new story if they can stand alone, and are otherwise free to join or open another. Each story keeps the old phrases that its headlines have, and is measured afresh from those headlines.
+- **SPLIT** takes out every headline that has the phrase, credits aside. The phrase has to fold to one or two key words. SPLIT and bars go by a headline's first 32 key words, so they don't see a phrase that comes later. It's refused with `nothing` if no headline has it, and with `thin` if the rest couldn't stand alone, which takes three timely voices within an hour. Those taken out become a new story if they can stand alone, and are otherwise free to join or open another. Each story keeps the old phrases that its headlines have, and is measured afresh from those headlines.
 - **Bars.** A split phrase is barred from the old story. No headline that has it gets in, even by a merge, until a JOIN brings one in.
 - **DISMISS** shows `dismissed` in place of a story's status. It still gathers headlines. It comes back on **RESTORE**, when it's merged, joined or split, or once its pace is twice the peak that it had when it was dismissed.
 
@@ -66,14 +66,14 @@ Stories that were saved before there were edits can be edited. But a build from 
 
 ## How it decides
 The stories are reviewed every five seconds. NOTES.md has the rules that must always hold, and their accepted limits.
-- **Credits** are set aside first (see below).
+- **HTML escapes** are read first, and then **credits** are set aside (see below for both).
 - **Phrases** are single words and pairs of words, after folding, without the common words.
 - **Copies.** A headline is a copy if an earlier one, from the 24 hours before it, has all the same key words in the same order, however either is split into parts. It's also a copy if just their main parts match. A headline's main part is the one with the most key words, so a short label such as ` — latest` makes no difference.
 - **Voices.** A phrase has a voice for each outlet that used it in a headline that isn't a copy.
 - **Backlog.** A headline is `late` if it arrives over 20 minutes after its time, and `early` if it's dated over 2 minutes ahead. Neither counts toward a burst, a pace or a peak, so backlog can't show that a story is fading. Both count toward the usual rate, and can show who was first.
 - **Bursts.** A phrase's usual rate is its average voices in the two hours around this time of day, over those of the last 14 days that count (see below). A past day's copies are found only within those two hours. It bursts when its voices in the last hour are more than twice that, plus two.
 - **Stories.** Phrases that burst in the same headlines open a story. One that bursts alone needs about twice as many voices. A story rises whenever one of its phrases bursts among its own headlines, and the rise has the time of that burst's latest voice. After a SPLIT, it last rose with the latest of any three timely voices within an hour.
-- **Quiet stories.** A headline whose only match with a story's phrases is one word, rare or everyday, doesn't join it if it appeared two hours or more after the story's latest rise. It's free to join or open another. Words can't always tell a follow-up from a new event, so this has two limits. Within those two hours, or with more words in common, two events can still be one story. And a quiet story's one-word follow-ups are left out, or may open a story of their own.
+- **Quiet stories.** A headline whose only match with a story's phrases is one word, rare or everyday, doesn't join it if it appeared two hours or more after the story's latest rise. It's free to join or open another. This binds reviews, and not SPLIT. Words can't always tell a follow-up from a new event, so this has two limits. Within those two hours, or with more words in common, two events can still be one story. And a quiet story's one-word follow-ups are left out, or may open a story of their own.
 - **First.** `first` quotes the story's earliest headline that isn't marked `copy`, or its earliest if they all are. `began` is the time of its earliest, copy or not.
 - **Status.** `pace` is a story's timely voices in the last half hour, and `peak` is its most timely voices in a half hour. It's `breaking` for half an hour from when it began, and then `developing`. It's `fading` when its pace is under half its peak, or when it hasn't risen for half an hour and its pace is under three. It's `over` after six hours without a rise, whatever its pace.
 
@@ -88,6 +88,18 @@ Outlet counts can't always tell a big night from days when feeds were missing, s
 - Until three days are fully covered, days that only a few feeds cover can count, and lower the rates.
 
 A day with only one or two outlets is never taken as fully covered. So at an hour that's always that quiet, one big night can put the ordinary ones out (see NOTES.md).
+
+## HTML escapes
+An escape is read as its character in a headline, an outlet's name and a SPLIT's phrase. It always ends with a semicolon, and is one of these:
+- `&#` and a Unicode number in decimal, as in `&#39;`
+- `&#x` or `&#X` and that number in hexadecimal, in either case, as in `&#x2D;`
+- `&` and one of these names, in lower case: `amp`, `lt`, `gt`, `quot`, `apos`, `nbsp`, `ndash`, `mdash`, `lsquo`, `rsquo`, `ldquo`, `rdquo`, `laquo`, `raquo`, `hellip`, `lrm`, `rlm`.
+
+Reading goes on until none is left, so `&amp;#39;` is an apostrophe. An escape for a control character is read as a space. Anything else is ordinary text, including another name such as `&eacute;`, a surrogate's number (55296 to 57343) and a number above 1114111.
+
+An escaped dash, bar, colon or bracket sets a part or a credit apart, just as the character does. Quotes keep their escapes. PUSH's limits, quotas and duplicates go by what was sent. Escapes aren't read in the tables, so write the characters themselves there.
+
+Headlines that were saved before escapes were read are read this way from the next restart, as under new tables (see below). A story that they had already made stays, even one about "amp", so dismiss it or let it fade.
 
 ## Credits
 A credit is any name in the tables' `outlets`, in any spelling that folds to it, that stands by itself in one of these places:
@@ -120,7 +132,7 @@ The server doesn't start if the tables contradict themselves, or list a letter t
 New tables take effect at a restart, and apply to the history too. The first review also corrects the last day's stories: it drops the phrases that came only from credits, removes a story that has none left, and takes the `copy` mark off a headline that no longer has an original. It keeps a story that turns out to be one voice.
 
 ## What's proved
-The proofs cover calls that return, and take the store's word for its tables and files. They compare outlets, wordings and phrases as they've been folded. Of folding, all that's proved is that identical text gets the same wording.
+The proofs cover calls that return, and take the store's word for its tables and files. They compare outlets, wordings and phrases as they've been folded. Of folding, all that's proved is that identical text gets the same wording, and what's said of escapes below.
 
 **Stories.**
 - A review opens a story, or gives one a new rise, only for a burst among the saved headlines. That takes three timely headlines from the last hour, with different outlets and different key words, however they're split into parts, and none of those texts was out in the day before. So one outlet and its reprints, one syndicated headline or a backlog can't do it, whatever the usual rates are. This supposes that the folded headlines which a review keeps from the one before are still right. A review is proved to leave them so. That they stay so until the next is only tested. That the three headlines are the story's own is checked as it runs (see below).
@@ -148,6 +160,8 @@ The proofs cover calls that return, and take the store's word for its tables and
 - No change edits a saved headline, or removes it within 15 days.
 - Each quote on a page ends with a saved headline's outlet and text, and the page is sent unchanged. That it's the right headline for its place is only tested.
 
+**Escapes.** Reading a text's escapes leaves none, and doesn't change a text that has none. Two headlines with the same times, whose texts and outlets' names are the same once that's done, get the same outlet, phrases and wording. What counts as an escape, and that each is read as the right character, are only tested.
+
 **A restart's corrections** drop a phrase only if, under the new tables, none of the story's headlines has it outside its credits, and one has it with them. They never remove a story that has any other phrase. Which words are credits is only tested.
 
 ## What's checked as it runs
@@ -161,6 +175,7 @@ Each review also checks that its headlines are in order of appearance, and that 
 
 ## What's only tested
 - That adding a credit changes nothing. It's tried on arbitrary text, on every short mix of names and punctuation, and on drawn days, as far as the saved stories. Its one limit is under Credits, above.
+- That writing a character as an escape changes nothing. Reading escapes is checked against a plain model, and drawn headlines and days are tried with and without them.
 - Folding and making phrases, which headlines join which story, when stories merge, who was first, `copy` marks and pace.
 - Logins, quotas and duplicates, and that an acknowledged headline survives a crash and is quoted exactly after it.
 - Which headlines a split takes, what an edit's stories then show, and that an acknowledged edit survives reviews and crashes. Drawn days with drawn edits are checked against a plain model.
@@ -173,4 +188,4 @@ With 14 days at 2,000 ordinary headlines an hour, it used 350 MB at most and res
 In a story of 200,000 of the longest headlines, a SPLIT took 7 seconds, a JOIN 4 and a DISMISS half a second. Reviews wait meanwhile, and pushes waited under a second. An edit is one change to the store, whose limit of 64 MiB comes to roughly 750,000 headlines moved.
 
 ## The code
-talk, login, protocol and listing handle a connection, and state holds what's saved, which story_rules checks. desk runs each review, which goes from folding, credits and report, through voices, usual and bursts, to gathering and story. It also makes each edit, which edits works out with bar and standing. The longer proofs are in src/proofs.
+talk, login, protocol and listing handle a connection, and state holds what's saved, which story_rules checks. desk runs each review, which goes from escapes, folding, credits and report, through voices, usual and bursts, to gathering and story. It also makes each edit, which edits works out with bar and standing. The longer proofs are in src/proofs.

@@ -35,6 +35,9 @@ pub fn unescape(text: Str) -> Text {
     invariant has_no_escape(plain)
     invariant if has_no_escape(text) { plain.bytes + _rest.bytes == text.bytes }
 
+    // Without this, the second invariant takes a long search.
+    prove if has_no_escape(text) and char == ';' { open_escape(plain) is none }
+
     var next = char
     while next == ';' {
       invariant has_no_escape(plain)

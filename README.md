@@ -132,20 +132,23 @@ The server doesn't start if the tables contradict themselves, or list a letter t
 New tables take effect at a restart, and apply to the history too. The first review also corrects the last day's stories: it drops the phrases that came only from credits, removes a story that has none left, and takes the `copy` mark off a headline that no longer has an original. It keeps a story that turns out to be one voice.
 
 ## What's proved
-The proofs cover calls that return, and take the store's word for its tables and files. They compare outlets, wordings and phrases as they've been folded. Of folding, all that's proved is that identical text gets the same wording, and what's said of escapes below.
+The proofs cover calls that return, and take the store's word for its tables and files. They compare outlets, wordings and phrases as they've been folded. Of folding, all that's proved is that identical text gets the same wording, and what's said of escapes below. The proofs about stories cover what a review or an edit works out. That exactly this is then saved, and shown on a page, is only tested.
 
 **Stories.**
-- A review opens a story, or gives one a new rise, only for a burst among the saved headlines. That takes three timely headlines from the last hour, with different outlets and different key words, however they're split into parts, and none of those texts was out in the day before. So one outlet and its reprints, one syndicated headline or a backlog can't do it, whatever the usual rates are. This supposes that the folded headlines which a review keeps from the one before are still right. A review is proved to leave them so. That they stay so until the next is only tested. That the three headlines are the story's own is checked as it runs (see below).
-- When stories are gathered and merged, none is lost and no beginning moves later. A new beginning is the time of one of the story's headlines, and no headline that joins is earlier.
-- The test of whether a headline fits a story never passes it on one shared word, if it appeared two hours or more after the story's last rise. That a review files headlines only by that test, or as a new story's founders, or by a merge, is only tested.
-- A story whose beginning is half an hour old never has the status `breaking`. Given its pace and peak, it's `fading` exactly by the rule above, so never while its pace is at least three and at least half its peak. Counting the pace, and putting a status on a page, are only tested.
-- Measuring a story raises its peak only to a number of its own timely voices. That they're from one half hour, and that nothing else but a merge or an edit changes a peak, are only tested.
+- A review opens a story, or gives one a new rise, only for a burst among the saved headlines. A burst takes three timely headlines from the last hour, with different outlets and different key words, and none may repeat a saved text from the day before it. So one outlet and its reprints, one syndicated headline or a backlog can't make one, whatever the usual rates are. This has three limits:
+  - It isn't proved that all three headlines are the story's own. Each save makes a looser check (see below).
+  - Which headline is the reprint goes by the feeds' times, and by what has arrived so far.
+  - Each review reuses the headlines that the last one folded. A review is proved to leave those right. That they stay right until the next is only tested.
+- When stories are gathered and merged, none is lost and no beginning moves later. A new beginning is the time of one of the story's headlines, and no headline that joins is earlier. It isn't proved that those headlines are all about one event.
+- The test of whether a headline fits a story never passes it on one shared word, if it appeared two hours or more after the story's last rise. That a review files headlines only by that test, or to open a story, or by a merge, is only tested.
+- A story whose beginning is half an hour old never has the status `breaking`. Given its pace and peak, it's `fading` exactly by the rule above, so never while its pace is at least three and at least half its peak. Counting the pace is only tested.
+- Measuring a story raises its peak only to a number of its own timely voices. That they're from one half hour, and that nothing else but a merge or an edit changes a peak, are only tested. It isn't proved that a peak is as high as it should be, or that those voices won't turn out to be copies.
 
 **Edits.**
 - When stories are gathered and merged, none loses a bar, and no headline from the last two days comes under a bar on one of its phrases. That a merge heeds older headlines too, that bars are folded afresh, and which bars a JOIN lifts, are only tested.
 - Measuring a dismissed story brings it back exactly when its pace is at least twice the peak that was recorded. That nothing else but an edit or a merge does is only tested.
 - A rise that's found for a side of a split has three different outlets in the hour up to it. That only timely originals are counted, and that it's the latest such rise, are only tested.
-- The function that makes an edit returns only once the store reports its change as saved. That the reply waits for it is only tested.
+- An edit succeeds only once the store reports a change as saved. That this change holds the edit, and that the reply waits for it, are only tested.
 - Submitting an edit takes an `Editor`, which the compiler lets only src/login.stet make. That it makes one only for an editor's token is tested.
 
 **Bursts.**
@@ -156,18 +159,18 @@ The proofs cover calls that return, and take the store's word for its tables and
 - One outlet's backlog, for days that no other covers, changes no usual rate, as long as some day has three outlets. Other backlog can change which days count, and so lower a rate.
 
 **Headlines and quotes.**
-- What's saved of a PUSH has the outlet and the headline of the line that was read, byte for byte, and the time at which it really arrived. It's acknowledged only once the store reports its change as saved.
-- No change edits a saved headline, or removes it within 15 days.
+- What's saved of a PUSH has the outlet and the headline of the line that was read, byte for byte, and the time at which it really arrived. It's acknowledged only once the store reports its change as saved. Reading the feed's own time, which decides what's backlog, and recognizing a duplicate, which isn't saved again, are only tested.
+- No change edits a saved headline, or removes it within 15 days of when it appeared. So backlog is kept for less than 15 days after it's pushed.
 - Each quote on a page ends with a saved headline's outlet and text, and the page is sent unchanged. That it's the right headline for its place is only tested.
 
-**Escapes.** Reading a text's escapes leaves none, and doesn't change a text that has none. Two headlines with the same times, whose texts and outlets' names are the same once that's done, get the same outlet, phrases and wording. What counts as an escape, and that each is read as the right character, are only tested.
+**Escapes.** Reading a text's escapes leaves none, and doesn't change a text that has none. Two headlines with the same times, whose texts and outlets' names are the same once that's done, get the same outlet, phrases and wording. What counts as an escape, that each is read as the right character, and that the text around it is kept, are only tested.
 
 **A restart's corrections** drop a phrase only if, under the new tables, none of the story's headlines has it outside its credits, and one has it with them. They never remove a story that has any other phrase. Which words are credits is only tested.
 
 ## What's checked as it runs
 A change that breaks one of these isn't saved, and the log names the rule. If that change is a review's, pages are soon marked `stale`.
 - A story's beginning is exactly the time of its earliest headline.
-- A story that opens, rises or is split has timely headlines of its own, with three outlets' names and three texts, in the hour up to that rise.
+- A story that opens, rises or is split has timely headlines of its own, with three outlets' names and three texts, in the hour up to that rise. Names and texts are compared as they were sent, so this check would pass three spellings of one outlet, or one headline with three credits.
 - A headline leaves a story only when that story is split, merged or removed.
 - Only a split lowers a peak.
 

@@ -41,3 +41,48 @@ All but the last are named in README.md or NOTES.md. I've left out those that NO
 - **A saved story about "amp"** was still `breaking` after the restart that began reading escapes.
 - **An outlet's escaped name has its own quota.** `Gulf News` and `Gulf&nbsp;News` each pushed 1,000 for one hour. This is NOTES.md's open question.
 - **A store file that's cut short isn't refused.** With half of it cut off by hand, the server started without 1,001 of 2,000 acknowledged headlines, and logged only that it had removed 9 bytes. That's the store library's recovery from a torn write.
+
+## 2027-01-09, at fb6ea26
+This looks where the review above didn't: the passing of hours and days, a full disk, new tables, and how stories affect each other. The tables are the sample's, with no history unless it says so. Bugs 5, 6, 7 and 10 were seen on the built server. Whatever has a time of day was seen in the unchanged `main` on the tests' simulated clock, or, for the gaps, through a caller of the unchanged modules.
+
+**Tried, with nothing wrong:** 3,600 drawn runs of pushes, 43,000 edits, new tables and clock steps both ways, with no panic and no story's rule broken; `over` and expiry; recovery from a full disk and from short memory; 12 hours of made-up routine headlines (two false stories with 3 days of history, and none with 14); numbers up to 2^64 in `STORY` and `STORIES`; CR LF; and half-closed connections, with up to 30,000 requests waiting.
+
+### Bugs, worst first
+**5. Two roundup headlines merge unrelated stories, and the breaking one is lost.**
+- Input: at 12:00, A, B and C push `Japan earthquake` followed by `shakes Tokyo`, `triggers warning` and `halts trains`. At 17:00, D to H push `Fire breaks out in Marina tower`, `Marina tower evacuated as fire spreads`, `Crews battle Marina tower fire`, `Blaze guts Marina tower` and `Residents flee Marina tower`, which is story 2, `breaking`. At 17:02, Y and Z push `Briefing: Japan earthquake toll, Marina fire` and `Top stories: Japan earthquake and Marina fire`.
+- Right: two stories, with the fire `breaking` and D first. The fire's five headlines share no word with the earthquake's three, and NOTES.md has a merge take three voices that clearly fit the other story. Outlets publish roundups every day.
+- Seen: one story, `developing`, begun at 12:00, with 10 headlines and `first … A | Japan earthquake shakes Tokyo`.
+- They also merge with no waiting, if the Japan headlines are 18 minutes old and A and B push the roundups, with or without seven days of history.
+
+**6. Eight outlets' burst is in no story, if another story has its phrase.**
+- Input: at 12:00, A to G push `Japan earthquake` followed by `shakes Tokyo`, `halts trains`, `cuts power`, `injures five`, `triggers tsunami warning`, `prompts tsunami warning` and `brings tsunami warning`. At 12:05, eight more push `Tsunami warning for Oman`, `Fujairah on tsunami warning`, `Tsunami warning clears beaches`, `UAE issues tsunami warning`, `Sirens sound tsunami warning`, `Tsunami warning shuts schools`, `Ships told of tsunami warning` and `Tsunami warning in Muscat`.
+- Right: those eight join story 1 or open their own. Rule 5 says that what several outlets suddenly say is news. Without E, F and G, they're a `breaking` story with pace 8.
+- Seen: they're on no page, and story 1 still has 7 headlines. It's the same with seven days of history. Their story opens about 55 minutes late, already `fading`. If H pushes `Japan earthquake closes port` at 12:10, it never opens.
+
+**7. With the disk full, pages show a quiet day and aren't marked `stale`.**
+- Input: with no story open, the disk fills. Outlets go on pushing headlines on one event, and each gets `ERR down`.
+- Right: after a minute, pages begin with `stale`. README.md gives a full disk as its example of that, and editors have no other way to know that nothing is getting in.
+- Seen: `STORIES` was just `history 0 days`, after ten minutes on the simulated full disk, and after 90 seconds on the built server with its file size limited.
+
+**8. Adding a translation cuts off a live story, and its follow-ups break as new.**
+- Input: at 12:00, A, B and C push `انفجار يهز الفجيرة`, `إصابة خمسة في انفجار الفجيرة` and `الشرطة تحقق في انفجار الفجيرة`. At 13:10, restart with `"fujairah": ["الفجيرة"]` and `"blast": ["انفجار"]` added to `spellings`. D, E and F then push `ارتفاع حصيلة انفجار الفجيرة`, `إغلاق الميناء بعد انفجار الفجيرة` and `تسرب غاز وراء انفجار الفجيرة`.
+- Right: one `developing` story of six, with A first, as after a restart with the old tables. README.md says that new tables apply to the history too, and that a translation lets headlines join one story.
+- Seen: D's joins nothing. Then story 2 opens, `breaking`, begun at 13:10 with D first, and story 1 is `fading`.
+
+**9. Backlog for a story that's over makes its last outlet its first.**
+- Input: at 12:00, A, B and C push `Earthquake hits Japan`, `Japan earthquake triggers warning` and `Strong earthquake shakes Japan`. At 18:10, `Wire` pushes the first two texts, dated 11:55.
+- Right: Wire is first, as it is if that arrives at 17:10, since README.md says that backlog "can show who was first". If a story that's over takes no more headlines, A stays first. C was first on no reading, and the story is listed until the next noon.
+- Seen: `first` changes from A to C. A's and B's are marked `copy`, and Wire's aren't shown.
+
+**10. A big story's `phrases` can leave out the word that all its headlines have.**
+- Input: A, B and C push `Earthquake hits Japan`, `Japan rocked by huge earthquake` and `Strong earthquake shakes Japan`. Then, for each P of `buildings collapse`, `tsunami warning`, `trains halted`, `power cut`, `nuclear plant`, `death toll`, `rescue teams`, `prime minister`, `stocks fall` and `earthquake aftershocks`, three new outlets push `P x1 Japan y1 earthquake`, each with its own number. A review follows each push.
+- Right: "earthquake" is among the ten shown, alone or in a pair. All 33 headlines have it, and the page began with it.
+- Seen: `phrases japan, buildings collapse, …, stocks fall`. It vanishes, though phrases that three headlines have are shown.
+
+### Gaps for the owner to decide
+Each follows from a rule in README.md or NOTES.md.
+- **A SPLIT can send the old story's follow-ups to the new one.** `SPLIT 1 Fujairah` took three headlines from a Japan story, one of them `Fujairah earthquake follows Japan earthquake`. The next five `Japan earthquake …` headlines all joined the Fujairah story, since it kept that phrase.
+- **Today's date is a breaking story.** With 14 days of `Gold rate in Dubai, January 9`, `UAE weather forecast for January 9` and `Prayer times for January 9`, each with its own day's date, "january 9" broke. It then took in three headlines on a crash that killed 9.
+- **So is a weekly item.** Three outlets' `Friday sermon …` broke, though they had said it at that hour 7 and 14 days before.
+- **An outage of six hours ends every story.** One that began at 12:00 was covered every ten minutes through an outage from 12:10 to 19:10. After the backlog it was `over`, and a second story gave 12:20 as the beginning, with another outlet first.
+- **A clock that's wrongly set over 15 days ahead erases everything** at the next review, and putting it right brings nothing back.

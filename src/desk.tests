@@ -550,3 +550,69 @@ test "a split's phrase may be escaped, and its bar holds however a headline is" 
     expect outlets(1) == "A B C" and outlets(2) == "N1 N2 N3 D"
   })
 }
+
+// ## Routine items
+
+const airport_items: List<Text> = [
+  "opens lounge", "wins award", "adds route", "hires staff", "tests gates",
+]
+
+// R0 to R4 have an item on the airport every morning, and on past days an unrelated one at noon.
+fn airport_week() {
+  at(1)
+  for day in 1..=7 {
+    for i, item in airport_items {
+      arrive(["R{i} | Dubai airport {item} day{day}"], clock(1 + 2 * i, 30) - 24h * day)
+      arrive(["R{i} | Other{i}x{day}"], clock(12, 0) - 24h * day)
+    }
+  }
+
+  for i, item in airport_items {
+    at(1 + 2 * i, 30)
+    arrive(["R{i} | Dubai airport {item} day0"])
+  }
+}
+
+const drone_three: List<Text> = [
+  "Drone shuts Dubai airport",
+  "Dubai airport halts flights after drone sighting",
+  "Drone diverts planes from Dubai airport",
+]
+
+test "a breaking story doesn't take in the morning's routine items" {
+  with_server(() => {
+    airport_week()
+    at(12)
+    arrive_in_turn(drone_three)
+    expect headings() == ["story 1 breaking began 12:00 pace 3 peak 3 headlines 3"]
+    expect line_of(1, "first") == "12:00 A | Drone shuts Dubai airport"
+  })
+}
+
+test "a scoop among routine items joins without them" {
+  with_server(() => {
+    airport_week()
+    at(10, 45)
+    arrive(["S | Drone seen near Dubai airport"])
+    at(12)
+    arrive_in_turn(drone_three)
+    expect headings() == ["story 1 developing began 10:45 pace 3 peak 3 headlines 4"]
+    expect line_of(1, "first") == "10:45 S | Drone seen near Dubai airport"
+  })
+}
+
+const quake_three: List<Text> = [
+  "Japan earthquake shakes Tokyo",
+  "Japan earthquake triggers warning",
+  "Japan earthquake halts trains",
+]
+
+test "with no history, no scoop is taken for a routine item" {
+  with_server(() => {
+    at(10)
+    arrive(["S | Japan earthquake felt offshore"])
+    at(12)
+    arrive_in_turn(quake_three)
+    expect line_of(1, "first") == "10:00 S | Japan earthquake felt offshore"
+  })
+}

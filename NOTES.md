@@ -39,6 +39,8 @@
     peak. No edit changes a headline, its marks or the usual rates.
 17. Writing a character of a headline or an outlet's name as an HTML escape never makes a new voice
     or a new phrase.
+18. A headline that shares only what's said at its own hour every day never joins a story that began
+    over half an hour after it. Other such headlines don't count as that beginning.
 
 The owner accepts these limits too:
 - A past day's copies are found only within its two hours. So reprints of items from earlier that day
@@ -88,7 +90,10 @@ The owner accepts these limits too:
 - When a quiet story rises again, it also takes the one-word headlines that it had left out, unless
   another story has them by then.
 - A headline can move a story's beginning back by up to three hours at a time if it clearly fits, and
-  by 10 to 30 minutes if it fits less well. One that's over a day old joins no story.
+  by 10 to 30 minutes if it fits less well. Rule 18 limits that. One that's over a day old joins no
+  story.
+- Rule 18 also leaves out a burst's own early voices, if three others aren't routine. It doesn't bind
+  a merge or a JOIN, and a story keeps a headline that later backlog shows to be routine.
 - Two open stories are merged when at least three voices of one, and at least half of them, clearly
   fit the other, unless a bar forbids it. The older keeps its number, and the other number leads to
   it. It shows the later of their edits.

@@ -160,6 +160,7 @@ fn Side.standing_alone(self, story: Story, edited: Edited) -> Story? {
     ..story,
     phrases: story.phrases.filter((phrase, _) => @phrases.has(phrase)),
     began,
+    news_began: began,
     last_rise,
     pace: standing.pace(@voices, edited.time),
     peak_pace: standing.peak(@voices),

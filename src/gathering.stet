@@ -4,7 +4,7 @@ part proofs/gathering
 import ./bar { Bar, is_barred, is_clear_of }
 import ./bursts { Burst, burst_among, make_a_burst, min_voices, window }
 import ./report { is_pair }
-import ./story { Role, Story, StoryId, pace_span }
+import ./story { Role, Story, StoryId, pace_span, routine_reach }
 import ./usual { Usual }
 import ./voices { Timeline }
 
@@ -29,13 +29,15 @@ type Gathering {
 }
 
 // Brings the stories up to date with the timeline. `has_older_barred` says whether a story has a
-// headline from before the timeline with any of those phrases.
+// headline from before the timeline with any of those phrases, and `is_routine` whether a phrase is
+// said at that hour day after day.
 pub fn gather(
   timeline: Timeline,
   usual: Usual,
   take stories: Stories,
   now: Moment,
   has_older_barred: fn(StoryId, [Bar]) -> Bool,
+  is_routine: fn(Str, Moment) -> Bool,
 ) -> Stories {
   require stories.filed.size == timeline.reports.size
   require stories.has_next_id_free()
@@ -70,16 +72,16 @@ pub fn gather(
 
   var gathering = Gathering(timeline, proof_only(usual), found, stories, now)
   last_day = timeline.positions().filter(at => now - timeline.reports[at].appeared() <= horizon)
-  gathering.file(last_day)
-  for id in gathering.stories.open.keys() { gathering.grow(id) }
+  gathering.file(last_day, is_routine)
+  for id in gathering.stories.open.keys() { gathering.grow(id, is_routine) }
 
-  for id in gathering.stories.open.keys() { gathering.try_to_wake(id) }
+  for id in gathering.stories.open.keys() { gathering.try_to_wake(id, is_routine) }
 
-  for burst in found { gathering.try_to_open(burst) }
+  for burst in found { gathering.try_to_open(burst, is_routine) }
 
   for id in gathering.stories.open.keys() { gathering.try_to_merge(id, has_older_barred) }
 
-  gathering.file(last_day)
+  gathering.file(last_day, is_routine)
   for id in gathering.stories.open.keys() { gathering.measure(id) }
 
   gathering.stories
@@ -134,15 +136,30 @@ fn Gathering.new(
 // ## Filing headlines
 
 // Goes from the latest to the earliest, so that a story is followed back to where it began.
-fn Gathering.file(edit self, positions: [Size]) {
+fn Gathering.file(edit self, positions: [Size], is_routine: fn(Str, Moment) -> Bool) {
   proved require @is_sound()
   claim @is_sound() and @has_inputs_of(old self)
 
   for _, at in reverse positions {
     invariant @is_sound() and @has_inputs_of(old self)
 
-    if @stories.filed[at] is none and @best_story(at) is some(id) { @file_under(id, at) }
+    if @stories.filed[at] is none and @best_story(at, is_routine) is some(id) {
+      @trace_news(id, at, is_routine)
+      @file_under(id, at)
+    }
   }
+}
+
+// Moves the start of the story's news back to this headline, unless it's routine.
+fn Gathering.trace_news(edit self, id: StoryId, at: Size, is_routine: fn(Str, Moment) -> Bool) {
+  claim @differs_only_in_phrases(old self)
+  claim if (old self).is_sound() { @is_sound() }
+
+  report = @timeline.reports[at]
+  edit story = @stories.open[id]
+  start = story.start_of_news()
+  is_earlier_news = report.appeared() < start and not story.takes_as_routine(report, is_routine)
+  story.news_began = if is_earlier_news { report.appeared() } else { start }
 }
 
 fn Gathering.file_under(edit self, id: StoryId, at: Size) {
@@ -153,13 +170,19 @@ fn Gathering.file_under(edit self, id: StoryId, at: Size) {
 }
 
 // Of two stories that fit equally well, the newer one gets the headline.
-fn Gathering.best_story(self, at: Size) -> StoryId? {
+fn Gathering.best_story(self, at: Size, is_routine: fn(Str, Moment) -> Bool) -> StoryId? {
   claim if result is some(id) {
     @stories.open.get(id) is some(story) and is_clear_of(@timeline.reports[at], story.bars)
   }
 
   report = @timeline.reports[at]
-  scored = @stories_near(at).filter_map(id => (try @stories.open[id].score(report), id))
+  scored = @stories_near(at).filter_map(id => {
+    story = @stories.open[id]
+    score = try story.score(report)
+    is_long_before = story.start_of_news() - report.appeared() > routine_reach
+    if is_long_before and story.takes_as_routine(report, is_routine) { none } else { (score, id) }
+  })
+
   (try scored.max()).1
 }
 
@@ -200,7 +223,7 @@ fn Gathering.companions(self, positions: [Size]) -> List<(Text, Role)> {
 }
 
 // Adds the story's companions to it, and then their headlines, until there are no more.
-fn Gathering.grow(edit self, id: StoryId) {
+fn Gathering.grow(edit self, id: StoryId, is_routine: fn(Str, Moment) -> Bool) {
   proved require @is_sound()
   claim @is_sound() and @has_inputs_of(old self)
 
@@ -211,12 +234,12 @@ fn Gathering.grow(edit self, id: StoryId) {
     }
 
     if carriers.is_empty() { return }
-    @file(carriers.keys().sorted())
+    @file(carriers.keys().sorted(), is_routine)
   }
 }
 
 // Files the headlines that use the story's bursting phrases, and grows it from those.
-fn Gathering.follow(edit self, id: StoryId) {
+fn Gathering.follow(edit self, id: StoryId, is_routine: fn(Str, Moment) -> Bool) {
   proved require @is_sound()
   claim @is_sound() and @has_inputs_of(old self)
 
@@ -225,8 +248,8 @@ fn Gathering.follow(edit self, id: StoryId) {
     if @bursts.get(phrase) is some(burst) { carriers.extend(burst.carriers) }
   }
 
-  @file(carriers.keys().sorted())
-  @grow(id)
+  @file(carriers.keys().sorted(), is_routine)
+  @grow(id, is_routine)
 }
 
 // Returns whether the story gained anything. A phrase's role can get stronger, but never weaker.
@@ -255,7 +278,7 @@ fn Gathering.add_phrase(
 // ## Opening stories
 
 // Opens a story if the phrase is bursting even without the headlines that other stories have.
-fn Gathering.try_to_open(edit self, candidate: Burst) {
+fn Gathering.try_to_open(edit self, candidate: Burst, is_routine: fn(Str, Moment) -> Bool) {
   proved require candidate.usual == @usual.rate(candidate.phrase)
   proved require every at in candidate.carriers { @timeline.carries(at, candidate.phrase) }
   proved require @is_sound()
@@ -267,7 +290,7 @@ fn Gathering.try_to_open(edit self, candidate: Burst) {
 
   // Among thousands of words, some always burst by chance, but hardly ever two together.
   companions = @companions(seed.voices)
-  if companions.size >= 2 or seed.is_strong() { @open(seed, companions) }
+  if companions.size >= 2 or seed.is_strong() { @open(seed, companions, is_routine) }
 }
 
 fn Gathering.is_part_of_rising_story(self, phrase: Str) -> Bool {
@@ -276,7 +299,12 @@ fn Gathering.is_part_of_rising_story(self, phrase: Str) -> Bool {
 }
 
 // The seed's own phrase is one of the companions.
-fn Gathering.open(edit self, seed: Burst, companions: [(Text, Role)]) {
+fn Gathering.open(
+  edit self,
+  seed: Burst,
+  companions: [(Text, Role)],
+  is_routine: fn(Str, Moment) -> Bool,
+) {
   proved require make_a_burst(seed.voices, seed.phrase, @timeline, @usual, @now)
   proved require every at in seed.voices { @stories.filed.get(at) is some(none) }
   proved require @is_sound()
@@ -308,6 +336,16 @@ fn Gathering.open(edit self, seed: Burst, companions: [(Text, Role)]) {
     founders = seed.voices
   }
 
+  // So are routine ones from long before the rest.
+  news = founders.filter(at => {
+    not @stories.open[id].takes_as_routine(@timeline.reports[at], is_routine)
+  })
+
+  first_news = if news.size >= min_voices { news[0] } else { founders[0] }
+  news_began = @timeline.reports[first_news].appeared()
+  founders.retain(at => news_began - @timeline.reports[at].appeared() <= routine_reach)
+
+  @stories.open[id].news_began = news_began
   @stories.open[id].began = @timeline.reports[founders[0]].appeared()
   spec unfiled = self
   prove every at in founders { seed.voices.has(at) }
@@ -320,7 +358,7 @@ fn Gathering.open(edit self, seed: Burst, companions: [(Text, Role)]) {
   }
 
   proof opening_is_sound(old self, unfiled, self, seed, founders)
-  @follow(id)
+  @follow(id, is_routine)
 }
 
 // ## Merging stories
@@ -417,7 +455,7 @@ fn Gathering.merge(edit self, into: StoryId, from: StoryId) {
 // ## Rising and fading
 
 // A quiet story that rises again takes its one-word follow-ups before they can open another.
-fn Gathering.try_to_wake(edit self, id: StoryId) {
+fn Gathering.try_to_wake(edit self, id: StoryId, is_routine: fn(Str, Moment) -> Bool) {
   proved require @is_sound()
   claim @is_sound() and @has_inputs_of(old self)
 
@@ -426,7 +464,7 @@ fn Gathering.try_to_wake(edit self, id: StoryId) {
   if last_rise == @stories.open[id].last_rise { return }
 
   @stories.open[id].last_rise = last_rise
-  @follow(id)
+  @follow(id, is_routine)
 }
 
 fn Gathering.measure(edit self, id: StoryId) {

@@ -11,7 +11,7 @@ fn stories_at(end: Moment, headlines: [Headline], usual: Usual) -> List<(Story, 
       .filter(item => item.timing.received <= now)
       .sorted_by(item => item.timing.appeared())
     stories.filed = arrived.map(item => stories.filed[try known.find(item)])
-    stories = gather(timeline_of(arrived), usual, stories, now, (_, _) => false)
+    stories = gather(timeline_of(arrived), usual, stories, now, (_, _) => false, (_, _) => false)
     known = arrived
   }
 
@@ -207,13 +207,21 @@ test "a merge heeds the older headlines of a story that was absorbed in the same
   (has_barred, left): (Int, List<StoryId>) = each((3, [1, 2]), (9, [1]))
   var headlines = reports_on(["Marina tower", "Beach road", "Oil spill"], 3)
   var stories = Stories { open: Map(), filed: List.filled(9, none), next_id: 1 }
-  stories = gather(timeline_of(headlines), Usual([]), stories, noon, (_, _) => false)
+  stories =
+    gather(timeline_of(headlines), Usual([]), stories, noon, (_, _) => false, (_, _) => false)
   expect stories.open[2].phrases.has("beach road") and stories.open[3].phrases.has("oil spill")
 
   // Story 1 fits both the others, and absorbs the newer one first.
   stories.open[2].bars.push(Bar { typed: "smoke", phrase: "smoke" })
   headlines.append(reports_on(["Marina tower in beach road", "Oil spill by Marina tower"], 4))
   stories.filed.grow_by(8, none)
-  stories = gather(timeline_of(headlines), Usual([]), stories, noon, (id, _) => id == has_barred)
+  stories = gather(
+    timeline_of(headlines),
+    Usual([]),
+    stories,
+    noon,
+    (id, _) => id == has_barred,
+    (_, _) => false,
+  )
   expect stories.open.keys().sorted() == left
 }

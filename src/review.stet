@@ -10,6 +10,7 @@ import ./folding { Folding }
 import ./gathering { Stories, continues, gather, horizon }
 import ./headline { Headline }
 import ./report { Report, have_same_key_words, news_words }
+import ./routine { Routine }
 import ./state { Corrections, Filing, HeadlineKey, State, Update }
 import ./story { Story, StoryId, over_after }
 import ./usual { Span, Usual }
@@ -24,10 +25,10 @@ data Recent { keys: List<HeadlineKey> = [], timeline: Timeline = Timeline([]) }
 data History { counts: List<(Span, Size)> = [], usual: Usual = Usual([]) }
 
 // What one review passes to the next, only to save it work.
-pub type Cache { recent: Frozen<Recent>, history: Frozen<History> }
+pub type Cache { recent: Frozen<Recent>, history: Frozen<History>, routine: Routine }
 
 pub fn Cache.new() -> Cache {
-  Cache { recent: Frozen.of(Recent {}), history: Frozen.of(History {}) }
+  Cache { recent: Frozen.of(Recent {}), history: Frozen.of(History {}), routine: Routine() }
 }
 
 pub fn Cache.usual(self) -> read Usual { @history.usual }
@@ -73,9 +74,15 @@ pub fn review(saved: State, cache: Cache, folding: Folding, now: Moment) -> (Upd
     next_id: state.next_story_id,
   }
 
-  after = gather(recent.timeline, history.usual, before, now, (id, bars) => {
-    has_older_barred(state, id, bars, folding, now)
-  })
+  var routine = cache.routine.still_true(saved, now - horizon)
+  after = gather(
+    recent.timeline,
+    history.usual,
+    before,
+    now,
+    (id, bars) => has_older_barred(state, id, bars, folding, now),
+    (phrase, time) => routine.has(phrase, time, saved, folding),
+  )
 
   update = Update {
     revision: saved.revision,
@@ -86,7 +93,7 @@ pub fn review(saved: State, cache: Cache, folding: Folding, now: Moment) -> (Upd
     filings: changed_filings(recent, filings, after.filed, now),
   }
 
-  next_cache = Cache { recent: Frozen.of(recent), history }
+  next_cache = Cache { recent: Frozen.of(recent), history, routine }
   prove every id, story in before.open { saved.stories.row(id)?.last_rise == story.last_rise }
 
   (update, next_cache)

@@ -1,6 +1,36 @@
 import ./headline { Headline }
-import ./samples { add_and_review, noon, sent }
-import ./state { State }
+import ./review { Cache, review }
+import ./samples { add_and_review, noon, sample_folding, sent }
+
+// Whether "gold" is routine from noon to one, if it was said that long before noon. The desk's
+// oldest headline is from that many days ago.
+fn is_gold_routine(ages: [Duration], days: Int) -> Bool {
+  var state = State.new(), routine = Routine()
+  gold = ages.map(age => sent(noon - age, "A", "Gold"))
+  add_and_review(edit state, gold + [sent(noon - 24h * days, "B", "Rain")], noon)
+
+  answer = routine.has("gold", noon, state, sample_folding())
+  expect routine.has("gold", noon + 1h - 1s, state, sample_folding()) == answer
+  answer
+}
+
+test is_gold_routine {
+  // It takes three days of the last seven, however often it was said on them.
+  [24h, 96h, 168h], 14            => true
+  [24h, 96h, 192h], 14            => false
+  [24h, 24h - 1m, 48h], 14        => false
+
+  // There's half an hour to spare on each side.
+  [24h + 30m, 47h - 29m, 72h], 14 => true
+  [24h + 31m, 48h, 72h], 14       => false
+  [24h, 47h - 30m, 72h], 14       => false
+
+  // A new desk goes by the days that it has.
+  [24h], 1                        => true
+  [24h], 2                        => false
+  [24h, 48h], 2                   => true
+  [0s], 0                         => false
+}
 
 // What a daily item has in common with the news.
 table Overlap | words: Str {
@@ -51,4 +81,30 @@ test "a story has all its news, and no daily item from over half an hour before 
   filed = state.filings.all().keys().map(key => state.filed_headline(key))
   expect state.stories.size() == 1 and news.all(item => filed.has(item))
   expect filed.filter(item => item.timing.published < earliest).map(item => item.text) == []
+}
+
+test "a routine voice of the burst doesn't begin its story if it's long before the rest" {
+  (last, began): (Steps, Moment) = each((6, noon - 30m), (7, noon))
+  var state = State.new()
+  items = Schedule { overlap: :two_phrases, days: 3, apart: 36, last }.items()
+  add_and_review(edit state, items + List.filled_by(5, i => drone_report(noon, i)), noon)
+  expect state.stories.get(1)?.began == began
+}
+
+test "backlog that changes what's routine isn't hidden by the cache" {
+  folding = sample_folding()
+  var state = State.new()
+  items = Schedule { overlap: :pair, days: 3, apart: 12, last: 30 }.items()
+  for item in items[..24] + [sent(noon - 96h, "B", "Rain")] {
+    _ = state.add_headline(item, folding)
+  }
+
+  for i in 0..3 { _ = state.add_headline(drone_report(noon, i), folding) }
+
+  (update, cache) = review(state, Cache(), folding, noon)
+  expect update.stories[1].began < noon
+
+  for item in items[24..] { _ = state.add_headline(item, folding) }
+
+  expect review(state, cache, folding, noon).0.stories[1].began == noon
 }

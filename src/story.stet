@@ -20,6 +20,9 @@ pub const over_after = 6h
 // another event than a follow-up.
 const quiet_after = 2h
 
+// A routine headline may come this long before a story's news began.
+pub const routine_reach = 30m
+
 // What a phrase says about a headline that uses it, strongest first.
 pub type Role =
   | telling     // It's rare and most of the story uses it, so the headline belongs.
@@ -49,7 +52,13 @@ pub data Story {
   peak_when_dismissed: Size? = none,  // This is none unless it's dismissed now.
   is_joined: Bool = false,            // whether its phrases have been through a JOIN
   bars: List<Bar> = [],
+
+  // When it began, but for the routine headlines that it has taken in. Those are measured from
+  // here, or each would let in an earlier one. It's none in a story from an older build.
+  news_began: Moment? = none,
 }
+
+pub fn Story.start_of_news(self) -> Moment { @news_began else @began }
 
 pub fn Story.with_bars_folded(take self, folding: Folding) -> Story {
   Story { ..self, bars: @bars.map(bar => Bar(bar.typed, folding)) }
@@ -65,6 +74,7 @@ pub fn Story.keep_phrase(edit self, phrase: Str, role: Role) {
 
 // Takes on all but the phrases of a story that turned out to be this one.
 pub fn Story.absorb(edit self, id: StoryId, other: Story) {
+  @news_began = min(@start_of_news(), other.start_of_news())
   @began = min(@began, other.began)
   @last_rise = max(@last_rise, other.last_rise)
   @peak_pace = max(@peak_pace, other.peak_pace)
@@ -160,6 +170,11 @@ pub fn Story.score(self, report: Report) -> (Int, Int)? {
 
   if @began - report.appeared() > fit.reach or is_barred(report, @bars) { return none }
   (Int(fit), used.size)
+}
+
+// A headline is routine to a story if all that they share is said at its own hour day after day.
+pub fn Story.takes_as_routine(self, report: Report, is_routine: fn(Str, Moment) -> Bool) -> Bool {
+  report.phrases().all(phrase => not @phrases.has(phrase) or is_routine(phrase, report.appeared()))
 }
 
 pub fn Story.is_clearly_about(self, report: Report) -> Bool {

@@ -616,3 +616,39 @@ test "with no history, no scoop is taken for a routine item" {
     expect line_of(1, "first") == "10:00 S | Japan earthquake felt offshore"
   })
 }
+
+// ## Roundups
+
+const marina_five: List<Text> = [
+  "D | Fire breaks out in Marina tower",
+  "E | Marina tower evacuated as fire spreads",
+  "F | Crews battle Marina tower fire",
+  "G | Blaze guts Marina tower",
+  "H | Residents flee Marina tower",
+]
+
+fn one_by_one(items: [Text], dated: Moment) {
+  for item in items { arrive([item], dated) }
+}
+
+test "two roundups don't merge two stories, and each keeps its own follow-ups" {
+  (quake_time, one, other): (Moment, Text, Text) =
+    each((clock(12, 0), "Y", "Z"), (clock(16, 43), "A", "B"))
+  with_server(() => {
+    move_clock(quake_time - now())
+    for i, text in quake_three { arrive(["{"ABC"[i..i + 1]} | {text}"]) }
+
+    at(17)
+    one_by_one(marina_five, clock(17, 0))
+    at(17, 2)
+    arrive(["{one} | Briefing: Japan earthquake toll, Marina fire"])
+    arrive(["{other} | Top stories: Japan earthquake and Marina fire"])
+    at(17, 3)
+    arrive(["K | Marina fire injures two"])
+    arrive(["L | Japan earthquake toll rises"])
+    expect outlets(1) == "A B C {one} {other} L" and outlets(2) == "D E F G H K"
+    expect line_of(1, "first")?.ends_with(" A | Japan earthquake shakes Tokyo") == true
+    expect line_of(2, "story") == "2 breaking began 17:00 pace 6 peak 6 headlines 6"
+    expect line_of(2, "first") == "17:00 D | Fire breaks out in Marina tower"
+  })
+}

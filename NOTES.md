@@ -41,6 +41,7 @@
     or a new phrase.
 18. A headline that shares only what's said at its own hour every day never joins a story that began
     over half an hour after it. Other such headlines don't count as that beginning.
+19. Two headlines alone never merge two stories whose other headlines have no word in common.
 
 The owner accepts these limits too:
 - A past day's copies are found only within its two hours. So reprints of items from earlier that day
@@ -94,9 +95,12 @@ The owner accepts these limits too:
   story.
 - Rule 18 also leaves out a burst's own early voices, if three others aren't routine. It doesn't bind
   a merge or a JOIN, and a story keeps a headline that later backlog shows to be routine.
-- Two open stories are merged when at least three voices of one, and at least half of them, clearly
-  fit the other, unless a bar forbids it. The older keeps its number, and the other number leads to
-  it. It shows the later of their edits.
+- Once a story is open, it gains a phrase only when three of its voices from the last hour use it.
+- Two open stories are merged when three voices from the last hour link them, unless a bar forbids it.
+  A link is a headline in one that clearly fits the other, and has a phrase that three of the other's
+  voices use. One story has to have two of the links, and if it had them all, they'd have to be at
+  least half of its voices. The older keeps its number, and the other number leads to it. It shows
+  the later of their edits.
 - Only a SPLIT lowers a saved peak, even if backlog raised it under an earlier version.
 - An edit waits for a review, so it takes in every headline and edit that was acknowledged before it.
   While reviews fail, edits are refused with `down`.

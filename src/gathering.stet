@@ -202,18 +202,23 @@ fn Gathering.recent_members(self, id: StoryId) -> List<Size> {
   members.filter(at => @now - @timeline.reports[at].appeared() < window).sorted()
 }
 
+// Counts the timely voices from the last hour.
+fn Gathering.count_voices(self, positions: [Size]) -> Size {
+  @timeline.fresh_voices(positions, window, @now).size
+}
+
 // ## Gathering phrases
 
 // Returns the bursting phrases that rise together with these headlines, most used first. Either at
 // least half of the phrase's voices are among them, or at least half of their voices use it.
-fn Gathering.companions(self, positions: [Size]) -> List<(Text, Role)> {
-  all_voices = @timeline.fresh_voices(positions, window, @now).size
+fn Gathering.companions(self, positions: [Size], least_voices: Size) -> List<(Text, Role)> {
+  all_voices = @count_voices(positions)
   var found = List<(Size, Text, Role)>()
   for phrase, carriers in @timeline.carriers(positions) {
     burst = @bursts.get(phrase) else continue
-    voices = @timeline.fresh_voices(carriers, window, @now).size
+    voices = @count_voices(carriers)
     is_typical = voices * 2 >= all_voices
-    if voices >= 2 and (is_typical or voices * 2 >= burst.voices.size) {
+    if voices >= least_voices and (is_typical or voices * 2 >= burst.voices.size) {
       role: Role = if is_typical and burst.usual.is_rare() { :telling } else { :supporting }
       found.push((voices, phrase, role))
     }
@@ -222,14 +227,15 @@ fn Gathering.companions(self, positions: [Size]) -> List<(Text, Role)> {
   found.sorted_by(((voices, _, _)) => -voices).map(((_, phrase, role)) => (phrase, role))
 }
 
-// Adds the story's companions to it, and then their headlines, until there are no more.
+// Adds the story's companions to it, and then their headlines, until there are no more. Each
+// takes three voices, since two may be roundups that would bring in another event.
 fn Gathering.grow(edit self, id: StoryId, is_routine: fn(Str, Moment) -> Bool) {
   proved require @is_sound()
   claim @is_sound() and @has_inputs_of(old self)
 
   loop {
     var carriers = Set<Size>()
-    for (phrase, role) in @companions(@recent_members(id)) {
+    for (phrase, role) in @companions(@recent_members(id), least_voices: min_voices) {
       if @add_phrase(id, phrase, role) { carriers.extend(@bursts[phrase].carriers) }
     }
 
@@ -289,7 +295,7 @@ fn Gathering.try_to_open(edit self, candidate: Burst, is_routine: fn(Str, Moment
   seed = burst_among(@timeline, unfiled, candidate.phrase, candidate.usual, @now) else return
 
   // Among thousands of words, some always burst by chance, but hardly ever two together.
-  companions = @companions(seed.voices)
+  companions = @companions(seed.voices, least_voices: 2)
   if companions.size >= 2 or seed.is_strong() { @open(seed, companions, is_routine) }
 }
 
@@ -364,25 +370,27 @@ fn Gathering.open(
 // ## Merging stories
 
 // The first headlines about an event may have so little in common that they open two stories. Those
-// become one when at least half of the voices in one are clearly about the other too.
+// become one when enough of their voices are clearly about both.
 fn Gathering.try_to_merge(edit self, id: StoryId, has_older_barred: fn(StoryId, [Bar]) -> Bool) {
   proved require @is_sound()
   claim @is_sound() and @has_inputs_of(old self)
 
-  voices = @timeline.fresh_voices(@recent_members(id), window, @now)
-  var votes = Map<StoryId, Int>()
-  for at in voices {
-    invariant not votes.has(id)
+  recent = @recent_members(id)
+  var links = Map<StoryId, List<Size>>()
+  for at in recent {
+    invariant not links.has(id)
 
     for other in @stories_near(at) {
       if other != id and @stories.open[other].is_clearly_about(@timeline.reports[at]) {
-        votes.increment(other)
+        links.get_or_insert(other, []).push(at)
       }
     }
   }
 
-  for _, (count, other) in reverse votes.map((story, votes_for) => (votes_for, story)).sorted() {
-    if count < min_voices or count * 2 < voices.size { return }
+  votes = links.map((story, linking) => (@count_voices(linking), story))
+  for _, (count, other) in reverse votes.sorted() {
+    if count < 2 { return }
+    if not @are_linked(id, other, recent, links[other]) { continue }
     if @is_barred_from(id, other) or @is_barred_from(other, id) { continue }
 
     // This comes last, since it has to fold the headlines again.
@@ -395,6 +403,33 @@ fn Gathering.try_to_merge(edit self, id: StoryId, has_older_barred: fn(StoryId, 
 
     if not is_older_barred { return @merge(min(id, other), max(id, other)) }
   }
+}
+
+// `links` are those of the story's `recent` headlines that are clearly about the other too. The
+// other's links back count with them, since it's chance which story gets such a headline.
+fn Gathering.are_linked(self, id: StoryId, other: StoryId, recent: [Size], links: [Size]) -> Bool {
+  links_back = @recent_members(other)
+    .filter(at => { @stories.open[id].is_clearly_about(@timeline.reports[at]) })
+
+  needed = max(min_voices, @count_voices(recent + links_back).ceil_div(2))
+
+  // The first test only saves the work of the second.
+  @count_voices(links + links_back) >= needed
+    and @count_voices(@backed_by(other, links) + @backed_by(id, links_back)) >= needed
+}
+
+// Keeps the headlines that have a phrase which three of the story's own voices use. A story may
+// have its other phrases from two roundups.
+fn Gathering.backed_by(self, id: StoryId, positions: [Size]) -> List<Size> {
+  var carriers = Map<Text, List<Size>>()
+  for at in @members.get(id) else return [] {
+    for phrase in @timeline.reports[at].phrases() {
+      if @stories.open[id].phrases.has(phrase) { carriers.get_or_insert(phrase, []).push(at) }
+    }
+  }
+
+  carriers.retain((_, using) => @timeline.voices(using).size >= min_voices)
+  positions.filter(at => @timeline.reports[at].phrases().any(phrase => carriers.has(phrase)))
 }
 
 // Whether any of the story's headlines on the timeline has a phrase that's barred from the other.

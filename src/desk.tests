@@ -652,3 +652,42 @@ test "two roundups don't merge two stories, and each keeps its own follow-ups" {
     expect line_of(2, "first") == "17:00 D | Fire breaks out in Marina tower"
   })
 }
+
+// ## A burst whose phrase another story has
+
+test "eight outlets' burst is a story, though a rising one has its phrase" {
+  with_server(() => {
+    at(12)
+    for i, end in [
+      "shakes Tokyo",
+      "halts trains",
+      "cuts power",
+      "injures five",
+      "triggers tsunami warning",
+      "prompts tsunami warning",
+      "brings tsunami warning",
+    ] {
+      arrive(["{"ABCDEFG"[i..i + 1]} | Japan earthquake {end}"])
+    }
+
+    at(12, 5)
+    one_by_one(
+      [
+        "I | Tsunami warning for Oman",
+        "J | Fujairah on tsunami warning",
+        "K | Tsunami warning clears beaches",
+        "L | UAE issues tsunami warning",
+        "M | Sirens sound tsunami warning",
+        "N | Tsunami warning shuts schools",
+        "O | Ships told of tsunami warning",
+        "P | Tsunami warning in Muscat",
+      ],
+      clock(12, 5),
+    )
+    expect headings() == [
+      "story 2 breaking began 12:05 pace 8 peak 8 headlines 8",
+      "story 1 breaking began 12:00 pace 7 peak 7 headlines 7",
+    ]
+    expect outlets(2) == "I J K L M N O P"
+  })
+}

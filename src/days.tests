@@ -3,13 +3,16 @@
 import random
 import ./edits { Edit, Outcome }
 import ./folding { Folding }
+import ./gathering { Stories, gather }
 import ./headline { Headline }
 import ./listing { show_story }
 import ./rejection { Rejection }
+import ./report { Report }
 import ./review { Cache, review }
-import ./samples { escaped, noon, sample_folding, save, sent }
+import ./samples { escaped, noon, sample_folding, save, sent, timeline_of }
 import ./state { HeadlineKey, State }
 import ./story { StoryId }
+import ./voices { Timeline }
 
 const topics: List<Text> = ["marina tower", "beach road", "oil spill", "gulf", "إخلاء المدرسة"]
 const delays: List<Duration> = [0s, 0s, 0s, 0s, 0s, 0s, 15m, 20m, 21m, 2h, -2m, -3m, 24h, 48h]
@@ -195,6 +198,64 @@ test "a headline from two hours or more after a story's last rise shares two wor
       story_words = story.phrases.keys().join(" ")
       shared = headline.text.words().filter(word => story_words.words().has(word))
       expect headline.timing.appeared() - story.last_rise < 2h or shared.size >= 2
+    }
+  }
+}
+
+// ## Days when events share their words
+
+// A round's headlines have one topic, and some have a second. Yesterday's make "gold" an everyday
+// word.
+fn day_of_shared_words(seed: u64) -> List<Round> {
+  var rng = random.new(seed), now = noon
+  var subjects: List<Text> = ["japan earthquake", "tsunami warning", "toll", "gold", "gold price"]
+  history = List.filled_by(6, i => sent(noon - 24h + 90m * i, "Y", "gold price y{i}"))
+  var rounds: List<Round> = [Round { now, headlines: history, is_restart: false }]
+  for number in 0..6 {
+    now += lulls[rng.below(4)]
+    rng.shuffle(edit subjects)
+    (count, with_both) = ([3, 5, 8, 20][rng.below(4)], [0, 2, 3, 11][rng.below(4)])
+    headlines = List.filled_by(count, i => {
+      sent(
+        now,
+        "N{number}x{i}",
+        "{subjects[0]} {number}x{i} {if i < with_both { subjects[1] } else { "" }}",
+      )
+    })
+
+    rounds.push(Round { now, headlines, is_restart: false })
+  }
+
+  rounds
+}
+
+test "what a review leaves in no story wouldn't open one at a desk that had no others" (seed: u64) {
+  for day in [drawn_day(seed), day_of_shared_words(seed)] {
+    var desk = Desk {}
+    for round in day {
+      desk.play(round)
+
+      // Copies are left out too, since they'd be voices without their originals.
+      keys = desk.state.headlines.all().from(round.now - 24h).keys()
+      timeline = timeline_of(desk.state.headlines.all().values())
+      first = timeline.reports.size - keys.size
+      var left = List<Report>()
+      for i, key in keys {
+        if not desk.state.filings.has(key) and not timeline.is_copy[first + i] {
+          left.push(timeline.reports[first + i])
+        }
+      }
+
+      no_stories = Stories { open: Map(), filed: List.filled(left.size, none), next_id: 1 }
+      alone = gather(
+        Timeline(left),
+        desk.cache.usual(),
+        no_stories,
+        round.now,
+        (_, _) => false,
+        (_, _) => false,
+      )
+      expect alone.open.values().map(story => story.phrases.keys()) == []
     }
   }
 }

@@ -42,6 +42,8 @@
 18. A headline that shares only what's said at its own hour every day never joins a story that began
     over half an hour after it. Other such headlines don't count as that beginning.
 19. Two headlines alone never merge two stories whose other headlines have no word in common.
+20. A burst that would open a story by itself is never left off every page because another story has
+    its phrase.
 
 The owner accepts these limits too:
 - A past day's copies are found only within its two hours. So reprints of items from earlier that day

@@ -72,7 +72,7 @@ The stories are reviewed every five seconds. NOTES.md has the rules that must al
 - **Voices.** A phrase has a voice for each outlet that used it in a headline that isn't a copy.
 - **Backlog.** A headline is `late` if it arrives over 20 minutes after its time, and `early` if it's dated over 2 minutes ahead. Neither counts toward a burst, a pace or a peak, so backlog can't show that a story is fading. Both count toward the usual rate, and can show who was first.
 - **Bursts.** A phrase's usual rate is its average voices in the two hours around this time of day, over those of the last 14 days that count (see below). A past day's copies are found only within those two hours. It bursts when its voices in the last hour are more than twice that, plus two.
-- **Stories.** Phrases that burst in the same headlines open a story. One that bursts alone needs about twice as many voices. A story rises whenever one of its phrases bursts among its own headlines, and the rise has the time of that burst's latest voice. After a SPLIT, it last rose with the latest of any three timely voices within an hour.
+- **Stories.** Phrases that burst in the same headlines open a story. One that bursts alone needs about twice as many voices. Only the headlines that no story has taken count toward that, and it makes no difference if another story has the phrase. A story rises whenever one of its phrases bursts among its own headlines, and the rise has the time of that burst's latest voice. After a SPLIT, it last rose with the latest of any three timely voices within an hour.
 - **Quiet stories.** A headline whose only match with a story's phrases is one word, rare or everyday, doesn't join it if it appeared two hours or more after the story's latest rise. It's free to join or open another. This binds reviews, and not SPLIT. Words can't always tell a follow-up from a new event, so this has two limits. Within those two hours, or with more words in common, two events can still be one story. And a quiet story's one-word follow-ups are left out, or may open a story of their own.
 - **Merges.** Two stories become one when three voices link them, and those are half of the last hour's voices in one. So two roundups, such as `Top stories: Japan earthquake and Marina fire`, merge nothing, and each goes to just one of the stories. That has a limit: three or more roundups can look just like one event, and make two stories one.
 - **Routine items.** A phrase is routine at an hour of the clock if any headline used it in that hour, or within half an hour of it, on three of the seven days before. At a desk whose headlines go back only one or two days, it takes each of those. A headline that shares only such phrases with a story doesn't join it if it appeared over half an hour before the story began, not counting the other routine items that it took in. Words can't always tell a scoop from a routine item, so this has a limit each way. A scoop that shares only routine phrases is left out. And an everyday item can still join, and be `first`, if it's within that half hour or shares one phrase that isn't routine.
@@ -183,6 +183,7 @@ Each review also checks that its headlines are in order of appearance, and that 
 - That writing a character as an escape changes nothing. Reading escapes is checked against a plain model, and drawn headlines and days are tried with and without them.
 - That routine items stay out of a story, and its scoop gets in. It's tried on drawn daily schedules.
 - That two roundups merge no stories, and three linking voices do. It's tried on drawn pairs of events.
+- That no burst is left off every page. After each review of a drawn day, the headlines that are in no story have to open none by themselves.
 - Folding and making phrases, which headlines join which story, when stories merge, who was first, `copy` marks and pace.
 - Logins, quotas and duplicates, and that an acknowledged headline survives a crash and is quoted exactly after it.
 - Which headlines a split takes, what an edit's stories then show, and that an acknowledged edit survives reviews and crashes. Drawn days with drawn edits are checked against a plain model.

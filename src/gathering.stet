@@ -77,7 +77,7 @@ pub fn gather(
 
   for id in gathering.stories.open.keys() { gathering.try_to_wake(id, is_routine) }
 
-  for burst in found { gathering.try_to_open(burst, is_routine) }
+  gathering.open_all(found, is_routine)
 
   for id in gathering.stories.open.keys() { gathering.try_to_merge(id, has_older_barred) }
 
@@ -283,6 +283,25 @@ fn Gathering.add_phrase(
 
 // ## Opening stories
 
+// A new story may leave out enough of its burst's voices to open another, so this goes on until
+// none opens.
+fn Gathering.open_all(edit self, found: [Burst], is_routine: fn(Str, Moment) -> Bool) {
+  proved require every burst in found {
+    burst.usual == @usual.rate(burst.phrase)
+      and every at in burst.carriers { @timeline.carries(at, burst.phrase) }
+  }
+
+  proved require @is_sound()
+  claim @is_sound() and @has_inputs_of(old self)
+
+  loop {
+    next_id = @stories.next_id
+    for burst in found { @try_to_open(burst, is_routine) }
+
+    if @stories.next_id == next_id { return }
+  }
+}
+
 // Opens a story if the phrase is bursting even without the headlines that other stories have.
 fn Gathering.try_to_open(edit self, candidate: Burst, is_routine: fn(Str, Moment) -> Bool) {
   proved require candidate.usual == @usual.rate(candidate.phrase)
@@ -290,18 +309,12 @@ fn Gathering.try_to_open(edit self, candidate: Burst, is_routine: fn(Str, Moment
   proved require @is_sound()
   claim @is_sound() and @has_inputs_of(old self)
 
-  if @is_part_of_rising_story(candidate.phrase) { return }
   unfiled = candidate.carriers.filter(at => @stories.filed[at] is none)
   seed = burst_among(@timeline, unfiled, candidate.phrase, candidate.usual, @now) else return
 
   // Among thousands of words, some always burst by chance, but hardly ever two together.
   companions = @companions(seed.voices, least_voices: 2)
   if companions.size >= 2 or seed.is_strong() { @open(seed, companions, is_routine) }
-}
-
-fn Gathering.is_part_of_rising_story(self, phrase: Str) -> Bool {
-  ids = @by_phrase.get(phrase) else return false
-  ids.any(id => @now - @stories.open[id].last_rise < window)
 }
 
 // The seed's own phrase is one of the companions.

@@ -86,6 +86,13 @@ test "an everyday phrase that bursts alone is a story, and later headlines join 
   expect outlets_at(noon + 5m, rush + others, routine("gold")) == ["N0 N1 N2 N3 N4 N5 N6 N7 N8 Y"]
 }
 
+test "the voices that a new story leaves out open their own, if they're a burst without it" {
+  crash = List.filled_by(10, i => sent(noon, "N{i}", "Gold {i} crash"))
+  rush = List.filled_by(9, i => sent(noon, "M{i}", "Gold m{i}"))
+  expect outlets_at(noon, crash + rush, routine("gold")).map(outlets => outlets.words().count())
+    == [10, 9]
+}
+
 test "a story has at most 40 phrases" {
   shared = List.filled_by(30, i => "w{i}").join(" ")
   headlines = List.filled_by(3, i => sent(noon, "N{i}", "{shared} {i}"))

@@ -446,7 +446,7 @@ test "a stream of edits doesn't keep new stories from opening" {
 // Pushes the headlines from outlets A, B, C and so on, with a review after each.
 fn arrive_in_turn(texts: [Text]) {
   for i, text in texts {
-    expect push("feed", clock(12, 0), "{"ABCDEF"[i..i + 1]} | {text}") == "OK timely"
+    expect push("feed", clock(12, 0), "{"ABCDEFG"[i..i + 1]} | {text}") == "OK timely"
     wait(6s)
   }
 }
@@ -689,5 +689,35 @@ test "eight outlets' burst is a story, though a rising one has its phrase" {
       "story 1 breaking began 12:00 pace 7 peak 7 headlines 7",
     ]
     expect outlets(2) == "I J K L M N O P"
+  })
+}
+
+// ## Voices that turn out to be copies
+
+const quake_seven: List<Text> = [
+  "Japan earthquake shakes Tokyo",
+  "Japan earthquake triggers warning",
+  "Japan earthquake halts trains",
+  "Japan earthquake cuts power",
+  "Japan earthquake injures five",
+  "Japan earthquake closes port",
+  "Japan earthquake damages homes",
+]
+
+test "a wire's late originals leave a story breaking, in either order, until it has no voices" {
+  is_backlog_first = each(false, true)
+  with_server(() => {
+    wire = quake_seven.map(text => "Wire | {text}")
+    at(12)
+    if is_backlog_first { arrive(wire[..4], clock(11, 39)) }
+    arrive_in_turn(quake_seven)
+
+    at(12, 1)
+    one_by_one(wire[..4], clock(11, 39))
+    expect headings() == ["story 1 breaking began 11:39 pace 3 peak 3 headlines 11"]
+    expect line_of(1, "first") == "11:39 Wire | Japan earthquake shakes Tokyo"
+
+    one_by_one(wire[4..], clock(11, 39))
+    expect headings() == ["story 1 fading began 11:39 pace 0 peak 3 headlines 14"]
   })
 }

@@ -260,6 +260,75 @@ test "what a review leaves in no story wouldn't open one at a desk that had no o
   }
 }
 
+// ## Days when a wire's originals come late
+
+const wire_waits: List<Duration> = [5s, 1m, 20m, 40m, 3h, 7h, 23h]
+
+// One story, which may run for days. Some rounds bring the originals of its earlier headlines.
+fn day_with_late_wire(seed: u64) -> List<Round> {
+  var rng = random.new(seed), rounds = List<Round>(), carried = List<Headline>(), now = noon
+  for number in 0..14 {
+    var headlines = List<Headline>()
+    if number == 0 or rng.below(3) > 0 {
+      now += [1m, 11m, 25m, 330m, 330m][rng.below(5)]
+      for i in 0..3 + rng.below(7) {
+        delay = 1m * rng.below(23)
+        headlines.push(sent(now - delay, "N{i}", "marina tower {number}x{i}", delay: delay))
+      }
+
+      carried.extend(headlines)
+    } else {
+      now += wire_waits[rng.below(if number < 10 { 4 } else { wire_waits.size })]
+      odds = 1 + rng.below(3)
+      for item in carried {
+        time = item.timing.published - 21m
+        if rng.below(odds) == 0 {
+          headlines.push(sent(time, "Wire", item.text, delay: now - time))
+        }
+      }
+    }
+
+    rounds.push(Round { now, headlines, is_restart: rng.below(6) == 0 })
+  }
+
+  rounds
+}
+
+// The story's timely headlines that aren't marked as copies.
+fn voices_of(state: State, number: StoryId) -> List<Headline> {
+  keys_of(state, number)
+    .filter(key => state.filings.get(key)?.is_copy == false)
+    .map(key => state.filed_headline(key))
+    .filter(item => -2m <= item.timing.received - item.timing.published <= 20m)
+}
+
+// The drawn outlets differ in their last character.
+fn busiest_half_hour(voices: [Headline]) -> Size {
+  counts = voices.map(last => {
+    span = voices.filter(item => 0s <= last.timing.appeared() - item.timing.appeared() < 30m)
+    Set.of(span.map(item => item.outlet.bytes[item.outlet.size - 1])).size
+  })
+
+  counts.max() else 0
+}
+
+test "a peak is the most timely voices in any half hour, but copies don't take it below three" (
+  seed: u64,
+) {
+  for day in [drawn_day(seed), day_with_late_wire(seed)] {
+    var desk = Desk {}
+    for round in day {
+      before = desk.state.stories.all().to_list()
+      desk.play(round)
+      for (id, story) in desk.state.stories.all().to_list() {
+        earlier = before.filter(((number, _)) => leads_to(desk.state, number) == id)
+        least = min(earlier.map(((_, was)) => was.peak_pace).max() else 0, 3)
+        expect story.peak_pace == max(busiest_half_hour(voices_of(desk.state, id)), least)
+      }
+    }
+  }
+}
+
 // ## Days with editors
 
 const split_phrases: List<Text> = [

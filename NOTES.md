@@ -35,8 +35,8 @@
 14. No headline enters a story while one of its phrases is barred from that story, even by a merge.
     A bar outlasts merges, and only a JOIN that brings in such a headline lifts it.
 15. No edit makes a story of one outlet, one syndicated headline or backlog alone.
-16. Only a SPLIT takes a headline from a story that remains, moves a beginning later or lowers a
-    peak. No edit changes a headline, its marks or the usual rates.
+16. Only a SPLIT takes a headline from a story that remains, or moves a beginning later. No edit
+    changes a headline, its marks or the usual rates.
 17. Writing a character of a headline or an outlet's name as an HTML escape never makes a new voice
     or a new phrase.
 18. A headline that shares only what's said at its own hour every day never joins a story that began
@@ -44,6 +44,8 @@
 19. Two headlines alone never merge two stories whose other headlines have no word in common.
 20. A burst that would open a story by itself is never left off every page because another story has
     its phrase.
+21. A peak falls only by a SPLIT, or because its voices turned out to be copies, and never just because
+    time has passed. Copies never take it below three.
 
 The owner accepts these limits too:
 - A past day's copies are found only within its two hours. So reprints of items from earlier that day
@@ -103,7 +105,9 @@ The owner accepts these limits too:
   voices use. One story has to have two of the links, and if it had them all, they'd have to be at
   least half of its voices. The older keeps its number, and the other number leads to it. It shows
   the later of their edits.
-- Only a SPLIT lowers a saved peak, even if backlog raised it under an earlier version.
+- A peak falls at the review that marks its voices as copies, even if the story is over. One that an
+  earlier version left too high stays until a SPLIT, or until another of those voices is marked.
+- A dismissed story comes back by the peak that it had when it was dismissed, even if that has fallen.
 - An edit waits for a review, so it takes in every headline and edit that was acknowledged before it.
   While reviews fail, edits are refused with `down`.
 - If a JOIN names an unknown story and one that's over, the refusal is `missing`.
@@ -117,9 +121,9 @@ The owner accepts these limits too:
 - While reviews are stopped, a `developing` story with no headline in the last half hour is shown as
   `fading`, with pace 0.
 - A story that's over stays over, and a new burst of its phrases opens another.
-- A restart's corrections leave a story its number, its peak and its headlines, even if those turn
-  out to have joined by a credit. Stories that last rose over a day before keep their phrases, and
-  headlines over a day old keep their marks.
+- A restart's corrections leave a story its number and its headlines, even if those turn out to have
+  joined by a credit. Its peak falls only if the new tables make copies of its voices. Stories that
+  last rose over a day before keep their phrases, and headlines over a day old keep their marks.
 - A story that was saved before escapes were read keeps a phrase that came from one, such as "amp",
   since corrections drop only credits. New escapes don't match that phrase.
 - A correction keeps a phrase that any of the story's headlines has outside its credits, even past

@@ -77,7 +77,7 @@ The stories are reviewed every five seconds. NOTES.md has the rules that must al
 - **Merges.** Two stories become one when three voices link them, and those are half of the last hour's voices in one. So two roundups, such as `Top stories: Japan earthquake and Marina fire`, merge nothing, and each goes to just one of the stories. That has a limit: three or more roundups can look just like one event, and make two stories one.
 - **Routine items.** A phrase is routine at an hour of the clock if any headline used it in that hour, or within half an hour of it, on three of the seven days before. At a desk whose headlines go back only one or two days, it takes each of those. A headline that shares only such phrases with a story doesn't join it if it appeared over half an hour before the story began, not counting the other routine items that it took in. Words can't always tell a scoop from a routine item, so this has a limit each way. A scoop that shares only routine phrases is left out. And an everyday item can still join, and be `first`, if it's within that half hour or shares one phrase that isn't routine.
 - **First.** `first` quotes the story's earliest headline that isn't marked `copy`, or its earliest if they all are. `began` is the time of its earliest, copy or not.
-- **Status.** `pace` is a story's timely voices in the last half hour, and `peak` is its most timely voices in a half hour. It's `breaking` for half an hour from when it began, and then `developing`. It's `fading` when its pace is under half its peak, or when it hasn't risen for half an hour and its pace is under three. It's `over` after six hours without a rise, whatever its pace.
+- **Status.** `pace` is a story's timely voices in the last half hour, and `peak` is its most timely voices in any half hour. A peak falls if those voices turn out to be copies, but not below three, so a story that's left with one voice or none still fades. It's `breaking` for half an hour from when it began, and then `developing`. It's `fading` when its pace is under half its peak, or when it hasn't risen for half an hour and its pace is under three. It's `over` after six hours without a rise, whatever its pace.
 
 ## Which days count
 A day when feeds were missing would pass for a quiet one, so each past day's outlets are counted, in the two hours around this time of day.
@@ -144,7 +144,7 @@ The proofs cover calls that return, and take the store's word for its tables and
 - When stories are gathered and merged, none is lost and no beginning moves later. A new beginning is the time of one of the story's headlines, and no headline that joins is earlier. It isn't proved that those headlines are all about one event.
 - The test of whether a headline fits a story never passes it on one shared word, if it appeared two hours or more after the story's last rise. That a review files headlines only by that test, or to open a story, or by a merge, is only tested.
 - A story whose beginning is half an hour old never has the status `breaking`. Given its pace and peak, it's `fading` exactly by the rule above, so never while its pace is at least three and at least half its peak. Counting the pace is only tested.
-- Measuring a story raises its peak only to a number of its own timely voices. That they're from one half hour, and that nothing else but a merge or an edit changes a peak, are only tested. It isn't proved that a peak is as high as it should be, or that those voices won't turn out to be copies.
+- Measuring a story raises its peak only to a number of its own timely voices. Copies never lower it to less than three. That it's exactly the voices of the busiest half hour is only tested, against a plain count on drawn days.
 
 **Edits.**
 - When stories are gathered and merged, none loses a bar, and no headline from the last two days comes under a bar on one of its phrases. That a merge heeds older headlines too, that bars are folded afresh, and which bars a JOIN lifts, are only tested.
@@ -174,7 +174,7 @@ A change that breaks one of these isn't saved, and the log names the rule. If th
 - A story's beginning is exactly the time of its earliest headline.
 - A story that opens, rises or is split has timely headlines of its own, with three outlets' names and three texts, in the hour up to that rise. Names and texts are compared as they were sent, so this check would pass three spellings of one outlet, or one headline with three credits.
 - A headline leaves a story only when that story is split, merged or removed.
-- Only a split lowers a peak.
+- A peak falls only by a split, or as one of the story's headlines is marked `copy`, and then not below three.
 
 Each review also checks that its headlines are in order of appearance, and that the next story's number is free. The proofs rely on both.
 
@@ -196,4 +196,4 @@ With 14 days at 2,000 ordinary headlines an hour, it used 350 MB at most and res
 In a story of 200,000 of the longest headlines, a SPLIT took 7 seconds, a JOIN 4 and a DISMISS half a second. Reviews wait meanwhile, and pushes waited under a second. An edit is one change to the store, whose limit of 64 MiB comes to roughly 750,000 headlines moved.
 
 ## The code
-talk, login, protocol and listing handle a connection, and state holds what's saved, which story_rules checks. desk runs each review, which goes from escapes, folding, credits and report, through voices, usual, routine and bursts, to gathering and story. It also makes each edit, which edits works out with bar and standing. The longer proofs are in src/proofs.
+talk, login, protocol and listing handle a connection, and state holds what's saved, which story_rules checks. desk runs each review, which goes from escapes, folding, credits and report, through voices, usual, routine and bursts, to gathering, story and peaks. It also makes each edit, which edits works out with bar and standing. The longer proofs are in src/proofs.

@@ -294,9 +294,9 @@ fn day_with_late_wire(seed: u64) -> List<Round> {
   rounds
 }
 
-// The story's timely headlines that aren't marked as copies.
-fn voices_of(state: State, number: StoryId) -> List<Headline> {
-  keys_of(state, number)
+// The timely headlines that aren't marked as copies.
+fn voices_among(state: State, keys: [HeadlineKey]) -> List<Headline> {
+  keys
     .filter(key => state.filings.get(key)?.is_copy == false)
     .map(key => state.filed_headline(key))
     .filter(item => -2m <= item.timing.received - item.timing.published <= 20m)
@@ -323,7 +323,8 @@ test "a peak is the most timely voices in any half hour, but copies don't take i
       for (id, story) in desk.state.stories.all().to_list() {
         earlier = before.filter(((number, _)) => leads_to(desk.state, number) == id)
         least = min(earlier.map(((_, was)) => was.peak_pace).max() else 0, 3)
-        expect story.peak_pace == max(busiest_half_hour(voices_of(desk.state, id)), least)
+        voices = voices_among(desk.state, keys_of(desk.state, id))
+        expect story.peak_pace == max(busiest_half_hour(voices), least)
       }
     }
   }
@@ -368,10 +369,7 @@ fn keys_with(state: State, number: StoryId, phrase: Str) -> List<HeadlineKey> {
 }
 
 fn can_stand_alone(state: State, keys: [HeadlineKey]) -> Bool {
-  voices = keys
-    .filter(key => state.filings.get(key)?.is_copy == false)
-    .map(key => state.filed_headline(key))
-    .filter(item => -2m <= item.timing.received - item.timing.published <= 20m)
+  voices = voices_among(state, keys)
   voices.any(last => {
     hour = voices.filter(item => 0s <= last.timing.appeared() - item.timing.appeared() < 1h)
     Set.of(hour.map(item => item.outlet.bytes[item.outlet.size - 1])).size >= 3

@@ -4,6 +4,7 @@ part proofs/gathering
 import ./bar { Bar, is_barred, is_clear_of }
 import ./bursts { Burst, burst_among, make_a_burst, min_voices, window }
 import ./report { is_pair }
+import ./standing { Voice }
 import ./story { Role, Story, StoryId, pace_span, routine_reach }
 import ./usual { Usual }
 import ./voices { Timeline }
@@ -574,20 +575,20 @@ fn Gathering.busiest_span(self, id: StoryId) -> Size {
   proved require lists_only_filed(@members, @stories.filed)
   claim result == 0 or @stories.has_timely_voices(id, result, @timeline)
 
-  var spans = Map<Int, List<Size>>()
-  for at in @members.get(id) else return 0 {
-    invariant every _, positions in spans {
-      every seen in positions { @stories.has_timely_headline(id, seen, @timeline) }
-    }
-
+  members = @members.get(id) else return 0
+  counted = members.filter(at => {
     report = @timeline.reports[at]
-    age = @now - report.appeared()
-    if age <= horizon and report.timing.delivery() is :timely {
-      spans.get_or_insert(age.ms() / pace_span.ms(), []).push(at)
-    }
-  }
+    @now - report.appeared() <= horizon
+      and report.timing.delivery() is :timely
+      and not @timeline.is_copy[at]
+  })
 
-  spans.map((_, positions) => @timeline.voices(positions).size).max() else 0
+  voices = counted.sorted().map(at => {
+    Voice { time: @timeline.reports[at].appeared(), outlet: @timeline.reports[at].outlet }
+  })
+
+  busiest = standing.busiest_span(voices) else return 0
+  @timeline.fresh_voices(counted, pace_span, busiest.end).size
 }
 
 // ## What the claims mean

@@ -139,6 +139,13 @@ test "a busier half hour makes a story fading only if its headlines were timely"
   expect desk_at(at(12, 40), headlines).headings() == ["story 1 {heading}"]
 }
 
+test "a peak counts a half hour's voices as soon as slow feeds have brought them" {
+  headlines = say(at(11, 40), 2, "Marina tower", delay: 19m)
+    + say(at(11, 55), 1, "Marina tower", "M", delay: 15m)
+  expect desk_at(at(12, 10), headlines).headings()
+    == ["story 1 fading began 11:40 pace 1 peak 3 headlines 3"]
+}
+
 // ## Who was first
 
 // Expects both pages to quote this as story 1's first headline.

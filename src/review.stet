@@ -9,6 +9,7 @@ import ./bursts { Burst, make_a_burst }
 import ./folding { Folding }
 import ./gathering { Stories, continues, gather, horizon }
 import ./headline { Headline }
+import ./peaks { fallen_peaks }
 import ./report { Report, have_same_key_words, news_words }
 import ./routine { Routine }
 import ./state { Corrections, Filing, HeadlineKey, State, Update }
@@ -84,7 +85,7 @@ pub fn review(saved: State, cache: Cache, folding: Folding, now: Moment) -> (Upd
     (phrase, time) => routine.has(phrase, time, saved, folding),
   )
 
-  update = Update {
+  var update = Update {
     revision: saved.revision,
     corrections,
     next_story_id: after.next_id,
@@ -92,6 +93,8 @@ pub fn review(saved: State, cache: Cache, folding: Folding, now: Moment) -> (Upd
     stories: after.open.filter((id, story) => before.open.get(id) != story),
     filings: changed_filings(recent, filings, after.filed, now),
   }
+
+  update.fallen_peaks = fallen_peaks(saved, update, folding)
 
   next_cache = Cache { recent: Frozen.of(recent), history, routine }
   prove every id, story in before.open { saved.stories.row(id)?.last_rise == story.last_rise }

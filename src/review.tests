@@ -118,6 +118,18 @@ test "a headline becomes a copy when backlog brings its original" {
   expect state.filings.all().values().map(filing => filing.is_copy) == [false, true, false, false]
 }
 
+test "a copy from outside its busiest half hour lowers no peak, even if outlets have been merged" {
+  var state = State.new()
+  follow_up = sent(noon + 1h, "E", "Marina tower reopens")
+  add_and_review(edit state, List.filled_by(5, i => sent(noon, "N{i}", "Marina tower {i}")), noon)
+  add_and_review(edit state, [follow_up], noon + 1h)
+
+  sisters = Folding(Tables { outlets: Map.of_pairs([("N0", ["N1"])]) })
+  _ = state.add_headline(sent(noon + 39m, "wire", follow_up.text, delay: 22m), sisters)
+  save(edit state, review(state, Cache(), sisters, noon + 61m).0, noon + 61m)
+  expect copy_marks(state).last() == true and state.stories.get(1)?.peak_pace == 5
+}
+
 test "a copy is a story's earliest headline if its original is out of reach" {
   var state = State.new()
   smoke = "Smoke over Marina tower"

@@ -1,5 +1,5 @@
-// Measures some of a story's headlines by themselves, for a split. Unlike a review, this looks at
-// their whole past, and doesn't ask whether anything was bursting.
+// Measures some of a story's headlines by themselves, for a split or a peak. This looks at their
+// whole past, and doesn't ask whether anything was bursting.
 import ./bursts { min_voices, window }
 import ./story { pace_span }
 
@@ -57,8 +57,13 @@ pub fn pace(voices: [Voice], now: Moment) -> Size {
   Set.of(recent.map(voice => voice.outlet)).size
 }
 
-pub fn peak(voices: [Voice]) -> Size {
-  var heard = Map<Text, Moment>(), oldest = 0, most: Size = 0
+pub fn peak(voices: [Voice]) -> Size { busiest_span(voices)?.outlets else 0 }
+
+// A half hour, by the time of its last voice.
+pub data HalfHour { end: Moment, outlets: Size }
+
+pub fn busiest_span(voices: [Voice]) -> HalfHour? {
+  var heard = Map<Text, Moment>(), oldest = 0, busiest: HalfHour? = none
   for voice in voices {
     while voice.time - voices[oldest].time >= pace_span {
       if heard.get(voices[oldest].outlet) == voices[oldest].time {
@@ -69,8 +74,10 @@ pub fn peak(voices: [Voice]) -> Size {
     }
 
     heard[voice.outlet] = voice.time
-    most = max(most, heard.size)
+    if heard.size > (busiest?.outlets else 0) {
+      busiest = HalfHour { end: voice.time, outlets: heard.size }
+    }
   }
 
-  most
+  busiest
 }

@@ -108,7 +108,7 @@ pub State is saved_state.Stored {
     tx.guard_rule("a story keeps its headlines", stories_keep_headlines(before, after))
     tx.guard_rule("a story begins with its first headline", stories_begin_rightly(before, after))
     tx.guard_rule("a story opens or rises only with three voices", rises_have_voices(before, after))
-    tx.guard_rule("only a split lowers a peak", peaks_are_kept(before, after))
+    tx.guard_rule("only a split or a new copy lowers a peak", peaks_are_kept(before, after))
   }
 }
 
@@ -205,7 +205,8 @@ pub data Update {
   history_days: Size,
   stories: Map<StoryId, Story>,
   filings: List<(HeadlineKey, Filing)>,
-  unfiled: List<HeadlineKey> = [],  // what a split leaves in no story
+  fallen_peaks: List<(StoryId, Size)> = [],  // These are set last.
+  unfiled: List<HeadlineKey> = [],           // what a split leaves in no story
 }
 
 spec fn Update.merges(self, id: StoryId) -> Bool {
@@ -252,6 +253,7 @@ pub fn State.apply(edit self, update: Update) {
 
   for (key, filing) in update.filings { @filings.put(key, filing) }
   for key in update.unfiled { @filings.remove(key) }
+  for (id, peak) in update.fallen_peaks { _ = @stories.update(id, story => story.peak_pace = peak) }
 }
 
 // This also moves the headlines that are too old for a review to see.

@@ -1,6 +1,6 @@
 // What every save checks of the stories that it changes. These read only the saved rows, and share
 // no code or constants with a review, so that a slip in one can't get past them.
-import ./state { State }
+import ./state { Filing, State }
 import ./story { StoryId }
 
 // Nothing else gives a story a bar, but for absorbing one that has it.
@@ -61,8 +61,17 @@ pub fn rises_have_voices(before: State, after: State) -> Bool {
 pub fn peaks_are_kept(before: State, after: State) -> Bool {
   after.stories.all_changes(before.stories, (id, old_row, _) => {
     was = old_row else return true
-    (_, story) = after.find_story(id) else return true
-    story.peak_pace >= was.peak_pace or is_split(before, after, id)
+    (kept_id, story) = after.find_story(id) else return true
+    story.peak_pace >= was.peak_pace
+      or is_split(before, after, id)
+      or (story.peak_pace >= 3 and has_new_copy(before, after, kept_id))
+  })
+}
+
+// Whether one of the story's headlines was an original, and is now marked as a copy.
+fn has_new_copy(before: State, after: State, id: StoryId) -> Bool {
+  not after.filings.all_changes(before.filings, (_, old_row, new_row) => {
+    not (old_row?.is_copy == false and new_row == Filing { story: id, is_copy: true })
   })
 }
 

@@ -1,7 +1,7 @@
 import ./bar { Bar }
 import ./headline { Headline }
 import ./samples { add_and_review, broken_rule, marina_fire, noon, sample_folding, sent }
-import ./state { Corrections, Filing, HeadlineKey, Update }
+import ./state { Corrections, HeadlineKey, Update }
 import ./story { Edited, Story }
 
 fn story_from(began: Moment, last_rise: Moment) -> Story {
@@ -126,11 +126,46 @@ fn as_split(story: Story) -> Story {
   Story { ..story, peak_pace: 3, edited, bars: [Bar { typed: "x", phrase: "x" }] }
 }
 
-test "only a split takes a headline or lowers a peak, and it has to leave three voices" {
+test "a split may take a headline and lower a peak, and it has to leave three voices" {
   expect rule_broken_by_taking(1, as_split) is none
   expect rule_broken_by_taking(2, as_split) == "a story opens or rises only with three voices"
   expect rule_broken_by_taking(1, story => Story { ..as_split(story), bars: [] })
     == "a story keeps its headlines"
   expect rule_broken_by_taking(0, story => Story { ..as_split(story), edited: none })
-    == "only a split lowers a peak"
+    == "only a split or a new copy lowers a peak"
+}
+
+// Returns the rule that's broken by lowering story 1's peak from 4, as this headline becomes a
+// copy.
+fn rule_broken_by_lowering(peak: Size, copied: HeadlineKey, its_story: StoryId) -> Text? {
+  var before = State.new()
+  road = List.filled_by(3, i => sent(noon, "N{i}", "Beach road {i}"))
+  add_and_review(
+    edit before,
+    marina_fire() + [sent(noon + 4m, "E", "Marina tower")] + road,
+    noon + 5m,
+  )
+
+  var after = copy before
+  after.apply(Update {
+    revision: before.revision,
+    corrections: Corrections {},
+    next_story_id: 3,
+    history_days: 0,
+    stories: Map(),
+    filings: [(copied, Filing { story: its_story, is_copy: true })],
+    fallen_peaks: [(1, peak)],
+  })
+
+  broken_rule(before, after, noon + 5m)
+}
+
+test "a new copy may lower the peak of its own story, but not below three" {
+  expect rule_broken_by_lowering(3, first_of_fire, 1) is none
+  for broken in [
+    rule_broken_by_lowering(2, first_of_fire, 1),
+    rule_broken_by_lowering(3, (noon, 5), 2),
+  ] {
+    expect broken == "only a split or a new copy lowers a peak"
+  }
 }

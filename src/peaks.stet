@@ -1,0 +1,47 @@
+// Lowers a story's peak when its voices turn out to be copies. This goes by the saved headlines,
+// since the busiest half hour may be too old for a review to see, or the story may be over.
+import ./bursts { min_voices }
+import ./folding { Folding }
+import ./standing { Voice }
+import ./state { HeadlineKey, State, Update }
+import ./story { StoryId }
+
+// Returns each peak that falls because of the copies that the update marks.
+pub fn fallen_peaks(saved: State, update: Update, folding: Folding) -> List<(StoryId, Size)> {
+  // A story that's left with one voice or none is then still fading.
+  claim every (_, peak) in result { peak >= 3 }
+
+  var new_copies = Map<StoryId, Set<HeadlineKey>>()
+  for (key, filing) in update.filings {
+    if filing.is_copy and saved.filings.get(key)?.is_copy == false {
+      new_copies.get_or_insert(filing.story, Set()).add(key)
+    }
+  }
+
+  if new_copies.is_empty() { return [] }
+  var updated = copy saved
+
+  // allow(lost-edit): This only looks at what the update will leave.
+  updated.apply(update)
+  new_copies.filter_map((id, keys) => (id, try fallen_peak(updated, id, keys, folding)))
+}
+
+fn fallen_peak(state: State, id: StoryId, new_copies: Set<HeadlineKey>, folding: Folding) -> Size? {
+  claim if result is some(peak) { peak >= 3 }
+
+  var before = List<Voice>(), after = List<Voice>()
+  for (key, filing) in state.filings.all_with_key(it => it.story, id).to_list() {
+    if filing.is_copy and not new_copies.has(key) { continue }
+    headline = state.filed_headline(key)
+    if headline.timing.delivery() is not :timely { continue }
+
+    voice = Voice { time: headline.timing.appeared(), outlet: folding.outlet(headline.outlet) }
+    before.push(voice)
+    if not filing.is_copy { after.push(voice) }
+  }
+
+  // New tables that make two outlets one also lower the count, and that alone lowers no peak.
+  story = state.stories.get(id) else panic("a filed headline's story is kept")
+  peak = max(standing.peak(after), min_voices)
+  if peak < min(standing.peak(before), story.peak_pace) { peak } else { none }
+}

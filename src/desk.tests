@@ -721,3 +721,36 @@ test "a wire's late originals leave a story breaking, in either order, until it 
     expect headings() == ["story 1 fading began 11:39 pace 0 peak 3 headlines 14"]
   })
 }
+
+// ## Words that begin like a prefix
+
+test "a word that begins with a prefix's letters matches its form with the article" {
+  word: Text = each("إلكتروني", "بالستي")
+  with_server(() => {
+    at(12)
+    arrive_in_turn([
+      "هجوم {word} يعطل البنوك",
+      "الهجوم ال{word} يوقف الرحلات",
+      "تحقيق في هجوم {word}",
+    ])
+    expect headings() == ["story 1 breaking began 12:00 pace 3 peak 3 headlines 3"]
+  })
+}
+
+test "a split takes such a word as it's spelled, and as the page shows it" {
+  is_from_page = each(false, true)
+  with_server(() => {
+    at(12)
+    for item in japan_three { arrive([item]) }
+
+    one_by_one(
+      ["D | زلزال يوقف الألعاب", "E | إلغاء الألعاب بعد زلزال", "F | تأجيل الألعاب بسبب زلزال"],
+      clock(12, 0),
+    )
+    expect headings() == ["story 1 breaking began 12:00 pace 6 peak 6 headlines 6"]
+
+    shown = line_of(1, "phrases")?.strip_prefix("earthquake, japan, ") else panic("it isn't shown")
+    expect edit_and_wait("SPLIT 1 {if is_from_page { shown } else { "العاب" }}") == "OK story 2"
+    expect outlets(1) == "A B C" and outlets(2) == "D E F"
+  })
+}

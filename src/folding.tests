@@ -1,4 +1,4 @@
-import ./samples { sample_folding }
+import ./samples { sample_folding, tables_json }
 
 fn folded(text: Str) -> Text { sample_folding().key_words(text).join(" ") }
 
@@ -108,6 +108,34 @@ test "any table of letters is refused, or else folds what it lists and nothing e
   for letter in plain {
     if letters.any((_, variants) => variants.contains(letter)) { continue }
     expect folding.tokens("x{letter}x") == Folding(Tables {}).tokens("x{letter}x")
+  }
+}
+
+// ## Prefixes
+
+// There are so few that prefixes often begin each other, and words begin like prefixes.
+type Letter = alef | lam | waw
+type Prefix = List<Letter> where 1 <= it.size <= 3
+type Prefixes = List<Prefix> where it.size <= 5
+type Word = List<Letter> where 3 <= it.size <= 9
+
+fn spelled(letters: [Letter]) -> Text {
+  letters.map(letter => ["ا", "ل", "و"][Int(letter)]).join("")
+}
+
+test "a word matches itself with any listed prefix, and as a page shows it" (
+  drawn: Prefixes,
+  letters: Word,
+) {
+  word = spelled(letters)
+  for prefixes in [drawn.map(spelled), json.decode<Tables>(tables_json).prefixes] {
+    folding = Folding(Tables { prefixes })
+    [shown] = folding.key_words(word) else panic("it isn't one word")
+    expect shown.char_count() >= 3 and folding.key_words(shown) == [shown]
+    for prefix in prefixes { expect folding.key_words(prefix + word) == [shown] }
+
+    // Words don't match just by losing letters that no prefix has.
+    expect folding.key_words("م{word}") == ["م{word}"]
   }
 }
 

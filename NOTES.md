@@ -46,6 +46,8 @@
     its phrase.
 21. A peak falls only by a SPLIT, or because its voices turned out to be copies, and never just because
     time has passed. Copies never take it below three.
+22. A word of three or more letters matches itself with any listed prefix before it, and SPLIT takes
+    it as a page shows it.
 
 The owner accepts these limits too:
 - A past day's copies are found only within its two hours. So reprints of items from earlier that day
@@ -72,6 +74,7 @@ The owner accepts these limits too:
 - A headline that's dated ahead is shown and ordered by when it arrived.
 - A duplicate has the same time, outlet and text. It keeps the time at which it first arrived.
 - Of two headlines with the same time, the one that arrived first is the earlier.
+- If one listed prefix begins another, the rest of the longer one is a prefix too, as rule 22 needs.
 - A credit is folded as an outlet's name is: by case, accents, `letters`, spaces and punctuation, but
   not by `prefixes` or `spellings`. So "البيان:" is a credit, and "بيان:" (a statement) isn't.
 - An escape's number may have any number of leading zeros. The numbers 128 to 159 are control

@@ -124,10 +124,12 @@ tables.json is a small sample, to be replaced by the desk's own. Every part is o
 | Part | Holds |
 |-|-|
 | `letters` | Each letter, with the letters that fold into it. `""` takes those to drop. Put nothing between them |
-| `prefixes` | What to take off the start of a word, such as `ال`, if three letters remain |
+| `prefixes` | What to take off the start of a word, such as `ال`, again and again while three letters remain |
 | `spellings` | Each word or name, with its variants. A translation here lets Arabic and English headlines join one story |
 | `common_words` | Words to ignore, including labels such as "breaking" |
 | `outlets` | Each outlet, with its other names and any sister outlets, which then share one voice. Only these names can be credits |
+
+A word of three or more letters matches itself with any listed prefix, even if it begins with a prefix's letters. So `إلكتروني` and `الإلكتروني` are both `كتروني`, which is how `phrases` shows them. SPLIT takes any of the three.
 
 The server doesn't start if the tables contradict themselves, or list a letter that can't be folded by itself, such as `ؤ` into `ء`, which would take every `و` with it.
 

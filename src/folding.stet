@@ -33,7 +33,7 @@ pub BadTables is Shown {
 
 pub type Folding {
   letters: Map<Char, Text> = Map(),
-  prefixes: List<Text> = [],           // longest first
+  prefixes: List<Text> = [],           // None of these begins another.
   spellings: Map<Text, Text> = Map(),  // A key is one or more stems, with spaces between them.
   max_spelling_stems: Size = 0,
   common_words: Set<Text> = Set(),
@@ -54,9 +54,8 @@ pub fn Folding.new(tables: Tables) -> Folding {
     }
   }
 
-  for prefix in tables.prefixes { folding.prefixes.push(folding.entry_tokens(prefix).join("")) }
+  for prefix in tables.prefixes { folding.add_prefix(folding.entry_tokens(prefix).join("")) }
 
-  folding.prefixes.sort_by(prefix => -prefix.size)
   for form, variants in tables.spellings {
     for variant in [form] + variants { folding.add_spelling(form, variant) }
   }
@@ -92,6 +91,20 @@ fn listed_letters(variants: Str) -> List<Text> {
     .char_list()
     .map(char => "{char}")
     .filter(it => not plain_chars(it).is_empty())
+}
+
+// A prefix that begins with another is kept as its two pieces. With "و" and "وال" listed, "والبيت"
+// has to match both "البيت" and "بيت", so "ال" has to come off by itself too.
+fn Folding.add_prefix(edit self, prefix: Str) {
+  if prefix.is_empty() { return }
+  if @prefixes.filter_map(shorter => prefix.strip_prefix(shorter)).first() is some(rest) {
+    return @add_prefix(rest)
+  }
+
+  longer = @prefixes.filter(other => other.starts_with(prefix))
+  @prefixes.retain(other => not other.starts_with(prefix))
+  @prefixes.push(prefix)
+  for other in longer { @add_prefix(other) }
 }
 
 fn Folding.add_spelling(edit self, form: Str, variant: Str) {
@@ -165,14 +178,15 @@ fn Folding.first_word(self, stems: [Text]) -> (Text, Size) {
   (stems[0], 1)
 }
 
+// Takes off one prefix after another, since a word's own first letters may look like one.
 fn Folding.stem(self, token: Str) -> Text {
-  for prefix in @prefixes {
-    if token.strip_prefix(prefix) is some(stem) and stem.char_count() >= min_stem_letters {
-      return stem
-    }
+  var stem = token
+  loop {
+    prefix = @prefixes.first_where(listed => stem.starts_with(listed)) else return stem
+    rest = stem[prefix.size..]
+    if rest.char_count() < min_stem_letters { return stem }
+    stem = rest
   }
-
-  token
 }
 
 // Splits a text into its runs of letters and digits. "5.8" and "1,000" are each one token.

@@ -129,6 +129,7 @@ The owner accepts these limits too:
   last rose over a day before keep their phrases, and headlines over a day old keep their marks.
 - A story that was saved before escapes were read keeps a phrase that came from one, such as "amp",
   since corrections drop only credits. New escapes don't match that phrase.
+- An open story's saved phrases lose any listed prefixes that they still have, at the next review.
 - A correction keeps a phrase that any of the story's headlines has outside its credits, even past
   the 32nd key word.
 - Headlines are removed after 15 days, and a story goes with its earliest headline.

@@ -157,6 +157,15 @@ pub fn Folding.key_words_among(self, tokens: [Text]) -> List<Text> {
   @words(tokens).filter(word => not @common_words.has(word))
 }
 
+// Takes off the prefixes that a saved phrase still has, as it may from an older build.
+pub fn Folding.without_prefixes(self, phrase: Str) -> Text {
+  words = phrase.words().map(word => {
+    if @stem(word) == word { copy word } else { @words(@tokens(word)).join(" ") }
+  })
+
+  words.join(" ")
+}
+
 fn Folding.words(self, tokens: [Text]) -> List<Text> {
   stems = tokens.map(token => @stem(token))
   var words = List<Text>(), at = 0

@@ -69,11 +69,13 @@ pub fn review(saved: State, cache: Cache, folding: Folding, now: Moment) -> (Upd
   before = Stories {
     open: Map.of(
       state.stories_risen_after(now - over_after),
-      ((id, story)) => (id, story.with_bars_folded(folding)),
+      ((id, story)) => (id, story.with_bars_folded(folding).without_prefixes(folding)),
     ),
     filed: filings.map(filing => filing?.story),
     next_id: state.next_story_id,
   }
+
+  prove every id, story in before.open { saved.stories.row(id)?.last_rise == story.last_rise }
 
   var routine = cache.routine.still_true(saved, now - horizon)
   after = gather(
@@ -90,14 +92,13 @@ pub fn review(saved: State, cache: Cache, folding: Folding, now: Moment) -> (Upd
     corrections,
     next_story_id: after.next_id,
     history_days: history.usual.days,
-    stories: after.open.filter((id, story) => before.open.get(id) != story),
+    stories: after.open.filter((id, story) => state.stories.get(id) != story),
     filings: changed_filings(recent, filings, after.filed, now),
   }
 
   update.fallen_peaks = fallen_peaks(saved, update, folding)
 
   next_cache = Cache { recent: Frozen.of(recent), history, routine }
-  prove every id, story in before.open { saved.stories.row(id)?.last_rise == story.last_rise }
 
   (update, next_cache)
 }

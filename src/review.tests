@@ -429,6 +429,20 @@ test "a saved story loses the phrases of a credit that an escaped dash sets apar
     and not ["gulf", "news", "gulf news"].any(it => phrases.has(it))
 }
 
+// ## A restart with stories from when only one prefix came off
+
+test "a saved story's phrases lose the prefixes that they still have, so its follow-ups join" {
+  reports = List.filled_by(3, i => sent(noon, "N{i}", "العاب بالستي {i}"))
+  var state = saved_with_no_outlets_listed(reports, noon)
+  expect state.stories.get(1)?.phrases.has("العاب بالستي") == true
+
+  add_and_review(edit state, [], noon + 1m)
+  expect state.stories.get(1)?.phrases.keys().sorted() == ["ستي", "عاب", "عاب ستي"]
+
+  add_and_review(edit state, [sent(noon + 90m, "E", "تأجيل الألعاب")], noon + 90m)
+  expect state.filings.count_by(it => it.story, 1) == 4
+}
+
 // ## Limits that the owner accepts
 
 test "a past day's copies are voices if their originals came before its two hours" {

@@ -64,6 +64,15 @@ pub fn Story.with_bars_folded(take self, folding: Folding) -> Story {
   Story { ..self, bars: @bars.map(bar => Bar(bar.typed, folding)) }
 }
 
+pub fn Story.without_prefixes(take self, folding: Folding) -> Story {
+  var story = self
+  for phrase, role in replace(edit story.phrases, Map()) {
+    story.keep_phrase(folding.without_prefixes(phrase), role)
+  }
+
+  story
+}
+
 pub fn Story.is_dismissed(self) -> Bool { @peak_when_dismissed is not none }
 
 // A phrase's role can get stronger, but never weaker.

@@ -469,6 +469,11 @@ test "one headline is one voice, however it's escaped" {
       "&amp;quot;Marina tower fire spreads&amp;amp;quot;",
       "Marina tower fire&#10;spreads",
     ],
+    [
+      "Marina tower fire",
+      "Marina tower fire &#150; Gulf News",
+      "Marina tower fire &#x97; Khaleej Times",
+    ],
   )
   with_server(() => {
     at(12)

@@ -12,9 +12,10 @@ test unescape {
   "&#&#51;9; &a&#109;p;"              => "' &"
   "&lt&#59; &#59&#59&#59;"            => "< ;"
 
-  // These are control characters.
+  // These are control characters, but browsers show two of them as dashes.
   "a&#0;b&#9;c&#10;d&#31;e"           => "a b c d e"
-  "a&#127;b&#128;c&#150;d&#159;e"     => "a b c d e"
+  "a&#127;b&#128;c&#149;d&#159;e"     => "a b c d e"
+  "&#150;&#151;&#152;&#X096;&#x97;"   => "–— –—"
 }
 
 test "anything else is ordinary text" {
@@ -43,6 +44,8 @@ fn modeled_number(digits: Str, radix: Int) -> Text? {
   }
 
   if 0xd800 <= number <= 0xdfff { return none }
+  if number == 150 { return "–" }
+  if number == 151 { return "—" }
   if number < 32 or 127 <= number < 160 { " " } else { "{Char(u32(number))}" }
 }
 
@@ -79,6 +82,17 @@ test "it agrees with the model on every text of up to five fragments" {
   for _ in 0..5 {
     texts = texts.flat_map(text => fragments.map(fragment => text + fragment))
     for text in texts { expect (text, unescape(text)) == (text, modeled(text)) }
+  }
+}
+
+test "it agrees with the model on every number up to 255, however that's written" {
+  for number in 0..256 {
+    hex = number.hex(1)
+    for body in ["{number}", "00{number}", "x{hex}", "X00{hex.upper_ascii()}"] {
+      for text in ["&#{body};", "&amp;#{body};"] {
+        expect (text, unescape(text)) == (text, modeled(text))
+      }
+    }
   }
 }
 

@@ -78,7 +78,7 @@ The owner accepts these limits too:
 - A credit is folded as an outlet's name is: by case, accents, `letters`, spaces and punctuation, but
   not by `prefixes` or `spellings`. So "البيان:" is a credit, and "بيان:" (a statement) isn't.
 - An escape's number may have any number of leading zeros. The numbers 128 to 159 are control
-  characters, so `&#150;` is a space, and not the dash that a browser shows.
+  characters, so all but 150 and 151 are spaces, even `&#146;`, which a browser shows as a quote.
 - Escapes are read before any folding. So `&AMP;`, or one with an invisible character in it, is
   ordinary text.
 - Any kind of space will do around the dash or bar between parts, and invisible characters there,

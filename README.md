@@ -97,7 +97,7 @@ An escape is read as its character in a headline, an outlet's name and a SPLIT's
 - `&#x` or `&#X` and that number in hexadecimal, in either case, as in `&#x2D;`
 - `&` and one of these names, in lower case: `amp`, `lt`, `gt`, `quot`, `apos`, `nbsp`, `ndash`, `mdash`, `lsquo`, `rsquo`, `ldquo`, `rdquo`, `laquo`, `raquo`, `hellip`, `lrm`, `rlm`.
 
-Reading goes on until none is left, so `&amp;#39;` is an apostrophe. An escape for a control character is read as a space. Anything else is ordinary text, including another name such as `&eacute;`, a surrogate's number (55296 to 57343) and a number above 1114111.
+Reading goes on until none is left, so `&amp;#39;` is an apostrophe. The numbers 150 and 151 are read as `–` and `—`, as a browser shows them. An escape for any other control character is read as a space. Anything else is ordinary text, including another name such as `&eacute;`, a surrogate's number (55296 to 57343) and a number above 1114111.
 
 An escaped dash, bar, colon or bracket sets a part or a credit apart, just as the character does. Quotes keep their escapes. PUSH's limits, quotas and duplicates go by what was sent. Escapes aren't read in the tables, so write the characters themselves there.
 

@@ -71,7 +71,12 @@ fn meaning(body: Str) -> Char? {
   hex = number.strip_prefix("x") else number.strip_prefix("X")
   code = try if hex is some(digits) { digits.parse_digits(16) } else { number.parse_digits(10) }
   char = try Char.of(try u32.of(code))
-  if unicode.category(char) is :control { ' ' } else { char }
+  match code {
+    // These are control characters too, but browsers show them as dashes.
+    150 => '–'
+    151 => '—'
+    else => if unicode.category(char) is :control { ' ' } else { char }
+  }
 }
 
 spec fn has_no_escape(text: Str) -> Bool {

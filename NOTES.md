@@ -1,9 +1,7 @@
 # Notes
 
 ## Open questions
-- Should an outlet's escaped names share its quota? They don't, since `PUSH` has to give the replies
-  that it gave before escapes were read. So "Gulf News" and "Gulf&nbsp;News" are one voice, but each
-  may push 1,000 headlines for an hour.
+None.
 
 ## Rules that must always hold
 1. One outlet never creates a burst by itself, however much it publishes.
@@ -70,6 +68,8 @@ The owner accepts these limits too:
   other than a tab is refused and not cleaned, since it couldn't be quoted both exactly and safely.
 - Those limits, and the test for a duplicate, go by the bytes that were sent, with escapes unread.
 - An hour of publication holds 10,000 headlines, of which one outlet may have 1,000.
+- An outlet's escaped names don't share its quota. So "Gulf News" and "Gulf&nbsp;News" are one voice,
+  but each may push 1,000 headlines for an hour.
 - A headline that's over 15 days old, or dated more than a day ahead, is refused.
 - A headline that's dated ahead is shown and ordered by when it arrived.
 - A duplicate has the same time, outlet and text. It keeps the time at which it first arrived.

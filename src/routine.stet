@@ -52,18 +52,20 @@ fn basis(state: State, start: Moment) -> Basis {
 }
 
 fn read_hour(state: State, start: Moment, folding: Folding) -> Hour {
-  var days_used = Map<Text, Int>()
-  for span in past_spans(start) {
-    var used = Set<Text>()
+  found = basis(state, start)
+  var days_used = Map<Text, u8>()  // with a bit for each day
+  for day, span in past_spans(start) {
+    // A phrase that's new by now can't be used on enough days.
+    is_too_late = days_in_week - day < found.days_needed
     for row in state.headlines.all().from(span.from).before(span.before) {
       report = Report(row.value(), folding)
       for phrase in report.phrases() {
-        if used.add(phrase) { days_used.increment(phrase) }
+        if is_too_late and not days_used.has(phrase) { continue }
+        days_used.get_or_insert(phrase, 0) |= 1 << day
       }
     }
   }
 
-  found = basis(state, start)
-  often_used = days_used.filter((_, days) => days >= found.days_needed)
+  often_used = days_used.filter((_, days) => days.count_ones() >= found.days_needed)
   Hour { basis: found, phrases: Set.of(often_used.keys()) }
 }

@@ -96,15 +96,16 @@ fn listed_letters(variants: Str) -> List<Text> {
 // A prefix that begins with another is kept as its two pieces. With "و" and "وال" listed, "والبيت"
 // has to match both "البيت" and "بيت", so "ال" has to come off by itself too.
 fn Folding.add_prefix(edit self, prefix: Str) {
-  if prefix.is_empty() { return }
-  if @prefixes.filter_map(shorter => prefix.strip_prefix(shorter)).first() is some(rest) {
-    return @add_prefix(rest)
+  var pieces: List<Text> = [prefix]
+  while pieces.pop() is some(piece) {
+    if @prefixes.first_where(shorter => piece.starts_with(shorter)) is some(shorter) {
+      if shorter != piece { pieces.push(piece[shorter.size..]) }
+    } else {
+      pieces.append(@prefixes.filter(longer => longer.starts_with(piece)))
+      @prefixes.retain(other => not other.starts_with(piece))
+      @prefixes.push(piece)
+    }
   }
-
-  longer = @prefixes.filter(other => other.starts_with(prefix))
-  @prefixes.retain(other => not other.starts_with(prefix))
-  @prefixes.push(prefix)
-  for other in longer { @add_prefix(other) }
 }
 
 fn Folding.add_spelling(edit self, form: Str, variant: Str) {

@@ -170,6 +170,18 @@ fn Gathering.file_under(edit self, id: StoryId, at: Size) {
   story.began = min(story.began, @timeline.reports[at].appeared())
 }
 
+fn Gathering.file_all_under(edit self, id: StoryId, positions: [Size]) {
+  claim @has_filed_under(id, positions, old self)
+
+  for done, at in positions {
+    invariant @has_filed_under(id, positions[..done], old self)
+
+    // Without this, the invariant takes a long search.
+    prove positions[..done + 1] == positions[..done] + [at]
+    @file_under(id, at)
+  }
+}
+
 // Of two stories that fit equally well, the newer one gets the headline.
 fn Gathering.best_story(self, at: Size, is_routine: fn(Str, Moment) -> Bool) -> StoryId? {
   claim if result is some(id) {
@@ -357,28 +369,29 @@ fn Gathering.open(
   }
 
   // So are routine ones from long before the rest.
-  news = founders.filter(at => {
-    not @stories.open[id].takes_as_routine(@timeline.reports[at], is_routine)
-  })
-
-  first_news = if news.size >= min_voices { news[0] } else { founders[0] }
-  news_began = @timeline.reports[first_news].appeared()
+  news_began = @start_of_news(id, founders, is_routine)
   founders.retain(at => news_began - @timeline.reports[at].appeared() <= routine_reach)
 
   @stories.open[id].news_began = news_began
   @stories.open[id].began = @timeline.reports[founders[0]].appeared()
   spec unfiled = self
   prove every at in founders { seed.voices.has(at) }
-  for done, at in founders {
-    invariant @has_filed_under(id, founders[..done], unfiled)
-
-    // Without this, the invariant takes a long search.
-    prove founders[..done + 1] == founders[..done] + [at]
-    @file_under(id, at)
-  }
+  @file_all_under(id, founders)
 
   proof opening_is_sound(old self, unfiled, self, seed, founders)
   @follow(id, is_routine)
+}
+
+// When the first of the founders that aren't routine appeared, if those are enough for a story.
+fn Gathering.start_of_news(
+  self,
+  id: StoryId,
+  founders: [Size],
+  is_routine: fn(Str, Moment) -> Bool,
+) -> Moment {
+  story = @stories.open[id]
+  news = founders.filter(at => not story.takes_as_routine(@timeline.reports[at], is_routine))
+  @timeline.reports[if news.size >= min_voices { news[0] } else { founders[0] }].appeared()
 }
 
 // ## Merging stories
@@ -473,12 +486,7 @@ fn Gathering.merge(edit self, into: StoryId, from: StoryId) {
   }
 
   moved = @members.swap_remove(from) else []
-  spec emptied = self
-  for done, at in moved {
-    invariant @has_filed_under(into, moved[..done], emptied)
-
-    @file_under(into, at)
-  }
+  @file_all_under(into, moved)
 
   spec refiled = self
   @stories.open[into].absorb(from, absorbed)

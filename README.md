@@ -74,7 +74,7 @@ The stories are reviewed every five seconds. NOTES.md has the rules that must al
 - **Bursts.** A phrase's usual rate is its average voices in the two hours around this time of day, over those of the last 14 days that count (see below). A past day's copies are found only within those two hours. It bursts when its voices in the last hour are more than twice that, plus two.
 - **Stories.** Phrases that burst in the same headlines open a story. One that bursts alone needs about twice as many voices. Only the headlines that no story has taken count toward that, and it makes no difference if another story has the phrase. A story rises whenever one of its phrases bursts among its own headlines, and the rise has the time of that burst's latest voice. After a SPLIT, it last rose with the latest of any three timely voices within an hour.
 - **Quiet stories.** A headline whose only match with a story's phrases is one word, rare or everyday, doesn't join it if it appeared two hours or more after the story's latest rise. It's free to join or open another. This binds reviews, and not SPLIT. Words can't always tell a follow-up from a new event, so this has two limits. Within those two hours, or with more words in common, two events can still be one story. And a quiet story's one-word follow-ups are left out, or may open a story of their own.
-- **Merges.** Two stories become one when three voices link them, and those are half of the last hour's voices in one. So two roundups, such as `Top stories: Japan earthquake and Marina fire`, merge nothing, and each goes to just one of the stories. That has a limit: three or more roundups can look just like one event, and make two stories one.
+- **Merges.** Two stories become one when three voices link them, and those are at least half of the last hour's voices in one. So two roundups, such as `Top stories: Japan earthquake and Marina fire`, merge nothing, and each goes to just one of the stories. That has a limit: three or more roundups can look just like one event, and make two stories one.
 - **Routine items.** A phrase is routine at an hour of the clock if any headline used it in that hour, or within half an hour of it, on three of the seven days before. At a desk whose headlines go back only one or two days, it takes each of those. A headline that shares only such phrases with a story doesn't join it if it appeared over half an hour before the story began, not counting the other routine items that it took in. Words can't always tell a scoop from a routine item, so this has a limit each way. A scoop that shares only routine phrases is left out. And an everyday item can still join, and be `first`, if it's within that half hour or shares one phrase that isn't routine.
 - **First.** `first` quotes the story's earliest headline that isn't marked `copy`, or its earliest if they all are. `began` is the time of its earliest, copy or not.
 - **Status.** `pace` is a story's timely voices in the last half hour, and `peak` is its most timely voices in any half hour. A peak falls if those voices turn out to be copies, but not below three, so a story that's left with one voice or none still fades. It's `breaking` for half an hour from when it began, and then `developing`. It's `fading` when its pace is under half its peak, or when it hasn't risen for half an hour and its pace is under three. It's `over` after six hours without a rise, whatever its pace.
@@ -146,7 +146,7 @@ The proofs cover calls that return, and take the store's word for its tables and
 - When stories are gathered and merged, none is lost and no beginning moves later. A new beginning is the time of one of the story's headlines, and no headline that joins is earlier. It isn't proved that those headlines are all about one event.
 - The test of whether a headline fits a story never passes it on one shared word, if it appeared two hours or more after the story's last rise. That a review files headlines only by that test, or to open a story, or by a merge, is only tested.
 - A story whose beginning is half an hour old never has the status `breaking`. Given its pace and peak, it's `fading` exactly by the rule above, so never while its pace is at least three and at least half its peak. Counting the pace is only tested.
-- Measuring a story raises its peak only to a number of its own timely voices. Copies never lower it to less than three. That it's exactly the voices of the busiest half hour is only tested, against a plain count on drawn days.
+- Measuring a story raises its peak only to a number of its own timely voices. A peak that's counted again because of copies is never under three. That it's exactly the voices of the busiest half hour is only tested, against a plain count on drawn days.
 
 **Edits.**
 - When stories are gathered and merged, none loses a bar, and no headline from the last two days comes under a bar on one of its phrases. That a merge heeds older headlines too, that bars are folded afresh, and which bars a JOIN lifts, are only tested.
@@ -193,7 +193,7 @@ Each review also checks that its headlines are in order of appearance, and that 
 The tests include a plain model of bursts and a simulated morning with hidden events. The thresholds have been tried only on made-up headlines. Nothing tests the `throttled` refusal, which doesn't apply to local or private addresses.
 
 ## Size
-With 14 days at 2,000 ordinary headlines an hour, it used 350 MB at most and restarted in 3 seconds. With 950,000 of the longest headlines, from the last four days, it used 4.1 GB and restarted in 25 seconds. When all 14 days were full at this time of day, with the longest headlines and no word repeated, it used 3.7 GB and took half a minute to restart. A feed reader's batch takes up to three times its size while it waits. Reviews slow down when hundreds of stories share a word: one took 6 seconds with 500 such stories, and 40,000 other headlines that had it. If memory runs short, pushes and edits are refused and pages are marked `stale`.
+With 14 days at 2,000 ordinary headlines an hour, it used 350 MB at most and restarted in 3 seconds. With 950,000 of the longest headlines, from the last four days, it used 4.1 GB and restarted in 25 seconds. When all 14 days were full at this time of day, with the longest headlines and no word repeated, it used 3.7 GB and took half a minute to restart. A feed reader's batch takes up to three times its size while it waits. Reviews slow down when hundreds of stories share a word: one took 6 seconds with 500 such stories, and 40,000 other headlines that had it. The first time that a story opens in an hour or reaches back into one, a review works out that hour's routine phrases. That took a tenth of a second with ordinary headlines, and 4 seconds when the week's hours were full of the longest. If memory runs short, pushes and edits are refused and pages are marked `stale`.
 
 In a story of 200,000 of the longest headlines, a SPLIT took 7 seconds, a JOIN 4 and a DISMISS half a second. Reviews wait meanwhile, and pushes waited under a second. An edit is one change to the store, whose limit of 64 MiB comes to roughly 750,000 headlines moved.
 

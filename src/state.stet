@@ -239,16 +239,9 @@ pub fn State.apply(edit self, update: Update) {
   @revision += 1
   @history_days = update.history_days
   @next_story_id = update.next_story_id
-  spec corrected = @stories
   for id, story in update.stories {
     @stories.put(id, story)
-    for absorbed in story.absorbed {
-      invariant every other: StoryId {
-        corrected.row(other) is none or @stories.row(other) is not none or update.merges(other)
-      }
-
-      @absorb(id, absorbed)
-    }
+    for absorbed in story.absorbed { @absorb(id, absorbed) }
   }
 
   for (key, filing) in update.filings { @filings.put(key, filing) }

@@ -65,6 +65,8 @@ pub fn Story.with_bars_folded(take self, folding: Folding) -> Story {
 }
 
 pub fn Story.without_prefixes(take self, folding: Folding) -> Story {
+  claim result.last_rise == (old self).last_rise
+
   var story = self
   for phrase, role in replace(edit story.phrases, Map()) {
     story.keep_phrase(folding.without_prefixes(phrase), role)

@@ -416,6 +416,7 @@ fn Gathering.try_to_merge(edit self, id: StoryId, has_older_barred: fn(StoryId, 
 
   votes = links.map((story, linking) => (@count_voices(linking), story))
   for _, (count, other) in reverse votes.sorted() {
+    // Of any three links, one of the stories has two.
     if count < 2 { return }
     if not @are_linked(id, other, recent, links[other]) { continue }
     if @is_barred_from(id, other) or @is_barred_from(other, id) { continue }
@@ -435,8 +436,8 @@ fn Gathering.try_to_merge(edit self, id: StoryId, has_older_barred: fn(StoryId, 
 // `links` are those of the story's `recent` headlines that are clearly about the other too. The
 // other's links back count with them, since it's chance which story gets such a headline.
 fn Gathering.are_linked(self, id: StoryId, other: StoryId, recent: [Size], links: [Size]) -> Bool {
-  links_back = @recent_members(other)
-    .filter(at => { @stories.open[id].is_clearly_about(@timeline.reports[at]) })
+  story = @stories.open[id]
+  links_back = @recent_members(other).filter(at => story.is_clearly_about(@timeline.reports[at]))
 
   needed = max(min_voices, @count_voices(recent + links_back).ceil_div(2))
 

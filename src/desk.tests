@@ -1,23 +1,13 @@
 // Editors at the real server, which has the sample tables and no history.
 import tasks
-import server/scenarios { close, move_clock, power_loss, set_disk_fault, start, wait }
-import ./main { editor_token, now, push, send, token, with_server }
-import ./samples { noon }
+import server/scenarios { move_clock, power_loss, set_disk_fault, start, wait }
+import ./samples { lettered }
+import ./server {
+  arrive, arrive_in_turn, ask, edit_and_wait, editor_token, headings, line_of, move_clock_to, now,
+  outlets, push, read_page, restart, send, token, tomorrow_at, with_server,
+}
 
 with scenarios
-
-// That time of day in Dubai, on the day after the scene begins.
-fn clock(hour: Int, minute: Int) -> Moment { noon + 1h * (hour + 12) + 1m * minute }
-
-fn at(hour: Int, minute: Int = 0) { move_clock(clock(hour, minute) - now()) }
-
-// Pushes "OUTLET | HEADLINE" items, and waits for a review.
-fn arrive(items: [Text], dated: Moment? = none) {
-  published = dated else now().round_down(1m)
-  for item in items { expect push("feed", published, item).starts_with("OK ") }
-
-  wait(6s)
-}
 
 // Outlets N1, N2 and so on each say the phrase, and a word that no other headline has.
 fn said(outlets: Size, phrase: Str, name: Str = "N") -> List<Text> {
@@ -30,53 +20,11 @@ const japan_three: List<Text> = [
   "C | Strong earthquake shakes Japan",
 ]
 
-// Returns an editor's reply at once, without any advice.
-fn ask(request: Str, connection: Str = "editor") -> Text {
-  _ = send(connection, "LOGIN {editor_token}")
-  send(connection, request).cut_text(" - ").0
-}
-
-// The same, after the next review.
-fn edit_and_wait(request: Str) -> Text {
-  reply = ask(request)
-  wait(6s)
-  reply
-}
-
-// A page's lines, with their times cut down to hours and minutes.
-fn read(request: Str) -> List<Text> {
-  send("reader", request).lines()[1..].map(line => {
-    line.words().map(word => if word.ends_with("+04:00") { word[11..16] } else { word }).join(" ")
-  })
-}
-
-fn headings() -> List<Text> { read("STORIES").filter(line => line.starts_with("story ")) }
-
-// What follows this word, on the line of the story's page that begins with it.
-fn line_of(number: Int, word: Str) -> Text? {
-  read("STORY {number}").filter_map(line => copy try line.strip_prefix("{word} ")).first()
-}
-
-// The outlet of each of the story's headlines, in order.
-fn outlets(number: Int) -> Text {
-  quotes = read("STORY {number}")
-    .filter(line => line.starts_with("original ") or line.starts_with("copy "))
-  quotes.map(line => copy line.words().list()[3]).join(" ")
-}
-
-fn restart() {
-  power_loss()
-  for connection in ["feed", "editor", "reader"] { close(connection) }
-
-  start([])
-  wait(6s)
-}
-
 // ## Who may edit
 
 test "an edit needs an editor's login, and a refusal leaves the connection open" {
   with_server(() => {
-    at(12)
+    move_clock_to(12)
     arrive(japan_three)
     page = send("reader", "STORY 1")
     for request in ["DISMISS 1", "RESTORE 1", "JOIN 1 1", "SPLIT 1 hits"] {
@@ -110,19 +58,20 @@ test "one event in two languages is joined into one story, with one first" {
       (5, 5, "الجزيرة | البحرية تراقب ناقلة نفط قبالة عمان"),
       (6, 6, "الاتحاد | طاقم ناقلة نفط بخير قبالة عمان"),
     ] {
-      at(12, minute)
-      arrive([item], clock(12, dated))
+      move_clock_to(12, minute)
+      arrive([item], tomorrow_at(12, dated))
     }
 
     expect headings().size == 2
 
-    at(12, 7)
+    move_clock_to(12, 7)
     expect edit_and_wait("JOIN 2 1") == "OK story 1"
     expect headings() == ["story 1 breaking began 12:00 pace 5 peak 5 headlines 6"]
     expect line_of(1, "first") == "12:00 البيان | احتجاز ناقلة نفط قبالة عمان"
-    expect read("STORY 2") == read("STORY 1") and line_of(2, "edited") == "12:07 desk JOIN"
+    expect read_page("STORY 2") == read_page("STORY 1")
+      and line_of(2, "edited") == "12:07 desk JOIN"
 
-    at(12, 8)
+    move_clock_to(12, 8)
     arrive(["D | Owner appeals for tanker", "E | مالك ناقلة نفط يناشد"])
     expect headings() == ["story 1 breaking began 12:00 pace 7 peak 7 headlines 8"]
     expect edit_and_wait("JOIN 1 2") == "OK story 1"
@@ -135,14 +84,14 @@ fn thirty_words() -> Text { List.filled_by(30, i => "w{i + 1}").join(" ") }
 
 test "a joined story keeps the phrases of both, even beyond 40" {
   with_server(() => {
-    at(12)
+    move_clock_to(12)
     arrive(said(3, thirty_words()))
-    at(12, 1)
+    move_clock_to(12, 1)
     arrive(said(3, "Marina tower", "M"))
-    at(12, 2)
+    move_clock_to(12, 2)
     expect edit_and_wait("JOIN 1 2") == "OK story 1"
 
-    at(12, 3)
+    move_clock_to(12, 3)
     arrive(["D | Marina tower reopens"])
     expect headings() == ["story 1 breaking began 12:00 pace 7 peak 7 headlines 7"]
   })
@@ -150,7 +99,7 @@ test "a joined story keeps the phrases of both, even beyond 40" {
 
 test "a joined story keeps its phrases when it's merged into one that's full" {
   with_server(() => {
-    at(12)
+    move_clock_to(12)
     arrive(said(3, thirty_words()))
     arrive(said(3, "Marina tower", "M") + said(3, "Beach road", "P"))
     expect ask("JOIN 2 3") == "OK story 2"
@@ -164,7 +113,7 @@ test "a joined story keeps its phrases when it's merged into one that's full" {
 test "a join brings a dismissed story back, and one that's dismissed at once stays so" {
   dismissed = each(1, 2)
   with_server(() => {
-    at(12)
+    move_clock_to(12)
     arrive(japan_three + said(3, "Lottery winner"))
     expect ask("DISMISS {dismissed}") == "OK story {dismissed}"
     expect ask("JOIN 1 2") == "OK story 1"
@@ -181,24 +130,24 @@ test "a join brings a dismissed story back, and one that's dismissed at once sta
 
 test "two earthquakes are split, and each then gathers its own headlines" {
   with_server(() => {
-    at(12)
+    move_clock_to(12)
     arrive(japan_three)
-    at(13, 30)
+    move_clock_to(13, 30)
     arrive(said(6, "Fujairah earthquake"))
     expect headings() == ["story 1 developing began 12:00 pace 6 peak 6 headlines 9"]
 
-    at(13, 31)
+    move_clock_to(13, 31)
     expect edit_and_wait("SPLIT 1 FUJAIRAH") == "OK story 2"
     expect headings() == [
       "story 2 breaking began 13:30 pace 6 peak 6 headlines 6",
       "story 1 fading began 12:00 pace 0 peak 3 headlines 3",
     ]
-    expect read("STORY 1")[3..5] == ["noticed 12:00", "edited 13:31 desk SPLIT"]
-    expect read("STORY 2")[3..5] == ["noticed 13:31", "edited 13:31 desk SPLIT"]
+    expect read_page("STORY 1")[3..5] == ["noticed 12:00", "edited 13:31 desk SPLIT"]
+    expect read_page("STORY 2")[3..5] == ["noticed 13:31", "edited 13:31 desk SPLIT"]
     expect line_of(1, "phrases") == "earthquake, japan"
     expect line_of(2, "phrases") == "fujairah earthquake"
 
-    at(13, 35)
+    move_clock_to(13, 35)
     arrive([
       "D | Fujairah residents flee homes",
       "F | Japan earthquake team flies to Fujairah",
@@ -206,7 +155,7 @@ test "two earthquakes are split, and each then gathers its own headlines" {
     ])
     expect outlets(1) == "A B C E" and outlets(2) == "N1 N2 N3 N4 N5 N6 D F"
 
-    at(18)
+    move_clock_to(18)
     expect edit_and_wait("JOIN 1 2") == "ERR over"
     expect headings().map(line => copy line.cut_text(" began").0)
       == ["story 2 fading", "story 1 over"]
@@ -215,25 +164,25 @@ test "two earthquakes are split, and each then gathers its own headlines" {
 
 test "a split survives a crash, and only a join undoes it" {
   with_server(() => {
-    at(12)
+    move_clock_to(12)
     arrive(said(3, "Marina tower fire"))
-    at(12, 5)
+    move_clock_to(12, 5)
     arrive(said(3, "Sharjah tower fire", "M"))
     expect headings().size == 1 and outlets(1) == "N1 N2 N3 M1 M2 M3"
 
-    at(12, 6)
+    move_clock_to(12, 6)
     expect ask("SPLIT 1 الشارقة") == "OK story 2"
     restart()
     wait(30s)
     expect outlets(1) == "N1 N2 N3" and outlets(2) == "M1 M2 M3"
 
-    at(12, 8)
+    move_clock_to(12, 8)
     arrive(["D | Marina tower fire crews sent to Sharjah", "E | Marina tower fire is out"])
     expect outlets(1) == "N1 N2 N3 E" and outlets(2) == "M1 M2 M3 D"
 
-    at(12, 9)
+    move_clock_to(12, 9)
     expect edit_and_wait("JOIN 1 2") == "OK story 1"
-    at(12, 10)
+    move_clock_to(12, 10)
     arrive(["F | Sharjah tower fire is out"])
     expect headings() == ["story 1 breaking began 12:00 pace 9 peak 9 headlines 9"]
   })
@@ -247,20 +196,20 @@ test "a stray first headline is removed, and a split that's refused changes noth
       (2, "C | Marina tower evacuated as fire spreads"),
       (4, "D | Crews battle Marina tower fire - Gulf News"),
     ] {
-      at(12, minute)
+      move_clock_to(12, minute)
       arrive([item])
     }
 
     expect headings() == ["story 1 breaking began 11:45 pace 4 peak 4 headlines 4"]
     expect line_of(1, "first") == "11:45 A | Marina tower flats for sale"
 
-    at(12, 5)
+    move_clock_to(12, 5)
     expect edit_and_wait("SPLIT 1 flats") == "OK removed 1"
     expect headings() == ["story 1 breaking began 12:00 pace 3 peak 3 headlines 3"]
     expect line_of(1, "first") == "12:00 B | Fire breaks out in Marina tower"
 
-    page = read("STORY 1")
-    at(12, 6)
+    page = read_page("STORY 1")
+    move_clock_to(12, 6)
     for (phrase, word) in [
       ("flats", "nothing"),
       ("Gulf News", "nothing"),
@@ -270,24 +219,24 @@ test "a stray first headline is removed, and a split that's refused changes noth
       ("marina tower fire", "usage"),
     ] {
       expect edit_and_wait("SPLIT 1 {phrase}") == "ERR {word}"
-      expect read("STORY 1") == page
+      expect read_page("STORY 1") == page
     }
   })
 }
 
 test "a split makes no story of backlog, one outlet or one syndicated headline" {
   with_server(() => {
-    at(12)
+    move_clock_to(12)
     arrive(japan_three)
-    at(12, 5)
-    arrive(said(3, "Fujairah earthquake"), clock(11, 40))
-    at(12, 6)
+    move_clock_to(12, 5)
+    arrive(said(3, "Fujairah earthquake"), tomorrow_at(11, 40), "OK late")
+    move_clock_to(12, 6)
     arrive(["felt", "cuts power", "shuts port"].map(end => "D | Chile earthquake {end}")[..])
-    at(12, 7)
+    move_clock_to(12, 7)
     arrive(["E", "F", "G"].map(outlet => "{outlet} | Peru earthquake felt")[..])
     expect headings() == ["story 1 breaking began 11:40 pace 5 peak 5 headlines 12"]
 
-    at(12, 8)
+    move_clock_to(12, 8)
     for place in ["Fujairah", "Chile", "Peru"] {
       expect edit_and_wait("SPLIT 1 {place}") == "OK removed 3"
     }
@@ -300,21 +249,21 @@ test "a split makes no story of backlog, one outlet or one syndicated headline" 
 
 test "a dismissed story is listed last and gathers its noise, until that doubles or it's restored" {
   with_server(() => {
-    at(12)
+    move_clock_to(12)
     arrive(japan_three)
-    at(12, 40)
+    move_clock_to(12, 40)
     arrive(said(3, "Lottery winner"))
     japan = "story 1 fading began 12:00 pace 0 peak 3 headlines 3"
     expect edit_and_wait("DISMISS 2") == "OK story 2"
     expect headings() == [japan, "story 2 dismissed began 12:40 pace 3 peak 3 headlines 3"]
 
-    at(12, 42)
+    move_clock_to(12, 42)
     arrive(said(2, "Lottery winner", "M"))
     expect headings() == [japan, "story 2 dismissed began 12:40 pace 5 peak 5 headlines 5"]
     expect edit_and_wait("DISMISS 2") == "OK story 2"
-    expect read("STORY 2")[3..5] == ["noticed 12:40", "edited 12:40 desk DISMISS"]
+    expect read_page("STORY 2")[3..5] == ["noticed 12:40", "edited 12:40 desk DISMISS"]
 
-    at(12, 44)
+    move_clock_to(12, 44)
     arrive(said(1, "Lottery winner", "P"))
     expect headings() == ["story 2 breaking began 12:40 pace 6 peak 6 headlines 6", japan]
 
@@ -330,9 +279,9 @@ test "a dismissed story is listed last and gathers its noise, until that doubles
 
 test "a story is dismissed at the peak of all that was pushed before, reviewed yet or not" {
   with_server(() => {
-    at(12)
+    move_clock_to(12)
     arrive(said(3, "Lottery winner"))
-    pushes = said(3, "Lottery winner", "M").map(item => "PUSH {clock(12, 0)} {item}")
+    pushes = said(3, "Lottery winner", "M").map(item => "PUSH {tomorrow_at(12)} {item}")
     _ = send("feed", pushes.join("\n"))
     expect line_of(1, "story") == "1 breaking began 12:00 pace 3 peak 3 headlines 3"
 
@@ -344,7 +293,7 @@ test "a story is dismissed at the peak of all that was pushed before, reviewed y
 test "a dismissed story comes back when it's merged, and its number leads to the merged one" {
   dismissed = each(1, 2)
   with_server(() => {
-    at(12)
+    move_clock_to(12)
     arrive(said(4, "Marina tower") + said(4, "Beach road", "M"))
     expect ask("DISMISS {dismissed}") == "OK story {dismissed}"
 
@@ -357,11 +306,11 @@ test "a dismissed story comes back when it's merged, and its number leads to the
 
 test "a story that's over can't be edited, and still shows that it was dismissed" {
   with_server(() => {
-    at(12)
+    move_clock_to(12)
     arrive(japan_three + said(3, "Lottery winner"))
     expect ask("DISMISS 2") == "OK story 2"
 
-    at(18)
+    move_clock_to(18)
     for request in [
       "DISMISS 1", "RESTORE 1", "DISMISS 2", "RESTORE 2", "JOIN 1 2", "JOIN 2 2", "SPLIT 2 winner",
     ] {
@@ -380,7 +329,7 @@ test "a story that's over can't be edited, and still shows that it was dismissed
 
 test "an edit that can't be saved isn't acknowledged" {
   with_server(() => {
-    at(12)
+    move_clock_to(12)
     arrive(japan_three)
     set_disk_fault(:full)
     expect ask("DISMISS 1") == "ERR down"
@@ -392,7 +341,7 @@ test "an edit that can't be saved isn't acknowledged" {
 
 test "whatever fails, an acknowledged edit is kept, and sending it again makes it once" {
   with_server(() => {
-    at(12)
+    move_clock_to(12)
     arrive(japan_three)
     arrive(said(3, "Fujairah earthquake"))
     reply = simulate(() => ask("SPLIT 1 Fujairah", "before"))
@@ -407,7 +356,7 @@ test "whatever fails, an acknowledged edit is kept, and sending it again makes i
 
 test "when editors and feed readers act at once, each edit is made once and none is lost" {
   with_server(() => {
-    at(12)
+    move_clock_to(12)
     arrive(japan_three)
     arrive(said(3, "Lottery winner", "L") + said(3, "Marina tower", "M"))
     arrive(said(3, "Fujairah earthquake"))
@@ -417,7 +366,7 @@ test "when editors and feed readers act at once, each edit is made once and none
       only: [],
       () => tasks.all(
         () => tasks.map_index(3, i => ask(requests[i], "editor-{i}")),
-        () => push("feed", clock(12, 0), "D | Japan earthquake felt in Fujairah"),
+        () => push("feed", tomorrow_at(12), "D | Japan earthquake felt in Fujairah"),
       ),
     )
 
@@ -430,7 +379,7 @@ test "when editors and feed readers act at once, each edit is made once and none
 
 test "a stream of edits doesn't keep new stories from opening" {
   with_server(() => {
-    at(12)
+    move_clock_to(12)
     arrive(japan_three)
     for item in said(3, "Lottery winner") {
       expect push("feed", now(), item) == "OK timely"
@@ -442,14 +391,6 @@ test "a stream of edits doesn't keep new stories from opening" {
 }
 
 // ## HTML escapes
-
-// Pushes the headlines from outlets A, B, C and so on, with a review after each.
-fn arrive_in_turn(texts: [Text]) {
-  for i, text in texts {
-    expect push("feed", clock(12, 0), "{"ABCDEFG"[i..i + 1]} | {text}") == "OK timely"
-    wait(6s)
-  }
-}
 
 test "one headline is one voice, however it's escaped" {
   texts: List<Text> = each(
@@ -476,72 +417,73 @@ test "one headline is one voice, however it's escaped" {
     ],
   )
   with_server(() => {
-    at(12)
-    arrive_in_turn(texts)
-    expect read("STORIES") == ["history 0 days"]
+    move_clock_to(12)
+    arrive_in_turn(lettered(texts))
+    expect read_page("STORIES") == ["history 0 days"]
   })
 }
 
 test "one outlet is one voice, however its name is escaped" {
   with_server(() => {
-    at(12)
+    move_clock_to(12)
     arrive(["Gulf News | Marina tower fire spreads"])
     arrive(["Gulf&nbsp;News | Crews battle Marina tower fire"])
     arrive(["Gulf&#32;News | Marina tower fire is out"])
-    expect read("STORIES") == ["history 0 days"]
+    expect read_page("STORIES") == ["history 0 days"]
   })
 }
 
 test "an escape that unrelated headlines share is no story" {
   with_server(() => {
-    at(12)
-    arrive_in_turn([
+    move_clock_to(12)
+    arrive_in_turn(lettered([
       "Oil &amp; gas shares climb",
       "Marks &amp; Spencer opens store",
       "Food &amp; drink fair begins",
       "Health &amp; safety rules change",
       "Arts &amp; crafts market returns",
       "Rock &amp; roll star dies",
-    ])
-    expect read("STORIES") == ["history 0 days"]
+    ]))
+    expect read_page("STORIES") == ["history 0 days"]
   })
 }
 
 test "what only looks like an escape is ordinary words" {
   with_server(() => {
-    at(12)
-    arrive_in_turn([
+    move_clock_to(12)
+    arrive_in_turn(lettered([
       "Marina tower fire",
       "Marina tower fire &bogus;",
       "Marina tower fire &#39",
       "Marina tower fire &#1114112;",
-    ])
+    ]))
     expect headings() == ["story 1 breaking began 12:00 pace 4 peak 4 headlines 4"]
-    expect read("STORY 1").count(line => line.starts_with("original ")) == 4
+    expect read_page("STORY 1").count(line => line.starts_with("original ")) == 4
   })
 }
 
 test "escaped headlines count toward the usual rates of their real words" {
   with_server(() => {
-    at(12)
+    move_clock_to(12)
     for day in 1..=3 {
-      arrive(said(3, "Caf&#233; cr&#232;me prices", "D{day}N"), clock(12, 0) - 24h * day)
+      arrive(
+        said(3, "Caf&#233; cr&#232;me prices", "D{day}N"),
+        tomorrow_at(12) - 24h * day,
+        "OK late",
+      )
     }
 
-    for item in said(3, "Café crème prices") { arrive([item], clock(12, 0)) }
-
-    expect read("STORIES") == ["history 3 days"]
+    arrive_in_turn(said(3, "Café crème prices"), tomorrow_at(12))
+    expect read_page("STORIES") == ["history 3 days"]
   })
 }
 
 test "a split's phrase may be escaped, and its bar holds however a headline is" {
   with_server(() => {
-    at(12)
-    for item in japan_three { arrive([item]) }
-
-    at(12, 1)
-    for item in said(3, "Fujairah earthquake") { arrive([item]) }
-
+    move_clock_to(12)
+    arrive_in_turn(japan_three)
+    move_clock_to(12, 1)
+    arrive_in_turn(said(3, "Fujairah earthquake"))
     expect headings() == ["story 1 breaking began 12:00 pace 6 peak 6 headlines 6"]
     expect ask("SPLIT 1 &amp;") == "ERR usage"
     expect edit_and_wait("SPLIT 1 &quot;Fujairah&quot;") == "OK story 2"
@@ -564,16 +506,20 @@ const airport_items: List<Text> = [
 
 // R0 to R4 have an item on the airport every morning, and on past days an unrelated one at noon.
 fn airport_week() {
-  at(1)
+  move_clock_to(1)
   for day in 1..=7 {
     for i, item in airport_items {
-      arrive(["R{i} | Dubai airport {item} day{day}"], clock(1 + 2 * i, 30) - 24h * day)
-      arrive(["R{i} | Other{i}x{day}"], clock(12, 0) - 24h * day)
+      arrive(
+        ["R{i} | Dubai airport {item} day{day}"],
+        tomorrow_at(1 + 2 * i, 30) - 24h * day,
+        "OK late",
+      )
+      arrive(["R{i} | Other{i}x{day}"], tomorrow_at(12) - 24h * day, "OK late")
     }
   }
 
   for i, item in airport_items {
-    at(1 + 2 * i, 30)
+    move_clock_to(1 + 2 * i, 30)
     arrive(["R{i} | Dubai airport {item} day0"])
   }
 }
@@ -587,8 +533,8 @@ const drone_three: List<Text> = [
 test "a breaking story doesn't take in the morning's routine items" {
   with_server(() => {
     airport_week()
-    at(12)
-    arrive_in_turn(drone_three)
+    move_clock_to(12)
+    arrive_in_turn(lettered(drone_three))
     expect headings() == ["story 1 breaking began 12:00 pace 3 peak 3 headlines 3"]
     expect line_of(1, "first") == "12:00 A | Drone shuts Dubai airport"
   })
@@ -597,10 +543,10 @@ test "a breaking story doesn't take in the morning's routine items" {
 test "a scoop among routine items joins without them" {
   with_server(() => {
     airport_week()
-    at(10, 45)
+    move_clock_to(10, 45)
     arrive(["S | Drone seen near Dubai airport"])
-    at(12)
-    arrive_in_turn(drone_three)
+    move_clock_to(12)
+    arrive_in_turn(lettered(drone_three))
     expect headings() == ["story 1 developing began 10:45 pace 3 peak 3 headlines 4"]
     expect line_of(1, "first") == "10:45 S | Drone seen near Dubai airport"
   })
@@ -614,10 +560,10 @@ const quake_three: List<Text> = [
 
 test "with no history, no scoop is taken for a routine item" {
   with_server(() => {
-    at(10)
+    move_clock_to(10)
     arrive(["S | Japan earthquake felt offshore"])
-    at(12)
-    arrive_in_turn(quake_three)
+    move_clock_to(12)
+    arrive_in_turn(lettered(quake_three))
     expect line_of(1, "first") == "10:00 S | Japan earthquake felt offshore"
   })
 }
@@ -632,23 +578,18 @@ const marina_five: List<Text> = [
   "H | Residents flee Marina tower",
 ]
 
-fn one_by_one(items: [Text], dated: Moment) {
-  for item in items { arrive([item], dated) }
-}
-
 test "two roundups don't merge two stories, and each keeps its own follow-ups" {
   (quake_time, one, other): (Moment, Text, Text) =
-    each((clock(12, 0), "Y", "Z"), (clock(16, 43), "A", "B"))
+    each((tomorrow_at(12), "Y", "Z"), (tomorrow_at(16, 43), "A", "B"))
   with_server(() => {
     move_clock(quake_time - now())
-    for i, text in quake_three { arrive(["{"ABC"[i..i + 1]} | {text}"]) }
-
-    at(17)
-    one_by_one(marina_five, clock(17, 0))
-    at(17, 2)
+    arrive_in_turn(lettered(quake_three))
+    move_clock_to(17)
+    arrive_in_turn(marina_five)
+    move_clock_to(17, 2)
     arrive(["{one} | Briefing: Japan earthquake toll, Marina fire"])
     arrive(["{other} | Top stories: Japan earthquake and Marina fire"])
-    at(17, 3)
+    move_clock_to(17, 3)
     arrive(["K | Marina fire injures two"])
     arrive(["L | Japan earthquake toll rises"])
     expect outlets(1) == "A B C {one} {other} L" and outlets(2) == "D E F G H K"
@@ -662,33 +603,28 @@ test "two roundups don't merge two stories, and each keeps its own follow-ups" {
 
 test "eight outlets' burst is a story, though a rising one has its phrase" {
   with_server(() => {
-    at(12)
-    for i, end in [
-      "shakes Tokyo",
-      "halts trains",
-      "cuts power",
-      "injures five",
-      "triggers tsunami warning",
-      "prompts tsunami warning",
-      "brings tsunami warning",
-    ] {
-      arrive(["{"ABCDEFG"[i..i + 1]} | Japan earthquake {end}"])
-    }
+    move_clock_to(12)
+    arrive_in_turn(lettered([
+      "Japan earthquake shakes Tokyo",
+      "Japan earthquake halts trains",
+      "Japan earthquake cuts power",
+      "Japan earthquake injures five",
+      "Japan earthquake triggers tsunami warning",
+      "Japan earthquake prompts tsunami warning",
+      "Japan earthquake brings tsunami warning",
+    ]))
 
-    at(12, 5)
-    one_by_one(
-      [
-        "I | Tsunami warning for Oman",
-        "J | Fujairah on tsunami warning",
-        "K | Tsunami warning clears beaches",
-        "L | UAE issues tsunami warning",
-        "M | Sirens sound tsunami warning",
-        "N | Tsunami warning shuts schools",
-        "O | Ships told of tsunami warning",
-        "P | Tsunami warning in Muscat",
-      ],
-      clock(12, 5),
-    )
+    move_clock_to(12, 5)
+    arrive_in_turn([
+      "I | Tsunami warning for Oman",
+      "J | Fujairah on tsunami warning",
+      "K | Tsunami warning clears beaches",
+      "L | UAE issues tsunami warning",
+      "M | Sirens sound tsunami warning",
+      "N | Tsunami warning shuts schools",
+      "O | Ships told of tsunami warning",
+      "P | Tsunami warning in Muscat",
+    ])
     expect headings() == [
       "story 2 breaking began 12:05 pace 8 peak 8 headlines 8",
       "story 1 breaking began 12:00 pace 7 peak 7 headlines 7",
@@ -713,16 +649,17 @@ test "a wire's late originals leave a story breaking, in either order, until it 
   is_backlog_first = each(false, true)
   with_server(() => {
     wire = quake_seven.map(text => "Wire | {text}")
-    at(12)
-    if is_backlog_first { arrive(wire[..4], clock(11, 39)) }
-    arrive_in_turn(quake_seven)
+    move_clock_to(12)
+    if is_backlog_first { arrive(wire[..4], tomorrow_at(11, 39), "OK late") }
+    arrive_in_turn(lettered(quake_seven))
 
-    at(12, 1)
-    one_by_one(wire[..4], clock(11, 39))
+    move_clock_to(12, 1)
+    reply = if is_backlog_first { "OK duplicate" } else { "OK late" }
+    arrive_in_turn(wire[..4], tomorrow_at(11, 39), reply)
     expect headings() == ["story 1 breaking began 11:39 pace 3 peak 3 headlines 11"]
     expect line_of(1, "first") == "11:39 Wire | Japan earthquake shakes Tokyo"
 
-    one_by_one(wire[4..], clock(11, 39))
+    arrive_in_turn(wire[4..], tomorrow_at(11, 39), "OK late")
     expect headings() == ["story 1 fading began 11:39 pace 0 peak 3 headlines 14"]
   })
 }
@@ -732,12 +669,12 @@ test "a wire's late originals leave a story breaking, in either order, until it 
 test "a word that begins with a prefix's letters matches its form with the article" {
   word: Text = each("إلكتروني", "بالستي")
   with_server(() => {
-    at(12)
-    arrive_in_turn([
+    move_clock_to(12)
+    arrive_in_turn(lettered([
       "هجوم {word} يعطل البنوك",
       "الهجوم ال{word} يوقف الرحلات",
       "تحقيق في هجوم {word}",
-    ])
+    ]))
     expect headings() == ["story 1 breaking began 12:00 pace 3 peak 3 headlines 3"]
   })
 }
@@ -745,13 +682,13 @@ test "a word that begins with a prefix's letters matches its form with the artic
 test "a split takes such a word as it's spelled, and as the page shows it" {
   is_from_page = each(false, true)
   with_server(() => {
-    at(12)
-    for item in japan_three { arrive([item]) }
-
-    one_by_one(
-      ["D | زلزال يوقف الألعاب", "E | إلغاء الألعاب بعد زلزال", "F | تأجيل الألعاب بسبب زلزال"],
-      clock(12, 0),
-    )
+    move_clock_to(12)
+    arrive_in_turn(japan_three)
+    arrive_in_turn([
+      "D | زلزال يوقف الألعاب",
+      "E | إلغاء الألعاب بعد زلزال",
+      "F | تأجيل الألعاب بسبب زلزال",
+    ])
     expect headings() == ["story 1 breaking began 12:00 pace 6 peak 6 headlines 6"]
 
     shown = line_of(1, "phrases")?.strip_prefix("earthquake, japan, ") else panic("it isn't shown")

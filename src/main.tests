@@ -6,41 +6,9 @@ import server/scenarios {
 }
 import ./headline { HeadlineText }
 import ./samples
+import ./server { editor_token, now, push, send, token, with_server }
 
 with scenarios
-
-pub const token = "0123456789abcdef0123"
-pub const editor_token = "fedcba9876543210fedc"
-
-pub fn with_server(scenario: fn()) {
-  scenarios.run(
-    main,
-    settings: [
-      "FEED_TOKENS=reader:{token}",
-      "EDITOR_TOKENS=desk:{editor_token}",
-      "--listen",
-      "127.0.0.1:8090",
-      "--tables",
-      "tables.json",
-    ],
-    files: [("tables.json", samples.tables_json)],
-    scenario,
-  )
-}
-
-// Sends a request on the named connection, which stays open. Returns the reply without its last
-// line ending, or nothing if there was no reply.
-pub fn send(connection: Str, request: Str) -> Text {
-  write_bytes(connection, "{request}\n", 10s).bytes().utf8_lossy().trim_suffix("\n")
-}
-
-pub fn now() -> Moment { Moment.from_ms(checkpoint().at) }
-
-// Logs in and pushes an item, and returns the reply to the push.
-pub fn push(connection: Str, published: Moment, item: Str) -> Text {
-  _ = send(connection, "LOGIN {token}")
-  send(connection, "PUSH {published} {item}")
-}
 
 test "a feed reader is told how its headline was taken" {
   with_server(() => {

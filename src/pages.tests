@@ -1,11 +1,8 @@
 // What editors read at a new desk, which has the sample tables and no history.
 import ./headline { Headline }
 import ./listing { list_stories, show_story }
-import ./samples { add_and_review, noon, sent }
+import ./samples { add_and_review, at, noon, sent }
 import ./state { State }
-
-// That time of day in Dubai.
-fn at(hour: Int, minute: Int = 0) -> Moment { noon + 1h * (hour - 12) + 1m * minute }
 
 // Outlets N1, N2 and so on each say the phrase, and a word that no other headline has.
 fn say(

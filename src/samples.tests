@@ -20,9 +20,17 @@ pub fn sample_folding() -> Folding {
 // Noon in Dubai on 2027-03-01.
 pub const noon = Moment.from_seconds(1_803_888_000)
 
+// That time of day in Dubai, on the same day.
+pub fn at(hour: Int, minute: Int = 0) -> Moment { noon + 1h * (hour - 12) + 1m * minute }
+
 // A headline that was published at `time`, and took `delay` to arrive.
 pub fn sent(time: Moment, outlet: Str, text: Str, delay: Duration = 0s) -> Headline {
   Headline { outlet, text, timing: Timing { published: time, received: time + delay } }
+}
+
+// Gives the texts to outlets A, B, C and so on, as "OUTLET | HEADLINE" items.
+pub fn lettered(texts: [Text]) -> List<Text> {
+  List.filled_by(texts.size, i => "{"ABCDEFG"[i..i + 1]} | {texts[i]}")
 }
 
 // Writes about one character in `odds` as an escape, in decimal or hexadecimal.

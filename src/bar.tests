@@ -1,8 +1,7 @@
 import ./edits
 import ./folding { Tables }
-import ./headline { Headline }
 import ./review { Cache, review }
-import ./samples { add_and_review, marina_fire, noon, sample_folding, save, sent }
+import ./samples { add_and_review, marina_fire, noon, sample_folding, save, say, sent }
 import ./state { Corrections, State, Update }
 import ./story { Story }
 import ./usual { Usual }
@@ -18,10 +17,6 @@ fn add_bar(edit state: State, id: Int, typed: Str) {
     stories: Map.of_pairs([(id, Story { ..story, bars })]),
     filings: [],
   })
-}
-
-fn said(time: Moment, phrase: Str, name: Str = "N") -> List<Headline> {
-  List.filled_by(3, i => sent(time, "{name}{i}", "{phrase} {name}{i}x{time.seconds()}"))
 }
 
 fn sizes(state: State) -> List<Int> {
@@ -61,12 +56,12 @@ fn two_stories() -> State {
   var state = State.new()
   add_and_review(
     edit state,
-    said(noon, "Marina tower") + [sent(noon, "A", "Marina tower smoke")],
+    say(noon, 3, "Marina tower") + [sent(noon, "A", "Marina tower smoke")],
     noon,
   )
   add_and_review(
     edit state,
-    said(noon, "Beach road", "M") + [sent(noon, "B", "Beach road crane")],
+    say(noon, 3, "Beach road", "M") + [sent(noon, "B", "Beach road crane")],
     noon,
   )
   state
@@ -74,7 +69,7 @@ fn two_stories() -> State {
 
 fn report_both(edit state: State, now: Moment) {
   both = "Marina tower shuts beach road"
-  add_and_review(edit state, said(now, both, "P") + said(now, both, "Q"), now)
+  add_and_review(edit state, say(now, 3, both, "P") + say(now, 3, both, "Q"), now)
 }
 
 test "two stories aren't merged if either has a headline that's barred from the other" {
@@ -98,17 +93,17 @@ test "a barred headline stops a merge even when it's too old for a review to see
   var state = State.new(), now = noon
   add_and_review(
     edit state,
-    [sent(noon, "A", "Marina tower smoke")] + said(noon, "Marina tower"),
+    [sent(noon, "A", "Marina tower smoke")] + say(noon, 3, "Marina tower"),
     noon,
   )
 
   // No two of these are at the same time of day, so each makes the story rise.
   for _ in 0..9 {
     now += 330m
-    add_and_review(edit state, said(now, "Marina tower"), now)
+    add_and_review(edit state, say(now, 3, "Marina tower"), now)
   }
 
-  add_and_review(edit state, said(now, "Beach road", "M"), now)
+  add_and_review(edit state, say(now, 3, "Beach road", "M"), now)
   expect sizes(state) == [31, 3]
 
   add_bar(edit state, 2, typed)

@@ -1,7 +1,7 @@
 // Editors at the real server, which has the sample tables and no history.
 import tasks
 import server/scenarios { move_clock, power_loss, set_disk_fault, start, wait }
-import ./samples { lettered }
+import ./samples { items_saying, japan_reworded, japan_seven, lettered, noon, sent_item }
 import ./server {
   arrive, arrive_in_turn, ask, edit_and_wait, editor_token, headings, line_of, move_clock_to, now,
   outlets, push, read_page, restart, send, token, tomorrow_at, with_server,
@@ -9,23 +9,12 @@ import ./server {
 
 with scenarios
 
-// Outlets N1, N2 and so on each say the phrase, and a word that no other headline has.
-fn said(outlets: Size, phrase: Str, name: Str = "N") -> List<Text> {
-  List.filled_by(outlets, i => "{name}{i + 1} | {phrase} {name}x{i + 1}")
-}
-
-const japan_three: List<Text> = [
-  "A | Earthquake hits Japan",
-  "B | Japan earthquake triggers warning",
-  "C | Strong earthquake shakes Japan",
-]
-
 // ## Who may edit
 
 test "an edit needs an editor's login, and a refusal leaves the connection open" {
   with_server(() => {
     move_clock_to(12)
-    arrive(japan_three)
+    arrive(japan_reworded)
     page = send("reader", "STORY 1")
     for request in ["DISMISS 1", "RESTORE 1", "JOIN 1 1", "SPLIT 1 hits"] {
       expect send("stranger", request) == "ERR login - an editor has to send LOGIN first"
@@ -85,9 +74,9 @@ fn thirty_words() -> Text { List.filled_by(30, i => "w{i + 1}").join(" ") }
 test "a joined story keeps the phrases of both, even beyond 40" {
   with_server(() => {
     move_clock_to(12)
-    arrive(said(3, thirty_words()))
+    arrive(items_saying(3, thirty_words()))
     move_clock_to(12, 1)
-    arrive(said(3, "Marina tower", "M"))
+    arrive(items_saying(3, "Marina tower", "M"))
     move_clock_to(12, 2)
     expect edit_and_wait("JOIN 1 2") == "OK story 1"
 
@@ -100,11 +89,11 @@ test "a joined story keeps the phrases of both, even beyond 40" {
 test "a joined story keeps its phrases when it's merged into one that's full" {
   with_server(() => {
     move_clock_to(12)
-    arrive(said(3, thirty_words()))
-    arrive(said(3, "Marina tower", "M") + said(3, "Beach road", "P"))
+    arrive(items_saying(3, thirty_words()))
+    arrive(items_saying(3, "Marina tower", "M") + items_saying(3, "Beach road", "P"))
     expect ask("JOIN 2 3") == "OK story 2"
 
-    arrive(said(3, "{thirty_words()} Marina tower", "Q"))
+    arrive(items_saying(3, "{thirty_words()} Marina tower", "Q"))
     arrive(["D | Beach road reopens"])
     expect headings() == ["story 1 breaking began 12:00 pace 13 peak 13 headlines 13"]
   })
@@ -114,7 +103,7 @@ test "a join brings a dismissed story back, and one that's dismissed at once sta
   dismissed = each(1, 2)
   with_server(() => {
     move_clock_to(12)
-    arrive(japan_three + said(3, "Lottery winner"))
+    arrive(japan_reworded + items_saying(3, "Lottery winner"))
     expect ask("DISMISS {dismissed}") == "OK story {dismissed}"
     expect ask("JOIN 1 2") == "OK story 1"
     expect line_of(1, "story")?.starts_with("1 breaking ") == true
@@ -131,9 +120,9 @@ test "a join brings a dismissed story back, and one that's dismissed at once sta
 test "two earthquakes are split, and each then gathers its own headlines" {
   with_server(() => {
     move_clock_to(12)
-    arrive(japan_three)
+    arrive(japan_reworded)
     move_clock_to(13, 30)
-    arrive(said(6, "Fujairah earthquake"))
+    arrive(items_saying(6, "Fujairah earthquake"))
     expect headings() == ["story 1 developing began 12:00 pace 6 peak 6 headlines 9"]
 
     move_clock_to(13, 31)
@@ -165,9 +154,9 @@ test "two earthquakes are split, and each then gathers its own headlines" {
 test "a split survives a crash, and only a join undoes it" {
   with_server(() => {
     move_clock_to(12)
-    arrive(said(3, "Marina tower fire"))
+    arrive(items_saying(3, "Marina tower fire"))
     move_clock_to(12, 5)
-    arrive(said(3, "Sharjah tower fire", "M"))
+    arrive(items_saying(3, "Sharjah tower fire", "M"))
     expect headings().size == 1 and outlets(1) == "N1 N2 N3 M1 M2 M3"
 
     move_clock_to(12, 6)
@@ -227,9 +216,9 @@ test "a stray first headline is removed, and a split that's refused changes noth
 test "a split makes no story of backlog, one outlet or one syndicated headline" {
   with_server(() => {
     move_clock_to(12)
-    arrive(japan_three)
+    arrive(japan_reworded)
     move_clock_to(12, 5)
-    arrive(said(3, "Fujairah earthquake"), tomorrow_at(11, 40), "OK late")
+    arrive(items_saying(3, "Fujairah earthquake"), tomorrow_at(11, 40), "OK late")
     move_clock_to(12, 6)
     arrive(["felt", "cuts power", "shuts port"].map(end => "D | Chile earthquake {end}")[..])
     move_clock_to(12, 7)
@@ -250,21 +239,21 @@ test "a split makes no story of backlog, one outlet or one syndicated headline" 
 test "a dismissed story is listed last and gathers its noise, until that doubles or it's restored" {
   with_server(() => {
     move_clock_to(12)
-    arrive(japan_three)
+    arrive(japan_reworded)
     move_clock_to(12, 40)
-    arrive(said(3, "Lottery winner"))
+    arrive(items_saying(3, "Lottery winner"))
     japan = "story 1 fading began 12:00 pace 0 peak 3 headlines 3"
     expect edit_and_wait("DISMISS 2") == "OK story 2"
     expect headings() == [japan, "story 2 dismissed began 12:40 pace 3 peak 3 headlines 3"]
 
     move_clock_to(12, 42)
-    arrive(said(2, "Lottery winner", "M"))
+    arrive(items_saying(2, "Lottery winner", "M"))
     expect headings() == [japan, "story 2 dismissed began 12:40 pace 5 peak 5 headlines 5"]
     expect edit_and_wait("DISMISS 2") == "OK story 2"
     expect read_page("STORY 2")[3..5] == ["noticed 12:40", "edited 12:40 desk DISMISS"]
 
     move_clock_to(12, 44)
-    arrive(said(1, "Lottery winner", "P"))
+    arrive(items_saying(1, "Lottery winner", "P"))
     expect headings() == ["story 2 breaking began 12:40 pace 6 peak 6 headlines 6", japan]
 
     expect ask("DISMISS 2") == "OK story 2"
@@ -280,8 +269,8 @@ test "a dismissed story is listed last and gathers its noise, until that doubles
 test "a story is dismissed at the peak of all that was pushed before, reviewed yet or not" {
   with_server(() => {
     move_clock_to(12)
-    arrive(said(3, "Lottery winner"))
-    pushes = said(3, "Lottery winner", "M").map(item => "PUSH {tomorrow_at(12)} {item}")
+    arrive(items_saying(3, "Lottery winner"))
+    pushes = items_saying(3, "Lottery winner", "M").map(item => "PUSH {tomorrow_at(12)} {item}")
     _ = send("feed", pushes.join("\n"))
     expect line_of(1, "story") == "1 breaking began 12:00 pace 3 peak 3 headlines 3"
 
@@ -294,10 +283,12 @@ test "a dismissed story comes back when it's merged, and its number leads to the
   dismissed = each(1, 2)
   with_server(() => {
     move_clock_to(12)
-    arrive(said(4, "Marina tower") + said(4, "Beach road", "M"))
+    arrive(items_saying(4, "Marina tower") + items_saying(4, "Beach road", "M"))
     expect ask("DISMISS {dismissed}") == "OK story {dismissed}"
 
-    arrive(said(3, "Marina tower shuts beach road", "P") + ["Q | Beach road by Marina tower"])
+    arrive(
+      items_saying(3, "Marina tower shuts beach road", "P") + ["Q | Beach road by Marina tower"]
+    )
     expect headings() == ["story 1 breaking began 12:00 pace 12 peak 12 headlines 12"]
     expect line_of(1, "edited") == "12:00 desk DISMISS"
     expect ask("DISMISS 2") == "OK story 1"
@@ -307,7 +298,7 @@ test "a dismissed story comes back when it's merged, and its number leads to the
 test "a story that's over can't be edited, and still shows that it was dismissed" {
   with_server(() => {
     move_clock_to(12)
-    arrive(japan_three + said(3, "Lottery winner"))
+    arrive(japan_reworded + items_saying(3, "Lottery winner"))
     expect ask("DISMISS 2") == "OK story 2"
 
     move_clock_to(18)
@@ -330,7 +321,7 @@ test "a story that's over can't be edited, and still shows that it was dismissed
 test "an edit that can't be saved isn't acknowledged" {
   with_server(() => {
     move_clock_to(12)
-    arrive(japan_three)
+    arrive(japan_reworded)
     set_disk_fault(:full)
     expect ask("DISMISS 1") == "ERR down"
     set_disk_fault(:ok)
@@ -342,8 +333,8 @@ test "an edit that can't be saved isn't acknowledged" {
 test "whatever fails, an acknowledged edit is kept, and sending it again makes it once" {
   with_server(() => {
     move_clock_to(12)
-    arrive(japan_three)
-    arrive(said(3, "Fujairah earthquake"))
+    arrive(japan_reworded)
+    arrive(items_saying(3, "Fujairah earthquake"))
     reply = simulate(() => ask("SPLIT 1 Fujairah", "before"))
     power_loss()
     start([])
@@ -357,9 +348,9 @@ test "whatever fails, an acknowledged edit is kept, and sending it again makes i
 test "when editors and feed readers act at once, each edit is made once and none is lost" {
   with_server(() => {
     move_clock_to(12)
-    arrive(japan_three)
-    arrive(said(3, "Lottery winner", "L") + said(3, "Marina tower", "M"))
-    arrive(said(3, "Fujairah earthquake"))
+    arrive(japan_reworded)
+    arrive(items_saying(3, "Lottery winner", "L") + items_saying(3, "Marina tower", "M"))
+    arrive(items_saying(3, "Fujairah earthquake"))
 
     requests: List<Text> = ["SPLIT 1 Fujairah", "SPLIT 1 Fujairah", "JOIN 2 3"]
     (replies, _) = simulate(
@@ -380,8 +371,8 @@ test "when editors and feed readers act at once, each edit is made once and none
 test "a stream of edits doesn't keep new stories from opening" {
   with_server(() => {
     move_clock_to(12)
-    arrive(japan_three)
-    for item in said(3, "Lottery winner") {
+    arrive(japan_reworded)
+    for item in items_saying(3, "Lottery winner") {
       expect push("feed", now(), item) == "OK timely"
       expect ask("DISMISS 1") == "OK story 1" and ask("RESTORE 1") == "OK story 1"
     }
@@ -467,13 +458,13 @@ test "escaped headlines count toward the usual rates of their real words" {
     move_clock_to(12)
     for day in 1..=3 {
       arrive(
-        said(3, "Caf&#233; cr&#232;me prices", "D{day}N"),
+        items_saying(3, "Caf&#233; cr&#232;me prices", "D{day}N"),
         tomorrow_at(12) - 24h * day,
         "OK late",
       )
     }
 
-    arrive_in_turn(said(3, "Café crème prices"), tomorrow_at(12))
+    arrive_in_turn(items_saying(3, "Café crème prices"), tomorrow_at(12))
     expect read_page("STORIES") == ["history 3 days"]
   })
 }
@@ -481,9 +472,9 @@ test "escaped headlines count toward the usual rates of their real words" {
 test "a split's phrase may be escaped, and its bar holds however a headline is" {
   with_server(() => {
     move_clock_to(12)
-    arrive_in_turn(japan_three)
+    arrive_in_turn(japan_reworded)
     move_clock_to(12, 1)
-    arrive_in_turn(said(3, "Fujairah earthquake"))
+    arrive_in_turn(items_saying(3, "Fujairah earthquake"))
     expect headings() == ["story 1 breaking began 12:00 pace 6 peak 6 headlines 6"]
     expect ask("SPLIT 1 &amp;") == "ERR usage"
     expect edit_and_wait("SPLIT 1 &quot;Fujairah&quot;") == "OK story 2"
@@ -552,18 +543,12 @@ test "a scoop among routine items joins without them" {
   })
 }
 
-const quake_three: List<Text> = [
-  "Japan earthquake shakes Tokyo",
-  "Japan earthquake triggers warning",
-  "Japan earthquake halts trains",
-]
-
 test "with no history, no scoop is taken for a routine item" {
   with_server(() => {
     move_clock_to(10)
     arrive(["S | Japan earthquake felt offshore"])
     move_clock_to(12)
-    arrive_in_turn(lettered(quake_three))
+    arrive_in_turn(japan_seven[..3])
     expect line_of(1, "first") == "10:00 S | Japan earthquake felt offshore"
   })
 }
@@ -583,7 +568,7 @@ test "two roundups don't merge two stories, and each keeps its own follow-ups" {
     each((tomorrow_at(12), "Y", "Z"), (tomorrow_at(16, 43), "A", "B"))
   with_server(() => {
     move_clock(quake_time - now())
-    arrive_in_turn(lettered(quake_three))
+    arrive_in_turn(japan_seven[..3])
     move_clock_to(17)
     arrive_in_turn(marina_five)
     move_clock_to(17, 2)
@@ -635,23 +620,13 @@ test "eight outlets' burst is a story, though a rising one has its phrase" {
 
 // ## Voices that turn out to be copies
 
-const quake_seven: List<Text> = [
-  "Japan earthquake shakes Tokyo",
-  "Japan earthquake triggers warning",
-  "Japan earthquake halts trains",
-  "Japan earthquake cuts power",
-  "Japan earthquake injures five",
-  "Japan earthquake closes port",
-  "Japan earthquake damages homes",
-]
-
 test "a wire's late originals leave a story breaking, in either order, until it has no voices" {
   is_backlog_first = each(false, true)
   with_server(() => {
-    wire = quake_seven.map(text => "Wire | {text}")
+    wire = japan_seven.map(item => "Wire | {sent_item(noon, item).text}")
     move_clock_to(12)
     if is_backlog_first { arrive(wire[..4], tomorrow_at(11, 39), "OK late") }
-    arrive_in_turn(lettered(quake_seven))
+    arrive_in_turn(japan_seven)
 
     move_clock_to(12, 1)
     reply = if is_backlog_first { "OK duplicate" } else { "OK late" }
@@ -683,7 +658,7 @@ test "a split takes such a word as it's spelled, and as the page shows it" {
   is_from_page = each(false, true)
   with_server(() => {
     move_clock_to(12)
-    arrive_in_turn(japan_three)
+    arrive_in_turn(japan_reworded)
     arrive_in_turn([
       "D | زلزال يوقف الألعاب",
       "E | إلغاء الألعاب بعد زلزال",

@@ -1,5 +1,5 @@
 import ./headline { Headline }
-import ./samples { marina_fire, noon, sent, timeline_of }
+import ./samples { marina_fire, noon, say, sent, timeline_of }
 
 // Reviews every five minutes with the headlines that have arrived by then, as the server would.
 // Returns each story with its headlines' outlets, in order.
@@ -29,8 +29,8 @@ fn outlets_at(end: Moment, headlines: [Headline], usual: Usual) -> List<Text> {
   stories_at(end, headlines, usual).map(((_, outlets)) => outlets)
 }
 
-// A history in which one outlet uses these words every day.
-fn routine(text: Str) -> Usual { Usual([timeline_of([sent(noon, "z", text)])]) }
+// The usual rates of a history in which one outlet uses these words every day.
+fn daily_use_of(text: Str) -> Usual { Usual([timeline_of([sent(noon, "z", text)])]) }
 
 test "phrases that rise together are one story, in Arabic and English" {
   headlines = marina_fire() + [
@@ -52,7 +52,7 @@ test "two events that share a routine word are two stories" {
     sent(noon + delay, "Q", "Fire at Sharjah warehouse"),
     sent(noon + delay, "R", "Huge Sharjah warehouse fire seen for miles"),
   ]
-  expect outlets_at(noon + 25m, headlines, routine("fire")).sorted() == ["B C D", "P Q R"]
+  expect outlets_at(noon + 25m, headlines, daily_use_of("fire")).sorted() == ["B C D", "P Q R"]
 }
 
 test "a scoop is found, and an earlier routine item isn't taken for one" {
@@ -60,7 +60,7 @@ test "a scoop is found, and an earlier routine item isn't taken for one" {
     sent(noon - 2h, "A", "Smoke seen over Marina tower"),
     sent(noon - 150m, "X", "Fire drill at office tower"),
   ]
-  [(story, outlets)] = stories_at(noon + 5m, earlier + marina_fire(), routine("fire, a tower"))
+  [(story, outlets)] = stories_at(noon + 5m, earlier + marina_fire(), daily_use_of("fire, a tower"))
     else panic("not one story")
   expect outlets == "A B C D"
   expect story.began == noon - 2h and story.status(noon + 5m) is :developing
@@ -69,7 +69,7 @@ test "a scoop is found, and an earlier routine item isn't taken for one" {
 test "a routine phrase that bursts is a story, without its routine headlines" {
   before = sent(noon - 40m, "X", "Dubai airport opens lounge")
   closure = List.filled_by(4, i => sent(noon, "N{i}", "Dubai airport {i} closed"))
-  expect outlets_at(noon, [before] + closure, routine("Dubai airport")) == ["N0 N1 N2 N3"]
+  expect outlets_at(noon, [before] + closure, daily_use_of("Dubai airport")) == ["N0 N1 N2 N3"]
 }
 
 test "a phrase that rises alone makes a story only if half of its voices would burst" {
@@ -80,16 +80,18 @@ test "a phrase that rises alone makes a story only if half of its voices would b
 
 test "an everyday phrase that bursts alone is a story, and later headlines join by it" {
   rush = List.filled_by(9, i => sent(noon, "N{i}", "Gold {i}"))
-  expect outlets_at(noon, rush[..8], routine("gold")).is_empty()
+  expect outlets_at(noon, rush[..8], daily_use_of("gold")).is_empty()
 
   others = [sent(noon - 11m, "X", "Gold steady", delay: 16m), sent(noon + 5m, "Y", "Gold soars")]
-  expect outlets_at(noon + 5m, rush + others, routine("gold")) == ["N0 N1 N2 N3 N4 N5 N6 N7 N8 Y"]
+  expect outlets_at(noon + 5m, rush + others, daily_use_of("gold"))
+    == ["N0 N1 N2 N3 N4 N5 N6 N7 N8 Y"]
 }
 
 test "the voices that a new story leaves out open their own, if they're a burst without it" {
   crash = List.filled_by(10, i => sent(noon, "N{i}", "Gold {i} crash"))
   rush = List.filled_by(9, i => sent(noon, "M{i}", "Gold m{i}"))
-  expect outlets_at(noon, crash + rush, routine("gold")).map(outlets => outlets.words().count())
+  expect outlets_at(noon, crash + rush, daily_use_of("gold"))
+      .map(outlets => outlets.words().count())
     == [10, 9]
 }
 
@@ -204,15 +206,10 @@ test "backlog from over half an hour ago moves a story's beginning, but not its 
 
 // ## Bars
 
-fn reports_on(topics: [Text], outlets: Size) -> List<Headline> {
-  topics.flat_map(topic => {
-    List.filled_by(outlets, i => sent(noon, "{topic} {i}", "{topic} {topic.replace(" ", "")}{i}"))
-  })
-}
-
 test "a merge heeds the older headlines of a story that was absorbed in the same review" {
   (has_barred, left): (Int, List<StoryId>) = each((3, [1, 2]), (9, [1]))
-  var headlines = reports_on(["Marina tower", "Beach road", "Oil spill"], 3)
+  var headlines =
+    say(noon, 3, "Marina tower") + say(noon, 3, "Beach road", "M") + say(noon, 3, "Oil spill", "P")
   var stories = Stories { open: Map(), filed: List.filled(9, none), next_id: 1 }
   stories =
     gather(timeline_of(headlines), Usual([]), stories, noon, (_, _) => false, (_, _) => false)
@@ -220,7 +217,8 @@ test "a merge heeds the older headlines of a story that was absorbed in the same
 
   // Story 1 fits both the others, and absorbs the newer one first.
   stories.open[2].bars.push(Bar { typed: "smoke", phrase: "smoke" })
-  headlines.append(reports_on(["Marina tower in beach road", "Oil spill by Marina tower"], 4))
+  headlines.append(say(noon, 4, "Marina tower in beach road", "Q"))
+  headlines.append(say(noon, 4, "Oil spill by Marina tower", "R"))
   stories.filed.grow_by(8, none)
   stories = gather(
     timeline_of(headlines),

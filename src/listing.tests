@@ -1,9 +1,4 @@
-import ./samples { add_and_review, marina_fire, noon, sent }
-
-// That many outlets report on a topic, each in its own words.
-fn coverage(topic: Str, outlets: Size, time: Moment) -> List<Headline> {
-  List.filled_by(outlets, i => sent(time, "N{i}", "{topic} {topic.replace(" ", "")}{i}"))
-}
+import ./samples { add_and_review, marina_fire, noon, say, sent }
 
 fn story_lines(listing: [Text]) -> List<Text> {
   listing.filter(line => line.starts_with("story ")).map(line => line.cut_text(" began").0)
@@ -35,9 +30,9 @@ test "even with no more reviews, a story fades, is over, and leaves the list" {
 
 test "breaking stories come first, and the busiest of those" {
   var state = State.new()
-  add_and_review(edit state, coverage("Oil spill", 9, noon), noon)
-  add_and_review(edit state, coverage("Metro delay", 3, noon + 1h), noon + 1h)
-  add_and_review(edit state, coverage("Bank merger", 4, noon + 1h), noon + 1h)
+  add_and_review(edit state, say(noon, 9, "Oil spill"), noon)
+  add_and_review(edit state, say(noon + 1h, 3, "Metro delay"), noon + 1h)
+  add_and_review(edit state, say(noon + 1h, 4, "Bank merger"), noon + 1h)
   expect story_lines(list_stories(state, 0, noon + 1h))
     == ["story 3 breaking", "story 2 breaking", "story 1 fading"]
 }
@@ -45,7 +40,7 @@ test "breaking stories come first, and the busiest of those" {
 test "a long list of stories comes in pages" {
   var state = State.new()
   topics = List.filled_by(26, i => "left{i} right{i}")
-  add_and_review(edit state, topics.flat_map(topic => coverage(topic, 3, noon)), noon)
+  add_and_review(edit state, topics.flat_map(topic => say(noon, 3, topic)), noon)
 
   first_page = list_stories(state, 0, noon)
   expect story_lines(first_page).size == 25 and first_page.last() == "more STORIES 25"
@@ -77,11 +72,12 @@ test "a story's headlines are quoted as they were sent, and marked as copies or 
 
 test "a long story comes in pages" {
   var state = State.new()
-  add_and_review(edit state, coverage("Oil spill", 101, noon), noon)
+  headlines = say(noon, 101, "Oil spill")
+  add_and_review(edit state, headlines, noon)
   expect show_story(state, 1, 0, noon)
     .join("\n")
-    .ends_with("N99 | Oil spill Oilspill99\nmore STORY 1 100")
+    .ends_with("N100 | {headlines[99].text}\nmore STORY 1 100")
   expect show_story(state, 1, 100, noon)[4..]
-    == ["  original timely 2027-03-01T12:00:00+04:00 N100 | Oil spill Oilspill100"]
+    == ["  original timely 2027-03-01T12:00:00+04:00 N101 | {headlines[100].text}"]
   expect show_story(state, 1, 1 << 56, noon).size == 4
 }

@@ -5,7 +5,7 @@ import server/scenarios {
   write_bytes,
 }
 import ./headline { HeadlineText }
-import ./samples
+import ./samples { as_item, say }
 import ./server { editor_token, now, push, send, token, with_server }
 
 with scenarios
@@ -319,13 +319,12 @@ test "headlines and their stories are removed after 15 days" {
 
 // ## Which days count toward the usual rates
 
-// That many outlets, from the start of one list, each say the phrase and a word of their own. Day 1
-// is yesterday, and day 0 is today.
-fn say(day: Int, outlets: Size, phrase: Str) {
+// Pushes what that many outlets say at this time of day. Day 1 is yesterday, and day 0 is today.
+fn push_for_day(day: Int, outlets: Size, phrase: Str) {
   published = now() - 24h * day - 5m
-  for number in 1..=outlets {
-    item = "O{number} | {phrase} {phrase[..1]}{day}x{number}"
-    expect push("feed", published, item) == if day == 0 { "OK timely" } else { "OK late" }
+  reply = if day == 0 { "OK timely" } else { "OK late" }
+  for headline in say(published, outlets, phrase) {
+    expect push("feed", published, as_item(headline)) == reply
   }
 }
 
@@ -333,20 +332,24 @@ test "one or two big nights don't make a routine item a story" {
   (big_days, outlets): (List<Int>, Size) = each(([3], 13), ([3, 5], 30))
   with_server(() => {
     for day in 1..=7 {
-      if big_days.has(day) { say(day, outlets, "Election") } else { say(day, 6, "Gold prices") }
+      if big_days.has(day) {
+        push_for_day(day, outlets, "Election")
+      } else {
+        push_for_day(day, 6, "Gold prices")
+      }
     }
 
-    say(0, 6, "Gold prices")
+    push_for_day(0, 6, "Gold prices")
     expect read_stories() == "OK 1\nhistory 7 days"
   })
 }
 
 test "a big night doesn't hide a new story in the same words" {
   with_server(() => {
-    for day in 1..=14 { say(day, 6, "Gold prices") }
+    for day in 1..=14 { push_for_day(day, 6, "Gold prices") }
 
-    say(3, 30, "Missile strike")
-    say(0, 14, "Missile strike")
+    push_for_day(3, 30, "Missile strike")
+    push_for_day(0, 14, "Missile strike")
     [_, history, heading, phrases, _] = read_stories().lines() else panic("not one story")
     expect history == "history 14 days" and phrases == "  phrases missile strike"
     expect heading.starts_with("story 1 breaking ") and heading.contains(" pace 14 ")
@@ -355,20 +358,20 @@ test "a big night doesn't hide a new story in the same words" {
 
 test "days that few feeds cover don't count beside three full days, however many they are" {
   with_server(() => {
-    for day in 1..=3 { say(day, 12, "Gold prices") }
-    for day in 4..=14 { say(day, 4, "Election") }
+    for day in 1..=3 { push_for_day(day, 12, "Gold prices") }
+    for day in 4..=14 { push_for_day(day, 4, "Election") }
 
-    say(0, 12, "Gold prices")
+    push_for_day(0, 12, "Gold prices")
     expect read_stories() == "OK 1\nhistory 3 days"
   })
 }
 
 test "days that one feed covers don't count beside one full day" {
   with_server(() => {
-    say(1, 6, "Gold prices")
-    for day in 2..=14 { say(day, 1, "Election") }
+    push_for_day(1, 6, "Gold prices")
+    for day in 2..=14 { push_for_day(day, 1, "Election") }
 
-    say(0, 6, "Gold prices")
+    push_for_day(0, 6, "Gold prices")
     expect read_stories() == "OK 1\nhistory 1 day"
   })
 }
@@ -377,7 +380,7 @@ test "a day counts if it has at least half the yardstick's outlets" {
   (outlets_by_day, counted): (List<Size>, Int) =
     each(([40, 20, 12, 6, 5], 4), ([20, 4, 2, 1], 3), ([2, 1], 2))
   with_server(() => {
-    for i, outlets in outlets_by_day { say(i + 1, outlets, "Gold prices") }
+    for i, outlets in outlets_by_day { push_for_day(i + 1, outlets, "Gold prices") }
 
     expect read_stories() == "OK 1\nhistory {counted} days"
   })

@@ -1,22 +1,8 @@
 // What editors read at a new desk, which has the sample tables and no history.
 import ./headline { Headline }
 import ./listing { list_stories, show_story }
-import ./samples { add_and_review, at, noon, sent }
+import ./samples { add_and_review, at, japan_reworded, noon, say, sent, sent_item }
 import ./state { State }
-
-// Outlets N1, N2 and so on each say the phrase, and a word that no other headline has.
-fn say(
-  time: Moment,
-  outlets: Size,
-  phrase: Str,
-  name: Str = "N",
-  delay: Duration = 0s,
-) -> List<Headline> {
-  List.filled_by(outlets, i => {
-    outlet = "{name}{i + 1}"
-    sent(time, outlet, "{phrase} {outlet}x{time.seconds()}", delay: delay)
-  })
-}
 
 type Desk { state: State, now: Moment }
 
@@ -50,16 +36,10 @@ fn Desk.outlets(self, number: Int) -> Text {
 
 // ## Quiet stories
 
-fn japan_quake() -> List<Headline> {
-  [
-    sent(noon, "A", "Earthquake hits Japan"),
-    sent(noon, "B", "Japan earthquake triggers warning"),
-    sent(noon, "C", "Strong earthquake shakes Japan"),
-  ]
-}
+fn japan_at_noon() -> List<Headline> { japan_reworded.map(item => sent_item(noon, item)) }
 
 test "a new event that shares one word with a quiet story is a story of its own" {
-  desk = desk_at(at(17), japan_quake() + say(at(17), 6, "Fujairah earthquake"))
+  desk = desk_at(at(17), japan_at_noon() + say(at(17), 6, "Fujairah earthquake"))
   expect desk.headings() == [
     "story 2 breaking began 17:00 pace 6 peak 6 headlines 6",
     "story 1 fading began 12:00 pace 0 peak 3 headlines 3",
@@ -68,7 +48,7 @@ test "a new event that shares one word with a quiet story is a story of its own"
 }
 
 test "a new event that shares one word with a live story joins it" {
-  desk = desk_at(at(12, 15), japan_quake() + say(at(12, 15), 6, "Fujairah earthquake"))
+  desk = desk_at(at(12, 15), japan_at_noon() + say(at(12, 15), 6, "Fujairah earthquake"))
   expect desk.headings() == ["story 1 breaking began 12:00 pace 9 peak 9 headlines 9"]
 }
 
@@ -77,7 +57,7 @@ test "one word joins a story for two hours from its latest rise, and two words g
     each((at(14, 20), "A B C D F"), (at(14, 20) - 1s, "A B C D E F"))
   desk = desk_at(
     at(17),
-    japan_quake() + [
+    japan_at_noon() + [
       sent(at(12, 20), "D", "Earthquake toll rises"),
       sent(time, "E", "Earthquake survivors rescued"),
       sent(at(17), "F", "Japan earthquake toll reaches nine"),
@@ -88,20 +68,20 @@ test "one word joins a story for two hours from its latest rise, and two words g
 
 test "the two hours are up to when a headline appeared, and not when it arrived" {
   backlog = sent(at(13), "D", "Earthquake toll rises", delay: 4h)
-  expect desk_at(at(17), japan_quake() + [backlog]).outlets(1) == "A B C D"
+  expect desk_at(at(17), japan_at_noon() + [backlog]).outlets(1) == "A B C D"
 }
 
 test "a story that rises again takes the one-word headlines from before, with and after the rise" {
   left_out = say(at(15), 1, "Earthquake", "L")
-  expect desk_at(at(15), japan_quake() + left_out).outlets(1) == "A B C"
+  expect desk_at(at(15), japan_at_noon() + left_out).outlets(1) == "A B C"
 
   // There are enough of these to open a story, and one review sees them and the rise.
   rise = say(at(16), 3, "Japan earthquake") + say(at(16), 5, "Earthquake", "M")
-  desk = desk_at(at(16), japan_quake() + left_out + rise)
+  desk = desk_at(at(16), japan_at_noon() + left_out + rise)
   expect desk.headings() == ["story 1 developing began 12:00 pace 8 peak 8 headlines 12"]
 
   later = say(at(18) - 1s, 1, "Earthquake", "P") + say(at(18), 1, "Earthquake", "Q")
-  expect desk_at(at(18), japan_quake() + left_out + rise + later).outlets(1)
+  expect desk_at(at(18), japan_at_noon() + left_out + rise + later).outlets(1)
     == "A B C L1 N1 N2 N3 M1 M2 M3 M4 M5 P1"
 }
 

@@ -1,10 +1,8 @@
 import ./folding { Tables }
 import ./headline { Headline }
-import ./samples { add_and_review, marina_fire, noon, sample_folding, save, sent }
+import ./samples { add_and_review, marina_fire, noon, sample_folding, save, say, sent }
 
-fn gold_prices(time: Moment) -> List<Headline> {
-  List.filled_by(4, i => sent(time, "N{i}", "Gold price {time.seconds()}{i}"))
-}
+fn gold_prices(time: Moment) -> List<Headline> { say(time, 4, "Gold price") }
 
 test "what's routine at one hour is news at another" {
   var state = State.new()
@@ -55,12 +53,6 @@ test "backlog from several outlets adds its day, and doesn't put the ordinary on
   expect routine_day_with(backlog_for(2, 9)) == (2, 0)
 }
 
-// That many outlets say the phrase at noon on that day, each with a word of its own.
-fn said(days_ago: Int, outlets: Size, phrase: Str) -> List<Headline> {
-  age = 24h * days_ago
-  List.filled_by(outlets, i => sent(noon - age, "N{i}", "{phrase} {days_ago}x{i}", delay: age))
-}
-
 type OrdinaryDays = Int where 3 <= it <= 12
 type OrdinaryOutlets = Int where 3 <= it <= 15
 data BigNight { place: u8, extra_outlets: u8 }
@@ -80,14 +72,17 @@ test "after one or two big nights, what's routine is still no story, and what's 
   }
 
   var history = List<Headline>()
-  for i, (voices, phrase) in days { history.append(said(i + 1, voices, phrase)) }
+  for i, (voices, phrase) in days {
+    age = 24h * (i + 1)
+    history.append(say(noon - age, voices, phrase, delay: age))
+  }
 
   var state = State.new()
-  add_and_review(edit state, history + said(0, outlets, "Gold prices"), noon)
+  add_and_review(edit state, history + say(noon, outlets, "Gold prices"), noon)
   expect state.history_days == days.size and state.stories.size() == 0
 
   // These are the fewest voices that are more than twice the average over all the days, plus two.
-  add_and_review(edit state, said(0, 2 * strike_voices / days.size + 3, "Missile strike"), noon)
+  add_and_review(edit state, say(noon, 2 * strike_voices / days.size + 3, "Missile strike"), noon)
   [story] = state.stories.all().values() else panic("not one story")
   expect story.phrases.has("missile strike") and not story.phrases.has("gold prices")
 }
@@ -450,7 +445,7 @@ test "a past day's copies are voices if their originals came before its two hour
   wire = List.filled_by(5, i => sent(noon - 24h - wire_lead, "wire", "Missile strike {i}"))
   reprints = List.filled_by(5, i => sent(noon - 24h, "N{i}", "Missile strike {i}"))
   var state = State.new()
-  add_and_review(edit state, wire + reprints + said(0, 10, "Missile strike"), noon)
+  add_and_review(edit state, wire + reprints + say(noon, 10, "Missile strike"), noon)
   expect state.stories.size() == stories
 }
 

@@ -12,7 +12,7 @@ const fire: List<Text> = ["marina", "tower", "fire", "smoke"]
 const gaps: List<Duration> = [0s, 17m, 50m, 90m, 5h]
 
 // There are few outlets, so a roundup often comes from one that has covered an event.
-fn coverage(event: [Text], count: Size, time: Moment, edit rng: random.Rng) -> List<Headline> {
+fn drawn_reports(event: [Text], count: Size, time: Moment, edit rng: random.Rng) -> List<Headline> {
   first_outlet = rng.below(4)
   var headlines = List<Headline>()
   for i in 0..count {
@@ -34,7 +34,7 @@ fn mention(event: [Text], edit rng: random.Rng) -> Text {
   words[..1 + rng.below(words.size)].join(" ")
 }
 
-fn in_turn(edit state: State, headlines: [Headline]) {
+fn review_each(edit state: State, headlines: [Headline]) {
   for item in headlines { add_and_review(edit state, [item], item.timing.received) }
 }
 
@@ -48,25 +48,25 @@ fn stories_of(state: State, headlines: [Headline]) -> List<StoryId?> {
 fn expect_two_stories(seed: u64) {
   var rng = random.new(seed), state = State.new()
   time = noon + gaps[rng.below(gaps.size)]
-  quakes = coverage(quake, 3 + rng.below(4), noon, edit rng)
-  fires = coverage(fire, 3 + rng.below(4), time, edit rng)
+  quakes = drawn_reports(quake, 3 + rng.below(4), noon, edit rng)
+  fires = drawn_reports(fire, 3 + rng.below(4), time, edit rng)
   var arrivals = copy fires
   for i in 0..2 {
     text = "{mention(quake, edit rng)} {mention(fire, edit rng)} roundup{i}"
     arrivals.insert(2 + rng.below(arrivals.size - 1), sent(time, "N{rng.below(10)}", text))
   }
 
-  in_turn(edit state, quakes)
+  review_each(edit state, quakes)
   if rng.below(3) == 0 {
     add_and_review(edit state, arrivals, time)
   } else {
-    in_turn(edit state, arrivals)
+    review_each(edit state, arrivals)
   }
 
   later = time + gaps[rng.below(3)] + 1m
-  more_quakes = coverage(quake, rng.below(5), later, edit rng)
-  more_fires = coverage(fire, rng.below(5), later, edit rng)
-  in_turn(edit state, more_quakes + more_fires)
+  more_quakes = drawn_reports(quake, rng.below(5), later, edit rng)
+  more_fires = drawn_reports(fire, rng.below(5), later, edit rng)
+  review_each(edit state, more_quakes + more_fires)
   expect (stories_of(state, quakes + more_quakes), stories_of(state, fires + more_fires))
     == ([1], [2])
 }
@@ -78,15 +78,15 @@ test "after any two roundups, each event is still one story of its own" (seeds: 
 test "the third voice to link two stories merges them, whichever story each one joins" {
   var state = State.new()
   time = noon + each(gaps)
-  in_turn(edit state, List.filled_by(3, i => sent(noon, "N{i}", "Japan earthquake Tokyo q{i}")))
-  in_turn(edit state, List.filled_by(3, i => sent(time, "N{i}", "Marina tower fire f{i}")))
+  review_each(edit state, List.filled_by(3, i => sent(noon, "N{i}", "Japan earthquake Tokyo q{i}")))
+  review_each(edit state, List.filled_by(3, i => sent(time, "N{i}", "Marina tower fire f{i}")))
 
   // A headline joins the story that has more of its phrases. N0 to N2 have covered both.
   first_outlet = each(0, 7)
   for i in 0..3 {
     expect state.stories.size() == 2
     text = each("Japan earthquake Tokyo, Marina tower", "Japan earthquake, Marina tower fire")
-    in_turn(edit state, [sent(time, "N{first_outlet + i}", "{text} link{i}")])
+    review_each(edit state, [sent(time, "N{first_outlet + i}", "{text} link{i}")])
   }
 
   expect state.stories.size() == 1
@@ -95,8 +95,8 @@ test "the third voice to link two stories merges them, whichever story each one 
 test "a story that took its phrases from two roundups isn't merged by them" {
   var state = State.new()
   time = noon + 3h
-  in_turn(edit state, List.filled_by(3, i => sent(noon, "N{i}", "Marina tower {i}")))
-  in_turn(edit state, [
+  review_each(edit state, List.filled_by(3, i => sent(noon, "N{i}", "Marina tower {i}")))
+  review_each(edit state, [
     sent(time, "A", "Marina tower inquiry opens"),
     sent(time, "Y", "Japan earthquake toll, Marina inquiry"),
     sent(time, "Z", "Japan earthquake aid, Marina inquiry"),

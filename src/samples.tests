@@ -1,6 +1,8 @@
 // Sample data for the other tests.
+import codec
 import json
 import random
+import sha256
 import server/saved_state
 import ./folding { Folding, Tables }
 import ./headline { Headline, Timing }
@@ -26,6 +28,33 @@ pub fn at(hour: Int, minute: Int = 0) -> Moment { noon + 1h * (hour - 12) + 1m *
 // A headline that was published at `time`, and took `delay` to arrive.
 pub fn sent(time: Moment, outlet: Str, text: Str, delay: Duration = 0s) -> Headline {
   Headline { outlet, text, timing: Timing { published: time, received: time + delay } }
+}
+
+// Outlets N1, N2 and so on each say the phrase, and then a word that no other headline has.
+pub fn say(
+  time: Moment,
+  outlets: Size,
+  phrase: Str,
+  name: Str = "N",
+  delay: Duration = 0s,
+) -> List<Headline> {
+  List.filled_by(outlets, i => {
+    outlet = "{name}{i + 1}"
+    own_word = "{outlet}x{codec.hex(sha256.sha256("{time} {phrase}")[..4])}"
+    sent(time, outlet, "{phrase} {own_word}", delay: delay)
+  })
+}
+
+// The same headlines as "OUTLET | HEADLINE" items, which get their time when they're pushed.
+pub fn items_saying(outlets: Size, phrase: Str, name: Str = "N") -> List<Text> {
+  say(noon, outlets, phrase, name).map(as_item)
+}
+
+pub fn as_item(headline: Headline) -> Text { "{headline.outlet} | {headline.text}" }
+
+pub fn sent_item(time: Moment, item: Str) -> Headline {
+  (outlet, text) = item.cut_text(" | ")
+  sent(time, outlet, text else panic("an item has a bar"))
 }
 
 // Gives the texts to outlets A, B, C and so on, as "OUTLET | HEADLINE" items.
@@ -59,6 +88,24 @@ pub fn marina_fire() -> List<Headline> {
     sent(noon + 4m, "D", "Crews battle Marina tower fire"),
   ]
 }
+
+// These share the pair "Japan earthquake".
+pub const japan_seven: List<Text> = lettered([
+  "Japan earthquake shakes Tokyo",
+  "Japan earthquake triggers warning",
+  "Japan earthquake halts trains",
+  "Japan earthquake cuts power",
+  "Japan earthquake injures five",
+  "Japan earthquake closes port",
+  "Japan earthquake damages homes",
+])
+
+// These share the two words but not the pair, so their story goes by single words.
+pub const japan_reworded: List<Text> = lettered([
+  "Earthquake hits Japan",
+  "Japan earthquake triggers warning",
+  "Strong earthquake shakes Japan",
+])
 
 // Adds the headlines, and then reviews the State as a server that has just started would.
 pub fn add_and_review(edit state: State, headlines: [Headline], now: Moment) {

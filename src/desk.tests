@@ -1,10 +1,10 @@
 // Editors at the real server, which has the sample tables and no history.
 import tasks
-import server/scenarios { move_clock, power_loss, set_disk_fault, start, wait }
-import ./samples { items_saying, japan_reworded, japan_seven, lettered, noon, sent_item }
+import server/scenarios { power_loss, set_disk_fault, start, wait }
+import ./samples { items_saying, japan_reworded }
 import ./server {
-  arrive, arrive_in_turn, ask, edit_and_wait, editor_token, headings, line_of, move_clock_to, now,
-  outlets, push, read_page, restart, send, token, tomorrow_at, with_server,
+  arrive, ask, edit_and_wait, editor_token, headings, line_of, move_clock_to, now, outlets, push,
+  read_page, restart, send, token, tomorrow_at, with_server,
 }
 
 with scenarios
@@ -378,296 +378,5 @@ test "a stream of edits doesn't keep new stories from opening" {
     }
 
     expect headings().size == 2
-  })
-}
-
-// ## HTML escapes
-
-test "one headline is one voice, however it's escaped" {
-  texts: List<Text> = each(
-    [
-      "Dubai&#39;s airport closed by fog",
-      "Dubai’s airport closed by fog",
-      "Dubai&apos;s airport closed by fog",
-    ],
-    [
-      "Earthquake hits Fujairah",
-      "Earthquake hits Fujairah &#8211; Gulf News",
-      "Earthquake hits Fujairah&nbsp;&mdash;&nbsp;Khaleej Times",
-    ],
-    [
-      "Marina tower fire spreads",
-      "Marina tower fire &#x73;pread&#X73;",
-      "&amp;quot;Marina tower fire spreads&amp;amp;quot;",
-      "Marina tower fire&#10;spreads",
-    ],
-    [
-      "Marina tower fire",
-      "Marina tower fire &#150; Gulf News",
-      "Marina tower fire &#x97; Khaleej Times",
-    ],
-  )
-  with_server(() => {
-    move_clock_to(12)
-    arrive_in_turn(lettered(texts))
-    expect read_page("STORIES") == ["history 0 days"]
-  })
-}
-
-test "one outlet is one voice, however its name is escaped" {
-  with_server(() => {
-    move_clock_to(12)
-    arrive(["Gulf News | Marina tower fire spreads"])
-    arrive(["Gulf&nbsp;News | Crews battle Marina tower fire"])
-    arrive(["Gulf&#32;News | Marina tower fire is out"])
-    expect read_page("STORIES") == ["history 0 days"]
-  })
-}
-
-test "an escape that unrelated headlines share is no story" {
-  with_server(() => {
-    move_clock_to(12)
-    arrive_in_turn(lettered([
-      "Oil &amp; gas shares climb",
-      "Marks &amp; Spencer opens store",
-      "Food &amp; drink fair begins",
-      "Health &amp; safety rules change",
-      "Arts &amp; crafts market returns",
-      "Rock &amp; roll star dies",
-    ]))
-    expect read_page("STORIES") == ["history 0 days"]
-  })
-}
-
-test "what only looks like an escape is ordinary words" {
-  with_server(() => {
-    move_clock_to(12)
-    arrive_in_turn(lettered([
-      "Marina tower fire",
-      "Marina tower fire &bogus;",
-      "Marina tower fire &#39",
-      "Marina tower fire &#1114112;",
-    ]))
-    expect headings() == ["story 1 breaking began 12:00 pace 4 peak 4 headlines 4"]
-    expect read_page("STORY 1").count(line => line.starts_with("original ")) == 4
-  })
-}
-
-test "escaped headlines count toward the usual rates of their real words" {
-  with_server(() => {
-    move_clock_to(12)
-    for day in 1..=3 {
-      arrive(
-        items_saying(3, "Caf&#233; cr&#232;me prices", "D{day}N"),
-        tomorrow_at(12) - 24h * day,
-        "OK late",
-      )
-    }
-
-    arrive_in_turn(items_saying(3, "Café crème prices"), tomorrow_at(12))
-    expect read_page("STORIES") == ["history 3 days"]
-  })
-}
-
-test "a split's phrase may be escaped, and its bar holds however a headline is" {
-  with_server(() => {
-    move_clock_to(12)
-    arrive_in_turn(japan_reworded)
-    move_clock_to(12, 1)
-    arrive_in_turn(items_saying(3, "Fujairah earthquake"))
-    expect headings() == ["story 1 breaking began 12:00 pace 6 peak 6 headlines 6"]
-    expect ask("SPLIT 1 &amp;") == "ERR usage"
-    expect edit_and_wait("SPLIT 1 &quot;Fujairah&quot;") == "OK story 2"
-    expect headings() == [
-      "story 2 breaking began 12:01 pace 3 peak 3 headlines 3",
-      "story 1 breaking began 12:00 pace 3 peak 3 headlines 3",
-    ]
-
-    restart()
-    arrive(["D | Japan earthquake team flies to Fuj&#97;irah"])
-    expect outlets(1) == "A B C" and outlets(2) == "N1 N2 N3 D"
-  })
-}
-
-// ## Routine items
-
-const airport_items: List<Text> = [
-  "opens lounge", "wins award", "adds route", "hires staff", "tests gates",
-]
-
-// R0 to R4 have an item on the airport every morning, and on past days an unrelated one at noon.
-fn airport_week() {
-  move_clock_to(1)
-  for day in 1..=7 {
-    for i, item in airport_items {
-      arrive(
-        ["R{i} | Dubai airport {item} day{day}"],
-        tomorrow_at(1 + 2 * i, 30) - 24h * day,
-        "OK late",
-      )
-      arrive(["R{i} | Other{i}x{day}"], tomorrow_at(12) - 24h * day, "OK late")
-    }
-  }
-
-  for i, item in airport_items {
-    move_clock_to(1 + 2 * i, 30)
-    arrive(["R{i} | Dubai airport {item} day0"])
-  }
-}
-
-const drone_three: List<Text> = [
-  "Drone shuts Dubai airport",
-  "Dubai airport halts flights after drone sighting",
-  "Drone diverts planes from Dubai airport",
-]
-
-test "a breaking story doesn't take in the morning's routine items" {
-  with_server(() => {
-    airport_week()
-    move_clock_to(12)
-    arrive_in_turn(lettered(drone_three))
-    expect headings() == ["story 1 breaking began 12:00 pace 3 peak 3 headlines 3"]
-    expect line_of(1, "first") == "12:00 A | Drone shuts Dubai airport"
-  })
-}
-
-test "a scoop among routine items joins without them" {
-  with_server(() => {
-    airport_week()
-    move_clock_to(10, 45)
-    arrive(["S | Drone seen near Dubai airport"])
-    move_clock_to(12)
-    arrive_in_turn(lettered(drone_three))
-    expect headings() == ["story 1 developing began 10:45 pace 3 peak 3 headlines 4"]
-    expect line_of(1, "first") == "10:45 S | Drone seen near Dubai airport"
-  })
-}
-
-test "with no history, no scoop is taken for a routine item" {
-  with_server(() => {
-    move_clock_to(10)
-    arrive(["S | Japan earthquake felt offshore"])
-    move_clock_to(12)
-    arrive_in_turn(japan_seven[..3])
-    expect line_of(1, "first") == "10:00 S | Japan earthquake felt offshore"
-  })
-}
-
-// ## Roundups
-
-const marina_five: List<Text> = [
-  "D | Fire breaks out in Marina tower",
-  "E | Marina tower evacuated as fire spreads",
-  "F | Crews battle Marina tower fire",
-  "G | Blaze guts Marina tower",
-  "H | Residents flee Marina tower",
-]
-
-test "two roundups don't merge two stories, and each keeps its own follow-ups" {
-  (quake_time, one, other): (Moment, Text, Text) =
-    each((tomorrow_at(12), "Y", "Z"), (tomorrow_at(16, 43), "A", "B"))
-  with_server(() => {
-    move_clock(quake_time - now())
-    arrive_in_turn(japan_seven[..3])
-    move_clock_to(17)
-    arrive_in_turn(marina_five)
-    move_clock_to(17, 2)
-    arrive(["{one} | Briefing: Japan earthquake toll, Marina fire"])
-    arrive(["{other} | Top stories: Japan earthquake and Marina fire"])
-    move_clock_to(17, 3)
-    arrive(["K | Marina fire injures two"])
-    arrive(["L | Japan earthquake toll rises"])
-    expect outlets(1) == "A B C {one} {other} L" and outlets(2) == "D E F G H K"
-    expect line_of(1, "first")?.ends_with(" A | Japan earthquake shakes Tokyo") == true
-    expect line_of(2, "story") == "2 breaking began 17:00 pace 6 peak 6 headlines 6"
-    expect line_of(2, "first") == "17:00 D | Fire breaks out in Marina tower"
-  })
-}
-
-// ## A burst whose phrase another story has
-
-test "eight outlets' burst is a story, though a rising one has its phrase" {
-  with_server(() => {
-    move_clock_to(12)
-    arrive_in_turn(lettered([
-      "Japan earthquake shakes Tokyo",
-      "Japan earthquake halts trains",
-      "Japan earthquake cuts power",
-      "Japan earthquake injures five",
-      "Japan earthquake triggers tsunami warning",
-      "Japan earthquake prompts tsunami warning",
-      "Japan earthquake brings tsunami warning",
-    ]))
-
-    move_clock_to(12, 5)
-    arrive_in_turn([
-      "I | Tsunami warning for Oman",
-      "J | Fujairah on tsunami warning",
-      "K | Tsunami warning clears beaches",
-      "L | UAE issues tsunami warning",
-      "M | Sirens sound tsunami warning",
-      "N | Tsunami warning shuts schools",
-      "O | Ships told of tsunami warning",
-      "P | Tsunami warning in Muscat",
-    ])
-    expect headings() == [
-      "story 2 breaking began 12:05 pace 8 peak 8 headlines 8",
-      "story 1 breaking began 12:00 pace 7 peak 7 headlines 7",
-    ]
-    expect outlets(2) == "I J K L M N O P"
-  })
-}
-
-// ## Voices that turn out to be copies
-
-test "a wire's late originals leave a story breaking, in either order, until it has no voices" {
-  is_backlog_first = each(false, true)
-  with_server(() => {
-    wire = japan_seven.map(item => "Wire | {sent_item(noon, item).text}")
-    move_clock_to(12)
-    if is_backlog_first { arrive(wire[..4], tomorrow_at(11, 39), "OK late") }
-    arrive_in_turn(japan_seven)
-
-    move_clock_to(12, 1)
-    reply = if is_backlog_first { "OK duplicate" } else { "OK late" }
-    arrive_in_turn(wire[..4], tomorrow_at(11, 39), reply)
-    expect headings() == ["story 1 breaking began 11:39 pace 3 peak 3 headlines 11"]
-    expect line_of(1, "first") == "11:39 Wire | Japan earthquake shakes Tokyo"
-
-    arrive_in_turn(wire[4..], tomorrow_at(11, 39), "OK late")
-    expect headings() == ["story 1 fading began 11:39 pace 0 peak 3 headlines 14"]
-  })
-}
-
-// ## Words that begin like a prefix
-
-test "a word that begins with a prefix's letters matches its form with the article" {
-  word: Text = each("إلكتروني", "بالستي")
-  with_server(() => {
-    move_clock_to(12)
-    arrive_in_turn(lettered([
-      "هجوم {word} يعطل البنوك",
-      "الهجوم ال{word} يوقف الرحلات",
-      "تحقيق في هجوم {word}",
-    ]))
-    expect headings() == ["story 1 breaking began 12:00 pace 3 peak 3 headlines 3"]
-  })
-}
-
-test "a split takes such a word as it's spelled, and as the page shows it" {
-  is_from_page = each(false, true)
-  with_server(() => {
-    move_clock_to(12)
-    arrive_in_turn(japan_reworded)
-    arrive_in_turn([
-      "D | زلزال يوقف الألعاب",
-      "E | إلغاء الألعاب بعد زلزال",
-      "F | تأجيل الألعاب بسبب زلزال",
-    ])
-    expect headings() == ["story 1 breaking began 12:00 pace 6 peak 6 headlines 6"]
-
-    shown = line_of(1, "phrases")?.strip_prefix("earthquake, japan, ") else panic("it isn't shown")
-    expect edit_and_wait("SPLIT 1 {if is_from_page { shown } else { "العاب" }}") == "OK story 2"
-    expect outlets(1) == "A B C" and outlets(2) == "D E F"
   })
 }

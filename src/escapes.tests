@@ -1,4 +1,10 @@
 import html
+import server/scenarios
+import ./samples { items_saying, japan_reworded, lettered }
+import ./server {
+  arrive, arrive_in_turn, ask, edit_and_wait, headings, move_clock_to, outlets, read_page, restart,
+  tomorrow_at, with_server,
+}
 
 test unescape {
   "Dubai&#39;s &#x627;&#X64a;&#x64A;" => "Dubai's ايي"
@@ -111,4 +117,112 @@ test "it agrees with the model on any text" (pieces: List<Piece>) {
   }
 
   expect unescape(text) == modeled(text)
+}
+
+// ## At the real server
+
+test "one headline is one voice, however it's escaped" with scenarios {
+  texts: List<Text> = each(
+    [
+      "Dubai&#39;s airport closed by fog",
+      "Dubai’s airport closed by fog",
+      "Dubai&apos;s airport closed by fog",
+    ],
+    [
+      "Earthquake hits Fujairah",
+      "Earthquake hits Fujairah &#8211; Gulf News",
+      "Earthquake hits Fujairah&nbsp;&mdash;&nbsp;Khaleej Times",
+    ],
+    [
+      "Marina tower fire spreads",
+      "Marina tower fire &#x73;pread&#X73;",
+      "&amp;quot;Marina tower fire spreads&amp;amp;quot;",
+      "Marina tower fire&#10;spreads",
+    ],
+    [
+      "Marina tower fire",
+      "Marina tower fire &#150; Gulf News",
+      "Marina tower fire &#x97; Khaleej Times",
+    ],
+  )
+  with_server(() => {
+    move_clock_to(12)
+    arrive_in_turn(lettered(texts))
+    expect read_page("STORIES") == ["history 0 days"]
+  })
+}
+
+test "one outlet is one voice, however its name is escaped" with scenarios {
+  with_server(() => {
+    move_clock_to(12)
+    arrive(["Gulf News | Marina tower fire spreads"])
+    arrive(["Gulf&nbsp;News | Crews battle Marina tower fire"])
+    arrive(["Gulf&#32;News | Marina tower fire is out"])
+    expect read_page("STORIES") == ["history 0 days"]
+  })
+}
+
+test "an escape that unrelated headlines share is no story" with scenarios {
+  with_server(() => {
+    move_clock_to(12)
+    arrive_in_turn(lettered([
+      "Oil &amp; gas shares climb",
+      "Marks &amp; Spencer opens store",
+      "Food &amp; drink fair begins",
+      "Health &amp; safety rules change",
+      "Arts &amp; crafts market returns",
+      "Rock &amp; roll star dies",
+    ]))
+    expect read_page("STORIES") == ["history 0 days"]
+  })
+}
+
+test "what only looks like an escape is ordinary words" with scenarios {
+  with_server(() => {
+    move_clock_to(12)
+    arrive_in_turn(lettered([
+      "Marina tower fire",
+      "Marina tower fire &bogus;",
+      "Marina tower fire &#39",
+      "Marina tower fire &#1114112;",
+    ]))
+    expect headings() == ["story 1 breaking began 12:00 pace 4 peak 4 headlines 4"]
+    expect read_page("STORY 1").count(line => line.starts_with("original ")) == 4
+  })
+}
+
+test "escaped headlines count toward the usual rates of their real words" with scenarios {
+  with_server(() => {
+    move_clock_to(12)
+    for day in 1..=3 {
+      arrive(
+        items_saying(3, "Caf&#233; cr&#232;me prices", "D{day}N"),
+        tomorrow_at(12) - 24h * day,
+        "OK late",
+      )
+    }
+
+    arrive_in_turn(items_saying(3, "Café crème prices"), tomorrow_at(12))
+    expect read_page("STORIES") == ["history 3 days"]
+  })
+}
+
+test "a split's phrase may be escaped, and its bar holds however a headline is" with scenarios {
+  with_server(() => {
+    move_clock_to(12)
+    arrive_in_turn(japan_reworded)
+    move_clock_to(12, 1)
+    arrive_in_turn(items_saying(3, "Fujairah earthquake"))
+    expect headings() == ["story 1 breaking began 12:00 pace 6 peak 6 headlines 6"]
+    expect ask("SPLIT 1 &amp;") == "ERR usage"
+    expect edit_and_wait("SPLIT 1 &quot;Fujairah&quot;") == "OK story 2"
+    expect headings() == [
+      "story 2 breaking began 12:01 pace 3 peak 3 headlines 3",
+      "story 1 breaking began 12:00 pace 3 peak 3 headlines 3",
+    ]
+
+    restart()
+    arrive(["D | Japan earthquake team flies to Fuj&#97;irah"])
+    expect outlets(1) == "A B C" and outlets(2) == "N1 N2 N3 D"
+  })
 }

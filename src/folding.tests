@@ -1,4 +1,8 @@
-import ./samples { sample_folding, tables_json }
+import server/scenarios
+import ./samples { japan_reworded, lettered, sample_folding, tables_json }
+import ./server {
+  arrive_in_turn, edit_and_wait, headings, line_of, move_clock_to, outlets, with_server,
+}
 
 fn folded(text: Str) -> Text { sample_folding().key_words(text).join(" ") }
 
@@ -141,4 +145,37 @@ test "a word matches itself with any listed prefix, and as a page shows it" (
 
 test "no word is empty or has a space in it" (text: Text) {
   expect sample_folding().key_words(text).all(word => not word.is_empty() and not word.has(' '))
+}
+
+// ## Words that begin like a prefix
+
+test "a word that begins with a prefix's letters matches its form with the article" with scenarios {
+  word: Text = each("إلكتروني", "بالستي")
+  with_server(() => {
+    move_clock_to(12)
+    arrive_in_turn(lettered([
+      "هجوم {word} يعطل البنوك",
+      "الهجوم ال{word} يوقف الرحلات",
+      "تحقيق في هجوم {word}",
+    ]))
+    expect headings() == ["story 1 breaking began 12:00 pace 3 peak 3 headlines 3"]
+  })
+}
+
+test "a split takes such a word as it's spelled, and as the page shows it" with scenarios {
+  is_from_page = each(false, true)
+  with_server(() => {
+    move_clock_to(12)
+    arrive_in_turn(japan_reworded)
+    arrive_in_turn([
+      "D | زلزال يوقف الألعاب",
+      "E | إلغاء الألعاب بعد زلزال",
+      "F | تأجيل الألعاب بسبب زلزال",
+    ])
+    expect headings() == ["story 1 breaking began 12:00 pace 6 peak 6 headlines 6"]
+
+    shown = line_of(1, "phrases")?.strip_prefix("earthquake, japan, ") else panic("it isn't shown")
+    expect edit_and_wait("SPLIT 1 {if is_from_page { shown } else { "العاب" }}") == "OK story 2"
+    expect outlets(1) == "A B C" and outlets(2) == "D E F"
+  })
 }

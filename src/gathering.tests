@@ -1,5 +1,7 @@
+import server/scenarios
 import ./headline { Headline }
-import ./samples { marina_fire, noon, say, sent, timeline_of }
+import ./samples { lettered, marina_fire, noon, say, sent, timeline_of }
+import ./server { arrive_in_turn, headings, move_clock_to, outlets, with_server }
 
 // Reviews every five minutes with the headlines that have arrived by then, as the server would.
 // Returns each story with its headlines' outlets, in order.
@@ -229,4 +231,38 @@ test "a merge heeds the older headlines of a story that was absorbed in the same
     (_, _) => false,
   )
   expect stories.open.keys().sorted() == left
+}
+
+// ## A burst whose phrase another story has
+
+test "eight outlets' burst is a story, though a rising one has its phrase" with scenarios {
+  with_server(() => {
+    move_clock_to(12)
+    arrive_in_turn(lettered([
+      "Japan earthquake shakes Tokyo",
+      "Japan earthquake halts trains",
+      "Japan earthquake cuts power",
+      "Japan earthquake injures five",
+      "Japan earthquake triggers tsunami warning",
+      "Japan earthquake prompts tsunami warning",
+      "Japan earthquake brings tsunami warning",
+    ]))
+
+    move_clock_to(12, 5)
+    arrive_in_turn([
+      "I | Tsunami warning for Oman",
+      "J | Fujairah on tsunami warning",
+      "K | Tsunami warning clears beaches",
+      "L | UAE issues tsunami warning",
+      "M | Sirens sound tsunami warning",
+      "N | Tsunami warning shuts schools",
+      "O | Ships told of tsunami warning",
+      "P | Tsunami warning in Muscat",
+    ])
+    expect headings() == [
+      "story 2 breaking began 12:05 pace 8 peak 8 headlines 8",
+      "story 1 breaking began 12:00 pace 7 peak 7 headlines 7",
+    ]
+    expect outlets(2) == "I J K L M N O P"
+  })
 }

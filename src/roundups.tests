@@ -1,7 +1,11 @@
 // Two events that have no word in common, and the headlines that mention both.
 import random
+import server/scenarios { move_clock }
 import ./headline { Headline }
-import ./samples { add_and_review, noon, sent }
+import ./samples { add_and_review, japan_seven, noon, sent }
+import ./server {
+  arrive, arrive_in_turn, line_of, move_clock_to, now, outlets, tomorrow_at, with_server,
+}
 import ./state { State }
 import ./story { StoryId }
 
@@ -105,4 +109,35 @@ test "a story that took its phrases from two roundups isn't merged by them" {
     sent(time, "D", "Marina tower owner faces inquiry"),
   ])
   expect state.stories.size() == 2
+}
+
+// ## At the real server
+
+const marina_five: List<Text> = [
+  "D | Fire breaks out in Marina tower",
+  "E | Marina tower evacuated as fire spreads",
+  "F | Crews battle Marina tower fire",
+  "G | Blaze guts Marina tower",
+  "H | Residents flee Marina tower",
+]
+
+test "two roundups don't merge two stories, and each keeps its own follow-ups" with scenarios {
+  (quake_time, one, other): (Moment, Text, Text) =
+    each((tomorrow_at(12), "Y", "Z"), (tomorrow_at(16, 43), "A", "B"))
+  with_server(() => {
+    move_clock(quake_time - now())
+    arrive_in_turn(japan_seven[..3])
+    move_clock_to(17)
+    arrive_in_turn(marina_five)
+    move_clock_to(17, 2)
+    arrive(["{one} | Briefing: Japan earthquake toll, Marina fire"])
+    arrive(["{other} | Top stories: Japan earthquake and Marina fire"])
+    move_clock_to(17, 3)
+    arrive(["K | Marina fire injures two"])
+    arrive(["L | Japan earthquake toll rises"])
+    expect outlets(1) == "A B C {one} {other} L" and outlets(2) == "D E F G H K"
+    expect line_of(1, "first")?.ends_with(" A | Japan earthquake shakes Tokyo") == true
+    expect line_of(2, "story") == "2 breaking began 17:00 pace 6 peak 6 headlines 6"
+    expect line_of(2, "first") == "17:00 D | Fire breaks out in Marina tower"
+  })
 }

@@ -1,6 +1,10 @@
+import server/scenarios
 import ./headline { Headline }
 import ./review { Cache, review }
-import ./samples { add_and_review, noon, sample_folding, sent }
+import ./samples { add_and_review, japan_seven, lettered, noon, sample_folding, sent }
+import ./server {
+  arrive, arrive_in_turn, headings, line_of, move_clock_to, tomorrow_at, with_server,
+}
 
 // Whether "gold" is routine from noon to one, if it was said that long before noon. The desk's
 // oldest headline is from that many days ago.
@@ -107,4 +111,68 @@ test "backlog that changes what's routine isn't hidden by the cache" {
   for item in items[24..] { _ = state.add_headline(item, folding) }
 
   expect review(state, cache, folding, noon).0.stories[1].began == noon
+}
+
+// ## At the real server
+
+const airport_items: List<Text> = [
+  "opens lounge", "wins award", "adds route", "hires staff", "tests gates",
+]
+
+// R0 to R4 have an item on the airport every morning, and on past days an unrelated one at noon.
+fn airport_week() {
+  move_clock_to(1)
+  for day in 1..=7 {
+    for i, item in airport_items {
+      arrive(
+        ["R{i} | Dubai airport {item} day{day}"],
+        tomorrow_at(1 + 2 * i, 30) - 24h * day,
+        "OK late",
+      )
+      arrive(["R{i} | Other{i}x{day}"], tomorrow_at(12) - 24h * day, "OK late")
+    }
+  }
+
+  for i, item in airport_items {
+    move_clock_to(1 + 2 * i, 30)
+    arrive(["R{i} | Dubai airport {item} day0"])
+  }
+}
+
+const drone_three: List<Text> = [
+  "Drone shuts Dubai airport",
+  "Dubai airport halts flights after drone sighting",
+  "Drone diverts planes from Dubai airport",
+]
+
+test "a breaking story doesn't take in the morning's routine items" with scenarios {
+  with_server(() => {
+    airport_week()
+    move_clock_to(12)
+    arrive_in_turn(lettered(drone_three))
+    expect headings() == ["story 1 breaking began 12:00 pace 3 peak 3 headlines 3"]
+    expect line_of(1, "first") == "12:00 A | Drone shuts Dubai airport"
+  })
+}
+
+test "a scoop among routine items joins without them" with scenarios {
+  with_server(() => {
+    airport_week()
+    move_clock_to(10, 45)
+    arrive(["S | Drone seen near Dubai airport"])
+    move_clock_to(12)
+    arrive_in_turn(lettered(drone_three))
+    expect headings() == ["story 1 developing began 10:45 pace 3 peak 3 headlines 4"]
+    expect line_of(1, "first") == "10:45 S | Drone seen near Dubai airport"
+  })
+}
+
+test "with no history, no scoop is taken for a routine item" with scenarios {
+  with_server(() => {
+    move_clock_to(10)
+    arrive(["S | Japan earthquake felt offshore"])
+    move_clock_to(12)
+    arrive_in_turn(japan_seven[..3])
+    expect line_of(1, "first") == "10:00 S | Japan earthquake felt offshore"
+  })
 }

@@ -1,12 +1,15 @@
 // These tests run the real main on a simulated network, disk and clock.
 import tasks
 import server/scenarios {
-  checkpoint, move_clock, stored_rows, power_loss, send_sigterm, set_disk_fault, start, wait,
+  checkpoint, move_clock, power_loss, send_sigterm, set_disk_fault, start, stored_rows, wait,
   write_bytes,
 }
 import ./headline { HeadlineText }
-import ./samples { as_item, say }
-import ./server { editor_token, now, push, send, token, with_server }
+import ./samples
+import ./server {
+  editor_token, no_stories, now, only_story, push, push_from, read_stories, send, token,
+  with_server,
+}
 
 with scenarios
 
@@ -170,12 +173,6 @@ const fire_items: List<Text> = [
   "The National | Crews battle Marina tower fire",
 ]
 
-// Waits for a review, and returns the list of stories.
-fn read_stories() -> Text {
-  wait(6s)
-  send("editor", "STORIES")
-}
-
 test "headlines from feed readers at once make one story, which quotes the first exactly" {
   with_server(() => {
     began = now() - 5m
@@ -314,231 +311,6 @@ test "headlines and their stories are removed after 15 days" {
     wait(6s)
     expect send("editor", "STORY 1").starts_with("ERR missing")
     expect stored_rows("headlines").is_empty()
-  })
-}
-
-// ## Which days count toward the usual rates
-
-// Pushes what that many outlets say at this time of day. Day 1 is yesterday, and day 0 is today.
-fn push_for_day(day: Int, outlets: Size, phrase: Str) {
-  published = now() - 24h * day - 5m
-  reply = if day == 0 { "OK timely" } else { "OK late" }
-  for headline in say(published, outlets, phrase) {
-    expect push("feed", published, as_item(headline)) == reply
-  }
-}
-
-test "one or two big nights don't make a routine item a story" {
-  (big_days, outlets): (List<Int>, Size) = each(([3], 13), ([3, 5], 30))
-  with_server(() => {
-    for day in 1..=7 {
-      if big_days.has(day) {
-        push_for_day(day, outlets, "Election")
-      } else {
-        push_for_day(day, 6, "Gold prices")
-      }
-    }
-
-    push_for_day(0, 6, "Gold prices")
-    expect read_stories() == "OK 1\nhistory 7 days"
-  })
-}
-
-test "a big night doesn't hide a new story in the same words" {
-  with_server(() => {
-    for day in 1..=14 { push_for_day(day, 6, "Gold prices") }
-
-    push_for_day(3, 30, "Missile strike")
-    push_for_day(0, 14, "Missile strike")
-    [_, history, heading, phrases, _] = read_stories().lines() else panic("not one story")
-    expect history == "history 14 days" and phrases == "  phrases missile strike"
-    expect heading.starts_with("story 1 breaking ") and heading.contains(" pace 14 ")
-  })
-}
-
-test "days that few feeds cover don't count beside three full days, however many they are" {
-  with_server(() => {
-    for day in 1..=3 { push_for_day(day, 12, "Gold prices") }
-    for day in 4..=14 { push_for_day(day, 4, "Election") }
-
-    push_for_day(0, 12, "Gold prices")
-    expect read_stories() == "OK 1\nhistory 3 days"
-  })
-}
-
-test "days that one feed covers don't count beside one full day" {
-  with_server(() => {
-    push_for_day(1, 6, "Gold prices")
-    for day in 2..=14 { push_for_day(day, 1, "Election") }
-
-    push_for_day(0, 6, "Gold prices")
-    expect read_stories() == "OK 1\nhistory 1 day"
-  })
-}
-
-test "a day counts if it has at least half the yardstick's outlets" {
-  (outlets_by_day, counted): (List<Size>, Int) =
-    each(([40, 20, 12, 6, 5], 4), ([20, 4, 2, 1], 3), ([2, 1], 2))
-  with_server(() => {
-    for i, outlets in outlets_by_day { push_for_day(i + 1, outlets, "Gold prices") }
-
-    expect read_stories() == "OK 1\nhistory {counted} days"
-  })
-}
-
-// ## Credits
-
-const no_stories = "OK 1\nhistory 0 days"
-
-const quake_reports: List<Text> = [
-  "B | Fujairah quake shakes homes",
-  "C | Residents flee as quake hits Fujairah",
-]
-
-// Pushes the items a minute apart.
-fn push_from(first: Moment, items: [Text]) {
-  for i, item in items { expect push("feed", first + 1m * i, item) == "OK timely" }
-}
-
-// Expects one story, which is breaking and has these counts. Returns the lines below its heading,
-// without their times.
-fn only_story(counts: Str) -> List<Text> {
-  [_, _, heading, _, _] = read_stories().lines() else panic("not one story")
-  expect heading.starts_with("story 1 breaking ") and heading.ends_with(" {counts}")
-  send("editor", "STORY 1").lines()[2..].map(line => {
-    line.words().filter(word => not word.ends_with("+04:00")).join(" ")
-  })
-}
-
-test "one headline with long credits is one voice, and its copies are quoted with them" {
-  with_server(() => {
-    syndicated: List<Text> = [
-      "WAM | Earthquake hits Fujairah",
-      "South China Morning Post | Earthquake hits Fujairah - South China Morning Post",
-      "Middle East Eye | Middle East Eye | Earthquake hits Fujairah",
-    ]
-    push_from(now() - 9m, syndicated)
-    expect read_stories() == no_stories
-
-    push_from(now() - 6m, quake_reports)
-    expect only_story("pace 3 peak 3 headlines 5")[1..] == [
-      "first {syndicated[0]}",
-      "noticed",
-      "original timely {syndicated[0]}",
-      "copy timely {syndicated[1]}",
-      "copy timely {syndicated[2]}",
-      "original timely {quake_reports[0]}",
-      "original timely {quake_reports[1]}",
-    ]
-  })
-}
-
-test "a credit before a colon or in brackets makes no new voice" {
-  with_server(() => {
-    push_from(now() - 9m, [
-      "WAM | Oil tanker seized near Strait of Hormuz",
-      "Khaleej Times | Khaleej Times: Oil tanker seized near Strait of Hormuz",
-      "Gulf News | Oil tanker seized near Strait of Hormuz (Gulf News)",
-    ])
-    expect read_stories() == no_stories
-  })
-}
-
-test "an Arabic credit makes no new voice, even without its hamza" {
-  with_server(() => {
-    push_from(now() - 9m, [
-      "وام | زلزال يضرب الفجيرة",
-      "الإمارات اليوم | الامارات اليوم: زلزال يضرب الفجيرة",
-      "البيان | زلزال يضرب الفجيرة (البيان)",
-    ])
-    expect read_stories() == no_stories
-  })
-}
-
-test "a credit makes no new voice when its dash has a direction mark or a no-break space" {
-  with_server(() => {
-    push_from(now() - 9m, [
-      "وام | زلزال يضرب الفجيرة",
-      "البيان | زلزال يضرب الفجيرة \u{200f}- البيان",
-      "الجزيرة | زلزال يضرب الفجيرة\u{a0}- الجزيرة",
-    ])
-    expect read_stories() == no_stories
-  })
-}
-
-test "two headlines with the same long credit aren't copies" {
-  with_server(() => {
-    outlet = "Asharq Al Awsat English"
-    expect push("feed", now() - 10h, "{outlet} | Gold climbs - {outlet}") == "OK late"
-
-    scoop = "{outlet} | Quake hits Fujairah - {outlet}"
-    push_from(now() - 9m, [scoop] + quake_reports)
-    expect only_story("pace 3 peak 3 headlines 3")[1..] == [
-      "first {scoop}",
-      "noticed",
-      "original timely {scoop}",
-      "original timely {quake_reports[0]}",
-      "original timely {quake_reports[1]}",
-    ]
-  })
-}
-
-test "where one listed name contains another, the longer is the credit" {
-  with_server(() => {
-    push_from(now() - 9m, [
-      "WAM | Exams cancelled",
-      "B | Al Jazeera - English: Exams cancelled",
-      "C | Schools say exams cancelled",
-    ])
-    expect read_stories() == no_stories
-
-    push_from(now() - 6m, ["D | Parents told exams cancelled"])
-    expect only_story("pace 3 peak 3 headlines 4")
-      .has("copy timely B | Al Jazeera - English: Exams cancelled")
-  })
-}
-
-test "a credit that unrelated headlines share is no story" {
-  with_server(() => {
-    push_from(now() - 9m, [
-      "A | Gold prices climb again - Associated Press",
-      "B | School term dates announced - Associated Press",
-      "C | Tennis star wins final - Associated Press",
-    ])
-    expect read_stories() == no_stories
-  })
-}
-
-test "a headline that's nothing but credits is accepted, and makes no story" {
-  with_server(() => {
-    push_from(now() - 9m, [
-      "A | Gulf News",
-      "B | Khaleej Times: Gulf News",
-      "C | Gulf News (Middle East Eye)",
-    ])
-    expect read_stories() == no_stories
-  })
-}
-
-test "an outlet's name inside a sentence can be the news" {
-  with_server(() => {
-    push_from(now() - 9m, [
-      "A | Police raid Al Jazeera",
-      "B | Al Jazeera taken off air",
-      "C | Staff held at Al Jazeera",
-    ])
-    expect only_story("pace 3 peak 3 headlines 3")[0] == "phrases al jazeera"
-  })
-}
-
-test "a short credit or label that isn't listed leaves a copy a copy" {
-  with_server(() => {
-    push_from(now() - 9m, [
-      "WAM | Fire breaks out in Marina tower",
-      "A | Fire breaks out in Marina tower - Daily Copy",
-      "B | Fire breaks out in Marina tower — latest",
-    ])
-    expect read_stories() == no_stories
   })
 }
 

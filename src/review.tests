@@ -1,91 +1,6 @@
 import ./folding { Tables }
 import ./headline { Headline }
-import ./samples { add_and_review, marina_fire, noon, sample_folding, save, say, sent }
-
-fn gold_prices(time: Moment) -> List<Headline> { say(time, 4, "Gold price") }
-
-test "what's routine at one hour is news at another" {
-  var state = State.new()
-  add_and_review(edit state, gold_prices(noon - 48h) + gold_prices(noon - 24h + 15m), noon - 1h)
-  add_and_review(edit state, gold_prices(noon), noon)
-  expect state.stories.size() == 0 and state.history_days == 2
-
-  add_and_review(edit state, gold_prices(noon + 9h), noon + 9h)
-  expect state.stories.size() == 1
-}
-
-test "new tables apply to the history too, so they don't make a routine phrase look new" {
-  var state = State.new()
-  add_and_review(edit state, gold_prices(noon - 24h) + gold_prices(noon), noon)
-  renamed = Folding(Tables { spellings: Map.of_pairs([("bullion", ["gold"])]) })
-  expect review(state, Cache(), renamed, noon).0.stories.is_empty()
-}
-
-test "a credit in the saved history doesn't make an outlet's name routine" {
-  var state = State.new()
-  credited = List.filled_by(4, i => sent(noon - 24h, "N{i}", "Old item {i} - Al Jazeera"))
-  raid = List.filled_by(3, i => sent(noon, "N{i}", "Al Jazeera {i}"))
-  add_and_review(edit state, credited + raid, noon)
-  expect state.stories.size() == 1 and state.history_days == 1
-}
-
-// Backlog from that many outlets for noon on an earlier day, which has nothing about gold.
-fn backlog_for(days_ago: Int, outlets: Size) -> List<Headline> {
-  age = 24h * days_ago
-  List.filled_by(outlets, i => sent(noon - age, "M{i}", "Item {days_ago}x{i}", delay: age))
-}
-
-// The days of history and the stories, when four outlets give the gold price as they did yesterday.
-fn routine_day_with(backlog: [Headline]) -> (Size, Size) {
-  var state = State.new()
-  add_and_review(edit state, gold_prices(noon - 24h) + gold_prices(noon) + backlog, noon)
-  (state.history_days, state.stories.size())
-}
-
-test "one feed's backlog for two empty weeks doesn't make a routine phrase news" {
-  two_weeks = List.filled_by(13, i => backlog_for(i + 2, 1)).join([])
-  expect routine_day_with(two_weeks) == (1, 0)
-}
-
-test "backlog from several outlets adds its day, and doesn't put the ordinary one out" {
-  expect routine_day_with(backlog_for(2, 2)) == (2, 0)
-  expect routine_day_with(backlog_for(2, 8)) == (2, 0)
-  expect routine_day_with(backlog_for(2, 9)) == (2, 0)
-}
-
-type OrdinaryDays = Int where 3 <= it <= 12
-type OrdinaryOutlets = Int where 3 <= it <= 15
-data BigNight { place: u8, extra_outlets: u8 }
-
-test "after one or two big nights, what's routine is still no story, and what's new still is one" (
-  ordinary_days: OrdinaryDays,
-  outlets: OrdinaryOutlets,
-  first: BigNight,
-  second: BigNight?,
-) {
-  var days = List.filled(ordinary_days, (Size(outlets), "Gold prices")), strike_voices = 0
-  for drawn in [some(first), second] {
-    night = drawn else continue
-    voices = outlets + 1 + Int(night.extra_outlets)
-    days.insert(Int(night.place) % (days.size + 1), (voices, "Missile strike"))
-    strike_voices += voices
-  }
-
-  var history = List<Headline>()
-  for i, (voices, phrase) in days {
-    age = 24h * (i + 1)
-    history.append(say(noon - age, voices, phrase, delay: age))
-  }
-
-  var state = State.new()
-  add_and_review(edit state, history + say(noon, outlets, "Gold prices"), noon)
-  expect state.history_days == days.size and state.stories.size() == 0
-
-  // These are the fewest voices that are more than twice the average over all the days, plus two.
-  add_and_review(edit state, say(noon, 2 * strike_voices / days.size + 3, "Missile strike"), noon)
-  [story] = state.stories.all().values() else panic("not one story")
-  expect story.phrases.has("missile strike") and not story.phrases.has("gold prices")
-}
+import ./samples { add_and_review, marina_fire, noon, sample_folding, save, sent }
 
 test "a review that finds nothing new changes nothing" {
   var state = State.new()
@@ -439,15 +354,6 @@ test "a saved story's phrases lose the prefixes that they still have, so its fol
 }
 
 // ## Limits that the owner accepts
-
-test "a past day's copies are voices if their originals came before its two hours" {
-  (wire_lead, stories): (Duration, Size) = each((1h, 1), (3h, 0))
-  wire = List.filled_by(5, i => sent(noon - 24h - wire_lead, "wire", "Missile strike {i}"))
-  reprints = List.filled_by(5, i => sent(noon - 24h, "N{i}", "Missile strike {i}"))
-  var state = State.new()
-  add_and_review(edit state, wire + reprints + say(noon, 10, "Missile strike"), noon)
-  expect state.stories.size() == stories
-}
 
 test "a restart keeps a story that turns out to be one voice" {
   credits = ["Gulf News", "Khaleej Times", "Middle East Eye"]

@@ -60,6 +60,11 @@ pub fn arrive_in_turn(items: [Text], dated: Moment? = none, reply: Str = "OK tim
   for item in items { arrive([item], published, reply) }
 }
 
+// Pushes the items a minute apart.
+pub fn push_from(first: Moment, items: [Text]) {
+  for i, item in items { expect push("feed", first + 1m * i, item) == "OK timely" }
+}
+
 // ## Editors
 
 // Returns an editor's reply at once, without any advice.
@@ -96,6 +101,24 @@ pub fn outlets(number: Int) -> Text {
   quotes = read_page("STORY {number}")
     .filter(line => line.starts_with("original ") or line.starts_with("copy "))
   quotes.map(line => copy line.words().list()[3]).join(" ")
+}
+
+pub const no_stories = "OK 1\nhistory 0 days"
+
+// Waits for a review, and returns the list of stories.
+pub fn read_stories() -> Text {
+  wait(6s)
+  send("editor", "STORIES")
+}
+
+// Expects one story, which is breaking and has these counts. Returns the lines below its heading,
+// without their times.
+pub fn only_story(counts: Str) -> List<Text> {
+  [_, _, heading, _, _] = read_stories().lines() else panic("not one story")
+  expect heading.starts_with("story 1 breaking ") and heading.ends_with(" {counts}")
+  send("editor", "STORY 1").lines()[2..].map(line => {
+    line.words().filter(word => not word.ends_with("+04:00")).join(" ")
+  })
 }
 
 pub fn restart() {

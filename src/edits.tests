@@ -2,11 +2,12 @@ import server/scenarios { wait }
 import ./listing { show_story }
 import ./review { Cache, review }
 import ./samples {
-  add_and_review, items_saying, japan_reworded, noon, sample_folding, save, say, sent,
+  add_and_review, from_wire, items_saying, japan_reworded, japan_seven, noon, sample_folding, save,
+  say, sent,
 }
 import ./server {
-  arrive, ask, edit_and_wait, headings, line_of, move_clock_to, outlets, read_page, restart, send,
-  tomorrow_at, with_server,
+  arrive, arrive_in_turn, ask, edit_and_wait, headings, line_of, move_clock_to, outlets, read_page,
+  restart, send, tomorrow_at, with_server,
 }
 
 // ## Joining
@@ -357,5 +358,24 @@ test "a story that's over can't be edited, and still shows that it was dismissed
       "story 1 over began 12:00 pace 0 peak 3 headlines 3",
       "story 2 dismissed began 12:00 pace 0 peak 3 headlines 3",
     ]
+  })
+}
+
+test "a dismissed story comes back by the peak that it had then, even if that has fallen"
+    with scenarios {
+  with_server(() => {
+    move_clock_to(12)
+    arrive_in_turn(japan_seven)
+    expect ask("DISMISS 1") == "OK story 1"
+
+    move_clock_to(12, 1)
+    arrive_in_turn(from_wire(japan_seven[..4]), tomorrow_at(11, 39), "OK late")
+    expect headings() == ["story 1 dismissed began 11:39 pace 3 peak 3 headlines 11"]
+
+    arrive_in_turn(items_saying(10, "Japan earthquake"))
+    expect headings() == ["story 1 dismissed began 11:39 pace 13 peak 13 headlines 21"]
+
+    arrive(items_saying(1, "Japan earthquake", "M"))
+    expect headings() == ["story 1 breaking began 11:39 pace 14 peak 14 headlines 22"]
   })
 }

@@ -1,7 +1,7 @@
 import server/scenarios
 import ./headline { Headline }
-import ./samples { lettered, marina_fire, noon, say, sent, timeline_of }
-import ./server { arrive_in_turn, headings, move_clock_to, outlets, with_server }
+import ./samples { items_saying, lettered, marina_fire, noon, say, sent, timeline_of }
+import ./server { arrive, arrive_in_turn, headings, move_clock_to, outlets, with_server }
 
 // Reviews every five minutes with the headlines that have arrived by then, as the server would.
 // Returns each story with its headlines' outlets, in order.
@@ -233,7 +233,7 @@ test "a merge heeds the older headlines of a story that was absorbed in the same
   expect stories.open.keys().sorted() == left
 }
 
-// ## A burst whose phrase another story has
+// ## At the real server
 
 test "eight outlets' burst is a story, though a rising one has its phrase" with scenarios {
   with_server(() => {
@@ -264,5 +264,18 @@ test "eight outlets' burst is a story, though a rising one has its phrase" with 
       "story 1 breaking began 12:00 pace 7 peak 7 headlines 7",
     ]
     expect outlets(2) == "I J K L M N O P"
+  })
+}
+
+test "a headline that fits two stories equally goes to the newer" with scenarios {
+  with_server(() => {
+    move_clock_to(12)
+    arrive_in_turn(items_saying(3, "Marina tower") + items_saying(3, "Beach road", "M"))
+    move_clock_to(12, 1)
+    arrive(["Z | Marina tower seen from Beach road"])
+    expect headings() == [
+      "story 2 breaking began 12:00 pace 4 peak 4 headlines 4",
+      "story 1 breaking began 12:00 pace 3 peak 3 headlines 3",
+    ]
   })
 }

@@ -1,4 +1,8 @@
-import ./samples { add_and_review, marina_fire, noon, say, sent }
+import server/scenarios
+import ./samples { add_and_review, items_saying, japan_seven, marina_fire, noon, say, sent }
+import ./server {
+  arrive, arrive_in_turn, headings, line_of, move_clock_to, outlets, tomorrow_at, with_server,
+}
 
 fn story_lines(listing: [Text]) -> List<Text> {
   listing.filter(line => line.starts_with("story ")).map(line => line.cut_text(" began").0)
@@ -80,4 +84,39 @@ test "a long story comes in pages" {
   expect show_story(state, 1, 100, noon)[4..]
     == ["  original timely 2027-03-01T12:00:00+04:00 N101 | {headlines[100].text}"]
   expect show_story(state, 1, 1 << 56, noon).size == 4
+}
+
+test "stories that are over show no pace, but are listed by the last that they had" {
+  var state = State.new()
+  add_and_review(edit state, say(noon, 9, "Oil spill"), noon)
+  add_and_review(edit state, say(noon + 1h, 3, "Metro delay"), noon + 1h)
+  expect list_stories(state, 0, noon + 7h).filter(line => line.starts_with("story ")) == [
+    "story 2 over began 2027-03-01T13:00:00+04:00 pace 0 peak 3 headlines 3",
+    "story 1 over began 2027-03-01T12:00:00+04:00 pace 0 peak 9 headlines 9",
+  ]
+}
+
+// ## At the real server
+
+test "a headline that's dated ahead is shown and ordered by when it arrived" with scenarios {
+  with_server(() => {
+    move_clock_to(12)
+    arrive_in_turn(japan_seven[..3])
+    move_clock_to(12, 1)
+    arrive([japan_seven[3]], tomorrow_at(16, 1), "OK early")
+    move_clock_to(12, 2)
+    arrive([japan_seven[4]])
+    expect headings() == ["story 1 breaking began 12:00 pace 4 peak 4 headlines 5"]
+    expect outlets(1) == "A B C D E"
+    expect line_of(1, "original early") == "12:01 D | Japan earthquake cuts power"
+  })
+}
+
+test "a story shows just ten phrases" with scenarios {
+  with_server(() => {
+    move_clock_to(12)
+    arrive_in_turn(items_saying(3, "w1 w2 w3 w4 w5 w6 w7 w8 w9 w10 w11 w12"))
+    expect line_of(1, "phrases")
+      == "w1 w2, w2 w3, w3 w4, w4 w5, w5 w6, w6 w7, w7 w8, w8 w9, w9 w10, w10 w11"
+  })
 }

@@ -5,10 +5,10 @@ import server/scenarios {
   write_bytes,
 }
 import ./headline { HeadlineText }
-import ./samples
+import ./samples { japan_seven }
 import ./server {
-  editor_token, no_stories, now, only_story, push, push_from, read_stories, send, token,
-  with_server,
+  editor_token, move_clock_to, no_stories, now, only_story, push, push_from, read_stories, send,
+  token, with_server,
 }
 
 with scenarios
@@ -23,6 +23,42 @@ test "a feed reader is told how its headline was taken" {
     expect push("feed", now() + 4h, item) == "OK early"
     expect push("feed", now() + 25h, item).starts_with("ERR future")
     expect push("feed", now() - 24h * 16, item).starts_with("ERR old")
+  })
+}
+
+test "a duplicate has the same time in any zone, and the same name for its outlet" {
+  with_server(() => {
+    move_clock_to(12)
+    expect send("feed", "LOGIN {token}") == "OK"
+    expect send("feed", "PUSH 2027-03-02T12:00:00+04:00 WAM | Rain in Dubai") == "OK timely"
+    expect send("feed", "PUSH 2027-03-02T08:00:00Z WAM | Rain in Dubai") == "OK duplicate"
+    expect send("feed", "PUSH 2027-03-02T12:00:00+04:00 وام | Rain in Dubai") == "OK timely"
+  })
+}
+
+test "a line may end with CR LF, and the CR isn't quoted" {
+  with_server(() => {
+    expect send("feed", "LOGIN {token}\r") == "OK"
+    for item in japan_seven[..3] { expect send("feed", "PUSH {now()} {item}\r") == "OK timely" }
+
+    wait(6s)
+    page = send("feed", "STORY 1\r")
+    expect page.starts_with("OK 7\n") and not page.has('\r')
+    expect page.lines()[3].starts_with("  first ")
+    expect page.lines()[3].ends_with(" A | Japan earthquake shakes Tokyo")
+  })
+}
+
+test "a connection is closed after 30 idle minutes, and not before" {
+  with_server(() => {
+    expect push("feed", now(), "WAM | Rain") == "OK timely"
+    for _ in 0..2 {
+      wait(29m)
+      expect send("feed", "PUSH {now()} WAM | Rain") == "OK timely"
+    }
+
+    wait(31m)
+    expect write_bytes("feed", "", 1s).is_closed()
   })
 }
 
@@ -163,6 +199,21 @@ test "the server doesn't start with bad tables" {
       expect server.wait_for_exit(1s) == 2
     })
   }
+}
+
+test "the tables may spell a word and its prefixed form as one word, but not as two" {
+  (spellings, exit_code): (Text, Int?) = each(
+    (`{"games": ["ألعاب"], "olympics": ["الألعاب"]}`, 2),
+    (`{"games": ["ألعاب", "الألعاب"]}`, none),
+  )
+  settings = ["FEED_TOKENS=reader:{token}"]
+  tables = `{"prefixes": ["ال"], "spellings": ` + spellings + `}`
+  files = [("tables.json", tables.bytes)]
+  scenarios.run(main, autostart: false, settings: settings, files: files, () => {
+    server = scenarios.start_command("--listen 127.0.0.1:8090 --tables tables.json")
+    expect server.wait_for_exit(1s) == exit_code
+    if exit_code is none { expect send("reader", "STORIES") == no_stories }
+  })
 }
 
 // ## Stories

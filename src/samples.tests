@@ -62,6 +62,11 @@ pub fn lettered(texts: [Text]) -> List<Text> {
   List.filled_by(texts.size, i => "{"ABCDEFG"[i..i + 1]} | {texts[i]}")
 }
 
+// The same items, as a wire service carried them.
+pub fn from_wire(items: [Text]) -> List<Text> {
+  items.map(item => "Wire | {sent_item(noon, item).text}")
+}
+
 // Writes about one character in `odds` as an escape, in decimal or hexadecimal.
 pub fn escaped(text: Str, odds: Size, edit rng: random.Rng) -> Text {
   var written = ""

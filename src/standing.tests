@@ -1,5 +1,5 @@
 import server/scenarios
-import ./samples { japan_seven, noon, sent_item }
+import ./samples { from_wire, japan_seven, noon }
 import ./server {
   arrive, arrive_in_turn, headings, line_of, move_clock_to, tomorrow_at, with_server,
 }
@@ -57,7 +57,7 @@ test "a wire's late originals leave a story breaking, in either order, until it 
     with scenarios {
   is_backlog_first = each(false, true)
   with_server(() => {
-    wire = japan_seven.map(item => "Wire | {sent_item(noon, item).text}")
+    wire = from_wire(japan_seven)
     move_clock_to(12)
     if is_backlog_first { arrive(wire[..4], tomorrow_at(11, 39), "OK late") }
     arrive_in_turn(japan_seven)

@@ -1,0 +1,90 @@
+// Finds when each story last rose, and measures its pace and peak.
+part of gathering
+
+// A quiet story that rises again takes its one-word follow-ups before they can open another.
+fn Gathering.try_to_wake(edit self, id: StoryId, is_routine: fn(Str, Moment) -> Bool) {
+  proved require @is_sound()
+  claim @is_sound() and @has_inputs_of(old self)
+
+  if not @stories.open[id].is_quiet_at(@now) { return }
+  last_rise = @last_rise(id, @recent_members(id))
+  if last_rise == @stories.open[id].last_rise { return }
+
+  @stories.open[id].last_rise = last_rise
+  @follow(id, is_routine)
+}
+
+fn Gathering.measure(edit self, id: StoryId) {
+  proved require @is_sound()
+  claim @is_sound() and @has_inputs_of(old self)
+
+  // A peak is only raised to a number of timely voices that the story has.
+  claim @stories.open[id].peak_pace == (old @stories).open[id].peak_pace
+    or @stories.has_timely_voices(id, @stories.open[id].peak_pace, @timeline)
+
+  // A dismissed story comes back just when its pace is twice the peak that it had then.
+  claim if (old @stories).open[id].peak_when_dismissed is some(peak) {
+    @stories.open[id].is_dismissed() == (@stories.open[id].pace < 2 * peak)
+  }
+
+  recent = @recent_members(id)
+  last_rise = @last_rise(id, recent)
+  pace = @timeline.fresh_voices(recent, pace_span, @now).size
+  busiest = @busiest_span(id)
+
+  edit story = @stories.open[id]
+  story.last_rise = last_rise
+  story.pace = pace
+  story.peak_pace = max(story.peak_pace, busiest)
+  if story.peak_when_dismissed is some(peak) and pace >= 2 * peak {
+    story.peak_when_dismissed = none
+  }
+}
+
+// A story is rising while one of its phrases is bursting among its own headlines.
+fn Gathering.last_rise(self, id: StoryId, recent_members: [Size]) -> Moment {
+  proved require @knows_usual_rates()
+  proved require every at in recent_members { @stories.filed.get(at) == some(some(id)) }
+  claim result == @stories.open[id].last_rise
+    or @stories.rose_with_burst(id, result, @timeline, @usual, @now)
+
+  story = @stories.open[id]
+  var latest = story.last_rise
+  for phrase, carriers in @timeline.carriers(recent_members) {
+    invariant latest == story.last_rise
+      or @stories.rose_with_burst(id, latest, @timeline, @usual, @now)
+
+    if not story.phrases.has(phrase) { continue }
+    overall = @bursts.get(phrase) else continue
+    burst = burst_among(@timeline, carriers, phrase, overall.usual, @now) else continue
+    for at in burst.voices {
+      invariant latest == story.last_rise
+        or @stories.rose_with_burst(id, latest, @timeline, @usual, @now)
+
+      latest = max(latest, @timeline.reports[at].appeared())
+    }
+  }
+
+  latest
+}
+
+// Only timely voices count, as in the pace, or a story with slow feeds could never match its peak.
+fn Gathering.busiest_span(self, id: StoryId) -> Size {
+  proved require lists_only_filed(@members, @stories.filed)
+  claim result == 0 or @stories.has_timely_voices(id, result, @timeline)
+
+  members = @members.get(id) else return 0
+  counted = members.filter(at => {
+    report = @timeline.reports[at]
+    @now - report.appeared() <= horizon
+      and report.timing.delivery() is :timely
+      and not @timeline.is_copy[at]
+  })
+
+  voices = counted.sorted().map(at => {
+    Voice { time: @timeline.reports[at].appeared(), outlet: @timeline.reports[at].outlet }
+  })
+
+  busiest = standing.busiest_span(voices) else return 0
+  @timeline.fresh_voices(counted, pace_span, busiest.end).size
+}

@@ -3,13 +3,13 @@
 import random
 import ./edits { Edit, Outcome }
 import ./folding { Folding }
-import ./gathering { Stories, gather }
+import ./gathering { Stories }
 import ./headline { Headline }
 import ./listing { show_story }
 import ./rejection { Rejection }
 import ./report { Report }
 import ./review { Cache, review }
-import ./samples { escaped, noon, sample_folding, save, sent, timeline_of }
+import ./samples { escaped, gather_unsaved, noon, sample_folding, save, sent, timeline_of }
 import ./state { HeadlineKey, State }
 import ./story { StoryId }
 import ./voices { Timeline }
@@ -247,14 +247,7 @@ test "what a review leaves in no story wouldn't open one at a desk that had no o
       }
 
       no_stories = Stories { open: Map(), filed: List.filled(left.size, none), next_id: 1 }
-      alone = gather(
-        Timeline(left),
-        desk.cache.usual(),
-        no_stories,
-        round.now,
-        (_, _) => false,
-        (_, _) => false,
-      )
+      alone = gather_unsaved(Timeline(left), desk.cache.usual(), no_stories, round.now)
       expect alone.open.values().map(story => story.phrases.keys()) == []
     }
   }

@@ -6,8 +6,9 @@ part gathering/terms, proofs/gathering
 import ./bar { Bar, is_barred, is_clear_of }
 import ./bursts { Burst, burst_among, make_a_burst, min_voices, window }
 import ./report { is_pair }
+import ./routine { Routine }
 import ./standing { Voice }
-import ./story { Role, Story, StoryId, pace_span, routine_reach }
+import ./story { Role, Story, StoryId, pace_span }
 import ./usual { Usual }
 import ./voices { Timeline }
 
@@ -24,6 +25,7 @@ type Gathering {
   timeline: read Timeline,
   now: Moment,
   bursts: Map<Text, Burst>,
+  routine: Routine,
   stories: Stories,
   members: Map<StoryId, List<Size>> = Map(),    // each story's headlines
   by_phrase: Map<Text, List<StoryId>> = Map(),  // the open stories that have each phrase
@@ -32,16 +34,16 @@ type Gathering {
 }
 
 // Brings the stories up to date with the timeline. `has_older_barred` says whether a story has a
-// headline from before the timeline with any of those phrases, and `is_routine` whether a phrase is
-// said at that hour day after day.
+// headline from before the timeline with any of those phrases.
 pub fn gather(
   timeline: Timeline,
   usual: Usual,
+  edit routine: Routine,
   take stories: Stories,
   now: Moment,
   has_older_barred: fn(StoryId, [Bar]) -> Bool,
-  is_routine: fn(Str, Moment) -> Bool,
 ) -> Stories {
+  from timeline
   require stories.filed.size == timeline.reports.size
   require stories.has_next_id_free()
 
@@ -73,20 +75,21 @@ pub fn gather(
   found = bursts.find(timeline, usual, now)
     .sorted_by(burst => (not is_pair(burst.phrase), -burst.voices.size))
 
-  var gathering = Gathering(timeline, proof_only(usual), found, stories, now)
+  var gathering = Gathering(timeline, proof_only(usual), found, routine, stories, now)
   last_day = timeline.positions().filter(at => now - timeline.reports[at].appeared() <= horizon)
-  gathering.file(last_day, is_routine)
-  for id in gathering.stories.open.keys() { gathering.grow(id, is_routine) }
+  gathering.file(last_day)
+  for id in gathering.stories.open.keys() { gathering.grow(id) }
 
-  for id in gathering.stories.open.keys() { gathering.try_to_wake(id, is_routine) }
+  for id in gathering.stories.open.keys() { gathering.try_to_wake(id) }
 
-  gathering.open_all(found, is_routine)
+  gathering.open_all(found)
 
   for id in gathering.stories.open.keys() { gathering.try_to_merge(id, has_older_barred) }
 
-  gathering.file(last_day, is_routine)
+  gathering.file(last_day)
   for id in gathering.stories.open.keys() { gathering.measure(id) }
 
+  routine = gathering.routine
   gathering.stories
 }
 
@@ -101,9 +104,12 @@ fn Gathering.new(
   timeline: Timeline,
   usual: ProofOnly<Usual>,
   found: [Burst],
+  take routine: Routine,
   take stories: Stories,
   now: Moment,
 ) -> Gathering {
+  from timeline, routine
+
   proved require stories.filed.size == timeline.reports.size and stories.are_below_next_id()
   proved require every burst in found { burst.usual == usual.rate(burst.phrase) }
 
@@ -128,6 +134,7 @@ fn Gathering.new(
     timeline,
     now,
     bursts: by_name,
+    routine,
     stories,
     members,
     by_phrase,

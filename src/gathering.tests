@@ -1,6 +1,8 @@
 import server/scenarios
 import ./headline { Headline }
-import ./samples { items_saying, lettered, marina_fire, noon, say, sent, timeline_of }
+import ./samples {
+  gather_unsaved, items_saying, lettered, marina_fire, noon, say, sent, timeline_of,
+}
 import ./server { arrive, arrive_in_turn, headings, move_clock_to, outlets, with_server }
 
 // Reviews every five minutes with the headlines that have arrived by then, as the server would.
@@ -13,7 +15,7 @@ fn stories_at(end: Moment, headlines: [Headline], usual: Usual) -> List<(Story, 
       .filter(item => item.timing.received <= now)
       .sorted_by(item => item.timing.appeared())
     stories.filed = arrived.map(item => stories.filed[try known.find(item)])
-    stories = gather(timeline_of(arrived), usual, stories, now, (_, _) => false, (_, _) => false)
+    stories = gather_unsaved(timeline_of(arrived), usual, stories, now)
     known = arrived
   }
 
@@ -213,8 +215,7 @@ test "a merge heeds the older headlines of a story that was absorbed in the same
   var headlines =
     say(noon, 3, "Marina tower") + say(noon, 3, "Beach road", "M") + say(noon, 3, "Oil spill", "P")
   var stories = Stories { open: Map(), filed: List.filled(9, none), next_id: 1 }
-  stories =
-    gather(timeline_of(headlines), Usual([]), stories, noon, (_, _) => false, (_, _) => false)
+  stories = gather_unsaved(timeline_of(headlines), Usual([]), stories, noon)
   expect stories.open[2].phrases.has("beach road") and stories.open[3].phrases.has("oil spill")
 
   // Story 1 fits both the others, and absorbs the newer one first.
@@ -222,14 +223,7 @@ test "a merge heeds the older headlines of a story that was absorbed in the same
   headlines.append(say(noon, 4, "Marina tower in beach road", "Q"))
   headlines.append(say(noon, 4, "Oil spill by Marina tower", "R"))
   stories.filed.grow_by(8, none)
-  stories = gather(
-    timeline_of(headlines),
-    Usual([]),
-    stories,
-    noon,
-    (id, _) => id == has_barred,
-    (_, _) => false,
-  )
+  stories = gather_unsaved(timeline_of(headlines), Usual([]), stories, noon, has_barred)
   expect stories.open.keys().sorted() == left
 }
 

@@ -11,7 +11,7 @@ import ./gathering { Stories, continues, gather, horizon }
 import ./headline { Headline }
 import ./peaks { fallen_peaks }
 import ./report { Report, have_same_key_words, news_words }
-import ./routine { Routine }
+import ./routine { KnownHours, Routine }
 import ./state { Corrections, Filing, HeadlineKey, State, Update }
 import ./story { Story, StoryId, over_after }
 import ./usual { Span, Usual }
@@ -26,10 +26,14 @@ data Recent { keys: List<HeadlineKey> = [], timeline: Timeline = Timeline([]) }
 data History { counts: List<(Span, Size)> = [], usual: Usual = Usual([]) }
 
 // What one review passes to the next, only to save it work.
-pub type Cache { recent: Frozen<Recent>, history: Frozen<History>, routine: Routine }
+pub type Cache { recent: Frozen<Recent>, history: Frozen<History>, routine_hours: KnownHours }
 
 pub fn Cache.new() -> Cache {
-  Cache { recent: Frozen.of(Recent {}), history: Frozen.of(History {}), routine: Routine() }
+  Cache {
+    recent: Frozen.of(Recent {}),
+    history: Frozen.of(History {}),
+    routine_hours: KnownHours(),
+  }
 }
 
 pub fn Cache.usual(self) -> read Usual { @history.usual }
@@ -77,14 +81,14 @@ pub fn review(saved: State, cache: Cache, folding: Folding, now: Moment) -> (Upd
 
   prove every id, story in before.open { saved.stories.row(id)?.last_rise == story.last_rise }
 
-  var routine = cache.routine.still_true(saved, now - horizon)
+  var routine = Routine(saved, folding, cache.routine_hours.still_true(saved, now - horizon))
   after = gather(
     recent.timeline,
     history.usual,
+    edit routine,
     before,
     now,
     (id, bars) => has_older_barred(state, id, bars, folding, now),
-    (phrase, time) => routine.has(phrase, time, saved, folding),
   )
 
   var update = Update {
@@ -98,7 +102,7 @@ pub fn review(saved: State, cache: Cache, folding: Folding, now: Moment) -> (Upd
 
   update.fallen_peaks = fallen_peaks(saved, update, folding)
 
-  next_cache = Cache { recent: Frozen.of(recent), history, routine }
+  next_cache = Cache { recent: Frozen.of(recent), history, routine_hours: routine.known }
 
   (update, next_cache)
 }

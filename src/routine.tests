@@ -9,12 +9,14 @@ import ./server {
 // Whether "gold" is routine from noon to one, if it was said that long before noon. The desk's
 // oldest headline is from that many days ago.
 fn is_gold_routine(ages: [Duration], days: Int) -> Bool {
-  var state = State.new(), routine = Routine()
+  var state = State.new()
   gold = ages.map(age => sent(noon - age, "A", "Gold"))
   add_and_review(edit state, gold + [sent(noon - 24h * days, "B", "Rain")], noon)
 
-  answer = routine.has("gold", noon, state, sample_folding())
-  expect routine.has("gold", noon + 1h - 1s, state, sample_folding()) == answer
+  folding = sample_folding()
+  var routine = Routine(state, folding)
+  answer = routine.has("gold", noon)
+  expect routine.has("gold", noon + 1h - 1s) == answer
   answer
 }
 

@@ -5,10 +5,13 @@ import random
 import sha256
 import server/saved_state
 import ./folding { Folding, Tables }
+import ./gathering { Stories, gather }
 import ./headline { Headline, Timing }
 import ./report { Report }
 import ./review { Cache, review }
+import ./routine { Routine }
 import ./state { State, Update }
+import ./usual { Usual }
 import ./voices { Timeline }
 
 pub const tables_json: [u8] = embed "../tables.json"
@@ -111,6 +114,21 @@ pub const japan_reworded: List<Text> = lettered([
   "Japan earthquake triggers warning",
   "Strong earthquake shakes Japan",
 ])
+
+// Gathers with nothing saved, so no phrase is routine. Only the story `with_older_barred` has a
+// barred headline from before the timeline.
+pub fn gather_unsaved(
+  timeline: Timeline,
+  usual: Usual,
+  stories: Stories,
+  now: Moment,
+  with_older_barred: Int? = none,
+) -> Stories {
+  state = State.new()
+  folding = Folding(Tables {}) catch e { panic("{e}") }
+  var routine = Routine(state, folding)
+  gather(timeline, usual, edit routine, stories, now, (id, _) => id == with_older_barred)
+}
 
 // Adds the headlines, and then reviews the State as a server that has just started would.
 pub fn add_and_review(edit state: State, headlines: [Headline], now: Moment) {

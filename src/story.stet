@@ -20,9 +20,6 @@ pub const over_after = 6h
 // another event than a follow-up.
 const quiet_after = 2h
 
-// A routine headline may come this long before a story's news began.
-pub const routine_reach = 30m
-
 // What a phrase says about a headline that uses it, strongest first.
 pub type Role =
   | telling     // It's rare and most of the story uses it, so the headline belongs.
@@ -181,11 +178,6 @@ pub fn Story.score(self, report: Report) -> (Int, Int)? {
 
   if @began - report.appeared() > fit.reach or is_barred(report, @bars) { return none }
   (Int(fit), used.size)
-}
-
-// A headline is routine to a story if all that they share is said at its own hour day after day.
-pub fn Story.takes_as_routine(self, report: Report, is_routine: fn(Str, Moment) -> Bool) -> Bool {
-  report.phrases().all(phrase => not @phrases.has(phrase) or is_routine(phrase, report.appeared()))
 }
 
 pub fn Story.is_clearly_about(self, report: Report) -> Bool {

@@ -2,30 +2,44 @@
 part of gathering
 
 // Goes from the latest to the earliest, so that a story is followed back to where it began.
-fn Gathering.file(edit self, positions: [Size], is_routine: fn(Str, Moment) -> Bool) {
+fn Gathering.file(edit self, positions: [Size]) {
   proved require @is_sound()
   claim @is_sound() and @has_inputs_of(old self)
 
   for _, at in reverse positions {
     invariant @is_sound() and @has_inputs_of(old self)
 
-    if @stories.filed[at] is none and @best_story(at, is_routine) is some(id) {
-      @trace_news(id, at, is_routine)
-      @file_under(id, at)
-    }
+    if @stories.filed[at] is none and @admit(at) is some(id) { @file_under(id, at) }
   }
 }
 
-// Moves the start of the story's news back to this headline, unless it's routine.
-fn Gathering.trace_news(edit self, id: StoryId, at: Size, is_routine: fn(Str, Moment) -> Bool) {
+// Returns the best story that doesn't turn the headline away as routine, and brings the start of
+// that story's news up to date.
+fn Gathering.admit(edit self, at: Size) -> StoryId? {
   claim @differs_only_in_phrases(old self)
   claim if (old self).is_sound() { @is_sound() }
+  claim if result is some(id) {
+    @stories.open.get(id) is some(story) and is_clear_of(@timeline.reports[at], story.bars)
+  }
 
-  report = @timeline.reports[at]
-  edit story = @stories.open[id]
-  start = story.start_of_news()
-  is_earlier_news = report.appeared() < start and not story.takes_as_routine(report, is_routine)
-  story.news_began = if is_earlier_news { report.appeared() } else { start }
+  for id in @fitting_stories(at) {
+    news_began = @routine.news_began_with(@stories.open[id], @timeline.reports[at]) else continue
+    @stories.open[id].news_began = news_began
+    return id
+  }
+
+  none
+}
+
+// The best fit comes first. Of two stories that fit equally well, that's the newer.
+fn Gathering.fitting_stories(self, at: Size) -> List<StoryId> {
+  claim every id in result {
+    @stories.open.get(id) is some(story) and is_clear_of(@timeline.reports[at], story.bars)
+  }
+
+  scored =
+    @stories_near(at).filter_map(id => (try @stories.open[id].score(@timeline.reports[at]), id))
+  scored.sorted_by((((fit, shared), id)) => (-fit, -shared, -id)).map(((_, id)) => id)
 }
 
 fn Gathering.file_under(edit self, id: StoryId, at: Size) {
@@ -45,21 +59,4 @@ fn Gathering.file_all_under(edit self, id: StoryId, positions: [Size]) {
     prove positions[..done + 1] == positions[..done] + [at]
     @file_under(id, at)
   }
-}
-
-// Of two stories that fit equally well, the newer one gets the headline.
-fn Gathering.best_story(self, at: Size, is_routine: fn(Str, Moment) -> Bool) -> StoryId? {
-  claim if result is some(id) {
-    @stories.open.get(id) is some(story) and is_clear_of(@timeline.reports[at], story.bars)
-  }
-
-  report = @timeline.reports[at]
-  scored = @stories_near(at).filter_map(id => {
-    story = @stories.open[id]
-    score = try story.score(report)
-    is_long_before = story.start_of_news() - report.appeared() > routine_reach
-    if is_long_before and story.takes_as_routine(report, is_routine) { none } else { (score, id) }
-  })
-
-  (try scored.max()).1
 }

@@ -21,7 +21,7 @@ fn Gathering.companions(self, positions: [Size], least_voices: Size) -> List<(Te
 
 // Adds the story's companions to it, and then their headlines, until there are no more. Each
 // takes three voices, since two may be roundups that would bring in another event.
-fn Gathering.grow(edit self, id: StoryId, is_routine: fn(Str, Moment) -> Bool) {
+fn Gathering.grow(edit self, id: StoryId) {
   proved require @is_sound()
   claim @is_sound() and @has_inputs_of(old self)
 
@@ -32,12 +32,12 @@ fn Gathering.grow(edit self, id: StoryId, is_routine: fn(Str, Moment) -> Bool) {
     }
 
     if carriers.is_empty() { return }
-    @file(carriers.keys().sorted(), is_routine)
+    @file(carriers.keys().sorted())
   }
 }
 
 // Files the headlines that use the story's bursting phrases, and grows it from those.
-fn Gathering.follow(edit self, id: StoryId, is_routine: fn(Str, Moment) -> Bool) {
+fn Gathering.follow(edit self, id: StoryId) {
   proved require @is_sound()
   claim @is_sound() and @has_inputs_of(old self)
 
@@ -46,8 +46,8 @@ fn Gathering.follow(edit self, id: StoryId, is_routine: fn(Str, Moment) -> Bool)
     if @bursts.get(phrase) is some(burst) { carriers.extend(burst.carriers) }
   }
 
-  @file(carriers.keys().sorted(), is_routine)
-  @grow(id, is_routine)
+  @file(carriers.keys().sorted())
+  @grow(id)
 }
 
 // Returns whether the story gained anything. A phrase's role can get stronger, but never weaker.

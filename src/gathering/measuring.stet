@@ -2,7 +2,7 @@
 part of gathering
 
 // A quiet story that rises again takes its one-word follow-ups before they can open another.
-fn Gathering.try_to_wake(edit self, id: StoryId, is_routine: fn(Str, Moment) -> Bool) {
+fn Gathering.try_to_wake(edit self, id: StoryId) {
   proved require @is_sound()
   claim @is_sound() and @has_inputs_of(old self)
 
@@ -11,7 +11,7 @@ fn Gathering.try_to_wake(edit self, id: StoryId, is_routine: fn(Str, Moment) -> 
   if last_rise == @stories.open[id].last_rise { return }
 
   @stories.open[id].last_rise = last_rise
-  @follow(id, is_routine)
+  @follow(id)
 }
 
 fn Gathering.measure(edit self, id: StoryId) {

@@ -3,7 +3,7 @@ part of gathering
 
 // A new story may leave out enough of its burst's voices to open another, so this goes on until
 // none opens.
-fn Gathering.open_all(edit self, found: [Burst], is_routine: fn(Str, Moment) -> Bool) {
+fn Gathering.open_all(edit self, found: [Burst]) {
   proved require every burst in found {
     burst.usual == @usual.rate(burst.phrase)
       and every at in burst.carriers { @timeline.carries(at, burst.phrase) }
@@ -14,14 +14,14 @@ fn Gathering.open_all(edit self, found: [Burst], is_routine: fn(Str, Moment) -> 
 
   loop {
     next_id = @stories.next_id
-    for burst in found { @try_to_open(burst, is_routine) }
+    for burst in found { @try_to_open(burst) }
 
     if @stories.next_id == next_id { return }
   }
 }
 
 // Opens a story if the phrase is bursting even without the headlines that other stories have.
-fn Gathering.try_to_open(edit self, candidate: Burst, is_routine: fn(Str, Moment) -> Bool) {
+fn Gathering.try_to_open(edit self, candidate: Burst) {
   proved require candidate.usual == @usual.rate(candidate.phrase)
   proved require every at in candidate.carriers { @timeline.carries(at, candidate.phrase) }
   proved require @is_sound()
@@ -32,16 +32,11 @@ fn Gathering.try_to_open(edit self, candidate: Burst, is_routine: fn(Str, Moment
 
   // Among thousands of words, some always burst by chance, but hardly ever two together.
   companions = @companions(seed.voices, least_voices: 2)
-  if companions.size >= 2 or seed.is_strong() { @open(seed, companions, is_routine) }
+  if companions.size >= 2 or seed.is_strong() { @open(seed, companions) }
 }
 
 // The seed's own phrase is one of the companions.
-fn Gathering.open(
-  edit self,
-  seed: Burst,
-  companions: [(Text, Role)],
-  is_routine: fn(Str, Moment) -> Bool,
-) {
+fn Gathering.open(edit self, seed: Burst, companions: [(Text, Role)]) {
   proved require make_a_burst(seed.voices, seed.phrase, @timeline, @usual, @now)
   proved require every at in seed.voices { @stories.filed.get(at) is some(none) }
   proved require @is_sound()
@@ -74,8 +69,8 @@ fn Gathering.open(
   }
 
   // So are routine ones from long before the rest.
-  news_began = @start_of_news(id, founders, is_routine)
-  founders.retain(at => news_began - @timeline.reports[at].appeared() <= routine_reach)
+  (in_reach, news_began) = @routine.founders_among(founders, @stories.open[id].phrases, @timeline)
+  founders = in_reach
 
   @stories.open[id].news_began = news_began
   @stories.open[id].began = @timeline.reports[founders[0]].appeared()
@@ -84,17 +79,5 @@ fn Gathering.open(
   @file_all_under(id, founders)
 
   proof opening_is_sound(old self, unfiled, self, seed, founders)
-  @follow(id, is_routine)
-}
-
-// When the first of the founders that aren't routine appeared, if those are enough for a story.
-fn Gathering.start_of_news(
-  self,
-  id: StoryId,
-  founders: [Size],
-  is_routine: fn(Str, Moment) -> Bool,
-) -> Moment {
-  story = @stories.open[id]
-  news = founders.filter(at => not story.takes_as_routine(@timeline.reports[at], is_routine))
-  @timeline.reports[if news.size >= min_voices { news[0] } else { founders[0] }].appeared()
+  @follow(id)
 }

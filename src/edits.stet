@@ -3,9 +3,10 @@ import ./bar { Bar }
 import ./folding { Folding }
 import ./rejection { Rejection }
 import ./report { Report }
+import ./roles { Role, is_word_of, keep_phrase }
 import ./standing { Voice }
 import ./state { Corrections, Filing, HeadlineKey, State, Update }
-import ./story { Edited, Role, Story, StoryId, is_word_of }
+import ./story { Edited, Story, StoryId }
 import ./usual { Usual }
 
 pub type Edit =
@@ -69,7 +70,7 @@ fn join(
 
   var joined = kept
   joined.absorb(from, absorbed)
-  for phrase, role in absorbed.phrases { joined.keep_phrase(phrase, role) }
+  for phrase, role in absorbed.phrases { _ = keep_phrase(edit joined.phrases, phrase, role) }
 
   joined.bars = bars_left(state, kept, from, folding) + bars_left(state, absorbed, into, folding)
   joined.is_joined = true
@@ -181,8 +182,8 @@ fn lead_with(edit story: Story, phrase: Str, usual: Usual) {
   }
 
   inherited = replace(edit story.phrases, Map())
-  story.keep_phrase(phrase, role)
-  for other, its_role in inherited { story.keep_phrase(other, its_role) }
+  _ = keep_phrase(edit story.phrases, phrase, role)
+  for other, its_role in inherited { _ = keep_phrase(edit story.phrases, other, its_role) }
 }
 
 // ## Dismissing and restoring

@@ -6,13 +6,12 @@ part gathering/terms, proofs/gathering
 import ./bar { Bar, is_barred, is_clear_of }
 import ./bursts { Burst, burst_among, make_a_burst, min_voices, window }
 import ./report { is_pair }
+import ./roles { Role, has_room_for, keep_phrase }
 import ./routine { Routine }
 import ./standing { Voice }
-import ./story { Role, Story, StoryId, pace_span }
+import ./story { Story, StoryId, pace_span }
 import ./usual { Usual }
 import ./voices { Timeline }
-
-const max_phrases_per_story = 40
 
 // Older headlines are neither filed nor measured, since the timeline may not have their originals.
 pub const horizon = 24h

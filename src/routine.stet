@@ -6,8 +6,9 @@
 import ./bursts { min_voices }
 import ./folding { Folding }
 import ./report { Report }
+import ./roles { Role }
 import ./state { State }
-import ./story { Role, Story }
+import ./story { Story }
 import ./usual { Span }
 import ./voices { Timeline }
 

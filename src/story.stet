@@ -1,6 +1,7 @@
 // A story: which headlines belong to it, and how it's doing.
 import ./bar { Bar, is_barred, is_clear_of }
 import ./folding { Folding }
+import ./roles { Fit, Role, fit_of, keep_phrase, used_by }
 import ./report { Report, is_pair }
 
 // A story's pace is its number of voices in this long.
@@ -19,12 +20,6 @@ pub const over_after = 6h
 // A story is quiet from this long after its last rise. One shared word is then more likely to be
 // another event than a follow-up.
 const quiet_after = 2h
-
-// What a phrase says about a headline that uses it, strongest first.
-pub type Role =
-  | telling     // It's rare and most of the story uses it, so the headline belongs.
-  | sufficient  // It's in everyday use, but it's all that the story has to go by.
-  | supporting  // The headline belongs if it has another of the story's phrases too.
 
 pub type StoryId = Int where it >= 1
 
@@ -66,19 +61,13 @@ pub fn Story.without_prefixes(take self, folding: Folding) -> Story {
 
   var story = self
   for phrase, role in replace(edit story.phrases, Map()) {
-    story.keep_phrase(folding.without_prefixes(phrase), role)
+    _ = keep_phrase(edit story.phrases, folding.without_prefixes(phrase), role)
   }
 
   story
 }
 
 pub fn Story.is_dismissed(self) -> Bool { @peak_when_dismissed is not none }
-
-// A phrase's role can get stronger, but never weaker.
-pub fn Story.keep_phrase(edit self, phrase: Str, role: Role) {
-  edit kept = @phrases.get_or_insert(phrase, role)
-  if Int(role) < Int(kept) { kept = role }
-}
 
 // Takes on all but the phrases of a story that turned out to be this one.
 pub fn Story.absorb(edit self, id: StoryId, other: Story) {
@@ -122,15 +111,6 @@ pub fn Story.status(self, now: Moment) -> Status {
 
 pub fn Story.is_quiet_at(self, time: Moment) -> Bool { time - @last_rise >= quiet_after }
 
-// Weakest first. The better a headline fits, the longer it may come before the story's earliest
-// one. So a scoop is found, but this morning's routine item isn't taken for one.
-table Fit      | reach: Duration {
-  sufficient   | 10m
-  two_phrases  | 30m
-  rare_word    | 30m
-  unmistakable | 3h
-}
-
 // Returns the rank of the headline's Fit and how many of the story's phrases it uses, or none if it
 // doesn't belong. If it belongs to several stories, the highest score wins.
 pub fn Story.score(self, report: Report) -> (Int, Int)? {
@@ -151,31 +131,14 @@ pub fn Story.score(self, report: Report) -> (Int, Int)? {
     }
   }
 
-  used = Set.of(report.phrases().filter(phrase => @phrases.has(phrase))).keys()
+  used = used_by(report, @phrases)
   prove every phrase, _ in @phrases {
     if report.has_phrase(phrase) { used.has(phrase) }
   }
 
   if used is [only] and not is_pair(only) and @is_quiet_at(report.appeared()) { return none }
 
-  separate = used.count(phrase => not used.any(other => is_word_of(phrase, other)))
-  telling = used.filter(phrase => @phrases[phrase] is :telling)
-  prove every phrase, role in @phrases {
-    if role is :telling and used.has(phrase) { telling.has(phrase) }
-  }
-
-  fit: Fit = if telling.any(phrase => is_pair(phrase) or separate >= 2) {
-    :unmistakable
-  } else if not telling.is_empty() {
-    :rare_word
-  } else if separate >= 2 {
-    :two_phrases
-  } else if used.any(phrase => @phrases[phrase] is :sufficient) {
-    :sufficient
-  } else {
-    return none
-  }
-
+  fit = try fit_of(used, @phrases)
   if @began - report.appeared() > fit.reach or is_barred(report, @bars) { return none }
   (Int(fit), used.size)
 }
@@ -183,8 +146,6 @@ pub fn Story.score(self, report: Report) -> (Int, Int)? {
 pub fn Story.is_clearly_about(self, report: Report) -> Bool {
   @score(report) is some((fit, _)) and fit == Int(Fit.unmistakable)
 }
-
-pub fn is_word_of(word: Str, phrase: Str) -> Bool { is_pair(phrase) and phrase.words().has(word) }
 
 // The headline has one of the story's pairs of words, or two of its phrases.
 spec fn Story.shares_two_words_with(self, report: Report) -> Bool {

@@ -50,7 +50,7 @@ fn Gathering.follow(edit self, id: StoryId) {
   @grow(id)
 }
 
-// Returns whether the story gained anything. A phrase's role can get stronger, but never weaker.
+// Returns whether the story gained anything.
 fn Gathering.add_phrase(
   edit self,
   id: StoryId,
@@ -62,13 +62,7 @@ fn Gathering.add_phrase(
   claim if (old self).is_sound() { @is_sound() }
 
   edit phrases = @stories.open[id].phrases
-  if phrases.get(phrase) is some(old_role) {
-    if Int(role) >= Int(old_role) { return false }
-  } else {
-    if is_limited and phrases.size >= max_phrases_per_story { return false }
-    @by_phrase.get_or_insert(phrase, []).push(id)
-  }
-
-  phrases[phrase] = role
-  true
+  if is_limited and not has_room_for(phrases, phrase) { return false }
+  if not phrases.has(phrase) { @by_phrase.get_or_insert(phrase, []).push(id) }
+  keep_phrase(edit phrases, phrase, role)
 }

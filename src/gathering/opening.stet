@@ -42,42 +42,49 @@ fn Gathering.open(edit self, seed: Burst, companions: [(Text, Role)]) {
   proved require @is_sound()
   claim @is_sound() and @has_inputs_of(old self)
 
+  (phrases, voices) = @first_phrases(seed, companions)
+  (founders, news_began) = @routine.founders_among(voices, phrases, @timeline)
+
   id = @stories.next_id
   @stories.next_id += 1
-  times = seed.voices.map(at => @timeline.reports[at].appeared())
+  for phrase, _ in phrases { @by_phrase.get_or_insert(phrase, []).push(id) }
+
   @stories.open[id] = Story {
-    phrases: Map(),
+    phrases,
     noticed: @now,
-    began: times[0],
-    last_rise: times[times.size - 1],
+    began: @timeline.reports[founders[0]].appeared(),
+    news_began,
+    last_rise: @timeline.reports[seed.voices[seed.voices.size - 1]].appeared(),
   }
 
-  spec opened = self
-  _ = @add_phrase(id, seed.phrase, :supporting)
-  for (phrase, role) in companions {
-    invariant @differs_only_in_phrases(opened)
-
-    _ = @add_phrase(id, phrase, role)
-  }
-
-  // Some of a routine phrase's voices are just routine. They're left out if the rest stand out.
-  var founders =
-    seed.voices.filter(at => @stories.open[id].score(@timeline.reports[at]) is not none)
-  if founders.size < min_voices or founders.size * 2 <= seed.voices.size {
-    _ = @add_phrase(id, seed.phrase, :sufficient)
-    founders = seed.voices
-  }
-
-  // So are routine ones from long before the rest.
-  (in_reach, news_began) = @routine.founders_among(founders, @stories.open[id].phrases, @timeline)
-  founders = in_reach
-
-  @stories.open[id].news_began = news_began
-  @stories.open[id].began = @timeline.reports[founders[0]].appeared()
   spec unfiled = self
   prove every at in founders { seed.voices.has(at) }
   @file_all_under(id, founders)
 
   proof opening_is_sound(old self, unfiled, self, seed, founders)
   @follow(id)
+}
+
+// Returns a new story's phrases, and those of the seed's voices that fit them. An everyday phrase
+// has some voices that aren't about the news, and they're left out if the rest stand out.
+fn Gathering.first_phrases(
+  self,
+  seed: Burst,
+  companions: [(Text, Role)],
+) -> (Map<Text, Role>, List<Size>) {
+  claim every at in result.1 { seed.voices.has(at) }
+
+  var phrases = Map.of_pairs([(seed.phrase, Role.supporting)])
+  for (phrase, role) in companions {
+    if has_room_for(phrases, phrase) { _ = keep_phrase(edit phrases, phrase, role) }
+  }
+
+  fitting =
+    seed.voices.filter(at => fit_of(used_by(@timeline.reports[at], phrases), phrases) is not none)
+  if fitting.size >= min_voices and fitting.size * 2 > seed.voices.size {
+    return (phrases, fitting)
+  }
+
+  _ = keep_phrase(edit phrases, seed.phrase, :sufficient)
+  (phrases, seed.voices)
 }

@@ -8,6 +8,24 @@ fn Gathering.try_to_merge(edit self, id: StoryId, has_older_barred: fn(StoryId, 
   claim @is_sound() and @has_inputs_of(old self)
 
   recent = @recent_members(id)
+  links = @links_from(id, recent)
+  votes = links.map((story, linking) => (@count_voices(linking), story))
+  for _, (count, other) in reverse votes.sorted() {
+    // Of any three links, one of the stories has two.
+    if count < 2 { return }
+    if @are_linked(id, other, recent, links[other])
+        and @bars_allow_merge(id, other, has_older_barred) {
+      return @merge(min(id, other), max(id, other))
+    }
+  }
+}
+
+// ## Links
+
+// For each other story, returns those of this one's `recent` headlines that are clearly about it.
+fn Gathering.links_from(self, id: StoryId, recent: [Size]) -> Map<StoryId, List<Size>> {
+  claim not result.has(id)
+
   var links = Map<StoryId, List<Size>>()
   for at in recent {
     invariant not links.has(id)
@@ -19,23 +37,7 @@ fn Gathering.try_to_merge(edit self, id: StoryId, has_older_barred: fn(StoryId, 
     }
   }
 
-  votes = links.map((story, linking) => (@count_voices(linking), story))
-  for _, (count, other) in reverse votes.sorted() {
-    // Of any three links, one of the stories has two.
-    if count < 2 { return }
-    if not @are_linked(id, other, recent, links[other]) { continue }
-    if @is_barred_from(id, other) or @is_barred_from(other, id) { continue }
-
-    // This comes last, since it has to fold the headlines again.
-    is_older_barred = [(id, other), (other, id)].any(((from, into)) => {
-      // A story that has just been absorbed is still saved under its own number.
-      numbers = @stories.open[from].absorbed + [from]
-      bars = @stories.open[into].bars
-      not bars.is_empty() and numbers.any(number => has_older_barred(number, bars))
-    })
-
-    if not is_older_barred { return @merge(min(id, other), max(id, other)) }
-  }
+  links
 }
 
 // `links` are those of the story's `recent` headlines that are clearly about the other too. The
@@ -65,6 +67,29 @@ fn Gathering.backed_by(self, id: StoryId, positions: [Size]) -> List<Size> {
   positions.filter(at => @timeline.reports[at].phrases().any(phrase => carriers.has(phrase)))
 }
 
+// ## Bars
+
+// Whether neither story has a headline that's barred from the other.
+fn Gathering.bars_allow_merge(
+  self,
+  id: StoryId,
+  other: StoryId,
+  has_older_barred: fn(StoryId, [Bar]) -> Bool,
+) -> Bool {
+  proved require lists_all_filed(@members, @stories.filed)
+  claim if result { @is_clear_for(id, other) and @is_clear_for(other, id) }
+
+  if @is_barred_from(id, other) or @is_barred_from(other, id) { return false }
+
+  // This comes last, since it has to fold the headlines again.
+  not [(id, other), (other, id)].any(((from, into)) => {
+    // A story that has just been absorbed is still saved under its own number.
+    numbers = @stories.open[from].absorbed + [from]
+    bars = @stories.open[into].bars
+    not bars.is_empty() and numbers.any(number => has_older_barred(number, bars))
+  })
+}
+
 // Whether any of the story's headlines on the timeline has a phrase that's barred from the other.
 fn Gathering.is_barred_from(self, id: StoryId, other: StoryId) -> Bool {
   proved require lists_all_filed(@members, @stories.filed)
@@ -73,6 +98,8 @@ fn Gathering.is_barred_from(self, id: StoryId, other: StoryId) -> Bool {
   members = @members.get(id) else return false
   members.any(at => is_barred(@timeline.reports[at], @stories.open[other].bars))
 }
+
+// ## Making two stories one
 
 fn Gathering.merge(edit self, into: StoryId, from: StoryId) {
   proved require into != from

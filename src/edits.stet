@@ -145,8 +145,8 @@ fn divide(state: State, id: StoryId, story: Story, phrase: Str, folding: Folding
       if story.phrases.has(used) { side.phrases.add(used) }
     }
 
-    if not filing.is_copy and report.timing.delivery() is :timely {
-      side.voices.push(Voice { time: report.appeared(), outlet: report.outlet })
+    if Voice.of(report.timing, filing.is_copy, () => report.outlet) is some(voice) {
+      side.voices.push(voice)
     }
   }
 

@@ -31,11 +31,9 @@ fn fallen_peak(state: State, id: StoryId, new_copies: Set<HeadlineKey>, folding:
 
   var before = List<Voice>(), after = List<Voice>()
   for (key, filing) in state.filings.all_with_key(it => it.story, id).to_list() {
-    if filing.is_copy and not new_copies.has(key) { continue }
+    was_copy = filing.is_copy and not new_copies.has(key)
     headline = state.filed_headline(key)
-    if headline.timing.delivery() is not :timely { continue }
-
-    voice = Voice { time: headline.timing.appeared(), outlet: folding.outlet(headline.outlet) }
+    voice = Voice.of(headline.timing, was_copy, () => folding.outlet(headline.outlet)) else continue
     before.push(voice)
     if not filing.is_copy { after.push(voice) }
   }

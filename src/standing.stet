@@ -1,10 +1,18 @@
 // Measures some of a story's headlines by themselves, for a split or a peak. This looks at their
 // whole past, and doesn't ask whether anything was bursting.
 import ./bursts { min_voices, window }
+import ./headline { Timing }
 import ./story { pace_span }
 
 // A timely headline that isn't a copy, and its folded outlet. Lists of these are earliest first.
 pub data Voice { time: Moment, outlet: Text }
+
+// Backlog is no voice, or a story with slow feeds could never match its peak. `outlet` is only
+// called for a voice, since it may have to fold a name.
+pub fn Voice.of(timing: Timing, is_copy: Bool, outlet: fn() -> Text) -> Voice? {
+  if is_copy or timing.delivery() is not :timely { return none }
+  Voice { time: timing.appeared(), outlet: outlet() }
+}
 
 // Returns the latest time at which three outlets had been heard within an hour, or none if these
 // headlines can't stand alone.
@@ -57,13 +65,9 @@ pub fn pace(voices: [Voice], now: Moment) -> Size {
   Set.of(recent.map(voice => voice.outlet)).size
 }
 
-pub fn peak(voices: [Voice]) -> Size { busiest_span(voices)?.outlets else 0 }
-
-// A half hour, by the time of its last voice.
-pub data HalfHour { end: Moment, outlets: Size }
-
-pub fn busiest_span(voices: [Voice]) -> HalfHour? {
-  var heard = Map<Text, Moment>(), oldest = 0, busiest: HalfHour? = none
+// Returns the most outlets that were heard in any half hour.
+pub fn peak(voices: [Voice]) -> Size {
+  var heard = Map<Text, Moment>(), oldest = 0, most: Size = 0
   for voice in voices {
     while voice.time - voices[oldest].time >= pace_span {
       if heard.get(voices[oldest].outlet) == voices[oldest].time {
@@ -74,10 +78,8 @@ pub fn busiest_span(voices: [Voice]) -> HalfHour? {
     }
 
     heard[voice.outlet] = voice.time
-    if heard.size > (busiest?.outlets else 0) {
-      busiest = HalfHour { end: voice.time, outlets: heard.size }
-    }
+    most = max(most, heard.size)
   }
 
-  busiest
+  most
 }

@@ -27,15 +27,14 @@ fn Gathering.measure(edit self, id: StoryId) {
     @stories.open[id].is_dismissed() == (@stories.open[id].pace < 2 * peak)
   }
 
-  recent = @recent_members(id)
-  last_rise = @last_rise(id, recent)
-  pace = @timeline.fresh_voices(recent, pace_span, @now).size
-  busiest = @busiest_span(id)
+  last_rise = @last_rise(id, @recent_members(id))
+  voices = @voices_of(id)
+  pace = standing.pace(voices, @now)
 
   edit story = @stories.open[id]
   story.last_rise = last_rise
   story.pace = pace
-  story.peak_pace = max(story.peak_pace, busiest)
+  story.peak_pace = max(story.peak_pace, standing.peak(voices))
   if story.peak_when_dismissed is some(peak) and pace >= 2 * peak {
     story.peak_when_dismissed = none
   }
@@ -68,23 +67,12 @@ fn Gathering.last_rise(self, id: StoryId, recent_members: [Size]) -> Moment {
   latest
 }
 
-// Only timely voices count, as in the pace, or a story with slow feeds could never match its peak.
-fn Gathering.busiest_span(self, id: StoryId) -> Size {
-  proved require lists_only_filed(@members, @stories.filed)
-  claim result == 0 or @stories.has_timely_voices(id, result, @timeline)
-
-  members = @members.get(id) else return 0
-  counted = members.filter(at => {
+// The story's voices since the horizon.
+fn Gathering.voices_of(self, id: StoryId) -> List<Voice> {
+  members = @members.get(id) else return []
+  in_view = members.filter(at => @now - @timeline.reports[at].appeared() <= horizon)
+  in_view.sorted().filter_map(at => {
     report = @timeline.reports[at]
-    @now - report.appeared() <= horizon
-      and report.timing.delivery() is :timely
-      and not @timeline.is_copy[at]
+    Voice.of(report.timing, @timeline.is_copy[at], () => report.outlet)
   })
-
-  voices = counted.sorted().map(at => {
-    Voice { time: @timeline.reports[at].appeared(), outlet: @timeline.reports[at].outlet }
-  })
-
-  busiest = standing.busiest_span(voices) else return 0
-  @timeline.fresh_voices(counted, pace_span, busiest.end).size
 }

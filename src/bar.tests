@@ -2,21 +2,14 @@ import ./edits
 import ./folding { Tables }
 import ./review { Cache, review }
 import ./samples { add_and_review, marina_fire, noon, sample_folding, save, say, sent }
-import ./state { Corrections, State, Update }
+import ./state { State, Update }
 import ./story { Story }
 import ./usual { Usual }
 
 fn add_bar(edit state: State, id: Int, typed: Str) {
   story = state.stories.get(id) else panic("there's no story")
   bars = story.bars + [Bar(typed, sample_folding())]
-  state.apply(Update {
-    revision: state.revision,
-    corrections: Corrections {},
-    next_story_id: state.next_story_id,
-    history_days: state.history_days,
-    stories: Map.of_pairs([(id, Story { ..story, bars })]),
-    filings: [],
-  })
+  state.apply(Update(state, [(id, Story { ..story, bars })]))
 }
 
 fn sizes(state: State) -> List<Int> {

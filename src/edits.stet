@@ -5,7 +5,7 @@ import ./rejection { Rejection }
 import ./report { Report }
 import ./roles { Role, is_word_of, keep_phrase }
 import ./standing { Voice }
-import ./state { Corrections, Filing, HeadlineKey, State, Update }
+import ./state { Filing, HeadlineKey, State, Update }
 import ./story { Edited, Story, StoryId }
 import ./usual { Usual }
 
@@ -42,17 +42,6 @@ fn open_story(state: State, number: StoryId, now: Moment) -> (StoryId, Story) {
   (id, story)
 }
 
-fn update_of(state: State, stories: List<(StoryId, Story)>) -> Update {
-  Update {
-    revision: state.revision,
-    corrections: Corrections {},
-    next_story_id: state.next_story_id,
-    history_days: state.history_days,
-    stories: Map.of_pairs(stories),
-    filings: [],
-  }
-}
-
 // ## Joining
 
 // The next review measures the joined story, as it does a merged one.
@@ -66,7 +55,7 @@ fn join(
   ids = [one, other].map(number => state.find_story(number)?.0 else fail Rejection.missing)
   (into, kept) = open_story(state, min(ids[0], ids[1]), edited.time)
   (from, absorbed) = open_story(state, max(ids[0], ids[1]), edited.time)
-  if into == from { return (update_of(state, []), :story(into)) }
+  if into == from { return (Update(state), :story(into)) }
 
   var joined = kept
   joined.absorb(from, absorbed)
@@ -75,7 +64,7 @@ fn join(
   joined.bars = bars_left(state, kept, from, folding) + bars_left(state, absorbed, into, folding)
   joined.is_joined = true
   joined.edited = edited
-  (update_of(state, [(into, joined)]), :story(into))
+  (Update(state, [(into, joined)]), :story(into))
 }
 
 // Returns the story's bars, without those whose phrases the other story's headlines bring in.
@@ -110,7 +99,7 @@ fn split(
 
   var remaining = rest.standing_alone(story, edited) else fail Rejection.thin
   remaining.bars.push(bar)
-  var update = update_of(state, [(id, remaining)])
+  var update = Update(state, [(id, remaining)])
 
   fresh = Story { ..story, noticed: edited.time, absorbed: [], bars: [] }
   var made = taken.standing_alone(fresh, edited) else {
@@ -190,16 +179,16 @@ fn lead_with(edit story: Story, phrase: Str, usual: Usual) {
 
 fn dismiss(state: State, number: StoryId, edited: Edited) -> (Update, Outcome) {
   (id, story) = open_story(state, number, edited.time)
-  if story.is_dismissed() { return (update_of(state, []), :story(id)) }
+  if story.is_dismissed() { return (Update(state), :story(id)) }
 
   dismissed = Story { ..story, peak_when_dismissed: story.peak_pace, edited }
-  (update_of(state, [(id, dismissed)]), :story(id))
+  (Update(state, [(id, dismissed)]), :story(id))
 }
 
 fn restore(state: State, number: StoryId, edited: Edited) -> (Update, Outcome) {
   (id, story) = open_story(state, number, edited.time)
-  if not story.is_dismissed() { return (update_of(state, []), :story(id)) }
+  if not story.is_dismissed() { return (Update(state), :story(id)) }
 
   restored = Story { ..story, peak_when_dismissed: none, edited }
-  (update_of(state, [(id, restored)]), :story(id))
+  (Update(state, [(id, restored)]), :story(id))
 }

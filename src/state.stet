@@ -200,13 +200,23 @@ pub spec fn State.has_only_stories_of(self, before: State) -> Bool {
 // What a review or an edit found to be new or different, in the State that had this `revision`.
 pub data Update {
   revision: Int,
-  corrections: Corrections,  // These are made first.
   next_story_id: StoryId,
   history_days: Size,
-  stories: Map<StoryId, Story>,
-  filings: List<(HeadlineKey, Filing)>,
+  corrections: Corrections = Corrections {},  // These are made first.
+  stories: Map<StoryId, Story> = Map(),
+  filings: List<(HeadlineKey, Filing)> = [],
   fallen_peaks: List<(StoryId, Size)> = [],  // These are set last.
   unfiled: List<HeadlineKey> = [],           // what a split leaves in no story
+}
+
+// An Update that changes just these stories.
+pub fn Update.new(state: State, stories: List<(StoryId, Story)> = []) -> Update {
+  Update {
+    revision: state.revision,
+    next_story_id: state.next_story_id,
+    history_days: state.history_days,
+    stories: Map.of_pairs(stories),
+  }
 }
 
 spec fn Update.merges(self, id: StoryId) -> Bool {

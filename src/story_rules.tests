@@ -1,7 +1,7 @@
 import ./bar { Bar }
 import ./headline { Headline }
 import ./samples { add_and_review, broken_rule, marina_fire, noon, sample_folding, sent }
-import ./state { Corrections, HeadlineKey, Update }
+import ./state { HeadlineKey, Update }
 import ./story { Edited, Story }
 
 fn story_from(began: Moment, last_rise: Moment) -> Story {
@@ -21,15 +21,8 @@ fn rule_broken_by(
   filed: [(HeadlineKey, StoryId)],
 ) -> Text? {
   var after = copy before
-  after.apply(Update {
-    revision: before.revision,
-    corrections: Corrections {},
-    next_story_id: 9,
-    history_days: 0,
-    stories: Map.of_pairs(stories),
-    filings: filed.map(((key, story)) => (key, Filing { story, is_copy: false })),
-  })
-
+  filings = filed.map(((key, story)) => (key, Filing { story, is_copy: false }))
+  after.apply(Update { ..Update(before, stories), next_story_id: 9, filings })
   broken_rule(before, after, noon + 1h)
 }
 
@@ -108,16 +101,9 @@ fn rule_broken_by_taking(count: Size, change: fn(Story) -> Story) -> Text? {
   add_and_review(edit before, marina_fire() + [sent(noon + 4m, "E", "Marina tower")], noon + 5m)
 
   var after = copy before
-  after.apply(Update {
-    revision: before.revision,
-    corrections: Corrections {},
-    next_story_id: 2,
-    history_days: 0,
-    stories: Map.of_pairs([(1, change(before.stories.get(1) else panic("there's no story")))]),
-    filings: [],
-    unfiled: before.filings.all().reversed().limit(count).keys(),
-  })
-
+  story = change(before.stories.get(1) else panic("there's no story"))
+  unfiled = before.filings.all().reversed().limit(count).keys()
+  after.apply(Update { ..Update(before, [(1, story)]), unfiled })
   broken_rule(before, after, noon + 5m)
 }
 
@@ -147,16 +133,8 @@ fn rule_broken_by_lowering(peak: Size, copied: HeadlineKey, its_story: StoryId) 
   )
 
   var after = copy before
-  after.apply(Update {
-    revision: before.revision,
-    corrections: Corrections {},
-    next_story_id: 3,
-    history_days: 0,
-    stories: Map(),
-    filings: [(copied, Filing { story: its_story, is_copy: true })],
-    fallen_peaks: [(1, peak)],
-  })
-
+  filings = [(copied, Filing { story: its_story, is_copy: true })]
+  after.apply(Update { ..Update(before), filings, fallen_peaks: [(1, peak)] })
   broken_rule(before, after, noon + 5m)
 }
 

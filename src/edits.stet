@@ -1,6 +1,7 @@
 // Works out what an editor's edit changes. As with a review, that's an Update to the saved State.
 import ./bar { Bar }
 import ./folding { Folding }
+import ./peaks
 import ./rejection { Rejection }
 import ./report { Report }
 import ./roles { Role, is_word_of, keep_phrase }
@@ -146,17 +147,10 @@ fn divide(state: State, id: StoryId, story: Story, phrase: Str, folding: Folding
 fn Side.standing_alone(self, story: Story, edited: Edited) -> Story? {
   last_rise = try standing.latest_rise(@voices)
   ((began, _), _) = @filings[0]
-  Story {
-    ..story,
-    phrases: story.phrases.filter((phrase, _) => @phrases.has(phrase)),
-    began,
-    news_began: began,
-    last_rise,
-    pace: standing.pace(@voices, edited.time),
-    peak_pace: standing.peak(@voices),
-    peak_when_dismissed: none,
-    edited,
-  }
+  phrases = story.phrases.filter((phrase, _) => @phrases.has(phrase))
+  var alone = Story { ..story, phrases, began, news_began: began, last_rise, edited }
+  peaks.measure_afresh(edit alone, @voices, edited.time)
+  alone
 }
 
 // Gives a new story the split phrase, first, so that pages show it. All its headlines have it, but

@@ -5,6 +5,7 @@ part gathering/terms, proofs/gathering
 
 import ./bar { Bar, is_barred, is_clear_of }
 import ./bursts { Burst, burst_among, make_a_burst, min_voices, window }
+import ./peaks
 import ./report { is_pair }
 import ./roles { Role, fit_of, has_room_for, keep_phrase, used_by }
 import ./routine { Routine }

@@ -1,12 +1,35 @@
-// Lowers a story's peak when its voices turn out to be copies. This goes by the saved headlines,
-// since the busiest half hour may be too old for a review to see, or the story may be over.
+// How a story's peak moves. It's the most voices that the story has had in any half hour, so a
+// merged story has at least the higher of the two. Otherwise it changes in just three ways:
+// - Each review can raise it (`measure`).
+// - A SPLIT counts it again for both sides (`measure_afresh`).
+// - It falls when its voices turn out to be copies (`fallen_peaks`).
 import ./bursts { min_voices }
 import ./folding { Folding }
 import ./standing { Voice }
 import ./state { HeadlineKey, State, Update }
-import ./story { StoryId }
+import ./story { Story, StoryId }
 
-// Returns each peak that falls because of the copies that the update marks.
+// Sets the story's pace, and raises its peak if these voices beat it. They may be only its latest.
+pub fn measure(edit story: Story, voices: [Voice], now: Moment) {
+  story.pace = standing.pace(voices, now)
+  story.peak_pace = max(story.peak_pace, standing.peak(voices))
+
+  // A dismissed story comes back by the peak that it had then, even if that has fallen since.
+  if story.peak_when_dismissed is some(peak) and story.pace >= 2 * peak {
+    story.peak_when_dismissed = none
+  }
+}
+
+// These are all of the story's voices, and it forgets any peak that it had.
+pub fn measure_afresh(edit story: Story, voices: [Voice], now: Moment) {
+  story.peak_pace = 0
+  story.peak_when_dismissed = none
+  measure(edit story, voices, now)
+}
+
+// Returns each peak that falls because of the copies that the update marks. This goes by the saved
+// headlines, since the busiest half hour may be too old for a review to see, or the story may be
+// over.
 pub fn fallen_peaks(saved: State, update: Update, folding: Folding) -> List<(StoryId, Size)> {
   // A story that's left with one voice or none is then still fading.
   claim every (_, peak) in result { peak >= 3 }

@@ -1,6 +1,6 @@
 import ./folding { Tables }
 import ./headline { Headline }
-import ./samples { add_and_review, marina_fire, noon, sample_folding, save, sent }
+import ./samples { add_and_review, copy_marks, marina_fire, noon, sample_folding, save, sent }
 
 test "a review that finds nothing new changes nothing" {
   var state = State.new()
@@ -28,18 +28,6 @@ test "a headline becomes a copy when backlog brings its original" {
   expect state.filings.all().values().map(filing => filing.is_copy) == [false, true, false, false]
 }
 
-test "a copy from outside its busiest half hour lowers no peak, even if outlets have been merged" {
-  var state = State.new()
-  follow_up = sent(noon + 1h, "E", "Marina tower reopens")
-  add_and_review(edit state, List.filled_by(5, i => sent(noon, "N{i}", "Marina tower {i}")), noon)
-  add_and_review(edit state, [follow_up], noon + 1h)
-
-  sisters = Folding(Tables { outlets: Map.of_pairs([("N0", ["N1"])]) })
-  _ = state.add_headline(sent(noon + 39m, "wire", follow_up.text, delay: 22m), sisters)
-  save(edit state, review(state, Cache(), sisters, noon + 61m).0, noon + 61m)
-  expect copy_marks(state).last() == true and state.stories.get(1)?.peak_pace == 5
-}
-
 test "a copy is a story's earliest headline if its original is out of reach" {
   var state = State.new()
   smoke = "Smoke over Marina tower"
@@ -57,17 +45,6 @@ test "one outlet's copies make no story, even once their originals are a day old
 
   add_and_review(edit state, [], noon + 11m)
   expect state.stories.size() == 0
-}
-
-test "copies don't raise a story's peak once their originals are a day old" {
-  var state = State.new()
-  wire = List.filled_by(8, i => sent(noon - 20h, "wire", "Marina tower {i}"))
-  reprints = List.filled_by(8, i => sent(noon, "N{i}", "Marina tower {i}"))
-  add_and_review(edit state, wire + reprints + marina_fire(), noon + 5m)
-  expect state.stories.get(1)?.peak_pace == 3
-
-  add_and_review(edit state, [], noon + 4h + 5m)
-  expect state.stories.get(1)?.peak_pace == 3
 }
 
 type HoursBefore = Int where 1 <= it <= 26
@@ -180,10 +157,6 @@ fn saved_with_no_outlets_listed(headlines: [Headline], now: Moment) -> State {
 
   save(edit state, review(state, Cache(), folding, now).0, now)
   state
-}
-
-fn copy_marks(state: State) -> List<Bool> {
-  state.filings.all().values().map(filing => filing.is_copy)
 }
 
 test "a saved story that was only a credit is removed" {

@@ -147,6 +147,10 @@ pub fn save(edit state: State, update: Update, now: Moment) {
   if broken_rule(before, state, now) is some(rule) { panic("the store refused it: {rule}") }
 }
 
+pub fn copy_marks(state: State) -> List<Bool> {
+  state.filings.all().values().map(filing => filing.is_copy)
+}
+
 // `after` has to be an edited copy of `before`.
 pub fn broken_rule(before: State, after: State, now: Moment) -> Text? {
   var tx = saved_state.fake_tx("", now)

@@ -1,5 +1,5 @@
-// Measures some of a story's headlines by themselves, for a split or a peak. This looks at their
-// whole past, and doesn't ask whether anything was bursting.
+// A story's timely voices, and what they add up to. Reviews and splits both count them here. This
+// doesn't ask whether anything was bursting, which is a matter of one phrase's voices.
 import ./bursts { min_voices, window }
 import ./headline { Timing }
 import ./story { pace_span }

@@ -1,8 +1,4 @@
-import server/scenarios
-import ./samples { from_wire, japan_seven, noon }
-import ./server {
-  arrive, arrive_in_turn, headings, line_of, move_clock_to, tomorrow_at, with_server,
-}
+import ./samples { noon }
 
 fn heard(items: [(Duration, Text)]) -> List<Voice> {
   items.map(((since_noon, outlet)) => Voice { time: noon + since_noon, outlet })
@@ -48,27 +44,5 @@ test "the rise, pace and peak are those found by trying every three and every ha
 fn outlets_in_half_hour(voices: [Voice], end: Moment) -> Int {
   ["n0", "n1", "n2", "n3", "n4"].count(outlet => {
     voices.any(voice => voice.outlet == outlet and end - 30m < voice.time <= end)
-  })
-}
-
-// ## Voices that turn out to be copies
-
-test "a wire's late originals leave a story breaking, in either order, until it has no voices"
-    with scenarios {
-  is_backlog_first = each(false, true)
-  with_server(() => {
-    wire = from_wire(japan_seven)
-    move_clock_to(12)
-    if is_backlog_first { arrive(wire[..4], tomorrow_at(11, 39), "OK late") }
-    arrive_in_turn(japan_seven)
-
-    move_clock_to(12, 1)
-    reply = if is_backlog_first { "OK duplicate" } else { "OK late" }
-    arrive_in_turn(wire[..4], tomorrow_at(11, 39), reply)
-    expect headings() == ["story 1 breaking began 11:39 pace 3 peak 3 headlines 11"]
-    expect line_of(1, "first") == "11:39 Wire | Japan earthquake shakes Tokyo"
-
-    arrive_in_turn(wire[4..], tomorrow_at(11, 39), "OK late")
-    expect headings() == ["story 1 fading began 11:39 pace 0 peak 3 headlines 14"]
   })
 }

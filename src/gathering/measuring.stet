@@ -29,15 +29,9 @@ fn Gathering.measure(edit self, id: StoryId) {
 
   last_rise = @last_rise(id, @recent_members(id))
   voices = @voices_of(id)
-  pace = standing.pace(voices, @now)
-
   edit story = @stories.open[id]
   story.last_rise = last_rise
-  story.pace = pace
-  story.peak_pace = max(story.peak_pace, standing.peak(voices))
-  if story.peak_when_dismissed is some(peak) and pace >= 2 * peak {
-    story.peak_when_dismissed = none
-  }
+  peaks.measure(edit story, voices, @now)
 }
 
 // A story is rising while one of its phrases is bursting among its own headlines.

@@ -14,19 +14,21 @@ const phrases_shown = 10
 const dubai_offset_minutes = 4 * 60  // There's no summer time.
 
 // Breaking stories come first, then developing, fading and over, each with the busiest first.
-// Dismissed ones follow, in the same order.
+// Those that are over go by the last pace that they had. Dismissed ones follow, in the same order.
 pub fn list_stories(state: State, skip: Size, now: Moment) -> List<Text> {
   claim every line in result { quotes_exactly(line, state) }
 
   stories = state.stories_risen_after(now - listed_for)
-    .map(((id, saved)) => (id, as_of(state, id, saved, now)))
-    .sorted_by(((id, story)) => {
-      (story.is_dismissed(), Int(story.status(now)), -story.pace, -story.peak_pace, -id)
+    .map(((id, saved)) => (id, saved.pace, as_of(state, id, saved, now)))
+    .sorted_by(((id, saved_pace, story)) => {
+      status = story.status(now)
+      pace = if status is :over { saved_pace } else { story.pace }
+      (story.is_dismissed(), Int(status), -pace, -story.peak_pace, -id)
     })
 
   var lines: List<Text> = ["history {state.history_days.with_noun("day", "days")}"]
   rest = stories[min(skip, stories.size)..]
-  for (id, story) in rest.first_items(stories_per_page) {
+  for (id, _, story) in rest.first_items(stories_per_page) {
     lines.append(summary(state, id, story, now))
   }
 
@@ -61,12 +63,20 @@ pub fn show_story(state: State, number: StoryId, skip: Size, now: Moment) -> Lis
   lines
 }
 
-// If the reviews stop, a story's saved pace mustn't keep it developing once it has no new
-// headlines.
+// Returns the story as it's shown, with no pace if its saved one is out of date. Reviews don't
+// measure a story that's over, and if they stop, a saved pace mustn't keep one developing.
 fn as_of(state: State, id: StoryId, take story: Story, now: Moment) -> Story {
-  if story.status(now) is not :developing { return story }
-  recent = state.filings.all_with_key(it => it.story, id).after(now - pace_span).limit(1).keys()
-  if recent.is_empty() { Story { ..story, pace: 0 } } else { story }
+  is_out_of_date = match story.status(now) {
+    :over => true
+    :developing => not has_headline_after(state, id, now - pace_span)
+    :breaking | :fading => false
+  }
+
+  if is_out_of_date { Story { ..story, pace: 0 } } else { story }
+}
+
+fn has_headline_after(state: State, id: StoryId, time: Moment) -> Bool {
+  not state.filings.all_with_key(it => it.story, id).after(time).limit(1).keys().is_empty()
 }
 
 fn summary(state: State, id: StoryId, story: Story, now: Moment) -> List<Text> {
@@ -74,9 +84,10 @@ fn summary(state: State, id: StoryId, story: Story, now: Moment) -> List<Text> {
 
   first = first_to_carry(state, id)
   status = if story.is_dismissed() { "dismissed" } else { story.status(now).name }
-  counts = "headlines {state.filings.count_by(it => it.story, id)}"
+  headlines = state.filings.count_by(it => it.story, id)
+  counts = "pace {story.pace} peak {story.peak_pace} headlines {headlines}"
   [
-    "story {id} {status} began {local_time(story.began)} {pace(story, now)} {counts}",
+    "story {id} {status} began {local_time(story.began)} {counts}",
     "  phrases {main_phrases(story).join(", ")}",
     "  first {quote(state.filed_headline(first))}",
   ]
@@ -87,11 +98,6 @@ fn first_to_carry(state: State, id: StoryId) -> HeadlineKey {
   state.filings.all_with_key(it => it.original_in, id).limit(1).keys().first()
     else state.filings.all_with_key(it => it.story, id).limit(1).keys().first()
     else panic("a story has headlines")
-}
-
-// A story that's over is no longer measured.
-fn pace(story: Story, now: Moment) -> Text {
-  "pace {if story.status(now) is :over { 0 } else { story.pace }} peak {story.peak_pace}"
 }
 
 // Leaves out a word if it's shown as part of a pair.

@@ -3,6 +3,7 @@ import ./bar { Bar }
 import ./folding { Folding }
 import ./peaks
 import ./rejection { Rejection }
+import ./repairs
 import ./report { Report }
 import ./roles { Role, is_word_of, keep_phrase }
 import ./standing { Voice }
@@ -70,7 +71,7 @@ fn join(
 
 // Returns the story's bars, without those whose phrases the other story's headlines bring in.
 fn bars_left(state: State, story: Story, other: StoryId, folding: Folding) -> List<Bar> {
-  var bars = story.with_bars_folded(folding).bars
+  var bars = repairs.refolded_bars(story, folding)
   for key in state.filings.all_with_key(it => it.story, other).keys() {
     if bars.is_empty() { break }
     report = Report(state.filed_headline(key), folding)

@@ -24,11 +24,7 @@ pub fn Report.new(headline: Headline, folding: Folding) -> Report {
 
   // Most headlines have just one part, which needn't be folded again.
   is_split = tokens.count(part => not part.is_empty()) > 1
-  parts: List<List<Text>> = if is_split {
-    tokens.map(part => folding.key_words_among(part))
-  } else {
-    [all_words]
-  }
+  parts: List<List<Text>> = if is_split { words_by_part(tokens, folding) } else { [all_words] }
 
   // The shorter parts are taken for labels, or for the names of outlets that aren't listed.
   main_part = parts.min_by(words => -words.size) else panic("a text has at least one part")
@@ -45,9 +41,13 @@ pub spec fn Report.is_of(self, headline: Headline, folding: Folding) -> Bool {
   Report(headline, folding) returns _ and self == Report(headline, folding)
 }
 
-// Returns all the key words of each of a headline's parts, without its credits.
-pub fn news_words(text: Str, folding: Folding) -> List<List<Text>> {
-  parts_without_credits(text, folding).map(part => folding.key_words_among(part))
+// Returns the words that a Report's phrases come from, without cutting them short.
+pub fn news_words(text: Str, folding: Folding) -> List<Text> {
+  words_by_part(parts_without_credits(text, folding), folding).join([])
+}
+
+fn words_by_part(parts: [List<Text>], folding: Folding) -> List<List<Text>> {
+  parts.map(part => folding.key_words_among(part))
 }
 
 // Returns all the key words that the parts would have as one. Joining each part's own wouldn't do,

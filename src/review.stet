@@ -10,7 +10,8 @@ import ./folding { Folding }
 import ./gathering { Stories, continues, gather, horizon }
 import ./headline { Headline }
 import ./peaks { fallen_peaks }
-import ./report { Report, have_same_key_words, news_words }
+import ./repairs { is_only_a_credit }
+import ./report { Report, have_same_key_words }
 import ./routine { KnownHours, Routine }
 import ./state { Corrections, Filing, HeadlineKey, State, Update }
 import ./story { Story, StoryId, over_after }
@@ -25,16 +26,15 @@ data Recent { keys: List<HeadlineKey> = [], timeline: Timeline = Timeline([]) }
 // Headlines are never edited, so the usual rates hold until a span moves or its count changes.
 data History { counts: List<(Span, Size)> = [], usual: Usual = Usual([]) }
 
-// What one review passes to the next, only to save it work.
-pub type Cache { recent: Frozen<Recent>, history: Frozen<History>, routine_hours: KnownHours }
-
-pub fn Cache.new() -> Cache {
-  Cache {
-    recent: Frozen.of(Recent {}),
-    history: Frozen.of(History {}),
-    routine_hours: KnownHours(),
-  }
+// What one review passes to the next, only to save it work. A restart begins with a new one.
+pub type Cache {
+  recent: Frozen<Recent> = Frozen.of(Recent {}),
+  history: Frozen<History> = Frozen.of(History {}),
+  routine_hours: KnownHours = KnownHours(),
+  needs_corrections: Bool = true,  // whether the saved stories may be from other tables
 }
+
+pub fn Cache.new() -> Cache { Cache {} }
 
 pub fn Cache.usual(self) -> read Usual { @history.usual }
 
@@ -57,9 +57,8 @@ pub fn review(saved: State, cache: Cache, folding: Folding, now: Moment) -> (Upd
   recent = read_recent(saved, cache.recent, folding, now)
   history = read_history(saved, cache.history, folding, now)
 
-  // The tables only change at a restart, which empties the cache.
-  corrections = if cache.recent.keys.is_empty() {
-    find_corrections(saved, folding, now)
+  corrections = if cache.needs_corrections {
+    repairs.find_corrections(saved, folding, now - horizon)
   } else {
     Corrections {}
   }
@@ -73,7 +72,7 @@ pub fn review(saved: State, cache: Cache, folding: Folding, now: Moment) -> (Upd
   before = Stories {
     open: Map.of(
       state.stories_risen_after(now - over_after),
-      ((id, story)) => (id, story.with_bars_folded(folding).without_prefixes(folding)),
+      ((id, story)) => (id, repairs.refolded(story, folding)),
     ),
     filed: filings.map(filing => filing?.story),
     next_id: state.next_story_id,
@@ -102,7 +101,14 @@ pub fn review(saved: State, cache: Cache, folding: Folding, now: Moment) -> (Upd
 
   update.fallen_peaks = fallen_peaks(saved, update, folding)
 
-  next_cache = Cache { recent: Frozen.of(recent), history, routine_hours: routine.known }
+  // A review that sees no headlines, as when the clock is days ahead, has had nothing to correct.
+  needs_corrections = recent.keys.is_empty()
+  next_cache = Cache {
+    recent: Frozen.of(recent),
+    history,
+    routine_hours: routine.known,
+    needs_corrections,
+  }
 
   (update, next_cache)
 }
@@ -179,76 +185,6 @@ fn read_history(
 
   Frozen.of(History { counts, usual: Usual(days) })
 }
-
-// ## Correcting what was saved under other tables
-
-fn find_corrections(state: State, folding: Folding, now: Moment) -> Corrections {
-  claim every (id, phrase) in result.credit_phrases { is_only_a_credit(phrase, id, state, folding) }
-
-  Corrections {
-    credit_phrases: state.stories_risen_after(now - horizon).flat_map(((id, story)) => {
-      credit_phrases(state, id, story, folding).map(phrase => (id, phrase))
-    }),
-  }
-}
-
-// Returns the story's phrases that its headlines have only when their credits are counted.
-fn credit_phrases(state: State, id: StoryId, story: Story, folding: Folding) -> List<Text> {
-  claim every phrase in result { is_only_a_credit(phrase, id, state, folding) }
-
-  var unused = story.phrases.keys(), with_credits = Set<Text>()
-  keys = state.filings.all_with_key(it => it.story, id).keys()
-  prove every key: HeadlineKey { keys.has(key) == (state.filings.row(key)?.story == id) }
-  for done, key in keys {
-    invariant every phrase in unused {
-      every seen in keys[..done] { lacks_in_news(phrase, seen, state, folding) }
-    }
-
-    invariant every phrase in with_credits {
-      any seen in keys { has_with_credits(phrase, seen, state, folding) }
-    }
-
-    if unused.is_empty() { break }
-    text = state.filed_headline(key).text
-    news = news_line(text, folding)
-    unused.retain(phrase => not has_phrase(news, phrase))
-
-    whole = whole_line(text, folding)
-    with_credits.extend(unused.filter(phrase => has_phrase(whole, phrase)))
-  }
-
-  unused.filter(phrase => with_credits.has(phrase))
-}
-
-// None of the story's headlines has the phrase outside its credits, and one has it with them.
-spec fn is_only_a_credit(phrase: Str, id: StoryId, state: State, folding: Folding) -> Bool {
-  (every key: HeadlineKey {
-    state.filings.row(key)?.story != id or lacks_in_news(phrase, key, state, folding)
-  })
-    and any key: HeadlineKey {
-      state.filings.row(key)?.story == id and has_with_credits(phrase, key, state, folding)
-    }
-}
-
-spec fn lacks_in_news(phrase: Str, key: HeadlineKey, state: State, folding: Folding) -> Bool {
-  text = state.headlines.row(key)?.text else return false
-  news_line(text, folding) returns _ and not news_line(text, folding).contains(" {phrase} ")
-}
-
-spec fn has_with_credits(phrase: Str, key: HeadlineKey, state: State, folding: Folding) -> Bool {
-  text = state.headlines.row(key)?.text else return false
-  whole_line(text, folding) returns _ and whole_line(text, folding).contains(" {phrase} ")
-}
-
-// A headline's key words without its credits, and with them. Unlike a Report's, neither is cut
-// short, or a phrase that comes late in a long headline would pass for a credit.
-fn news_line(text: Str, folding: Folding) -> Text { line_of(news_words(text, folding).join([])) }
-
-fn whole_line(text: Str, folding: Folding) -> Text { line_of(folding.key_words(text)) }
-
-fn line_of(words: [Text]) -> Text { " {words.join(" ")} " }
-
-fn has_phrase(line: Str, phrase: Str) -> Bool { line.contains(" {phrase} ") }
 
 // ## What the claims mean
 

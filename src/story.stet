@@ -1,7 +1,6 @@
 // A story: which headlines belong to it, and how it's doing.
 import ./bar { Bar, is_barred, is_clear_of }
-import ./folding { Folding }
-import ./roles { Fit, Role, fit_of, keep_phrase, used_by }
+import ./roles { Fit, Role, fit_of, used_by }
 import ./report { Report, is_pair }
 
 // A story's pace is its number of voices in this long.
@@ -51,21 +50,6 @@ pub data Story {
 }
 
 pub fn Story.start_of_news(self) -> Moment { @news_began else @began }
-
-pub fn Story.with_bars_folded(take self, folding: Folding) -> Story {
-  Story { ..self, bars: @bars.map(bar => Bar(bar.typed, folding)) }
-}
-
-pub fn Story.without_prefixes(take self, folding: Folding) -> Story {
-  claim result.last_rise == (old self).last_rise
-
-  var story = self
-  for phrase, role in replace(edit story.phrases, Map()) {
-    _ = keep_phrase(edit story.phrases, folding.without_prefixes(phrase), role)
-  }
-
-  story
-}
 
 pub fn Story.is_dismissed(self) -> Bool { @peak_when_dismissed is not none }
 

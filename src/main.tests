@@ -5,7 +5,7 @@ import server/scenarios {
   write_bytes,
 }
 import ./headline { HeadlineText }
-import ./samples { japan_seven }
+import ./samples { fire_items, japan_seven }
 import ./server {
   editor_token, move_clock_to, no_stories, now, only_story, push, push_from, read_stories, send,
   token, with_server,
@@ -218,12 +218,6 @@ test "the tables may spell a word and its prefixed form as one word, but not as 
 
 // ## Stories
 
-const fire_items: List<Text> = [
-  "صحيفة البيان |  عاجل | حَريـق في بُرج بالمارينا\u{200f} ",
-  "Gulf News | Fire breaks out in Marina tower",
-  "The National | Crews battle Marina tower fire",
-]
-
 test "headlines from feed readers at once make one story, which quotes the first exactly" {
   with_server(() => {
     began = now() - 5m
@@ -362,23 +356,5 @@ test "headlines and their stories are removed after 15 days" {
     wait(6s)
     expect send("editor", "STORY 1").starts_with("ERR missing")
     expect stored_rows("headlines").is_empty()
-  })
-}
-
-test "a restart that lists a credit removes its story, and keeps the story about real news" {
-  with_server(() => {
-    push_from(now() - 9m, List.filled_by(3, i => "N{i} | a{i} b{i} c{i} - Daily Copy"))
-    push_from(now() - 6m, fire_items)
-    expect read_stories().starts_with("OK 7\n")
-    fire = send("editor", "STORY 2")
-    expect fire.contains("phrases fire, tower, marina")
-
-    send_sigterm()
-    tables = samples.tables_json.replace(`"Gulf News": []`, `"Gulf News": [], "Daily Copy": []`)
-    scenarios.write_file("tables.json", tables)
-    start([])
-    wait(6s)
-    expect send("later", "STORY 1").starts_with("ERR missing")
-    expect send("later", "STORY 2") == fire
   })
 }

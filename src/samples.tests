@@ -97,6 +97,13 @@ pub fn marina_fire() -> List<Headline> {
   ]
 }
 
+// The first of these has much for folding to change, and for a quote to keep.
+pub const fire_items: List<Text> = [
+  "صحيفة البيان |  عاجل | حَريـق في بُرج بالمارينا\u{200f} ",
+  "Gulf News | Fire breaks out in Marina tower",
+  "The National | Crews battle Marina tower fire",
+]
+
 // These share the pair "Japan earthquake".
 pub const japan_seven: List<Text> = lettered([
   "Japan earthquake shakes Tokyo",

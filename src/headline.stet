@@ -8,8 +8,8 @@ pub const max_text_size = 1_000
 pub const max_delay = 20m      // A headline that takes longer than this to arrive is backlog.
 pub const max_clock_skew = 2m  // How far an outlet's clock may run ahead of ours.
 
-// Whether the text can be quoted on one line, with no escapes. The marks that set the direction of
-// Arabic text are allowed.
+// Whether the text can go on one line of a page just as it is. It may have tabs, and the marks that
+// set the direction of Arabic text.
 fn is_quotable(text: Str) -> Bool {
   not unicode.trim(text).is_empty() and not text.char_list().any(char => {
     char != '\t' and unicode.category(char) is :control | :line_separator | :paragraph_separator

@@ -14,6 +14,10 @@ const yardstick_place = 3
 // The spans move on in steps of this length, so that they needn't be counted again at each review.
 const step = 10m
 
+// A phrase is rare if it has at most one voice a week at this time of day. A headline that has it
+// is then unlikely to have it by chance, so it can put that headline into a story by itself.
+const days_per_rare_voice = 7
+
 pub data Span { from: Moment, before: Moment }
 
 // The same time of day as the last hour, on each earlier day. A span is two hours long, so that a
@@ -40,7 +44,7 @@ pub fn spans(now: Moment) -> List<Span> {
 // An average, kept as a fraction so that comparisons are exact.
 pub data Rate { voices: Size, days: Int } where 1 <= days <= days_compared
 
-pub fn Rate.is_rare(self) -> Bool { @voices * 7 <= @days }
+pub fn Rate.is_rare(self) -> Bool { @voices * days_per_rare_voice <= @days }
 
 pub type Usual { pub readonly days: Size = 0, voices: Map<Text, Size> = Map() }
   claim @days <= days_compared

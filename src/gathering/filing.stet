@@ -16,7 +16,7 @@ fn Gathering.file(edit self, positions: [Size]) {
 // Returns the best story that doesn't turn the headline away as routine, and brings the start of
 // that story's news up to date.
 fn Gathering.admit(edit self, at: Size) -> StoryId? {
-  claim @differs_only_in_phrases(old self)
+  claim @has_filings_and_outlines_of(old self)
   claim if (old self).is_sound() { @is_sound() }
   claim if result is some(id) {
     @stories.open.get(id) is some(story) and is_clear_of(@timeline.reports[at], story.bars)

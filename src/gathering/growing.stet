@@ -58,7 +58,7 @@ fn Gathering.add_phrase(
   role: Role,
   is_limited: Bool = true,
 ) -> Bool {
-  claim @differs_only_in_phrases(old self)
+  claim @has_filings_and_outlines_of(old self)
   claim if (old self).is_sound() { @is_sound() }
 
   edit phrases = @stories.open[id].phrases

@@ -110,7 +110,7 @@ fn Gathering.merge(edit self, into: StoryId, from: StoryId) {
   absorbed = @stories.open.swap_remove(from) else panic("only open stories are merged")
   spec removed = self
   for phrase, role in absorbed.phrases {
-    invariant @differs_only_in_phrases(removed)
+    invariant @has_filings_and_outlines_of(removed)
 
     @by_phrase[phrase].retain(id => id != from)
 

@@ -76,7 +76,9 @@ spec fn Gathering.has_rises_of(self, earlier: Gathering) -> Bool {
     and every id: StoryId { @rise_of(id) == earlier.rise_of(id) }
 }
 
-spec fn Gathering.differs_only_in_phrases(self, earlier: Gathering) -> Bool {
+// Since `earlier`, no headline has moved, and no story has changed in outline: when it began and
+// last rose, what it has absorbed, and its bars.
+spec fn Gathering.has_filings_and_outlines_of(self, earlier: Gathering) -> Bool {
   @has_rises_of(earlier)
     and identical(@stories.filed, earlier.stories.filed)
     and identical(@members, earlier.members)

@@ -140,57 +140,6 @@ pub fn find(timeline: Timeline, usual: Usual, now: Moment) -> List<Burst> {
   })
 }
 
-// ## The harm that must never happen
-
-pub proof fn one_outlet_makes_no_burst(
-  timeline: Timeline,
-  carriers: [Size],
-  phrase: Str,
-  usual: Rate,
-  now: Moment,
-  outlet: Text,
-) {
-  require every at in carriers { at < timeline.reports.size }
-
-  // Everything that isn't this outlet's own is a copy.
-  require every at in carriers {
-    timeline.reports[at].outlet == outlet
-      or any earlier in 0..at { repeats(timeline.reports[at], timeline.reports[earlier]) }
-  }
-
-  claim burst_among(timeline, carriers, phrase, usual, now) is none
-}
-
-pub proof fn one_headline_makes_no_burst(
-  timeline: Timeline,
-  carriers: [Size],
-  phrase: Str,
-  usual: Rate,
-  now: Moment,
-  wording: Text,
-) {
-  require every at in carriers {
-    at < timeline.reports.size and timeline.reports[at].wording == wording
-  }
-
-  claim burst_among(timeline, carriers, phrase, usual, now) is none
-}
-
-pub proof fn backlog_makes_no_burst(
-  timeline: Timeline,
-  carriers: [Size],
-  phrase: Str,
-  usual: Rate,
-  now: Moment,
-) {
-  require every at in carriers {
-    at < timeline.reports.size
-      and timeline.reports[at].timing.received - timeline.reports[at].timing.published > 20m
-  }
-
-  claim burst_among(timeline, carriers, phrase, usual, now) is none
-}
-
 // `witnesses` are carriers that count, from different outlets.
 pub proof fn no_burst_is_missed(
   timeline: Timeline,

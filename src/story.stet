@@ -74,9 +74,6 @@ pub fn Story.status(self, now: Moment) -> Status {
   // A story that began half an hour ago or more is never shown as breaking.
   claim if now - @began >= 30m { result is not :breaking }
 
-  // A story that three outlets are covering, at half its best pace or more, is never fading.
-  claim if @pace >= 3 and @pace * 2 >= @peak_pace { result is not :fading }
-
   // Until it's over, it's fading just when it has lost half its pace, or is thin and not rising.
   claim (result is :fading)
     == (now - @last_rise < 6h

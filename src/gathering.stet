@@ -9,7 +9,7 @@ import ./peaks
 import ./report { is_pair }
 import ./roles { Role, fit_of, has_room_for, keep_phrase, used_by }
 import ./routine { Routine }
-import ./standing { Voice }
+import ./standing { Voice, are_outlets_of, has_outlets }
 import ./story { Story, StoryId }
 import ./usual { Usual }
 import ./voices { Timeline }

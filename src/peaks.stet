@@ -5,12 +5,14 @@
 // - It falls when its voices turn out to be copies (`fallen_peaks`).
 import ./bursts { min_voices }
 import ./folding { Folding }
-import ./standing { Voice }
+import ./standing { Voice, has_outlets }
 import ./state { HeadlineKey, State, Update }
 import ./story { Story, StoryId }
 
 // Sets the story's pace, and raises its peak if these voices beat it. They may be only its latest.
 pub fn measure(edit story: Story, voices: [Voice], now: Moment) {
+  claim story.peak_pace == (old story).peak_pace or has_outlets(voices, story.peak_pace)
+
   story.pace = standing.pace(voices, now)
   story.peak_pace = max(story.peak_pace, standing.peak(voices))
 

@@ -67,9 +67,17 @@ pub fn pace(voices: [Voice], now: Moment) -> Size {
 
 // Returns the most outlets that were heard in any half hour.
 pub fn peak(voices: [Voice]) -> Size {
+  claim has_outlets(voices, result)
+
   var heard = Map<Text, Moment>(), oldest = 0, most: Size = 0
+  prove are_outlets_of(heard.keys(), voices)
   for voice in voices {
+    invariant has_outlets(voices, most)
+    invariant every outlet, _ in heard { is_heard(outlet, voices) }
+
     while voice.time - voices[oldest].time >= pace_span {
+      invariant every outlet, _ in heard { is_heard(outlet, voices) }
+
       if heard.get(voices[oldest].outlet) == voices[oldest].time {
         _ = heard.swap_remove(voices[oldest].outlet)
       }
@@ -78,8 +86,22 @@ pub fn peak(voices: [Voice]) -> Size {
     }
 
     heard[voice.outlet] = voice.time
+    prove are_outlets_of(heard.keys(), voices)
     most = max(most, heard.size)
   }
 
   most
+}
+
+// That many different outlets are heard.
+pub spec fn has_outlets(voices: [Voice], count: Int) -> Bool {
+  any outlets: List<Text> { outlets.size == count and are_outlets_of(outlets, voices) }
+}
+
+pub spec fn are_outlets_of(outlets: [Text], voices: [Voice]) -> Bool {
+  outlets.all_distinct(outlet => outlet) and every outlet in outlets { is_heard(outlet, voices) }
+}
+
+spec fn is_heard(outlet: Text, voices: [Voice]) -> Bool {
+  any voice in voices { voice.outlet == outlet }
 }

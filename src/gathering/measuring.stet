@@ -29,6 +29,8 @@ fn Gathering.measure(edit self, id: StoryId) {
 
   last_rise = @last_rise(id, @recent_members(id))
   voices = @voices_of(id)
+  proof outlets_are_timely_voices(@stories, id, voices, @timeline)
+
   edit story = @stories.open[id]
   story.last_rise = last_rise
   peaks.measure(edit story, voices, @now)
@@ -63,6 +65,9 @@ fn Gathering.last_rise(self, id: StoryId, recent_members: [Size]) -> Moment {
 
 // The story's voices since the horizon.
 fn Gathering.voices_of(self, id: StoryId) -> List<Voice> {
+  proved require lists_only_filed(@members, @stories.filed)
+  claim every voice in result { @stories.has_timely_outlet(id, voice.outlet, @timeline) }
+
   members = @members.get(id) else return []
   in_view = members.filter(at => @now - @timeline.reports[at].appeared() <= horizon)
   in_view.sorted().filter_map(at => {

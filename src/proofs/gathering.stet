@@ -320,3 +320,48 @@ proof fn merging_is_sound(before: Gathering, after: Gathering, into: StoryId, fr
   prove after.stories.begin_before_new_headlines(after.start, after.timeline)
   prove after.stories.continue_all_of(after.start)
 }
+
+spec fn Stories.is_timely_voice_of(
+  self,
+  id: StoryId,
+  at: Int,
+  outlet: Text,
+  timeline: Timeline,
+) -> Bool {
+  @has_timely_headline(id, at, timeline)
+    and not timeline.is_copy[at]
+    and timeline.reports[at].outlet == outlet
+}
+
+spec fn Stories.has_timely_outlet(self, id: StoryId, outlet: Text, timeline: Timeline) -> Bool {
+  any at in 0..timeline.reports.size { @is_timely_voice_of(id, at, outlet, timeline) }
+}
+
+// However many outlets are heard, the story has a timely headline from each.
+proof fn outlets_are_timely_voices(
+  stories: Stories,
+  id: StoryId,
+  voices: [Voice],
+  timeline: Timeline,
+) {
+  require every voice in voices { stories.has_timely_outlet(id, voice.outlet, timeline) }
+
+  claim every count: Int {
+    if has_outlets(voices, count) { stories.has_timely_voices(id, count, timeline) }
+  }
+
+  prove every outlets: List<Text> {
+    if are_outlets_of(outlets, voices) { stories.has_timely_voices(id, outlets.size, timeline) }
+  } by {
+    positions = outlets.map(outlet => {
+      Size(
+        range_list(0, timeline.reports.size)
+            .find_where(at => stories.is_timely_voice_of(id, at, outlet, timeline))
+          else 0
+      )
+    })
+
+    prove every i, at in positions { stories.is_timely_voice_of(id, at, outlets[i], timeline) }
+    prove stories.are_timely_voices(id, positions, timeline)
+  }
+}

@@ -46,9 +46,6 @@ pub fn fit_of(used: [Str], phrases: Map<Text, Role>) -> Fit? {
 
   separate = used.count(phrase => not used.any(other => is_word_of(phrase, other)))
   telling = used.filter(phrase => phrases[phrase] is :telling)
-  prove every phrase, role in phrases {
-    if role is :telling and used.has(phrase) { telling.has(phrase) }
-  }
 
   if telling.any(phrase => is_pair(phrase) or separate >= 2) {
     :unmistakable

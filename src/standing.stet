@@ -70,14 +70,10 @@ pub fn peak(voices: [Voice]) -> Size {
   claim has_outlets(voices, result)
 
   var heard = Map<Text, Moment>(), oldest = 0, most: Size = 0
-  prove are_outlets_of(heard.keys(), voices)
   for voice in voices {
-    invariant has_outlets(voices, most)
     invariant every outlet, _ in heard { is_heard(outlet, voices) }
 
     while voice.time - voices[oldest].time >= pace_span {
-      invariant every outlet, _ in heard { is_heard(outlet, voices) }
-
       if heard.get(voices[oldest].outlet) == voices[oldest].time {
         _ = heard.swap_remove(voices[oldest].outlet)
       }

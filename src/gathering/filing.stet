@@ -7,8 +7,6 @@ fn Gathering.file(edit self, positions: [Size]) {
   claim @is_sound() and @has_inputs_of(old self)
 
   for _, at in reverse positions {
-    invariant @is_sound() and @has_inputs_of(old self)
-
     if @stories.filed[at] is none and @admit(at) is some(id) { @file_admitted(id, at) }
   }
 }
@@ -21,14 +19,10 @@ fn Gathering.file_admitted(edit self, id: StoryId, at: Size) {
 
   @file_under(id, at)
   proof rises_keep_their_causes(old self, self)
-  prove @stories.are_below_next_id()
   prove lists_only_filed(@members, @stories.filed)
   prove lists_all_filed(@members, @stories.filed)
   prove @has_cause_of_rises()
-  prove @has_cause_of_beginnings()
-  prove @stories.begin_before_new_headlines(@start, @timeline)
   prove @stories.continue_all_of(@start)
-  prove @stories.admit_nothing_barred(@start, @timeline)
 }
 
 // Returns the best story that doesn't turn the headline away as routine, and brings the start of

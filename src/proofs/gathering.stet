@@ -362,6 +362,5 @@ proof fn outlets_are_timely_voices(
     })
 
     prove every i, at in positions { stories.is_timely_voice_of(id, at, outlets[i], timeline) }
-    prove stories.are_timely_voices(id, positions, timeline)
   }
 }

@@ -181,7 +181,7 @@ test "a credit changes nothing in any text of up to four fragments" {
   }
 }
 
-// This is the one limit of rule 7 in NOTES.md.
+// This is the limit of rule 7 in NOTES.md that the owner accepts.
 test "a credit takes the word beside it, if together they spell a longer listed name" {
   expect report_of("English: Exams cancelled").wording == "english exams cancelled"
   expect report_of("Al Jazeera - English: Exams cancelled").wording == "exams cancelled"
